@@ -1,0 +1,154 @@
+// A parts file: its records, what its columns mean, and how to write another one like it.
+import csv
+import text_search
+
+// What a column says about a part. The ranking ignores `other`, such as a price or a bin.
+pub type Role = part_number | description | detail | maker | maker_number | other
+
+// `line` is where the record starts in the file. It tells records apart even if they share a part
+// number.
+pub data Record { line: Size, cells: List<Text> }
+
+// How the file was written, so that the clean copy can be loaded wherever the original could.
+pub data Dialect {
+  separator: csv.Separator,
+  line_ending: csv.LineEnding,
+  has_byte_order_mark: Bool,
+}
+
+pub data Column { name: Text, role: Role }
+
+pub type Catalog {
+  pub readonly columns: List<Column>,
+  pub readonly records: List<Record>,
+  pub readonly number_column: Size,
+  pub readonly dialect: Dialect,
+}
+
+// The columns that the clerk has named, for headings that aren't recognized.
+pub data Headings { part_number: Text? = none, descriptions: List<Text> = [] }
+
+pub type Problem =
+  | not_utf8
+  | empty
+  | malformed(csv.ParseError)
+  | wrong_cell_count(line: Size, found: Size, expected: Size)
+  | no_such_column(Text)
+  | no_part_number
+  | no_description
+
+pub fn Problem.message(self) -> Text {
+  match self {
+    :not_utf8 => "it isn't UTF-8 text. Export it again as CSV UTF-8"
+    :empty => "it's empty"
+    :malformed(error) => "line {error.line}: {error.kind.message()}"
+    :wrong_cell_count(line, found, expected) =>
+      "line {line} has {found.with_noun("cell", "cells")}, but the heading row has {expected}"
+    :no_such_column(name) => "it has no column called {name}"
+    :no_part_number => "can't tell which column has the part numbers. Name it with --number"
+    :no_description => "can't tell which column describes the parts. Name it with --description"
+  }
+}
+
+const byte_order_mark = "\u{feff}"
+
+// The headings that are recognized, as `heading_key` spells them. Where several columns could hold
+// the part number, the one that's listed first here wins.
+const part_number_headings = [
+  "partnumber", "partno", "partnum", "partnr", "partid", "partcode", "pn", "sku", "itemnumber",
+  "itemno", "itemcode", "itemid", "materialnumber", "articlenumber", "stockcode", "number", "code",
+  "id", "part", "item",
+]
+
+table role_of_heading(key: Str) -> Role {
+  "description" or "desc" or "descr" or "name" or "title" or "shorttext" => :description
+  "partname" or "itemname" or "partdescription" or "itemdescription" => :description
+  "size" or "thread" or "length" or "width" or "height" or "thickness" => :detail
+  "diameter" or "dimensions" or "material" or "finish" or "grade" => :detail
+  "color" or "colour" or "value" or "rating" or "voltage" or "package" => :detail
+  "manufacturer" or "maker" or "mfr" or "mfg" or "brand" or "make" => :maker
+  "mpn" or "manufacturerpartnumber" or "mfrpartnumber" or "mfrpartno" => :maker_number
+  "mfgpartnumber" or "mfgpartno" or "mfrpn" or "makernumber" => :maker_number
+  else => :other
+}
+
+// Keeps just the letters and digits, in lower case, so that "AB-12" and "ab 12" are spelled alike.
+pub fn plain_spelling(text: Str) -> Text {
+  var plain = ""
+  for char in text_search.fold(text).chars {
+    if char is 'a'..='z' | '0'..='9' or Int(char) >= 128 { plain.push_char(char) }
+  }
+
+  plain
+}
+
+// Leaves out a unit in brackets, as in "Length (mm)".
+fn heading_key(heading: Str) -> Text { plain_spelling(heading.cut('(').0) }
+
+fn find_named(names: [Text], wanted: Str) -> Size {
+  names.find(wanted)
+    else names.find_where(name => plain_spelling(name) == plain_spelling(wanted))
+    else fail Problem.no_such_column(wanted)
+}
+
+fn find_number_column(names: [Text], headings: Headings) -> Size {
+  if headings.part_number is some(wanted) { return find_named(names, wanted) }
+
+  for key in part_number_headings {
+    if names.find_where(name => heading_key(name) == key) is some(at) { return at }
+  }
+
+  fail Problem.no_part_number
+}
+
+fn assign_roles(names: [Text], number_column: Size, headings: Headings) -> List<Column> {
+  var columns = names.map(name => Column { name, role: role_of_heading(heading_key(name)) })
+  for wanted in headings.descriptions { columns[find_named(names, wanted)].role = :description }
+  columns[number_column].role = :part_number
+  if not columns.any(column => column.role is :description) { fail Problem.no_description }
+  columns
+}
+
+fn read_rows(text: Str, separator: csv.Separator) -> List<Record> {
+  // Inch marks, as in 1/2" pipe, often come without the quotes that CSV asks for.
+  leniency = csv.Leniency { quotes: :allow_bare, allow_lone_cr: true }
+  repaired = csv.repair(text, separator, leniency)
+  var reader = csv.reader(repaired, separator), rows = List<Record>()
+  while reader.next() catch e { fail Problem.malformed(e) } {
+    rows.push(Record { line: reader.line, cells: reader.row })
+  }
+
+  rows
+}
+
+pub fn parse(contents: [u8], headings: Headings = Headings {}) -> Catalog {
+  text = contents.utf8() else fail Problem.not_utf8
+  dialect = Dialect {
+    separator: csv.guess_separator(text),
+    line_ending: if text.cut('\n').0.ends_with("\r") { :crlf } else { :lf },
+    has_byte_order_mark: text.starts_with(byte_order_mark),
+  }
+
+  var records = read_rows(text, dialect.separator)
+  if records.is_empty() { fail Problem.empty }
+  names = records.remove(0).cells
+  for record in records {
+    if record.cells.size != names.size {
+      fail Problem.wrong_cell_count(record.line, record.cells.size, names.size)
+    }
+  }
+
+  number_column = find_number_column(names, headings)
+  Catalog { columns: assign_roles(names, number_column, headings), records, number_column, dialect }
+}
+
+pub fn Catalog.cell(self, record: Size, column: Size) -> Str { @records[record].cells[column] }
+
+pub fn Catalog.part_number(self, record: Size) -> Str { @cell(record, @number_column) }
+
+// Writes rows as the original file was written. Cells aren't altered in any way.
+pub fn Dialect.write(self, rows: [List<Text>]) -> Text {
+  var writer = csv.Writer.for_programs(@separator, line_ending: @line_ending)
+  for row in rows { writer.write_row(row) }
+  if @has_byte_order_mark { byte_order_mark + writer.take_text() } else { writer.take_text() }
+}

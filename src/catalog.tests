@@ -1,0 +1,50 @@
+fn roles(text: Str, headings: Headings = Headings {}) -> List<Role> {
+  parse(text, headings).columns.map(column => column.role)
+}
+
+test "columns are recognized by their headings" {
+  expect roles("ID,Part No.,Description,Length (mm),Mfr,MPN,Price\n")
+    == [:other, :part_number, :description, :detail, :maker, :maker_number, :other]
+}
+
+test "the clerk can name the columns" {
+  headings = Headings { part_number: "teil", descriptions: ["Text", "Größe"] }
+  expect roles("Teil;Text;Größe;Preis\n", headings)
+    == [:part_number, :description, :description, :other]
+  expect roles("sku,name\n", headings) fails :no_such_column("teil")
+}
+
+test "a record keeps its line and its exact cells" {
+  parts = parse("sku,name\n\nA1,\"two\nlines\"\nA1, 1/2\" pipe\n")
+  expect parts.records == [
+    Record { line: 3, cells: ["A1", "two\nlines"] },
+    Record { line: 5, cells: ["A1", " 1/2\" pipe"] },
+  ]
+}
+
+test "a file that can't be trusted is refused" {
+  expect parse("") fails :empty
+  expect parse([0xff, 0xfe]) fails :not_utf8
+  expect parse("sku,name\nA1,bolt, hex\n") fails :wrong_cell_count(2, 3, 2)
+  expect parse("sku,name\nA1,\"bolt\n") fails :malformed(_)
+  expect parse("a,name\n") fails :no_part_number
+  expect parse("sku,b\n") fails :no_description
+}
+
+test "a copy is written as the original was" {
+  text = each("sku,name\nA1,\"a, b\"\n", "\u{feff}sku;name\r\nA1;=1,5\r\n", "sku\tname\n007\tx\n")
+  parts = parse(text)
+  names = parts.columns.map(column => column.name)
+  expect parts.dialect.write([names, parts.records[0].cells]) == text
+}
+
+test "any cells survive being written and read" (number: Text, description: Text) {
+  cells: List<Text> = [number, description]
+  text = parse("sku,name\n").dialect.write([["sku", "name"], cells])
+  expect parse(text).records.map(record => record.cells) == [cells]
+}
+
+test "any bytes are read or refused" (contents: List<u8>) {
+  parts = parse(concat(["sku,name\n", contents])) catch _ { return }
+  expect parts.records.all(record => record.cells.size == parts.columns.size)
+}
