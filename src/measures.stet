@@ -1,0 +1,224 @@
+// Finds the sizes and ratings in a description, such as M8, 1/2", 24 V or a plain 6204.
+import ./pieces { Piece }
+
+pub table Kind | noun: Str {
+  number       | "number"
+  thread       | "thread"
+  length       | "length"
+  voltage      | "voltage"
+  current      | "current"
+  power        | "power"
+  resistance   | "resistance"
+  capacitance  | "capacitance"
+  mass         | "mass"
+  volume       | "volume"
+}
+
+pub data Measure {
+  kind: Kind,
+  // The number as it was written, without its unit or any needless zeros.
+  number: Text,
+  // The size in millionths of its kind's smallest unit. A plain number has no unit, and has 0.
+  amount: i128 = 0,
+  // Whether it's one of several dimensions, as in 20x47x14, whose order means something.
+  is_dimension: Bool = false,
+}
+
+// A plain number agrees with the same number in any unit, since people leave units out. But it
+// never stands for a thread, or M8 x 10 could pass for M10 x 8.
+pub fn Measure.agrees_with(self, other: Measure) -> Bool {
+  if @kind is :number or other.kind is :number {
+    @number == other.number and @kind is not :thread and other.kind is not :thread
+  } else {
+    @kind == other.kind and @amount == other.amount
+  }
+}
+
+// A measure, and the pieces `first..end` that spell it.
+pub data Found { measure: Measure, first: Size, end: Size }
+
+// A unit's kind, and how many of that kind's smallest unit it holds.
+table unit_named(name: Str) -> (Kind, Int)? {
+  "um" or "micron"                     => (:length, 1)
+  "mm" or "millimeter" or "millimetre" => (:length, 1_000)
+  "cm"                                 => (:length, 10_000)
+  "m" or "meter" or "meters" or "metre" or "metres" => (:length, 1_000_000)
+  "\"" or "in" or "inch" or "inches"   => (:length, 25_400)
+  "'" or "ft" or "foot" or "feet"      => (:length, 304_800)
+  "mv"                                 => (:voltage, 1)
+  "v" or "volt" or "volts"             => (:voltage, 1_000)
+  "kv"                                 => (:voltage, 1_000_000)
+  "ma"                                 => (:current, 1)
+  "a" or "amp" or "amps"               => (:current, 1_000)
+  "w" or "watt" or "watts"             => (:power, 1)
+  "kw"                                 => (:power, 1_000)
+  "r" or "ohm" or "ohms"               => (:resistance, 1)
+  "k" or "kohm" or "kohms"             => (:resistance, 1_000)
+  "pf"                                 => (:capacitance, 1)
+  "nf"                                 => (:capacitance, 1_000)
+  "uf"                                 => (:capacitance, 1_000_000)
+  "g" or "gram" or "grams"             => (:mass, 1)
+  "kg"                                 => (:mass, 1_000)
+  "ml"                                 => (:volume, 1)
+  "l" or "liter" or "litre"            => (:volume, 1_000)
+  else                                 => none
+}
+
+// The pitch that a metric thread has unless it says otherwise, so M8x1.25 is just M8.
+table coarse_pitch(diameter: Str) -> Str? {
+  "3"          => "0.5"
+  "4"          => "0.7"
+  "5"          => "0.8"
+  "6"          => "1"
+  "8"          => "1.25"
+  "10"         => "1.5"
+  "12"         => "1.75"
+  "14" or "16" => "2"
+  "20"         => "2.5"
+  else         => none
+}
+
+const million = 1_000_000
+
+fn without_needless_zeros(number: Str) -> Text {
+  var (whole, places) = (number.cut('.').0, number.cut('.').1 else "")
+  while whole.starts_with("0") { whole = whole[1..] }
+  while places.ends_with("0") { places = places[..places.size - 1] }
+  "{if whole.is_empty() { "0" } else { whole }}{if places.is_empty() { "" } else { "." }}{places}"
+}
+
+// Returns none for a number that's too long or too exact to be a size.
+fn millionths(number: Str) -> Int? {
+  (whole, places) = number.cut('.')
+  if (places else "").size > 6 { return none }
+  "{whole}{(places else "").pad_end(6, '0')}".to_int()
+}
+
+// A number that has no amount in millionths is kept as a plain one, which is compared by its
+// digits.
+fn in_unit(number: Str, kind: Kind, scale: Int) -> Measure {
+  count = millionths(number) else return Measure { kind: :number, number }
+  Measure { kind, number, amount: i128(count) * scale }
+}
+
+fn text_at(pieces: [Piece], at: Int) -> Str { pieces.get(at)?.text else "" }
+
+fn is_number_at(pieces: [Piece], at: Int) -> Bool { pieces.get(at)?.kind == :number }
+
+// Whether nothing lies between this piece and the next.
+fn touches_next(pieces: [Piece], at: Int) -> Bool {
+  pieces.get(at) is some(piece) and pieces.get(at + 1)?.start == piece.end
+}
+
+// Reads a fraction of an inch, such as 3/8, as its decimal places. 230/400 isn't one.
+fn read_fraction(pieces: [Piece], at: Int) -> Text? {
+  if text_at(pieces, at + 1) != "/" { return none }
+  above = try text_at(pieces, at).to_int()
+  below = try text_at(pieces, at + 2).to_int()
+  if below is not 2 | 4 | 8 | 16 | 32 | 64 or not 0 < above < below { return none }
+  (above * million / below).zero_pad(6)
+}
+
+// Reads 40, 3/8, 1 1/2 or 1-1/2, and returns it with the position that follows.
+fn read_magnitude(pieces: [Piece], at: Size) -> (Text, Size) {
+  if read_fraction(pieces, at) is some(places) {
+    return (without_needless_zeros(".{places}"), at + 3)
+  }
+
+  whole = pieces[at].text
+  fraction_at = if text_at(pieces, at + 1) == "-" { at + 2 } else { at + 1 }
+
+  // The 20 in 1/4-20 is a count of threads, and the 10 in #10 is a gauge.
+  is_whole_part = not whole.contains(".")
+    and not (text_at(pieces, at - 1) is "-" | "#" and touches_next(pieces, at - 1))
+  if is_whole_part and read_fraction(pieces, fraction_at) is some(places) {
+    return (without_needless_zeros("{whole}.{places}"), fraction_at + 3)
+  }
+
+  (without_needless_zeros(whole), at + 1)
+}
+
+// Letters that run into a number begin something else, as in "40 A2" or "40 M8". But in "8mmx40"
+// they're a unit and an x.
+fn unit_at(pieces: [Piece], at: Size) -> (Kind, Int)? {
+  piece = try pieces.get(at)
+  if piece.text.strip_suffix("x") is some(name) and is_number_at(pieces, at + 1) {
+    return unit_named(name)
+  }
+
+  if piece.kind is :letters and touches_next(pieces, at) and is_number_at(pieces, at + 1) {
+    return none
+  }
+
+  // The M in "DIN 933 M 8 x 40" isn't meters.
+  is_spaced_thread =
+    piece.text == "m" and is_number_at(pieces, at + 1) and text_at(pieces, at + 2) == "x"
+  if is_spaced_thread { none } else { unit_named(piece.text) }
+}
+
+// A dash is a minus in "regulator -12V", and not in "6204-2RS".
+fn has_minus(pieces: [Piece], at: Size) -> Bool {
+  text_at(pieces, at - 1) == "-"
+    and touches_next(pieces, at - 1)
+    and not touches_next(pieces, at - 2)
+}
+
+fn read_quantity(pieces: [Piece], at: Size) -> Found {
+  (magnitude, end) = read_magnitude(pieces, at)
+  is_negative = has_minus(pieces, at)
+  number = if is_negative { "-{magnitude}" } else { magnitude }
+  first = if is_negative { at - 1 } else { at }
+  match unit_at(pieces, end) {
+    some((kind, scale)) => Found { measure: in_unit(number, kind, scale), first, end: end + 1 }
+    none => Found { measure: Measure { kind: :number, number }, first, end }
+  }
+}
+
+fn read_thread(pieces: [Piece], at: Size) -> Found {
+  diameter = without_needless_zeros(pieces[at + 1].text)
+  has_usual_pitch = text_at(pieces, at + 2) is "x" | "-"
+    and is_number_at(pieces, at + 3)
+    and coarse_pitch(diameter) == without_needless_zeros(pieces[at + 3].text)
+    and unit_at(pieces, at + 4) is none
+  Found {
+    measure: in_unit(diameter, :thread, 1),
+    first: at,
+    end: if has_usual_pitch { at + 4 } else { at + 2 },
+  }
+}
+
+// Whether only an x lies between two measures. It may be stuck to the first one's unit.
+fn is_times(pieces: [Piece], before: Found, after: Found) -> Bool {
+  (after.first == before.end or after.first == before.end + 1)
+    and (text_at(pieces, after.first - 1) == "x"
+      or (after.first == before.end and text_at(pieces, after.first - 1).ends_with("x")))
+}
+
+pub fn find_all(pieces: [Piece]) -> List<Found> {
+  var all = List<Found>(), at: Size = 0
+  while at < pieces.size {
+    is_thread = pieces[at].text == "m" and is_number_at(pieces, at + 1)
+    if not is_thread and not is_number_at(pieces, at) {
+      at += 1
+      continue
+    }
+
+    var found = if is_thread { read_thread(pieces, at) } else { read_quantity(pieces, at) }
+    if all.size > 0 and is_times(pieces, all[all.size - 1], found) {
+      edit before = all[all.size - 1].measure
+
+      // What follows a metric thread is in millimeters.
+      if before.kind is :thread and found.measure.kind is :number {
+        found.measure = in_unit(found.measure.number, :length, 1_000)
+      }
+
+      before.is_dimension = true
+      found.measure.is_dimension = true
+    }
+
+    at = found.end
+    all.push(found)
+  }
+
+  all
+}

@@ -1,0 +1,109 @@
+// Splits a description into runs of letters, numbers and symbols, so that "M8x40" and "m8 X 40"
+// come out the same.
+import text_search
+import unicode
+
+pub type Kind = letters | number | symbol
+
+// `text` is in lower case and has no accents, and a number's decimal mark is a point. `start` and
+// `end` are byte offsets in the description.
+pub data Piece { kind: Kind, text: Text, start: Size, end: Size }
+
+const digits = ascii_set("0123456789")
+
+// Signs that have a plainer spelling: primes, curly quotes, a minus, a dash and a fraction's slash.
+table respelled(char: Char) -> Str? {
+  '×' or '*'               => "x"
+  '\u{2033}' or '\u{201d}' => "\""
+  '\u{2032}' or '\u{2019}' => "'"
+  '\u{2212}' or '\u{2013}' => "-"
+  '\u{2044}'               => "/"
+  else                     => none
+}
+
+table fraction_value(char: Char) -> Str? {
+  '¼'  => ".25"
+  '½'  => ".5"
+  '¾'  => ".75"
+  '⅛'  => ".125"
+  '⅜'  => ".375"
+  '⅝'  => ".625"
+  '⅞'  => ".875"
+  else => none
+}
+
+fn has_digit_at(text: Str, at: Int) -> Bool { text.get(at) is some(byte) and byte.is_digit() }
+
+// A comma groups thousands in 10,000, but is a decimal mark in 1,5 and 0,125.
+fn groups_thousands(text: Str, at: Size, whole: Str) -> Bool {
+  text.get(at) == ',' and text.skip(at + 1, digits) == at + 4 and not whole.starts_with("0")
+}
+
+fn read_number(text: Str, start: Size) -> Piece {
+  var end = text.skip(start, digits), number = copy text[start..end]
+  while groups_thousands(text, end, number) {
+    number.add(text[end + 1..end + 4])
+    end += 4
+  }
+
+  if text.get(end) is some('.' | ',') and has_digit_at(text, end + 1) {
+    places_end = text.skip(end + 1, digits)
+    number.add(".{text[end + 1..places_end]}")
+    end = places_end
+  } else if text.decode_char(end) is some((char, size)) and fraction_value(char) is some(places) {
+    number.add(places)
+    end += size
+  }
+
+  Piece { kind: :number, text: number, start, end }
+}
+
+// The sign for a diameter is a letter to Unicode, but isn't part of a word unless it's inside one.
+fn starts_word(char: Char) -> Bool { unicode.is_letter(char) and char is not 'Ø' | 'ø' }
+
+fn read_letters(text: Str, start: Size) -> Piece {
+  var end = start
+  for char in text[start..].chars {
+    is_accent = char is '\u{300}'..='\u{36f}'
+    if not (unicode.is_letter(char) or is_accent) { break }
+    end += char.utf8_size()
+  }
+
+  letters = text[start..end]
+  folded = if letters.is_ascii() {
+    letters.lower_ascii()
+  } else {
+    text_search.fold(unicode.nfkc(letters)).replace("μ", "u").replace("ω", "ohm")
+  }
+
+  Piece { kind: :letters, text: folded, start, end }
+}
+
+pub fn split(text: Str) -> List<Piece> {
+  var pieces = List<Piece>(), at: Size = 0
+  while text.decode_char(at) is some((char, size)) {
+    // The point belongs to the number in ".5", and not in "No.5".
+    follows_text = pieces.last() is some(last) and last.end == at and last.kind is not :symbol
+    is_bare_point = char == '.'
+      and has_digit_at(text, at + 1)
+      and (not follows_text or pieces.last()?.text == "x")
+
+    piece = if char is '0'..='9' or is_bare_point or fraction_value(char) is not none {
+      read_number(text, at)
+    } else if starts_word(char) {
+      read_letters(text, at)
+    } else {
+      Piece {
+        kind: :symbol,
+        text: "{respelled(char) else text[at..at + size]}",
+        start: at,
+        end: at + size,
+      }
+    }
+
+    at = piece.end
+    if not char.is_space() { pieces.push(piece) }
+  }
+
+  pieces
+}
