@@ -1,0 +1,167 @@
+// What the words in a description mean, and when two of them are the same word.
+
+// Each row has a full form, and then its abbreviations.
+const abbreviation_rows = [
+  "hex: hx hexagon hexagonal",
+  "bolt: blt",
+  "screw: scr scrw",
+  "washer: wshr wsh wash",
+  "head: hd",
+  "socket: skt soc sckt",
+  "countersunk: csk",
+  "socket head cap screw: shcs",
+  "flat: flt",
+  "lock: lk lck locking",
+  "spring: spg sprg",
+  "bearing: brg",
+  "valve: vlv",
+  "gasket: gskt",
+  "bracket: brkt",
+  "coupling: cplg",
+  "elbow: elb",
+  "fitting: ftg",
+  "assembly: assy asm",
+  "cable: cbl",
+  "connector: conn",
+  "switch: sw",
+  "relay: rly",
+  "motor: mtr",
+  "resistor: res",
+  "ceramic: cer",
+  "filter: fltr",
+  "hydraulic: hyd",
+  "pneumatic: pneu",
+  "threaded: thd thrd",
+  "o ring: oring",
+  "zinc: zn zp bzp",
+  "galvanized: galv hdg galvanised",
+  "stainless: ss sst inox",
+  "steel: stl",
+  "aluminum: al alu alum aluminium",
+  "brass: brs",
+  "copper: cu",
+  "nylon: nyl",
+  "nitrile: nbr buna",
+  "viton: fkm fpm",
+  "black: blk",
+  "white: wht",
+  "blue: blu",
+  "green: grn",
+  "yellow: yel ylw",
+  "gray: grey gry",
+  "left: lh",
+  "right: rh",
+  "female: fem",
+  "small: sm sml",
+  "medium: med",
+  "large: lrg",
+  "grade: gr",
+]
+
+// Words that say nothing about which part is meant.
+const filler = Set.of(
+  "and the of for with x by plated pltd finish type size dia diameter long lg hand no".words()
+    .map(word => copy word)
+)
+
+// A part has only one word from each of these groups, so two different ones speak against a match.
+pub table Trait | members: Str {
+  item          | "bolt screw nut washer stud rivet pin bearing belt valve elbow tee gasket hose cable resistor capacitor fuse relay"
+  material      | "steel stainless brass aluminum copper bronze nylon pvc nitrile viton silicone epdm"
+  finish        | "zinc galvanized chrome nickel anodized"
+  color         | "black white red blue green yellow brown gray orange"
+  side          | "left right"
+  position      | "front rear upper lower inner outer"
+  gender        | "male female"
+  size          | "xs small medium large xl xxl"
+}
+
+fn index_abbreviations() -> Map<Text, Text> {
+  var index = Map<Text, Text>()
+  for row in abbreviation_rows {
+    (full, short_forms) = row.cut(':')
+    for short in (short_forms else panic("a row has no colon")).words() { index[short] = full }
+  }
+
+  index
+}
+
+fn index_traits() -> Map<Text, Trait> {
+  var index = Map<Text, Trait>()
+  for group in Trait.all {
+    for member in group.members.words() { index[member] = group }
+  }
+
+  index
+}
+
+const full_forms = index_abbreviations()
+const traits = index_traits()
+
+pub fn trait_of(word: Str) -> Trait? { traits.get(word) }
+
+fn singular(word: Str) -> Str {
+  is_plural = word.size > 3 and word.ends_with("s") and not word.ends_with("ss")
+  if is_plural { word[..word.size - 1] } else { word }
+}
+
+// Returns the words that a run of lower-case letters stands for, which may be none or several.
+pub fn meanings(letters: Str) -> List<Text> {
+  if filler.has(letters) { return [] }
+  full = full_forms.get(letters) else full_forms.get(singular(letters)) else singular(letters)
+  full.words().map(word => copy word)
+}
+
+// Whether at most `limit` letters have to be added, dropped, changed or swapped to turn a into b.
+fn is_within_typos(a: [u8], b: [u8], limit: Int) -> Bool {
+  if (a.size - b.size).abs() > limit { return false }
+  var same: Size = 0
+  while same < a.size and same < b.size and a[same] == b[same] { same += 1 }
+  if same == a.size or same == b.size { return true }
+  if limit == 0 { return false }
+
+  (x, y) = (a[same..], b[same..])
+  is_swapped = x.size > 1 and y.size > 1 and x[0] == y[1] and x[1] == y[0]
+  is_within_typos(x[1..], y[1..], limit - 1)
+    or is_within_typos(x[1..], y, limit - 1)
+    or is_within_typos(x, y[1..], limit - 1)
+    or (is_swapped and is_within_typos(x[2..], y[2..], limit - 1))
+}
+
+table typos_allowed(letter_count: Int) -> Int {
+  0..=3 => 0
+  4..=7 => 1
+  else  => 2
+}
+
+// Whether `short` is the start of `long`, as in "cap" for "capacitor", or keeps its first letter
+// and some of its consonants, as in "grmt" for "grommet".
+fn abbreviates(short: [u8], long: [u8]) -> Bool {
+  if not 3 <= short.size < long.size or short[0] != long[0] { return false }
+  if long.starts_with(short) { return true }
+
+  var rest = long[1..]
+  for letter in short[1..] {
+    if "aeiou".bytes.has(letter) { return false }
+    at = rest.find(letter) else return false
+    rest = rest[at + 1..]
+  }
+
+  true
+}
+
+pub type Guess = typo | abbreviation
+
+// Guesses whether two different words were meant to be the same one.
+pub fn resemblance(a: Str, b: Str) -> Guess? {
+  guess: Guess = if abbreviates(a, b) or abbreviates(b, a) {
+    :abbreviation
+  } else if is_within_typos(a, b, typos_allowed(max(a.size, b.size))) {
+    :typo
+  } else {
+    return none
+  }
+
+  // A belt isn't a misspelled bolt.
+  if traits.has(a) and traits.has(b) { none } else { guess }
+}
