@@ -1,0 +1,287 @@
+// Compares two records, and scores how likely they are to be the same part.
+import ./measures { Measure }
+import ./profile { GivenSize, Profile, Word }
+import ./words
+
+pub type Score = Int where 0 <= it <= 100
+
+pub type Band = sure | likely | possible | doubtful
+
+pub table band(score: Score) -> Band {
+  90..=100 => :sure
+  70..=89  => :likely
+  50..=69  => :possible
+  else     => :doubtful
+}
+
+// The word in the other record that a word matches. With no guess, they mean exactly the same.
+pub data Partner { at: Size, guess: words.Guess? = none }
+
+// How one record's words and sizes fared. `partners` has an entry for each of its words.
+pub data Side { partners: List<Partner?>, lone_sizes: List<GivenSize> }
+
+pub type Agreement = same | different | unknown
+
+pub data Evidence {
+  left: Side,
+  right: Side,
+  // Pairs of sizes, and of words such as two materials, that can't both be true of one part.
+  clashes: List<(GivenSize, GivenSize)>,
+  rivals: List<(words.Trait, Word, Word)>,
+  has_swapped_sizes: Bool,
+  part_number: Agreement,
+  maker: Agreement,
+  maker_number: Agreement,
+}
+
+pub data Comparison { evidence: Evidence, score: Score }
+
+// Matches equal words first, so that a guess never takes another word's partner.
+fn match_words(left: [Word], right: [Word]) -> (List<Partner?>, List<Partner?>) {
+  var of_left =
+    left.map(word => right.find_where(other => other.text == word.text).map(at => Partner { at }))
+  var of_right =
+    right.map(word => left.find_where(other => other.text == word.text).map(at => Partner { at }))
+  match_compounds(left, right, edit of_left, edit of_right)
+  match_compounds(right, left, edit of_right, edit of_left)
+  for i, word in left {
+    for j, other in right {
+      if of_left[i] is not none or of_right[j] is not none { continue }
+      guess = words.resemblance(word.text, other.text) else continue
+      of_left[i] = Partner { at: j, guess }
+      of_right[j] = Partner { at: i, guess }
+    }
+  }
+
+  (of_left, of_right)
+}
+
+// Matches "lockwasher" with "lock washer".
+fn match_compounds(
+  joined: [Word],
+  split: [Word],
+  edit of_joined: [Partner?],
+  edit of_split: [Partner?],
+) {
+  for i, word in joined {
+    for j in 1..split.size {
+      if of_joined[i] is not none or of_split[j - 1] is not none or of_split[j] is not none {
+        continue
+      }
+
+      if word.text.strip_prefix(split[j - 1].text) is some(rest) and rest == split[j].text {
+        of_joined[i] = Partner { at: j }
+        of_split[j - 1] = Partner { at: i }
+        of_split[j] = Partner { at: i }
+      }
+    }
+  }
+}
+
+fn count_agreeing(sizes: [GivenSize], measure: Measure) -> Int {
+  sizes.count(size => size.measure.agrees_with(measure))
+}
+
+// The sizes that `others` lacks, or has fewer times, as 20x3x3 has fewer twenties than 20x20x3.
+fn lone_sizes(sizes: [GivenSize], others: [GivenSize]) -> List<GivenSize> {
+  sizes.filter(size => count_agreeing(others, size.measure) < count_agreeing(sizes, size.measure))
+}
+
+fn contradicts(a: Measure, b: Measure) -> Bool {
+  if a.kind == b.kind { return not a.agrees_with(b) }
+  (a.kind is :number or b.kind is :number) and a.number != b.number
+}
+
+fn find_clashes(left: [GivenSize], right: [GivenSize]) -> List<(GivenSize, GivenSize)> {
+  var clashes = List<(GivenSize, GivenSize)>(), rest = copy right
+  for size in left {
+    at = rest.find_where(
+      other => other.measure.kind == size.measure.kind and contradicts(size.measure, other.measure)
+    )
+      else rest.find_where(other => contradicts(size.measure, other.measure))
+      else continue
+    clashes.push((size, rest.remove(at)))
+  }
+
+  clashes
+}
+
+// The sizes in a column such as Width that the other record's same column doesn't bear out.
+fn disputed_details(details: [GivenSize], others: [GivenSize]) -> List<GivenSize> {
+  details.filter(size => {
+    beside = others.filter(other => other.span.column == size.span.column)
+    not beside.is_empty() and count_agreeing(beside, size.measure) == 0
+  })
+}
+
+// Order matters among dimensions, and among sizes in the same kind of unit, as in "12V to 5V".
+fn is_order_telling(a: Measure, b: Measure) -> Bool {
+  if a.kind is :thread or b.kind is :thread { return a.kind == b.kind }
+  (a.is_dimension and b.is_dimension) or (a.kind == b.kind and a.kind is not :number)
+}
+
+fn has_swapped_sizes(left: [GivenSize], right: [GivenSize]) -> Bool {
+  var is_taken = List.filled(right.size, false), matched = List<(Measure, Size)>()
+  for size in left {
+    for at, other in right {
+      if is_taken[at] or not other.measure.agrees_with(size.measure) { continue }
+      is_swapped = matched.any(
+        ((earlier, earlier_at)) => earlier_at > at
+          and is_order_telling(earlier, size.measure)
+          and is_order_telling(right[earlier_at].measure, other.measure)
+      )
+      if is_swapped { return true }
+      is_taken[at] = true
+      matched.push((size.measure, at))
+      break
+    }
+  }
+
+  false
+}
+
+fn find_rivals(
+  left: [Word],
+  right: [Word],
+  of_left: [Partner?],
+  of_right: [Partner?],
+) -> List<(words.Trait, Word, Word)> {
+  var rivals = List<(words.Trait, Word, Word)>()
+  for i, word in left {
+    if of_left[i] is not none { continue }
+    group = words.trait_of(word.text) else continue
+    for j, other in right {
+      if of_right[j] is none and words.trait_of(other.text) == group {
+        rivals.push((group, word, other))
+      }
+    }
+  }
+
+  rivals
+}
+
+fn agreement(a: Str, b: Str) -> Agreement {
+  if a.is_empty() or b.is_empty() { :unknown } else if a == b { :same } else { :different }
+}
+
+// One maker has many spellings, such as "SKF" and "SKF GmbH".
+fn maker_agreement(a: Str, b: Str) -> Agreement {
+  exact = agreement(a, b)
+  is_respelled = exact is :different
+    and (a.starts_with(b) or b.starts_with(a) or words.resemblance(a, b) is not none)
+  if is_respelled { :same } else { exact }
+}
+
+fn gather(left: Profile, right: Profile) -> Evidence {
+  (of_left, of_right) = match_words(left.words, right.words)
+  left_sizes = lone_sizes(left.sizes, right.sizes)
+  right_sizes = lone_sizes(right.sizes, left.sizes)
+  var clashes = find_clashes(left_sizes, right_sizes)
+  if clashes.is_empty() {
+    clashes = find_clashes(
+      disputed_details(left.details, right.details),
+      disputed_details(right.details, left.details),
+    )
+  }
+
+  Evidence {
+    rivals: find_rivals(left.words, right.words, of_left, of_right),
+    left: Side { partners: of_left, lone_sizes: left_sizes },
+    right: Side { partners: of_right, lone_sizes: right_sizes },
+    clashes,
+    has_swapped_sizes: has_swapped_sizes(left.sizes, right.sizes),
+    part_number: agreement(left.part_number, right.part_number),
+    maker: maker_agreement(left.maker, right.maker),
+    maker_number: agreement(left.maker_number, right.maker_number),
+  }
+}
+
+// Whether a number ties the records together. Two makers may use the same one by chance.
+fn Evidence.has_shared_number(self) -> Bool {
+  @part_number is :same or (@maker_number is :same and @maker is not :different)
+}
+
+fn Side.has_lone_word(self) -> Bool { @partners.any(partner => partner is none) }
+
+table credit(guess: words.Guess?) -> Score {
+  none                => 100
+  some(:typo)         => 85
+  some(:abbreviation) => 80
+}
+
+fn term_count(record: Profile) -> Int { record.words.size + record.sizes.size }
+
+fn matched_points(side: Side, record: Profile) -> Int {
+  side.partners.sum(partner => if partner is some(found) { Int(credit(found.guess)) } else { 0 })
+    + 100 * (record.sizes.size - side.lone_sizes.size)
+}
+
+// Whether there's so little to go on, as with just "hex bolt", that agreeing means little.
+pub fn is_vague(left: Profile, right: Profile) -> Bool {
+  max(term_count(left), term_count(right)) < 3
+}
+
+// The share of both records' words and sizes that have a match, adjusted for makers and numbers.
+fn resemblance(evidence: Evidence, left: Profile, right: Profile) -> Score {
+  terms = term_count(left) + term_count(right)
+  matched = matched_points(evidence.left, left) + matched_points(evidence.right, right)
+  var points = if terms == 0 { 0 } else { matched / terms }
+  if evidence.has_shared_number() { points += (100 - points) * 7 / 10 }
+  if evidence.maker is :different { points = points * 85 / 100 }
+  if evidence.maker_number is :different { points = points * 75 / 100 }
+  points
+}
+
+// The most that a pair can score, however alike it is otherwise. The first case that fits applies.
+fn ceiling(evidence: Evidence, is_vague_pair: Bool) -> Score {
+  is_tied = evidence.has_shared_number()
+  if not evidence.clashes.is_empty() or not evidence.rivals.is_empty() {
+    // A shared number keeps such a pair in the queue, since one record may have a mistake in it.
+    if is_tied { 55 } else { 45 }
+  } else if evidence.has_swapped_sizes {
+    60
+  } else if evidence.left.has_lone_word() and evidence.right.has_lone_word() and not is_tied {
+    65
+  } else if not evidence.left.lone_sizes.is_empty() or not evidence.right.lone_sizes.is_empty() {
+    if is_tied { 85 } else { 75 }
+  } else if is_tied {
+    100
+  } else if is_vague_pair {
+    75
+  } else if evidence.left.has_lone_word() or evidence.right.has_lone_word() {
+    85
+  } else {
+    100
+  }
+}
+
+// Whether `record` gives a metric thread that `other` doesn't.
+spec fn has_own_thread(record: Profile, other: Profile) -> Bool {
+  any size in record.sizes {
+    size.measure.kind is :thread and every theirs in other.sizes {
+      theirs.measure.kind is not :thread or theirs.measure.amount != size.measure.amount
+    }
+  }
+}
+
+spec fn bears_out_sizes(record: Profile, other: Profile) -> Bool {
+  every size in other.sizes {
+    any own in record.sizes { own.measure.agrees_with(size.measure) }
+  }
+}
+
+pub fn compare(left: Profile, right: Profile) -> Comparison {
+  // In a sure match, each record has every size that the other has.
+  claim if band(result.score) is :sure {
+    bears_out_sizes(left, right) and bears_out_sizes(right, left)
+  }
+
+  // An M8 bolt and an M10 bolt never look like a sure match.
+  claim if has_own_thread(left, right) or has_own_thread(right, left) {
+    band(result.score) is not :sure
+  }
+
+  evidence = gather(left, right)
+  score = min(resemblance(evidence, left, right), ceiling(evidence, is_vague(left, right)))
+  Comparison { evidence, score }
+}

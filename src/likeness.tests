@@ -1,0 +1,94 @@
+import ./catalog
+
+// Each record is the cells that follow its part number, with a | between them.
+fn score_of(left: Str, right: Str, headings: Str = "name") -> Score {
+  parts = catalog.parse("sku|{headings}\n1|{left}\n2|{right}\n")
+  (a, b) = (Profile(parts, 0), Profile(parts, 1))
+  expect compare(a, b).score == compare(b, a).score
+  compare(a, b).score
+}
+
+test "abbreviations, typos, word order and units are seen past" {
+  (left, right) = each(
+    ("BOLT HEX M8x40 ZN", "Hex bolt, zinc, M8 x 40"),
+    ("SHCS M6X20 SS", "Socket head cap screw, stainless steel, M6 x 20 mm"),
+    ("Flat wahser M10 zinc plated", "WSHR FLT M10 ZP"),
+    ("lockwasher M8 zinc", "Lock washer, zinc, M8"),
+    ("CAP CER 100NF 50V", "Ceramic capacitor 50 V 0.1µF"),
+    ("BRG BALL 6204-2RS", "Ball bearing 6204 2RS"),
+    ("O-ring 20x3x20 NBR", "oring nitrile 20 x 3 x 20 mm"),
+  )
+  expect band(score_of(left, right)) is :sure
+}
+
+test "a different size, material or side is doubtful" {
+  (left, right) = each(
+    ("Hex bolt, zinc, M8 x 40", "Hex bolt, zinc, M10 x 40"),
+    ("Hex bolt, zinc, M8 x 40", "Hex bolt, zinc, M8 x 45"),
+    ("Hex bolt, zinc, M8 x 10", "Hex bolt, zinc, M10 x 8"),
+    ("Hex bolt M8x40 A2", "Hex bolt M8x40 A4"),
+    ("Ball bearing 6204-2RS", "Ball bearing 6205-2RS"),
+    ("Ball valve brass 1/2\"", "Ball valve brass 1 1/2\""),
+    ("Steel plate 20x20x3", "Steel plate 20x3x3"),
+    ("Hex nut M8 brass", "Hex nut M8 nylon"),
+    ("Door hinge LH 80 mm", "Door hinge RH 80 mm"),
+    ("Work glove, nitrile, small", "Work glove, nitrile, XL"),
+  )
+  expect band(score_of(left, right)) is :doubtful
+}
+
+test "a pair that leaves something open is queued, but isn't sure" {
+  (left, right) = each(
+    ("Hex bolt, zinc, M8 x 40", "Hex bolt, zinc"),
+    ("Hex bolt, zinc, M8 x 40", "Hex bolt, zinc, M8x1x40"),
+    ("Hex nut M8 zinc", "Hex lock nut M8 zinc"),
+    ("Hex bolt M8x40", "Carriage bolt M8x40"),
+    ("Bushing 10x12x20", "Bushing 10x20x12"),
+    ("Converter 12V to 5V", "Converter 5V to 12V"),
+    ("Hex bolt", "Hex bolt"),
+  )
+  expect band(score_of(left, right)) is :likely | :possible
+}
+
+test "blank descriptions aren't alike" { expect score_of("", "") == 0 }
+
+test "a maker's number counts for a lot, but never outweighs a size" {
+  headings = "name|mfr|mpn"
+  expect band(score_of("Bearing|SKF|62-A", "Ball race|SKF GmbH|62a", headings)) is :likely
+  expect band(score_of("Bearing|SKF|62-A", "Ball race|NSK|62a", headings)) is :doubtful
+  expect band(score_of("Bolt M8x40|Acme|1", "Bolt M8x40|Acme|2", headings)) is :likely
+  expect score_of("Bolt M8x40|Acme|B7", "Bolt M10x40|Acme|B7", headings) == 55
+}
+
+test "sizes in columns of their own count" {
+  headings = "name|width|height|thread"
+  expect band(score_of("Plate M8|20|30|", "Plate|20 mm|30 mm|M8", headings)) is :sure
+  expect band(score_of("Plate|20|30|M8", "Plate|20|30|M10", headings)) is :doubtful
+  expect band(score_of("Plate|20|30|M8", "Plate|30|20|M8", headings)) is :doubtful
+}
+
+type Diameter = Int where 1 <= it <= 64
+
+table Phrase | text: Str {
+  bolt       | "bolt"
+  hex        | "HEX"
+  zinc       | "zn"
+  length     | "x 40"
+  standard   | "DIN 933"
+  grade      | "8.8"
+  pack       | "10 pack"
+  eight      | "8"
+  comma      | ", "
+}
+
+test "no wording makes two threads a sure match" (
+  before: List<Phrase>,
+  after: List<Phrase>,
+  a: Diameter,
+  b: Diameter,
+) {
+  (start, end) =
+    (before.map(phrase => phrase.text).join(" "), after.map(phrase => phrase.text).join(" "))
+  score = score_of("{start} M{a} {end}|B7", "{start} M{b} {end}|B7", "name|mpn")
+  expect (band(score) is :sure) == (a == b)
+}
