@@ -1,0 +1,150 @@
+// Finds the pairs that are worth a look, without comparing every record with every other.
+//
+// Each record is filed under keys such as its words and its sizes. It's then scored against the
+// records that share the most with it, where a rare key counts for more than a common one.
+import parallel
+import ./likeness { Score }
+import ./pair { Pair }
+import ./profile { Profile }
+
+pub data Candidate { pair: Pair, score: Score }
+
+// How many records each one is scored against.
+const neighbor_count = 25
+
+// How many entries of the index are read for each record. This keeps the work in step with the
+// catalog's size, by leaving out the commonest keys of a large one.
+const entries_per_record = 8000
+
+const records_per_batch = 512
+
+fn keys_of(record: Profile) -> Set<Text> {
+  var keys = Set<Text>()
+  for word in record.words {
+    // A word with a typo still has one of its ends.
+    keys.extend([
+      "word {word.text}",
+      "start {word.text.first_bytes(3)}",
+      "end {word.text.last_bytes(3)}",
+    ])
+  }
+
+  for size in record.sizes {
+    keys.add("number {size.measure.number}")
+    if size.measure.kind is not :number { keys.add("{size.measure.kind} {size.measure.amount}") }
+  }
+
+  // In a large catalog every word and size is common, but their combinations are still rare.
+  all_words = record.words.map(word => word.text).sorted().join(" ")
+  all_sizes = record.sizes.map(size => size.measure.number).sorted().join(" ")
+  if not record.sizes.is_empty() { keys.add("sizes {all_sizes}") }
+  if not keys.is_empty() { keys.add("all {all_words} {all_sizes}") }
+  if not record.part_number.is_empty() { keys.add("part {record.part_number}") }
+  if not record.maker_number.is_empty() { keys.add("maker {record.maker_number}") }
+  keys
+}
+
+// `holders` lists the records that have a key, in order.
+data Key { holders: List<Size> = [], weight: Int = 0 }
+
+// `keys_by_record` has each record's keys, the rarest first.
+data Index { keys: List<Key>, keys_by_record: List<List<Size>> }
+
+fn Index.new(profiles: [Profile]) -> Index {
+  var ids = Map<Text, Size>(), keys = List<Key>(), keys_by_record = List<List<Size>>()
+  for record, one in profiles {
+    var own = List<Size>()
+    for name in keys_of(one) {
+      id = ids.get_or_insert(name, keys.size)
+      if id == keys.size { keys.push(Key {}) }
+      keys[id].holders.push(record)
+      own.push(id)
+    }
+
+    keys_by_record.push(own)
+  }
+
+  for edit key in keys {
+    rarity = (1.0 + F64(profiles.size) / F64(key.holders.size)).ln()
+    key.weight = (10.0 * rarity).to_int() else panic("a key has at least one holder")
+  }
+
+  for edit own in keys_by_record { own.sort_by_int(id => keys[id].holders.size) }
+  Index { keys, keys_by_record }
+}
+
+// The holders that are closest to a record in the file, for a key that has too many to read.
+fn holders_near(holders: [Size], record: Size) -> [Size] {
+  at = holders.partition_point(holder => holder < record)
+  holders[max(at - entries_per_record / 2, 0)..].first_items(entries_per_record)
+}
+
+// `shared` is scratch space with a zero for each record, and is left that way.
+fn Index.neighbors(self, record: Size, edit shared: [Int]) -> List<Size> {
+  var touched = List<Size>(), entries_read = 0
+  for id in @keys_by_record[record] {
+    key = @keys[id]
+    if key.holders.size == 1 { continue }
+    if entries_read > 0 and entries_read + key.holders.size > entries_per_record { break }
+    entries_read += key.holders.size
+    holders = if key.holders.size > entries_per_record {
+      holders_near(key.holders, record)
+    } else {
+      key.holders[..]
+    }
+
+    for other in holders {
+      if shared[other] == 0 { touched.push(other) }
+      shared[other] += key.weight
+    }
+  }
+
+  // Ties go to the nearest in the file, which links up any number of identical records.
+  var best = List<(Int, Int, Size)>()
+  for other in touched {
+    rank = (-replace(edit shared[other], 0), (other - record).abs(), other)
+    if other == record or (best.size == neighbor_count and rank > best[neighbor_count - 1]) {
+      continue
+    }
+
+    best.insert(best.partition_point(better => better < rank), rank)
+    best.truncate(neighbor_count)
+  }
+
+  best.map(rank => rank.2)
+}
+
+pub fn score(profiles: [Profile], pair: Pair) -> Candidate {
+  Candidate { pair, score: likeness.compare(profiles[pair.first], profiles[pair.second]).score }
+}
+
+fn search_batch(
+  index: Index,
+  profiles: [Profile],
+  first: Size,
+  min_score: Score,
+) -> List<Candidate> {
+  var shared = List.filled(profiles.size, 0), found = List<Candidate>()
+  for record in first..min(first + records_per_batch, profiles.size) {
+    for other in index.neighbors(record, edit shared) {
+      candidate = score(profiles, Pair.of(record, other))
+      if candidate.score >= min_score { found.push(candidate) }
+    }
+  }
+
+  found
+}
+
+// Returns the likeliest pairs first. The `known` ones are included whatever they score.
+pub fn rank(profiles: [Profile], min_score: Score, known: [Pair] = []) -> List<Candidate> {
+  index = Index(profiles)
+  batches = parallel.filled_by(profiles.size.ceil_div(records_per_batch), batch => {
+    search_batch(index, profiles, batch * records_per_batch, min_score)
+  })
+
+  var all = known.map(pair => score(profiles, pair))
+  for batch in take batches { all.append(batch) }
+  all.sort_by(candidate => (-candidate.score, candidate.pair.first, candidate.pair.second))
+  all.dedup()
+  all
+}
