@@ -1,0 +1,198 @@
+// The clerk's decisions, and the clusters that follow from them.
+//
+// A review is worked out afresh from its steps whenever they change, so undoing a step or resuming
+// from a file can't leave anything stale behind.
+import graph
+import ./pair { Pair }
+
+pub type Verdict = same | different | later
+
+// This record's value in this column should survive in its cluster.
+pub data Pick { column: Size, record: Size }
+
+pub data Decision {
+  pair: Pair,
+  verdict: Verdict,
+  at: Moment,
+  // These count only if the verdict is `same`.
+  picks: List<Pick> = [],
+  // The pairs whose earlier verdicts the clerk took back, to settle a conflict with this one.
+  withdrawn: List<Pair> = [],
+}
+
+// One thing that the clerk did, which one undo takes back.
+pub type Step = decide(Decision) | pick(Pick)
+
+// A verdict that still stands, and the position of the step that gave it.
+pub data Ruling { verdict: Verdict, step: Size }
+
+// The records of `apart` are called different, but accepted pairs join each record in `chain` to
+// the next, from one of them to the other.
+pub data Conflict { apart: Pair, chain: List<Size> }
+
+// Whether these labels give the two records of each accepted pair the same one.
+spec fn joins_accepted(labels: [Int], rulings: Map<Pair, Ruling>) -> Bool {
+  every pair, ruling in rulings {
+    pair.second < labels.size
+      and if ruling.verdict is :same { labels[pair.first] == labels[pair.second] }
+  }
+}
+
+// Whether records share a label only where the accepted pairs force them to. That's so if every
+// other way of joining those pairs also puts each record with the one that it's labeled by.
+spec fn joins_nothing_else(labels: [Size], rulings: Map<Pair, Ruling>) -> Bool {
+  every other: List<Int> {
+    if other.size == labels.size and joins_accepted(other, rulings) {
+      every record, label in labels { label < other.size and other[label] == other[record] }
+    }
+  }
+}
+
+// `labels` names each record's cluster by the earliest record in it.
+pub type Review {
+  pub readonly steps: List<Step>,
+  pub readonly rulings: Map<Pair, Ruling>,
+  pub readonly labels: List<Size>,
+}
+  // Every pair that's accepted is merged, and records are merged only by a chain of those.
+  claim joins_accepted(@labels, @rulings)
+  claim joins_nothing_else(@labels, @rulings)
+  // Two records that are called different are never in one cluster.
+  claim every pair, ruling in @rulings {
+    if ruling.verdict is :different { @labels[pair.first] != @labels[pair.second] }
+  }
+
+fn rulings_after(steps: [Step]) -> Map<Pair, Ruling> {
+  var rulings = Map<Pair, Ruling>()
+  for step, action in steps {
+    :decide(decision) = action else continue
+    for pair in decision.withdrawn { _ = rulings.swap_remove(pair) }
+    rulings[decision.pair] = Ruling { verdict: decision.verdict, step }
+  }
+
+  rulings
+}
+
+fn label_clusters(record_count: Size, rulings: Map<Pair, Ruling>) -> List<Size> {
+  require every pair, _ in rulings { pair.second < record_count }
+  claim result.size == record_count
+  claim joins_accepted(result, rulings)
+  claim joins_nothing_else(result, rulings)
+
+  var sets = graph.UnionFind.new()
+  for pair, ruling in rulings {
+    invariant every done, given in rulings {
+      if not _rest.has(done) and given.verdict is :same {
+        sets.smallest_in_set(done.first) == sets.smallest_in_set(done.second)
+      }
+    }
+
+    invariant every other: List<Int> {
+      if other.size == record_count and joins_accepted(other, rulings) {
+        every record in 0..record_count {
+          0 <= sets.smallest_in_set(record) <= record
+            and other[sets.smallest_in_set(record)] == other[record]
+        }
+      }
+    }
+
+    if ruling.verdict is :same { _ = sets.union(pair.first, pair.second) }
+  }
+
+  sets.labels(record_count)
+}
+
+// The shortest run of accepted pairs that leads from one record of `ends` to the other.
+fn chain_between(ends: Pair, rulings: Map<Pair, Ruling>) -> List<Size> {
+  var links = Map<Size, List<Size>>()
+  for pair, ruling in rulings {
+    if ruling.verdict is not :same { continue }
+    links.get_or_insert(pair.first, []).push(pair.second)
+    links.get_or_insert(pair.second, []).push(pair.first)
+  }
+
+  // The search starts at the far end, so that following `toward_end` gives the chain in order.
+  var toward_end = Map.of_pairs([(ends.second, ends.second)]), waiting = Deque<Size>()
+  waiting.push_back(ends.second)
+  while waiting.pop_front() is some(record) {
+    for next in links[record] {
+      if toward_end.has(next) { continue }
+      toward_end[next] = record
+      waiting.push_back(next)
+    }
+  }
+
+  var chain: List<Size> = [ends.first]
+  while chain[chain.size - 1] != ends.second { chain.push(toward_end[chain[chain.size - 1]]) }
+  chain
+}
+
+// Fails with a Conflict if the steps contradict each other.
+pub fn Review.new(record_count: Size, take steps: List<Step> = []) -> Review {
+  claim if succeeds {
+    result.steps == old steps and result.labels.size == record_count
+  }
+
+  rulings = rulings_after(steps)
+  labels = label_clusters(record_count, rulings)
+  for pair, ruling in rulings {
+    if ruling.verdict is :different and labels[pair.first] == labels[pair.second] {
+      fail Conflict { apart: pair, chain: chain_between(pair, rulings) }
+    }
+  }
+
+  Review { steps, rulings, labels }
+}
+
+pub fn Review.add(edit self, take step: Step) {
+  // A step that would cause a conflict changes nothing.
+  claim if fails { identical(self, old self) } else { @steps == old @steps + [old step] }
+
+  self = Review(@labels.size, (copy @steps) + [step])
+}
+
+// Takes back the last step and returns it. It can fail only if a saved review was edited by hand.
+pub fn Review.undo(edit self) -> Step? {
+  claim if succeeds {
+    if result is some(step) { @steps + [step] == old @steps } else { (old @steps).is_empty() }
+  }
+
+  var steps = copy @steps
+  last = try steps.pop()
+  self = Review(@labels.size, steps)
+  last
+}
+
+pub fn Review.verdict(self, pair: Pair) -> Verdict? { @rulings.get(pair)?.verdict }
+
+// The decision that gave a pair its standing verdict.
+pub fn Review.decision(self, pair: Pair) -> Decision? {
+  ruling = try @rulings.get(pair)
+  :decide(decision) = @steps[ruling.step] else panic("a ruling comes from a decision")
+  decision
+}
+
+pub fn Review.is_joined(self, pair: Pair) -> Bool { @labels[pair.first] == @labels[pair.second] }
+
+// The records in the same cluster as either record of a pair, in the file's order.
+pub fn Review.members_around(self, pair: Pair) -> List<Size> {
+  var members = List<Size>()
+  for record, label in @labels {
+    if label == @labels[pair.first] or label == @labels[pair.second] { members.push(record) }
+  }
+
+  members
+}
+
+// The picks that count, oldest first.
+pub fn Review.picks(self) -> List<Pick> {
+  var picks = List<Pick>()
+  for step in @steps {
+    match step {
+      :decide(decision) => if decision.verdict is :same { picks.extend(decision.picks) }
+      :pick(pick) => picks.push(pick)
+    }
+  }
+
+  picks
+}
