@@ -1,0 +1,105 @@
+// Decides whose value survives in each field of a cluster.
+import ./catalog { Catalog }
+import ./review { Pick, Review }
+
+// Without a pick, the longest description survives, since it has the fewest abbreviations. In any
+// other column it's the earliest value that isn't blank.
+fn usual_source(parts: Catalog, members: [Size], column: Size) -> Size {
+  require members.size > 0
+
+  var best = members[0]
+  for record in members {
+    (value, best_value) = (parts.cell(record, column).trim(), parts.cell(best, column).trim())
+    can_improve = best_value.is_empty() or parts.columns[column].role is :description
+    if can_improve and value.size > best_value.size { best = record }
+  }
+
+  best
+}
+
+// Returns the member whose value survives in a column.
+pub fn source(parts: Catalog, members: [Size], picks: [Pick], column: Size) -> Size {
+  require members.size > 0
+  claim members.has(result)
+
+  // The clerk's latest pick among these members wins.
+  claim every at, pick in picks {
+    is_latest = every later in picks[at + 1..] {
+      later.column != column or not members.has(later.record)
+    }
+
+    if pick.column == column and members.has(pick.record) and is_latest { result == pick.record }
+  }
+
+  match picks.last_where(pick => pick.column == column and members.has(pick.record)) {
+    some(pick) => pick.record
+    none => usual_source(parts, members, column)
+  }
+}
+
+// One row of the clean catalog. `sources` says which member each column's value comes from.
+pub data Cluster { members: List<Size>, sources: List<Size> }
+
+pub fn Cluster.new(parts: Catalog, take members: List<Size>, picks: [Pick]) -> Cluster {
+  require members.size > 0
+  claim result.members == old members and result.sources.size == parts.columns.size
+  claim every record in result.sources { result.members.has(record) }
+
+  sources = List.filled_by(parts.columns.size, column => source(parts, members, picks, column))
+  Cluster { members, sources }
+}
+
+pub fn Cluster.value(self, parts: Catalog, column: Size) -> Str {
+  parts.cell(@sources[column], column)
+}
+
+// Lists the records that have each label.
+fn members_by_label(labels: [Size]) -> List<List<Size>> {
+  claim result.size == labels.size
+  claim every record, label in labels { label < result.size and result[label].has(record) }
+  claim every label, members in result {
+    every record in members { record < labels.size and labels[record] == label }
+  }
+
+  var groups = List.filled(labels.size, List<Size>())
+  for record, label in labels { groups[label].push(record) }
+  groups
+}
+
+spec fn is_within_one_cluster(cluster: Cluster, labels: [Size]) -> Bool {
+  every record in cluster.members {
+    every from in cluster.sources {
+      record < labels.size and from < labels.size and labels[from] == labels[record]
+    }
+  }
+}
+
+// Returns every cluster, even of one record, in the order of their earliest records.
+pub fn clusters(parts: Catalog, decisions: Review) -> List<Cluster> {
+  // No record is lost.
+  claim every record in 0..decisions.labels.size {
+    any cluster in result { cluster.members.has(record) }
+  }
+
+  // Each value in a row comes from a record that the review has put with all of that row's members.
+  claim every cluster in result { is_within_one_cluster(cluster, decisions.labels) }
+
+  var picks = List.filled(decisions.labels.size, List<Pick>())
+  for pick in decisions.picks() { picks[decisions.labels[pick.record]].push(pick) }
+
+  groups = members_by_label(decisions.labels)
+  var all = List<Cluster>()
+  for label, members in groups {
+    invariant every record, own in decisions.labels {
+      if own < label {
+        any cluster in all { cluster.members.has(record) }
+      }
+    }
+
+    invariant every cluster in all { is_within_one_cluster(cluster, decisions.labels) }
+
+    if members.size > 0 { all.push(Cluster(parts, members, picks[label])) }
+  }
+
+  all
+}

@@ -1,0 +1,41 @@
+import ./pair { Pair }
+import ./review { Decision, Step, Verdict }
+
+const bolts = "sku,name,bin\n,BLT M8, \nB,\"Hex bolt, M8\",7\nC,Nut,1\nD,Bolt M8,12\n"
+
+fn decide(a: Size, b: Size, verdict: Verdict, take picks: List<Pick> = []) -> Step {
+  :decide(Decision { pair: Pair.of(a, b), verdict, at: Moment.epoch(), picks })
+}
+
+fn rows_after(take steps: List<Step>) -> List<Text> {
+  parts = catalog.parse(bolts)
+  clusters(parts, Review(4, steps)).map(cluster => {
+    List.filled_by(3, column => copy cluster.value(parts, column)).join("|")
+  })
+}
+
+test "the longest description and the earliest values survive" {
+  expect rows_after([decide(0, 1, :same), decide(1, 3, :same)]) == ["B|Hex bolt, M8|7", "C|Nut|1"]
+}
+
+test "the latest pick wins, even of a blank, and outlasts a later merge" {
+  steps: List<Step> = [
+    decide(0, 3, :same, [Pick { column: 1, record: 0 }, Pick { column: 2, record: 3 }]),
+    :pick(Pick { column: 2, record: 0 }),
+    decide(1, 3, :same),
+  ]
+  expect rows_after(steps) == ["B|BLT M8| ", "C|Nut|1"]
+}
+
+test "a pick on a postponed pair doesn't count" {
+  steps: List<Step> = [decide(1, 3, :same), decide(2, 3, :later, [Pick { column: 2, record: 3 }])]
+  expect rows_after(steps)[1] == "B|Hex bolt, M8|7"
+}
+
+test "a record that leaves a cluster takes its values with it" {
+  steps: List<Step> = [
+    decide(1, 3, :same, [Pick { column: 2, record: 3 }]),
+    decide(1, 3, :different),
+  ]
+  expect rows_after(steps) == rows_after([])
+}
