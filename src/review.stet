@@ -3,6 +3,7 @@
 // A review is worked out afresh from its steps whenever they change, so undoing a step or resuming
 // from a file can't leave anything stale behind.
 import graph
+import json { Json }
 import ./pair { Pair }
 
 pub type Verdict = same | different | later
@@ -22,6 +23,8 @@ pub data Decision {
 
 // One thing that the clerk did, which one undo takes back.
 pub type Step = decide(Decision) | pick(Pick)
+
+pub Step is Json
 
 // A verdict that still stands, and the position of the step that gave it.
 pub data Ruling { verdict: Verdict, step: Size }
@@ -142,6 +145,10 @@ pub fn Review.new(record_count: Size, take steps: List<Step> = []) -> Review {
   }
 
   Review { steps, rulings, labels }
+}
+
+pub fn Review.empty(record_count: Size) -> Review {
+  Review(record_count) catch _ { panic("there's no conflict without steps") }
 }
 
 pub fn Review.add(edit self, take step: Step) {

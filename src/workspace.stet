@@ -1,0 +1,84 @@
+// The folder that holds a review and its clean copies. Nothing else in the program writes a file.
+import codec
+import file_trees
+import io
+import json { Json }
+import sha256
+import system
+import ./catalog { Catalog }
+import ./clean_copy { File }
+import ./review { Pick, Review, Step }
+
+// Steps name records by position, so they only mean something for the very same catalog.
+data Saved { catalog_sha256: Text, steps: List<Step> }
+
+Saved is Json { is_saved = true }
+
+pub type Refusal = in_use | other_catalog | damaged(Text)
+
+pub fn Refusal.message(self) -> Text {
+  match self {
+    :in_use => "another copy of this program is using it"
+    :other_catalog => "its review is of another catalog, or of this one before it was changed"
+    :damaged(reason) => "its review.json is damaged: {reason}"
+  }
+}
+
+// The lock is held for as long as this exists, so that two reviews can't overwrite each other.
+pub type Workspace { pub readonly folder: Path, catalog_sha256: Text, _lock: io.Lock }
+
+pub fn open(take folder: Path, catalog_bytes: [u8]) -> Workspace {
+  io.make_folders(folder)
+  lock = io.lock("{folder}/", 0s) catch io.Error { reason: :busy, .. } { fail Refusal.in_use }
+  Workspace { folder, catalog_sha256: codec.hex(sha256.sha256(catalog_bytes)), _lock: lock }
+}
+
+fn is_in_catalog(pick: Pick, parts: Catalog) -> Bool {
+  pick.record < parts.records.size and pick.column < parts.columns.size
+}
+
+fn fits_catalog(step: Step, parts: Catalog) -> Bool {
+  match step {
+    :pick(pick) => is_in_catalog(pick, parts)
+    :decide(decision) => decision.pair.second < parts.records.size
+      and decision.withdrawn.all(pair => pair.second < parts.records.size)
+      and decision.picks.all(pick => is_in_catalog(pick, parts))
+  }
+}
+
+// Returns the review as it was left, or a new one if there's none.
+pub fn Workspace.load_review(self, parts: Catalog) -> Review {
+  contents = io.read("{@folder}/review.json") catch io.Error { reason: :missing, .. } {
+    return Review.empty(parts.records.size)
+  }
+
+  saved = json.decode_saved<Saved>(contents) catch e { fail Refusal.damaged("{e}") }
+  if saved.catalog_sha256 != @catalog_sha256 { fail Refusal.other_catalog }
+  if not saved.steps.all(step => fits_catalog(step, parts)) {
+    fail Refusal.damaged("it names a record or a column that isn't in the catalog")
+  }
+
+  Review(parts.records.size, saved.steps) catch _ {
+    fail Refusal.damaged("its answers contradict each other")
+  }
+}
+
+pub fn Workspace.save_review(self, decisions: Review) {
+  io.save("{@folder}/review.json", json.encode(Saved {
+    catalog_sha256: @catalog_sha256,
+    steps: decisions.steps,
+  }))
+}
+
+// Saves the files in a new folder and returns its path. The folder appears whole or not at all, so
+// a catalog never lies beside another save's map, and nothing is overwritten.
+pub fn Workspace.save_clean_copy(self, files: [File]) -> Text {
+  numbers = io.list_names(@folder).filter_map(name => name.strip_prefix("clean-")?.to_u64())
+  destination: Path = "{@folder}/clean-{i128(numbers.max() else 0) + 1}"
+  options = system.TreeOptions { max_total_bytes: Size.largest(), mode: 0o666 }
+  file_trees.save_tree_with(destination, options, (edit tree) => {
+    for file in files { tree.add_file(file.name, fill: add => add(file.contents)) }
+  })
+
+  destination.display()
+}

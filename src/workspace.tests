@@ -1,0 +1,71 @@
+import system { FakeDisk }
+import unix { FakeProcess }
+import ./pair { Pair }
+import ./review { Decision, Verdict }
+
+with Fs, Disk, FileInfo, FileControl = FakeDisk.new(), Process = FakeProcess.new()
+
+const nuts = "sku,name\nA,nut\nB,nut\nC,nut\n"
+
+fn decide(a: Size, b: Size, verdict: Verdict) -> Step {
+  picks: List<Pick> = [Pick { column: 1, record: b }]
+  :decide(Decision { pair: Pair.of(a, b), verdict, at: Moment.epoch(), picks })
+}
+
+fn resume(text: Str = nuts) -> Review { open("work", text).load_review(catalog.parse(text)) }
+
+test "a review is resumed as it was left, but only on the same catalog" {
+  expect resume().steps.is_empty()
+  decisions =
+    Review(3, [decide(0, 1, :same), decide(1, 2, :later), :pick(Pick { column: 0, record: 1 })])
+  open("work", nuts).save_review(decisions)
+  expect resume() == decisions
+  expect resume(nuts.replace("C", "D")) fails Refusal.other_catalog
+}
+
+test "a damaged review is refused" {
+  steps: List<Step> = [decide(0, 1, :same), decide(1, 2, :same), decide(0, 2, :later)]
+  open("work", nuts).save_review(Review(3, steps))
+  (good, bad) = each(
+    ("later", "different"),
+    (`"second":2`, `"second":3`),
+    (`"second":1`, `"second":0`),
+    (`"column":1`, `"column":2`),
+    ("]}", ""),
+  )
+  io.save("work/review.json", io.read_text("work/review.json").replace(good, bad))
+  expect resume() fails Refusal.damaged(_)
+}
+
+test "a power cut during a save leaves the old review or the new one" {
+  (before, after) = (Review(3, [decide(0, 1, :same)]), Review(3, [decide(0, 1, :different)]))
+  open("work", nuts).save_review(before)
+  Disk.power_loss_after = each(0..10)
+  var is_saved = true
+  open("work", nuts).save_review(after) catch _ { is_saved = false }
+  Disk.restart(each(0..5))
+  expect resume() == after or (not is_saved and resume() == before)
+}
+
+test "each clean copy gets a folder of its own" {
+  space = open("work", nuts)
+  expect space.save_clean_copy([File { name: "a", contents: "one" }]) == "work/clean-1"
+  expect space.save_clean_copy([File { name: "a", contents: "two" }]) == "work/clean-2"
+  expect io.read_text("work/clean-1/a") == "one" and io.read_text("work/clean-2/a") == "two"
+}
+
+test "a power cut leaves all of a clean copy or none of it" {
+  space = open("work", nuts)
+  Disk.power_loss_after = each(0..20)
+  _ = space.save_clean_copy([
+    File { name: "a", contents: "one" },
+    File { name: "b", contents: "two" },
+  ]) catch _ {
+    ""
+  }
+
+  Disk.restart(each(0..5))
+  if io.exists("work/clean-1") {
+    expect io.read_text("work/clean-1/a") == "one" and io.read_text("work/clean-1/b") == "two"
+  }
+}
