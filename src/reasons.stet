@@ -1,0 +1,159 @@
+// Spells out a comparison for the clerk, and says which parts of each record to color.
+import ./catalog { Catalog }
+import ./likeness { Agreement, Evidence, Side }
+import ./pair { Pair }
+import ./profile { Profile, Span }
+
+// `alike` is a match that was guessed, and `lone` is something that only one record says.
+pub type Tone = agrees | alike | lone | clashes
+
+pub data Reason { tone: Tone, text: Text }
+pub data Mark { span: Span, tone: Tone }
+
+// The reasons against a match come first. A later mark covers an earlier one.
+pub data Explanation { reasons: List<Reason>, left_marks: List<Mark>, right_marks: List<Mark> }
+
+// One record of the pair, with how it fared.
+data Half { cells: [Text], profile: read Profile, side: read Side }
+
+fn Half.quote(self, span: Span) -> Str { @cells[span.column][span.start..span.end] }
+
+fn Half.marks(self) -> List<Mark> {
+  var marks = @profile.sizes.map(size => Mark { span: size.span, tone: :agrees })
+  for at, word in @profile.words {
+    if @side.partners[at] is some(partner) {
+      marks.push(Mark {
+        span: word.span,
+        tone: if partner.guess is none { :agrees } else { :alike },
+      })
+    }
+  }
+
+  for span in @lone_spans() { marks.push(Mark { span, tone: :lone }) }
+  marks
+}
+
+fn Half.lone_spans(self) -> List<Span> {
+  var spans = @side.lone_sizes.map(size => size.span)
+  for at, word in @profile.words {
+    if @side.partners[at] is none { spans.push_unique(word.span) }
+  }
+
+  spans
+}
+
+fn Explanation.add_list(edit self, tone: Tone, title: Str, items: [Text]) {
+  if not items.is_empty() {
+    @reasons.push(Reason { tone, text: "{title}: {items.join(", ")}" })
+  }
+}
+
+fn Explanation.add_clash(edit self, what: Str, left: Half, a: Span, right: Half, b: Span) {
+  @reasons.push(Reason {
+    tone: :clashes,
+    text: "Different {what}: {left.quote(a)} vs {right.quote(b)}",
+  })
+
+  @left_marks.push(Mark { span: a, tone: :clashes })
+  @right_marks.push(Mark { span: b, tone: :clashes })
+}
+
+// Leaves out what's already been reported as a clash.
+fn lone_terms(half: Half, marks: [Mark]) -> List<Text> {
+  half.lone_spans()
+    .filter(span => not marks.has(Mark { span, tone: :clashes }))
+    .map(span => copy half.quote(span))
+}
+
+fn Explanation.add_doubts(edit self, evidence: Evidence, left: Half, right: Half) {
+  for (a, b) in evidence.clashes {
+    what = if a.measure.kind == b.measure.kind { a.measure.kind.noun } else { "size" }
+    @add_clash(what, left, a.span, right, b.span)
+  }
+
+  for (group, a, b) in evidence.rivals { @add_clash(group.name, left, a.span, right, b.span) }
+  if evidence.has_swapped_sizes {
+    @reasons.push(Reason { tone: :clashes, text: "The sizes are in a different order" })
+  }
+
+  @add_list(:lone, "Only on the left", lone_terms(left, @left_marks))
+  @add_list(:lone, "Only on the right", lone_terms(right, @right_marks))
+  if likeness.is_vague(left.profile, right.profile) {
+    @reasons.push(Reason { tone: :lone, text: "The descriptions say very little" })
+  }
+}
+
+fn Explanation.add_identifiers(edit self, evidence: Evidence) {
+  findings: [(Agreement, Str); 2] = [
+    (evidence.maker, "maker"),
+    (evidence.maker_number, "maker's number"),
+  ]
+  @add_list(
+    :lone,
+    "Not the same",
+    findings.filter(found => found.0 is :different).map(found => copy found.1),
+  )
+  var same = findings.filter(found => found.0 is :same).map(found => copy found.1)
+  if evidence.part_number is :same { same.push("part number") }
+  @add_list(:agrees, "Also the same", same)
+}
+
+fn Explanation.add_matches(edit self, left: Half, right: Half) {
+  var sizes = List<Text>()
+  for size in left.profile.sizes {
+    if left.side.lone_sizes.has(size) { continue }
+    other = right.profile.sizes.first_where(one => one.measure.agrees_with(size.measure))
+      else panic("a size that isn't lone has a match")
+    (a, b) = (left.quote(size.span), right.quote(other.span))
+    sizes.push(if size.measure.number == other.measure.number { copy a } else { "{a} = {b}" })
+  }
+
+  var same = List<Text>(), typos = List<Text>(), shortened = List<Text>(), places = List<Size>()
+  for at, word in left.profile.words {
+    partner = left.side.partners[at] else continue
+    places.push(partner.at)
+    (a, b) = (left.quote(word.span), right.quote(right.profile.words[partner.at].span))
+    match partner.guess {
+      some(:typo) => typos.push("{a} ~ {b}")
+      some(:abbreviation) => shortened.push("{a} ~ {b}")
+      none =>
+        same.push_unique(if a.equals_no_case_ascii(b) { a.lower_ascii() } else { "{a} = {b}" })
+    }
+  }
+
+  @add_list(:agrees, "Same sizes", sizes)
+  @add_list(:agrees, if places.is_sorted() { "Same words" } else { "Same words, reordered" }, same)
+  @add_list(:alike, "Likely typos", typos)
+  @add_list(:alike, "Likely abbreviations", shortened)
+}
+
+pub fn explain(parts: Catalog, profiles: [Profile], pair: Pair, evidence: Evidence) -> Explanation {
+  left = Half {
+    cells: parts.records[pair.first].cells,
+    profile: profiles[pair.first],
+    side: evidence.left,
+  }
+
+  right = Half {
+    cells: parts.records[pair.second].cells,
+    profile: profiles[pair.second],
+    side: evidence.right,
+  }
+
+  var explanation = Explanation {
+    reasons: [],
+    left_marks: left.marks(),
+    right_marks: right.marks(),
+  }
+
+  explanation.add_doubts(evidence, left, right)
+  explanation.add_matches(left, right)
+  explanation.add_identifiers(evidence)
+  explanation.reasons.sort_by_int(reason => match reason.tone {
+    :clashes => 0
+    :lone => 1
+    :agrees | :alike => 2
+  })
+
+  explanation
+}

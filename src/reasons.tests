@@ -1,0 +1,34 @@
+fn explained(text: Str) -> Explanation {
+  parts = catalog.parse(text)
+  profiles = [Profile(parts, 0), Profile(parts, 1)]
+  explain(parts, profiles, Pair.of(0, 1), likeness.compare(profiles[0], profiles[1]).evidence)
+}
+
+test "a match is spelled out" {
+  explanation =
+    explained("sku|name|mfr\n1|BOLT HEX M8x40 ZN|ACME\n2|Hex bolr, zinc, M8 x 4 cm|Acme\n")
+  expect explanation.reasons.map(reason => reason.text) == [
+    "Same sizes: M8, 40 = 4 cm",
+    "Same words, reordered: hex, ZN = zinc",
+    "Likely typos: BOLT ~ bolr",
+    "Also the same: maker",
+  ]
+}
+
+test "what speaks against a match comes first, and is marked" {
+  explanation = explained("sku|name|mpn\n1|Nut M8 brass|A\n2|Wing nut M10 nylon|B\n")
+  expect explanation.reasons.map(reason => reason.text) == [
+    "Different thread: M8 vs M10",
+    "Different material: brass vs nylon",
+    "Only on the right: Wing",
+    "Not the same: maker's number",
+    "Same words: nut",
+  ]
+  expect explanation.right_marks.last_where(mark => mark.span.start == 9)?.tone == :clashes
+}
+
+test "any two descriptions can be explained" (left: Text, right: Text) {
+  dialect = catalog.parse("sku,name\n").dialect
+  expect not explained(dialect.write([["sku", "name"], ["1", left], ["2", right]])).reasons
+    .is_empty()
+}
