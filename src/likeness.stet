@@ -201,6 +201,8 @@ fn Evidence.has_shared_number(self) -> Bool {
   @part_number is :same or (@maker_number is :same and @maker is not :different)
 }
 
+pub fn Evidence.is_contradictory(self) -> Bool { not @clashes.is_empty() or not @rivals.is_empty() }
+
 fn Side.has_lone_word(self) -> Bool { @partners.any(partner => partner is none) }
 
 table credit(guess: words.Guess?) -> Score {
@@ -235,7 +237,7 @@ fn resemblance(evidence: Evidence, left: Profile, right: Profile) -> Score {
 // The most that a pair can score, however alike it is otherwise. The first case that fits applies.
 fn ceiling(evidence: Evidence, is_vague_pair: Bool) -> Score {
   is_tied = evidence.has_shared_number()
-  if not evidence.clashes.is_empty() or not evidence.rivals.is_empty() {
+  if evidence.is_contradictory() {
     // A shared number keeps such a pair in the queue, since one record may have a mistake in it.
     if is_tied { 55 } else { 45 }
   } else if evidence.has_swapped_sizes {

@@ -1,0 +1,270 @@
+// The clerk's work: the queue, the pair in hand, and what each answer does. It knows nothing about
+// the screen or the disk.
+import ./catalog { Catalog }
+import ./likeness { Score }
+import ./merge { Cluster }
+import ./pair { Pair }
+import ./profile { Profile }
+import ./ranking { Candidate }
+import ./reasons { Explanation }
+import ./review { Conflict, Decision, Pick, Review, Step, Verdict }
+
+// A pair is `joined` if other accepted pairs have put its records in one cluster.
+pub type Status = open | postponed | same | joined | different
+
+pub data Progress { open: Size = 0, postponed: Size = 0, merged_away: Size = 0 }
+
+// The pair in hand.
+pub data Focus {
+  pair: Pair,
+  score: Score,
+  explanation: Explanation,
+  // The cluster that accepting the pair would make.
+  merged: Cluster,
+  // Picks that will be recorded with the answer. Undo can take back all but the first `held`.
+  draft: List<Pick>,
+  held: Size,
+  // Two records, one from each side's cluster, that were called different or that look it.
+  called_different: Pair?,
+  mismatch: Pair?,
+}
+
+// An answer that's waiting for a conflict to be settled.
+pub data Dispute { decision: Decision, conflict: Conflict }
+
+// The verdicts that can't all stand: each link of the chain, and then the one between its ends.
+pub fn Dispute.pairs(self) -> List<Pair> {
+  chain = @conflict.chain
+  List.filled_by(chain.size - 1, at => Pair.of(chain[at], chain[at + 1])) + [@conflict.apart]
+}
+
+pub type Desk {
+  pub readonly parts: Catalog,
+  profiles: List<Profile>,
+  pub readonly queue: List<Candidate>,
+  pub readonly decisions: Review,
+  // This goes up whenever `decisions` changes.
+  pub readonly revision: Int = 0,
+  pub readonly progress: Progress = Progress {},
+  pub readonly focus: Focus? = none,
+  pub readonly dispute: Dispute? = none,
+  // What just happened, for the status line.
+  pub notice: Text = "",
+}
+
+pub fn Desk.new(take parts: Catalog, take decisions: Review, min_score: Score) -> Desk {
+  profiles = List.filled_by(parts.records.size, record => Profile(parts, record))
+  var known = List<Pair>()
+  for step in decisions.steps {
+    if step is :decide(decision) { known.push(decision.pair) }
+  }
+
+  var desk = Desk { queue: ranking.rank(profiles, min_score, known), parts, profiles, decisions }
+  desk.count_progress()
+  desk.advance()
+  desk
+}
+
+pub fn Desk.status(self, pair: Pair) -> Status {
+  match @decisions.verdict(pair) {
+    some(:same) => :same
+    some(:different) => :different
+    some(:later) => if @decisions.is_joined(pair) { :joined } else { :postponed }
+    none => if @decisions.is_joined(pair) { :joined } else { :open }
+  }
+}
+
+// A record's part number, or its line if it has none.
+pub fn Desk.name(self, record: Size) -> Text {
+  number = @parts.part_number(record)
+  if number.is_blank() { "line {@parts.records[record].line}" } else { number }
+}
+
+pub fn Desk.names(self, pair: Pair) -> Text { "{@name(pair.first)} and {@name(pair.second)}" }
+
+fn Desk.count_progress(edit self) {
+  var progress = Progress {}
+  for candidate in @queue {
+    status = @status(candidate.pair)
+    if status is :open { progress.open += 1 }
+    if status is :postponed { progress.postponed += 1 }
+  }
+
+  for record, label in @decisions.labels {
+    if label != record { progress.merged_away += 1 }
+  }
+
+  @progress = progress
+}
+
+fn Desk.note_change(edit self) {
+  @revision += 1
+  @count_progress()
+}
+
+fn Desk.find_called_different(self, pair: Pair) -> Pair? {
+  labels = @decisions.labels
+  sides = [labels[pair.first], labels[pair.second]]
+  for other, ruling in @decisions.rulings {
+    is_across = sides.has(labels[other.first]) and sides.has(labels[other.second])
+    if ruling.verdict is :different and is_across and other != pair { return other }
+  }
+
+  none
+}
+
+// A record that gives no thread matches both M8 and M10, so the rest of each cluster counts too.
+fn Desk.find_mismatch(self, pair: Pair, members: [Size]) -> Pair? {
+  if @decisions.is_joined(pair) { return none }
+  left = members.filter(record => @decisions.labels[record] == @decisions.labels[pair.first])
+  right = members.filter(record => @decisions.labels[record] == @decisions.labels[pair.second])
+  for a in left {
+    for b in right {
+      evidence = likeness.compare(@profiles[a], @profiles[b]).evidence
+      if evidence.is_contradictory() and Pair.of(a, b) != pair { return Pair.of(a, b) }
+    }
+  }
+
+  none
+}
+
+fn Desk.show(edit self, pair: Pair, take draft: List<Pick>, held: Size) {
+  comparison = likeness.compare(@profiles[pair.first], @profiles[pair.second])
+  members = @decisions.members_around(pair)
+  @focus = Focus {
+    pair,
+    score: comparison.score,
+    explanation: reasons.explain(@parts, @profiles, pair, comparison.evidence),
+    called_different: @find_called_different(pair),
+    mismatch: @find_mismatch(pair, members),
+    merged: Cluster(@parts, members, @decisions.picks() + draft),
+    draft,
+    held,
+  }
+}
+
+// The picks that were made before a pair was postponed.
+fn Desk.postponed_picks(self, pair: Pair) -> List<Pick> {
+  if @status(pair) is :postponed { @decisions.decision(pair)?.picks else [] } else { [] }
+}
+
+pub fn Desk.open(edit self, pair: Pair) {
+  picks = @postponed_picks(pair)
+  @show(pair, picks, picks.size)
+}
+
+// Goes to the likeliest open pair, or else to the one that was postponed longest ago.
+fn Desk.advance(edit self) {
+  next = @queue.first_where(candidate => @status(candidate.pair) is :open)?.pair
+    else @queue
+      .filter(candidate => @status(candidate.pair) is :postponed)
+      .min_by(candidate => @decisions.rulings[candidate.pair].step)?.pair
+  if next is some(pair) { @open(pair) } else { @focus = none }
+}
+
+table past_tense(verdict: Verdict) -> Str {
+  :same      => "Accepted"
+  :different => "Rejected"
+  :later     => "Postponed"
+}
+
+fn Desk.attempt(edit self, take decision: Decision) {
+  @decisions.add(:decide(decision)) catch conflict {
+    @dispute = Dispute { decision, conflict }
+    return
+  }
+
+  @dispute = none
+  @notice = "{past_tense(decision.verdict)} {@names(decision.pair)}."
+  if not decision.withdrawn.is_empty() {
+    @notice.add(" Took back {decision.withdrawn.size.with_noun("answer", "answers")}.")
+  }
+
+  @note_change()
+  @advance()
+}
+
+pub fn Desk.answer(edit self, verdict: Verdict, now: Moment) {
+  focus = @focus else return
+  if verdict is not :later and @decisions.verdict(focus.pair) == verdict {
+    @notice = "Left {@names(focus.pair)} as they were."
+    @advance()
+  } else {
+    @attempt(Decision { pair: focus.pair, verdict, at: now, picks: focus.draft })
+  }
+}
+
+// Takes back one of the dispute's verdicts. If that's an earlier one, the new answer is tried
+// again, and may meet another conflict. Nothing is recorded until all of them are settled.
+pub fn Desk.settle(edit self, withdrawn: Pair) {
+  dispute = @dispute else return
+  if withdrawn == dispute.decision.pair { return @drop_dispute() }
+  @attempt(Decision { ..dispute.decision, withdrawn: dispute.decision.withdrawn + [withdrawn] })
+}
+
+pub fn Desk.drop_dispute(edit self) {
+  @dispute = none
+  @notice = "Nothing was changed."
+}
+
+// A merged part has to keep a part number, or the map would lead nowhere.
+pub fn Desk.can_survive(self, pick: Pick) -> Bool {
+  pick.column != @parts.number_column or not @parts.part_number(pick.record).is_blank()
+}
+
+fn Desk.describe(self, pick: Pick) -> Text {
+  "{@parts.columns[pick.column].name} from {@name(pick.record)}"
+}
+
+// Records a pick in a cluster that already exists.
+pub fn Desk.pick_in_cluster(edit self, pick: Pick) {
+  require @can_survive(pick)
+
+  @decisions.add(:pick(pick)) catch _ { panic("a pick changes no verdict") }
+  @notice = "Keeping {@describe(pick)}."
+  @note_change()
+  if @focus is some(focus) { @show(focus.pair, focus.draft, focus.draft.size) }
+}
+
+// Picks a value from one record of the pair in hand.
+pub fn Desk.pick(edit self, pick: Pick) {
+  focus = @focus else return
+  if not @can_survive(pick) {
+    @notice = "A blank part number can't survive."
+  } else if @decisions.is_joined(focus.pair) {
+    @pick_in_cluster(pick)
+  } else {
+    @notice = "Keeping {@describe(pick)} if you accept."
+    @show(focus.pair, focus.draft + [pick], focus.held)
+  }
+}
+
+pub fn Desk.undo(edit self) {
+  if @focus is some(focus) and focus.draft.size > focus.held {
+    last = focus.draft.size - 1
+    @notice = "Undone: keeping {@describe(focus.draft[last])}."
+    return @show(focus.pair, focus.draft[..last], focus.held)
+  }
+
+  undone = @decisions.undo() catch _ {
+    @notice = "Can't undo: the earlier answers in review.json contradict each other."
+    return
+  }
+
+  step = undone else {
+    @notice = "There's nothing to undo."
+    return
+  }
+
+  @note_change()
+  match step {
+    :decide(decision) => {
+      @notice = "Undone: {past_tense(decision.verdict).lower_ascii()} {@names(decision.pair)}."
+      @show(decision.pair, decision.picks, @postponed_picks(decision.pair).size)
+    }
+    :pick(pick) => {
+      @notice = "Undone: keeping {@describe(pick)}."
+      if @focus is some(focus) { @show(focus.pair, focus.draft, focus.held) }
+    }
+  }
+}
