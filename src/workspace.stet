@@ -8,6 +8,7 @@ import system
 import ./catalog { Catalog }
 import ./clean_copy { File }
 import ./review { Pick, Review, Step }
+import ./sample
 
 // Steps name records by position, so they only mean something for the very same catalog.
 data Saved { catalog_sha256: Text, steps: List<Step> }
@@ -31,6 +32,13 @@ pub fn open(take folder: Path, catalog_bytes: [u8]) -> Workspace {
   io.make_folders(folder)
   lock = io.lock("{folder}/", 0s) catch io.Error { reason: :busy, .. } { fail Refusal.in_use }
   Workspace { folder, catalog_sha256: codec.hex(sha256.sha256(catalog_bytes)), _lock: lock }
+}
+
+// Puts the sample where the clerk can look at it, unless it's there already, and returns its bytes.
+pub fn sample_in(folder: Path) -> List<u8> {
+  io.make_folders(folder)
+  io.save_new("{folder}/sample.csv", sample.text()) catch io.Error { reason: :exists, .. } {}
+  io.read("{folder}/sample.csv")
 }
 
 fn is_in_catalog(pick: Pick, parts: Catalog) -> Bool {

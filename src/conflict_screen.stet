@@ -1,0 +1,56 @@
+// Shows the answers that contradict each other, and has the clerk take one back.
+import extra/term_ui as ui
+import ./app { App }
+import ./desk { Desk, Dispute }
+import ./look
+import ./pair { Pair }
+
+fn record_line(work: Desk, record: Size) {
+  ui.label("    {work.name(record)}  {work.parts.description(record)}")
+}
+
+fn verdict_item(work: Desk, dispute: Dispute, pair: Pair, is_selected: Bool) {
+  is_apart = pair == dispute.conflict.apart
+  time = if pair == dispute.decision.pair { "Just now" } else { "Earlier" }
+  ui.row(gap: 1, () => {
+    look.pointer(is_selected)
+    style = if is_apart { look.alarm } else { look.tone_style(:agrees) }
+    ui.label(
+      "{time} you called these {if is_apart { "different" } else { "the same" }}",
+      style: style,
+    )
+  })
+
+  record_line(work, pair.first)
+  record_line(work, pair.second)
+}
+
+pub fn show(edit state: App) {
+  dispute = state.desk.dispute else return
+  pairs = dispute.pairs()
+
+  // It starts on the new answer, so that a stray Enter can't take back an earlier one.
+  var choice: Size = state.choice else pairs.find(dispute.decision.pair) else 0
+  ui.panel("Conflict", height: :fill, padding: (1, 0), border_style: look.alarm, () => {
+    ui.text(
+      "{state.desk.names(dispute.conflict.apart)} can't be both different and in one cluster.",
+      style: look.strong,
+    )
+    ui.text(dispute.conflict.chain.map(record => state.desk.name(record)).join(" = "))
+    ui.text("Which of these answers do you take back?")
+    ui.separator()
+    selected = choice
+    choice = ui.list("verdicts", pairs.size, selected, at => {
+      verdict_item(state.desk, dispute, pairs[at], at == selected)
+    })
+  })
+
+  state.choice = choice
+  if ui.is_pressed(:enter) {
+    state.choice = none
+    state.desk.settle(pairs[choice])
+  } else if ui.is_pressed(:escape) {
+    state.choice = none
+    state.desk.drop_dispute()
+  }
+}

@@ -1,0 +1,138 @@
+// Two records side by side, with the reasons for and against merging them.
+import unicode
+import extra/term_ui as ui
+import extra/tui { Run, Style, StyledRange }
+import ./app { App }
+import ./desk { Desk, Focus, Status }
+import ./likeness
+import ./look
+import ./reasons { Mark, Tone }
+import ./review { Pick }
+
+const max_name_width = 16
+
+table status_note(status: Status) -> Str {
+  :open      => ""
+  :postponed => "You postponed this pair."
+  :same      => "You accepted this pair."
+  :joined    => "These are in one cluster through other pairs."
+  :different => "You rejected this pair."
+}
+
+fn verdict_line(work: Desk, focus: Focus) {
+  style = look.score_style(focus.score)
+  ui.row(gap: 1, () => {
+    ui.label(" {focus.score} {likeness.band(focus.score).name.upper_ascii()} ", style: Style {
+      ..style,
+      bold: true,
+      reverse: true,
+    })
+
+    ui.progress_bar(focus.score, 100, style: style, width: :fixed(12))
+    ui.label(status_note(work.status(focus.pair)), width: :fill)
+  })
+}
+
+fn heading(work: Desk, focus: Focus, record: Size) -> Text {
+  labels = work.decisions.labels
+  size = focus.merged.members.count(member => labels[member] == labels[record])
+  "Line {work.parts.records[record].line}{if size > 1 { ", in a cluster of {size}" } else { "" }}"
+}
+
+// A description is colored word by word, and any other value as a whole if the two differ.
+fn value_runs(value: Str, other: Str, marks: [Mark], column: Size) -> List<Run> {
+  if value.is_blank() { return [Run { text: "(blank)", style: look.muted }] }
+  ranges = marks.filter(mark => mark.span.column == column).map(mark => {
+    StyledRange { start: mark.span.start, end: mark.span.end, style: look.tone_style(mark.tone) }
+  })
+
+  if not ranges.is_empty() { return tui.styled_runs(value, ranges) }
+  [Run { text: value, style: if value == other { look.plain } else { Style { color: :yellow } } }]
+}
+
+fn field_row(work: Desk, focus: Focus, column: Size, is_selected: Bool, name_width: Size) {
+  left = work.parts.cell(focus.pair.first, column)
+  right = work.parts.cell(focus.pair.second, column)
+  kept = focus.merged.value(work.parts, column)
+  ui.row(gap: 1, () => {
+    look.pointer(is_selected)
+    ui.label(work.parts.columns[column].name, width: :fixed(name_width))
+    look.bullet(left == kept)
+    ui.styled_text(value_runs(left, right, focus.explanation.left_marks, column), width: :fill)
+    ui.separator()
+    look.bullet(right == kept)
+    ui.styled_text(value_runs(right, left, focus.explanation.right_marks, column), width: :fill)
+  })
+
+  // Another record of the cluster may hold the value that survives.
+  if kept != left and kept != right {
+    ui.row(gap: 1, () => {
+      ui.label("", width: :fixed(name_width + 2))
+      look.bullet(true)
+      source = Run { text: "  from {work.name(focus.merged.sources[column])}", style: look.muted }
+      ui.styled_text([Run { text: look.or_blank(kept) }, source], width: :fill)
+    })
+  }
+}
+
+// Returns the selected field.
+fn fields(work: Desk, focus: Focus, selected: Size) -> Size {
+  widest = work.parts.columns.map(column => unicode.display_width(column.name)).max() else 0
+  name_width = min(widest, max_name_width)
+  ui.row(gap: 1, style: look.muted, () => {
+    ui.label("", width: :fixed(name_width + 4))
+    ui.label(heading(work, focus, focus.pair.first), width: :fill)
+    ui.label("", width: :fixed(3))
+    ui.label(heading(work, focus, focus.pair.second), width: :fill)
+  })
+
+  ui.list("fields", work.parts.columns.size, selected, column => {
+    field_row(work, focus, column, column == selected, name_width)
+  })
+}
+
+table tone_sign(tone: Tone) -> Str {
+  :agrees  => "+"
+  :alike   => "~"
+  :lone    => "?"
+  :clashes => "!"
+}
+
+fn reason_line(tone: Tone, text: Str) {
+  style = Style { ..look.tone_style(tone), underline: false }
+  ui.row(gap: 1, () => {
+    ui.label(tone_sign(tone), style: style)
+    ui.text(text, style: if tone is :clashes { style } else { look.plain }, width: :fill)
+  })
+}
+
+fn reason_lines(work: Desk, focus: Focus) {
+  if focus.called_different is some(pair) {
+    reason_line(:clashes, "Accepting would join {work.names(pair)}, which you called different")
+  }
+
+  if focus.mismatch is some(pair) and focus.mismatch != focus.called_different {
+    reason_line(:clashes, "Accepting would join {work.names(pair)}, whose sizes or kinds differ")
+  }
+
+  for reason in focus.explanation.reasons { reason_line(reason.tone, reason.text) }
+}
+
+pub fn show(edit state: App, now: Moment) {
+  focus = state.desk.focus else return
+  var field = state.field
+  verdict_line(state.desk, focus)
+  ui.panel("● marks the value that survives a merge", height: :fill, () => {
+    field = fields(state.desk, focus, state.field)
+  })
+
+  ui.panel("Why", height: :at_most(10), padding: (1, 0), () => reason_lines(state.desk, focus))
+  state.field = field
+
+  pair = focus.pair
+  if ui.is_pressed(:left) { state.desk.pick(Pick { column: field, record: pair.first }) }
+  if ui.is_pressed(:right) { state.desk.pick(Pick { column: field, record: pair.second }) }
+  if ui.is_pressed(:char('y')) { state.desk.answer(:same, now) }
+  if ui.is_pressed(:char('n')) { state.desk.answer(:different, now) }
+  if ui.is_pressed(:char('p')) { state.desk.answer(:later, now) }
+}
