@@ -57,10 +57,10 @@ fn field_row(work: Desk, focus: Focus, column: Size, is_selected: Bool, name_wid
   ui.row(gap: 1, () => {
     look.pointer(is_selected)
     ui.label(work.parts.columns[column].name, width: :fixed(name_width))
-    look.bullet(left == kept)
+    look.bullet(left == kept and right != kept)
     ui.styled_text(value_runs(left, right, focus.explanation.left_marks, column), width: :fill)
     ui.separator()
-    look.bullet(right == kept)
+    look.bullet(right == kept and left != kept)
     ui.styled_text(value_runs(right, left, focus.explanation.right_marks, column), width: :fill)
   })
 
@@ -122,7 +122,7 @@ pub fn show(edit state: App, now: Moment) {
   focus = state.desk.focus else return
   var field = state.field
   verdict_line(state.desk, focus)
-  ui.panel("● marks the value that survives a merge", height: :fill, () => {
+  ui.panel("Where values differ, ● marks the one that survives", height: :fill, () => {
     field = fields(state.desk, focus, state.field)
   })
 

@@ -18,6 +18,10 @@ data Half { cells: [Text], profile: read Profile, side: read Side }
 
 fn Half.quote(self, span: Span) -> Str { @cells[span.column][span.start..span.end] }
 
+fn Half.words_at(self, span: Span) -> List<Text> {
+  @profile.words.filter(word => word.span == span).map(word => word.text)
+}
+
 fn Half.marks(self) -> List<Mark> {
   var marks = @profile.sizes.map(size => Mark { span: size.span, tone: :agrees })
   for at, word in @profile.words {
@@ -98,6 +102,15 @@ fn Explanation.add_identifiers(edit self, evidence: Evidence) {
   @add_list(:agrees, "Also the same", same)
 }
 
+// Shows how two spellings match. One that stands for several words is spelled out in full.
+fn equation(left: Half, a: Span, right: Half, b: Span) -> Text {
+  (written, other) = (left.quote(a), right.quote(b))
+  if written.equals_no_case_ascii(other) { return written.lower_ascii() }
+  if left.words_at(a).size > 1 { return "{written} = {left.words_at(a).join(" ")}" }
+  if right.words_at(b).size > 1 { return "{right.words_at(b).join(" ")} = {other}" }
+  "{written} = {other}"
+}
+
 fn Explanation.add_matches(edit self, left: Half, right: Half) {
   var sizes = List<Text>()
   for size in left.profile.sizes {
@@ -112,12 +125,11 @@ fn Explanation.add_matches(edit self, left: Half, right: Half) {
   for at, word in left.profile.words {
     partner = left.side.partners[at] else continue
     places.push(partner.at)
-    (a, b) = (left.quote(word.span), right.quote(right.profile.words[partner.at].span))
+    other = right.profile.words[partner.at]
     match partner.guess {
-      some(:typo) => typos.push("{a} ~ {b}")
-      some(:abbreviation) => shortened.push("{a} ~ {b}")
-      none =>
-        same.push_unique(if a.equals_no_case_ascii(b) { a.lower_ascii() } else { "{a} = {b}" })
+      some(:typo) => typos.push("{word.text} ~ {other.text}")
+      some(:abbreviation) => shortened.push("{word.text} ~ {other.text}")
+      none => same.push_unique(equation(left, word.span, right, other.span))
     }
   }
 

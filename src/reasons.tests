@@ -10,9 +10,15 @@ test "a match is spelled out" {
   expect explanation.reasons.map(reason => reason.text) == [
     "Same sizes: M8, 40 = 4 cm",
     "Same words, reordered: hex, ZN = zinc",
-    "Likely typos: BOLT ~ bolr",
+    "Likely typos: bolt ~ bolr",
     "Also the same: maker",
   ]
+}
+
+test "an abbreviation of several words is spelled out once" {
+  explanation = explained("sku|name\n1|SHCS\n2|Skt hd cap screw\n")
+  expect explanation.reasons.map(reason => reason.text)
+    == ["Same words: SHCS = socket head cap screw"]
 }
 
 test "what speaks against a match comes first, and is marked" {
