@@ -5,6 +5,7 @@ import ./app { App }
 import ./conflict_screen
 import ./look
 import ./pair_screen
+import ./queue_screen
 
 fn title_bar(state: App) {
   progress = state.desk.progress
@@ -47,15 +48,7 @@ fn status_line(state: App) {
   }
 }
 
-// This runs again after every key, so the state changes only inside a handler.
-pub fn show(edit state: App, now: Moment) {
-  title_bar(state)
-  if state.desk.dispute is not none {
-    conflict_screen.show(edit state)
-    look.keys([("↑↓", "choose"), ("Enter", "take it back"), ("Esc", "change nothing")])
-    return
-  }
-
+fn show_pair(edit state: App, now: Moment) {
   if state.desk.focus is none {
     finished(state)
     status_line(state)
@@ -71,8 +64,32 @@ pub fn show(edit state: App, now: Moment) {
     ])
   }
 
-  look.keys([("u", "undo"), ("s", "save a clean copy"), ("q", "quit")])
+  look.keys([("u", "undo"), ("l", "list pairs"), ("s", "save a clean copy"), ("q", "quit")])
   if ui.is_pressed(:char('u')) { state.desk.undo() }
+  if ui.is_pressed(:char('l')) { state.go_to_queue() }
+}
+
+fn show_queue(edit state: App) {
+  queue_screen.show(edit state)
+  status_line(state)
+  look.keys([("↑↓", "choose"), ("Enter", "open, to answer it again"), ("Esc", "back")])
+  if ui.is_pressed(:escape) { state.go_to_pair() }
+}
+
+// This runs again after every key, so the state changes only inside a handler.
+pub fn show(edit state: App, now: Moment) {
+  title_bar(state)
+  if state.desk.dispute is not none {
+    conflict_screen.show(edit state)
+    look.keys([("↑↓", "choose"), ("Enter", "take it back"), ("Esc", "change nothing")])
+    return
+  }
+
+  match state.screen {
+    :pair => show_pair(edit state, now)
+    :queue => show_queue(edit state)
+  }
+
   if ui.is_pressed(:char('s')) { state.wants_clean_copy = true }
   if ui.is_pressed(:char('q')) { ui.quit() }
 }

@@ -66,3 +66,14 @@ test "a conflict is shown, and other keys don't get past it" {
   expect screen_after(nuts, "ypny{each("\r", "\x1b")}").contains("Nothing was changed.")
   expect screen_after(nuts, "ypny{down}\r").contains("clean catalog of 1 part")
 }
+
+test "an answer can be changed from the list of pairs" {
+  screen = screen_after(nuts, "yyl")
+  expect screen.count("accepted") == 2 and screen.count("joined") == 1
+  expect screen_after(nuts, "yyl\r").contains("You accepted this pair.")
+  expect screen_after(nuts, "yyl\rn").contains("3 records → 2 parts")
+}
+
+test "calling joined records different is a conflict too" {
+  expect screen_after(nuts, "yyl{down}{down}\rn").contains("Just now you called these different")
+}
