@@ -1,8 +1,10 @@
 // The desk, and where the clerk is on the screen.
 import ./desk { Desk }
+import ./merge { Cluster }
 import ./ranking { Candidate }
+import ./review { Pick }
 
-pub type Screen = pair | queue
+pub type Screen = pair | queue | clusters | cluster
 
 pub data App {
   desk: Desk,
@@ -12,7 +14,10 @@ pub data App {
   // The pairs on the queue screen, and the selected one.
   listed: List<Candidate> = [],
   row: Size = 0,
-  // The selected field of the pair in hand.
+  // The clusters on the two cluster screens, and the selected one.
+  clusters: List<Cluster> = [],
+  cluster: Size = 0,
+  // The selected field of a pair or a cluster.
   field: Size = 0,
   // The selected verdict of a conflict, once the clerk has moved to one.
   choice: Size? = none,
@@ -23,8 +28,44 @@ pub data App {
 
 pub fn App.go_to_pair(edit self) { @screen = :pair }
 
+// From a cluster, this lists just the pairs inside it, which is how a record is split off.
 pub fn App.go_to_queue(edit self) {
-  @listed = @desk.queue
+  @listed = if @screen is :cluster {
+    members = Set.of(@clusters[@cluster].members)
+    @desk.queue.filter(
+      candidate => members.has(candidate.pair.first) and members.has(candidate.pair.second)
+    )
+  } else {
+    @desk.queue
+  }
+
   @row = @listed.find_where(candidate => candidate.pair == @desk.focus?.pair) else 0
   @screen = :queue
+}
+
+fn App.list_clusters(edit self) {
+  @clusters = merge.clusters(@desk.parts, @desk.decisions)
+  @clusters.retain(one => one.members.size > 1)
+  @clusters.sort_by_int(one => -one.members.size)
+}
+
+// Starts on a cluster that the pair in hand touches, if there is one.
+pub fn App.go_to_clusters(edit self) {
+  @list_clusters()
+  @cluster = @clusters.find_where(
+    one => @desk.focus is some(focus) and one.members.any(record => focus.pair.has(record))
+  ) else 0
+  @screen = :clusters
+}
+
+pub fn App.pick_in_cluster(edit self, pick: Pick) {
+  @desk.pick_in_cluster(pick)
+  @list_clusters()
+}
+
+// A cluster stays on the screen only if what's undone is a pick, since an answer may dissolve it.
+pub fn App.undo(edit self) {
+  is_pick = @desk.decisions.steps.last() is some(:pick(_))
+  @desk.undo()
+  if is_pick and @screen is :cluster { @list_clusters() } else { @go_to_pair() }
 }

@@ -146,16 +146,18 @@ pub fn Catalog.cell(self, record: Size, column: Size) -> Str { @records[record].
 
 pub fn Catalog.part_number(self, record: Size) -> Str { @cell(record, @number_column) }
 
-// All that a record says about its part, for a list.
-pub fn Catalog.description(self, record: Size) -> Text {
+// All that a row says about its part, for a list.
+pub fn Catalog.summarize(self, cells: [Text]) -> Text {
   var values = List<Text>()
   for at, column in @columns {
-    value = @cell(record, at).trim()
+    value = cells[at].trim()
     if column.role is :description | :detail and not value.is_empty() { values.push(value) }
   }
 
   values.join(", ")
 }
+
+pub fn Catalog.description(self, record: Size) -> Text { @summarize(@records[record].cells) }
 
 // Writes rows as the original file was written. Cells aren't altered in any way.
 pub fn Dialect.write(self, rows: [List<Text>]) -> Text {

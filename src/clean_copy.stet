@@ -11,10 +11,7 @@ pub data CleanCopy { files: List<File>, row_count: Size, repeated_numbers: Size 
 
 fn catalog_text(parts: Catalog, clusters: [Cluster]) -> Text {
   var rows: List<List<Text>> = [parts.columns.map(column => column.name)]
-  for cluster in clusters {
-    rows.push(List.filled_by(parts.columns.size, column => copy cluster.value(parts, column)))
-  }
-
+  for cluster in clusters { rows.push(cluster.cells(parts)) }
   parts.dialect.write(rows)
 }
 

@@ -8,6 +8,7 @@ pub const plain = Style {}
 pub const muted = Style { dim: true }
 pub const strong = Style { bold: true }
 pub const accent = Style { color: :cyan, bold: true }
+pub const differs = Style { color: :yellow }
 pub const alarm = Style { color: :red, bold: true }
 
 // Reverse video would garble the colors in a row, so a pointer marks the selection.

@@ -53,6 +53,10 @@ pub fn Cluster.value(self, parts: Catalog, column: Size) -> Str {
   parts.cell(@sources[column], column)
 }
 
+pub fn Cluster.cells(self, parts: Catalog) -> List<Text> {
+  List.filled_by(@sources.size, column => copy @value(parts, column))
+}
+
 // Lists the records that have each label.
 fn members_by_label(labels: [Size]) -> List<List<Size>> {
   claim result.size == labels.size

@@ -47,7 +47,7 @@ fn value_runs(value: Str, other: Str, marks: [Mark], column: Size) -> List<Run> 
   })
 
   if not ranges.is_empty() { return tui.styled_runs(value, ranges) }
-  [Run { text: value, style: if value == other { look.plain } else { Style { color: :yellow } } }]
+  [Run { text: value, style: if value == other { look.plain } else { look.differs } }]
 }
 
 fn field_row(work: Desk, focus: Focus, column: Size, is_selected: Bool, name_width: Size) {

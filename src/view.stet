@@ -2,6 +2,7 @@
 import extra/term_ui as ui
 import extra/tui { Style }
 import ./app { App }
+import ./cluster_screen
 import ./conflict_screen
 import ./look
 import ./pair_screen
@@ -64,9 +65,13 @@ fn show_pair(edit state: App, now: Moment) {
     ])
   }
 
-  look.keys([("u", "undo"), ("l", "list pairs"), ("s", "save a clean copy"), ("q", "quit")])
-  if ui.is_pressed(:char('u')) { state.desk.undo() }
-  if ui.is_pressed(:char('l')) { state.go_to_queue() }
+  look.keys([
+    ("u", "undo"),
+    ("l", "list pairs"),
+    ("c", "clusters"),
+    ("s", "save a clean copy"),
+    ("q", "quit"),
+  ])
 }
 
 fn show_queue(edit state: App) {
@@ -74,6 +79,26 @@ fn show_queue(edit state: App) {
   status_line(state)
   look.keys([("↑↓", "choose"), ("Enter", "open, to answer it again"), ("Esc", "back")])
   if ui.is_pressed(:escape) { state.go_to_pair() }
+}
+
+fn show_clusters(edit state: App) {
+  cluster_screen.show_list(edit state)
+  status_line(state)
+  look.keys([("↑↓", "choose"), ("Enter", "open"), ("Esc", "back")])
+  if ui.is_pressed(:escape) { state.go_to_pair() }
+}
+
+fn show_cluster(edit state: App) {
+  cluster_screen.show_cluster(edit state)
+  status_line(state)
+  look.keys([
+    ("↑↓", "field"),
+    ("←→", "keep another value"),
+    ("u", "undo"),
+    ("l", "its pairs, to split it"),
+    ("Esc", "back"),
+  ])
+  if ui.is_pressed(:escape) { state.screen = :clusters }
 }
 
 // This runs again after every key, so the state changes only inside a handler.
@@ -88,8 +113,13 @@ pub fn show(edit state: App, now: Moment) {
   match state.screen {
     :pair => show_pair(edit state, now)
     :queue => show_queue(edit state)
+    :clusters => show_clusters(edit state)
+    :cluster => show_cluster(edit state)
   }
 
+  if ui.is_pressed(:char('u')) { state.undo() }
+  if ui.is_pressed(:char('l')) { state.go_to_queue() }
+  if ui.is_pressed(:char('c')) { state.go_to_clusters() }
   if ui.is_pressed(:char('s')) { state.wants_clean_copy = true }
   if ui.is_pressed(:char('q')) { ui.quit() }
 }

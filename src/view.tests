@@ -1,6 +1,7 @@
 import extra/tui { Frame }
 import ./catalog
 import ./desk { Desk }
+import ./merge
 import ./review { Review }
 
 const bolts = "sku,name,bin\nA1,BOLT HEX M8x40 ZN,7\nB2,\"Hex bolt, zinc, M8 x 40\",9\n"
@@ -76,4 +77,49 @@ test "an answer can be changed from the list of pairs" {
 
 test "calling joined records different is a conflict too" {
   expect screen_after(nuts, "yyl{down}{down}\rn").contains("Just now you called these different")
+}
+
+test "a large cluster shows each value once, and the arrows change which survives" {
+  text = "sku,name,unit\n" + "X,Wing nut M8,each\n".repeat(39) + "Y,Wing nut M8,box\n"
+  merged = "y".repeat(39)
+  expect screen_after(text, "{merged}c").contains("40 records X  Wing nut M8")
+
+  opened = "{merged}c\r{down}{down}"
+  expect screen_after(text, opened).contains("39× X, X")
+  expect screen_after(text, "{opened}{each(left, right)}").contains("● box")
+  expect screen_after(text, "{opened}{right}u").contains("● each")
+}
+
+test "a record is split off from a cluster's own pairs" {
+  text = "{nuts}D,Valve 1 in\nE,Valve 1 in\n"
+  expect screen_after(text, "yyyc\rl").contains("3 pairs")
+  expect screen_after(text, "yyyc\rl\rn").contains("5 records → 3 parts")
+}
+
+type Dimension = Int where 1 <= it <= 120
+
+const messy = "sku,name,bin\nA,Wing nut M8,1\n,Wing nut,\nA,Nut wing M10,3\n,WING NUT,\nE,\"Écrou\nwing nut\",5\n"
+
+test "whatever is pressed, a cluster is shown as it would be saved" (
+  choices: List<u8>,
+  columns: Dimension,
+  rows: Dimension,
+) {
+  var state = app_of(messy, 0), session = ui.Session.new((columns, rows), look.theme)
+  _ = render(edit session, edit state)
+  for choice in choices.first_items(60) {
+    events = session.active_events().filter(event => event is not :key(:char('q'), _))
+    session.send_event(events[choice % events.size])
+    _ = render(edit session, edit state)
+
+    saved = merge.clusters(state.desk.parts, state.desk.decisions)
+    if state.screen is :cluster { expect saved.has(state.clusters[state.cluster]) }
+    if state.desk.focus is some(focus) {
+      var accepted = copy state.desk
+      accepted.answer(:same, Moment.epoch())
+      if accepted.dispute is none {
+        expect merge.clusters(accepted.parts, accepted.decisions).has(focus.merged)
+      }
+    }
+  }
 }
