@@ -109,9 +109,28 @@ fn assign_roles(names: [Text], number_column: Size, headings: Headings) -> List<
   columns
 }
 
+// Inch marks, as in 1/2" pipe, often come without the quotes that CSV asks for.
+const leniency = csv.Leniency { quotes: :allow_bare, allow_lone_cr: true }
+
+const separators: [csv.Separator; 4] = [',', ';', '\t', '|']
+
+// Picks the separator that makes the most headings. The rows below them aren't a safe guide, since
+// a description may hold anything.
+fn find_separator(text: Str) -> csv.Separator {
+  var best = separators[0], most_headings = 0
+  for separator in separators {
+    repaired = csv.repair(text, separator, leniency)
+    var reader = csv.reader(repaired, separator)
+    has_headings = reader.next() catch _ { false }
+    if has_headings and reader.row.size > most_headings {
+      (best, most_headings) = (separator, reader.row.size)
+    }
+  }
+
+  best
+}
+
 fn read_rows(text: Str, separator: csv.Separator) -> List<Record> {
-  // Inch marks, as in 1/2" pipe, often come without the quotes that CSV asks for.
-  leniency = csv.Leniency { quotes: :allow_bare, allow_lone_cr: true }
   repaired = csv.repair(text, separator, leniency)
   var reader = csv.reader(repaired, separator), rows = List<Record>()
   while reader.next() catch e { fail Problem.malformed(e) } {
@@ -124,7 +143,7 @@ fn read_rows(text: Str, separator: csv.Separator) -> List<Record> {
 pub fn parse(contents: [u8], headings: Headings = Headings {}) -> Catalog {
   text = contents.utf8() else fail Problem.not_utf8
   dialect = Dialect {
-    separator: csv.guess_separator(text),
+    separator: find_separator(text),
     line_ending: if text.cut('\n').0.ends_with("\r") { :crlf } else { :lf },
     has_byte_order_mark: text.starts_with(byte_order_mark),
   }

@@ -48,3 +48,8 @@ test "any bytes are read or refused" (contents: List<u8>) {
   parts = parse(concat(["sku,name\n", contents])) catch _ { return }
   expect parts.records.all(record => record.cells.size == parts.columns.size)
 }
+
+test "what's in a cell doesn't change the separator" {
+  expect parse("sku,name\n,\";\n;\n;a\"\n").records[0].cells == ["", ";\n;\n;a"]
+  expect parse("\"Part\nnumber\";name\nA;b, c, d\n").dialect.separator == ';'
+}
