@@ -59,6 +59,7 @@ pub fn App.go_to_clusters(edit self) {
 }
 
 pub fn App.pick_in_cluster(edit self, pick: Pick) {
+  // allow(slow-guard): it looks at one part number, once for each key.
   @desk.pick_in_cluster(pick)
   @list_clusters()
 }

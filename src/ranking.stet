@@ -37,7 +37,11 @@ fn keys_of(record: Profile) -> Set<Text> {
   // In a large catalog every word and size is common, but their combinations are still rare.
   all_words = record.words.map(word => word.text).sorted().join(" ")
   all_sizes = record.sizes.map(size => size.measure.number).sorted().join(" ")
-  if not record.sizes.is_empty() { keys.add("sizes {all_sizes}") }
+  if not record.sizes.is_empty() {
+    keys.add("sizes {all_sizes}")
+    for word in record.words { keys.add("sized {word.text} {all_sizes}") }
+  }
+
   if not keys.is_empty() { keys.add("all {all_words} {all_sizes}") }
   if not record.part_number.is_empty() { keys.add("part {record.part_number}") }
   if not record.maker_number.is_empty() { keys.add("maker {record.maker_number}") }

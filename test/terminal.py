@@ -18,7 +18,7 @@ class Terminal:
         os.close(screen)
 
     def read(self):
-        if not select.select([self.keyboard], [], [], 120)[0]:
+        if not select.select([self.keyboard], [], [], 60)[0]:
             self.program.kill()
             raise TimeoutError("the program has stopped drawing")
         try:

@@ -1,0 +1,50 @@
+#!/usr/bin/env python3
+"""Ranks a catalog of 100,000 records, answers some pairs, and saves a clean copy.
+
+One part in ten is entered twice in different words, far apart in the file. All of those should be
+sure matches, and nothing else should.
+"""
+import csv
+import itertools
+import random
+import sys
+import time
+
+sys.dont_write_bytecode = True
+from terminal import Terminal
+
+RECORDS = int(sys.argv[1]) if len(sys.argv) > 1 else 100_000
+ANSWERS = 200
+
+heads = [("Hex", "HX"), ("Socket", "SKT"), ("Flange", "FLNG"), ("Carriage", "CARRAIGE"), ("Eye", "EYE")]
+items = [("bolt", "BLT"), ("screw", "SCR"), ("stud", "STUD"), ("rivet", "RIVET")]
+materials = [("zinc", "ZN"), ("stainless", "SS"), ("brass", "BRS"), ("nylon", "NYL")]
+kinds = list(itertools.product(heads, items, materials, range(3, 43), range(5, 5 + RECORDS // 1000)))
+
+rng = random.Random(1)
+rows = []
+for part, (head, item, material, thread, length) in enumerate(rng.sample(kinds, RECORDS * 10 // 11)):
+    rows.append([f"A{part}", f"{head[0]} {item[0]}, {material[0]}, M{thread} x {length}"])
+    if part % 10 == 0:
+        rows.append([f"B{part}", f"{item[1]} {head[1]} M{thread}x{length} {material[1]}"])
+rng.shuffle(rows)
+with open("large.csv", "w", newline="") as file:
+    csv.writer(file).writerows([["Part number", "Description"], *rows])
+
+duplicates = sum(number.startswith("B") for number, _ in rows)
+strict = Terminal("large.csv", "--min-score", "90")
+strict.wait_for(f"{duplicates:,} to review")
+strict.finish("q")
+
+start = time.monotonic()
+program = Terminal("large.csv")
+program.wait_for("SURE")
+ranked = time.monotonic()
+program.finish("y" * ANSWERS + "l\x1b[Fc\rsq")
+print(f"ranked in {ranked - start:.1f} s, and the rest took {time.monotonic() - ranked:.1f} s")
+
+with open("reviews/large/clean-1/part-map.csv", newline="") as file:
+    part_map = list(csv.DictReader(file))
+assert len(part_map) == len(rows)
+assert sum(entry["outcome"] == "merged" for entry in part_map) == ANSWERS
+assert all(entry["old_part_number"][1:] == entry["surviving_part_number"][1:] for entry in part_map)
