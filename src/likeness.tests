@@ -13,6 +13,8 @@ test "abbreviations, typos, word order and units are seen past" {
     ("BOLT HEX M8x40 ZN", "Hex bolt, zinc, M8 x 40"),
     ("SHCS M6X20 SS", "Socket head cap screw, stainless steel, M6 x 20 mm"),
     ("Flat wahser M10 zinc plated", "WSHR FLT M10 ZP"),
+    ("M8 x 40 heaxgon bolt", "BOLT HX M8x40"),
+    ("Plate 2 x 3 cm", "Plate 20 x 30 mm"),
     ("lockwasher M8 zinc", "Lock washer, zinc, M8"),
     ("CAP CER 100NF 50V", "Ceramic capacitor 50 V 0.1µF"),
     ("BRG BALL 6204-2RS", "Ball bearing 6204 2RS"),
@@ -30,6 +32,8 @@ test "a different size, material or side is doubtful" {
     ("Ball bearing 6204-2RS", "Ball bearing 6205-2RS"),
     ("Ball valve brass 1/2\"", "Ball valve brass 1 1/2\""),
     ("Steel plate 20x20x3", "Steel plate 20x3x3"),
+    ("Steel plate 20 x 3 cm", "Steel plate 20 x 30 mm"),
+    ("Circlip internal 20 mm", "Circlip external 20 mm"),
     ("Hex nut M8 brass", "Hex nut M8 nylon"),
     ("Door hinge LH 80 mm", "Door hinge RH 80 mm"),
     ("Work glove, nitrile, small", "Work glove, nitrile, XL"),
@@ -43,6 +47,8 @@ test "a pair that leaves something open is queued, but isn't sure" {
     ("Hex bolt, zinc, M8 x 40", "Hex bolt, zinc, M8x1x40"),
     ("Hex nut M8 zinc", "Hex lock nut M8 zinc"),
     ("Hex bolt M8x40", "Carriage bolt M8x40"),
+    ("Cable shielded 2 m", "Cable unshielded 2 m"),
+    ("Bottle 500 ml, cap", "Bottle 500 ml, no cap"),
     ("Bushing 10x12x20", "Bushing 10x20x12"),
     ("Converter 12V to 5V", "Converter 5V to 12V"),
     ("Hex bolt", "Hex bolt"),

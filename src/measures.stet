@@ -37,13 +37,15 @@ pub fn Measure.agrees_with(self, other: Measure) -> Bool {
 // A measure, and the pieces `first..end` that spell it.
 pub data Found { measure: Measure, first: Size, end: Size }
 
+const micrometers_per_inch = 25_400
+
 // A unit's kind, and how many of that kind's smallest unit it holds.
 table unit_named(name: Str) -> (Kind, Int)? {
   "um" or "micron"                     => (:length, 1)
   "mm" or "millimeter" or "millimetre" => (:length, 1_000)
   "cm"                                 => (:length, 10_000)
   "m" or "meter" or "meters" or "metre" or "metres" => (:length, 1_000_000)
-  "\"" or "in" or "inch" or "inches"   => (:length, 25_400)
+  "\"" or "in" or "inch" or "inches"   => (:length, micrometers_per_inch)
   "'" or "ft" or "foot" or "feet"      => (:length, 304_800)
   "mv"                                 => (:voltage, 1)
   "v" or "volt" or "volts"             => (:voltage, 1_000)
@@ -194,6 +196,27 @@ fn is_times(pieces: [Piece], before: Found, after: Found) -> Bool {
       or (after.first == before.end and text_at(pieces, after.first - 1).ends_with("x")))
 }
 
+// The unit in "20 x 3 cm" belongs to both numbers. Meters and feet aren't shared, since "6 x 100 m"
+// is a thin rope, and nothing is given to a fraction, which is in inches.
+fn share_units(pieces: [Piece], edit all: [Found]) {
+  var scale: Int? = none
+  for at in reverse 1..all.size {
+    if all[at].measure.kind is not :number
+        and unit_at(pieces, all[at].end - 1) is some((kind, own)) {
+      scale = if kind is :length and own <= micrometers_per_inch { own } else { none }
+    }
+
+    is_plain = all[at - 1].measure.kind is :number and all[at - 1].end == all[at - 1].first + 1
+    if not is_plain or not is_times(pieces, all[at - 1], all[at]) { scale = none }
+    if scale is some(shared) {
+      all[at - 1].measure = Measure {
+        ..in_unit(all[at - 1].measure.number, :length, shared),
+        is_dimension: true,
+      }
+    }
+  }
+}
+
 pub fn find_all(pieces: [Piece]) -> List<Found> {
   var all = List<Found>(), at: Size = 0
   while at < pieces.size {
@@ -220,5 +243,6 @@ pub fn find_all(pieces: [Piece]) -> List<Found> {
     all.push(found)
   }
 
+  share_units(pieces, edit all)
   all
 }

@@ -29,6 +29,11 @@ test "letters that begin something else aren't a unit" {
   expect listed("6204-2RS") == "number 6204, number 2"
 }
 
+test "a small unit covers the dimensions before it" {
+  expect listed("6204 20 x 47 x 14 mm") == "number 6204, length 20, length 47, length 14"
+  expect listed("6 x 100 m") == "number 6, length 100"
+}
+
 test "fractions are read" {
   expect listed(each("1 1/2\"", "1-1/2 in", "1½ inch", "1.50in")) == "length 1.5"
   expect listed("1/4-20 1/2\"") == "number 0.25, number 20, length 0.5"

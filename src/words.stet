@@ -49,8 +49,8 @@ const abbreviation_rows = [
   "green: grn",
   "yellow: yel ylw",
   "gray: grey gry",
-  "left: lh",
-  "right: rh",
+  "left hand: lh",
+  "right hand: rh",
   "female: fem",
   "small: sm sml",
   "medium: med",
@@ -60,7 +60,7 @@ const abbreviation_rows = [
 
 // Words that say nothing about which part is meant.
 const filler = Set.of(
-  "and the of for with x by plated pltd finish type size dia diameter long lg hand no".words()
+  "and the of for with x by plated pltd finish type size dia diameter".words()
     .map(word => copy word)
 )
 
@@ -71,9 +71,9 @@ pub table Trait | members: Str {
   finish        | "zinc galvanized chrome nickel anodized"
   color         | "black white red blue green yellow brown gray orange"
   side          | "left right"
-  position      | "front rear upper lower inner outer"
+  position      | "front rear upper lower inner outer internal external"
   gender        | "male female"
-  size          | "xs small medium large xl xxl"
+  size          | "xxs xs small medium large xl xxl xxxl"
 }
 
 fn index_abbreviations() -> Map<Text, Text> {
@@ -95,6 +95,17 @@ fn index_traits() -> Map<Text, Trait> {
   index
 }
 
+// The listed forms that are long enough to be misspelled, such as "hexagon" for "hex".
+fn index_long_forms() -> Map<Text, List<Text>> {
+  var index = Map<Text, List<Text>>()
+  for form, full in index_abbreviations() {
+    if form.size >= 6 { index.get_or_insert(full, []).push(form) }
+  }
+
+  index
+}
+
+const long_forms = index_long_forms()
 const full_forms = index_abbreviations()
 const traits = index_traits()
 
@@ -134,6 +145,16 @@ table typos_allowed(letter_count: Int) -> Int {
   else  => 2
 }
 
+// Two changes at the start tend to make another word, as they make "unshielded" of "shielded".
+fn is_typo(a: Str, b: Str) -> Bool {
+  allowed = typos_allowed(max(a.size, b.size))
+  is_within_typos(a, b, if a.get(0) == b.get(0) { allowed } else { min(allowed, 1) })
+}
+
+fn misspells_long_form(written: Str, word: Str) -> Bool {
+  long_forms.get(word) is some(forms) and forms.any(form => is_typo(written, form))
+}
+
 // Whether `short` is the start of `long`, as in "cap" for "capacitor", or keeps its first letter
 // and some of its consonants, as in "grmt" for "grommet".
 fn abbreviates(short: [u8], long: [u8]) -> Bool {
@@ -156,7 +177,7 @@ pub type Guess = typo | abbreviation
 pub fn resemblance(a: Str, b: Str) -> Guess? {
   guess: Guess = if abbreviates(a, b) or abbreviates(b, a) {
     :abbreviation
-  } else if is_within_typos(a, b, typos_allowed(max(a.size, b.size))) {
+  } else if is_typo(a, b) or misspells_long_form(a, b) or misspells_long_form(b, a) {
     :typo
   } else {
     return none
