@@ -38,6 +38,9 @@ const time_to_stop = 5s
 
 const retry_interval = 2s
 
+// From about this size, the wait before the first screen is long enough to notice.
+const slow_record_count = 20_000
+
 type Failure { message: Text }
 
 // Keeps the review on the disk in step with the one on the screen.
@@ -107,6 +110,10 @@ fn review_catalog(options: Options, title: Str, contents: [u8], folder: Path) ->
 
   var saver = Saver { space: workspace.open(folder, contents) }
   decisions = saver.space.load_review(parts)
+  if parts.records.size >= slow_record_count {
+    io.print_error("Ranking {parts.records.size.with_commas()} records...")
+  }
+
   var state = App { desk: Desk(parts, decisions, options.min_score), title }
   state.desk.notice = if state.desk.decisions.steps.is_empty() {
     "Each answer is saved as you give it, in {folder.display()}."

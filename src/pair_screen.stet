@@ -122,11 +122,20 @@ pub fn show(edit state: App, now: Moment) {
   focus = state.desk.focus else return
   var field = state.field
   verdict_line(state.desk, focus)
-  ui.panel("Where values differ, ● marks the one that survives", height: :fill, () => {
-    field = fields(state.desk, focus, state.field)
+  ui.with_size((_, rows) => {
+    ui.panel("Where values differ, ● marks the one that survives", height: :fill, () => {
+      field = fields(state.desk, focus, state.field)
+    })
+
+    // The reasons never crowd out the records.
+    ui.panel(
+      "Why",
+      height: :at_most(rows / 2),
+      padding: (1, 0),
+      () => reason_lines(state.desk, focus),
+    )
   })
 
-  ui.panel("Why", height: :at_most(10), padding: (1, 0), () => reason_lines(state.desk, focus))
   state.field = field
 
   pair = focus.pair

@@ -8,6 +8,10 @@ import ./look
 import ./pair_screen
 import ./queue_screen
 
+fn counted(count: Int, noun: Str) -> Text {
+  "{count.with_commas()} {noun}{if count == 1 { "" } else { "s" }}"
+}
+
 fn title_bar(state: App) {
   progress = state.desk.progress
   ui.row(gap: 2, padding: (1, 0), style: Style { reverse: true }, () => {
@@ -15,7 +19,7 @@ fn title_bar(state: App) {
     ui.label("{progress.open.with_commas()} to review")
     ui.label("{progress.postponed.with_commas()} postponed")
     ui.label(
-      "{state.desk.parts.records.size.with_commas()} records → {parts_left(state).with_commas()} parts"
+      "{counted(state.desk.parts.records.size, "record")} → {counted(parts_left(state), "part")}"
     )
   })
 }

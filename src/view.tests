@@ -123,3 +123,10 @@ test "whatever is pressed, a cluster is shown as it would be saved" (
     }
   }
 }
+
+test "on a small terminal, the reasons leave room for the records" {
+  var state = app_of("sku,name\nA,Nut M8 brass red LH\nB,Wing nut M10 nylon blue RH\n", 0)
+  var session = ui.Session.new((60, 16), look.theme)
+  screen = render(edit session, edit state).text()
+  expect screen.contains("Nut M8 brass") and screen.contains("Different thread")
+}
