@@ -10,3 +10,17 @@
 4. No part gets lost. Every old part number leads to a row of the clean catalog, and each value in that row comes from a record of its cluster: the one that I picked, if I picked one.
 5. When I come back, my review is as I left it, and undo takes back exactly my last step.
 6. My original file is never changed.
+
+## Other rules
+- Unless I pick, the longest description survives, and in any other column the earliest value that isn't blank. A blank part number can't be picked.
+- A pick stays with the record that it came from. It outlasts later merges, and leaves with that record if the cluster is split.
+- Picks on a pair are saved with its answer, even a postponement. They're dropped if I quit or open another pair without answering.
+- Postponed pairs come back after all the open ones, oldest first.
+- A pair that other answers have joined isn't asked about. A pair whose clusters I've called different still is, with a warning, since that may be where I notice a mistake.
+- I'm also warned if accepting would join records that contradict each other, such as M8 and M10 through a record with no thread. I may go ahead.
+- An answer that I take back in a conflict leaves its pair unanswered. The new answer and all that it took back are one step to undo.
+- A clean copy can be saved at any time. Pairs that aren't decided stay unmerged.
+- Records may share a part number or lack one. The map gives each one's original line and clean row, and saving says how many numbers are still on several rows.
+- The CSV files keep the original's separator, line endings and cells exactly, so a cell that starts with = isn't escaped.
+- A file that isn't UTF-8, or has a row with the wrong number of cells, is refused. So is a folder that another copy of the program is using, or whose review is damaged.
+- If the review can't be saved, the screen says so and it's tried again. If it still can't at the end, the program says so and exits with 1.
