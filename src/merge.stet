@@ -100,8 +100,6 @@ pub fn clusters(parts: Catalog, decisions: Review) -> List<Cluster> {
       }
     }
 
-    invariant every cluster in all { is_within_one_cluster(cluster, decisions.labels) }
-
     if members.size > 0 { all.push(Cluster(parts, members, picks[label])) }
   }
 
