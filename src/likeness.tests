@@ -98,3 +98,17 @@ test "no wording makes two threads a sure match" (
   score = score_of("{start} M{a} {end}|B7", "{start} M{b} {end}|B7", "name|mpn")
   expect (band(score) is :sure) == (a == b)
 }
+
+test "an inch fraction or a gauge doesn't pass for millimeters" {
+  (left, right) =
+    each(("Shim steel 1/2", "Shim steel 0.5mm"), ("Washer flat #10 zinc", "Washer flat 10mm zinc"))
+  expect band(score_of(left, right)) is not :sure
+}
+
+test "a unit may still be left out" {
+  (left, right) = each(
+    ("BALL VALVE 1/2 BRASS", "Ball valve brass 1/2 in"),
+    ("Hex bolt 8 x 40", "Hex bolt 8mm x 40mm"),
+  )
+  expect band(score_of(left, right)) is :sure
+}
