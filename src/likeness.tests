@@ -112,3 +112,42 @@ test "a unit may still be left out" {
   )
   expect band(score_of(left, right)) is :sure
 }
+
+// Ways to write a size, and what each could mean. A _ stands for the whole part of its number.
+table Writing  | text: Str  | meanings: Str {
+  bare         | "_.5"      | "mm m in ft volt gauge"
+  fraction     | "_ 1/2"    | "in ft volt"
+  dashed       | "_-1/2"    | "in ft volt"
+  one_sign     | "_½"       | "in ft volt"
+  gauge        | "#_.5"     | "gauge"
+  spaced_gauge | "# _.5"    | "gauge"
+  millimeters  | "_.5mm"    | "mm"
+  meters       | "_.5 m"    | "m"
+  inches       | "_ 1/2 in" | "in"
+  feet         | "_.5 ft"   | "ft"
+  volts        | "_.5V"     | "volt"
+}
+
+type Whole = Int where 1 <= it <= 99
+
+test "a number is the same size in two writings only if it could mean the same" (whole: Whole) {
+  for a in Writing.all {
+    for b in Writing.all {
+      // The program takes any two numbers without a unit to agree.
+      has_no_unit = [a, b].all(one => one is not :millimeters | :meters | :inches | :feet | :volts)
+      could_agree = has_no_unit or a.meanings.words().any(unit => b.meanings.words().has(unit))
+      (left, right) = (a.text.replace("_", "{whole}"), b.text.replace("_", "{whole}"))
+      for (row, headings) in [("Shim steel _", "name"), ("Shim steel|_", "name|size")] {
+        score = score_of(row.replace("_", left), row.replace("_", right), headings)
+        expect (band(score) is :sure) == could_agree
+      }
+    }
+  }
+}
+
+test "a fraction or a gauge doesn't take millimeters from the sizes beside it" (whole: Whole) {
+  writing = each(Writing.fraction, :dashed, :one_sign, :gauge, :spaced_gauge)
+  row = each("Shim steel _ x 200mm", "Shim steel M100 x _", "Shim steel 200mm x _")
+  written = writing.text.replace("_", "{whole}")
+  expect band(score_of(row.replace("_", written), row.replace("_", "{whole}.5mm"))) is not :sure
+}
