@@ -18,6 +18,7 @@
 - Postponed pairs come back after all the open ones, oldest first.
 - A pair that other answers have joined isn't asked about. A pair whose clusters I've called different still is, with a warning, since that may be where I notice a mistake.
 - I'm also warned if accepting would join records that contradict each other, such as M8 and M10 through a record with no thread. I may go ahead.
+- A # that's stuck to the number before it and not to the one after it, as in "150# 2 in", means pounds and doesn't mark a gauge.
 - An answer that I take back in a conflict leaves its pair unanswered. The new answer and all that it took back are one step to undo.
 - A clean copy can be saved at any time. Pairs that aren't decided stay unmerged.
 - Records may share a part number or lack one. The map gives each one's original line and clean row, and saving says how many numbers are still on several rows.

@@ -82,13 +82,21 @@ fn count_agreeing(sizes: [GivenSize], measure: Measure) -> Int {
   sizes.count(size => size.measure.agrees_with(measure))
 }
 
+fn count_alike(sizes: [GivenSize], measure: Measure) -> Int {
+  sizes.count(size => size.measure.looks_like(measure))
+}
+
 // The sizes that `others` lacks, or has fewer times, as 20x3x3 has fewer twenties than 20x20x3.
+// Those that only look alike are counted too, or one plain 10 could stand for both of #10 x 10mm.
 fn lone_sizes(sizes: [GivenSize], others: [GivenSize]) -> List<GivenSize> {
-  sizes.filter(size => count_agreeing(others, size.measure) < count_agreeing(sizes, size.measure))
+  sizes.filter(size => {
+    count_agreeing(others, size.measure) < count_agreeing(sizes, size.measure)
+      or count_alike(others, size.measure) < count_alike(sizes, size.measure)
+  })
 }
 
 fn contradicts(a: Measure, b: Measure) -> Bool {
-  if a.kind == b.kind { return not a.agrees_with(b) }
+  if a.kind == b.kind or a.looks_like(b) { return not a.agrees_with(b) }
   (a.kind is :number or b.kind is :number) and a.number != b.number
 }
 

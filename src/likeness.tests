@@ -52,6 +52,7 @@ test "a pair that leaves something open is queued, but isn't sure" {
     ("Bushing 10x12x20", "Bushing 10x20x12"),
     ("Converter 12V to 5V", "Converter 5V to 12V"),
     ("Hex bolt", "Hex bolt"),
+    ("Wood screw #10 x 10mm", "Wood screw 10"),
   )
   expect band(score_of(left, right)) is :likely | :possible
 }

@@ -14,24 +14,41 @@ pub table Kind | noun: Str {
   volume       | "volume"
 }
 
+// How a plain number is written, as in 0.5, 1/2 and #10, which limits the units it could be in.
+pub type Notation = decimal | fraction | gauge
+
 pub data Measure {
   kind: Kind,
   // The number as it was written, without its unit or any needless zeros.
   number: Text,
   // The size in millionths of its kind's smallest unit. A plain number has no unit, and has 0.
   amount: i128 = 0,
+  notation: Notation = :decimal,
+  is_metric_length: Bool = false,
   // Whether it's one of several dimensions, as in 20x47x14, whose order means something.
   is_dimension: Bool = false,
 }
 
-// A plain number agrees with the same number in any unit, since people leave units out. But it
+// A plain number looks like the same number in any unit, since people leave units out. But it
 // never stands for a thread, or M8 x 10 could pass for M10 x 8.
-pub fn Measure.agrees_with(self, other: Measure) -> Bool {
+pub fn Measure.looks_like(self, other: Measure) -> Bool {
   if @kind is :number or other.kind is :number {
     @number == other.number and @kind is not :thread and other.kind is not :thread
   } else {
     @kind == other.kind and @amount == other.amount
   }
+}
+
+fn Measure.allows_unit_of(self, other: Measure) -> Bool {
+  match @notation {
+    :decimal => true
+    :fraction => not other.is_metric_length
+    :gauge => other.kind is :number
+  }
+}
+
+pub fn Measure.agrees_with(self, other: Measure) -> Bool {
+  @looks_like(other) and @allows_unit_of(other) and other.allows_unit_of(self)
 }
 
 // A measure, and the pieces `first..end` that spell it.
@@ -100,7 +117,14 @@ fn millionths(number: Str) -> Int? {
 // digits.
 fn in_unit(number: Str, kind: Kind, scale: Int) -> Measure {
   count = millionths(number) else return Measure { kind: :number, number }
-  Measure { kind, number, amount: i128(count) * scale }
+  is_metric_length = kind is :length and scale % micrometers_per_inch != 0
+  Measure { kind, number, amount: i128(count) * scale, is_metric_length }
+}
+
+// Gives a plain number the unit of length that its neighbors imply, if it could be in that unit.
+fn Measure.imply_unit(edit self, scale: Int) {
+  length = Measure { ..in_unit(@number, :length, scale), is_dimension: @is_dimension }
+  if @allows_unit_of(length) { self = length }
 }
 
 fn text_at(pieces: [Piece], at: Int) -> Str { pieces.get(at)?.text else "" }
@@ -121,6 +145,14 @@ fn read_fraction(pieces: [Piece], at: Int) -> Text? {
   (above * million / below).zero_pad(6)
 }
 
+// A # marks a gauge in "#10" and "# 10", but means pounds in "150# 2 in".
+fn is_gauge(pieces: [Piece], at: Size) -> Bool {
+  is_pounds = is_number_at(pieces, at - 2)
+    and touches_next(pieces, at - 2)
+    and not touches_next(pieces, at - 1)
+  text_at(pieces, at - 1) == "#" and not is_pounds
+}
+
 // Reads 40, 3/8, 1 1/2 or 1-1/2, and returns it with the position that follows.
 fn read_magnitude(pieces: [Piece], at: Size) -> (Text, Size) {
   if read_fraction(pieces, at) is some(places) {
@@ -132,7 +164,8 @@ fn read_magnitude(pieces: [Piece], at: Size) -> (Text, Size) {
 
   // The 20 in 1/4-20 is a count of threads, and the 10 in #10 is a gauge.
   is_whole_part = not whole.contains(".")
-    and not (text_at(pieces, at - 1) is "-" | "#" and touches_next(pieces, at - 1))
+    and not (text_at(pieces, at - 1) == "-" and touches_next(pieces, at - 1))
+    and not is_gauge(pieces, at)
   if is_whole_part and read_fraction(pieces, fraction_at) is some(places) {
     return (without_needless_zeros("{whole}.{places}"), fraction_at + 3)
   }
@@ -167,12 +200,18 @@ fn has_minus(pieces: [Piece], at: Size) -> Bool {
 
 fn read_quantity(pieces: [Piece], at: Size) -> Found {
   (magnitude, end) = read_magnitude(pieces, at)
+  if is_gauge(pieces, at) {
+    measure = Measure { kind: :number, number: magnitude, notation: :gauge }
+    return Found { measure, first: at - 1, end }
+  }
+
+  notation: Notation = if end > at + 1 or pieces[at].is_fraction { :fraction } else { :decimal }
   is_negative = has_minus(pieces, at)
   number = if is_negative { "-{magnitude}" } else { magnitude }
   first = if is_negative { at - 1 } else { at }
   match unit_at(pieces, end) {
     some((kind, scale)) => Found { measure: in_unit(number, kind, scale), first, end: end + 1 }
-    none => Found { measure: Measure { kind: :number, number }, first, end }
+    none => Found { measure: Measure { kind: :number, number, notation }, first, end }
   }
 }
 
@@ -197,7 +236,7 @@ fn is_times(pieces: [Piece], before: Found, after: Found) -> Bool {
 }
 
 // The unit in "20 x 3 cm" belongs to both numbers. Meters and feet aren't shared, since "6 x 100 m"
-// is a thin rope, and nothing is given to a fraction, which is in inches.
+// is a thin rope, and a fraction is never given a metric unit.
 fn share_units(pieces: [Piece], edit all: [Found]) {
   var scale: Int? = none
   for at in reverse 1..all.size {
@@ -208,12 +247,7 @@ fn share_units(pieces: [Piece], edit all: [Found]) {
 
     is_plain = all[at - 1].measure.kind is :number and all[at - 1].end == all[at - 1].first + 1
     if not is_plain or not is_times(pieces, all[at - 1], all[at]) { scale = none }
-    if scale is some(shared) {
-      all[at - 1].measure = Measure {
-        ..in_unit(all[at - 1].measure.number, :length, shared),
-        is_dimension: true,
-      }
-    }
+    if scale is some(shared) { all[at - 1].measure.imply_unit(shared) }
   }
 }
 
@@ -232,7 +266,7 @@ pub fn find_all(pieces: [Piece]) -> List<Found> {
 
       // What follows a metric thread is in millimeters.
       if before.kind is :thread and found.measure.kind is :number {
-        found.measure = in_unit(found.measure.number, :length, 1_000)
+        found.measure.imply_unit(1_000)
       }
 
       before.is_dimension = true

@@ -40,6 +40,12 @@ test "fractions are read" {
   expect listed("230/400V") == "number 230, voltage 400"
 }
 
+test "a number after # has no unit, unless the # means pounds" {
+  expect listed("#10 in stainless") == "number 10"
+  expect listed("# 10 1/2 in") == "number 10, length 0.5"
+  expect listed("150# 2 in") == "number 150, length 2"
+}
+
 test "the same size agrees in any unit" {
   (left, right) = each(
     ("1/2\"", "12.7 mm"),

@@ -6,8 +6,8 @@ import unicode
 pub type Kind = letters | number | symbol
 
 // `text` is in lower case and has no accents, and a number's decimal mark is a point. `start` and
-// `end` are byte offsets in the description.
-pub data Piece { kind: Kind, text: Text, start: Size, end: Size }
+// `end` are byte offsets in the description. A fraction such as ½ is spelled as decimal places.
+pub data Piece { kind: Kind, text: Text, start: Size, end: Size, is_fraction: Bool = false }
 
 const digits = ascii_set("0123456789")
 
@@ -51,8 +51,7 @@ fn read_number(text: Str, start: Size) -> Piece {
     number.add(".{text[end + 1..places_end]}")
     end = places_end
   } else if text.decode_char(end) is some((char, size)) and fraction_value(char) is some(places) {
-    number.add(places)
-    end += size
+    return Piece { kind: :number, text: number + places, start, end: end + size, is_fraction: true }
   }
 
   Piece { kind: :number, text: number, start, end }
