@@ -152,3 +152,31 @@ test "a fraction or a gauge doesn't take millimeters from the sizes beside it" (
   written = writing.text.replace("_", "{whole}")
   expect band(score_of(row.replace("_", written), row.replace("_", "{whole}.5mm"))) is not :sure
 }
+
+test "numbers that have changed places are never sure" {
+  (left, right) = each(
+    ("MOTOR 1PH 3HP 230V", "MOTOR 3PH 1HP 230V"),
+    ("Bushing bronze ID 10 length 12", "Bushing bronze ID 12 length 10"),
+    ("Bushing bronze ID 10mm length 12mm", "Bushing bronze length 10mm ID 12mm"),
+    ("Circuit breaker 2 pole 3A", "Circuit breaker 3 pole 2A"),
+    ("Spur gear 12 teeth bore 20", "Spur gear 20 teeth bore 12"),
+  )
+  expect band(score_of(left, right)) is not :sure
+}
+
+test "a true rewording is still queued" {
+  (left, right) = each(
+    ("MOTOR 3PH 1HP 230V", "Motor 230V 1HP 3PH"),
+    ("Bushing bronze ID 10 length 12", "Bronze bushing, length 12, ID 10"),
+  )
+  expect score_of(left, right) >= 50
+}
+
+test "sizes that their units tell apart may come in any order" {
+  (left, right) = each(
+    ("Fuse 5A 250V", "FUSE 250V 5A"),
+    ("Fuse 5x20mm 5A 250V", "250V 5A fuse 5 x 20 mm"),
+    ("Circuit breaker 2 pole 5A 250V", "Circuit breaker 2 pole 250V 5A"),
+  )
+  expect band(score_of(left, right)) is :sure
+}
