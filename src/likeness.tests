@@ -180,3 +180,53 @@ test "sizes that their units tell apart may come in any order" {
   )
   expect band(score_of(left, right)) is :sure
 }
+
+// Ways to give two numbers their meanings. The word A names the number P, and B names Q.
+const layouts = [
+  "A P B Q", "B Q A P", "P A Q B", "Q B P A", "P A B Q", "Q B A P", "A P, Q B", "B Q, P A",
+  "A P x Q B", "B Q x P A",
+]
+
+// The same, with the words apart from the numbers. These need words that are listed as naming one.
+const legends = ["A x B P x Q", "B x A Q x P", "P x Q (A/B)", "Q x P (B/A)"]
+
+fn laid_out(layout: Str, names: (Str, Str), first: Str, second: Str) -> Text {
+  layout.replace("P", first).replace("Q", second).replace("A", names.0).replace("B", names.1)
+}
+
+// Tries each layout against each, with the second record's numbers under each other's words.
+fn expect_no_trade_is_sure(all: [Str], names: (Str, Str), numbers: [Str; 4], row: Str) {
+  for one in all {
+    for other in all {
+      left = row.replace("_", laid_out(one, names, numbers[0], numbers[1]))
+      right = row.replace("_", laid_out(other, names, numbers[2], numbers[3]))
+      expect band(score_of(left, right, "name|description|mpn")) is not :sure
+    }
+
+    same = row.replace("_", laid_out(one, names, numbers[0], numbers[1]))
+    expect band(score_of(same, same, "name|description|mpn")) is :sure
+  }
+}
+
+test "no wording, unit or shared number makes a sure match of numbers that traded meanings" {
+  names = each(("id", "length"), ("hub", "spline"), ("bolts", "nuts"), ("brass", "nylon"))
+  numbers: [Str; 4] = each(
+    ["10", "12", "12", "10"],
+    ["10mm", "12mm", "12mm", "10mm"],
+    ["10mm", "12", "12", "10mm"],
+    ["10", "12", "12mm", "10mm"],
+    ["10", "12V", "12", "10V"],
+    ["M8", "M10", "M10", "M8"],
+  )
+  expect_no_trade_is_sure(layouts, names, numbers, "Spacer _||B7")
+}
+
+test "nor does repeating the words or the numbers elsewhere in the record" {
+  row = each("Spacer hub spline _||", "Spacer 10 x 12|_|", "Spacer 10|_|", "Spacer _|10 x 12|")
+  expect_no_trade_is_sure(layouts, ("hub", "spline"), ["10", "12", "12", "10"], row)
+}
+
+test "nor does setting the words apart from the numbers" {
+  names = each(("id", "od"), ("male", "female"), ("dia", "long"))
+  expect_no_trade_is_sure(layouts[..] + legends[..], names, ["10", "12", "12", "10"], "Spacer _||")
+}
