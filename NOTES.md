@@ -10,6 +10,8 @@
 4. No part gets lost. Every old part number leads to a row of the clean catalog, and each value in that row comes from a record of its cluster: the one that I picked, if I picked one.
 5. When I come back, my review is as I left it, and undo takes back exactly my last step.
 6. My original file is never changed.
+7. Records whose numbers have traded meanings never look like a sure match.
+8. The ranking sees past abbreviations, typos and word order.
 
 ## Other rules
 - Unless I pick, the longest description survives, and in any other column the earliest value that isn't blank. A blank part number can't be picked.

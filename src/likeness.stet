@@ -1,6 +1,7 @@
 // Compares two records, and scores how likely they are to be the same part.
 import ./measures { Measure }
 import ./profile { GivenSize, Profile, Word }
+import ./trades { Trades }
 import ./words
 
 pub type Score = Int where 0 <= it <= 100
@@ -28,7 +29,7 @@ pub data Evidence {
   // Pairs of sizes, and of words such as two materials, that can't both be true of one part.
   clashes: List<(GivenSize, GivenSize)>,
   rivals: List<(words.Trait, Word, Word)>,
-  has_swapped_sizes: Bool,
+  trades: Trades,
   part_number: Agreement,
   maker: Agreement,
   maker_number: Agreement,
@@ -122,30 +123,16 @@ fn disputed_details(details: [GivenSize], others: [GivenSize]) -> List<GivenSize
   })
 }
 
-// Order matters among dimensions, and among sizes in the same kind of unit, as in "12V to 5V".
-fn is_order_telling(a: Measure, b: Measure) -> Bool {
-  if a.kind is :thread or b.kind is :thread { return a.kind == b.kind }
-  (a.is_dimension and b.is_dimension) or (a.kind == b.kind and a.kind is not :number)
-}
-
-fn has_swapped_sizes(left: [GivenSize], right: [GivenSize]) -> Bool {
-  var is_taken = List.filled(right.size, false), matched = List<(Measure, Size)>()
-  for size in left {
-    for at, other in right {
-      if is_taken[at] or not other.measure.agrees_with(size.measure) { continue }
-      is_swapped = matched.any(
-        ((earlier, earlier_at)) => earlier_at > at
-          and is_order_telling(earlier, size.measure)
-          and is_order_telling(right[earlier_at].measure, other.measure)
-      )
-      if is_swapped { return true }
-      is_taken[at] = true
-      matched.push((size.measure, at))
-      break
+// The words that match although they're spelled differently.
+fn respellings(left: [Word], right: [Word], of_left: [Partner?]) -> List<(Str, Str)> {
+  var pairs = List<(Str, Str)>()
+  for at, word in left {
+    if of_left[at] is some(partner) and right[partner.at].text != word.text {
+      pairs.push((word.text, right[partner.at].text))
     }
   }
 
-  false
+  pairs
 }
 
 fn find_rivals(
@@ -192,12 +179,13 @@ fn gather(left: Profile, right: Profile) -> Evidence {
     )
   }
 
+  respelled = respellings(left.words, right.words, of_left)
   Evidence {
     rivals: find_rivals(left.words, right.words, of_left, of_right),
     left: Side { partners: of_left, lone_sizes: left_sizes },
     right: Side { partners: of_right, lone_sizes: right_sizes },
     clashes,
-    has_swapped_sizes: has_swapped_sizes(left.sizes, right.sizes),
+    trades: trades.find(left.wording, right.wording, respelled),
     part_number: agreement(left.part_number, right.part_number),
     maker: maker_agreement(left.maker, right.maker),
     maker_number: agreement(left.maker_number, right.maker_number),
@@ -248,10 +236,12 @@ fn ceiling(evidence: Evidence, is_vague_pair: Bool) -> Score {
   if evidence.is_contradictory() {
     // A shared number keeps such a pair in the queue, since one record may have a mistake in it.
     if is_tied { 55 } else { 45 }
-  } else if evidence.has_swapped_sizes {
+  } else if evidence.trades.is_reordered {
     60
   } else if evidence.left.has_lone_word() and evidence.right.has_lone_word() and not is_tied {
     65
+  } else if not evidence.trades.matches.is_empty() {
+    75
   } else if not evidence.left.lone_sizes.is_empty() or not evidence.right.lone_sizes.is_empty() {
     if is_tied { 85 } else { 75 }
   } else if is_tied {

@@ -230,3 +230,22 @@ test "nor does setting the words apart from the numbers" {
   names = each(("id", "od"), ("male", "female"), ("dia", "long"))
   expect_no_trade_is_sure(layouts[..] + legends[..], names, ["10", "12", "12", "10"], "Spacer _||")
 }
+
+test "a typo or a unit doesn't hide numbers that traded meanings" {
+  (left, right) = each(
+    ("Kit 2 bolrs 4 wahsers", "Kit 2 washers 4 bolts"),
+    ("Breaker circuits 2, 3A", "Breaker 2A, 3 circuits"),
+    ("Pin Ø10 x 12", "Pin 10 x Ø12"),
+  )
+  expect band(score_of(left, right)) is :likely
+}
+
+test "words may move if they can't have traded numbers" {
+  (left, right) = each(
+    ("Ball bearing 6204-2RS, sealed|", "Sealed ball bearing 6204 2RS|"),
+    ("Bronze bushing ID 10 length 12|", "Bushing, bronze, ID 10mm, length 12mm|"),
+    ("Ball bearing 6204 sealed|14", "Sealed ball bearing 6204|14 mm"),
+    ("Hex bolt M8x40 8.8|40", "Bolt hex M8 8.8|40"),
+  )
+  expect band(score_of(left, right, "name|length")) is :sure
+}

@@ -1,14 +1,23 @@
 // What the ranking knows about one record.
 import ./catalog { Catalog, plain_spelling }
 import ./measures { Measure }
-import ./pieces
+import ./pieces { Piece }
 import ./words
 
 // Where in its record a word or a size was written, so that it can be quoted and colored.
 pub data Span { column: Size, start: Size, end: Size }
 
+pub fn Span.is_before(self, other: Span) -> Bool { (@column, @start) < (other.column, other.start) }
+
 pub data Word { text: Text, span: Span }
 pub data GivenSize { measure: Measure, span: Span }
+
+// Every word and size in the order that they were written, including those that are repeated.
+pub data Wording {
+  words: List<Word> = [],
+  sizes: List<GivenSize> = [],
+  detail_columns: List<Size> = [],
+}
 
 // The last three are spelled plainly, and are empty if the record doesn't give them.
 pub data Profile {
@@ -16,6 +25,8 @@ pub data Profile {
   sizes: List<GivenSize> = [],
   // The sizes in columns such as Length, which are also compared column by column.
   details: List<GivenSize> = [],
+  // This is left empty if there are no two sizes that could trade meanings.
+  wording: Wording = Wording {},
   part_number: Text = "",
   maker: Text = "",
   maker_number: Text = "",
@@ -24,36 +35,54 @@ pub data Profile {
 // What people type in a cell that they can't fill in. Two of these don't make a match.
 const placeholders = ["na", "none", "null", "unknown", "tbd", "generic", "various", "0"]
 
+const diameter = "dia"
+
 fn identifier(cell: Str) -> Text {
   plain = plain_spelling(cell)
   if placeholders.has(plain) { "" } else { plain }
 }
 
-fn Profile.has_word(self, text: Str) -> Bool { @words.any(word => word.text == text) }
-
-fn Profile.add_text(edit self, column: Size, cell: Str, is_detail: Bool) {
-  all = pieces.split(cell)
-  var is_in_size = List.filled(all.size, false)
-  earlier_count = @sizes.size
+fn read_wording(column: Size, all: [Piece]) -> Wording {
+  var wording = Wording {}, is_in_size = List.filled(all.size, false)
   for found in measures.find_all(all) {
     for at in found.first..found.end { is_in_size[at] = true }
 
     span = Span { column, start: all[found.first].start, end: all[found.end - 1].end }
-    given = GivenSize { measure: found.measure, span }
-    if is_detail { @details.push(given) }
-
-    // A column such as Thread often repeats what the description says.
-    is_repeat = @sizes[..earlier_count].any(size => size.measure.agrees_with(found.measure))
-    if not is_repeat { @sizes.push(given) }
+    wording.sizes.push(GivenSize { measure: found.measure, span })
   }
 
   for at, piece in all {
-    if piece.kind is not :letters or is_in_size[at] { continue }
     span = Span { column, start: piece.start, end: piece.end }
-    for text in words.meanings(piece.text) {
-      if not @has_word(text) { @words.push(Word { text, span }) }
+    if words.is_diameter(piece.text) {
+      wording.words.push(Word { text: diameter, span })
+    } else if piece.kind is :letters and not is_in_size[at] {
+      for text in words.meanings(piece.text) { wording.words.push(Word { text, span }) }
     }
   }
+
+  wording
+}
+
+fn Profile.has_word(self, text: Str) -> Bool { @words.any(word => word.text == text) }
+
+fn Profile.add_text(edit self, column: Size, cell: Str, is_detail: Bool) {
+  Wording { words: written, sizes, .. } = take read_wording(column, pieces.split(cell))
+  earlier_count = @sizes.size
+  for given in sizes {
+    if is_detail { @details.push(given) }
+
+    // A column such as Thread often repeats what the description says.
+    is_repeat = @sizes[..earlier_count].any(size => size.measure.agrees_with(given.measure))
+    if not is_repeat { @sizes.push(given) }
+  }
+
+  for word in written {
+    if word.text != diameter and not @has_word(word.text) { @words.push(word) }
+  }
+
+  @wording.words.append(written)
+  @wording.sizes.append(sizes)
+  if is_detail { @wording.detail_columns.push(column) }
 }
 
 pub fn Profile.new(parts: Catalog, record: Size) -> Profile {
@@ -74,6 +103,12 @@ pub fn Profile.new(parts: Catalog, record: Size) -> Profile {
 
   // "Stainless steel" says no more than "stainless".
   if profile.has_word("stainless") { profile.words.retain(word => word.text != "steel") }
+
+  thread_count = profile.wording.sizes.count(size => size.measure.kind is :thread)
+  if max(thread_count, profile.wording.sizes.size - thread_count) < 2 {
+    profile.wording = Wording {}
+  }
+
   profile
 }
 

@@ -3,6 +3,7 @@ import ./catalog { Catalog }
 import ./likeness { Agreement, Evidence, Side }
 import ./pair { Pair }
 import ./profile { Profile, Span }
+import ./trades { Trades }
 
 // `alike` is a match that was guessed, and `lone` is something that only one record says.
 pub type Tone = agrees | alike | lone | clashes
@@ -62,6 +63,20 @@ fn Explanation.add_clash(edit self, what: Str, left: Half, a: Span, right: Half,
   @right_marks.push(Mark { span: b, tone: :clashes })
 }
 
+fn Explanation.add_trades(edit self, found: Trades, left: Half) {
+  title = if found.is_reordered {
+    "The sizes are in a different order"
+  } else {
+    "The sizes may go with different words"
+  }
+
+  @add_list(:clashes, title, found.matches.map(size => copy left.quote(size.left.span)))
+  for size in found.matches {
+    @left_marks.push(Mark { span: size.left.span, tone: :clashes })
+    @right_marks.push(Mark { span: size.right.span, tone: :clashes })
+  }
+}
+
 // Leaves out what's already been reported as a clash.
 fn lone_terms(half: Half, marks: [Mark]) -> List<Text> {
   half.lone_spans()
@@ -76,10 +91,7 @@ fn Explanation.add_doubts(edit self, evidence: Evidence, left: Half, right: Half
   }
 
   for (group, a, b) in evidence.rivals { @add_clash(group.name, left, a.span, right, b.span) }
-  if evidence.has_swapped_sizes {
-    @reasons.push(Reason { tone: :clashes, text: "The sizes are in a different order" })
-  }
-
+  @add_trades(evidence.trades, left)
   @add_list(:lone, "Only on the left", lone_terms(left, @left_marks))
   @add_list(:lone, "Only on the right", lone_terms(right, @right_marks))
   if likeness.is_vague(left.profile, right.profile) {
@@ -114,7 +126,8 @@ fn equation(left: Half, a: Span, right: Half, b: Span) -> Text {
 fn Explanation.add_matches(edit self, left: Half, right: Half) {
   var sizes = List<Text>()
   for size in left.profile.sizes {
-    if left.side.lone_sizes.has(size) { continue }
+    is_in_doubt = @left_marks.has(Mark { span: size.span, tone: :clashes })
+    if left.side.lone_sizes.has(size) or is_in_doubt { continue }
     other = right.profile.sizes.first_where(one => one.measure.agrees_with(size.measure))
       else panic("a size that isn't lone has a match")
     (a, b) = (left.quote(size.span), right.quote(other.span))

@@ -38,3 +38,15 @@ test "any two descriptions can be explained" (left: Text, right: Text) {
   expect not explained(dialect.write([["sku", "name"], ["1", left], ["2", right]])).reasons
     .is_empty()
 }
+
+test "numbers that may have traded meanings are named and marked, and aren't called the same" {
+  reordered = explained("sku|name\n1|MOTOR 1PH 3HP 230V\n2|MOTOR 3PH 1HP 230V\n")
+  expect reordered.reasons.map(reason => reason.text)
+    == ["The sizes are in a different order: 1, 3", "Same sizes: 230V", "Same words: motor, ph, hp"]
+
+  reworded = explained("sku|name\n1|ID 10mm length 12mm\n2|length 10mm ID 12mm\n")
+  expect reworded.reasons.map(reason => reason.text)
+    == ["The sizes may go with different words: 10mm, 12mm", "Same words, reordered: id, length"]
+  expect reworded.right_marks.filter(mark => mark.tone is :clashes).map(mark => mark.span.start)
+    == [7, 15]
+}

@@ -64,6 +64,20 @@ const filler = Set.of(
     .map(word => copy word)
 )
 
+// Words that say what a number measures, even if they don't stand beside it.
+const size_names = Set.of(
+  """
+    id od dia bore radius l w h d t length long width wide height high depth deep thickness thick
+    teeth pole phase ph hp input output inlet outlet inner outer male female
+    """.words()
+    .map(word => copy word)
+)
+
+pub fn names_size(word: Str) -> Bool { size_names.has(word) }
+
+// Whether a piece of text means "dia". That's no part of a score, but it can name a number.
+pub fn is_diameter(text: Str) -> Bool { text is "dia" | "diameter" | "Ø" | "ø" | "⌀" }
+
 // A part has only one word from each of these groups, so two different ones speak against a match.
 pub table Trait | members: Str {
   item          | "bolt screw nut washer stud rivet pin bearing belt valve elbow tee gasket hose cable resistor capacitor fuse relay"
