@@ -249,3 +249,23 @@ test "words may move if they can't have traded numbers" {
   )
   expect band(score_of(left, right, "name|length")) is :sure
 }
+
+test "different threads or sizes under a heading that isn't recognized are likely, and not sure" {
+  (heading, left, right) = each(
+    ("Thread Size", "Hex bolt zinc|M8", "Hex bolt zinc|M10"),
+    ("Dia", "Hex bolt zinc|M8", "Hex bolt zinc|M10"),
+    ("Long Description", "Hex bolt zinc|Bolt, M8 x 40", "Hex bolt zinc|Bolt, M10 x 40"),
+    ("Overall Length", "Hex bolt zinc M8|40 mm", "Hex bolt zinc M8|60 mm"),
+  )
+  expect band(score_of(left, right, "description|{heading}")) is :likely
+}
+
+test "a blank cell, equal sizes and plain numbers change nothing there" {
+  (headings, left, right) = each(
+    ("Thread Size", "Hex bolt zinc|M8", "Hex bolt zinc|M8"),
+    ("Thread Size", "Hex bolt zinc|M8", "Hex bolt zinc|"),
+    ("Overall Length", "Hex bolt zinc M8|40 mm", "Hex bolt zinc M8|4 cm"),
+    ("Price|Bin", "BOLT HEX M8x40 ZN|0.30|B42", "Hex bolt, zinc, M8 x 40|0.28|B10"),
+  )
+  expect score_of(left, right, "description|{headings}") == 100
+}
