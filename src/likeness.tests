@@ -269,3 +269,73 @@ test "a blank cell, equal sizes and plain numbers change nothing there" {
   )
   expect score_of(left, right, "description|{headings}") == 100
 }
+
+// A column of each role, and two whose headings aren't recognized.
+const any_headings = ["sku", "name", "thread", "mfr", "mpn", "Thread Size", "Dia"]
+
+// Scores two bolts that share a maker's number, and each have some more text in one column.
+fn score_bolts(left: (Size, Text), right: (Size, Text)) -> Score {
+  var text = "{any_headings.join("|")}\n"
+  for (column, extra) in [left, right] {
+    var cells: List<Text> = ["", "Hex bolt zinc", "", "", "B7", "", ""]
+    cells[column].add(" {extra}")
+    text.add("{cells.join("|")}\n")
+  }
+
+  parts = catalog.parse(text)
+  compare(Profile(parts, 0), Profile(parts, 1)).score
+}
+
+test "two threads are never a sure match, whichever columns give them" (a: Diameter, b: Diameter) {
+  for left in 0..any_headings.size {
+    for right in 0..any_headings.size {
+      is_sure = band(score_bolts((left, "M{a}"), (right, "M{b}"))) is :sure
+      if a != b { expect not is_sure } else if left == right { expect is_sure }
+    }
+  }
+}
+
+// What a cell might hold. Cells that give the same sizes have the same `sizes`.
+table Cell    | text: Str             | sizes: Str {
+  blank       | ""                    | ""
+  price       | "0.30"                | ""
+  bin         | "B42"                 | ""
+  date        | "1/2/2026"            | ""
+  order       | "PO #1234-5"          | ""
+  count       | "60"                  | ""
+  m8          | "M8"                  | "M8"
+  m8_coarse   | "m8 x 1.25"           | "M8"
+  m8_fine     | "M8x1"                | "M8 fine"
+  m10         | "thread M10"          | "M10"
+  short       | "40 mm"               | "40"
+  short_in_cm | "60 pieces of 4 cm"   | "40"
+  long        | "60 mm, 40 pieces"    | "60"
+  volts       | "40V"                 | "40 V"
+  wide        | "20 x 30 mm"          | "20 by 30"
+  tall        | "30 x 20 mm"          | "30 by 20"
+  narrow_bore | "ID 10mm length 12mm" | "bore 10"
+  wide_bore   | "length 10mm ID 12mm" | "bore 12"
+  unc         | "1/4-20"              | "1/4 coarse"
+  unc_named   | "1/4-20 UNC"          | "1/4 coarse"
+  unf         | "1/4-28"              | "1/4 fine"
+  numbered    | "#10-32"              | "no. 10"
+  npt         | "1/2 NPT"             | "NPT"
+  npt_in      | "1/2 in npt"          | "NPT"
+  bspt        | "1/2 BSPT"            | "BSPT"
+}
+
+test "under such a heading, different sizes stop a pair being sure, and nothing else counts" {
+  (left, right) = each(
+    ("Hex bolt zinc M8", "BOLT HEX M8 ZN"),
+    ("Hex bolt zinc", "Hex bolt"),
+    ("Hex bolt zinc M8", "Hex bolt zinc M10"),
+  )
+  without = score_of(left, right)
+  for a in Cell.all {
+    for b in Cell.all {
+      score = score_of("{left}|{a.text}", "{right}|{b.text}", "name|Notes")
+      do_differ = a.sizes != b.sizes and not a.sizes.is_empty() and not b.sizes.is_empty()
+      expect score == if do_differ { min(without, 85) } else { without }
+    }
+  }
+}
