@@ -6,7 +6,7 @@
 ## Rules that must always hold
 1. Two records that I've called different never end up in one cluster. If an answer would do that, I'm shown the conflict, and nothing changes until I settle it.
 2. Records are merged only by a chain of pairs that I accepted, and every pair that I accepted is merged.
-3. An M8 bolt and an M10 bolt never look like a sure match, however alike the rest is.
+3. An M8 bolt and an M10 bolt never look like a sure match, however alike the rest is, and whichever column gives the thread.
 4. No part gets lost. Every old part number leads to a row of the clean catalog, and each value in that row comes from a record of its cluster: the one that I picked, if I picked one.
 5. When I come back, my review is as I left it, and undo takes back exactly my last step.
 6. My original file is never changed.
@@ -19,7 +19,9 @@
 - Picks on a pair are saved with its answer, even a postponement. They're dropped if I quit or open another pair without answering.
 - Postponed pairs come back after all the open ones, oldest first.
 - A pair that other answers have joined isn't asked about. A pair whose clusters I've called different still is, with a warning, since that may be where I notice a mistake.
-- I'm also warned if accepting would join records that contradict each other, such as M8 and M10 through a record with no thread. I may go ahead.
+- I'm also warned if accepting would join records that contradict each other, such as M8 and M10 through a record with no thread, even under a heading that isn't recognized. I may go ahead.
+- Under a heading that isn't recognized, an inch thread such as 1/4-20, #10-32 or 1/2 NPT counts as a thread, and two cells differ if either has a size that the other lacks, as M8x1 and M8 do.
+- If no description or size column gives a thread, those in all other columns count, part numbers included. The pair then scores at most 85 if each record has one that the other lacks, even beside a blank cell. In a part number, M with three digits or more is only a serial number.
 - A # that's stuck to the number before it and not to the one after it, as in "150# 2 in", means pounds and doesn't mark a gauge.
 - An answer that I take back in a conflict leaves its pair unanswered. The new answer and all that it took back are one step to undo.
 - A clean copy can be saved at any time. Pairs that aren't decided stay unmerged.

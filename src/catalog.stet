@@ -2,7 +2,8 @@
 import csv
 import text_search
 
-// What a column says about a part. The ranking ignores `other`, such as a price or a bin.
+// What a column says about a part. An `other` one may be a price or a bin, so it can only cast
+// doubt on a match.
 pub type Role = part_number | description | detail | maker | maker_number | other
 
 // `line` is where the record starts in the file. It tells records apart even if they share a part

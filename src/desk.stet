@@ -121,7 +121,8 @@ fn Desk.find_mismatch(self, pair: Pair, members: [Size]) -> Pair? {
   for a in left {
     for b in right {
       evidence = likeness.compare(@profiles[a], @profiles[b]).evidence
-      if evidence.is_contradictory() and Pair.of(a, b) != pair { return Pair.of(a, b) }
+      is_mismatch = evidence.is_contradictory() or not evidence.misgivings.is_empty()
+      if is_mismatch and Pair.of(a, b) != pair { return Pair.of(a, b) }
     }
   }
 

@@ -94,7 +94,12 @@ test "every conflict that an answer causes has to be settled" {
 }
 
 test "the clerk is warned before M8 and M10 meet through a record with no thread" {
-  var desk = desk_of("sku,name\nA,Eye bolt M8\nB,Eye bolt\nC,Eye bolt M10\n")
+  var desk = desk_of(
+    each(
+      "sku,name\nA,Eye bolt M8\nB,Eye bolt\nC,Eye bolt M10\n",
+      "sku,name,Thread Size\nA,Eye bolt zinc,M8\nB,Eye bolt zinc,\nC,Eye bolt zinc,M10\n",
+    )
+  )
   expect desk.focus?.mismatch is none
   desk.answer(:same, now)
   expect desk.in_hand() == "B and C" and desk.focus?.mismatch == Pair.of(0, 2)

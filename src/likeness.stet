@@ -1,6 +1,6 @@
 // Compares two records, and scores how likely they are to be the same part.
 import ./measures { Measure }
-import ./profile { GivenSize, Profile, Word }
+import ./profile { Aside, GivenSize, Profile, Span, Word, Wording }
 import ./trades { Trades }
 import ./words
 
@@ -30,6 +30,9 @@ pub data Evidence {
   clashes: List<(GivenSize, GivenSize)>,
   rivals: List<(words.Trait, Word, Word)>,
   trades: Trades,
+  // Sizes that differ in columns which may not describe the part at all, as a bin called M8
+  // doesn't.
+  misgivings: List<(Span, Span)>,
   part_number: Agreement,
   maker: Agreement,
   maker_number: Agreement,
@@ -135,6 +138,41 @@ fn respellings(left: [Word], right: [Word], of_left: [Partner?]) -> List<(Str, S
   pairs
 }
 
+fn has_same_sizes(a: Wording, b: Wording) -> Bool {
+  claim if result { bears_out(a.sizes, b.sizes) and bears_out(b.sizes, a.sizes) }
+
+  lone_sizes(a.sizes, b.sizes).is_empty()
+    and lone_sizes(b.sizes, a.sizes).is_empty()
+    and trades.find(a, b).matches.is_empty()
+}
+
+fn find_unmatched(sizes: [GivenSize], others: [GivenSize]) -> Span? {
+  sizes.first_where(size => count_agreeing(others, size.measure) == 0)?.span
+}
+
+fn find_misgivings(left: Profile, right: Profile) -> List<(Span, Span)> {
+  claim if result.is_empty() { have_same_asides(left.asides, right.asides) }
+  claim if have_different_stray_threads(left, right) { not result.is_empty() }
+
+  var misgivings = List<(Span, Span)>()
+  for a in left.asides {
+    for b in right.asides {
+      if a.span.column == b.span.column and not has_same_sizes(a.wording, b.wording) {
+        misgivings.push((a.span, b.span))
+      }
+    }
+  }
+
+  // The two threads may also be in different columns, or in the part numbers.
+  if misgivings.is_empty()
+      and find_unmatched(left.stray_threads, right.stray_threads) is some(a)
+      and find_unmatched(right.stray_threads, left.stray_threads) is some(b) {
+    misgivings.push((a, b))
+  }
+
+  misgivings
+}
+
 fn find_rivals(
   left: [Word],
   right: [Word],
@@ -186,6 +224,7 @@ fn gather(left: Profile, right: Profile) -> Evidence {
     right: Side { partners: of_right, lone_sizes: right_sizes },
     clashes,
     trades: trades.find(left.wording, right.wording, respelled),
+    misgivings: find_misgivings(left, right),
     part_number: agreement(left.part_number, right.part_number),
     maker: maker_agreement(left.maker, right.maker),
     maker_number: agreement(left.maker_number, right.maker_number),
@@ -244,10 +283,12 @@ fn ceiling(evidence: Evidence, is_vague_pair: Bool) -> Score {
     75
   } else if not evidence.left.lone_sizes.is_empty() or not evidence.right.lone_sizes.is_empty() {
     if is_tied { 85 } else { 75 }
+  } else if is_vague_pair and not is_tied {
+    75
+  } else if not evidence.misgivings.is_empty() {
+    85
   } else if is_tied {
     100
-  } else if is_vague_pair {
-    75
   } else if evidence.left.has_lone_word() or evidence.right.has_lone_word() {
     85
   } else {
@@ -255,31 +296,52 @@ fn ceiling(evidence: Evidence, is_vague_pair: Bool) -> Score {
   }
 }
 
-// Whether `record` gives a metric thread that `other` doesn't.
-spec fn has_own_thread(record: Profile, other: Profile) -> Bool {
-  any size in record.sizes {
-    size.measure.kind is :thread and every theirs in other.sizes {
+// Whether `sizes` has a metric thread that `others` doesn't.
+spec fn has_own_thread(sizes: [GivenSize], others: [GivenSize]) -> Bool {
+  any size in sizes {
+    size.measure.kind is :thread and every theirs in others {
       theirs.measure.kind is not :thread or theirs.measure.amount != size.measure.amount
     }
   }
 }
 
-spec fn bears_out_sizes(record: Profile, other: Profile) -> Bool {
-  every size in other.sizes {
-    any own in record.sizes { own.measure.agrees_with(size.measure) }
+spec fn have_different_stray_threads(left: Profile, right: Profile) -> Bool {
+  has_own_thread(left.stray_threads, right.stray_threads)
+    and has_own_thread(right.stray_threads, left.stray_threads)
+}
+
+spec fn bears_out(sizes: [GivenSize], others: [GivenSize]) -> Bool {
+  every size in others {
+    any own in sizes { own.measure.agrees_with(size.measure) }
+  }
+}
+
+spec fn have_same_asides(left: [Aside], right: [Aside]) -> Bool {
+  every a in left {
+    every b in right {
+      if a.span.column == b.span.column {
+        bears_out(a.wording.sizes, b.wording.sizes) and bears_out(b.wording.sizes, a.wording.sizes)
+      }
+    }
   }
 }
 
 pub fn compare(left: Profile, right: Profile) -> Comparison {
   // In a sure match, each record has every size that the other has.
   claim if band(result.score) is :sure {
-    bears_out_sizes(left, right) and bears_out_sizes(right, left)
+    bears_out(left.sizes, right.sizes) and bears_out(right.sizes, left.sizes)
   }
 
   // An M8 bolt and an M10 bolt never look like a sure match.
-  claim if has_own_thread(left, right) or has_own_thread(right, left) {
+  claim if has_own_thread(left.sizes, right.sizes) or has_own_thread(right.sizes, left.sizes) {
     band(result.score) is not :sure
   }
+
+  // Nor do they if other columns give the threads.
+  claim if have_different_stray_threads(left, right) { band(result.score) is not :sure }
+
+  // In a sure match, two cells under a heading that isn't recognized have each other's sizes.
+  claim if band(result.score) is :sure { have_same_asides(left.asides, right.asides) }
 
   evidence = gather(left, right)
   score = min(resemblance(evidence, left, right), ceiling(evidence, is_vague(left, right)))

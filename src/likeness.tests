@@ -339,3 +339,13 @@ test "under such a heading, different sizes stop a pair being sure, and nothing 
     }
   }
 }
+
+test "a serial number isn't a thread, and bins in different columns don't outweigh a description" {
+  rows = each(
+    "M1001|Hex bolt zinc||\nM1002|Hex bolt zinc||",
+    "M001|Hex bolt zinc||\nM002|Hex bolt zinc||",
+    "M3|Hex bolt M8|M5|\nM4|Hex bolt M8||M6",
+  )
+  parts = catalog.parse("sku|name|Bin|Old bin\n{rows}\n")
+  expect compare(Profile(parts, 0), Profile(parts, 1)).score == 100
+}

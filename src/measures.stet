@@ -24,7 +24,8 @@ pub data Measure {
   // The size in millionths of its kind's smallest unit. A plain number has no unit, and has 0.
   amount: i128 = 0,
   notation: Notation = :decimal,
-  is_metric_length: Bool = false,
+  // Whether a length was given in a metric unit.
+  is_metric: Bool = false,
   // Whether it's one of several dimensions, as in 20x47x14, whose order means something.
   is_dimension: Bool = false,
 }
@@ -40,9 +41,10 @@ pub fn Measure.looks_like(self, other: Measure) -> Bool {
 }
 
 fn Measure.allows_unit_of(self, other: Measure) -> Bool {
+  if @kind is not :number { return true }
   match @notation {
     :decimal => true
-    :fraction => not other.is_metric_length
+    :fraction => other.kind is not :length or not other.is_metric
     :gauge => other.kind is :number
   }
 }
@@ -117,8 +119,8 @@ fn millionths(number: Str) -> Int? {
 // digits.
 fn in_unit(number: Str, kind: Kind, scale: Int) -> Measure {
   count = millionths(number) else return Measure { kind: :number, number }
-  is_metric_length = kind is :length and scale % micrometers_per_inch != 0
-  Measure { kind, number, amount: i128(count) * scale, is_metric_length }
+  is_metric = kind is :length and scale % micrometers_per_inch != 0
+  Measure { kind, number, amount: i128(count) * scale, is_metric }
 }
 
 // Gives a plain number the unit of length that its neighbors imply, if it could be in that unit.
@@ -279,4 +281,54 @@ pub fn find_all(pieces: [Piece]) -> List<Found> {
 
   share_units(pieces, edit all)
   all
+}
+
+// What follows the diameter of an inch thread: the -20 of 1/4-20, the NPT of 1/2 NPT, or both.
+// It's returned with the position that follows.
+fn read_inch_thread(pieces: [Piece], diameter: Found) -> (Text, Size)? {
+  could_have_count = match diameter.measure.notation {
+    :fraction => true
+    :gauge => diameter.measure.number.size <= 2  // A longer one is a reference, as in #1234-5.
+    :decimal => false
+  }
+
+  var form = "", end = diameter.end
+  if could_have_count and text_at(pieces, end) == "-" and is_number_at(pieces, end + 1) {
+    form = "-{pieces[end + 1].text}"
+    end += 2
+  }
+
+  // A count of threads already says whether it's UNC or UNF.
+  standard = text_at(pieces, end)
+  if standard is "npt" | "nptf" | "bsp" | "bspp" | "bspt"
+      or (standard is "unc" | "unf" and form.is_empty()) {
+    form.add(" {standard}")
+    end += 1
+  }
+
+  if form.is_empty() { none } else { (form, end) }
+}
+
+// Finds only what can't be a price, a date or a count: threads, and sizes with units. An inch
+// thread comes out as one plain number that spells all of it, such as "0.25-20".
+pub fn find_unmistakable(pieces: [Piece]) -> List<Found> {
+  var all = List<Found>()
+  for found in find_all(pieces) {
+    if all.last() is some(last) and found.first < last.end { continue }
+    if read_inch_thread(pieces, found) is some((form, end)) {
+      measure = Measure { kind: :number, number: found.measure.number + form }
+      all.push(Found { measure, first: found.first, end })
+    } else if found.measure.kind is not :number {
+      all.push(found)
+    }
+  }
+
+  all
+}
+
+// Finds the metric threads in a code such as HB-M8. M1001 and M001 are only serial numbers.
+pub fn find_threads_in_code(pieces: [Piece]) -> List<Found> {
+  find_all(pieces).filter(found => {
+    found.measure.kind is :thread and pieces[found.first + 1].text.cut('.').0.size <= 2
+  })
 }

@@ -1,6 +1,6 @@
 // What the ranking knows about one record.
 import ./catalog { Catalog, plain_spelling }
-import ./measures { Measure }
+import ./measures { Found, Measure }
 import ./pieces { Piece }
 import ./words
 
@@ -19,6 +19,10 @@ pub data Wording {
   detail_columns: List<Size> = [],
 }
 
+// A cell that gives threads or sizes with units, under a heading that isn't recognized. The span
+// runs from the first of them to the last.
+pub data Aside { span: Span, wording: Wording }
+
 // The last three are spelled plainly, and are empty if the record doesn't give them.
 pub data Profile {
   words: List<Word> = [],
@@ -27,6 +31,9 @@ pub data Profile {
   details: List<GivenSize> = [],
   // This is left empty if there are no two sizes that could trade meanings.
   wording: Wording = Wording {},
+  asides: List<Aside> = [],
+  // If `sizes` has no thread, the threads that any other column gives.
+  stray_threads: List<GivenSize> = [],
   part_number: Text = "",
   maker: Text = "",
   maker_number: Text = "",
@@ -42,13 +49,18 @@ fn identifier(cell: Str) -> Text {
   if placeholders.has(plain) { "" } else { plain }
 }
 
-fn read_wording(column: Size, all: [Piece]) -> Wording {
-  var wording = Wording {}, is_in_size = List.filled(all.size, false)
-  for found in measures.find_all(all) {
-    for at in found.first..found.end { is_in_size[at] = true }
+fn GivenSize.new(column: Size, all: [Piece], found: Found) -> GivenSize {
+  span = Span { column, start: all[found.first].start, end: all[found.end - 1].end }
+  GivenSize { measure: found.measure, span }
+}
 
-    span = Span { column, start: all[found.first].start, end: all[found.end - 1].end }
-    wording.sizes.push(GivenSize { measure: found.measure, span })
+fn GivenSize.is_thread(self) -> Bool { @measure.kind is :thread }
+
+fn read_wording(column: Size, all: [Piece], sizes: [Found]) -> Wording {
+  var wording = Wording {}, is_in_size = List.filled(all.size, false)
+  for found in sizes {
+    for at in found.first..found.end { is_in_size[at] = true }
+    wording.sizes.push(GivenSize(column, all, found))
   }
 
   for at, piece in all {
@@ -66,7 +78,8 @@ fn read_wording(column: Size, all: [Piece]) -> Wording {
 fn Profile.has_word(self, text: Str) -> Bool { @words.any(word => word.text == text) }
 
 fn Profile.add_text(edit self, column: Size, cell: Str, is_detail: Bool) {
-  Wording { words: written, sizes, .. } = take read_wording(column, pieces.split(cell))
+  all = pieces.split(cell)
+  Wording { words: written, sizes, .. } = take read_wording(column, all, measures.find_all(all))
   earlier_count = @sizes.size
   for given in sizes {
     if is_detail { @details.push(given) }
@@ -85,6 +98,23 @@ fn Profile.add_text(edit self, column: Size, cell: Str, is_detail: Bool) {
   if is_detail { @wording.detail_columns.push(column) }
 }
 
+fn Profile.add_aside(edit self, column: Size, cell: Str) {
+  all = pieces.split(cell)
+  found = measures.find_unmistakable(all)
+  if found.is_empty() { return }
+  wording = read_wording(column, all, found)
+  span = Span { ..wording.sizes[0].span, end: wording.sizes[found.size - 1].span.end }
+  @stray_threads.append(wording.sizes.filter(size => size.is_thread()))
+  @asides.push(Aside { span, wording })
+}
+
+fn Profile.add_threads_in_code(edit self, column: Size, cell: Str) {
+  all = pieces.split(cell)
+  for found in measures.find_threads_in_code(all) {
+    @stray_threads.push(GivenSize(column, all, found))
+  }
+}
+
 pub fn Profile.new(parts: Catalog, record: Size) -> Profile {
   var profile = Profile {}
   for at, column in parts.columns {
@@ -97,14 +127,19 @@ pub fn Profile.new(parts: Catalog, record: Size) -> Profile {
       :maker_number => if profile.maker_number.is_empty() {
         profile.maker_number = identifier(cell)
       }
-      :other => {}
+      :other => profile.add_aside(at, cell)
+    }
+
+    if column.role is :part_number | :maker | :maker_number {
+      profile.add_threads_in_code(at, cell)
     }
   }
 
   // "Stainless steel" says no more than "stainless".
   if profile.has_word("stainless") { profile.words.retain(word => word.text != "steel") }
 
-  thread_count = profile.wording.sizes.count(size => size.measure.kind is :thread)
+  thread_count = profile.wording.sizes.count(size => size.is_thread())
+  if thread_count > 0 { profile.stray_threads = [] }
   if max(thread_count, profile.wording.sizes.size - thread_count) < 2 {
     profile.wording = Wording {}
   }

@@ -152,6 +152,11 @@ fn Explanation.add_matches(edit self, left: Half, right: Half) {
   @add_list(:alike, "Likely abbreviations", shortened)
 }
 
+fn headings(parts: Catalog, a: Span, b: Span) -> Text {
+  (first, second) = (parts.columns[a.column].name, parts.columns[b.column].name)
+  if a.column == b.column { first } else { "{first} and {second}" }
+}
+
 pub fn explain(parts: Catalog, profiles: [Profile], pair: Pair, evidence: Evidence) -> Explanation {
   left = Half {
     cells: parts.records[pair.first].cells,
@@ -172,6 +177,10 @@ pub fn explain(parts: Catalog, profiles: [Profile], pair: Pair, evidence: Eviden
   }
 
   explanation.add_doubts(evidence, left, right)
+  for (a, b) in evidence.misgivings {
+    explanation.add_clash("sizes under {headings(parts, a, b)}", left, a, right, b)
+  }
+
   explanation.add_matches(left, right)
   explanation.add_identifiers(evidence)
   explanation.reasons.sort_by_int(reason => match reason.tone {

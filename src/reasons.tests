@@ -50,3 +50,15 @@ test "numbers that may have traded meanings are named and marked, and aren't cal
   expect reworded.right_marks.filter(mark => mark.tone is :clashes).map(mark => mark.span.start)
     == [7, 15]
 }
+
+test "sizes that differ under a heading that isn't recognized are named with their column" {
+  (left, right, expected) = each(
+    ("M8|", "M10|", "Thread Size: M8 vs M10"),
+    ("|Bolt M8 x 40, boxed", "|M8x60", "Notes: M8 x 40 vs M8x60"),
+    ("M8|", "|M10", "Thread Size and Notes: M8 vs M10"),
+  )
+  explanation =
+    explained("sku|name|Thread Size|Notes\nA|Hex bolt zinc|{left}\nB|Hex bolt zinc|{right}\n")
+  expect explanation.reasons.map(reason => reason.text)
+    == ["Different sizes under {expected}", "Same words: hex, bolt, zinc"]
+}
