@@ -349,3 +349,16 @@ test "a serial number isn't a thread, and bins in different columns don't outwei
   parts = catalog.parse("sku|name|Bin|Old bin\n{rows}\n")
   expect compare(Profile(parts, 0), Profile(parts, 1)).score == 100
 }
+
+test "different codes aren't sure, though they look like typos" {
+  (left, right) = each(
+    ("Relay SPDT 24V coil", "Relay DPDT 24V coil"),
+    ("Nipple brass 1/2 BSPT", "Nipple brass 1/2 BSPP"),
+    ("Nipple brass 1/2 NPT", "Nipple brass 1/2 NPTF"),
+  )
+  expect band(score_of(left, right)) is :likely
+}
+
+test "a typo in a word that the program knows is still sure" {
+  expect band(score_of("Flat wahser M8 zinc", "Flat washer M8 zinc")) is :sure
+}
