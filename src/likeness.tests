@@ -362,3 +362,28 @@ test "different codes aren't sure, though they look like typos" {
 test "a typo in a word that the program knows is still sure" {
   expect band(score_of("Flat wahser M8 zinc", "Flat washer M8 zinc")) is :sure
 }
+
+// No word that the program knows can be spelled with these, and most of them are a typo apart.
+type CodeLetter = j | q | v
+type Code = List<CodeLetter> where 3 <= it.size <= 5
+
+fn spell(code: Code) -> Text { code.map(letter => letter.name).join("") }
+
+test "two unknown words are a sure match only if they're equal, or a number ties the records" (
+  first: Code,
+  second: Code,
+) {
+  (a, b) = (spell(first), spell(second))
+  for other in [b, "{a}j", "q{a[1..]}", "{a[..a.size - 1]}v"] {
+    (left, right) = ("Relay {a} 24V coil", "Relay {other} 24V coil")
+    expect (band(score_of(left, right)) is :sure) == (a == other)
+    expect band(score_of("{left}|R7", "{right}|R7", "name|mpn")) is :sure
+  }
+}
+
+test "a guess at a maker's name is no surer than one in a description" {
+  headings = "name|mfr|mpn"
+  expect band(score_of("Relay 24V coil|Bosch|", "Relay 24V coil|Busch|", headings)) is :likely
+  expect score_of("Relay 24V coil|Bosch|R7", "Relay 24V coil|Busch|R7", headings) == 100
+  expect score_of("Relay 24V coil|Bosch|", "Relay 24V coil|Bosch GmbH|", headings) == 100
+}
