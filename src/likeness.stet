@@ -21,7 +21,8 @@ pub data Partner { at: Size, guess: words.Guess? = none }
 // How one record's words and sizes fared. `partners` has an entry for each of its words.
 pub data Side { partners: List<Partner?>, lone_sizes: List<GivenSize> }
 
-pub type Agreement = same | different | unknown
+// Two makers are `alike` if one's name is guessed to be a typo or an abbreviation of the other's.
+pub type Agreement = same | alike | different | unknown
 
 pub data Evidence {
   left: Side,
@@ -30,6 +31,8 @@ pub data Evidence {
   clashes: List<(GivenSize, GivenSize)>,
   rivals: List<(words.Trait, Word, Word)>,
   trades: Trades,
+  // Words that were guessed to be the same, though neither is known. They may be different codes.
+  blind_guesses: List<(Word, Word)>,
   // Sizes that differ in columns which may not describe the part at all, as a bin called M8
   // doesn't.
   misgivings: List<(Span, Span)>,
@@ -138,6 +141,19 @@ fn respellings(left: [Word], right: [Word], of_left: [Partner?]) -> List<(Str, S
   pairs
 }
 
+fn find_blind_guesses(left: [Word], right: [Word], of_left: [Partner?]) -> List<(Word, Word)> {
+  var guesses = List<(Word, Word)>()
+  for at, word in left {
+    partner = of_left[at] else continue
+    other = right[partner.at]
+    if partner.guess is not none and not (words.is_known(word.text) or words.is_known(other.text)) {
+      guesses.push((word, other))
+    }
+  }
+
+  guesses
+}
+
 fn has_same_sizes(a: Wording, b: Wording) -> Bool {
   claim if result { bears_out(a.sizes, b.sizes) and bears_out(b.sizes, a.sizes) }
 
@@ -200,9 +216,9 @@ fn agreement(a: Str, b: Str) -> Agreement {
 // One maker has many spellings, such as "SKF" and "SKF GmbH".
 fn maker_agreement(a: Str, b: Str) -> Agreement {
   exact = agreement(a, b)
-  is_respelled = exact is :different
-    and (a.starts_with(b) or b.starts_with(a) or words.resemblance(a, b) is not none)
-  if is_respelled { :same } else { exact }
+  if exact is not :different { return exact }
+  if a.starts_with(b) or b.starts_with(a) { return :same }
+  if words.resemblance(a, b) is none { :different } else { :alike }
 }
 
 fn gather(left: Profile, right: Profile) -> Evidence {
@@ -220,6 +236,7 @@ fn gather(left: Profile, right: Profile) -> Evidence {
   respelled = respellings(left.words, right.words, of_left)
   Evidence {
     rivals: find_rivals(left.words, right.words, of_left, of_right),
+    blind_guesses: find_blind_guesses(left.words, right.words, of_left),
     left: Side { partners: of_left, lone_sizes: left_sizes },
     right: Side { partners: of_right, lone_sizes: right_sizes },
     clashes,
@@ -232,7 +249,7 @@ fn gather(left: Profile, right: Profile) -> Evidence {
 }
 
 // Whether a number ties the records together. Two makers may use the same one by chance.
-fn Evidence.has_shared_number(self) -> Bool {
+pub fn Evidence.has_shared_number(self) -> Bool {
   @part_number is :same or (@maker_number is :same and @maker is not :different)
 }
 
@@ -290,6 +307,8 @@ fn ceiling(evidence: Evidence, is_vague_pair: Bool) -> Score {
   } else if is_tied {
     100
   } else if evidence.left.has_lone_word() or evidence.right.has_lone_word() {
+    85
+  } else if not evidence.blind_guesses.is_empty() or evidence.maker is :alike {
     85
   } else {
     100

@@ -94,6 +94,14 @@ fn Explanation.add_doubts(edit self, evidence: Evidence, left: Half, right: Half
   @add_trades(evidence.trades, left)
   @add_list(:lone, "Only on the left", lone_terms(left, @left_marks))
   @add_list(:lone, "Only on the right", lone_terms(right, @right_marks))
+  if not evidence.has_shared_number() {
+    @add_list(
+      :lone,
+      "Unknown words, which may be different codes",
+      evidence.blind_guesses.map(((a, b)) => { "{left.quote(a.span)} vs {right.quote(b.span)}" }),
+    )
+  }
+
   if likeness.is_vague(left.profile, right.profile) {
     @reasons.push(Reason { tone: :lone, text: "The descriptions say very little" })
   }
@@ -112,6 +120,9 @@ fn Explanation.add_identifiers(edit self, evidence: Evidence) {
   var same = findings.filter(found => found.0 is :same).map(found => copy found.1)
   if evidence.part_number is :same { same.push("part number") }
   @add_list(:agrees, "Also the same", same)
+  if evidence.maker is :alike {
+    @add_list(:alike, "Spelled alike, but not the same", ["maker"])
+  }
 }
 
 // Shows how two spellings match. One that stands for several words is spelled out in full.

@@ -62,3 +62,13 @@ test "sizes that differ under a heading that isn't recognized are named with the
   expect explanation.reasons.map(reason => reason.text)
     == ["Different sizes under {expected}", "Same words: hex, bolt, zinc"]
 }
+
+test "a guess between unknown words is pointed out" {
+  explanation = explained("sku|name|mfr\n1|Relay SPDT coil|Bosch\n2|Relay DPDT coil|Busch\n")
+  expect explanation.reasons.map(reason => reason.text) == [
+    "Unknown words, which may be different codes: SPDT vs DPDT",
+    "Same words: relay, coil",
+    "Likely typos: spdt ~ dpdt",
+    "Spelled alike, but not the same: maker",
+  ]
+}

@@ -119,9 +119,19 @@ fn index_long_forms() -> Map<Text, List<Text>> {
   index
 }
 
+fn index_known_words() -> Set<Text> {
+  var known = Set.of(index_traits().keys())
+  for _, full in index_abbreviations() { known.extend(full.words().map(word => copy word)) }
+  known
+}
+
 const long_forms = index_long_forms()
 const full_forms = index_abbreviations()
 const traits = index_traits()
+const known_words = index_known_words()
+
+// Whether a word is a trait, or has abbreviations listed.
+pub fn is_known(word: Str) -> Bool { known_words.has(word) }
 
 pub fn trait_of(word: Str) -> Trait? { traits.get(word) }
 

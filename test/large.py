@@ -2,7 +2,8 @@
 """Ranks a catalog of 100,000 records, answers some pairs, and saves a clean copy.
 
 One part in ten is entered twice in different words, far apart in the file. All of those should be
-sure matches, and nothing else should.
+likely matches at least, and nothing else should. They should be sure, unless they turn on a guess
+between two words that the program doesn't know.
 """
 import csv
 import itertools
@@ -23,18 +24,21 @@ kinds = list(itertools.product(heads, items, materials, range(3, 43), range(5, 5
 
 rng = random.Random(1)
 rows = []
+guessed = 0
 for part, (head, item, material, thread, length) in enumerate(rng.sample(kinds, RECORDS * 10 // 11)):
     rows.append([f"A{part}", f"{head[0]} {item[0]}, {material[0]}, M{thread} x {length}"])
     if part % 10 == 0:
         rows.append([f"B{part}", f"{item[1]} {head[1]} M{thread}x{length} {material[1]}"])
+        guessed += head[0] in ("Flange", "Carriage")
 rng.shuffle(rows)
 with open("large.csv", "w", newline="") as file:
     csv.writer(file).writerows([["Part number", "Description"], *rows])
 
 duplicates = sum(number.startswith("B") for number, _ in rows)
-strict = Terminal("large.csv", "--min-score", "90")
-strict.wait_for(f"{duplicates:,} to review")
-strict.finish("q")
+for min_score, count in ("90", duplicates - guessed), ("70", duplicates):
+    strict = Terminal("large.csv", "--min-score", min_score)
+    strict.wait_for(f"{count:,} to review")
+    strict.finish("q")
 
 start = time.monotonic()
 program = Terminal("large.csv")
