@@ -120,8 +120,7 @@ fn Desk.find_mismatch(self, pair: Pair, members: [Size]) -> Pair? {
   right = members.filter(record => @decisions.labels[record] == @decisions.labels[pair.second])
   for a in left {
     for b in right {
-      evidence = likeness.compare(@profiles[a], @profiles[b]).evidence
-      is_mismatch = evidence.is_contradictory() or not evidence.misgivings.is_empty()
+      is_mismatch = likeness.is_mismatch(@profiles[a], @profiles[b])
       if is_mismatch and Pair.of(a, b) != pair { return Pair.of(a, b) }
     }
   }

@@ -30,7 +30,7 @@ pub data Evidence {
   // Pairs of sizes, and of words such as two materials, that can't both be true of one part.
   clashes: List<(GivenSize, GivenSize)>,
   rivals: List<(words.Trait, Word, Word)>,
-  trades: Trades,
+  trades: Trades = Trades {},
   // Words that were guessed to be the same, though neither is known. They may be different codes.
   blind_guesses: List<(Word, Word)>,
   // Sizes that differ in columns which may not describe the part at all, as a bin called M8
@@ -221,6 +221,7 @@ fn maker_agreement(a: Str, b: Str) -> Agreement {
   if words.resemblance(a, b) is none { :different } else { :alike }
 }
 
+// Leaves out the trades, which take the longest to find.
 fn gather(left: Profile, right: Profile) -> Evidence {
   (of_left, of_right) = match_words(left.words, right.words)
   left_sizes = lone_sizes(left.sizes, right.sizes)
@@ -233,14 +234,12 @@ fn gather(left: Profile, right: Profile) -> Evidence {
     )
   }
 
-  respelled = respellings(left.words, right.words, of_left)
   Evidence {
     rivals: find_rivals(left.words, right.words, of_left, of_right),
     blind_guesses: find_blind_guesses(left.words, right.words, of_left),
     left: Side { partners: of_left, lone_sizes: left_sizes },
     right: Side { partners: of_right, lone_sizes: right_sizes },
     clashes,
-    trades: trades.find(left.wording, right.wording, respelled),
     misgivings: find_misgivings(left, right),
     part_number: agreement(left.part_number, right.part_number),
     maker: maker_agreement(left.maker, right.maker),
@@ -253,7 +252,13 @@ pub fn Evidence.has_shared_number(self) -> Bool {
   @part_number is :same or (@maker_number is :same and @maker is not :different)
 }
 
-pub fn Evidence.is_contradictory(self) -> Bool { not @clashes.is_empty() or not @rivals.is_empty() }
+fn Evidence.is_contradictory(self) -> Bool { not @clashes.is_empty() or not @rivals.is_empty() }
+
+// Whether the records give different sizes or kinds, in any column.
+pub fn is_mismatch(left: Profile, right: Profile) -> Bool {
+  evidence = gather(left, right)
+  evidence.is_contradictory() or not evidence.misgivings.is_empty()
+}
 
 fn Side.has_lone_word(self) -> Bool { @partners.any(partner => partner is none) }
 
@@ -362,7 +367,9 @@ pub fn compare(left: Profile, right: Profile) -> Comparison {
   // In a sure match, two cells under a heading that isn't recognized have each other's sizes.
   claim if band(result.score) is :sure { have_same_asides(left.asides, right.asides) }
 
-  evidence = gather(left, right)
+  var evidence = gather(left, right)
+  respelled = respellings(left.words, right.words, evidence.left.partners)
+  evidence.trades = trades.find(left.wording, right.wording, respelled)
   score = min(resemblance(evidence, left, right), ceiling(evidence, is_vague(left, right)))
   Comparison { evidence, score }
 }

@@ -107,15 +107,22 @@ fn has_unit_moved(a: SharedSize, b: SharedSize) -> Bool {
     and b.left.measure.kind == a.right.measure.kind
 }
 
-fn is_in_order(all: [SharedWord]) -> Bool {
-  every at in 1..all.size { not all[at].right.is_before(all[at - 1].right) }
+// The positions of the words that come, on the right, before the word that they follow on the left.
+fn find_out_of_order(all: [SharedWord]) -> List<Size> {
+  var positions = List<Size>()
+  for at in 1..all.size {
+    if all[at].right.is_before(all[at - 1].right) { positions.push(at) }
+  }
+
+  positions
 }
 
 // `a` comes before `b` in both records.
-fn have_words_moved(a: SharedSize, b: SharedSize, all: [SharedWord]) -> Bool {
-  between = all[a.words_before..b.words_before]
-  if not between.is_empty() {
-    return a.has_word_moved() or b.has_word_moved() or not is_in_order(between)
+fn have_words_moved(a: SharedSize, b: SharedSize, all: [SharedWord], out_of_order: [Size]) -> Bool {
+  if a.words_before < b.words_before {
+    return a.has_word_moved()
+      or b.has_word_moved()
+      or out_of_order.any(at => a.words_before < at < b.words_before)
   }
 
   // It takes two words to trade, so "NBR" alone may move past the whole of "20 x 3".
@@ -129,7 +136,7 @@ fn suspects(sizes: [SharedSize], seem_traded: fn(SharedSize, SharedSize) -> Bool
   var is_suspect = List.filled(sizes.size, false), matches = List<Match>()
   for j, b in sizes {
     for i, a in sizes[..j] {
-      if could_trade(a, b) and seem_traded(a, b) { (is_suspect[i], is_suspect[j]) = (true, true) }
+      if seem_traded(a, b) and could_trade(a, b) { (is_suspect[i], is_suspect[j]) = (true, true) }
     }
   }
 
@@ -178,10 +185,13 @@ pub fn find(left: Wording, right: Wording, respellings: [(Str, Str)] = []) -> Tr
   if not reordered.is_empty() { return Trades { matches: reordered, is_reordered: true } }
 
   // These words needn't stand by their numbers, as they don't in "10 x 12, ID x OD".
-  have_names_traded = not is_in_order(shared_words.filter(word => word.names_size))
+  have_names_traded = not find_out_of_order(shared_words.filter(word => word.names_size)).is_empty()
+  out_of_order = find_out_of_order(shared_words)
   Trades {
     matches: suspects(sizes, (a, b) => {
-      have_names_traded or has_unit_moved(a, b) or have_words_moved(a, b, shared_words)
+      have_names_traded
+        or has_unit_moved(a, b)
+        or have_words_moved(a, b, shared_words, out_of_order)
     }),
   }
 }
