@@ -108,3 +108,22 @@ test "a catalog that lies where the review would go isn't overwritten" with scen
     expect read_file("review.json") == bolts
   })
 }
+
+// This was saved when all three of the pairs were sure matches.
+const earlier_review = `{"catalog_sha256":"83dadec6aeaf03441c3114405be17639a04099a661ae46ee1c362e41ce5674ef","steps":[{"decide":{"pair":{"first":0,"second":1},"verdict":"different","at":"2027-01-06T06:27:25.637629Z","picks":[],"withdrawn":[]}},{"decide":{"pair":{"first":2,"second":3},"verdict":"same","at":"2027-01-06T06:27:25.638437Z","picks":[],"withdrawn":[]}},{"decide":{"pair":{"first":4,"second":5},"verdict":"later","at":"2027-01-06T06:27:25.639179Z","picks":[],"withdrawn":[]}}]}`
+
+test "a review keeps its answers, even on pairs that now score too little to queue" with scenarios {
+  scenarios.run(main, autostart: false, () => {
+    write_file(
+      "parts.csv",
+      "sku,name,Thread Size\nA,Hex bolt zinc,M8\nB,Hex bolt zinc,M10\nC,Shim steel 1/2,\n"
+        + "D,Shim steel 0.5mm,\nE,Washer flat #10,\nF,Washer flat 10mm,\n",
+    )
+    write_file("reviews/parts/review.json", earlier_review)
+    program = start("parts.csv", "Resumed after 3 steps")
+    press(program, "", "Different size: #10 vs 10mm")
+    press(program, "l", "3 pairs")
+    expect ["rejected", "accepted", "postponed"].all(status => screen(program).contains(status))
+    expect quit(program) == 0
+  })
+}
