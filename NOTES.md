@@ -2,6 +2,7 @@
 
 ## Open questions
 - Should a review carry over to a newer export of the same catalog? For now it doesn't. A decision was made about the records as they stood, so a changed file needs a new review.
+- Should plain numbers that trade places count under a heading that isn't recognized? For now they don't, although rule 7 would ask it of "ID 10 length 12" under Long Description. Plain numbers there are meant to change nothing, and "aisle 3 shelf 4" looks just the same. Naming the column with --description has them compared.
 
 ## Rules that must always hold
 1. Two records that I've called different never end up in one cluster. If an answer would do that, I'm shown the conflict, and nothing changes until I settle it.
