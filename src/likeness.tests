@@ -387,3 +387,16 @@ test "a guess at a maker's name is no surer than one in a description" {
   expect score_of("Relay 24V coil|Bosch|R7", "Relay 24V coil|Busch|R7", headings) == 100
   expect score_of("Relay 24V coil|Bosch|", "Relay 24V coil|Bosch GmbH|", headings) == 100
 }
+
+test "a plain number doesn't hide the gauge, fraction or unit that another column gives it" {
+  (left, right) = each(
+    ("Washer flat 10|#10", "Washer flat 10|10mm"),
+    ("Washer flat 10|#10", "Washer flat 10mm|"),
+    ("Washer flat #10|", "Washer flat 10|10mm"),
+    ("Shim steel 0.5|1/2", "Shim steel 0.5mm|"),
+    ("Shim steel 10|10 in", "Shim steel 10mm|"),
+  )
+  headings = "name|{each("description", "size")}"
+  expect band(score_of(left, right, headings)) is :doubtful
+  expect band(score_of(left, left, headings)) is :sure
+}
