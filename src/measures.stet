@@ -40,6 +40,9 @@ pub fn Measure.looks_like(self, other: Measure) -> Bool {
   }
 }
 
+// Whether nothing about it hints at a unit.
+pub fn Measure.is_bare(self) -> Bool { @kind is :number and @notation is :decimal }
+
 fn Measure.allows_unit_of(self, other: Measure) -> Bool {
   if @kind is not :number { return true }
   match @notation {

@@ -84,9 +84,14 @@ fn Profile.add_text(edit self, column: Size, cell: Str, is_detail: Bool) {
   for given in sizes {
     if is_detail { @details.push(given) }
 
-    // A column such as Thread often repeats what the description says.
-    is_repeat = @sizes[..earlier_count].any(size => size.measure.agrees_with(given.measure))
-    if not is_repeat { @sizes.push(given) }
+    // A column such as Thread often repeats what the description says. The mention that says more
+    // is kept, or a bare 10 would hide whether it's #10 or 10mm.
+    match @sizes[..earlier_count].find_where(size => size.measure.agrees_with(given.measure)) {
+      some(at) => if @sizes[at].measure.is_bare() and not given.measure.is_bare() {
+        @sizes[at] = given
+      }
+      none => @sizes.push(given)
+    }
   }
 
   for word in written {
