@@ -89,16 +89,15 @@ fn count_agreeing(sizes: [GivenSize], measure: Measure) -> Int {
   sizes.count(size => size.measure.agrees_with(measure))
 }
 
-fn count_alike(sizes: [GivenSize], measure: Measure) -> Int {
-  sizes.count(size => size.measure.looks_like(measure))
-}
-
 // The sizes that `others` lacks, or has fewer times, as 20x3x3 has fewer twenties than 20x20x3.
-// Those that only look alike are counted too, or one plain 10 could stand for both of #10 x 10mm.
 fn lone_sizes(sizes: [GivenSize], others: [GivenSize]) -> List<GivenSize> {
+  lone =
+    sizes.filter(size => count_agreeing(others, size.measure) < count_agreeing(sizes, size.measure))
+  if not lone.is_empty() or sizes.size <= others.size { return lone }
+
+  // One plain 10 can't stand for both of #10 x 10mm, or of 10mm 10V.
   sizes.filter(size => {
-    count_agreeing(others, size.measure) < count_agreeing(sizes, size.measure)
-      or count_alike(others, size.measure) < count_alike(sizes, size.measure)
+    others.any(other => other.measure.kind is :number and other.measure.agrees_with(size.measure))
   })
 }
 

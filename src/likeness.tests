@@ -53,6 +53,7 @@ test "a pair that leaves something open is queued, but isn't sure" {
     ("Converter 12V to 5V", "Converter 5V to 12V"),
     ("Hex bolt", "Hex bolt"),
     ("Wood screw #10 x 10mm", "Wood screw 10"),
+    ("Panel lamp 12mm 12V", "Panel lamp 12"),
   )
   expect band(score_of(left, right)) is :likely | :possible
 }
