@@ -33,6 +33,34 @@ pub data Ruling { verdict: Verdict, step: Size }
 // the next, from one of them to the other.
 pub data Conflict { apart: Pair, chain: List<Size> }
 
+// Whether a step answers a pair, or takes back its answer.
+spec fn is_about(step: Step, pair: Pair) -> Bool {
+  step is :decide(decision) and (decision.pair == pair or decision.withdrawn.has(pair))
+}
+
+// Whether the step at `at` answers a pair, and is the clerk's last word on it.
+pub spec fn stands(steps: [Step], at: Int, pair: Pair, verdict: Verdict) -> Bool {
+  0 <= at < steps.size
+    and steps[at] is :decide(decision)
+    and decision.pair == pair
+    and decision.verdict == verdict
+    and every later in at + 1..steps.size { not is_about(steps[later], pair) }
+}
+
+// Whether the rulings are all of the answers that stand, and no others.
+spec fn follow_from(rulings: Map<Pair, Ruling>, steps: [Step]) -> Bool {
+  are_all_given = every pair, ruling in rulings { stands(steps, ruling.step, pair, ruling.verdict) }
+  is_none_left_out = every at, step in steps {
+    if step is :decide(decision) and stands(steps, at, decision.pair, decision.verdict) {
+      rulings.get(decision.pair) is some(ruling)
+        and ruling.step == at
+        and ruling.verdict == decision.verdict
+    }
+  }
+
+  are_all_given and is_none_left_out
+}
+
 // Whether these labels give the two records of each accepted pair the same one.
 spec fn joins_accepted(labels: [Int], rulings: Map<Pair, Ruling>) -> Bool {
   every pair, ruling in rulings {
@@ -51,12 +79,34 @@ spec fn joins_nothing_else(labels: [Size], rulings: Map<Pair, Ruling>) -> Bool {
   }
 }
 
+// Whether these labels go along with every answer that stands in a history.
+spec fn honors(labels: [Int], steps: [Step]) -> Bool {
+  every at, step in steps {
+    if step is :decide(decision) and stands(steps, at, decision.pair, decision.verdict) {
+      decision.pair.second < labels.size and match decision.verdict {
+        :same => labels[decision.pair.first] == labels[decision.pair.second]
+        :different => labels[decision.pair.first] != labels[decision.pair.second]
+        :later => true
+      }
+    }
+  }
+}
+
+// Whether no way of clustering the records goes along with a history.
+spec fn is_contradictory(record_count: Int, steps: [Step]) -> Bool {
+  every labels: List<Int> { labels.size != record_count or not honors(labels, steps) }
+}
+
 // `labels` names each record's cluster by the earliest record in it.
 pub type Review {
   pub readonly steps: List<Step>,
   pub readonly rulings: Map<Pair, Ruling>,
   pub readonly labels: List<Size>,
 }
+  claim follow_from(@rulings, @steps)
+  // The clusters never go against the clerk's last word on a pair.
+  claim honors(@labels, @steps)
+  claim every record, label in @labels { label <= record }
   // Every pair that's accepted is merged, and records are merged only by a chain of those.
   claim joins_accepted(@labels, @rulings)
   claim joins_nothing_else(@labels, @rulings)
@@ -66,10 +116,23 @@ pub type Review {
   }
 
 fn rulings_after(steps: [Step]) -> Map<Pair, Ruling> {
+  claim follow_from(result, steps)
+
   var rulings = Map<Pair, Ruling>()
   for step, action in steps {
+    invariant follow_from(rulings, steps[..step])
+
     :decide(decision) = action else continue
-    for pair in decision.withdrawn { _ = rulings.swap_remove(pair) }
+    spec before = rulings
+    for at, pair in decision.withdrawn {
+      invariant every other: Pair {
+        rulings.get(other)
+          == if decision.withdrawn[..at].has(other) { none } else { before.get(other) }
+      }
+
+      _ = rulings.swap_remove(pair)
+    }
+
     rulings[decision.pair] = Ruling { verdict: decision.verdict, step }
   }
 
@@ -79,6 +142,7 @@ fn rulings_after(steps: [Step]) -> Map<Pair, Ruling> {
 fn label_clusters(record_count: Size, rulings: Map<Pair, Ruling>) -> List<Size> {
   require every pair, _ in rulings { pair.second < record_count }
   claim result.size == record_count
+  claim every record, label in result { label <= record }
   claim joins_accepted(result, rulings)
   claim joins_nothing_else(result, rulings)
 
@@ -136,6 +200,8 @@ pub fn Review.new(record_count: Size, take steps: List<Step> = []) -> Review {
     result.steps == old steps and result.labels.size == record_count
   }
 
+  claim if fails { is_contradictory(record_count, old steps) }
+
   rulings = rulings_after(steps)
   labels = label_clusters(record_count, rulings)
   for pair, ruling in rulings {
@@ -154,6 +220,10 @@ pub fn Review.empty(record_count: Size) -> Review {
 pub fn Review.add(edit self, take step: Step) {
   // A step that would cause a conflict changes nothing.
   claim if fails { identical(self, old self) } else { @steps == old @steps + [old step] }
+  claim @labels.size == old @labels.size
+
+  // A step is refused only for a real conflict.
+  claim if fails { is_contradictory(@labels.size, @steps + [old step]) }
 
   self = Review(@labels.size, (copy @steps) + [step])
 }
@@ -164,13 +234,53 @@ pub fn Review.undo(edit self) -> Step? {
     if result is some(step) { @steps + [step] == old @steps } else { (old @steps).is_empty() }
   }
 
+  claim @labels.size == old @labels.size
+  claim if fails {
+    identical(self, old self)
+      and @steps.size > 0
+      and is_contradictory(@labels.size, @steps[..@steps.size - 1])
+  }
+
   var steps = copy @steps
   last = try steps.pop()
   self = Review(@labels.size, steps)
   last
 }
 
-pub fn Review.verdict(self, pair: Pair) -> Verdict? { @rulings.get(pair)?.verdict }
+// A review is settled by its history alone. So it's as the clerk left it once its steps are read
+// back, and as it was before a step once that's undone.
+pub proof fn history_settles_review(a: Review, b: Review) {
+  require a.steps == b.steps, a.labels.size == b.labels.size
+  claim a.labels == b.labels
+  claim every pair: Pair { a.rulings.get(pair) == b.rulings.get(pair) }
+}
+
+// A step that was just added can always be undone, and that restores every answer and cluster.
+pub fn undo_restores(before: Review, step: Step) -> ProofOnly<Bool> {
+  claim succeeds and result
+
+  var after = copy before
+  after.add(step) catch _ { return proof_only(identical(after, before)) }
+  undone = after.undo()
+  proof history_settles_review(after, before)
+  proof_only(
+    undone == step
+      and after.steps == before.steps
+      and after.labels == before.labels
+      and every pair: Pair { after.rulings.get(pair) == before.rulings.get(pair) }
+  )
+}
+
+pub fn Review.verdict(self, pair: Pair) -> Verdict? {
+  claim match result {
+    some(verdict) => any at in 0..@steps.size { stands(@steps, at, pair, verdict) }
+    none => every at in 0..@steps.size {
+      every verdict: Verdict { not stands(@steps, at, pair, verdict) }
+    }
+  }
+
+  @rulings.get(pair)?.verdict
+}
 
 // The decision that gave a pair its standing verdict.
 pub fn Review.decision(self, pair: Pair) -> Decision? {
