@@ -14,6 +14,9 @@ pub type Status = open | postponed | same | joined | different
 
 pub data Progress { open: Size = 0, postponed: Size = 0, merged_away: Size = 0 }
 
+// What will be recorded with the answer, as a Decision has it.
+pub data Draft { picks: List<Pick> = [], interruptions: List<Size> = [] }
+
 // The pair in hand.
 pub data Focus {
   pair: Pair,
@@ -21,9 +24,7 @@ pub data Focus {
   explanation: Explanation,
   // The cluster that accepting the pair would make.
   merged: Cluster,
-  // Picks that will be recorded with the answer. Undo can take back all but the first `held`.
-  draft: List<Pick>,
-  held: Size,
+  draft: Draft,
   // Two records, one from each side's cluster, that were called different or that look it.
   called_different: Pair?,
   mismatch: Pair?,
@@ -128,7 +129,7 @@ fn Desk.find_mismatch(self, pair: Pair, members: [Size]) -> Pair? {
   none
 }
 
-fn Desk.show(edit self, pair: Pair, take draft: List<Pick>, held: Size) {
+fn Desk.show(edit self, pair: Pair, take draft: Draft) {
   comparison = likeness.compare(@profiles[pair.first], @profiles[pair.second])
   members = @decisions.members_around(pair)
   @focus = Focus {
@@ -137,9 +138,8 @@ fn Desk.show(edit self, pair: Pair, take draft: List<Pick>, held: Size) {
     explanation: reasons.explain(@parts, @profiles, pair, comparison.evidence),
     called_different: @find_called_different(pair),
     mismatch: @find_mismatch(pair, members),
-    merged: Cluster(@parts, members, @decisions.picks() + draft),
+    merged: Cluster(@parts, members, @decisions.picks() + draft.picks),
     draft,
-    held,
   }
 }
 
@@ -148,9 +148,11 @@ fn Desk.postponed_picks(self, pair: Pair) -> List<Pick> {
   if @status(pair) is :postponed { @decisions.decision(pair)?.picks else [] } else { [] }
 }
 
+fn Desk.take_up(edit self, pair: Pair) { @show(pair, Draft { picks: @postponed_picks(pair) }) }
+
+// The pair that's already in hand keeps its picks.
 pub fn Desk.open(edit self, pair: Pair) {
-  picks = @postponed_picks(pair)
-  @show(pair, picks, picks.size)
+  if @focus?.pair != pair { @take_up(pair) }
 }
 
 // Goes to the likeliest open pair, or else to the one that was postponed longest ago.
@@ -159,7 +161,7 @@ fn Desk.advance(edit self) {
     else @queue
       .filter(candidate => @status(candidate.pair) is :postponed)
       .min_by(candidate => @decisions.rulings[candidate.pair].step)?.pair
-  if next is some(pair) { @open(pair) } else { @focus = none }
+  if next is some(pair) { @take_up(pair) } else { @focus = none }
 }
 
 table past_tense(verdict: Verdict) -> Str {
@@ -190,7 +192,13 @@ pub fn Desk.answer(edit self, verdict: Verdict, now: Moment) {
     @notice = "Left {@names(focus.pair)} as they were."
     @advance()
   } else {
-    @attempt(Decision { pair: focus.pair, verdict, at: now, picks: focus.draft })
+    @attempt(Decision {
+      pair: focus.pair,
+      verdict,
+      at: now,
+      picks: focus.draft.picks,
+      interruptions: focus.draft.interruptions,
+    })
   }
 }
 
@@ -223,7 +231,11 @@ pub fn Desk.pick_in_cluster(edit self, pick: Pick) {
   @decisions.add(:pick(pick)) catch _ { panic("a pick changes no verdict") }
   @notice = "Keeping {@describe(pick)}."
   @note_change()
-  if @focus is some(focus) { @show(focus.pair, focus.draft, focus.draft.size) }
+  focus = @focus else return
+  @show(focus.pair, Draft {
+    ..focus.draft,
+    interruptions: focus.draft.interruptions + [focus.draft.picks.size],
+  })
 }
 
 // Picks a value from one record of the pair in hand.
@@ -235,15 +247,20 @@ pub fn Desk.pick(edit self, pick: Pick) {
     @pick_in_cluster(pick)
   } else {
     @notice = "Keeping {@describe(pick)} if you accept."
-    @show(focus.pair, focus.draft + [pick], focus.held)
+    @show(focus.pair, Draft { ..focus.draft, picks: focus.draft.picks + [pick] })
   }
 }
 
+// How many of the draft's picks were made before the review's last step.
+fn Desk.older_picks(self, focus: Focus) -> Size {
+  focus.draft.interruptions.last() else @postponed_picks(focus.pair).size
+}
+
 pub fn Desk.undo(edit self) {
-  if @focus is some(focus) and focus.draft.size > focus.held {
-    last = focus.draft.size - 1
-    @notice = "Undone: keeping {@describe(focus.draft[last])}."
-    return @show(focus.pair, focus.draft[..last], focus.held)
+  if @focus is some(focus) and focus.draft.picks.size > @older_picks(focus) {
+    last = focus.draft.picks.size - 1
+    @notice = "Undone: keeping {@describe(focus.draft.picks[last])}."
+    return @show(focus.pair, Draft { ..focus.draft, picks: focus.draft.picks[..last] })
   }
 
   undone = @decisions.undo() catch _ {
@@ -260,11 +277,14 @@ pub fn Desk.undo(edit self) {
   match step {
     :decide(decision) => {
       @notice = "Undone: {past_tense(decision.verdict).lower_ascii()} {@names(decision.pair)}."
-      @show(decision.pair, decision.picks, @postponed_picks(decision.pair).size)
+      @show(decision.pair, Draft { picks: decision.picks, interruptions: decision.interruptions })
     }
     :pick(pick) => {
       @notice = "Undone: keeping {@describe(pick)}."
-      if @focus is some(focus) { @show(focus.pair, focus.draft, focus.held) }
+      focus = @focus else return
+      var draft = copy focus.draft
+      _ = draft.interruptions.pop()
+      @show(focus.pair, draft)
     }
   }
 }

@@ -1,3 +1,6 @@
+import json
+import ./model { Answer, Model }
+
 // The queue is A and B, then A and C, then B and C, and last the valves.
 const nuts =
   "sku,name,bin\nA,Wing nut M8,1\nB,Wing nut M8,2\nC,Wing nut M8,3\nD,Valve,4\n,Valve,5\n"
@@ -45,6 +48,36 @@ test "undo takes back an answer, and then its picks" {
   expect desk.kept_bin() == "1"
   desk.undo()
   expect desk.notice == "There's nothing to undo."
+}
+
+test "undo takes back picks on a pair and picks in a cluster in the order that they were made" {
+  var desk = desk_of()
+  desk.answer(:same, now)
+  desk.pick(Pick { column: 0, record: 2 })
+  desk.pick_in_cluster(Pick { column: 2, record: 1 })
+  desk.pick(Pick { column: 1, record: 2 })
+  if each(false, true) {
+    desk.answer(:same, now)
+    desk = Desk(desk.parts, Review(5, desk.decisions.steps), 50)
+    desk.undo()
+  }
+
+  for undone in [
+    "keeping name from C",
+    "keeping bin from B",
+    "keeping sku from C",
+    "accepted A and B",
+  ] {
+    desk.undo()
+    expect desk.notice == "Undone: {undone}."
+  }
+}
+
+test "opening the pair that's already in hand keeps its picks" {
+  var desk = desk_of()
+  desk.pick(Pick { column: 2, record: 1 })
+  desk.open(Pair.of(0, 1))
+  expect desk.kept_bin() == "2"
 }
 
 test "a blank part number can't be picked" {
@@ -103,4 +136,186 @@ test "the clerk is warned before M8 and M10 meet through a record with no thread
   expect desk.focus?.mismatch is none
   desk.answer(:same, now)
   expect desk.in_hand() == "B and C" and desk.focus?.mismatch == Pair.of(0, 2)
+}
+
+// With a least score of 0, all ten pairs are queued, at several different scores.
+const mixed =
+  "sku,name,bin\nA,Wing nut,\n,Wing nut M8,1\nC,Nut wing M8 brass,2\nD,Wing nut M8,3\nE,Nut M10,4\n"
+
+type Record = Int where 0 <= it < 5
+type Column = Int where 0 <= it < 3
+
+// `settles` chooses what to take back in each conflict. Once it runs out, the clerk gives up.
+type Move =
+  | answer(Verdict, settles: List<u8>)
+  | pick(Column, is_left: Bool)
+  | pick_in_cluster(Column, Record)
+  | open(Record, Record)
+  | undo
+  | resume
+
+// What the clerk did, with all that it takes to put things back as they were.
+type Done = answered(before: Model, pair: Pair, draft: List<Pick>) | drafted | picked
+
+// Works at a real desk, and keeps track of what NOTES.md says should come of it.
+type Clerk {
+  desk: Desk,
+  model: Model,
+  in_hand: Pair? = none,
+  draft: List<Pick> = [],
+  past: List<Done> = [],
+}
+
+fn Clerk.status(self, pair: Pair) -> Status {
+  verdict = @model.answer_on(pair)?.verdict
+  if verdict == :same { return :same }
+  if verdict == :different { return :different }
+  if @model.is_joined(pair) { return :joined }
+  if verdict == :later { :postponed } else { :open }
+}
+
+fn Clerk.take_up(edit self, pair: Pair?) {
+  @in_hand = pair
+  @draft = []
+  if pair is some(one) and @status(one) is :postponed {
+    @draft = @model.answer_on(one)?.picks else []
+  }
+
+  // Picks that weren't saved with an answer are dropped, so there's no undoing them.
+  unsaved = @past.split_off((@past.find_last_where(done => done is :answered(_, _, _)) else -1) + 1)
+  @past.append(unsaved.filter(done => done is :picked))
+}
+
+fn Clerk.move_on(edit self) {
+  open = @desk.queue.map(candidate => candidate.pair).filter(pair => @status(pair) is :open)
+  postponed = @model.answers.map(answer => answer.pair).filter(pair => @status(pair) is :postponed)
+  @take_up((open + postponed).first())
+}
+
+fn Clerk.answer(edit self, verdict: Verdict, settles: [u8]) {
+  @desk.answer(verdict, now)
+  pair = @in_hand else return
+  if verdict is not :later and @model.answer_on(pair)?.verdict == verdict { return @move_on() }
+
+  var after = copy @model, choices = settles
+  after.give(Answer { pair, verdict, picks: @draft })
+  while after.has_conflict() {
+    dispute = @desk.dispute else panic("the conflict isn't shown")
+    shown = dispute.pairs()
+    answers = shown.filter_map(one => after.answer_on(one))
+    expect shown.has(pair) and answers.size == shown.size
+    expect Model { record_count: 5, answers }.has_conflict()
+    @expect_agreement()
+
+    choice = choices.first() else return @desk.drop_dispute()
+    choices = choices[1..]
+    withdrawn = shown[choice % shown.size]
+    @desk.settle(withdrawn)
+    if withdrawn == pair { return }
+    after.take_back(withdrawn)
+  }
+
+  @past.push(:answered(replace(edit @model, after), pair, @draft))
+  @move_on()
+}
+
+fn Clerk.count_pick(edit self, pick: Pick) {
+  @model.picks.push(pick)
+  @past.push(:picked)
+}
+
+fn is_blank_number(pick: Pick) -> Bool { pick == Pick { column: 0, record: 1 } }
+
+fn Clerk.pick(edit self, column: Size, is_left: Bool) {
+  pair = @in_hand else return
+  pick = Pick { column, record: if is_left { pair.first } else { pair.second } }
+  @desk.pick(pick)
+  if is_blank_number(pick) { return }
+  if @model.is_joined(pair) { return @count_pick(pick) }
+  @draft.push(pick)
+  @past.push(:drafted)
+}
+
+fn Clerk.undo(edit self) {
+  @desk.undo()
+  match @past.pop() {
+    some(:answered(before, pair, draft)) => (@model, @in_hand, @draft) = (before, pair, draft)
+    some(:drafted) => _ = @draft.pop()
+    some(:picked) => _ = @model.picks.pop()
+    none => expect @desk.notice == "There's nothing to undo."
+  }
+}
+
+fn Clerk.resume(edit self) {
+  steps = json.decode<List<Step>>(json.encode(@desk.decisions.steps))
+  resumed = Desk(@desk.parts, Review(5, steps), 0)
+  expect resumed.queue == @desk.queue
+  @desk = resumed
+  @move_on()
+}
+
+fn Clerk.make(edit self, move: Move) {
+  match move {
+    :answer(verdict, settles) => @answer(verdict, settles)
+    :pick(column, is_left) => @pick(column, is_left)
+    :pick_in_cluster(column, record) => {
+      pick = Pick { column, record }
+      if not is_blank_number(pick) {
+        @desk.pick_in_cluster(pick)
+        @count_pick(pick)
+      }
+    }
+    :open(a, b) => if a != b {
+      @desk.open(Pair.of(a, b))
+      if @in_hand != Pair.of(a, b) { @take_up(Pair.of(a, b)) }
+    }
+    :undo => @undo()
+    :resume => @resume()
+  }
+
+  expect @desk.dispute is none
+  @expect_agreement()
+}
+
+fn Clerk.cluster(self, members: [Size], picks: [Pick]) -> Cluster {
+  rows = @desk.parts.records.map(record => record.cells)
+  Cluster {
+    members,
+    sources: List.filled_by(3, column => model.survivor(rows, members, picks, column)),
+  }
+}
+
+fn Clerk.expect_agreement(self) {
+  statuses = @desk.queue.map(candidate => @status(candidate.pair))
+  expect @desk.queue.map(candidate => @desk.status(candidate.pair)) == statuses
+  clusters = @model.clusters().map(members => @cluster(members, @model.picks))
+  expect merge.clusters(@desk.parts, @desk.decisions) == clusters
+  expect @desk.progress == Progress {
+    open: statuses.count(status => status is :open),
+    postponed: statuses.count(status => status is :postponed),
+    merged_away: 5 - clusters.size,
+  }
+
+  expect @desk.focus?.pair == @in_hand
+  (some(focus), some(pair)) = (@desk.focus, @in_hand) else return
+  var accepted = copy @model
+  accepted.give(Answer { pair, verdict: :same, picks: @draft })
+  expect focus.draft.picks == @draft
+  expect focus.merged == @cluster(accepted.cluster_of(pair.first), accepted.picks)
+  expect (focus.called_different is not none) == accepted.has_conflict()
+}
+
+// Makes the moves, and then undoes them all.
+fn expect_plain_outcome(moves: [Move]) {
+  parts = catalog.parse(mixed)
+  var clerk = Clerk { desk: Desk(parts, Review.empty(5), 0), model: Model { record_count: 5 } }
+  expect clerk.desk.queue.size == 10
+  clerk.move_on()
+  for move in moves { clerk.make(move) }
+  while not clerk.past.is_empty() { clerk.make(:undo) }
+  expect clerk.desk.decisions == Review.empty(5)
+}
+
+test "whatever the clerk does, the desk agrees with a plain model" (moves: List<Move>) {
+  expect_plain_outcome(moves)
 }

@@ -19,6 +19,9 @@ pub data Decision {
   picks: List<Pick> = [],
   // The pairs whose earlier verdicts the clerk took back, to settle a conflict with this one.
   withdrawn: List<Pair> = [],
+  // For each pick in a cluster that came between opening the pair and answering it, how many of
+  // `picks` had been made by then. Undo needs this to take them all back in order.
+  interruptions: List<Size> = [],
 }
 
 // One thing that the clerk did, which one undo takes back.
