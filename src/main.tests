@@ -48,6 +48,74 @@ test "a review outlasts being stopped, and the original is untouched" with scena
   })
 }
 
+const nuts = "sku,name,bin\nA,Wing nut,\n,Wing nut M8,1\nC,Nut wing M8 brass,2\nD,Wing nut M8,3\n"
+
+// Some of these are several keys, so that a short run can reach a cluster or a conflict.
+table Press       | keys: Str {
+  accept          | "y"
+  reject          | "n"
+  postpone        | "p"
+  undo            | "u"
+  down            | "\x1b[B"
+  left            | "\x1b[D"
+  right           | "\x1b[C"
+  enter           | "\r"
+  escape          | "\x1b"
+  reopen          | "l\x1b[H\r"
+  open_next       | "l\x1b[B\r"
+  open_cluster    | "c\r"
+  take_back_first | "\x1b[H\r"
+  contradict      | "nyyy"
+}
+
+type Presses = List<Press> where it.size <= 20
+type Stop = control_c | kill | term | power_cut
+
+fn type_slowly(program: HostProcess, keys: Str) {
+  program.type_text(keys)
+  scenarios.wait(200ms)
+}
+
+// The pairs with their answers and scores, and the clean catalog and map that would be saved.
+fn state_of(program: HostProcess, folder: Str) -> List<Text> {
+  type_slowly(program, "\x1b")  // This leaves a conflict.
+  type_slowly(program, "\x1b")  // And this a cluster, whose list has only its own pairs.
+  press(program, "l\x1b[Hs", "Saved")
+  screen(program).lines().first_items(8).map(line => copy line)
+    + ["catalog.csv", "part-map.csv"].map(
+      name => read_file("{folder}/clean-1/{name}") else panic("it was saved")
+    )
+}
+
+test "after any run of keys, a review that's stopped resumes as one that never was" (
+  presses: Presses,
+  stop: Stop,
+) with scenarios {
+  set_time_limit(120s)
+  scenarios.run(main, autostart: false, () => {
+    write_file("parts.csv", nuts)
+    steady = start("parts.csv --min-score 0 --folder steady", "6 to review")
+    stopped = start("parts.csv --min-score 0 --folder stopped", "6 to review")
+    for one in presses {
+      steady.type_text(one.keys)
+      type_slowly(stopped, one.keys)
+    }
+
+    expected = state_of(steady, "steady")
+    match stop {
+      :control_c => stopped.type_text("\x03")
+      :kill => stopped.signal(:kill)
+      :term => stopped.signal(:term)
+      :power_cut => scenarios.power_loss()
+    }
+
+    _ = stopped.wait_for_exit(10s)
+    resumed = start("parts.csv --min-score 0 --folder stopped", "to review")
+    expect state_of(resumed, "stopped") == expected
+    expect read_file("parts.csv") == nuts
+  })
+}
+
 test "two clerks can't overwrite each other's review" with scenarios {
   scenarios.run(main, autostart: false, () => {
     write_file("parts.csv", bolts)

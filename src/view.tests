@@ -1,7 +1,10 @@
 import extra/tui { Frame }
 import ./catalog
 import ./desk { Desk }
+import ./likeness
 import ./merge
+import ./pair { Pair }
+import ./profile { Profile }
 import ./review { Review }
 
 const bolts = "sku,name,bin\nA1,BOLT HEX M8x40 ZN,7\nB2,\"Hex bolt, zinc, M8 x 40\",9\n"
@@ -119,6 +122,52 @@ test "whatever is pressed, a cluster is shown as it would be saved" (
       accepted.answer(:same, Moment.epoch())
       if accepted.dispute is none {
         expect merge.clusters(accepted.parts, accepted.decisions).has(focus.merged)
+      }
+    }
+  }
+}
+
+// A pair's score, straight from its two records.
+fn own_score(parts: catalog.Catalog, pair: Pair) -> Int {
+  likeness.compare(Profile(parts, pair.first), Profile(parts, pair.second)).score
+}
+
+test "whatever is pressed, each pair is shown with its own score, and a conflict changes nothing" (
+  choices: List<u8>,
+) {
+  var state = app_of(messy, 0), session = ui.Session.new((100, 30), look.theme)
+  session.send_keys(each("", "nyy"), uses_alt: false)
+  _ = render(edit session, edit state)
+  for choice in choices.first_items(60) {
+    events = session.active_events().filter(event => event is not :key(:char('q'), _))
+    event = events[choice % events.size]
+    before = copy state.desk
+    session.send_event(event)
+    lines = render(edit session, edit state).text().lines().map(line => copy line)
+
+    parts = state.desk.parts
+    if before.dispute is not none and event is not :key(:enter, _) {
+      expect state.desk.decisions == before.decisions
+    }
+
+    if state.desk.dispute is not none {
+      expect lines[2].contains("can't be both different and in one cluster")
+    } else if state.screen is :pair and state.desk.focus is some(focus) {
+      score = own_score(parts, focus.pair)
+      expect lines[1].starts_with(" {score} {likeness.band(score).name.upper_ascii()} ")
+      expect lines[3].words().filter_map(word => word.trim_suffix(",").to_int()).first()
+        == parts.records[focus.pair.first].line
+      expect lines[3].contains("Line {parts.records[focus.pair.second].line}")
+    } else if state.screen is :queue {
+      scores = state.listed.map(candidate => own_score(parts, candidate.pair))
+      expect scores.reversed().is_sorted()
+      for at, candidate in state.listed {
+        expect lines[at + 2].words().filter_map(word => word.to_int()).first() == scores[at]
+        expect [candidate.pair.first, candidate.pair.second].all(record => {
+          lines[at + 2].contains(
+            "{state.desk.name(record)} {parts.description(record).cut('\n').0}"
+          )
+        })
       }
     }
   }
