@@ -11,7 +11,7 @@ fn usual_source(parts: Catalog, members: [Size], column: Size) -> Size {
   for record in members {
     (value, best_value) = (parts.cell(record, column).trim(), parts.cell(best, column).trim())
     can_improve = best_value.is_empty() or parts.columns[column].role is :description
-    if can_improve and value.size > best_value.size { best = record }
+    if can_improve and value.char_count() > best_value.char_count() { best = record }
   }
 
   best

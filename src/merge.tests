@@ -18,6 +18,11 @@ test "the longest description and the earliest values survive" {
   expect rows_after([decide(0, 1, :same), decide(1, 3, :same)]) == ["B|Hex bolt, M8|7", "C|Nut|1"]
 }
 
+test "an accent doesn't make a description longer" {
+  parts = catalog.parse("sku,name\nA,Écrou à œil\nB,Ecrou a oeil\n")
+  expect source(parts, [0, 1], [], 1) == 1
+}
+
 test "the latest pick wins, even of a blank, and outlasts a later merge" {
   steps: List<Step> = [
     decide(0, 3, :same, [Pick { column: 1, record: 0 }, Pick { column: 2, record: 3 }]),
