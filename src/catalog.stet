@@ -10,12 +10,14 @@ pub type Role = part_number | description | detail | maker | maker_number | othe
 // number.
 pub data Record { line: Size, cells: List<Text> }
 
-// How the file was written, so that the clean copy can be loaded wherever the original could.
-pub data Dialect {
-  separator: csv.Separator,
-  line_ending: csv.LineEnding,
-  has_byte_order_mark: Bool,
+pub table LineEnding | text: Str {
+  lf                 | "\n"
+  crlf               | "\r\n"
+  cr                 | "\r"
 }
+
+// How the file was written, so that the clean copy can be loaded wherever the original could.
+pub data Dialect { separator: csv.Separator, line_ending: LineEnding, has_byte_order_mark: Bool }
 
 pub data Column { name: Text, role: Role }
 
@@ -141,16 +143,40 @@ fn read_rows(text: Str, separator: csv.Separator) -> List<Record> {
   rows
 }
 
+const line_breaks = ascii_set("\r\n")
+
+// Goes by the first line break that isn't inside a heading, as one is in "Part\nnumber".
+fn find_line_ending(text: [u8], headings: Record) -> LineEnding {
+  var to_skip = 0
+  if headings.line == 1 {
+    to_skip = headings.cells.sum(cell => cell.bytes.count(byte => line_breaks.has(byte)))
+  }
+
+  for at, byte in text {
+    if not line_breaks.has(byte) { continue }
+    if to_skip > 0 {
+      to_skip -= 1
+    } else if byte == '\n' {
+      return :lf
+    } else {
+      return if text.get(text.skip(at, "\r")) == '\n' { :crlf } else { :cr }
+    }
+  }
+
+  :lf
+}
+
 pub fn parse(contents: [u8], headings: Headings = Headings {}) -> Catalog {
   text = contents.utf8() else fail Problem.not_utf8
+  separator = find_separator(text)
+  var records = read_rows(text, separator)
+  if records.is_empty() { fail Problem.empty }
   dialect = Dialect {
-    separator: find_separator(text),
-    line_ending: if text.cut('\n').0.ends_with("\r") { :crlf } else { :lf },
+    separator,
+    line_ending: find_line_ending(text, records[0]),
     has_byte_order_mark: text.starts_with(byte_order_mark),
   }
 
-  var records = read_rows(text, dialect.separator)
-  if records.is_empty() { fail Problem.empty }
   names = records.remove(0).cells
   for record in records {
     if record.cells.size != names.size {
@@ -181,7 +207,13 @@ pub fn Catalog.description(self, record: Size) -> Text { @summarize(@records[rec
 
 // Writes rows as the original file was written. Cells aren't altered in any way.
 pub fn Dialect.write(self, rows: [List<Text>]) -> Text {
-  var writer = csv.Writer.for_programs(@separator, line_ending: @line_ending)
-  for row in rows { writer.write_row(row) }
-  if @has_byte_order_mark { byte_order_mark + writer.take_text() } else { writer.take_text() }
+  var writer = csv.Writer.for_programs(@separator, line_ending: :lf)
+  var text: Text = if @has_byte_order_mark { byte_order_mark } else { "" }
+  for row in rows {
+    writer.write_row(row)
+    text.add(writer.take_text().trim_suffix("\n"))  // The writer has no way to end a row with CR.
+    text.add(@line_ending.text)
+  }
+
+  text
 }

@@ -38,6 +38,28 @@ test "a copy is written as the original was" {
   expect parts.dialect.write([names, parts.records[0].cells]) == text
 }
 
+test "a copy keeps the separator and the line endings, whatever the cells and headings hold" {
+  (mark, separator) = (each("", "\u{feff}"), each(",", ";", "\t", "|"))
+  ending = each("\n", "\r\n", "\r")
+  awkward = each("bin", "bin\nno.", "bin\r\nno.", "bin\rno.", "1/2\" bin\n")
+  cell = if awkward == "bin" { copy awkward } else { "\"{awkward.replace(`"`, `""`)}\"" }
+  rows: List<List<Text>> = [[cell, "sku", "name"], [cell, "", cell]]
+  text = mark + rows.map(row => row.join(separator) + ending).join("")
+  parts = parse(text)
+  expect parts.records.map(record => record.cells) == [[awkward, "", awkward]]
+  expect parts.dialect.write([parts.columns.map(column => column.name), parts.records[0].cells])
+    == text
+}
+
+test "blank lines before the headings, or no line ending at all, don't confuse the copy" {
+  (text, expected) = each(
+    ("\r\n\"a\nb\",sku,name\r\n", LineEnding.crlf),
+    ("sku,name\r\r\n", LineEnding.crlf),
+    ("sku,name,\"a\rb\"", LineEnding.lf),
+  )
+  expect parse(text).dialect.line_ending == expected
+}
+
 test "any cells survive being written and read" (number: Text, description: Text) {
   cells: List<Text> = [number, description]
   text = parse("sku,name\n").dialect.write([["sku", "name"], cells])
