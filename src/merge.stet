@@ -17,6 +17,22 @@ fn usual_source(parts: Catalog, members: [Size], column: Size) -> Size {
   best
 }
 
+// Whether the pick at `at` is for one of these members, and no later one overrules it.
+spec fn is_last_pick(picks: [Pick], at: Int, members: [Size]) -> Bool {
+  0 <= at < picks.size and members.has(picks[at].record) and every later in at + 1..picks.size {
+    picks[later].column != picks[at].column or not members.has(picks[later].record)
+  }
+}
+
+// Whether a cluster has the value of the clerk's last pick among its members, in each column.
+pub spec fn keeps_picks(cluster: Cluster, picks: [Pick]) -> Bool {
+  every at, pick in picks {
+    if pick.column < cluster.sources.size and is_last_pick(picks, at, cluster.members) {
+      cluster.sources[pick.column] == pick.record
+    }
+  }
+}
+
 // Returns the member whose value survives in a column.
 pub fn source(parts: Catalog, members: [Size], picks: [Pick], column: Size) -> Size {
   require members.size > 0
@@ -44,6 +60,7 @@ pub fn Cluster.new(parts: Catalog, take members: List<Size>, picks: [Pick]) -> C
   require members.size > 0
   claim result.members == old members and result.sources.size == parts.columns.size
   claim every record in result.sources { result.members.has(record) }
+  claim keeps_picks(result, picks)
 
   sources = List.filled_by(parts.columns.size, column => source(parts, members, picks, column))
   Cluster { members, sources }
@@ -78,6 +95,43 @@ spec fn is_within_one_cluster(cluster: Cluster, labels: [Size]) -> Bool {
   }
 }
 
+// Whether a cluster's members are all of the records that have some label, and no others.
+spec fn is_whole(cluster: Cluster, labels: [Size]) -> Bool {
+  cluster.members.size > 0
+    and every record in cluster.members { record < labels.size }
+    and every record, label in labels {
+      cluster.members.has(record) == (label == labels[cluster.members[0]])
+    }
+}
+
+// Lists the picks for the records that have each label, in their order.
+fn picks_by_label(picks: [Pick], labels: [Size]) -> List<List<Pick>> {
+  claim result.size == labels.size
+  claim every pick in picks { pick.record < labels.size }
+  claim every label, own in result {
+    own == picks.filter(pick => labels.get(pick.record) == label)
+  }
+
+  var groups = List.filled(labels.size, List<Pick>())
+  for at, pick in picks {
+    invariant groups.size == labels.size
+    invariant every label, own in groups {
+      own == picks[..at].filter(one => labels.get(one.record) == label)
+    }
+
+    groups[labels[pick.record]].push(pick)
+  }
+
+  groups
+}
+
+// Leaving out other clusters' picks changes nothing for this one.
+proof fn other_picks_are_ignored(cluster: Cluster, picks: [Pick], labels: [Size], label: Size) {
+  require every record in cluster.members { labels.get(record) == label }
+  require keeps_picks(cluster, picks.filter(pick => labels.get(pick.record) == label))
+  claim keeps_picks(cluster, picks)
+}
+
 // Returns every cluster, even of one record, in the order of their earliest records.
 pub fn clusters(parts: Catalog, decisions: Review) -> List<Cluster> {
   // No record is lost.
@@ -88,9 +142,19 @@ pub fn clusters(parts: Catalog, decisions: Review) -> List<Cluster> {
   // Each value in a row comes from a record that the review has put with all of that row's members.
   claim every cluster in result { is_within_one_cluster(cluster, decisions.labels) }
 
-  var picks = List.filled(decisions.labels.size, List<Pick>())
-  for pick in decisions.picks() { picks[decisions.labels[pick.record]].push(pick) }
+  // A row stands for one whole cluster, and no cluster has two rows.
+  claim every cluster in result { is_whole(cluster, decisions.labels) }
+  claim every at, cluster in result {
+    every earlier in result[..at] { not earlier.members.has(cluster.members[0]) }
+  }
 
+  // Each row has the values that the clerk picked last.
+  claim every cluster in result {
+    keeps_picks(cluster, decisions.steps.flat_map(step => review.picks_in(step)))
+  }
+
+  counted = decisions.picks()
+  picks = picks_by_label(counted, decisions.labels)
   groups = members_by_label(decisions.labels)
   var all = List<Cluster>()
   for label, members in groups {
@@ -100,7 +164,16 @@ pub fn clusters(parts: Catalog, decisions: Review) -> List<Cluster> {
       }
     }
 
-    if members.size > 0 { all.push(Cluster(parts, members, picks[label])) }
+    invariant every cluster in all {
+      is_whole(cluster, decisions.labels) and decisions.labels[cluster.members[0]] < label
+    }
+
+    invariant every cluster in all { keeps_picks(cluster, counted) }
+
+    if members.is_empty() { continue }
+    cluster = Cluster(parts, members, picks[label])
+    proof other_picks_are_ignored(cluster, counted, decisions.labels, label)
+    all.push(cluster)
   }
 
   all

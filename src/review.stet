@@ -304,8 +304,16 @@ pub fn Review.members_around(self, pair: Pair) -> List<Size> {
   members
 }
 
+// The picks that a step makes count. Those on a pair that wasn't accepted don't.
+pub spec fn picks_in(step: Step) -> [Pick] {
+  if step is :pick(pick) { return [pick] }
+  if step is :decide(decision) and decision.verdict is :same { decision.picks } else { [] }
+}
+
 // The picks that count, oldest first.
 pub fn Review.picks(self) -> List<Pick> {
+  claim result == @steps.flat_map(step => picks_in(step))
+
   var picks = List<Pick>()
   for step in @steps {
     match step {
