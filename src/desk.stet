@@ -52,6 +52,17 @@ pub type Desk {
   // What just happened, for the status line.
   pub notice: Text = "",
 }
+  // Every score, in the queue or in hand, is worked out from that pair's own records in the
+  // catalog.
+  claim @profiles.size == @parts.records.size
+  claim every record, profile in @profiles { identical(profile, Profile(@parts, record)) }
+  claim ranking.is_ranked(@queue, @profiles)
+  claim if @focus is some(focus) { ranking.is_own_score(@profiles, focus.pair, focus.score) }
+  // No change to the review goes unnoticed by the code that saves it.
+  claim every method {
+    @revision >= old @revision
+      and if @revision == old @revision { identical(@decisions, old @decisions) }
+  }
 
 pub fn Desk.new(take parts: Catalog, take decisions: Review, min_score: Score) -> Desk {
   profiles = List.filled_by(parts.records.size, record => Profile(parts, record))
@@ -130,6 +141,8 @@ fn Desk.find_mismatch(self, pair: Pair, members: [Size]) -> Pair? {
 }
 
 fn Desk.show(edit self, pair: Pair, take draft: Draft) {
+  claim @focus?.pair == pair
+
   comparison = likeness.compare(@profiles[pair.first], @profiles[pair.second])
   members = @decisions.members_around(pair)
   @focus = Focus {
@@ -157,10 +170,28 @@ pub fn Desk.open(edit self, pair: Pair) {
 
 // Goes to the likeliest open pair, or else to the one that was postponed longest ago.
 fn Desk.advance(edit self) {
+  claim every candidate in @queue {
+    if @status(candidate.pair) is :open {
+      @focus is some(focus) and @status(focus.pair) is :open and focus.score >= candidate.score
+    }
+  }
+
+  // The clerk isn't told that the work is done while a pair is waiting.
+  claim (@focus is none)
+    == every candidate in @queue { @status(candidate.pair) is not :open | :postponed }
+
   next = @queue.first_where(candidate => @status(candidate.pair) is :open)?.pair
     else @queue
       .filter(candidate => @status(candidate.pair) is :postponed)
       .min_by(candidate => @decisions.rulings[candidate.pair].step)?.pair
+  prove every candidate in @queue {
+    if @status(candidate.pair) is :open {
+      any first in @queue {
+        next == first.pair and @status(first.pair) is :open and first.score >= candidate.score
+      }
+    }
+  }
+
   if next is some(pair) { @take_up(pair) } else { @focus = none }
 }
 
@@ -171,6 +202,12 @@ table past_tense(verdict: Verdict) -> Str {
 }
 
 fn Desk.attempt(edit self, take decision: Decision) {
+  // An answer is either recorded, or held in a dispute with nothing changed.
+  claim match @dispute {
+    some(dispute) => dispute.decision == old decision and identical(@decisions, old @decisions)
+    none => @decisions.steps == old @decisions.steps + [:decide(old decision)]
+  }
+
   @decisions.add(:decide(decision)) catch conflict {
     @dispute = Dispute { decision, conflict }
     return

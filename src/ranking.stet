@@ -118,7 +118,27 @@ fn Index.neighbors(self, record: Size, edit shared: [Int]) -> List<Size> {
   best.map(rank => rank.2)
 }
 
+// Whether a score is the one that the pair's own two records get.
+pub spec fn is_own_score(profiles: [Profile], pair: Pair, given: Score) -> Bool {
+  pair.second < profiles.size
+    and given == likeness.compare(profiles[pair.first], profiles[pair.second]).score
+}
+
+// Whether each pair is queued once, with its own score, and none comes after a less likely one.
+pub spec fn is_ranked(queue: [Candidate], profiles: [Profile]) -> Bool {
+  are_own = every candidate in queue { is_own_score(profiles, candidate.pair, candidate.score) }
+  are_in_order = every at, candidate in queue {
+    every earlier in queue[..at] {
+      earlier.score >= candidate.score and earlier.pair != candidate.pair
+    }
+  }
+
+  are_own and are_in_order
+}
+
 pub fn score(profiles: [Profile], pair: Pair) -> Candidate {
+  claim result.pair == pair and is_own_score(profiles, pair, result.score)
+
   Candidate { pair, score: likeness.compare(profiles[pair.first], profiles[pair.second]).score }
 }
 
@@ -128,6 +148,10 @@ fn search_batch(
   first: Size,
   min_score: Score,
 ) -> List<Candidate> {
+  claim every candidate in result {
+    is_own_score(profiles, candidate.pair, candidate.score) and candidate.score >= min_score
+  }
+
   var shared = List.filled(profiles.size, 0), found = List<Candidate>()
   for record in first..min(first + records_per_batch, profiles.size) {
     for other in index.neighbors(record, edit shared) {
@@ -141,6 +165,13 @@ fn search_batch(
 
 // Returns the likeliest pairs first. The `known` ones are included whatever they score.
 pub fn rank(profiles: [Profile], min_score: Score, known: [Pair] = []) -> List<Candidate> {
+  claim is_ranked(result, profiles)
+  claim every pair in known {
+    any candidate in result { candidate.pair == pair }
+  }
+
+  claim every candidate in result { candidate.score >= min_score or known.has(candidate.pair) }
+
   index = Index(profiles)
   batches = parallel.filled_by(profiles.size.ceil_div(records_per_batch), batch => {
     search_batch(index, profiles, batch * records_per_batch, min_score)
@@ -149,6 +180,17 @@ pub fn rank(profiles: [Profile], min_score: Score, known: [Pair] = []) -> List<C
   var all = known.map(pair => score(profiles, pair))
   for batch in take batches { all.append(batch) }
   all.sort_by(candidate => (-candidate.score, candidate.pair.first, candidate.pair.second))
+  prove every candidate in all { is_own_score(profiles, candidate.pair, candidate.score) }
   all.dedup()
+
+  // Two entries for one pair would have the same score, so the sort would put them side by side.
+  prove every at, candidate in all {
+    every earlier in all[..at] {
+      (-earlier.score, earlier.pair.first, earlier.pair.second)
+        < (-candidate.score, candidate.pair.first, candidate.pair.second)
+    }
+  }
+
+  prove every candidate in all { is_own_score(profiles, candidate.pair, candidate.score) }
   all
 }
