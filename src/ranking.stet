@@ -21,9 +21,10 @@ const records_per_batch = 512
 fn keys_of(record: Profile) -> Set<Text> {
   var keys = Set<Text>()
   for word in record.words {
-    // A word with a typo still has one of its ends.
+    // A word with a typo still has one of its ends, and an abbreviation its first letter.
     keys.extend([
       "word {word.text}",
+      "initial {word.text.first_bytes(1)}",
       "start {word.text.first_bytes(3)}",
       "end {word.text.last_bytes(3)}",
     ])

@@ -35,6 +35,61 @@ test "on the sample, every duplicate is queued, and every sure match is a duplic
   }
 }
 
+// Ways to write four words. Some keep neither end of the word.
+const spellings = [
+  ["grommet", "GRMT", "gromet"],
+  ["rubber", "RBR", "ruber"],
+  ["plug", "PLG", "pulg"],
+  ["washer", "WSHR", "wahser"],
+]
+
+type Spelling = Int where 0 <= it < 3
+
+table Dimension | text: Str {
+  missing       | ""
+  metric        | "20 mm"
+  converted     | "2 cm"
+  plain         | "20"
+  thread        | "M8"
+}
+
+data Entry { words: [Spelling?; 4], is_reversed: Bool, size: Dimension }
+type Entries = List<Entry> where it.size <= 12
+
+fn Entry.text(self) -> Text {
+  var terms: List<Text> = [@size.text]
+  for word, spelling in @words {
+    if spelling is some(at) { terms.push(spellings[word][at]) }
+  }
+
+  if @is_reversed { terms.reverse() }
+  terms.join(" ")
+}
+
+test "a pair is queued even if every word is abbreviated or misspelled" {
+  (left, right) = each(("GRMT RBR", "Rubber grommet"), ("Pulg, rubber", "RBR PLG"))
+  expect rank(profiles_of("sku|name\nA|{left}\nB|Valve\nC|{right}\n"), 50)
+      .map(candidate => candidate.pair)
+    == [Pair.of(0, 2)]
+}
+
+test "in a small catalog, the index misses no likely pair, however it's spelled" (
+  entries: Entries,
+) {
+  profiles = profiles_of("sku,name\n" + entries.map(entry => ",{entry.text()}\n").join(""))
+  var expected = List<Candidate>()
+  for first in 0..profiles.size {
+    for second in first + 1..profiles.size {
+      given = likeness.compare(profiles[first], profiles[second]).score
+      if given >= 70 {
+        expected.push(Candidate { pair: Pair { first, second }, score: given })
+      }
+    }
+  }
+
+  expect rank(profiles, 70) == expected.sorted_by(candidate => -candidate.score)
+}
+
 test "each of many identical records is paired with the next" {
   queue = rank(profiles_of("sku,name\n" + ",Hex bolt M8\n".repeat(100)), 50)
   for first in 0..99 {
