@@ -366,8 +366,27 @@ pub fn compare(left: Profile, right: Profile) -> Comparison {
   // In a sure match, two cells under a heading that isn't recognized have each other's sizes.
   claim if band(result.score) is :sure { have_same_asides(left.asides, right.asides) }
 
+  // In a sure match, numbers that could be confused come in the same order among the same words.
+  claim if band(result.score) is :sure {
+    trades.keep_their_meanings(
+      left.wording,
+      right.wording,
+      respellings(left.words, right.words, result.evidence.left.partners),
+    )
+  }
+
+  // "ID 10 length 12" and "ID 12 length 10" never look like a sure match.
+  claim if trades.have_traded(
+    left.wording,
+    right.wording,
+    respellings(left.words, right.words, result.evidence.left.partners),
+  ) {
+    band(result.score) is not :sure
+  }
+
   var evidence = gather(left, right)
   respelled = respellings(left.words, right.words, evidence.left.partners)
+  proof trades.rule_prevents_trades(left.wording, right.wording, respelled)
   evidence.trades = trades.find(left.wording, right.wording, respelled)
   score = min(resemblance(evidence, left, right), ceiling(evidence, is_vague(left, right)))
   Comparison { evidence, score }

@@ -241,6 +241,24 @@ test "a typo or a unit doesn't hide numbers that traded meanings" {
   expect band(score_of(left, right)) is :likely
 }
 
+// The claims about traded numbers start from a record's wording, so they rest on this.
+test "a record's wording has its words and sizes as they were written" (
+  name: List<Phrase>,
+  length: List<Phrase>,
+) {
+  (first, second) =
+    (name.map(phrase => phrase.text).join("; "), length.map(phrase => phrase.text).join("; "))
+  record = Profile(catalog.parse("sku|name|length\n1|ID 3; SHCS; {first}|{second}; 5\n"), 0)
+  (word_spans, size_spans) =
+    (record.wording.words.map(word => word.span), record.wording.sizes.map(size => size.span))
+  expect [word_spans, size_spans].all(
+    spans => spans.map(span => (span.column, span.start)).is_sorted()
+  )
+  expect record.words.all(word => record.wording.words.has(word))
+  expect size_spans.size
+    == 2 + (name + length).count(phrase => phrase.text.bytes.any(byte => byte.is_digit()))
+}
+
 test "words may move if they can't have traded numbers" {
   (left, right) = each(
     ("Ball bearing 6204-2RS, sealed|", "Sealed ball bearing 6204 2RS|"),

@@ -3,8 +3,10 @@
 //
 // Text doesn't settle which word a number belongs to. So if units don't tell two numbers apart,
 // they have to come in the same order in both records, with the words in the same places.
+part trade_rule, proofs/trades
+
 import ./measures { Measure }
-import ./profile { GivenSize, Span, Wording }
+import ./profile { GivenSize, Span, Word, Wording }
 import ./words
 
 // One size, as each record gives it.
@@ -17,15 +19,71 @@ pub data Trades { matches: List<Match> = [], is_reordered: Bool = false }
 data Link { left: Size, right: Size }
 
 // Links each term to at most one other, in its own column if it can. They're in the left's order.
-fn link_up(left: [Span], right: [Span], is_match: fn(Size, Size) -> Bool) -> List<Link> {
+fn link_up<T>(
+  left: [T],
+  right: [T],
+  column_of: fn(T) -> Size,
+  is_match: fn(T, T) -> Bool,
+) -> List<Link> {
+  claim every link in result {
+    link.left < left.size
+      and link.right < right.size
+      and is_match(left[link.left], right[link.right])
+  }
+
+  // Two terms that match aren't both left out.
+  claim every i, term in left {
+    every j, other in right {
+      if is_match(term, other) {
+        any link in result { link.left == i or link.right == j }
+      }
+    }
+  }
+
+  claim every at, link in result {
+    every earlier in result[..at] { earlier.left <= link.left }
+  }
+
   var links = List<Link>()
   var is_left_free = List.filled(left.size, true), is_right_free = List.filled(right.size, true)
-  for is_in_own_column in [true, false] {
-    for i, span in left {
+  for round, is_in_own_column in [true, false] {
+    invariant accounts_for(links, is_left_free, is_right_free)
+    invariant is_linked_up_to(
+      round,
+      0,
+      0,
+      left,
+      right,
+      is_left_free,
+      is_right_free,
+      column_of,
+      is_match,
+    )
+
+    for i, term in left {
+      invariant accounts_for(links, is_left_free, is_right_free)
+      invariant is_linked_up_to(
+        round,
+        i,
+        0,
+        left,
+        right,
+        is_left_free,
+        is_right_free,
+        column_of,
+        is_match,
+      )
+
       for j, other in right {
+        invariant accounts_for(links, is_left_free, is_right_free)
+        invariant is_linked_up_to(
+          round, i, j, left, right, is_left_free, is_right_free, column_of, is_match,
+        )
+
         if not is_left_free[i] { break }
-        is_candidate = is_right_free[j] and (span.column == other.column) == is_in_own_column
-        if is_candidate and is_match(i, j) {
+        is_candidate =
+          is_right_free[j] and (column_of(term) == column_of(other)) == is_in_own_column
+        if is_candidate and is_match(term, other) {
           (is_left_free[i], is_right_free[j]) = (false, false)
           links.push(Link { left: i, right: j })
         }
@@ -60,6 +118,11 @@ fn SharedSize.new(
   is_under_heading: Bool,
   all: [SharedWord],
 ) -> SharedSize {
+  claim result.left == left
+    and result.right == right
+    and result.is_under_heading == is_under_heading
+  claim sums_up(result, all)
+
   var words_before: Size = 0, back = false, ahead = false, has_name_moved = false
   for word in all {
     was_before = word.left.is_before(left.span)
@@ -109,6 +172,10 @@ fn has_unit_moved(a: SharedSize, b: SharedSize) -> Bool {
 
 // The positions of the words that come, on the right, before the word that they follow on the left.
 fn find_out_of_order(all: [SharedWord]) -> List<Size> {
+  claim every at in 1..all.size {
+    if all[at].right.is_before(all[at - 1].right) { result.has(at) }
+  }
+
   var positions = List<Size>()
   for at in 1..all.size {
     if all[at].right.is_before(all[at - 1].right) { positions.push(at) }
@@ -133,14 +200,46 @@ fn have_words_moved(a: SharedSize, b: SharedSize, all: [SharedWord], out_of_orde
 
 // The sizes that could trade with another, and seem to have. `a` is the earlier one on the left.
 fn suspects(sizes: [SharedSize], seem_traded: fn(SharedSize, SharedSize) -> Bool) -> List<Match> {
+  claim if result.is_empty() {
+    every j, b in sizes {
+      every i in 0..j { not (seem_traded(sizes[i], b) and could_trade(sizes[i], b)) }
+    }
+  }
+
   var is_suspect = List.filled(sizes.size, false), matches = List<Match>()
   for j, b in sizes {
+    invariant is_suspect.size == sizes.size
+    invariant every done in 0..j {
+      every i in 0..done {
+        if seem_traded(sizes[i], sizes[done]) and could_trade(sizes[i], sizes[done]) {
+          is_suspect[done]
+        }
+      }
+    }
+
     for i, a in sizes[..j] {
+      invariant is_suspect.size == sizes.size
+      invariant every done in 0..j {
+        every k in 0..done {
+          if seem_traded(sizes[k], sizes[done]) and could_trade(sizes[k], sizes[done]) {
+            is_suspect[done]
+          }
+        }
+      }
+
+      invariant every k in 0..i {
+        if seem_traded(sizes[k], b) and could_trade(sizes[k], b) { is_suspect[j] }
+      }
+
       if seem_traded(a, b) and could_trade(a, b) { (is_suspect[i], is_suspect[j]) = (true, true) }
     }
   }
 
   for at, size in sizes {
+    invariant every done in 0..at {
+      if is_suspect[done] { not matches.is_empty() }
+    }
+
     if is_suspect[at] { matches.push(Match { left: size.left, right: size.right }) }
   }
 
@@ -149,21 +248,22 @@ fn suspects(sizes: [SharedSize], seem_traded: fn(SharedSize, SharedSize) -> Bool
 
 // `respellings` has the words that are spelled one way on the left and another on the right.
 pub fn find(left: Wording, right: Wording, respellings: [(Str, Str)] = []) -> Trades {
+  claim if result.matches.is_empty() { keep_their_meanings(left, right, respellings) }
+
   if left.sizes.size < 2 or right.sizes.size < 2 { return Trades {} }
   size_links = link_up(
-    left.sizes.map(size => size.span),
-    right.sizes.map(size => size.span),
-    (i, j) => left.sizes[i].measure.agrees_with(right.sizes[j].measure),
+    left.sizes,
+    right.sizes,
+    size => size.span.column,
+    (a, b) => a.measure.agrees_with(b.measure),
   )
   if size_links.size < 2 { return Trades {} }
 
   word_links = link_up(
-    left.words.map(word => word.span),
-    right.words.map(word => word.span),
-    (i, j) => {
-      (a, b) = (left.words[i].text[..], right.words[j].text[..])
-      a == b or respellings.has((a, b))
-    },
+    left.words,
+    right.words,
+    word => word.span.column,
+    (a, b) => a.text == b.text or respellings.has((a.text[..], b.text[..])),
   )
 
   shared_words = word_links.map(link => {
@@ -181,17 +281,54 @@ pub fn find(left: Wording, right: Wording, respellings: [(Str, Str)] = []) -> Tr
     SharedSize(a, b, is_under_heading, shared_words)
   })
 
+  prove every at: Link {
+    if is_shared_size(left, right, at) { size_links.has(at) }
+  }
+
+  prove every at: Link {
+    if is_shared_word(left, right, respellings, at) { word_links.has(at) }
+  }
+
+  prove are_words_of(shared_words, word_links, left, right)
+  prove every at, link in size_links { is_size_of(sizes[at], link, left, right, shared_words) }
+
   reordered = suspects(sizes, (a, b) => b.right.span.is_before(a.right.span))
   if not reordered.is_empty() { return Trades { matches: reordered, is_reordered: true } }
 
   // These words needn't stand by their numbers, as they don't in "10 x 12, ID x OD".
   have_names_traded = not find_out_of_order(shared_words.filter(word => word.names_size)).is_empty()
   out_of_order = find_out_of_order(shared_words)
-  Trades {
-    matches: suspects(sizes, (a, b) => {
-      have_names_traded
-        or has_unit_moved(a, b)
-        or have_words_moved(a, b, shared_words, out_of_order)
-    }),
+  matches = suspects(sizes, (a, b) => {
+    have_names_traded or has_unit_moved(a, b) or have_words_moved(a, b, shared_words, out_of_order)
+  })
+
+  proof if matches.is_empty() {
+    prove every i, a in size_links {
+      every j, b in size_links {
+        every p, one in word_links {
+          every q, other in word_links {
+            if could_be_confused(left, right, a, b) { keep_places(left, right, a, b, one, other) }
+          }
+        }
+      }
+    } by {
+      prove i < j and could_trade(sizes[i], sizes[j])
+      names_stay_in_order(shared_words, p, q)
+      places_are_kept(
+        left,
+        right,
+        shared_words,
+        word_links,
+        out_of_order,
+        sizes[i],
+        sizes[j],
+        a,
+        b,
+        p,
+        q,
+      )
+    }
   }
+
+  Trades { matches }
 }
