@@ -1,4 +1,6 @@
 // Compares two records, and scores how likely they are to be the same part.
+part proofs/likeness
+
 import ./measures { Measure }
 import ./profile { Aside, GivenSize, Profile, Span, Word, Wording }
 import ./trades { Trades }
@@ -45,6 +47,10 @@ pub data Comparison { evidence: Evidence, score: Score }
 
 // Matches equal words first, so that a guess never takes another word's partner.
 fn match_words(left: [Word], right: [Word]) -> (List<Partner?>, List<Partner?>) {
+  claim are_exact_unless_guessed(result.0, left, right)
+    and are_exact_unless_guessed(result.1, right, left)
+  claim are_guesses_listed(left, right, result.0, result.1)
+
   var of_left =
     left.map(word => right.find_where(other => other.text == word.text).map(at => Partner { at }))
   var of_right =
@@ -52,7 +58,15 @@ fn match_words(left: [Word], right: [Word]) -> (List<Partner?>, List<Partner?>) 
   match_compounds(left, right, edit of_left, edit of_right)
   match_compounds(right, left, edit of_right, edit of_left)
   for i, word in left {
+    invariant are_exact_unless_guessed(of_left, left, right)
+      and are_exact_unless_guessed(of_right, right, left)
+    invariant are_guesses_listed(left, right, of_left, of_right)
+
     for j, other in right {
+      invariant are_exact_unless_guessed(of_left, left, right)
+        and are_exact_unless_guessed(of_right, right, left)
+      invariant are_guesses_listed(left, right, of_left, of_right)
+
       if of_left[i] is not none or of_right[j] is not none { continue }
       guess = words.resemblance(word.text, other.text) else continue
       of_left[i] = Partner { at: j, guess }
@@ -70,8 +84,15 @@ fn match_compounds(
   edit of_joined: [Partner?],
   edit of_split: [Partner?],
 ) {
+  proved require are_exact(of_joined, joined, split), are_exact(of_split, split, joined)
+  claim are_exact(of_joined, joined, split) and are_exact(of_split, split, joined)
+
   for i, word in joined {
+    invariant are_exact(of_joined, joined, split) and are_exact(of_split, split, joined)
+
     for j in 1..split.size {
+      invariant are_exact(of_joined, joined, split) and are_exact(of_split, split, joined)
+
       if of_joined[i] is not none or of_split[j - 1] is not none or of_split[j] is not none {
         continue
       }
@@ -141,6 +162,15 @@ fn respellings(left: [Word], right: [Word], of_left: [Partner?]) -> List<(Str, S
 }
 
 fn find_blind_guesses(left: [Word], right: [Word], of_left: [Partner?]) -> List<(Word, Word)> {
+  claim if result.is_empty() {
+    every at, word in left {
+      if of_left.get(at) is some(some(partner)) and partner.guess is not none {
+        words.is_known(word.text)
+          or (right.get(partner.at) is some(other) and words.is_known(other.text))
+      }
+    }
+  }
+
   var guesses = List<(Word, Word)>()
   for at, word in left {
     partner = of_left[at] else continue
@@ -222,6 +252,12 @@ fn maker_agreement(a: Str, b: Str) -> Agreement {
 
 // Leaves out the trades, which take the longest to find.
 fn gather(left: Profile, right: Profile) -> Evidence {
+  claim if result.blind_guesses.is_empty()
+      and not result.left.has_lone_word()
+      and not result.right.has_lone_word() {
+    have_same_words(left.words, right.words)
+  }
+
   (of_left, of_right) = match_words(left.words, right.words)
   left_sizes = lone_sizes(left.sizes, right.sizes)
   right_sizes = lone_sizes(right.sizes, left.sizes)
@@ -349,6 +385,38 @@ spec fn have_same_asides(left: [Aside], right: [Aside]) -> Bool {
   }
 }
 
+spec fn share_a_number(left: Profile, right: Profile) -> Bool {
+  (left.part_number != "" and left.part_number == right.part_number)
+    or (left.maker_number != "" and left.maker_number == right.maker_number)
+}
+
+// Whether the word at `at` is spelled out in `others`: as it is, as two words, or with its neighbor
+// as one.
+spec fn is_spelled_in(others: [Word], own: [Word], at: Int) -> Bool {
+  0 <= at < own.size and any j, other in others {
+    other.text == own[at].text
+      or (j > 0 and own[at].text == others[j - 1].text + other.text)
+      or (at > 0 and other.text == own[at - 1].text + own[at].text)
+      or (at + 1 < own.size and other.text == own[at].text + own[at + 1].text)
+  }
+}
+
+spec fn is_informed_guess(a: Word, b: Word) -> Bool {
+  (words.is_known(a.text) or words.is_known(b.text))
+    and words.resemblance(a.text, b.text) is not none
+}
+
+// Whether each word of either record is in the other, or is a slip away from one there, where the
+// program knows one of the two.
+spec fn have_same_words(left: [Word], right: [Word]) -> Bool {
+  (every at, word in left {
+    is_spelled_in(right, left, at) or any other in right { is_informed_guess(word, other) }
+  })
+    and every at, word in right {
+      is_spelled_in(left, right, at) or any other in left { is_informed_guess(other, word) }
+    }
+}
+
 pub fn compare(left: Profile, right: Profile) -> Comparison {
   // In a sure match, each record has every size that the other has.
   claim if band(result.score) is :sure {
@@ -382,6 +450,13 @@ pub fn compare(left: Profile, right: Profile) -> Comparison {
     respellings(left.words, right.words, result.evidence.left.partners),
   ) {
     band(result.score) is not :sure
+  }
+
+  // Without a shared number, no guess between two unknown words makes a sure match, as of SPDT and
+  // DPDT. Nor does one between makers' names.
+  claim if band(result.score) is :sure and not share_a_number(left, right) {
+    have_same_words(left.words, right.words)
+      and (left.maker.starts_with(right.maker) or right.maker.starts_with(left.maker))
   }
 
   var evidence = gather(left, right)
