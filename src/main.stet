@@ -2,6 +2,7 @@
 //
 // Reads a parts file, resumes its review, and saves each step that the clerk takes on the screen.
 import cli
+import file_trees
 import io
 import screen_io { ScreenIo }
 import system
@@ -15,6 +16,22 @@ import ./likeness
 import ./look
 import ./view
 import ./workspace { Workspace }
+
+// The review is the only file that's ever replaced. Saving it waits until
+// what was there has been found to be missing, or to be a review of this catalog.
+claim never uses files except [
+  io.read,
+  io.list_names,
+  io.make_folders,
+  io.lock,
+  io.save_new,
+  file_trees.save_tree_with,
+  file_trees.TreeWriter.add_file,
+  Workspace.save_review,
+]
+
+claim before file_trees.save_tree_with(_, options, _) { not options.replace_target }
+claim before Workspace.save_review(_, _) { Workspace.load_review returned _ }
 
 // Reviews likely duplicates in FILE, a parts catalog in CSV. FILE is never changed.
 data Options {

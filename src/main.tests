@@ -177,6 +177,19 @@ test "a catalog that lies where the review would go isn't overwritten" with scen
   })
 }
 
+test "a catalog inside the folder isn't touched, even under a name that the program uses"
+    with scenarios {
+  scenarios.run(main, autostart: false, () => {
+    path = each("work/parts.csv", "work/sample.csv", "work/clean-1", "work/clean-1/catalog.csv")
+    write_file(path, bolts)
+    program = start("{path} --folder work", "2 to review")
+    press(program, "ys", "Saved 3 parts")
+    press(program, "ys", "Saved 2 parts")
+    expect quit(program) == 0
+    expect read_file(path) == bolts
+  })
+}
+
 // This was saved when all three of the pairs were sure matches.
 const earlier_review = `{"catalog_sha256":"83dadec6aeaf03441c3114405be17639a04099a661ae46ee1c362e41ce5674ef","steps":[{"decide":{"pair":{"first":0,"second":1},"verdict":"different","at":"2027-01-06T06:27:25.637629Z","picks":[],"withdrawn":[]}},{"decide":{"pair":{"first":2,"second":3},"verdict":"same","at":"2027-01-06T06:27:25.638437Z","picks":[],"withdrawn":[]}},{"decide":{"pair":{"first":4,"second":5},"verdict":"later","at":"2027-01-06T06:27:25.639179Z","picks":[],"withdrawn":[]}}]}`
 

@@ -72,6 +72,9 @@ pub fn Workspace.load_review(self, parts: Catalog) -> Review {
 }
 
 pub fn Workspace.save_review(self, decisions: Review) {
+  claim never uses files except [io.save]
+  claim io.save.calls.size == 1
+
   io.save("{@folder}/review.json", json.encode(Saved {
     catalog_sha256: @catalog_sha256,
     steps: decisions.steps,
