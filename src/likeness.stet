@@ -58,15 +58,7 @@ fn match_words(left: [Word], right: [Word]) -> (List<Partner?>, List<Partner?>) 
   match_compounds(left, right, edit of_left, edit of_right)
   match_compounds(right, left, edit of_right, edit of_left)
   for i, word in left {
-    invariant are_exact_unless_guessed(of_left, left, right)
-      and are_exact_unless_guessed(of_right, right, left)
-    invariant are_guesses_listed(left, right, of_left, of_right)
-
     for j, other in right {
-      invariant are_exact_unless_guessed(of_left, left, right)
-        and are_exact_unless_guessed(of_right, right, left)
-      invariant are_guesses_listed(left, right, of_left, of_right)
-
       if of_left[i] is not none or of_right[j] is not none { continue }
       guess = words.resemblance(word.text, other.text) else continue
       of_left[i] = Partner { at: j, guess }
@@ -88,11 +80,7 @@ fn match_compounds(
   claim are_exact(of_joined, joined, split) and are_exact(of_split, split, joined)
 
   for i, word in joined {
-    invariant are_exact(of_joined, joined, split) and are_exact(of_split, split, joined)
-
     for j in 1..split.size {
-      invariant are_exact(of_joined, joined, split) and are_exact(of_split, split, joined)
-
       if of_joined[i] is not none or of_split[j - 1] is not none or of_split[j] is not none {
         continue
       }

@@ -17,8 +17,8 @@ import ./look
 import ./view
 import ./workspace { Workspace }
 
-// The review is the only file that's ever replaced. Saving it waits until
-// what was there has been found to be missing, or to be a review of this catalog.
+// The review is the only file that's ever replaced, and it isn't saved unless it could be loaded
+// first. A catalog that lies in its place can't be.
 claim never uses files except [
   io.read,
   io.list_names,

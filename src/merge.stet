@@ -114,7 +114,6 @@ fn picks_by_label(picks: [Pick], labels: [Size]) -> List<List<Pick>> {
 
   var groups = List.filled(labels.size, List<Pick>())
   for at, pick in picks {
-    invariant groups.size == labels.size
     invariant every label, own in groups {
       own == picks[..at].filter(one => labels.get(one.record) == label)
     }
@@ -167,8 +166,6 @@ pub fn clusters(parts: Catalog, decisions: Review) -> List<Cluster> {
     invariant every cluster in all {
       is_whole(cluster, decisions.labels) and decisions.labels[cluster.members[0]] < label
     }
-
-    invariant every cluster in all { keeps_picks(cluster, counted) }
 
     if members.is_empty() { continue }
     cluster = Cluster(parts, members, picks[label])

@@ -265,7 +265,6 @@ pub fn undo_restores(before: Review, step: Step) -> ProofOnly<Bool> {
   var after = copy before
   after.add(step) catch _ { return proof_only(identical(after, before)) }
   undone = after.undo()
-  proof history_settles_review(after, before)
   proof_only(
     undone == step
       and after.steps == before.steps

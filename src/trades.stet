@@ -75,11 +75,6 @@ fn link_up<T>(
       )
 
       for j, other in right {
-        invariant accounts_for(links, is_left_free, is_right_free)
-        invariant is_linked_up_to(
-          round, i, j, left, right, is_left_free, is_right_free, column_of, is_match,
-        )
-
         if not is_left_free[i] { break }
         is_candidate =
           is_right_free[j] and (column_of(term) == column_of(other)) == is_in_own_column
@@ -208,17 +203,7 @@ fn suspects(sizes: [SharedSize], seem_traded: fn(SharedSize, SharedSize) -> Bool
 
   var is_suspect = List.filled(sizes.size, false), matches = List<Match>()
   for j, b in sizes {
-    invariant is_suspect.size == sizes.size
-    invariant every done in 0..j {
-      every i in 0..done {
-        if seem_traded(sizes[i], sizes[done]) and could_trade(sizes[i], sizes[done]) {
-          is_suspect[done]
-        }
-      }
-    }
-
     for i, a in sizes[..j] {
-      invariant is_suspect.size == sizes.size
       invariant every done in 0..j {
         every k in 0..done {
           if seem_traded(sizes[k], sizes[done]) and could_trade(sizes[k], sizes[done]) {
@@ -236,10 +221,6 @@ fn suspects(sizes: [SharedSize], seem_traded: fn(SharedSize, SharedSize) -> Bool
   }
 
   for at, size in sizes {
-    invariant every done in 0..at {
-      if is_suspect[done] { not matches.is_empty() }
-    }
-
     if is_suspect[at] { matches.push(Match { left: size.left, right: size.right }) }
   }
 

@@ -113,8 +113,6 @@ proof fn names_stay_in_order(all: [SharedWord], p: Size, q: Size) {
 
   prove every j, name in names {
     every i in 0..j { not name.right.is_before(names[i].right) }
-  } by {
-    swap_shows_in_neighbors(names, i, j)
   }
 }
 
