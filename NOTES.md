@@ -15,9 +15,10 @@
 8. The ranking sees past abbreviations, typos and word order.
 
 ## Other rules
-- Unless I pick, the longest description survives, and in any other column the earliest value that isn't blank. A blank part number can't be picked.
+- Unless I pick, the description with the most characters survives, and in any other column the earliest value that isn't blank. A blank part number can't be picked.
 - A pick stays with the record that it came from. It outlasts later merges, and leaves with that record if the cluster is split.
-- Picks on a pair are saved with its answer, even a postponement. They're dropped if I quit or open another pair without answering.
+- Picks on a pair are saved with its answer, even a postponement. They're dropped if I quit or open another pair without answering. They count from when I accept the pair, so they overrule a pick that I made in its cluster meanwhile.
+- Each pick is a step of its own to undo. Undoing an answer brings its pair back with its picks, and those are then undone one by one.
 - Postponed pairs come back after all the open ones, oldest first.
 - A pair that other answers have joined isn't asked about. A pair whose clusters I've called different still is, with a warning, since that may be where I notice a mistake.
 - I'm also warned if accepting would join records that contradict each other, such as M8 and M10 through a record with no thread, even under a heading that isn't recognized. I may go ahead.
@@ -27,6 +28,6 @@
 - An answer that I take back in a conflict leaves its pair unanswered. The new answer and all that it took back are one step to undo.
 - A clean copy can be saved at any time. Pairs that aren't decided stay unmerged.
 - Records may share a part number or lack one. The map gives each one's original line and clean row, and saving says how many numbers are still on several rows.
-- The CSV files keep the original's separator, line endings and cells exactly, so a cell that starts with = isn't escaped.
+- The CSV files keep the original's separator, line endings and cells exactly, so a cell that starts with = isn't escaped. If the original mixes line endings, the heading row's is used. A stray carriage return outside quotes is read as a space, or dropped at the end of a line.
 - A file that isn't UTF-8, or has a row with the wrong number of cells, is refused. So is a folder that another copy of the program is using, or whose review is damaged.
 - If the review can't be saved, the screen says so and it's tried again. If it still can't at the end, the program says so and exits with 1.
