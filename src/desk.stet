@@ -65,9 +65,22 @@ pub type Desk {
   }
 
 pub fn Desk.new(take parts: Catalog, take decisions: Review, min_score: Score) -> Desk {
+  claim identical(result.decisions, old decisions)
+
+  // A pair that was answered in an earlier sitting is queued, whatever it scores now.
+  claim every step in result.decisions.steps {
+    if step is :decide(decision) {
+      any candidate in result.queue { candidate.pair == decision.pair }
+    }
+  }
+
   profiles = List.filled_by(parts.records.size, record => Profile(parts, record))
   var known = List<Pair>()
-  for step in decisions.steps {
+  for at, step in decisions.steps {
+    invariant every done in decisions.steps[..at] {
+      if done is :decide(decision) { known.has(decision.pair) }
+    }
+
     if step is :decide(decision) { known.push(decision.pair) }
   }
 
