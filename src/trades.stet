@@ -61,7 +61,6 @@ fn link_up<T>(
     )
 
     for i, term in left {
-      invariant accounts_for(links, is_left_free, is_right_free)
       invariant is_linked_up_to(
         round,
         i,
@@ -210,10 +209,6 @@ fn suspects(sizes: [SharedSize], seem_traded: fn(SharedSize, SharedSize) -> Bool
             is_suspect[done]
           }
         }
-      }
-
-      invariant every k in 0..i {
-        if seem_traded(sizes[k], b) and could_trade(sizes[k], b) { is_suspect[j] }
       }
 
       if seem_traded(a, b) and could_trade(a, b) { (is_suspect[i], is_suspect[j]) = (true, true) }
