@@ -419,3 +419,13 @@ test "a plain number doesn't hide the gauge, fraction or unit that another colum
   expect band(score_of(left, right, headings)) is :doubtful
   expect band(score_of(left, left, headings)) is :sure
 }
+
+test "sizes in wide digits, small digits or one sign aren't overlooked" {
+  (left, right) = each(
+    ("Hex bolt zinc Ｍ８", "Hex bolt zinc Ｍ１０"),
+    ("Drill bit steel ³\u{2044}₁₆ in", "Drill bit steel ⁵\u{2044}₁₆ in"),
+    ("Pump motor ⅓ HP", "Pump motor ⅔ HP"),
+    ("Steel pin 10㎜", "Steel pin 10㎝"),
+  )
+  expect band(score_of(left, right)) is :doubtful
+}
