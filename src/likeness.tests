@@ -1,3 +1,4 @@
+import unicode
 import ./catalog
 
 // Each record is the cells that follow its part number, with a | between them.
@@ -428,4 +429,33 @@ test "sizes in wide digits, small digits or one sign aren't overlooked" {
     ("Steel pin 10㎜", "Steel pin 10㎝"),
   )
   expect band(score_of(left, right)) is :doubtful
+}
+
+test "no numeral in Unicode is taken for punctuation" {
+  ranges = unicode.category_ranges("N") else panic("numbers are a category")
+  for range in ranges.chunks(2) {
+    for code in range[0]..=range[1] {
+      numeral = Char.of(u32(code)) else panic("a numeral is a character")
+      expect band(score_of("Steel dowel pin {numeral}", "Steel dowel pin")) is not :sure
+    }
+  }
+}
+
+// `zero` is the code of a script's 0.
+fn in_digits(text: Str, zero: Int) -> Text {
+  var written = ""
+  for char in text.chars {
+    digit = char.to_digit(10).map(value => Char.of(u32(zero + value)) else panic("it's a digit"))
+    written.push_char(digit else char)
+  }
+
+  written
+}
+
+test "a size is the same in any script's digits" (a: Diameter, b: Diameter) {
+  zero = each(0x660, 0x966, 0xff10)  // Arabic, Devanagari and full-width
+  for other in [a, b] {
+    score = score_of(in_digits("Hex bolt M{a} x 12.5", zero), "Hex bolt M{other} x 12.5")
+    expect (band(score) is :sure) == (a == other)
+  }
 }
