@@ -141,12 +141,12 @@ fn touches_next(pieces: [Piece], at: Int) -> Bool {
   pieces.get(at) is some(piece) and pieces.get(at + 1)?.start == piece.end
 }
 
-// Reads a fraction of an inch, such as 3/8, as its decimal places. 230/400 isn't one.
+// Reads a common fraction, such as 3/8 or 1/3, as its decimal places. 230/400 isn't one.
 fn read_fraction(pieces: [Piece], at: Int) -> Text? {
   if text_at(pieces, at + 1) != "/" { return none }
   above = try text_at(pieces, at).to_int()
   below = try text_at(pieces, at + 2).to_int()
-  if below is not 2 | 4 | 8 | 16 | 32 | 64 or not 0 < above < below { return none }
+  if below is not 2 | 3 | 4 | 8 | 16 | 32 | 64 or not 0 < above < below { return none }
   (above * million / below).zero_pad(6)
 }
 

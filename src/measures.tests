@@ -96,3 +96,11 @@ test "every number is part of exactly one measure" (fragments: List<Fragment>) {
     if piece.kind is :number { expect found.count(one => one.first <= at < one.end) == 1 }
   }
 }
+
+test "a size is the same in wide digits, small digits or one sign" {
+  (left, right) =
+    each(("Ｍ１０", "M10"), ("１．５㎜", "1.5 mm"), ("1³\u{2044}₁₆ in", "1 3/16 in"), ("⅔", "2/3"))
+  expect agree(left, right)
+}
+
+test "an exponent isn't a size" { expect listed("2.5mm² 3m³") == "length 2.5, length 3" }

@@ -23,6 +23,8 @@ table respelled(char: Char) -> Str? {
 
 table fraction_value(char: Char) -> Str? {
   '¼'  => ".25"
+  '⅓'  => ".333333"
+  '⅔'  => ".666666"
   '½'  => ".5"
   '¾'  => ".75"
   '⅛'  => ".125"
@@ -57,14 +59,26 @@ fn read_number(text: Str, start: Size) -> Piece {
   Piece { kind: :number, text: number, start, end }
 }
 
+fn is_small_digit(char: Char) -> Bool { char is '⁰' | '¹' | '²' | '³' | '⁴'..='⁹' | '₀'..='₉' }
+
+// Reads the 16 of a fraction that's set in small digits, or one numeral such as ⑫ or Ⅳ.
+fn read_numeral(text: Str, start: Size, size: Size) -> Piece {
+  small = unicode.split_prefix_where(text[start..], is_small_digit).0
+  end = start + max(small.size, size)
+  Piece { kind: :number, text: unicode.nfkc(text[start..end]), start, end }
+}
+
+// Signs such as ㎜ stand for letters.
+fn is_letter(char: Char) -> Bool { unicode.is_letter(char) or char is '\u{3380}'..='\u{33df}' }
+
 // The sign for a diameter is a letter to Unicode, but isn't part of a word unless it's inside one.
-fn starts_word(char: Char) -> Bool { unicode.is_letter(char) and char is not 'Ø' | 'ø' }
+fn starts_word(char: Char) -> Bool { is_letter(char) and char is not 'Ø' | 'ø' }
 
 fn read_letters(text: Str, start: Size) -> Piece {
   var end = start
   for char in text[start..].chars {
     is_accent = char is '\u{300}'..='\u{36f}'
-    if not (unicode.is_letter(char) or is_accent) { break }
+    if not (is_letter(char) or is_accent) { break }
     end += char.utf8_size()
   }
 
@@ -78,7 +92,7 @@ fn read_letters(text: Str, start: Size) -> Piece {
   Piece { kind: :letters, text: folded, start, end }
 }
 
-pub fn split(text: Str) -> List<Piece> {
+fn split_narrow(text: Str) -> List<Piece> {
   var pieces = List<Piece>(), at: Size = 0
   while text.decode_char(at) is some((char, size)) {
     // The point belongs to the number in ".5", and not in "No.5".
@@ -87,10 +101,15 @@ pub fn split(text: Str) -> List<Piece> {
       and has_digit_at(text, at + 1)
       and (not follows_text or pieces.last()?.text == "x")
 
+    // The ² of mm² belongs to its unit.
+    is_exponent = is_small_digit(char) and follows_text and pieces.last()?.kind == :letters
+
     piece = if char is '0'..='9' or is_bare_point or fraction_value(char) is not none {
       read_number(text, at)
     } else if starts_word(char) {
       read_letters(text, at)
+    } else if unicode.category(char) is :other_number | :letter_number and not is_exponent {
+      read_numeral(text, at, size)
     } else {
       Piece {
         kind: :symbol,
@@ -105,4 +124,25 @@ pub fn split(text: Str) -> List<Piece> {
   }
 
   pieces
+}
+
+// The ASCII for a full-width character, or for a digit of any script.
+fn narrowed(char: Char) -> Char {
+  if unicode.digit_value(char) is some(value) { return Char(u8('0') + u8(value)) }
+  if char is '！'..='～' { Char(u8(Int(char) - 0xfee0)) } else { char }
+}
+
+pub fn split(text: Str) -> List<Piece> {
+  if text.is_ascii() { return split_narrow(text) }
+
+  // `origins` says where in the text each byte of `narrow` came from.
+  var narrow = "", origins = List<Size>()
+  for (at, char) in unicode.char_indices(text) {
+    narrow.push_char(narrowed(char))
+    origins.grow_to(narrow.size, at)
+  }
+
+  origins.push(text.size)
+  split_narrow(narrow)
+    .map(piece => Piece { ..piece, start: origins[piece.start], end: origins[piece.end] })
 }
