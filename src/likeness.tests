@@ -459,3 +459,9 @@ test "a size is the same in any script's digits" (a: Diameter, b: Diameter) {
     expect (band(score) is :sure) == (a == other)
   }
 }
+
+test "a thread counts although it's spaced, dashed or stuck to something" {
+  cell = each("DIN 934 M _", "M-_", "4xM_", "HBM_X40")
+  (left, right) = (cell.replace("_", "8"), cell.replace("_", "10"))
+  expect band(score_of("Hex bolt zinc|{left}", "Hex bolt zinc|{right}", "name|Notes")) is :likely
+}
