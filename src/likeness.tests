@@ -465,3 +465,20 @@ test "a thread counts although it's spaced, dashed or stuck to something" {
   (left, right) = (cell.replace("_", "8"), cell.replace("_", "10"))
   expect band(score_of("Hex bolt zinc|{left}", "Hex bolt zinc|{right}", "name|Notes")) is :likely
 }
+
+// Ways to write a thread, and what may come just before it. A _ stands for its diameter.
+const thread_spellings = ["M_", "m _", "M-_", "M_x40", "M _ x 40", "M-_x40", "Ｍ_", "\u{41c}_"]
+
+const thread_leads = [
+  "", "DIN 934 ", "8.8 ", "A2 ", "2 m ", "4x", "4 x ", "M70x", "HB-", "(", "nut,",
+]
+
+test "two threads are never a sure match, however they're written" (a: Diameter, b: Diameter) {
+  written = thread_leads[..].flat_map(lead => thread_spellings.map(one => "{lead}{one}"))
+  for text in written + ["HBM_X40", "boltm_x40"] {
+    (left, right) = (text.replace("_", "{a}"), text.replace("_", "{b}"))
+    for column in 0..any_headings.size {
+      expect (band(score_bolts((column, left), (column, right))) is :sure) == (a == b)
+    }
+  }
+}
