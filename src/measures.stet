@@ -220,16 +220,26 @@ fn read_quantity(pieces: [Piece], at: Size) -> Found {
   }
 }
 
-fn read_thread(pieces: [Piece], at: Size) -> Found {
-  diameter = without_needless_zeros(pieces[at + 1].text)
-  has_usual_pitch = text_at(pieces, at + 2) is "x" | "-"
-    and is_number_at(pieces, at + 3)
-    and coarse_pitch(diameter) == without_needless_zeros(pieces[at + 3].text)
-    and unit_at(pieces, at + 4) is none
+// Where the diameter is, if the piece at `at` is the M of M8, M 8 or M-8.
+fn find_diameter(pieces: [Piece], at: Int) -> Size? {
+  if text_at(pieces, at) != "m" { return none }
+  is_dashed =
+    text_at(pieces, at + 1) == "-" and touches_next(pieces, at) and touches_next(pieces, at + 1)
+  next = if is_dashed { at + 2 } else { at + 1 }
+  if is_number_at(pieces, next) { next } else { none }
+}
+
+// `at` is where the diameter is.
+fn read_thread(pieces: [Piece], first: Size, at: Size) -> Found {
+  diameter = without_needless_zeros(pieces[at].text)
+  has_usual_pitch = text_at(pieces, at + 1) is "x" | "-"
+    and is_number_at(pieces, at + 2)
+    and coarse_pitch(diameter) == without_needless_zeros(pieces[at + 2].text)
+    and unit_at(pieces, at + 3) is none
   Found {
     measure: in_unit(diameter, :thread, 1),
-    first: at,
-    end: if has_usual_pitch { at + 4 } else { at + 2 },
+    first,
+    end: if has_usual_pitch { at + 3 } else { at + 1 },
   }
 }
 
@@ -259,13 +269,13 @@ fn share_units(pieces: [Piece], edit all: [Found]) {
 pub fn find_all(pieces: [Piece]) -> List<Found> {
   var all = List<Found>(), at: Size = 0
   while at < pieces.size {
-    is_thread = pieces[at].text == "m" and is_number_at(pieces, at + 1)
-    if not is_thread and not is_number_at(pieces, at) {
+    diameter = find_diameter(pieces, at)
+    if diameter is none and not is_number_at(pieces, at) {
       at += 1
       continue
     }
 
-    var found = if is_thread { read_thread(pieces, at) } else { read_quantity(pieces, at) }
+    var found = diameter.map(next => read_thread(pieces, at, next)) else read_quantity(pieces, at)
     if all.size > 0 and is_times(pieces, all[all.size - 1], found) {
       edit before = all[all.size - 1].measure
 
@@ -312,6 +322,23 @@ fn read_inch_thread(pieces: [Piece], diameter: Found) -> (Text, Size)? {
   if form.is_empty() { none } else { (form, end) }
 }
 
+// The thread that a number may be, though it reads as something else: the M could mean meters in
+// "8.8 M 8", and could end a word in HBM8X40.
+fn possible_thread(pieces: [Piece], found: Found) -> Found? {
+  at = found.first
+  if found.end != at + 1 { return none }
+  for m in [at - 1, at - 2] {
+    if find_diameter(pieces, m) == at and not touches_next(pieces, m - 1) {
+      return read_thread(pieces, m, at)
+    }
+  }
+
+  word = text_at(pieces, at - 1)
+  is_glued = word.ends_with("m") and unit_named(word) is none and touches_next(pieces, at - 1)
+  has_length = text_at(pieces, at + 1) == "x" and is_number_at(pieces, at + 2)
+  if is_glued and has_length { read_thread(pieces, at - 1, at) } else { none }
+}
+
 // Finds only what can't be a price, a date or a count: threads, and sizes with units. An inch
 // thread comes out as one plain number that spells all of it, such as "0.25-20".
 pub fn find_unmistakable(pieces: [Piece]) -> List<Found> {
@@ -321,6 +348,8 @@ pub fn find_unmistakable(pieces: [Piece]) -> List<Found> {
     if read_inch_thread(pieces, found) is some((form, end)) {
       measure = Measure { kind: :number, number: found.measure.number + form }
       all.push(Found { measure, first: found.first, end })
+    } else if possible_thread(pieces, found) is some(thread) {
+      all.push(thread)
     } else if found.measure.kind is not :number {
       all.push(found)
     }
@@ -331,7 +360,9 @@ pub fn find_unmistakable(pieces: [Piece]) -> List<Found> {
 
 // Finds the metric threads in a code such as HB-M8. M1001 and M001 are only serial numbers.
 pub fn find_threads_in_code(pieces: [Piece]) -> List<Found> {
-  find_all(pieces).filter(found => {
-    found.measure.kind is :thread and pieces[found.first + 1].text.cut('.').0.size <= 2
+  find_unmistakable(pieces).filter(found => {
+    diameter = pieces[found.first..found.end].first_where(piece => piece.kind is :number)
+      else panic("a measure has a number")
+    found.measure.kind is :thread and diameter.text.cut('.').0.size <= 2
   })
 }

@@ -11,6 +11,9 @@ pub data Piece { kind: Kind, text: Text, start: Size, end: Size, is_fraction: Bo
 
 const digits = ascii_set("0123456789")
 
+// It looks just like the M of M8.
+const cyrillic_m = "\u{41c}"
+
 // Signs that have a plainer spelling: primes, curly quotes, a minus, a dash and a fraction's slash.
 table respelled(char: Char) -> Str? {
   '×' or '*'               => "x"
@@ -82,9 +85,18 @@ fn read_letters(text: Str, start: Size) -> Piece {
     end += char.utf8_size()
   }
 
+  // The M in 4xM8 begins a thread.
+  for m in ["M", "m", cyrillic_m] {
+    if text[start..end].strip_suffix(m) is some(rest) and rest.last_bytes(1) is "x" | "X" {
+      end = start + rest.size
+    }
+  }
+
   letters = text[start..end]
   folded = if letters.is_ascii() {
     letters.lower_ascii()
+  } else if letters == cyrillic_m {
+    "m"
   } else {
     text_search.fold(unicode.nfkc(letters)).replace("μ", "u").replace("ω", "ohm")
   }
