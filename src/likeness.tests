@@ -482,3 +482,8 @@ test "two threads are never a sure match, however they're written" (a: Diameter,
     }
   }
 }
+
+test "a bin called M10 doesn't hide the M8 in a part number" {
+  parts = catalog.parse("sku|name|Bin\nHB-M8|Hex bolt zinc|M10\nHB-M10|Hex bolt zinc|M10\n")
+  expect band(compare(Profile(parts, 0), Profile(parts, 1)).score) is :likely
+}
