@@ -353,8 +353,8 @@ spec fn has_own_thread(sizes: [GivenSize], others: [GivenSize]) -> Bool {
 }
 
 spec fn have_different_stray_threads(left: Profile, right: Profile) -> Bool {
-  has_own_thread(left.stray_threads, right.stray_threads)
-    and has_own_thread(right.stray_threads, left.stray_threads)
+  (a, b) = (left.stray_threads, right.stray_threads)
+  not a.is_empty() and not b.is_empty() and (has_own_thread(a, b) or has_own_thread(b, a))
 }
 
 spec fn bears_out(sizes: [GivenSize], others: [GivenSize]) -> Bool {
