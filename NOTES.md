@@ -23,7 +23,8 @@
 - A pair that other answers have joined isn't asked about. A pair whose clusters I've called different still is, with a warning, since that may be where I notice a mistake.
 - I'm also warned if accepting would join records that contradict each other, such as M8 and M10 through a record with no thread, even under a heading that isn't recognized. I may go ahead.
 - Under a heading that isn't recognized, an inch thread such as 1/4-20, #10-32 or 1/2 NPT counts as a thread, and two cells differ if either has a size that the other lacks, as M8x1 and M8 do.
-- If no description or size column gives a thread, those in all other columns count, part numbers included. The pair then scores at most 85 if each record has one that the other lacks, even beside a blank cell. In a part number, M with three digits or more is only a serial number.
+- If no description or size column gives a thread, those in all other columns count, part numbers included. If both records give some, the pair then scores at most 85 unless they're all the same, even beside a blank cell. In a part number, M with three digits or more is only a serial number.
+- M 8, M-8 and 4xM8 give the thread M8. So do "8.8 M 8" and HBM8X40, but only outside the description and size columns, where a wrong guess can only cast doubt.
 - A # that's stuck to the number before it and not to the one after it, as in "150# 2 in", means pounds and doesn't mark a gauge.
 - An answer that I take back in a conflict leaves its pair unanswered. The new answer and all that it took back are one step to undo.
 - A clean copy can be saved at any time. Pairs that aren't decided stay unmerged.

@@ -198,9 +198,13 @@ fn find_misgivings(left: Profile, right: Profile) -> List<(Span, Span)> {
 
   // The two threads may also be in different columns, or in the part numbers.
   if misgivings.is_empty()
-      and find_unmatched(left.stray_threads, right.stray_threads) is some(a)
-      and find_unmatched(right.stray_threads, left.stray_threads) is some(b) {
-    misgivings.push((a, b))
+      and not left.stray_threads.is_empty()
+      and not right.stray_threads.is_empty() {
+    a = find_unmatched(left.stray_threads, right.stray_threads)
+    b = find_unmatched(right.stray_threads, left.stray_threads)
+    if a is not none or b is not none {
+      misgivings.push((a else left.stray_threads[0].span, b else right.stray_threads[0].span))
+    }
   }
 
   misgivings
