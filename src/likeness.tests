@@ -487,3 +487,11 @@ test "a bin called M10 doesn't hide the M8 in a part number" {
   parts = catalog.parse("sku|name|Bin\nHB-M8|Hex bolt zinc|M10\nHB-M10|Hex bolt zinc|M10\n")
   expect band(compare(Profile(parts, 0), Profile(parts, 1)).score) is :likely
 }
+
+test "numbers trade meanings even if only a small word or a sign gives them" {
+  (left, right) = each(
+    ("Plug brass type 2 size 3", "Plug brass size 2 type 3"),
+    ("Carbon resistor 10 5%", "Carbon resistor 10% 5"),
+  )
+  expect band(score_of(left, right)) is :likely
+}
