@@ -495,3 +495,22 @@ test "numbers trade meanings even if only a small word or a sign gives them" {
   )
   expect band(score_of(left, right)) is :likely
 }
+
+test "nor does naming the numbers by words that don't count in a score, or by signs" {
+  small_words = ["type", "size", "finish", "for", "with", "of", "dia"]
+  for one in small_words {
+    for other in small_words {
+      if one == other { continue }
+      expect_no_trade_is_sure(layouts, (one, other), ["10", "12", "12", "10"], "Spacer _||B7")
+    }
+  }
+
+  marks = ["_", "_°", "_%", "#_", "Ø_", "_V"]
+  for one in marks {
+    for other in marks {
+      left = "Spacer {one.replace("_", "10")} {other.replace("_", "12")}|B7"
+      right = "Spacer {other.replace("_", "10")} {one.replace("_", "12")}|B7"
+      expect (band(score_of(left, right, "name|mpn")) is :sure) == (one == other)
+    }
+  }
+}
