@@ -322,6 +322,7 @@ table Cell    | text: Str             | sizes: Str {
   bin         | "B42"                 | ""
   date        | "1/2/2026"            | ""
   order       | "PO #1234-5"          | ""
+  discount    | "10%"                 | ""
   count       | "60"                  | ""
   m8          | "M8"                  | "M8"
   m8_coarse   | "m8 x 1.25"           | "M8"

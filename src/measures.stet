@@ -12,6 +12,8 @@ pub table Kind | noun: Str {
   capacitance  | "capacitance"
   mass         | "mass"
   volume       | "volume"
+  degrees      | "degrees"
+  percentage   | "percentage"
 }
 
 // How a plain number is written, as in 0.5, 1/2 and #10, which limits the units it could be in.
@@ -85,6 +87,8 @@ table unit_named(name: Str) -> (Kind, Int)? {
   "kg"                                 => (:mass, 1_000)
   "ml"                                 => (:volume, 1)
   "l" or "liter" or "litre"            => (:volume, 1_000)
+  "°"                                  => (:degrees, 1)
+  "%"                                  => (:percentage, 1)
   else                                 => none
 }
 
@@ -339,8 +343,8 @@ fn possible_thread(pieces: [Piece], found: Found) -> Found? {
   if is_glued and has_length { read_thread(pieces, at - 1, at) } else { none }
 }
 
-// Finds only what can't be a price, a date or a count: threads, and sizes with units. An inch
-// thread comes out as one plain number that spells all of it, such as "0.25-20".
+// Finds only what can't be a price, a discount, a date or a count: threads, and sizes with units.
+// An inch thread comes out as one plain number that spells all of it, such as "0.25-20".
 pub fn find_unmistakable(pieces: [Piece]) -> List<Found> {
   var all = List<Found>()
   for found in find_all(pieces) {
@@ -350,7 +354,7 @@ pub fn find_unmistakable(pieces: [Piece]) -> List<Found> {
       all.push(Found { measure, first: found.first, end })
     } else if possible_thread(pieces, found) is some(thread) {
       all.push(thread)
-    } else if found.measure.kind is not :number {
+    } else if found.measure.kind is not :number | :percentage {
       all.push(found)
     }
   }

@@ -42,8 +42,6 @@ pub data Profile {
 // What people type in a cell that they can't fill in. Two of these don't make a match.
 const placeholders = ["na", "none", "null", "unknown", "tbd", "generic", "various", "0"]
 
-const diameter = "dia"
-
 fn identifier(cell: Str) -> Text {
   plain = plain_spelling(cell)
   if placeholders.has(plain) { "" } else { plain }
@@ -66,7 +64,7 @@ fn read_wording(column: Size, all: [Piece], sizes: [Found]) -> Wording {
   for at, piece in all {
     span = Span { column, start: piece.start, end: piece.end }
     if words.is_diameter(piece.text) {
-      wording.words.push(Word { text: diameter, span })
+      wording.words.push(Word { text: "dia", span })
     } else if piece.kind is :letters and not is_in_size[at] {
       for text in words.meanings(piece.text) { wording.words.push(Word { text, span }) }
     }
@@ -95,7 +93,7 @@ fn Profile.add_text(edit self, column: Size, cell: Str, is_detail: Bool) {
   }
 
   for word in written {
-    if word.text != diameter and not @has_word(word.text) { @words.push(word) }
+    if not words.is_label(word.text) and not @has_word(word.text) { @words.push(word) }
   }
 
   @wording.words.append(written)

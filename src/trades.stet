@@ -157,11 +157,15 @@ fn could_trade(a: SharedSize, b: SharedSize) -> Bool {
   not (is_told_apart_by_heading or is_told_apart or is_equal)
 }
 
-// As the A has in "2 pole 3A" and "2A 3 pole".
+fn has_moved<T: Equal>(a: SharedSize, b: SharedSize, mark_of: fn(Measure) -> T) -> Bool {
+  mark_of(a.left.measure) != mark_of(a.right.measure)
+    and mark_of(a.left.measure) == mark_of(b.right.measure)
+    and mark_of(b.left.measure) == mark_of(a.right.measure)
+}
+
+// As the A has in "2 pole 3A" and "2A 3 pole", or the # in "#8 10" and "8 #10".
 fn has_unit_moved(a: SharedSize, b: SharedSize) -> Bool {
-  a.left.measure.kind != a.right.measure.kind
-    and a.left.measure.kind == b.right.measure.kind
-    and b.left.measure.kind == a.right.measure.kind
+  has_moved(a, b, measure => measure.kind) or has_moved(a, b, measure => measure.notation is :gauge)
 }
 
 // The positions of the words that come, on the right, before the word that they follow on the left.

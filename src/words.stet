@@ -59,10 +59,12 @@ const abbreviation_rows = [
 ]
 
 // Words that say nothing about which part is meant.
-const filler = Set.of(
-  "and the of for with x by plated pltd finish type size dia diameter".words()
-    .map(word => copy word)
-)
+const filler = Set.of("and the x by plated pltd".words().map(word => copy word))
+
+// Nor do these, but they can say what a number means, as in "type 2 size 3".
+const labels = Set.of("of for with finish type size dia".words().map(word => copy word))
+
+pub fn is_label(word: Str) -> Bool { labels.has(word) }
 
 // Words that say what a number measures, even if they don't stand beside it.
 const size_names = Set.of(
@@ -75,7 +77,7 @@ const size_names = Set.of(
 
 pub fn names_size(word: Str) -> Bool { size_names.has(word) }
 
-// Whether a piece of text means "dia". That's no part of a score, but it can name a number.
+// Whether a piece of text means "dia".
 pub fn is_diameter(text: Str) -> Bool { text is "dia" | "diameter" | "Ø" | "ø" | "⌀" }
 
 // A part has only one word from each of these groups, so two different ones speak against a match.
