@@ -515,3 +515,8 @@ test "nor does naming the numbers by words that don't count in a score, or by si
     }
   }
 }
+
+test "a pin of 2 under Length (in) isn't 2 mm long" {
+  expect band(score_of("Steel pin|2", "Steel pin 2 mm|", "name|Length (in)")) is :doubtful
+  expect band(score_of("Steel pin|2", "Steel pin 50.8 mm|", "name|Length (in)")) is :sure
+}
