@@ -520,3 +520,22 @@ test "a pin of 2 under Length (in) isn't 2 mm long" {
   expect band(score_of("Steel pin|2", "Steel pin 2 mm|", "name|Length (in)")) is :doubtful
   expect band(score_of("Steel pin|2", "Steel pin 50.8 mm|", "name|Length (in)")) is :sure
 }
+
+test "a unit in a heading means what it would in the cell" (a: Whole, b: Whole) {
+  units = ["mm", "cm", "m", "in", "ft", "kg"]
+  for one in units {
+    for other in units {
+      for second in [a, b, a * 10] {
+        expected = score_of("Steel pin {a} {one}", "Steel pin {second} {other}")
+        headings = "name|Size ({one})|Size ({other.upper_ascii()})"
+        expect score_of("Steel pin|{a}|", "Steel pin||{second}", headings) == expected
+        expect score_of("Steel pin|{a}|", "Steel pin|{second} {other}|", headings) == expected
+      }
+    }
+  }
+}
+
+test "a letter in brackets that stands for the heading isn't a unit" {
+  headings = "name|{each("Length (L)", "Width (W)")}"
+  expect score_of("Steel pin|40", "Steel pin 40 mm|", headings) == 100
+}
