@@ -19,7 +19,8 @@ pub table LineEnding | text: Str {
 // How the file was written, so that the clean copy can be loaded wherever the original could.
 pub data Dialect { separator: csv.Separator, line_ending: LineEnding, has_byte_order_mark: Bool }
 
-pub data Column { name: Text, role: Role }
+// `unit` is what the heading has in brackets, in lower case.
+pub data Column { name: Text, role: Role, unit: Text }
 
 pub type Catalog {
   pub readonly columns: List<Column>,
@@ -88,6 +89,11 @@ pub fn plain_spelling(text: Str) -> Text {
 // Leaves out a unit in brackets, as in "Length (mm)".
 fn heading_key(heading: Str) -> Text { plain_spelling(heading.cut('(').0) }
 
+fn Column.new(name: Str) -> Column {
+  bracketed = (name.cut('(').1 else "").cut(')').0
+  Column { name, role: role_of_heading(heading_key(name)), unit: bracketed.trim().lower_ascii() }
+}
+
 fn find_named(names: [Text], wanted: Str) -> Size {
   names.find(wanted)
     else names.find_where(name => plain_spelling(name) == plain_spelling(wanted))
@@ -105,7 +111,7 @@ fn find_number_column(names: [Text], headings: Headings) -> Size {
 }
 
 fn assign_roles(names: [Text], number_column: Size, headings: Headings) -> List<Column> {
-  var columns = names.map(name => Column { name, role: role_of_heading(heading_key(name)) })
+  var columns = names.map(name => Column(name))
   for wanted in headings.descriptions { columns[find_named(names, wanted)].role = :description }
   columns[number_column].role = :part_number
   if not columns.any(column => column.role is :description) { fail Problem.no_description }

@@ -130,10 +130,11 @@ fn in_unit(number: Str, kind: Kind, scale: Int) -> Measure {
   Measure { kind, number, amount: i128(count) * scale, is_metric }
 }
 
-// Gives a plain number the unit of length that its neighbors imply, if it could be in that unit.
-fn Measure.imply_unit(edit self, scale: Int) {
-  length = Measure { ..in_unit(@number, :length, scale), is_dimension: @is_dimension }
-  if @allows_unit_of(length) { self = length }
+// Gives a plain number the unit that its neighbors or its heading imply, if it could be in that
+// unit.
+fn Measure.imply_unit(edit self, kind: Kind, scale: Int) {
+  implied = Measure { ..in_unit(@number, kind, scale), is_dimension: @is_dimension }
+  if @allows_unit_of(implied) { self = implied }
 }
 
 fn text_at(pieces: [Piece], at: Int) -> Str { pieces.get(at)?.text else "" }
@@ -266,11 +267,18 @@ fn share_units(pieces: [Piece], edit all: [Found]) {
 
     is_plain = all[at - 1].measure.kind is :number and all[at - 1].end == all[at - 1].first + 1
     if not is_plain or not is_times(pieces, all[at - 1], all[at]) { scale = none }
-    if scale is some(shared) { all[at - 1].measure.imply_unit(shared) }
+    if scale is some(shared) { all[at - 1].measure.imply_unit(:length, shared) }
   }
 }
 
-pub fn find_all(pieces: [Piece]) -> List<Found> {
+// The L of "Length (L)" and the W of "Width (W)" aren't liters and watts.
+fn unit_in_heading(name: Str) -> (Kind, Int)? {
+  unit = try unit_named(name)
+  if name.size > 1 or unit.0 is :length { unit } else { none }
+}
+
+// Plain numbers are in `heading_unit`, if that names one.
+pub fn find_all(pieces: [Piece], heading_unit: Str = "") -> List<Found> {
   var all = List<Found>(), at: Size = 0
   while at < pieces.size {
     diameter = find_diameter(pieces, at)
@@ -285,7 +293,7 @@ pub fn find_all(pieces: [Piece]) -> List<Found> {
 
       // What follows a metric thread is in millimeters.
       if before.kind is :thread and found.measure.kind is :number {
-        found.measure.imply_unit(1_000)
+        found.measure.imply_unit(:length, 1_000)
       }
 
       before.is_dimension = true
@@ -297,6 +305,12 @@ pub fn find_all(pieces: [Piece]) -> List<Found> {
   }
 
   share_units(pieces, edit all)
+  if unit_in_heading(heading_unit) is some((kind, scale)) {
+    for edit found in all {
+      if found.measure.kind is :number { found.measure.imply_unit(kind, scale) }
+    }
+  }
+
   all
 }
 

@@ -1,5 +1,5 @@
 // What the ranking knows about one record.
-import ./catalog { Catalog, plain_spelling }
+import ./catalog { Catalog, Column, plain_spelling }
 import ./measures { Found, Measure }
 import ./pieces { Piece }
 import ./words
@@ -75,9 +75,11 @@ fn read_wording(column: Size, all: [Piece], sizes: [Found]) -> Wording {
 
 fn Profile.has_word(self, text: Str) -> Bool { @words.any(word => word.text == text) }
 
-fn Profile.add_text(edit self, column: Size, cell: Str, is_detail: Bool) {
+fn Profile.add_text(edit self, column: Size, heading: Column, cell: Str) {
+  is_detail = heading.role is :detail
   all = pieces.split(cell)
-  Wording { words: written, sizes, .. } = take read_wording(column, all, measures.find_all(all))
+  found = measures.find_all(all, heading.unit)
+  Wording { words: written, sizes, .. } = take read_wording(column, all, found)
   earlier_count = @sizes.size
   for given in sizes {
     if is_detail { @details.push(given) }
@@ -123,8 +125,7 @@ pub fn Profile.new(parts: Catalog, record: Size) -> Profile {
   for at, column in parts.columns {
     cell = parts.cell(record, at)
     match column.role {
-      :description => profile.add_text(at, cell, is_detail: false)
-      :detail => profile.add_text(at, cell, is_detail: true)
+      :description | :detail => profile.add_text(at, column, cell)
       :part_number => profile.part_number = identifier(cell)
       :maker => if profile.maker.is_empty() { profile.maker = identifier(cell) }
       :maker_number => if profile.maker_number.is_empty() {
