@@ -539,3 +539,12 @@ test "a letter in brackets that stands for the heading isn't a unit" {
   headings = "name|{each("Length (L)", "Width (W)")}"
   expect score_of("Steel pin|40", "Steel pin 40 mm|", headings) == 100
 }
+
+test "a width isn't a thickness, though the number is the same" {
+  (left, right) = each(
+    ("Steel plate|20||", "Steel plate||20|"),
+    ("Steel plate|20|20|", "Steel plate|20||"),
+    ("Steel plate thickness 10 width 12|||B7", "Steel plate|10|12|B7"),
+  )
+  expect band(score_of(left, right, "name|width|thickness|mpn")) is :likely
+}
