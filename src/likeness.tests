@@ -548,3 +548,56 @@ test "a width isn't a thickness, though the number is the same" {
   )
   expect band(score_of(left, right, "name|width|thickness|mpn")) is :likely
 }
+
+const dimensions = ["length", "width", "thickness", "diameter"]
+
+type Inches = Int where 1 <= it <= 3
+
+// A record that has these sizes in the columns for `dimensions`, or else in its description.
+fn plate(sizes: [Inches?; 4], is_in_columns: Bool) -> Text {
+  cells = sizes.map(size => size.map(inches => "{inches} in") else "")
+  if is_in_columns { return "Steel plate cut|{cells.join("|")}|B7" }
+  named =
+    List.filled_by(4, at => if sizes[at] is none { "" } else { "{dimensions[at]} {cells[at]}" })
+  "Steel plate cut {named.join(" ")}|||||B7"
+}
+
+test "a sure match has the same size for each dimension, wherever it gives them" (
+  sizes: [Inches?; 4],
+  drawn: [Inches?; 4],
+) {
+  var others: List<[Inches?; 4]> = [drawn]
+  for i in 0..4 {
+    for j in 0..4 {
+      var moved = sizes, repeated = sizes
+      moved.swap(i, j)
+      repeated[i] = sizes[j]
+      others.extend([moved, repeated])
+    }
+  }
+
+  headings = "name|{dimensions.join("|")}|mpn"
+  for other in others {
+    for (is_left_in_columns, is_right_in_columns) in [(true, true), (false, true), (false, false)] {
+      score =
+        score_of(plate(sizes, is_left_in_columns), plate(other, is_right_in_columns), headings)
+      if sizes != other {
+        expect band(score) is not :sure
+      } else if is_left_in_columns == is_right_in_columns {
+        expect band(score) is :sure
+      }
+    }
+  }
+}
+
+test "a size may be repeated under a heading that names the same dimension, or none" {
+  headings = "name|Length (mm)|Length (in)|Size|Width"
+  (left, right) = each(
+    ("Steel pin|50.8|2||", "Steel pin||2||"),
+    ("Steel pin|50.8|||", "Steel pin||2||"),
+    ("Steel pin|50.8|||", "Steel pin|||2 in|"),
+    ("Steel plate|20|||20", "Steel plate 20 x 20||||"),
+    ("Steel plate 20 x 20|20|||20", "Steel plate 20 x 20||||"),
+  )
+  expect band(score_of(left, right, headings)) is :sure
+}
