@@ -19,8 +19,9 @@ pub table LineEnding | text: Str {
 // How the file was written, so that the clean copy can be loaded wherever the original could.
 pub data Dialect { separator: csv.Separator, line_ending: LineEnding, has_byte_order_mark: Bool }
 
-// `unit` is what the heading has in brackets, in lower case.
-pub data Column { name: Text, role: Role, unit: Text }
+// `unit` is what the heading has in brackets, in lower case. `dimension` is there if the heading
+// says which way a part is measured, as Width does and Size doesn't.
+pub data Column { name: Text, role: Role, unit: Text, dimension: Text? }
 
 pub type Catalog {
   pub readonly columns: List<Column>,
@@ -64,11 +65,12 @@ const part_number_headings = [
   "id", "part", "item",
 ]
 
+const dimension_headings = ["length", "width", "height", "thickness", "diameter"]
+
 table role_of_heading(key: Str) -> Role {
   "description" or "desc" or "descr" or "name" or "title" or "shorttext" => :description
   "partname" or "itemname" or "partdescription" or "itemdescription" => :description
-  "size" or "thread" or "length" or "width" or "height" or "thickness" => :detail
-  "diameter" or "dimensions" or "material" or "finish" or "grade" => :detail
+  "size" or "thread" or "dimensions" or "material" or "finish" or "grade" => :detail
   "color" or "colour" or "value" or "rating" or "voltage" or "package" => :detail
   "manufacturer" or "maker" or "mfr" or "mfg" or "brand" or "make" => :maker
   "mpn" or "manufacturerpartnumber" or "mfrpartnumber" or "mfrpartno" => :maker_number
@@ -90,8 +92,10 @@ pub fn plain_spelling(text: Str) -> Text {
 fn heading_key(heading: Str) -> Text { plain_spelling(heading.cut('(').0) }
 
 fn Column.new(name: Str) -> Column {
-  bracketed = (name.cut('(').1 else "").cut(')').0
-  Column { name, role: role_of_heading(heading_key(name)), unit: bracketed.trim().lower_ascii() }
+  key = heading_key(name)
+  unit = (name.cut('(').1 else "").cut(')').0.trim().lower_ascii()
+  if dimension_headings.has(key) { return Column { name, role: :detail, unit, dimension: key } }
+  Column { name, role: role_of_heading(key), unit, dimension: none }
 }
 
 fn find_named(names: [Text], wanted: Str) -> Size {

@@ -2,7 +2,7 @@
 part proofs/likeness
 
 import ./measures { Measure }
-import ./profile { Aside, GivenSize, Profile, Span, Word, Wording }
+import ./profile { Aside, Dimension, GivenSize, Profile, Span, Word, Wording }
 import ./trades { Trades }
 import ./words
 
@@ -38,9 +38,13 @@ pub data Evidence {
   // Sizes that differ in columns which may not describe the part at all, as a bin called M8
   // doesn't.
   misgivings: List<(Span, Span)>,
+  // A size that's the width in one record, say, and the thickness in the other.
+  renamed: (Dimension, Dimension)?,
   part_number: Agreement,
   maker: Agreement,
   maker_number: Agreement,
+  // Whether just one record has a word such as "width", so that a number may mean something else.
+  has_lone_size_name: Bool,
 }
 
 pub data Comparison { evidence: Evidence, score: Score }
@@ -183,6 +187,23 @@ fn find_unmatched(sizes: [GivenSize], others: [GivenSize]) -> Span? {
   sizes.first_where(size => count_agreeing(others, size.measure) == 0)?.span
 }
 
+fn has_dimension(record: Profile, other: Dimension) -> Bool {
+  record.dimensions.any(
+    own => own.name == other.name and own.size.measure.agrees_with(other.size.measure)
+  )
+}
+
+fn find_renamed(left: Profile, right: Profile) -> (Dimension, Dimension)? {
+  for a in left.dimensions {
+    if has_dimension(right, a) { continue }
+    for b in right.dimensions {
+      if a.size.measure.agrees_with(b.size.measure) and not has_dimension(left, b) { return (a, b) }
+    }
+  }
+
+  none
+}
+
 fn find_misgivings(left: Profile, right: Profile) -> List<(Span, Span)> {
   claim if result.is_empty() { have_same_asides(left.asides, right.asides) }
   claim if have_different_stray_threads(left, right) { not result.is_empty() }
@@ -230,6 +251,14 @@ fn find_rivals(
   rivals
 }
 
+fn has_lone_size_name(all: [Word], partners: [Partner?]) -> Bool {
+  for at, word in all {
+    if partners[at] is none and words.names_size(word.text) { return true }
+  }
+
+  false
+}
+
 fn agreement(a: Str, b: Str) -> Agreement {
   if a.is_empty() or b.is_empty() { :unknown } else if a == b { :same } else { :different }
 }
@@ -262,12 +291,15 @@ fn gather(left: Profile, right: Profile) -> Evidence {
   }
 
   Evidence {
+    has_lone_size_name: has_lone_size_name(left.words, of_left)
+      or has_lone_size_name(right.words, of_right),
     rivals: find_rivals(left.words, right.words, of_left, of_right),
     blind_guesses: find_blind_guesses(left.words, right.words, of_left),
     left: Side { partners: of_left, lone_sizes: left_sizes },
     right: Side { partners: of_right, lone_sizes: right_sizes },
     clashes,
     misgivings: find_misgivings(left, right),
+    renamed: find_renamed(left, right),
     part_number: agreement(left.part_number, right.part_number),
     maker: maker_agreement(left.maker, right.maker),
     maker_number: agreement(left.maker_number, right.maker_number),
@@ -335,6 +367,8 @@ fn ceiling(evidence: Evidence, is_vague_pair: Bool) -> Score {
   } else if is_vague_pair and not is_tied {
     75
   } else if not evidence.misgivings.is_empty() {
+    85
+  } else if evidence.renamed is not none or evidence.has_lone_size_name {
     85
   } else if is_tied {
     100

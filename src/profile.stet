@@ -12,6 +12,9 @@ pub fn Span.is_before(self, other: Span) -> Bool { (@column, @start) < (other.co
 pub data Word { text: Text, span: Span }
 pub data GivenSize { measure: Measure, span: Span }
 
+// A size that's known to be the width, say, or the diameter.
+pub data Dimension { name: Text, size: GivenSize }
+
 // Every word and size in the order that they were written, including those that are repeated.
 pub data Wording {
   words: List<Word> = [],
@@ -29,6 +32,7 @@ pub data Profile {
   sizes: List<GivenSize> = [],
   // The sizes in columns such as Length, which are also compared column by column.
   details: List<GivenSize> = [],
+  dimensions: List<Dimension> = [],
   // This is left empty if there are no two sizes that could trade meanings.
   wording: Wording = Wording {},
   asides: List<Aside> = [],
@@ -75,18 +79,54 @@ fn read_wording(column: Size, all: [Piece], sizes: [Found]) -> Wording {
 
 fn Profile.has_word(self, text: Str) -> Bool { @words.any(word => word.text == text) }
 
+// Whether a size comes after "dia", and no size comes before that, as one does in "10 dia 40 long".
+fn is_diameter(all: [Piece], sizes: [Found], at: Size) -> Bool {
+  before = sizes[at].first - 1
+  words.is_diameter(all.get(before)?.text else "") and sizes.get(at - 1)?.end != before
+}
+
+// How many other dimensions have this size. A width of 20 doesn't repeat a length of 20.
+fn Profile.count_other_dimensions(self, name: Str, measure: Measure) -> Int {
+  others =
+    @dimensions.filter(other => other.name != name and other.size.measure.agrees_with(measure))
+  Set.of(others.map(other => other.name)).size
+}
+
+// Finds an earlier mention of a size, after skipping those that are `taken`.
+fn find_repeated(earlier: [GivenSize], measure: Measure, taken: Int) -> Size? {
+  var to_skip = taken
+  for at, size in earlier {
+    if not size.measure.agrees_with(measure) { continue }
+    if to_skip == 0 { return at }
+    to_skip -= 1
+  }
+
+  none
+}
+
 fn Profile.add_text(edit self, column: Size, heading: Column, cell: Str) {
   is_detail = heading.role is :detail
   all = pieces.split(cell)
   found = measures.find_all(all, heading.unit)
   Wording { words: written, sizes, .. } = take read_wording(column, all, found)
   earlier_count = @sizes.size
-  for given in sizes {
+  for position, given in sizes {
     if is_detail { @details.push(given) }
+    dimension: Text? = if is_diameter(all, found, position) {
+      "diameter"
+    } else {
+      heading.dimension
+    }
+
+    var taken = 0
+    if dimension is some(name) {
+      taken = @count_other_dimensions(name, given.measure)
+      @dimensions.push(Dimension { name, size: given })
+    }
 
     // A column such as Thread often repeats what the description says. The mention that says more
     // is kept, or a bare 10 would hide whether it's #10 or 10mm.
-    match @sizes[..earlier_count].find_where(size => size.measure.agrees_with(given.measure)) {
+    match find_repeated(@sizes[..earlier_count], given.measure, taken) {
       some(at) => if @sizes[at].measure.is_bare() and not given.measure.is_bare() {
         @sizes[at] = given
       }

@@ -91,6 +91,13 @@ fn Explanation.add_doubts(edit self, evidence: Evidence, left: Half, right: Half
   }
 
   for (group, a, b) in evidence.rivals { @add_clash(group.name, left, a.span, right, b.span) }
+  if evidence.renamed is some((a, b)) {
+    text = "{left.quote(a.size.span)} is the {a.name} on the left, and the {b.name} on the right"
+    @reasons.push(Reason { tone: :clashes, text })
+    @left_marks.push(Mark { span: a.size.span, tone: :clashes })
+    @right_marks.push(Mark { span: b.size.span, tone: :clashes })
+  }
+
   @add_trades(evidence.trades, left)
   @add_list(:lone, "Only on the left", lone_terms(left, @left_marks))
   @add_list(:lone, "Only on the right", lone_terms(right, @right_marks))

@@ -72,3 +72,9 @@ test "a guess between unknown words is pointed out" {
     "Spelled alike, but not the same: maker",
   ]
 }
+
+test "a size that's another dimension in the other record is pointed out" {
+  explanation = explained("sku|name|Length\n1|Steel pin Ø10|\n2|Steel pin|10\n")
+  expect explanation.reasons.map(reason => reason.text)
+    == ["10 is the diameter on the left, and the length on the right", "Same words: steel, pin"]
+}
