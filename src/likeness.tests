@@ -601,3 +601,11 @@ test "a size may be repeated under a heading that names the same dimension, or n
   )
   expect band(score_of(left, right, headings)) is :sure
 }
+
+test "a regulator for -12V isn't one for 12V" {
+  (left, right) = each(
+    ("REGULATOR,LINEAR,-12V", "REGULATOR,LINEAR,12V"),
+    ("Linear regulator (-12V)", "Linear regulator (+12V)"),
+  )
+  expect band(score_of(left, right)) is :doubtful
+}
