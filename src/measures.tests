@@ -104,3 +104,13 @@ test "a size is the same in wide digits, small digits or one sign" {
 }
 
 test "an exponent isn't a size" { expect listed("2.5mm² 3m³") == "length 2.5, length 3" }
+
+test "a dash is a minus at the start of a term, and only there" (number: u8) {
+  for lead in ["", "out ", "out,", "out;", "out:", "out=", "out(", "out[", "+5V/"] {
+    expect measures_in("{lead}-{number}V").last()?.number == "-{number}"
+  }
+
+  for lead in ["out", "5", "5V", "5\"", "5%", "(out)", "[out]", "No.", "+/"] {
+    expect measures_in("{lead}-{number}V").last()?.number == "{number}"
+  }
+}
