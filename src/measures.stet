@@ -201,11 +201,12 @@ fn unit_at(pieces: [Piece], at: Size) -> (Kind, Int)? {
   if is_spaced_thread { none } else { unit_named(piece.text) }
 }
 
-// A dash is a minus in "regulator -12V", and not in "6204-2RS".
+// A dash is a minus in "regulator -12V" and "regulator,-12V", and not in "6204-2RS" or "+/-5%".
 fn has_minus(pieces: [Piece], at: Size) -> Bool {
-  text_at(pieces, at - 1) == "-"
-    and touches_next(pieces, at - 1)
-    and not touches_next(pieces, at - 2)
+  begins_term = not touches_next(pieces, at - 2)
+    or (text_at(pieces, at - 2) is "," | ";" | ":" | "=" | "(" | "[" | "/"
+      and text_at(pieces, at - 3) != "+")
+  text_at(pieces, at - 1) == "-" and touches_next(pieces, at - 1) and begins_term
 }
 
 fn read_quantity(pieces: [Piece], at: Size) -> Found {
