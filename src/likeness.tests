@@ -609,3 +609,7 @@ test "a regulator for -12V isn't one for 12V" {
   )
   expect band(score_of(left, right)) is :doubtful
 }
+
+test "a milliohm isn't a megohm" {
+  expect band(score_of("Film resistor 10 mΩ", "Film resistor 10 MΩ")) is :doubtful
+}
