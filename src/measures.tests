@@ -114,3 +114,20 @@ test "a dash is a minus at the start of a term, and only there" (number: u8) {
     expect measures_in("{lead}-{number}V").last()?.number == "{number}"
   }
 }
+
+test "two resistances agree only if they're equal, whatever their prefixes" (number: u8) {
+  prefixes = ["m", "", "k", "M"]
+  for a, one in prefixes {
+    for b, other in prefixes {
+      for ohm in ["Ω", "\u{2126}", "Ohm", "ohms"] {
+        (left, right) = ("{Int(number) + 1} {one}{ohm}", "{Int(number) + 1} {other}Ω")
+        expect agree(left, right) == (a == b)
+        expect agree(left, right.replace(" ", "000 ")) == (a == b + 1)
+      }
+    }
+  }
+}
+
+test "in capitals, MOHM could be either, so it isn't a unit" {
+  expect listed("10 MOHM") == "number 10"
+}
