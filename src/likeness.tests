@@ -612,4 +612,5 @@ test "a regulator for -12V isn't one for 12V" {
 
 test "a milliohm isn't a megohm" {
   expect band(score_of("Film resistor 10 mΩ", "Film resistor 10 MΩ")) is :doubtful
+  expect score_of("Resistor {each("10M", "10M ohm", "10 MOHM")}", "Resistor 10 MΩ") >= 50
 }

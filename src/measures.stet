@@ -78,8 +78,10 @@ table unit_named(name: Str) -> (Kind, Int)? {
   "a" or "amp" or "amps"               => (:current, 1_000)
   "w" or "watt" or "watts"             => (:power, 1)
   "kw"                                 => (:power, 1_000)
-  "r" or "ohm" or "ohms"               => (:resistance, 1)
-  "k" or "kohm" or "kohms"             => (:resistance, 1_000)
+  "milliohm"                           => (:resistance, 1)
+  "r" or "ohm" or "ohms"               => (:resistance, 1_000)
+  "k" or "kohm" or "kohms"             => (:resistance, 1_000_000)
+  "megohm"                             => (:resistance, 1_000_000_000)
   "pf"                                 => (:capacitance, 1)
   "nf"                                 => (:capacitance, 1_000)
   "uf"                                 => (:capacitance, 1_000_000)
@@ -195,10 +197,11 @@ fn unit_at(pieces: [Piece], at: Size) -> (Kind, Int)? {
     return none
   }
 
-  // The M in "DIN 933 M 8 x 40" isn't meters.
+  // The M in "DIN 933 M 8 x 40" isn't meters, and nor is that in "10M ohm".
   is_spaced_thread =
     piece.text == "m" and is_number_at(pieces, at + 1) and text_at(pieces, at + 2) == "x"
-  if is_spaced_thread { none } else { unit_named(piece.text) }
+  is_prefix = piece.text == "m" and text_at(pieces, at + 1) is "ohm" | "ohms"
+  if is_spaced_thread or is_prefix { none } else { unit_named(piece.text) }
 }
 
 // A dash is a minus in "regulator -12V" and "regulator,-12V", and not in "6204-2RS" or "+/-5%".

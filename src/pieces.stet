@@ -77,6 +77,12 @@ fn is_letter(char: Char) -> Bool { unicode.is_letter(char) or char is '\u{3380}'
 // The sign for a diameter is a letter to Unicode, but isn't part of a word unless it's inside one.
 fn starts_word(char: Char) -> Bool { is_letter(char) and char is not 'Ø' | 'ø' }
 
+// Only their case tells mΩ from MΩ. In capitals, MOHM could be either.
+fn spell_out_prefix(written: Str, take folded: Text) -> Text {
+  if folded is not "mohm" | "mohms" or written.starts_with("MOHM") { return folded }
+  if written.starts_with("m") { "milliohm" } else { "megohm" }
+}
+
 fn read_letters(text: Str, start: Size) -> Piece {
   var end = start
   for char in text[start..].chars {
@@ -101,7 +107,7 @@ fn read_letters(text: Str, start: Size) -> Piece {
     text_search.fold(unicode.nfkc(letters)).replace("μ", "u").replace("ω", "ohm")
   }
 
-  Piece { kind: :letters, text: folded, start, end }
+  Piece { kind: :letters, text: spell_out_prefix(letters, folded), start, end }
 }
 
 fn split_narrow(text: Str) -> List<Piece> {
