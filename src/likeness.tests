@@ -614,3 +614,12 @@ test "a milliohm isn't a megohm" {
   expect band(score_of("Film resistor 10 mΩ", "Film resistor 10 MΩ")) is :doubtful
   expect score_of("Resistor {each("10M", "10M ohm", "10 MOHM")}", "Resistor 10 MΩ") >= 50
 }
+
+test "two numbers side by side aren't read as one" {
+  (left, right) = each(
+    ("BOLT,HEX,M8,40MM", "Hex bolt M8 x 40"),
+    ("Pipe sch 40 1/2 in", "Pipe 1/2 in sch 40"),
+    ("Hex bolt grade 5 1/2-13", "Hex bolt 1/2-13 grade 5"),
+  )
+  expect score_of(left, right) >= 50
+}
