@@ -623,3 +623,27 @@ test "two numbers side by side aren't read as one" {
   )
   expect score_of(left, right) >= 50
 }
+
+test "a thread or a standard's number is read the same, whatever size follows it" (
+  diameter: Diameter,
+  number: Whole,
+) {
+  standards = ["grade", "GR.", "class", "sch", "Schedule", "DIN", "ISO", "AISI"]
+  sizes = ["1/2 in", "3/8-16", "M 8", "M-8", "40mm", "100"]
+  for size in sizes {
+    for standard in standards {
+      code = "{standard} {number}"
+      expect score_of("Steel stud {code} {size}", "Steel stud {code}; {size}") == 100
+    }
+
+    for separator in [",", ", ", " "] {
+      expect score_of("Steel stud M{diameter}{separator}{size}", "Steel stud M{diameter}; {size}")
+        == 100
+    }
+  }
+}
+
+test "a comma is still a decimal mark in a small thread" {
+  thread = each("M1,6", "M2,5", "M 3,5")
+  expect score_of("Hex nut {thread}x8", "Hex nut {thread.replace(",", ".")} x 8") == 100
+}
