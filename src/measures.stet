@@ -165,6 +165,12 @@ fn is_gauge(pieces: [Piece], at: Size) -> Bool {
   text_at(pieces, at - 1) == "#" and not is_pounds
 }
 
+// Whether a number names a standard or a grade, so that what follows it is another size.
+fn is_designation(pieces: [Piece], at: Int) -> Bool {
+  word = text_at(pieces, if text_at(pieces, at - 1) == "." { at - 2 } else { at - 1 })
+  word is "grade" | "gr" | "class" | "sch" | "schedule" | "din" | "iso" | "aisi"
+}
+
 // Reads 40, 3/8, 1 1/2 or 1-1/2, and returns it with the position that follows.
 fn read_magnitude(pieces: [Piece], at: Size) -> (Text, Size) {
   if read_fraction(pieces, at) is some(places) {
@@ -178,6 +184,7 @@ fn read_magnitude(pieces: [Piece], at: Size) -> (Text, Size) {
   is_whole_part = not whole.contains(".")
     and not (text_at(pieces, at - 1) == "-" and touches_next(pieces, at - 1))
     and not is_gauge(pieces, at)
+    and not is_designation(pieces, at)
   if is_whole_part and read_fraction(pieces, fraction_at) is some(places) {
     return (without_needless_zeros("{whole}.{places}"), fraction_at + 3)
   }
@@ -197,9 +204,9 @@ fn unit_at(pieces: [Piece], at: Size) -> (Kind, Int)? {
     return none
   }
 
-  // The M in "DIN 933 M 8 x 40" isn't meters, and nor is that in "10M ohm".
-  is_spaced_thread =
-    piece.text == "m" and is_number_at(pieces, at + 1) and text_at(pieces, at + 2) == "x"
+  // The M in "8.8 M 8 x 40" or "DIN 934 M 8" isn't meters, and nor is that in "10M ohm".
+  is_spaced_thread = find_diameter(pieces, at) is some(diameter)
+    and (text_at(pieces, diameter + 1) == "x" or is_designation(pieces, at - 1))
   is_prefix = piece.text == "m" and text_at(pieces, at + 1) is "ohm" | "ohms"
   if is_spaced_thread or is_prefix { none } else { unit_named(piece.text) }
 }

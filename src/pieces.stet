@@ -44,8 +44,20 @@ fn groups_thousands(text: Str, at: Size, whole: Str) -> Bool {
   text.get(at) == ',' and text.skip(at + 1, digits) == at + 4 and not whole.starts_with("0")
 }
 
-fn read_number(text: Str, start: Size) -> Piece {
+// Whether the comma after a thread's diameter is a decimal mark, as in M2,5 and not M8,40 or
+// M2,1/2.
+fn has_tenths(text: Str, at: Size, whole: Str) -> Bool {
+  whole is "0" | "1" | "2" | "3" | "4"
+    and text.skip(at + 1, digits) == at + 2
+    and text.get(at + 2) != '/'
+}
+
+fn read_number(text: Str, start: Size, is_after_m: Bool) -> Piece {
   var end = text.skip(start, digits), number = copy text[start..end]
+  if is_after_m and text.get(end) == ',' and not has_tenths(text, end, number) {
+    return Piece { kind: :number, text: number, start, end }
+  }
+
   while groups_thousands(text, end, number) {
     number.add(text[end + 1..end + 4])
     end += 4
@@ -123,7 +135,7 @@ fn split_narrow(text: Str) -> List<Piece> {
     is_exponent = is_small_digit(char) and follows_text and pieces.last()?.kind == :letters
 
     piece = if char is '0'..='9' or is_bare_point or fraction_value(char) is not none {
-      read_number(text, at)
+      read_number(text, at, is_after_m: follows_text and pieces.last()?.text == "m")
     } else if starts_word(char) {
       read_letters(text, at)
     } else if unicode.category(char) is :other_number | :letter_number and not is_exponent {
