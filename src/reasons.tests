@@ -78,3 +78,9 @@ test "a size that's another dimension in the other record is pointed out" {
   expect explanation.reasons.map(reason => reason.text)
     == ["10 is the diameter on the left, and the length on the right", "Same words: steel, pin"]
 }
+
+test "steel isn't said to be on one side only because stainless is misspelled" {
+  explanation = explained("sku|name\n1|Stianless steel bolt M8\n2|Stainless steel bolt M8\n")
+  expect explanation.reasons.map(reason => reason.text)
+    == ["Same sizes: M8", "Same words: bolt", "Likely typos: stianless ~ stainless"]
+}
