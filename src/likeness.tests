@@ -647,3 +647,20 @@ test "a comma is still a decimal mark in a small thread" {
   thread = each("M1,6", "M2,5", "M 3,5")
   expect score_of("Hex nut {thread}x8", "Hex nut {thread.replace(",", ".")} x 8") == 100
 }
+
+test "one slip in any known word of a description leaves it a sure match" {
+  text = each(
+    "Socket head screw stainless steel M6 x 20",
+    "Spring washer galvanized steel M8",
+    "Hydraulic valve assembly brass 1/2 in",
+  )
+  for word in text.words().filter(word => word.size >= 5) {
+    for at in 1..word.size - 1 {
+      (start, end) = (word[..at], word[at + 2..])
+      (a, b) = (word[at..at + 1], word[at + 1..at + 2])
+      for slip in ["{b}{a}", "{a}", "{a}{a}{b}", "{a}q"] {
+        expect band(score_of(text.replace(word, "{start}{slip}{end}"), text)) is :sure
+      }
+    }
+  }
+}
