@@ -179,8 +179,10 @@ pub fn Profile.new(parts: Catalog, record: Size) -> Profile {
     }
   }
 
-  // "Stainless steel" says no more than "stainless".
-  if profile.has_word("stainless") { profile.words.retain(word => word.text != "steel") }
+  // "Stainless steel" says no more than "stainless", even with a slip in it.
+  if profile.words.any(word => words.is_typo(word.text, "stainless")) {
+    profile.words.retain(word => not words.is_typo(word.text, "steel"))
+  }
 
   thread_count = profile.wording.sizes.count(size => size.is_thread())
   if thread_count > 0 { profile.stray_threads = [] }

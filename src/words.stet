@@ -137,8 +137,12 @@ pub fn is_known(word: Str) -> Bool { known_words.has(word) }
 
 pub fn trait_of(word: Str) -> Trait? { traits.get(word) }
 
+// Without its s, a slip such as "brsas" would be too far from "brass".
 fn singular(word: Str) -> Str {
-  is_plural = word.size > 3 and word.ends_with("s") and not word.ends_with("ss")
+  is_plural = word.size > 3
+    and word.ends_with("s")
+    and not word.ends_with("ss")
+    and not is_typo(word, "brass")
   if is_plural { word[..word.size - 1] } else { word }
 }
 
@@ -172,7 +176,8 @@ table typos_allowed(letter_count: Int) -> Int {
 }
 
 // Two changes at the start tend to make another word, as they make "unshielded" of "shielded".
-fn is_typo(a: Str, b: Str) -> Bool {
+// A word counts as a typo for itself.
+pub fn is_typo(a: Str, b: Str) -> Bool {
   allowed = typos_allowed(max(a.size, b.size))
   is_within_typos(a, b, if a.get(0) == b.get(0) { allowed } else { min(allowed, 1) })
 }
