@@ -87,6 +87,12 @@ test "a blank part number can't be picked" {
   expect desk.focus?.merged.sources[0] == 3
 }
 
+test "nor can one that's only a no-break space" {
+  var desk = desk_of("sku,name\nA,Wing nut M8\n\u{a0},Wing nut M8\n")
+  desk.pick(Pick { column: 0, record: 1 })
+  expect desk.focus?.merged.sources[0] == 0 and desk.in_hand() == "A and line 3"
+}
+
 test "a conflict is foreseen, changes nothing until it's settled, and is undone in one step" {
   var desk = desk_of()
   desk.answer(:different, now)

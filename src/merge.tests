@@ -44,3 +44,9 @@ test "a record that leaves a cluster takes its values with it" {
   ]
   expect rows_after(steps) == rows_after([])
 }
+
+test "a cell of only no-break or wide spaces is blank" {
+  space = each("\u{a0}", "\u{3000}")
+  parts = catalog.parse("sku,name,bin\n{space},Nut{space}{space},{space}\nB,Nut.,7\n")
+  expect Cluster(parts, [0, 1], []).cells(parts) == ["B", "Nut.", "7"]
+}
