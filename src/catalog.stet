@@ -1,6 +1,7 @@
 // A parts file: its records, what its columns mean, and how to write another one like it.
 import csv
 import text_search
+import unicode
 
 // What a column says about a part. An `other` one may be a price or a bin, so it can only cast
 // doubt on a match.
@@ -206,7 +207,7 @@ pub fn Catalog.part_number(self, record: Size) -> Str { @cell(record, @number_co
 pub fn Catalog.summarize(self, cells: [Text]) -> Text {
   var values = List<Text>()
   for at, column in @columns {
-    value = cells[at].trim()
+    value = unicode.trim(cells[at])
     if column.role is :description | :detail and not value.is_empty() { values.push(value) }
   }
 

@@ -77,6 +77,7 @@ test "every old number leads to its cluster's row, which has the picked values" 
 table Cell      | text: Str     | json: Str {
   empty         | ""            | `""`
   spaces        | "  "          | `"  "`
+  no_break      | "\u{a0}"      | "\"\u{a0}\""
   word          | "nuts"        | `"nuts"`
   padded        | " pin  "      | `" pin  "`
   accented      | "çà"          | `"çà"`

@@ -1,4 +1,5 @@
 // Decides whose value survives in each field of a cluster.
+import unicode
 import ./catalog { Catalog }
 import ./review { Pick, Review }
 
@@ -9,7 +10,8 @@ fn usual_source(parts: Catalog, members: [Size], column: Size) -> Size {
 
   var best = members[0]
   for record in members {
-    (value, best_value) = (parts.cell(record, column).trim(), parts.cell(best, column).trim())
+    value = unicode.trim(parts.cell(record, column))
+    best_value = unicode.trim(parts.cell(best, column))
     can_improve = best_value.is_empty() or parts.columns[column].role is :description
     if can_improve and value.char_count() > best_value.char_count() { best = record }
   }

@@ -1,5 +1,6 @@
 // A slow, plain version of a review, written from NOTES.md. It shares no code with the real one,
 // and keeps only how things stand, with no history.
+import unicode
 import ./pair { Pair }
 import ./review { Pick, Verdict }
 
@@ -55,7 +56,7 @@ pub fn survivor(rows: [List<Text>], members: [Size], picks: [Pick], column: Size
 
   var filled = members.filter(record => not rows[record][column].is_blank())
   if column == 1 {
-    filled.sort_by_int(record => -rows[record][column].trim().char_count())
+    filled.sort_by_int(record => -unicode.trim(rows[record][column]).char_count())
   }
 
   filled.first() else members[0]
