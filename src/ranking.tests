@@ -104,3 +104,8 @@ test "a repeated part number is queued, and so is a pair that's already known" {
 }
 
 expect rank([], 50).is_empty()
+
+test "two spellings of a part are paired, although each was entered many times" {
+  text = "sku,name\n" + ",Hex bolt zinc M8\n".repeat(26) + ",Hex bolr zinc M8\n".repeat(26)
+  expect rank(profiles_of(text), 90).any(one => one.pair.first < 26 <= one.pair.second)
+}
