@@ -1,3 +1,4 @@
+import graph
 import ./catalog
 import ./sample
 
@@ -108,4 +109,33 @@ expect rank([], 50).is_empty()
 test "two spellings of a part are paired, although each was entered many times" {
   text = "sku,name\n" + ",Hex bolt zinc M8\n".repeat(26) + ",Hex bolr zinc M8\n".repeat(26)
   expect rank(profiles_of(text), 90).any(one => one.pair.first < 26 <= one.pair.second)
+}
+
+type Copies = Int where 1 <= it <= 40
+type Groups = List<(Entry, Copies)> where it.size <= 5
+
+test "however often records are repeated, accepting the queue merges every likely pair" (
+  groups: Groups,
+  is_interleaved: Bool,
+) {
+  var rows = List<(Int, Text)>()
+  for (entry, copies) in groups {
+    for turn in 0..copies { rows.push((turn, ",Cap {entry.text()}\n")) }
+  }
+
+  if is_interleaved { rows.sort_by_int(row => row.0) }
+  profiles = profiles_of("sku,name\n" + rows.map(row => row.1).join(""))
+  var clusters = graph.UnionFind.new()
+  for candidate in rank(profiles, 70) {
+    _ = clusters.union(candidate.pair.first, candidate.pair.second)
+  }
+
+  labels = clusters.labels(profiles.size)
+  for first in 0..profiles.size {
+    for second in first + 1..profiles.size {
+      if labels[first] != labels[second] {
+        expect score(profiles, Pair { first, second }).score < 70
+      }
+    }
+  }
 }
