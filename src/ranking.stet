@@ -2,6 +2,8 @@
 //
 // Each record is filed under keys such as its words and its sizes. It's then scored against the
 // records that share the most with it, where a rare key counts for more than a common one.
+//
+// Records with the same words and sizes are copies, and the first of them is their original.
 import parallel
 import ./likeness { Score }
 import ./pair { Pair }
@@ -49,20 +51,33 @@ fn keys_of(record: Profile) -> Set<Text> {
   keys
 }
 
-// `holders` lists the records that have a key, in order.
-data Key { holders: List<Size> = [], weight: Int = 0 }
+// This is the same for a record and its copies.
+fn gist_of(record: Profile) -> Text {
+  var terms = record.words.map(word => word.text).sorted()
+  for size in record.sizes {
+    terms.push("{size.measure.kind} {size.measure.number} {size.measure.amount}")
+  }
+
+  terms.join(" ")
+}
+
+// `holders` lists the records that have a key, in order, and `originals` those that aren't copies.
+data Key { holders: List<Size> = [], originals: List<Size> = [], weight: Int = 0 }
 
 // `keys_by_record` has each record's keys, the rarest first.
-data Index { keys: List<Key>, keys_by_record: List<List<Size>> }
+data Index { keys: List<Key>, keys_by_record: List<List<Size>>, original_of: List<Size> }
 
 fn Index.new(profiles: [Profile]) -> Index {
   var ids = Map<Text, Size>(), keys = List<Key>(), keys_by_record = List<List<Size>>()
+  var originals = Map<Text, Size>(), original_of = List<Size>()
   for record, one in profiles {
+    original_of.push(originals.get_or_insert(gist_of(one), record))
     var own = List<Size>()
     for name in keys_of(one) {
       id = ids.get_or_insert(name, keys.size)
       if id == keys.size { keys.push(Key {}) }
       keys[id].holders.push(record)
+      if original_of[record] == record { keys[id].originals.push(record) }
       own.push(id)
     }
 
@@ -75,7 +90,7 @@ fn Index.new(profiles: [Profile]) -> Index {
   }
 
   for edit own in keys_by_record { own.sort_by_int(id => keys[id].holders.size) }
-  Index { keys, keys_by_record }
+  Index { keys, keys_by_record, original_of }
 }
 
 // The holders that are closest to a record in the file, for a key that has too many to read.
@@ -85,18 +100,15 @@ fn holders_near(holders: [Size], record: Size) -> [Size] {
 }
 
 // `shared` is scratch space with a zero for each record, and is left that way.
-fn Index.neighbors(self, record: Size, edit shared: [Int]) -> List<Size> {
+fn Index.closest(self, record: Size, skips_copies: Bool, edit shared: [Int]) -> List<Size> {
   var touched = List<Size>(), entries_read = 0
   for id in @keys_by_record[record] {
     key = @keys[id]
-    if key.holders.size == 1 { continue }
-    if entries_read > 0 and entries_read + key.holders.size > entries_per_record { break }
-    entries_read += key.holders.size
-    holders = if key.holders.size > entries_per_record {
-      holders_near(key.holders, record)
-    } else {
-      key.holders[..]
-    }
+    all = if skips_copies { key.originals[..] } else { key.holders[..] }
+    if all.size == 1 { continue }
+    if entries_read > 0 and entries_read + all.size > entries_per_record { break }
+    entries_read += all.size
+    holders = if all.size > entries_per_record { holders_near(all, record) } else { all }
 
     for other in holders {
       if shared[other] == 0 { touched.push(other) }
@@ -104,7 +116,7 @@ fn Index.neighbors(self, record: Size, edit shared: [Int]) -> List<Size> {
     }
   }
 
-  // Ties go to the nearest in the file, which links up any number of identical records.
+  // Ties go to the nearest in the file.
   var best = List<(Int, Int, Size)>()
   for other in touched {
     rank = (-replace(edit shared[other], 0), (other - record).abs(), other)
@@ -117,6 +129,23 @@ fn Index.neighbors(self, record: Size, edit shared: [Int]) -> List<Size> {
   }
 
   best.map(rank => rank.2)
+}
+
+// The records to score this one against.
+fn Index.neighbors(self, record: Size, edit shared: [Int]) -> List<Size> {
+  var found = @closest(record, skips_copies: false, edit shared)
+
+  if @original_of[record] != record {
+    found.push_unique(@original_of[record])
+  } else if found.size == neighbor_count {
+    // Copies could crowd out every other spelling, so their original looks past them.
+    spellings = Set.of(found.map(other => @original_of[other]))
+    if spellings.size <= neighbor_count / 2 {
+      found.append(@closest(record, skips_copies: true, edit shared))
+    }
+  }
+
+  found
 }
 
 // Whether a score is the one that the pair's own two records get.
