@@ -139,3 +139,18 @@ test "however often records are repeated, accepting the queue merges every likel
     }
   }
 }
+
+// Two families of `count` parts, whose first members have these part and maker's numbers.
+fn two_families(count: Size, first: Str, second: Str) -> List<Profile> {
+  var text = "sku,mpn,name\n"
+  for (numbers, name) in [(first, "Ball bearing sealed steel"), (second, "Deep groove race unit")] {
+    text.add("{numbers},{name}\n")
+    for size in 1..count { text.add(",,{name} {size}\n") }
+  }
+
+  profiles_of(text)
+}
+
+test "records that share a maker's number are queued, although each has closer relatives" {
+  expect rank(two_families(40, "A,Z9", "B,Z9"), 70).any(one => one.pair == Pair.of(0, 40))
+}
