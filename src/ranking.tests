@@ -154,3 +154,30 @@ fn two_families(count: Size, first: Str, second: Str) -> List<Profile> {
 test "records that share a maker's number are queued, although each has closer relatives" {
   expect rank(two_families(40, "A,Z9", "B,Z9"), 70).any(one => one.pair == Pair.of(0, 40))
 }
+
+test "every two records that share a number are scored, whatever else is in the catalog" (
+  groups: Groups,
+  numbers: List<(u8, Spelling, Bool)>,
+) {
+  var rows = List<[Text; 3]>()
+  for family, (entry, copies) in groups {
+    for size in 0..copies {
+      rows.push(["", "", "{entry.text()} {"jqvz"[family % 4..]} {size}"])
+    }
+  }
+
+  if rows.is_empty() { return }
+  for (row, number, is_makers) in numbers.first_items(neighbor_count) {
+    rows[row % rows.size][if is_makers { 1 } else { 0 }] = "N{number}"
+  }
+
+  text = "sku,mpn,name\n" + rows.map(row => row.join(",") + "\n").join("")
+  queued = Set.of(rank(profiles_of(text), 0).map(candidate => candidate.pair))
+  for second, row in rows {
+    for first, other in rows[..second] {
+      if [0, 1].any(column => row[column] != "" and row[column] == other[column]) {
+        expect queued.has(Pair { first, second })
+      }
+    }
+  }
+}
