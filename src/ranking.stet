@@ -20,6 +20,13 @@ const entries_per_record = 8000
 
 const records_per_batch = 512
 
+fn number_keys_of(record: Profile) -> List<Text> {
+  var keys = List<Text>()
+  if not record.part_number.is_empty() { keys.push("part {record.part_number}") }
+  if not record.maker_number.is_empty() { keys.push("maker {record.maker_number}") }
+  keys
+}
+
 fn keys_of(record: Profile) -> Set<Text> {
   var keys = Set<Text>()
   for word in record.words {
@@ -46,8 +53,7 @@ fn keys_of(record: Profile) -> Set<Text> {
   }
 
   if not keys.is_empty() { keys.add("all {all_words} {all_sizes}") }
-  if not record.part_number.is_empty() { keys.add("part {record.part_number}") }
-  if not record.maker_number.is_empty() { keys.add("maker {record.maker_number}") }
+  keys.extend(number_keys_of(record))
   keys
 }
 
@@ -62,7 +68,7 @@ fn gist_of(record: Profile) -> Text {
 }
 
 // `holders` lists the records that have a key, in order, and `originals` those that aren't copies.
-data Key { holders: List<Size> = [], originals: List<Size> = [], weight: Int = 0 }
+data Key { is_number: Bool, holders: List<Size> = [], originals: List<Size> = [], weight: Int = 0 }
 
 // `keys_by_record` has each record's keys, the rarest first.
 data Index { keys: List<Key>, keys_by_record: List<List<Size>>, original_of: List<Size> }
@@ -72,10 +78,11 @@ fn Index.new(profiles: [Profile]) -> Index {
   var originals = Map<Text, Size>(), original_of = List<Size>()
   for record, one in profiles {
     original_of.push(originals.get_or_insert(gist_of(one), record))
+    numbers = number_keys_of(one)
     var own = List<Size>()
     for name in keys_of(one) {
       id = ids.get_or_insert(name, keys.size)
-      if id == keys.size { keys.push(Key {}) }
+      if id == keys.size { keys.push(Key { is_number: numbers.has(name) }) }
       keys[id].holders.push(record)
       if original_of[record] == record { keys[id].originals.push(record) }
       own.push(id)
@@ -142,6 +149,14 @@ fn Index.neighbors(self, record: Size, edit shared: [Int]) -> List<Size> {
     spellings = Set.of(found.map(other => @original_of[other]))
     if spellings.size <= neighbor_count / 2 {
       found.append(@closest(record, skips_copies: true, edit shared))
+    }
+  }
+
+  // A shared number counts for more in a score than any words, unless it's too common to mean much.
+  for id in @keys_by_record[record] {
+    key = @keys[id]
+    if key.is_number and key.holders.size <= neighbor_count + 1 {
+      found.extend(key.holders.filter(other => other > record and not found.has(other)))
     }
   }
 
