@@ -50,3 +50,9 @@ test "a cell of only no-break or wide spaces is blank" {
   parts = catalog.parse("sku,name,bin\n{space},Nut{space}{space},{space}\nB,Nut.,7\n")
   expect Cluster(parts, [0, 1], []).cells(parts) == ["B", "Nut.", "7"]
 }
+
+test "no cell that the screen calls blank survives in place of a value" {
+  space = each("\u{200b}", " \u{feff} ", "\u{2060}\u{2060}")
+  parts = catalog.parse("sku,name\n{space},{space}\nB,C\n{space},{space}\n")
+  expect Cluster(parts, [0, 1, 2], []).cells(parts) == ["B", "C"]
+}
