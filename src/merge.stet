@@ -3,6 +3,10 @@ import unicode
 import ./catalog { Catalog }
 import ./review { Pick, Review }
 
+fn filled_size(cell: Str) -> Int {
+  if cell.is_blank() { 0 } else { unicode.trim(cell).char_count() }
+}
+
 // Without a pick, the longest description survives, since it has the fewest abbreviations. In any
 // other column it's the earliest value that isn't blank.
 fn usual_source(parts: Catalog, members: [Size], column: Size) -> Size {
@@ -10,10 +14,10 @@ fn usual_source(parts: Catalog, members: [Size], column: Size) -> Size {
 
   var best = members[0]
   for record in members {
-    value = unicode.trim(parts.cell(record, column))
-    best_value = unicode.trim(parts.cell(best, column))
-    can_improve = best_value.is_empty() or parts.columns[column].role is :description
-    if can_improve and value.char_count() > best_value.char_count() { best = record }
+    (size, best_size) =
+      (filled_size(parts.cell(record, column)), filled_size(parts.cell(best, column)))
+    can_improve = best_size == 0 or parts.columns[column].role is :description
+    if can_improve and size > best_size { best = record }
   }
 
   best
