@@ -179,3 +179,28 @@ test "on a small terminal, the reasons leave room for the records" {
   screen = render(edit session, edit state).text()
   expect screen.contains("Nut M8 brass") and screen.contains("Different thread")
 }
+
+test "a conflict tells apart records that share a part number" {
+  screen = screen_after("sku,name,bin\nX,Wing nut M8,1\nX,Wing nut M8,2\nX,Wing nut M8,3\n", "nyy")
+  expect screen.contains("X (line 2) = X (line 4) = X (line 3)")
+}
+
+// A catalog of like records with these part numbers. Each was accepted with the next, and the clerk
+// has just called the first and the last different.
+fn app_in_conflict(numbers: [Text]) -> App {
+  var state = app_of("sku,name\n" + numbers.map(number => "{number},Wing nut M8\n").join(""))
+  for second in 1..numbers.size {
+    state.desk.open(Pair.of(second - 1, second))
+    state.desk.answer(:same, Moment.epoch())
+  }
+
+  state.desk.open(Pair.of(0, numbers.size - 1))
+  state.desk.answer(:different, Moment.epoch())
+  state
+}
+
+test "a long chain leaves room for the answer that would be taken back" {
+  var state = app_in_conflict(List.filled_by(100, at => "PART-{at.zero_pad(6)}"))
+  var session = ui.Session.new((80, 24), look.theme)
+  expect render(edit session, edit state).text().contains("PART-000099  Wing nut M8")
+}
