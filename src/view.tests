@@ -204,3 +204,30 @@ test "a long chain leaves room for the answer that would be taken back" {
   var session = ui.Session.new((80, 24), look.theme)
   expect render(edit session, edit state).text().contains("PART-000099  Wing nut M8")
 }
+
+type Number = Int where 0 <= it < 4
+type Numbers = List<Number> where 3 <= it.size <= 12
+
+test "in any conflict, the chosen answer's two records are on the screen, named as no others are" (
+  drawn: Numbers,
+  is_long: Bool,
+) {
+  kinds = ["", "A-1", "B-2", "LONG-PART-NUMBER-0003"]
+  numbers =
+    List.filled_by(if is_long { 60 } else { drawn.size }, at => copy kinds[drawn[at % drawn.size]])
+  var state = app_in_conflict(numbers), session = ui.Session.new((80, 24), look.theme)
+  pairs = state.desk.dispute?.pairs() else panic("there's a conflict")
+  var named = Map<Text, Size>()
+  session.send_keys("\x1b[H", uses_alt: false)
+  for pair in pairs.first_items(13) {
+    lines = render(edit session, edit state).text().lines().map(line => copy line)
+    at = lines.find_where(line => line.contains("> ")) else panic("an answer is chosen")
+    for offset, record in [pair.first, pair.second] {
+      line = lines[at + 1 + offset]
+      expect line.contains(numbers[record]) and line.contains("Wing nut M8")
+      expect named.get_or_insert(line.cut_text("Wing").0, record) == record
+    }
+
+    session.send_keys(down, uses_alt: false)
+  }
+}
