@@ -105,7 +105,19 @@ pub fn Desk.name(self, record: Size) -> Text {
   if number.is_blank() { "line {@parts.records[record].line}" } else { number }
 }
 
-pub fn Desk.names(self, pair: Pair) -> Text { "{@name(pair.first)} and {@name(pair.second)}" }
+// Names for some records that tell them apart, even if they share a part number.
+pub fn Desk.distinct_names(self, records: [Size]) -> List<Text> {
+  var counts = Map<Text, Int>()
+  for record in records { counts.increment(@name(record)) }
+  records.map(record => {
+    name = @name(record)
+    if counts[name] > 1 { "{name} (line {@parts.records[record].line})" } else { name }
+  })
+}
+
+pub fn Desk.names(self, pair: Pair) -> Text {
+  @distinct_names([pair.first, pair.second]).join(" and ")
+}
 
 fn Desk.count_progress(edit self) {
   var progress = Progress {}
