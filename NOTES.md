@@ -2,7 +2,13 @@
 
 ## Open questions
 - Should a review carry over to a newer export of the same catalog? For now it doesn't. A decision was made about the records as they stood, so a changed file needs a new review.
-- Should plain numbers that trade places count under a heading that isn't recognized? For now they don't, although rule 7 would ask it of "ID 10 length 12" under Long Description. Plain numbers there are meant to change nothing, and "aisle 3 shelf 4" looks just the same. Naming the column with --description has them compared.
+- Should plain numbers that trade places count under a heading that isn't recognized? For now they don't, although rule 7 would ask it of "ID 10 length 12" under Long Description. Plain numbers there are meant to change nothing, and "aisle 3 shelf 4" looks just the same. Naming the column with --description has them compared. The same goes for 40 and 60 under "Overall length (mm)" or "Length mm", which can be a sure match. The alternative is to let a unit in any heading cast doubt.
+- Should postponing a pair that I've already answered take that answer back? For now it does. If I reopen a rejected pair and press p, the rejection is gone, and the two can then join through a third with no conflict. The alternative is for p to leave an answered pair as it was.
+- Should punctuation inside a part number or maker's number count? For now it doesn't, so that 0.986.452 is 0 986 452. But R1.5K then shares its number with R15K, and 1-11 with 11-1, which can make a sure match.
+- May a guess make a sure match when one word is known and the other is a real word too? For now it may, so "Steel pin 10 mm" scores 93 with "Steel pinion 10 mm". Likewise the maker GE counts as Genie, as SKF does as SKF GmbH. The alternative is to hold both at 85, with true abbreviations.
+- Should I be able to say that a recognized column doesn't describe the part? For now I can't, so if Value holds what the stock is worth, duplicates with different values score 45 and aren't queued.
+- Should a review remember --number and --description? For now it doesn't. If I resume without them, scores change, and so may the values that survive where I picked none.
+- Should a stray carriage return in an unquoted cell be refused? For now it's read as a space, and is one in the clean copy.
 
 ## Rules that must always hold
 1. Two records that I've called different never end up in one cluster. If an answer would do that, I'm shown the conflict, and nothing changes until I settle it.
@@ -15,7 +21,7 @@
 8. The ranking sees past abbreviations, typos and word order.
 
 ## Other rules
-- Unless I pick, the description with the most characters survives, and in any other column the earliest value that isn't blank. A blank part number can't be picked.
+- Unless I pick, the description with the most characters survives, and in any other column the earliest value that isn't blank. A blank part number can't be picked. A cell of no-break or zero-width spaces is blank too.
 - A pick stays with the record that it came from. It outlasts later merges, and leaves with that record if the cluster is split.
 - Picks on a pair are saved with its answer, even a postponement. They're dropped if I quit or open another pair without answering. They count from when I accept the pair, so they overrule a pick that I made in its cluster meanwhile.
 - Each pick is a step of its own to undo. Undoing an answer brings its pair back with its picks, and those are then undone one by one.
@@ -25,10 +31,15 @@
 - Under a heading that isn't recognized, an inch thread such as 1/4-20, #10-32 or 1/2 NPT counts as a thread, and two cells differ if either has a size that the other lacks, as M8x1 and M8 do.
 - If no description or size column gives a thread, those in all other columns count, part numbers included. If both records give some, the pair then scores at most 85 unless they're all the same, even beside a blank cell. In a part number, M with three digits or more is only a serial number.
 - M 8, M-8 and 4xM8 give the thread M8. So do "8.8 M 8" and HBM8X40, but only outside the description and size columns, where a wrong guess can only cast doubt.
+- Digits count in any script or width, and so do signs such as ⅓ and ㎜. The ² of mm² doesn't.
+- ° and % are units, but a percentage changes nothing under a heading that isn't recognized. mΩ and MΩ differ, and MOHM could be either.
+- Words such as type, size and with count for nothing in a score, but keep their places around numbers as other words do.
+- A comma ends a thread, as in M8,40, except in small ones such as M2,5. The number after grade, class, sch, DIN, ISO or AISI stands alone, so "sch 40 1/2" is 40 and 1/2, while "304 1/2" is 304½.
+- A dash is a minus after a space, an opening bracket or a separator such as a comma.
 - A # that's stuck to the number before it and not to the one after it, as in "150# 2 in", means pounds and doesn't mark a gauge.
 - An answer that I take back in a conflict leaves its pair unanswered. The new answer and all that it took back are one step to undo.
 - A clean copy can be saved at any time. Pairs that aren't decided stay unmerged.
-- Records may share a part number or lack one. The map gives each one's original line and clean row, and saving says how many numbers are still on several rows.
+- Records may share a part number or lack one. Where two with one number are named together, as in a conflict, their lines are given too. The map gives each one's original line and clean row, and saving says how many numbers are still on several rows.
 - The CSV files keep the original's separator, line endings and cells exactly, so a cell that starts with = isn't escaped. If the original mixes line endings, the heading row's is used. A stray carriage return outside quotes is read as a space, or dropped at the end of a line.
 - A file that isn't UTF-8, or has a row with the wrong number of cells, is refused. So is a folder that another copy of the program is using, or whose review is damaged.
 - If the review can't be saved, the screen says so and it's tried again. If it still can't at the end, the program says so and exits with 1.
