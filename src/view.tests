@@ -231,3 +231,21 @@ test "in any conflict, the chosen answer's two records are on the screen, named 
     session.send_keys(down, uses_alt: false)
   }
 }
+
+const same_nuts = "sku,name\nA,Hex nut M8 zinc\nB,Hex nut M8 zinc\nC,Hex nut M8 zinc\n"
+const reopen_first = "l\x1b[H\r"
+
+test "postponing a rejected pair leaves it rejected, so joining it is still a conflict" {
+  keys = "n{reopen_first}p"
+  listed = screen_after(same_nuts, "{keys}l")
+  expect listed.lines()[2].contains("rejected") and listed.contains("2 to review  0 postponed")
+  expect screen_after(same_nuts, keys).contains("A and B are still rejected.")
+  expect screen_after(same_nuts, "{keys}yy").contains("A and B can't be both different")
+}
+
+test "postponing an accepted pair leaves it merged, and is no step to undo" {
+  keys = "y{reopen_first}p"
+  screen = screen_after(same_nuts, keys)
+  expect screen.contains("3 records → 2 parts") and screen.contains("A and B are still accepted.")
+  expect screen_after(same_nuts, "{keys}u").contains("3 records → 3 parts")
+}
