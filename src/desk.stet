@@ -249,6 +249,13 @@ fn Desk.attempt(edit self, take decision: Decision) {
 }
 
 pub fn Desk.answer(edit self, verdict: Verdict, now: Moment) {
+  // Postponing never changes an accepted or rejected answer, or any cluster.
+  claim if verdict is :later {
+    @decisions.labels == old @decisions.labels and every pair, ruling in old @decisions.rulings {
+      ruling.verdict is :later or @decisions.rulings.get(pair) == ruling
+    }
+  }
+
   focus = @focus else return
   if verdict is not :later and @decisions.verdict(focus.pair) == verdict {
     @notice = "Left {@names(focus.pair)} as they were."

@@ -202,6 +202,7 @@ fn Clerk.answer(edit self, verdict: Verdict, settles: [u8]) {
   @desk.answer(verdict, now)
   pair = @in_hand else return
   if verdict is not :later and @model.answer_on(pair)?.verdict == verdict { return @move_on() }
+  if verdict is :later and @status(pair) is :same | :different { return @move_on() }
 
   var after = copy @model, choices = settles
   after.give(Answer { pair, verdict, picks: @draft })
