@@ -3,7 +3,6 @@
 ## Open questions
 - Should a review carry over to a newer export of the same catalog? For now it doesn't. A decision was made about the records as they stood, so a changed file needs a new review.
 - Should plain numbers that trade places count under a heading that isn't recognized? For now they don't, although rule 7 would ask it of "ID 10 length 12" under Long Description. Plain numbers there are meant to change nothing, and "aisle 3 shelf 4" looks just the same. Naming the column with --description has them compared. The same goes for 40 and 60 under "Overall length (mm)" or "Length mm", which can be a sure match. The alternative is to let a unit in any heading cast doubt.
-- Should postponing a pair that I've already answered take that answer back? For now it does. If I reopen a rejected pair and press p, the rejection is gone, and the two can then join through a third with no conflict. The alternative is for p to leave an answered pair as it was.
 - Should punctuation inside a part number or maker's number count? For now it doesn't, so that 0.986.452 is 0 986 452. But R1.5K then shares its number with R15K, and 1-11 with 11-1, which can make a sure match.
 - May a guess make a sure match when one word is known and the other is a real word too? For now it may, so "Steel pin 10 mm" scores 93 with "Steel pinion 10 mm". Likewise the maker GE counts as Genie, as SKF does as SKF GmbH. The alternative is to hold both at 85, with true abbreviations.
 - Should I be able to say that a recognized column doesn't describe the part? For now I can't, so if Value holds what the stock is worth, duplicates with different values score 45 and aren't queued.
@@ -19,13 +18,14 @@
 6. My original file is never changed.
 7. Records whose numbers have traded meanings never look like a sure match.
 8. The ranking sees past abbreviations, typos and word order.
+9. Postponing never changes an accepted or rejected answer, or any cluster.
 
 ## Other rules
 - Unless I pick, the description with the most characters survives, and in any other column the earliest value that isn't blank. A blank part number can't be picked. A cell of no-break or zero-width spaces is blank too.
 - A pick stays with the record that it came from. It outlasts later merges, and leaves with that record if the cluster is split.
-- Picks on a pair are saved with its answer, even a postponement. They're dropped if I quit or open another pair without answering. They count from when I accept the pair, so they overrule a pick that I made in its cluster meanwhile.
+- Picks on a pair are saved with its answer, even a postponement. They're dropped if I quit, open another pair without answering, or leave an earlier answer standing. They count from when I accept the pair, so they overrule a pick that I made in its cluster meanwhile.
 - Each pick is a step of its own to undo. Undoing an answer brings its pair back with its picks, and those are then undone one by one.
-- Postponed pairs come back after all the open ones, oldest first.
+- Postponed pairs come back after all the open ones, oldest first. If an older review has a postponement that replaced an answer, it stands.
 - A pair that other answers have joined isn't asked about. A pair whose clusters I've called different still is, with a warning, since that may be where I notice a mistake.
 - I'm also warned if accepting would join records that contradict each other, such as M8 and M10 through a record with no thread, even under a heading that isn't recognized. I may go ahead.
 - Under a heading that isn't recognized, an inch thread such as 1/4-20, #10-32 or 1/2 NPT counts as a thread, and two cells differ if either has a size that the other lacks, as M8x1 and M8 do.

@@ -257,10 +257,15 @@ pub fn Desk.answer(edit self, verdict: Verdict, now: Moment) {
   }
 
   focus = @focus else return
-  if verdict is not :later and @decisions.verdict(focus.pair) == verdict {
+  standing = @decisions.verdict(focus.pair)
+  if verdict is not :later and standing == verdict {
     @notice = "Left {@names(focus.pair)} as they were."
     @advance()
+  } else if verdict is :later and standing is some(given) and given is not :later {
+    @notice = "{@names(focus.pair)} are still {past_tense(given).lower_ascii()}."
+    @advance()
   } else {
+    spec before = @decisions
     @attempt(Decision {
       pair: focus.pair,
       verdict,
@@ -268,6 +273,8 @@ pub fn Desk.answer(edit self, verdict: Verdict, now: Moment) {
       picks: focus.draft.picks,
       interruptions: focus.draft.interruptions,
     })
+
+    proof if verdict is :later { review.accepted_pairs_settle_clusters(before, @decisions) }
   }
 }
 

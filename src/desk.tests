@@ -326,3 +326,17 @@ fn expect_plain_outcome(moves: [Move]) {
 test "whatever the clerk does, the desk agrees with a plain model" (moves: List<Move>) {
   expect_plain_outcome(moves)
 }
+
+test "a saved postponement that replaced an answer still stands, until it's undone" {
+  verdict = each(Verdict.same, :different)
+  steps = [verdict, :later].map(given => Step.decide(Decision {
+    pair: Pair.of(0, 1),
+    verdict: given,
+    at: now,
+  }))
+
+  var desk = Desk(catalog.parse(nuts), Review(5, steps), 50)
+  expect desk.status(Pair.of(0, 1)) is :postponed and desk.progress.merged_away == 0
+  desk.undo()
+  expect desk.decisions.verdict(Pair.of(0, 1)) == verdict
+}

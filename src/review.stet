@@ -258,6 +258,20 @@ pub proof fn history_settles_review(a: Review, b: Review) {
   claim every pair: Pair { a.rulings.get(pair) == b.rulings.get(pair) }
 }
 
+// The clusters depend on nothing but the accepted pairs.
+pub proof fn accepted_pairs_settle_clusters(a: Review, b: Review) {
+  require a.labels.size == b.labels.size
+  require every pair, ruling in a.rulings {
+    if ruling.verdict is :same { b.rulings.get(pair) == ruling }
+  }
+
+  require every pair, ruling in b.rulings {
+    if ruling.verdict is :same { a.rulings.get(pair) == ruling }
+  }
+
+  claim a.labels == b.labels
+}
+
 // A step that was just added can always be undone, and that restores every answer and cluster.
 pub fn undo_restores(before: Review, step: Step) -> ProofOnly<Bool> {
   claim succeeds and result
