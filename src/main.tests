@@ -208,3 +208,30 @@ test "a review keeps its answers, even on pairs that now score too little to que
     expect quit(program) == 0
   })
 }
+
+const teile =
+  "ID,Teil,Name,Text\n1,A,Bolt,BOLT HEX M8x40 ZN\n2,B,Bolt,\"Hex bolt, zinc, M8 x 40\"\n"
+
+// Opens parts.csv, types the keys, and saves the clean copy that has this number. Returns its
+// catalog and its map.
+fn save_sitting(options: Str, keys: Str, number: Int) -> List<Text> {
+  program = start("parts.csv {options}", "to review")
+  press(program, "{keys}s", "Saved")
+  expect quit(program) == 0
+  ["catalog.csv", "part-map.csv"].map(
+    name => read_file("reviews/parts/clean-{number}/{name}") else panic("it was saved")
+  )
+}
+
+test "a review remembers the columns that were named, and a newer naming wins" with scenarios {
+  scenarios.run(main, autostart: false, () => {
+    write_file("parts.csv", teile)
+    first = save_sitting("--number Teil --description Text", "y", 1)
+    expect first[1].contains("\nB,A,merged")
+    expect save_sitting("", "", 2) == first
+
+    renamed = save_sitting("--number ID", "", 3)
+    expect renamed[1].contains("\n2,1,merged") and renamed[0].contains("Hex bolt, zinc, M8 x 40")
+    expect save_sitting("", "", 4) == renamed
+  })
+}
