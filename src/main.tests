@@ -71,19 +71,30 @@ table Press       | keys: Str {
 type Presses = List<Press> where it.size <= 20
 type Stop = control_c | kill | term | power_cut
 
+fn halt(program: HostProcess, stop: Stop) {
+  match stop {
+    :control_c => program.type_text("\x03")
+    :kill => program.signal(:kill)
+    :term => program.signal(:term)
+    :power_cut => scenarios.power_loss()
+  }
+
+  _ = program.wait_for_exit(10s)
+}
+
 fn type_slowly(program: HostProcess, keys: Str) {
   program.type_text(keys)
   scenarios.wait(200ms)
 }
 
 // The pairs with their answers and scores, and the clean catalog and map that would be saved.
-fn state_of(program: HostProcess, folder: Str) -> List<Text> {
+fn state_of(program: HostProcess, folder: Str, copy_number: Int = 1) -> List<Text> {
   type_slowly(program, "\x1b")  // This leaves a conflict.
   type_slowly(program, "\x1b")  // And this a cluster, whose list has only its own pairs.
   press(program, "l\x1b[Hs", "Saved")
   screen(program).lines().first_items(8).map(line => copy line)
     + ["catalog.csv", "part-map.csv"].map(
-      name => read_file("{folder}/clean-1/{name}") else panic("it was saved")
+      name => read_file("{folder}/clean-{copy_number}/{name}") else panic("it was saved")
     )
 }
 
@@ -102,14 +113,7 @@ test "after any run of keys, a review that's stopped resumes as one that never w
     }
 
     expected = state_of(steady, "steady")
-    match stop {
-      :control_c => stopped.type_text("\x03")
-      :kill => stopped.signal(:kill)
-      :term => stopped.signal(:term)
-      :power_cut => scenarios.power_loss()
-    }
-
-    _ = stopped.wait_for_exit(10s)
+    halt(stopped, stop)
     resumed = start("parts.csv --min-score 0 --folder stopped", "to review")
     expect state_of(resumed, "stopped") == expected
     expect read_file("parts.csv") == nuts
@@ -233,5 +237,51 @@ test "a review remembers the columns that were named, and a newer naming wins" w
     renamed = save_sitting("--number ID", "", 3)
     expect renamed[1].contains("\n2,1,merged") and renamed[0].contains("Hex bolt, zinc, M8 x 40")
     expect save_sitting("", "", 4) == renamed
+  })
+}
+
+// Each column gives other scores, survivors or part numbers when it's named.
+const stock =
+  "ID,Teil,Name,Text,Value\n1,A,Hex bolt,ZN,9\n22,Bb,Bolt hex,zinc M8,10\n3,C,Nut,M8,9\n"
+
+table Heading | text: Str {
+  id          | "ID"
+  teil        | "Teil"
+  title       | "Name"
+  wording     | "Text"
+  value       | "Value"
+}
+
+type Flag = number | description
+type Command = List<(Flag, Heading)> where it.size <= 2
+type Commands = List<Command> where 1 <= it.size <= 4
+
+test "however columns were named, resuming with none gives the same scores, catalog and map" (
+  commands: Commands,
+  stop: Stop,
+) with scenarios {
+  set_time_limit(120s)
+  scenarios.run(main, autostart: false, () => {
+    write_file("parts.csv", stock)
+    plain = "parts.csv --min-score 0 --folder work"
+    var copies = 0
+    for command in commands {
+      before = read_file("work/review.json")
+      options = command.map(((flag, heading)) => " --{flag.name} {heading.text}").join("")
+      named = start_command("{plain}{options}", has_terminal: true)
+      if named.wait_for_exit(1s) is some(code) {
+        expect code is 1 | 2 and read_file("work/review.json") == before
+        continue
+      }
+
+      // Later sittings change nothing but the columns.
+      if copies == 0 { press(named, "y", "Accepted") }
+      expected = state_of(named, "work", copies + 1)
+      halt(named, stop)
+      resumed = start(plain, "to review")
+      expect state_of(resumed, "work", copies + 2) == expected
+      expect quit(resumed) == 0
+      copies += 2
+    }
   })
 }
