@@ -6,7 +6,6 @@
 - Should punctuation inside a part number or maker's number count? For now it doesn't, so that 0.986.452 is 0 986 452. But R1.5K then shares its number with R15K, and 1-11 with 11-1, which can make a sure match.
 - May a guess make a sure match when one word is known and the other is a real word too? For now it may, so "Steel pin 10 mm" scores 93 with "Steel pinion 10 mm". Likewise the maker GE counts as Genie, as SKF does as SKF GmbH. The alternative is to hold both at 85, with true abbreviations.
 - Should I be able to say that a recognized column doesn't describe the part? For now I can't, so if Value holds what the stock is worth, duplicates with different values score 45 and aren't queued.
-- Should a review remember --number and --description? For now it doesn't. If I resume without them, scores change, and so may the values that survive where I picked none.
 - Should a stray carriage return in an unquoted cell be refused? For now it's read as a space, and is one in the clean copy.
 
 ## Rules that must always hold
@@ -19,6 +18,7 @@
 7. Records whose numbers have traded meanings never look like a sure match.
 8. The ranking sees past abbreviations, typos and word order.
 9. Postponing never changes an accepted or rejected answer, or any cluster.
+10. Resuming with no columns named gives the same scores, clean catalog and map as when I stopped.
 
 ## Other rules
 - Unless I pick, the description with the most characters survives, and in any other column the earliest value that isn't blank. A blank part number can't be picked. A cell of no-break or zero-width spaces is blank too.
@@ -38,6 +38,8 @@
 - A dash is a minus after a space, an opening bracket or a separator such as a comma.
 - A # that's stuck to the number before it and not to the one after it, as in "150# 2 in", means pounds and doesn't mark a gauge.
 - An answer that I take back in a conflict leaves its pair unanswered. The new answer and all that it took back are one step to undo.
+- The columns that I name are saved as soon as the review opens. If one command gives a column to both --number and --description, it has the part numbers.
+- If I later give --description the column that I'd given --number, the part numbers move to a recognized column that I haven't named, and I'm told which. With no such column, the command is refused. So is one that leaves no description.
 - A clean copy can be saved at any time. Pairs that aren't decided stay unmerged.
 - Records may share a part number or lack one. Where two with one number are named together, as in a conflict, their lines are given too. The map gives each one's original line and clean row, and saving says how many numbers are still on several rows.
 - The CSV files keep the original's separator, line endings and cells exactly, so a cell that starts with = isn't escaped. If the original mixes line endings, the heading row's is used. A stray carriage return outside quotes is read as a space, or dropped at the end of a line.

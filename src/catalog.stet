@@ -31,8 +31,21 @@ pub type Catalog {
   pub readonly dialect: Dialect,
 }
 
-// The columns that the clerk has named, for headings that aren't recognized.
+// A parts file as it's written, before its columns are given their roles.
+pub data Sheet { names: List<Text>, records: List<Record>, dialect: Dialect }
+
+// The columns that one command names.
 pub data Headings { part_number: Text? = none, descriptions: List<Text> = [] }
+
+// The columns that the clerk has named so far. They go by position, since a heading can be typed in
+// many ways.
+pub data Naming { part_number: Size? = none, descriptions: List<Size> = [] }
+
+pub fn Naming.columns(self) -> List<Size> {
+  var all = copy @descriptions
+  if @part_number is some(at) { all.push(at) }
+  all
+}
 
 pub type Problem =
   | not_utf8
@@ -105,22 +118,50 @@ fn find_named(names: [Text], wanted: Str) -> Size {
     else fail Problem.no_such_column(wanted)
 }
 
-fn find_number_column(names: [Text], headings: Headings) -> Size {
-  if headings.part_number is some(wanted) { return find_named(names, wanted) }
-
+// Goes by the headings alone.
+fn find_number_column(names: [Text], skipped: [Size] = []) -> Size? {
   for key in part_number_headings {
-    if names.find_where(name => heading_key(name) == key) is some(at) { return at }
+    for at, name in names {
+      if heading_key(name) == key and not skipped.has(at) { return at }
+    }
   }
 
-  fail Problem.no_part_number
+  none
 }
 
-fn assign_roles(names: [Text], number_column: Size, headings: Headings) -> List<Column> {
+// Also returns which column has the part numbers.
+fn assign_roles(names: [Text], naming: Naming) -> (List<Column>, Size) {
+  number_column = naming.part_number else find_number_column(names) else fail Problem.no_part_number
   var columns = names.map(name => Column(name))
-  for wanted in headings.descriptions { columns[find_named(names, wanted)].role = :description }
+  for at in naming.descriptions { columns[at].role = :description }
   columns[number_column].role = :part_number
   if not columns.any(column => column.role is :description) { fail Problem.no_description }
-  columns
+  (columns, number_column)
+}
+
+// Adds a command's columns to those that were named earlier, which give way where they clash. Fails
+// unless the result makes a catalog.
+pub fn Sheet.name_columns(self, headings: Headings, earlier: Naming = Naming {}) -> Naming {
+  number = headings.part_number.map(wanted => find_named(@names, wanted))
+  described = headings.descriptions.map(wanted => find_named(@names, wanted))
+  var naming = copy earlier
+  for at in described { naming.descriptions.push_unique(at) }
+  naming.descriptions.retain(at => at != number)
+  if number is not none {
+    naming.part_number = number
+  } else if earlier.part_number is some(at) and described.has(at) {
+    next = find_number_column(@names, naming.columns()) else fail Problem.no_part_number
+    naming.part_number = next
+  }
+
+  _ = assign_roles(@names, naming)
+  naming
+}
+
+pub fn Catalog.new(take sheet: Sheet, naming: Naming) -> Catalog {
+  Sheet { names, records, dialect } = take sheet
+  (columns, number_column) = assign_roles(names, naming)
+  Catalog { columns, records, number_column, dialect }
 }
 
 // Inch marks, as in 1/2" pipe, often come without the quotes that CSV asks for.
@@ -177,7 +218,7 @@ fn find_line_ending(text: [u8], headings: Record) -> LineEnding {
   :lf
 }
 
-pub fn parse(contents: [u8], headings: Headings = Headings {}) -> Catalog {
+pub fn read_sheet(contents: [u8]) -> Sheet {
   text = contents.utf8() else fail Problem.not_utf8
   separator = find_separator(text)
   var records = read_rows(text, separator)
@@ -195,8 +236,14 @@ pub fn parse(contents: [u8], headings: Headings = Headings {}) -> Catalog {
     }
   }
 
-  number_column = find_number_column(names, headings)
-  Catalog { columns: assign_roles(names, number_column, headings), records, number_column, dialect }
+  Sheet { names, records, dialect }
+}
+
+// Reads a catalog as a new review would have it.
+pub fn parse(contents: [u8], headings: Headings = Headings {}) -> Catalog {
+  sheet = read_sheet(contents)
+  naming = sheet.name_columns(headings)
+  Catalog(sheet, naming)
 }
 
 pub fn Catalog.cell(self, record: Size, column: Size) -> Str { @records[record].cells[column] }

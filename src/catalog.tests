@@ -14,6 +14,34 @@ test "the clerk can name the columns" {
   expect roles("sku,name\n", headings) fails :no_such_column("teil")
 }
 
+// The columns' roles after one sitting for each command.
+fn roles_after(text: Str, commands: [Headings]) -> List<Role> {
+  sheet = read_sheet(text)
+  var naming = Naming {}
+  for command in commands { naming = sheet.name_columns(command, naming) }
+  Catalog(sheet, naming).columns.map(column => column.role)
+}
+
+test "a later naming adds to an earlier one, and wins a clash however the heading is typed" {
+  first = Headings { part_number: "Teil", descriptions: ["Text"] }
+  (later, expected): (Headings, [Role; 4]) = each(
+    (Headings { descriptions: ["Art"] }, [:other, :part_number, :description, :description]),
+    (Headings { part_number: "Art" }, [:other, :other, :description, :part_number]),
+    (Headings { descriptions: ["TEIL"] }, [:part_number, :description, :description, :other]),
+    (
+      Headings { part_number: "text", descriptions: ["teil"] },
+      [:other, :description, :part_number, :other],
+    ),
+  )
+  expect roles_after("ID,Teil,Text,Art\n", [first, later, Headings {}]) == expected
+}
+
+test "a later naming can't leave a review without part numbers or a description" {
+  first = Headings { part_number: "ID", descriptions: ["Text"] }
+  expect roles_after("ID,Text\n", [first, Headings { descriptions: ["ID"] }]) fails :no_part_number
+  expect roles_after("ID,Text\n", [first, Headings { part_number: "Text" }]) fails :no_description
+}
+
 test "a record keeps its line and its exact cells" {
   parts = parse("sku,name\n\nA1,\"two\nlines\"\nA1, 1/2\" pipe\n")
   expect parts.records == [

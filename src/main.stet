@@ -9,7 +9,7 @@ import system
 import terminal
 import extra/term_ui as ui
 import ./app { App }
-import ./catalog
+import ./catalog { Catalog, Naming }
 import ./clean_copy { CleanCopy }
 import ./desk { Desk }
 import ./likeness
@@ -31,9 +31,10 @@ claim never uses files except [
 ]
 
 claim before file_trees.save_tree_with(_, options, _) { not options.replace_target }
-claim before Workspace.save_review(_, _) { Workspace.load_review returned _ }
+claim before Workspace.save_review(_, _, _) { Workspace.load_review returned _ }
 
-// Reviews likely duplicates in FILE, a parts catalog in CSV. FILE is never changed.
+// Reviews likely duplicates in FILE, a parts catalog in CSV. FILE is never changed. A review
+// remembers the columns that you name.
 data Options {
   file: cli.File?,
   sample: Bool,  // practice on a made-up catalog
@@ -60,12 +61,13 @@ const slow_record_count = 20_000
 
 type Failure { message: Text }
 
-// Keeps the review on the disk in step with the one on the screen.
-type Saver { space: Workspace, saved_revision: Int = 0 }
+// Keeps the review on the disk in step with the one on the screen. `saved_revision` is none while
+// there are newly named columns to save.
+type Saver { space: Workspace, naming: Naming, saved_revision: Int? }
 
 fn Saver.save_review(edit self, edit state: App) {
   if state.desk.revision == @saved_revision { return }
-  @space.save_review(state.desk.decisions) catch e {
+  @space.save_review(state.desk.decisions, @naming) catch e {
     state.save_failure = "{e.unquoted()}"
     return
   }
@@ -121,12 +123,16 @@ fn run_on_screen(edit state: App, edit saver: Saver) -> ui.Ending {
 
 fn review_catalog(options: Options, title: Str, contents: [u8], folder: Path) -> ui.Ending {
   headings = catalog.Headings { part_number: options.number, descriptions: options.descriptions }
-  parts = catalog.parse(contents, headings) catch problem {
-    fail Failure { message: "can't read {title}: {problem.message()}" }
-  }
+  sheet = catalog.read_sheet(contents)
 
-  var saver = Saver { space: workspace.open(folder, contents) }
-  decisions = saver.space.load_review(parts)
+  // A new review's columns are tried first, so that a command that's refused leaves no folder.
+  if not workspace.has_review(folder) { _ = sheet.name_columns(headings) }
+  space = workspace.open(folder, contents)
+  (decisions, remembered) = space.load_review(sheet)
+  naming = sheet.name_columns(headings, remembered)
+  parts = Catalog(sheet, naming)
+  if options.sample { space.save_sample() }
+  var saver = Saver { space, naming, saved_revision: if naming == remembered { 0 } else { none } }
   if parts.records.size >= slow_record_count {
     io.print_error("Ranking {parts.records.size.with_commas()} records...")
   }
@@ -136,6 +142,11 @@ fn review_catalog(options: Options, title: Str, contents: [u8], folder: Path) ->
     "Each answer is saved as you give it, in {folder.display()}."
   } else {
     "Resumed after {state.desk.decisions.steps.size.with_noun("step", "steps")}."
+  }
+
+  if options.number is none and naming.part_number != remembered.part_number {
+    heading = state.desk.parts.columns[state.desk.parts.number_column].name
+    state.desk.notice.add(" The part numbers are now those under {heading}.")
   }
 
   ending = run_on_screen(edit state, edit saver)
@@ -167,13 +178,14 @@ fn main() -> u8 {
     contents = if options.file is some(file) {
       io.read(file.path())
     } else {
-      workspace.sample_in(folder)
+      workspace.sample_for(folder)
     }
 
     review_catalog(options, title, contents, folder)
   } catch e {
     message: Text = match e {
       Failure(failure) => failure.message
+      catalog.Problem(problem) => "can't read {title}: {problem.message()}"
       io.Error(error) => "{error.unquoted()}"
       workspace.Refusal(refusal) =>
         "can't use {folder.display()}: {refusal.message()}. For a new review, name another --folder"

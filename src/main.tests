@@ -285,3 +285,19 @@ test "however columns were named, resuming with none gives the same scores, cata
     }
   })
 }
+
+test "columns are remembered before any answer, even if no heading is recognized" with scenarios {
+  scenarios.run(main, autostart: false, () => {
+    write_file("parts.csv", bolts.replace("sku,name", "Teil,Text"))
+    halt(start("parts.csv --number Teil --description Text", "2 to review"), each(Stop.all))
+    expect quit(start("parts.csv", "2 to review")) == 0
+  })
+}
+
+test "the clerk is told if naming a description moves the part numbers" with scenarios {
+  scenarios.run(main, autostart: false, () => {
+    write_file("parts.csv", teile)
+    _ = save_sitting("--number Teil", "y", 1)
+    expect quit(start("parts.csv --description Teil", "part numbers are now those under ID")) == 0
+  })
+}

@@ -5,13 +5,13 @@ import io
 import json { Json }
 import sha256
 import system
-import ./catalog { Catalog }
+import ./catalog { Naming, Sheet }
 import ./clean_copy { File }
 import ./review { Pick, Review, Step }
 import ./sample
 
 // Steps name records by position, so they only mean something for the very same catalog.
-data Saved { catalog_sha256: Text, steps: List<Step> }
+data Saved { catalog_sha256: Text, steps: List<Step>, naming: Naming = Naming {} }
 
 Saved is Json { is_saved = true }
 
@@ -34,18 +34,28 @@ pub fn open(take folder: Path, catalog_bytes: [u8]) -> Workspace {
   Workspace { folder, catalog_sha256: codec.hex(sha256.sha256(catalog_bytes)), _lock: lock }
 }
 
-// Puts the sample where the clerk can look at it, unless it's there already, and returns its bytes.
-pub fn sample_in(folder: Path) -> List<u8> {
-  io.make_folders(folder)
-  io.save_new("{folder}/sample.csv", sample.text()) catch io.Error { reason: :exists, .. } {}
-  io.read("{folder}/sample.csv")
+pub fn has_review(folder: Path) -> Bool {
+  names = io.list_names(folder) catch io.Error { reason: :missing, .. } { return false }
+  names.has("review.json")
 }
 
-fn is_in_catalog(pick: Pick, parts: Catalog) -> Bool {
-  pick.record < parts.records.size and pick.column < parts.columns.size
+// The sample that's in the folder, or else the one that `save_sample` will put there.
+pub fn sample_for(folder: Path) -> List<u8> {
+  io.read("{folder}/sample.csv") catch io.Error { reason: :missing, .. } {
+    sample.text().into_bytes()
+  }
 }
 
-fn fits_catalog(step: Step, parts: Catalog) -> Bool {
+// Puts the sample where the clerk can look at it, unless it's there already.
+pub fn Workspace.save_sample(self) {
+  io.save_new("{@folder}/sample.csv", sample.text()) catch io.Error { reason: :exists, .. } {}
+}
+
+fn is_in_catalog(pick: Pick, parts: Sheet) -> Bool {
+  pick.record < parts.records.size and pick.column < parts.names.size
+}
+
+fn fits_catalog(step: Step, parts: Sheet) -> Bool {
   match step {
     :pick(pick) => is_in_catalog(pick, parts)
     :decide(decision) => decision.pair.second < parts.records.size
@@ -54,30 +64,34 @@ fn fits_catalog(step: Step, parts: Catalog) -> Bool {
   }
 }
 
-// Returns the review as it was left, or a new one if there's none.
-pub fn Workspace.load_review(self, parts: Catalog) -> Review {
+// Returns the review and its columns as they were left, or a new review if there's none.
+pub fn Workspace.load_review(self, parts: Sheet) -> (Review, Naming) {
   contents = io.read("{@folder}/review.json") catch io.Error { reason: :missing, .. } {
-    return Review.empty(parts.records.size)
+    return (Review.empty(parts.records.size), Naming {})
   }
 
   saved = json.decode_saved<Saved>(contents) catch e { fail Refusal.damaged("{e}") }
   if saved.catalog_sha256 != @catalog_sha256 { fail Refusal.other_catalog }
-  if not saved.steps.all(step => fits_catalog(step, parts)) {
+  if not saved.steps.all(step => fits_catalog(step, parts))
+      or saved.naming.columns().any(at => at >= parts.names.size) {
     fail Refusal.damaged("it names a record or a column that isn't in the catalog")
   }
 
-  Review(parts.records.size, saved.steps) catch _ {
+  decisions = Review(parts.records.size, saved.steps) catch _ {
     fail Refusal.damaged("its answers contradict each other")
   }
+
+  (decisions, saved.naming)
 }
 
-pub fn Workspace.save_review(self, decisions: Review) {
+pub fn Workspace.save_review(self, decisions: Review, naming: Naming) {
   claim never uses files except [io.save]
   claim io.save.calls.size == 1
 
   io.save("{@folder}/review.json", json.encode(Saved {
     catalog_sha256: @catalog_sha256,
     steps: decisions.steps,
+    naming,
   }))
 }
 

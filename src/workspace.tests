@@ -12,25 +12,27 @@ fn decide(a: Size, b: Size, verdict: Verdict) -> Step {
   :decide(Decision { pair: Pair.of(a, b), verdict, at: Moment.epoch(), picks })
 }
 
-fn resume(text: Str = nuts) -> Review { open("work", text).load_review(catalog.parse(text)) }
+fn resume(text: Str = nuts) -> Review { open("work", text).load_review(catalog.read_sheet(text)).0 }
 
 test "a review is resumed as it was left, but only on the same catalog" {
   expect resume().steps.is_empty()
   decisions =
     Review(3, [decide(0, 1, :same), decide(1, 2, :later), :pick(Pick { column: 0, record: 1 })])
-  open("work", nuts).save_review(decisions)
+  open("work", nuts).save_review(decisions, Naming {})
   expect resume() == decisions
   expect resume(nuts.replace("C", "D")) fails Refusal.other_catalog
 }
 
 test "a damaged review is refused" {
   steps: List<Step> = [decide(0, 1, :same), decide(1, 2, :same), decide(0, 2, :later)]
-  open("work", nuts).save_review(Review(3, steps))
+  open("work", nuts).save_review(Review(3, steps), Naming { part_number: 0, descriptions: [1] })
   (good, bad) = each(
     ("later", "different"),
     (`"second":2`, `"second":3`),
     (`"second":1`, `"second":0`),
     (`"column":1`, `"column":2`),
+    (`"part_number":0`, `"part_number":2`),
+    (`"descriptions":[1]`, `"descriptions":[2]`),
     ("]}", ""),
   )
   io.save("work/review.json", io.read_text("work/review.json").replace(good, bad))
@@ -39,10 +41,10 @@ test "a damaged review is refused" {
 
 test "a power cut during a save leaves the old review or the new one" {
   (before, after) = (Review(3, [decide(0, 1, :same)]), Review(3, [decide(0, 1, :different)]))
-  open("work", nuts).save_review(before)
+  open("work", nuts).save_review(before, Naming {})
   Disk.power_loss_after = each(0..10)
   var is_saved = true
-  open("work", nuts).save_review(after) catch _ { is_saved = false }
+  open("work", nuts).save_review(after, Naming {}) catch _ { is_saved = false }
   Disk.restart(each(0..5))
   expect resume() == after or (not is_saved and resume() == before)
 }
