@@ -664,3 +664,19 @@ test "one slip in any known word of a description leaves it a sure match" {
     }
   }
 }
+
+test "a unit at the end of a heading that isn't recognized makes its plain numbers cast doubt" {
+  (heading, right, expected) = each(
+    ("Length mm", "60", 85),
+    ("Length_mm", "60", 85),
+    ("Overall length (mm)", "60", 85),
+    ("Bore [in]", "60", 85),
+    ("Price (EUR)", "60", 100),
+    ("Price per m", "60", 100),
+    ("Qty in", "60", 100),
+    ("Length (mm)", "60", 45),
+    ("Length mm", "4 cm", 100),
+    ("Length mm", "", 100),
+  )
+  expect score_of("Hex bolt zinc M8|40", "Hex bolt zinc M8|{right}", "name|{heading}") == expected
+}

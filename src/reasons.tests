@@ -84,3 +84,8 @@ test "steel isn't said to be on one side only because stainless is misspelled" {
   expect explanation.reasons.map(reason => reason.text)
     == ["Same sizes: M8", "Same words: bolt", "Likely typos: stianless ~ stainless"]
 }
+
+test "plain numbers that differ under a heading with a unit are named with their column" {
+  explanation = explained("sku|name|Length mm\nA|Hex bolt zinc M8|40\nB|Hex bolt zinc M8|60\n")
+  expect explanation.reasons[0].text == "Different sizes under Length mm: 40 vs 60"
+}
