@@ -680,3 +680,48 @@ test "a unit at the end of a heading that isn't recognized makes its plain numbe
   )
   expect score_of("Hex bolt zinc M8|40", "Hex bolt zinc M8|{right}", "name|{heading}") == expected
 }
+
+// What a cell might hold. An N stands for its number, and a _ for where a unit could be written.
+const unit_cells = [
+  "", "N_", "N.5_", "N 1/2_", "N½_", "-N_", "N_ x 20_", "20_ x N_", "about N_", "N cm", "N%", "#N",
+  "MN", "HBMNX40_", "1/4-N",
+]
+
+// Checks that cells score under `heading` as they do under Notes with `unit` written in them.
+fn expect_unit_is_implied(heading: Str, unit: Str, left: Str, right: Str) {
+  (a, b) = ("Hex bolt zinc|{left}", "Hex bolt zinc|{right}")
+  expected = score_of(a.replace("_", " {unit}"), b.replace("_", " {unit}"), "name|Notes")
+  expect score_of(a.replace("_", ""), b.replace("_", ""), "name|{heading}") == expected
+  expect score_of(a.replace("_", ""), b.replace("_", " {unit}"), "name|{heading}") == expected
+}
+
+test "a unit that ends any heading means what it would in the cell" (
+  a: (u8, Whole),
+  b: (u8, Whole),
+) {
+  [left, right] = [a, b].map(
+    ((cell, number)) => unit_cells[cell % unit_cells.size].replace("N", "{number}")
+  ) else panic("there are two cells")
+  anywhere = [
+    "mm", "MM", "cm", "inch", "ft", "kg", "kW", "µF", "mΩ", "MΩ", "㎜", "mm²", "ft.", "°", "%",
+  ]
+  only_in_brackets = ["in", "IN", "in.", "m", "g", "V", "A", "Ω"]
+  for unit in anywhere[..] + only_in_brackets[..] {
+    for form in ["Spec (U)", "Spec[U]", "Spec (max) [ U ] ", "(U)"] {
+      expect_unit_is_implied(form.replace("U", unit), unit, left, right)
+    }
+
+    for form in ["Spec U", "max_spec_U", "Spec (max)\u{a0}U "] {
+      expect_unit_is_implied(
+        form.replace("U", unit),
+        if anywhere.has(unit) { unit } else { "" },
+        left,
+        right,
+      )
+    }
+
+    for form in ["U", "SpecU", "Price/U", "Price (EUR/U)", "Price (per U)", "Spec (U) code"] {
+      expect_unit_is_implied(form.replace("U", unit), "", left, right)
+    }
+  }
+}
