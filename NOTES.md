@@ -2,7 +2,7 @@
 
 ## Open questions
 - Should a review carry over to a newer export of the same catalog? For now it doesn't. A decision was made about the records as they stood, so a changed file needs a new review.
-- Should plain numbers that trade places count under a heading that isn't recognized? For now they don't, although rule 7 would ask it of "ID 10 length 12" under Long Description. Plain numbers there are meant to change nothing, and "aisle 3 shelf 4" looks just the same. Naming the column with --description has them compared. The same goes for 40 and 60 under "Overall length (mm)" or "Length mm", which can be a sure match. The alternative is to let a unit in any heading cast doubt.
+- Should plain numbers that trade places count under a heading that isn't recognized? For now they don't, although rule 7 would ask it of "ID 10 length 12" under Long Description. Plain numbers there are meant to change nothing, and "aisle 3 shelf 4" looks just the same. Naming the column with --description has them compared.
 - Should punctuation inside a part number or maker's number count? For now it doesn't, so that 0.986.452 is 0 986 452. But R1.5K then shares its number with R15K, and 1-11 with 11-1, which can make a sure match.
 - May a guess make a sure match when one word is known and the other is a real word too? For now it may, so "Steel pin 10 mm" scores 93 with "Steel pinion 10 mm". Likewise the maker GE counts as Genie, as SKF does as SKF GmbH. The alternative is to hold both at 85, with true abbreviations.
 - Should I be able to say that a recognized column doesn't describe the part? For now I can't, so if Value holds what the stock is worth, duplicates with different values score 45 and aren't queued.
@@ -29,6 +29,7 @@
 - A pair that other answers have joined isn't asked about. A pair whose clusters I've called different still is, with a warning, since that may be where I notice a mistake.
 - I'm also warned if accepting would join records that contradict each other, such as M8 and M10 through a record with no thread, even under a heading that isn't recognized. I may go ahead.
 - Under a heading that isn't recognized, an inch thread such as 1/4-20, #10-32 or 1/2 NPT counts as a thread, and two cells differ if either has a size that the other lacks, as M8x1 and M8 do.
+- A unit that ends such a heading may have a point or a power after it, as in (in.) or mm². It goes to fractions too, but not to a thread or a number after #.
 - If no description or size column gives a thread, those in all other columns count, part numbers included. If both records give some, the pair then scores at most 85 unless they're all the same, even beside a blank cell. In a part number, M with three digits or more is only a serial number.
 - M 8, M-8 and 4xM8 give the thread M8. So do "8.8 M 8" and HBM8X40, but only outside the description and size columns, where a wrong guess can only cast doubt.
 - Digits count in any script or width, and so do signs such as ⅓ and ㎜. The ² of mm² doesn't.

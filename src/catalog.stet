@@ -2,6 +2,7 @@
 import csv
 import text_search
 import unicode
+import ./pieces
 
 // What a column says about a part. An `other` one may be a price or a bin, so it can only cast
 // doubt on a match.
@@ -21,8 +22,9 @@ pub table LineEnding | text: Str {
 pub data Dialect { separator: csv.Separator, line_ending: LineEnding, has_byte_order_mark: Bool }
 
 // `unit` is what the heading has in brackets, in lower case. `dimension` is there if the heading
-// says which way a part is measured, as Width does and Size doesn't.
-pub data Column { name: Text, role: Role, unit: Text, dimension: Text? }
+// says which way a part is measured, as Width does and Size doesn't. An `other` column goes by
+// `trailing_unit` in place of `unit`.
+pub data Column { name: Text, role: Role, unit: Text, dimension: Text?, trailing_unit: Text }
 
 pub type Catalog {
   pub readonly columns: List<Column>,
@@ -105,11 +107,35 @@ pub fn plain_spelling(text: Str) -> Text {
 // Leaves out a unit in brackets, as in "Length (mm)".
 fn heading_key(heading: Str) -> Text { plain_spelling(heading.cut('(').0) }
 
+// What a heading ends in, if that could be a unit, spelled as it would be read in a cell.
+fn find_trailing_unit(heading: Str) -> Text? {
+  text = unicode.trim(heading)
+  is_bracketed = text.ends_with(")") or text.ends_with("]")
+  written = if is_bracketed {
+    try text[..text.size - 1].cut_last(if text.ends_with(")") { '(' } else { '[' }).1
+  } else {
+    unicode.split_suffix_where(text, char => not char.is_space() and char != '_').1
+  }
+
+  all = pieces.split(written)
+  unit = try all.first()
+  if written == text or all[1..].any(piece => piece.text is not "." | "²" | "³") { return none }
+
+  // As in "Qty in" and "Price per m".
+  could_be_word = unit.text == "in"
+    or (written[unit.start..unit.end].char_list() is [only] and unicode.is_letter(only))
+  if could_be_word and not is_bracketed { none } else { unit.text }
+}
+
 fn Column.new(name: Str) -> Column {
   key = heading_key(name)
   unit = (name.cut('(').1 else "").cut(')').0.trim().lower_ascii()
-  if dimension_headings.has(key) { return Column { name, role: :detail, unit, dimension: key } }
-  Column { name, role: role_of_heading(key), unit, dimension: none }
+  trailing_unit = find_trailing_unit(name) else ""
+  if dimension_headings.has(key) {
+    return Column { name, role: :detail, unit, dimension: key, trailing_unit }
+  }
+
+  Column { name, role: role_of_heading(key), unit, dimension: none, trailing_unit }
 }
 
 fn find_named(names: [Text], wanted: Str) -> Size {

@@ -368,9 +368,18 @@ fn possible_thread(pieces: [Piece], found: Found) -> Found? {
   if is_glued and has_length { read_thread(pieces, at - 1, at) } else { none }
 }
 
+// The size that a plain number would be if its cell gave the heading's unit.
+fn under_heading(pieces: [Piece], found: Found, heading_unit: Str) -> Measure? {
+  (kind, scale) = try unit_named(heading_unit)
+  is_plain = is_number_at(pieces, found.end - 1) and found.measure.notation is not :gauge
+  if not is_plain or kind is :percentage { return none }
+  Measure { ..in_unit(found.measure.number, kind, scale), is_dimension: found.measure.is_dimension }
+}
+
 // Finds only what can't be a price, a discount, a date or a count: threads, and sizes with units.
-// An inch thread comes out as one plain number that spells all of it, such as "0.25-20".
-pub fn find_unmistakable(pieces: [Piece]) -> List<Found> {
+// An inch thread comes out as one plain number that spells all of it, such as "0.25-20". Other
+// plain numbers count as if `heading_unit` were written after them, if that names a unit.
+pub fn find_unmistakable(pieces: [Piece], heading_unit: Str = "") -> List<Found> {
   var all = List<Found>()
   for found in find_all(pieces) {
     if all.last() is some(last) and found.first < last.end { continue }
@@ -381,6 +390,8 @@ pub fn find_unmistakable(pieces: [Piece]) -> List<Found> {
       all.push(thread)
     } else if found.measure.kind is not :number | :percentage {
       all.push(found)
+    } else if under_heading(pieces, found, heading_unit) is some(measure) {
+      all.push(Found { ..found, measure })
     }
   }
 

@@ -143,9 +143,9 @@ fn Profile.add_text(edit self, column: Size, heading: Column, cell: Str) {
   if is_detail { @wording.detail_columns.push(column) }
 }
 
-fn Profile.add_aside(edit self, column: Size, cell: Str) {
+fn Profile.add_aside(edit self, column: Size, heading: Column, cell: Str) {
   all = pieces.split(cell)
-  found = measures.find_unmistakable(all)
+  found = measures.find_unmistakable(all, heading.trailing_unit)
   if found.is_empty() { return }
   wording = read_wording(column, all, found)
   span = Span { ..wording.sizes[0].span, end: wording.sizes[found.size - 1].span.end }
@@ -171,7 +171,7 @@ pub fn Profile.new(parts: Catalog, record: Size) -> Profile {
       :maker_number => if profile.maker_number.is_empty() {
         profile.maker_number = identifier(cell)
       }
-      :other => profile.add_aside(at, cell)
+      :other => profile.add_aside(at, column, cell)
     }
 
     if column.role is :part_number | :maker | :maker_number {
