@@ -301,3 +301,23 @@ test "the clerk is told if naming a description moves the part numbers" with sce
     expect quit(start("parts.csv --description Teil", "part numbers are now those under ID")) == 0
   })
 }
+
+const valued =
+  "sku,description,Value\nA,BOLT HEX M8x40 ZN,120.50\nB,\"Hex bolt, zinc, M8 x 40\",36.00\n"
+
+test "--other keeps a column of money from hiding a duplicate, and is remembered" with scenarios {
+  scenarios.run(main, autostart: false, () => {
+    write_file("parts.csv", valued)
+    for (options, expected) in [
+      ("--min-score 0", "45 DOUBTFUL"),
+      ("--other Value", "100 SURE"),
+      ("", "100 SURE"),
+      ("--description value", "No likely duplicates"),
+      ("", "No likely duplicates"),
+      ("--other VALUE", "100 SURE"),
+      ("", "100 SURE"),
+    ] {
+      expect quit(start("parts.csv {options}", expected)) == 0
+    }
+  })
+}
