@@ -252,7 +252,7 @@ table Heading | text: Str {
   value       | "Value"
 }
 
-type Flag = number | description
+type Flag = number | description | other
 type Command = List<(Flag, Heading)> where it.size <= 2
 type Commands = List<Command> where 1 <= it.size <= 4
 
@@ -319,5 +319,23 @@ test "--other keeps a column of money from hiding a duplicate, and is remembered
     ] {
       expect quit(start("parts.csv {options}", expected)) == 0
     }
+  })
+}
+
+const compared = ["Title", "Value", "Thread", "Width", "Length (mm)", "Material", "Brand", "MPN"]
+const compared_cells = ["", "40", "4 cm", "120.50", "M8", "M10", "brass", "nylon"]
+
+test "with --other, any column that's compared scores as one that isn't recognized" (drawn: [u8; 3])
+    with scenarios {
+  set_time_limit(120s)
+  scenarios.run(main, autostart: false, () => {
+    heading = compared[drawn[0] % compared.size]
+    rows =
+      drawn[1..].map(at => ",Hex bolt zinc,{compared_cells[at % compared_cells.size]}\n").join("")
+    write_file("named.csv", "sku,name,{heading}\n{rows}")
+    write_file("unknown.csv", "sku,name,Our {heading}\n{rows}")
+    named = start("named.csv --other {heading.replace(" ", "")}", "1 to review")
+    unknown = start("unknown.csv", "1 to review")
+    expect screen(named).lines()[1] == screen(unknown).lines()[1]
   })
 }
