@@ -5,7 +5,6 @@
 - Should plain numbers that trade places count under a heading that isn't recognized? For now they don't, although rule 7 would ask it of "ID 10 length 12" under Long Description. Plain numbers there are meant to change nothing, and "aisle 3 shelf 4" looks just the same. Naming the column with --description has them compared.
 - Should punctuation inside a part number or maker's number count? For now it doesn't, so that 0.986.452 is 0 986 452. But R1.5K then shares its number with R15K, and 1-11 with 11-1, which can make a sure match.
 - May a guess make a sure match when one word is known and the other is a real word too? For now it may, so "Steel pin 10 mm" scores 93 with "Steel pinion 10 mm". Likewise the maker GE counts as Genie, as SKF does as SKF GmbH. The alternative is to hold both at 85, with true abbreviations.
-- Should I be able to say that a recognized column doesn't describe the part? For now I can't, so if Value holds what the stock is worth, duplicates with different values score 45 and aren't queued.
 - Should a stray carriage return in an unquoted cell be refused? For now it's read as a space, and is one in the clean copy.
 
 ## Rules that must always hold

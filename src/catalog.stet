@@ -37,14 +37,22 @@ pub type Catalog {
 pub data Sheet { names: List<Text>, records: List<Record>, dialect: Dialect }
 
 // The columns that one command names.
-pub data Headings { part_number: Text? = none, descriptions: List<Text> = [] }
+pub data Headings {
+  part_number: Text? = none,
+  descriptions: List<Text> = [],
+  others: List<Text> = [],
+}
 
 // The columns that the clerk has named so far. They go by position, since a heading can be typed in
 // many ways.
-pub data Naming { part_number: Size? = none, descriptions: List<Size> = [] }
+pub data Naming {
+  part_number: Size? = none,
+  descriptions: List<Size> = [],
+  others: List<Size> = [],
+}
 
 pub fn Naming.columns(self) -> List<Size> {
-  var all = copy @descriptions
+  var all = @descriptions + @others
   if @part_number is some(at) { all.push(at) }
   all
 }
@@ -57,6 +65,9 @@ pub type Problem =
   | no_such_column(Text)
   | no_part_number
   | no_description
+  | other_has_part_numbers(Text)
+  | other_is_last_description(Text)
+  | other_is_described(Text)
 
 pub fn Problem.message(self) -> Text {
   match self {
@@ -68,6 +79,10 @@ pub fn Problem.message(self) -> Text {
     :no_such_column(name) => "it has no column called {name}"
     :no_part_number => "can't tell which column has the part numbers. Name it with --number"
     :no_description => "can't tell which column describes the parts. Name it with --description"
+    :other_has_part_numbers(name) => "--other can't name {name}, which has the part numbers"
+    :other_is_last_description(name) =>
+      "--other can't name {name}, the last column that describes the parts"
+    :other_is_described(name) => "--other and --description both name {name}"
   }
 }
 
@@ -155,13 +170,16 @@ fn find_number_column(names: [Text], skipped: [Size] = []) -> Size? {
   none
 }
 
+fn has_description(columns: [Column]) -> Bool { columns.any(column => column.role is :description) }
+
 // Also returns which column has the part numbers.
 fn assign_roles(names: [Text], naming: Naming) -> (List<Column>, Size) {
   number_column = naming.part_number else find_number_column(names) else fail Problem.no_part_number
   var columns = names.map(name => Column(name))
   for at in naming.descriptions { columns[at].role = :description }
+  for at in naming.others { columns[at].role = :other }
   columns[number_column].role = :part_number
-  if not columns.any(column => column.role is :description) { fail Problem.no_description }
+  if not has_description(columns) { fail Problem.no_description }
   (columns, number_column)
 }
 
@@ -170,9 +188,15 @@ fn assign_roles(names: [Text], naming: Naming) -> (List<Column>, Size) {
 pub fn Sheet.name_columns(self, headings: Headings, earlier: Naming = Naming {}) -> Naming {
   number = headings.part_number.map(wanted => find_named(@names, wanted))
   described = headings.descriptions.map(wanted => find_named(@names, wanted))
+  others = headings.others.map(wanted => find_named(@names, wanted))
+  if others.first_where(at => described.has(at)) is some(at) {
+    fail Problem.other_is_described(@names[at])
+  }
+
   var naming = copy earlier
   for at in described { naming.descriptions.push_unique(at) }
   naming.descriptions.retain(at => at != number)
+  naming.others.retain(at => at != number and not described.has(at))
   if number is not none {
     naming.part_number = number
   } else if earlier.part_number is some(at) and described.has(at) {
@@ -180,7 +204,15 @@ pub fn Sheet.name_columns(self, headings: Headings, earlier: Naming = Naming {})
     naming.part_number = next
   }
 
-  _ = assign_roles(@names, naming)
+  var (columns, number_column) = assign_roles(@names, naming)
+  for at in others {
+    if at == number_column { fail Problem.other_has_part_numbers(@names[at]) }
+    columns[at].role = :other
+    if not has_description(columns) { fail Problem.other_is_last_description(@names[at]) }
+    naming.descriptions.retain(column => column != at)
+    naming.others.push_unique(at)
+  }
+
   naming
 }
 

@@ -42,6 +42,18 @@ test "a later naming can't leave a review without part numbers or a description"
   expect roles_after("ID,Text\n", [first, Headings { part_number: "Text" }]) fails :no_description
 }
 
+test "a column can be set aside once another does its job, and be named again later" {
+  text = "sku,ID,Name,Text\n"
+  first = Headings { part_number: "ID", descriptions: ["Text"], others: ["sku", "Name"] }
+  expect roles_after(text, [first]) == [:other, :part_number, :other, :description]
+  expect roles_after(text, [first, Headings { part_number: "sku" }])
+    == [:part_number, :other, :other, :description]
+  expect roles_after(text, [first, Headings { others: ["id"] }]) fails :other_has_part_numbers("ID")
+  expect roles_after(text, [first, Headings { others: ["Text"] }]) fails :other_is_last_description(
+    "Text"
+  )
+}
+
 test "a record keeps its line and its exact cells" {
   parts = parse("sku,name\n\nA1,\"two\nlines\"\nA1, 1/2\" pipe\n")
   expect parts.records == [

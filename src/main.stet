@@ -41,6 +41,7 @@ data Options {
   folder: cli.File?,  // keep the review and its clean copies here, and not in reviews/NAME
   number: Text?,  // the column that has the part numbers
   descriptions: List<Text> = [],  // a column that describes the parts
+  others: List<Text> = [],  // a column to treat as if its heading weren't recognized
   min_score: likeness.Score = 50,  // queue the pairs that score at least this, out of 100
 } where sample == (file is none), "give either a FILE or --sample"
 
@@ -48,7 +49,8 @@ Options is cli.Cli {
   file as "FILE",
   folder as "--folder DIR",
   number as "--number COLUMN",
-  descriptions as "--description COLUMN"
+  descriptions as "--description COLUMN",
+  others as "--other COLUMN"
 }
 
 // How long the program has to finish after a signal such as SIGTERM.
@@ -122,7 +124,12 @@ fn run_on_screen(edit state: App, edit saver: Saver) -> ui.Ending {
 }
 
 fn review_catalog(options: Options, title: Str, contents: [u8], folder: Path) -> ui.Ending {
-  headings = catalog.Headings { part_number: options.number, descriptions: options.descriptions }
+  headings = catalog.Headings {
+    part_number: options.number,
+    descriptions: options.descriptions,
+    others: options.others,
+  }
+
   sheet = catalog.read_sheet(contents)
 
   // A new review's columns are tried first, so that a command that's refused leaves no folder.

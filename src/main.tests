@@ -339,3 +339,34 @@ test "with --other, any column that's compared scores as one that isn't recogniz
     expect screen(named).lines()[1] == screen(unknown).lines()[1]
   })
 }
+
+test "an --other that's refused changes nothing, and makes no folder" with scenarios {
+  scenarios.run(main, autostart: false, () => {
+    (options, reason) = each(
+      ("--other Nope", "no column called Nope"),
+      ("--other sku", "sku, which has the part numbers"),
+      ("--other Value --number Value", "Value, which has the part numbers"),
+      ("--other description", "the last column that describes the parts"),
+      ("--other Value --other description", "the last column that describes the parts"),
+      ("--other Value --description Value", "both name Value"),
+    )
+    write_file("parts.csv", valued)
+    is_resumed = each(false, true)
+    if is_resumed { _ = save_sitting("--min-score 0", "y", 1) }
+    before = read_file("reviews/parts/review.json")
+    refused = run_command("parts.csv {options}")
+    expect refused.exit_code == 1 and refused.stderr.contains(reason)
+    expect read_file("reviews/parts/review.json") == before
+    expect run_command("--sample --other Nope").exit_code == 1
+
+    // Opening the folder as a catalog tells whether it's there.
+    expect is_resumed or run_command("reviews").stderr.contains("no such file or folder")
+  })
+}
+
+test "threads still cast doubt under --other" with scenarios {
+  scenarios.run(main, autostart: false, () => {
+    write_file("parts.csv", "sku,name,Thread\nA,Hex bolt zinc,M8\nB,Hex bolt zinc,M10\n")
+    expect quit(start("parts.csv --other Thread", "85 LIKELY")) == 0
+  })
+}

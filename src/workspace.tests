@@ -33,6 +33,7 @@ test "a damaged review is refused" {
     (`"column":1`, `"column":2`),
     (`"part_number":0`, `"part_number":2`),
     (`"descriptions":[1]`, `"descriptions":[2]`),
+    (`"others":[]`, `"others":[2]`),
     ("]}", ""),
   )
   io.save("work/review.json", io.read_text("work/review.json").replace(good, bad))
