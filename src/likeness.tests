@@ -1,5 +1,5 @@
 import unicode
-import ./catalog
+import ./catalog { Headings }
 
 // Each record is the cells that follow its part number, with a | between them.
 fn score_of(left: Str, right: Str, headings: Str = "name") -> Score {
@@ -724,4 +724,27 @@ test "a unit that ends any heading means what it would in the cell" (
       expect_unit_is_implied(form.replace("U", unit), "", left, right)
     }
   }
+}
+
+fn first_score(parts: catalog.Catalog) -> Score {
+  compare(Profile(parts, 0), Profile(parts, 1)).score
+}
+
+test "naming a column doesn't make a sure match of M8 and M10" {
+  (left, right, headings) = each(
+    ("HB-M8|Hex bolt zinc||M10", "HB-M10|Hex bolt zinc||M10", Headings { descriptions: ["Bin"] }),
+    ("A|Hex bolt M8/M10|M8|", "B|Hex bolt M8/M10|M10|", Headings { descriptions: ["Thread"] }),
+    ("A|Bolt, M6 hole|M8|", "B|Bolt, M6 hole|M10|", Headings { part_number: "Thread" }),
+    ("A|Bolt, M6 hole|M8|", "B|Bolt, M6 hole||M10", Headings { others: ["Thread"] }),
+    (
+      "A|Bolt grade 8, 10 pack||HBM8X40",
+      "B|Bolt grade 8, 10 pack||HBM10X40",
+      Headings { descriptions: ["Bin"] },
+    ),
+  )
+  expect first_score(catalog.parse("sku|name|Thread|Bin\n{left}\n{right}\n", headings)) == 85
+}
+
+test "nor does a name that gives both threads" {
+  expect score_of("Hex bolt M8/M10|Zinc M8", "Hex bolt M8/M10|Zinc M10", "name|description") == 85
 }
