@@ -748,3 +748,45 @@ test "naming a column doesn't make a sure match of M8 and M10" {
 test "nor does a name that gives both threads" {
   expect score_of("Hex bolt M8/M10|Zinc M8", "Hex bolt M8/M10|Zinc M10", "name|description") == 85
 }
+
+type Place = Int where 0 <= it < 7
+type Places = List<Place> where it.size <= 2
+
+// What both bolts may say as well.
+const distractions = ["", "M10", "M6 hole", "M8/M10", "grade 8, 10 pack"]
+
+fn bolt_row(thread: (Place, Text), distraction: (Place, Str)) -> Text {
+  var cells: List<Text> = ["", "Hex bolt zinc", "", "", "B7", "", ""]
+  cells[distraction.0].add("; {distraction.1}")
+  cells[thread.0].add("; {thread.1}")
+  cells.join("|")
+}
+
+test "no way of naming columns makes a sure match of an M8 bolt and an M10 bolt" (
+  places: [Place; 3],
+  number: Place?,
+  described: Places,
+  others: Places,
+) {
+  (left, right, shared) = (places[0], places[1], places[2])
+  headings = Headings {
+    part_number: number.map(at => copy any_headings[at]),
+    descriptions: described.map(at => copy any_headings[at]),
+    others: others.map(at => copy any_headings[at]),
+  }
+
+  for distraction in distractions {
+    // A bolt's own thread has a cell to itself.
+    if distraction != "" and (shared == left or shared == right) { continue }
+    for spelling in ["M_", "8.8 M _", "HBM_X40"] {
+      a = bolt_row((left, spelling.replace("_", "8")), (shared, distraction))
+      b = bolt_row((right, spelling.replace("_", "10")), (shared, distraction))
+      text = "{any_headings.join("|")}\n{a}\n{b}\n"
+      named = catalog.parse(text, headings) catch _ { return }
+
+      // A thread under a recognized heading outweighs what may be serial numbers and bins.
+      is_outweighed = distraction.contains("M") and band(first_score(catalog.parse(text))) is :sure
+      expect is_outweighed or band(first_score(named)) is not :sure
+    }
+  }
+}
