@@ -10,7 +10,7 @@
 ## Rules that must always hold
 1. Two records that I've called different never end up in one cluster. If an answer would do that, I'm shown the conflict, and nothing changes until I settle it.
 2. Records are merged only by a chain of pairs that I accepted, and every pair that I accepted is merged.
-3. An M8 bolt and an M10 bolt never look like a sure match, however alike the rest is, and whichever column gives the thread.
+3. An M8 bolt and an M10 bolt never look like a sure match, however alike the rest is, whichever column gives the thread, and however I name the columns.
 4. No part gets lost. Every old part number leads to a row of the clean catalog, and each value in that row comes from a record of its cluster: the one that I picked, if I picked one.
 5. When I come back, my review is as I left it, and undo takes back exactly my last step.
 6. My original file is never changed.
@@ -30,7 +30,8 @@
 - Under a heading that isn't recognized, an inch thread such as 1/4-20, #10-32 or 1/2 NPT counts as a thread, and two cells differ if either has a size that the other lacks, as M8x1 and M8 do.
 - A unit that ends such a heading may have a point or a power after it, as in (in.) or mm². It goes to fractions too, but not to a thread or a number after #.
 - If no description or size column gives a thread, those in all other columns count, part numbers included. If both records give some, the pair then scores at most 85 unless they're all the same, even beside a blank cell. In a part number, M with three digits or more is only a serial number.
-- M 8, M-8 and 4xM8 give the thread M8. So do "8.8 M 8" and HBM8X40, but only outside the description and size columns, where a wrong guess can only cast doubt.
+- A thread that both descriptions give outweighs those in part numbers, or in different unrecognized columns. It doesn't if my naming has changed the role of any column that gives a thread. Then a pair scores at most 85 if one record has M8, say, in a column where the other doesn't, and the other has M10 in a column where the first doesn't. So does a pair whose descriptions give both, as "Bolt M8/M10" does.
+- M 8, M-8 and 4xM8 give the thread M8. So do "8.8 M 8" and HBM8X40, but those are guesses, and can only cast doubt.
 - Digits count in any script or width, and so do signs such as ⅓ and ㎜. The ² of mm² doesn't.
 - ° and % are units, but a percentage changes nothing under a heading that isn't recognized. mΩ and MΩ differ, and MOHM could be either.
 - Words such as type, size and with count for nothing in a score, but keep their places around numbers as other words do.

@@ -23,8 +23,16 @@ pub data Dialect { separator: csv.Separator, line_ending: LineEnding, has_byte_o
 
 // `unit` is what the heading has in brackets, in lower case. `dimension` is there if the heading
 // says which way a part is measured, as Width does and Size doesn't. An `other` column goes by
-// `trailing_unit` in place of `unit`.
-pub data Column { name: Text, role: Role, unit: Text, dimension: Text?, trailing_unit: Text }
+// `trailing_unit` in place of `unit`. A column `is_reassigned` if it would have another role had
+// the clerk named none.
+pub data Column {
+  name: Text,
+  role: Role,
+  unit: Text,
+  dimension: Text?,
+  trailing_unit: Text,
+  is_reassigned: Bool = false,
+}
 
 pub type Catalog {
   pub readonly columns: List<Column>,
@@ -174,11 +182,17 @@ fn has_description(columns: [Column]) -> Bool { columns.any(column => column.rol
 
 // Also returns which column has the part numbers.
 fn assign_roles(names: [Text], naming: Naming) -> (List<Column>, Size) {
-  number_column = naming.part_number else find_number_column(names) else fail Problem.no_part_number
+  usual_number_column = find_number_column(names)
+  number_column = naming.part_number else usual_number_column else fail Problem.no_part_number
   var columns = names.map(name => Column(name))
-  for at in naming.descriptions { columns[at].role = :description }
-  for at in naming.others { columns[at].role = :other }
-  columns[number_column].role = :part_number
+  for at, edit column in columns {
+    usual: Role = if at == usual_number_column { :part_number } else { column.role }
+    if naming.descriptions.has(at) { column.role = :description }
+    if naming.others.has(at) { column.role = :other }
+    if at == number_column { column.role = :part_number }
+    column.is_reassigned = column.role != usual
+  }
+
   if not has_description(columns) { fail Problem.no_description }
   (columns, number_column)
 }

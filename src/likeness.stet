@@ -231,6 +231,58 @@ fn find_misgivings(left: Profile, right: Profile) -> List<(Span, Span)> {
   misgivings
 }
 
+// The threads that `others` doesn't give in the same column.
+fn unshared_threads(threads: [GivenSize], others: [GivenSize]) -> List<GivenSize> {
+  claim every thread in threads { gives_in_same_column(others, thread) or result.has(thread) }
+
+  threads.filter(
+    thread => not others.any(
+      other => other.span.column == thread.span.column
+        and other.measure.amount == thread.measure.amount
+    )
+  )
+}
+
+// Whether the sizes include this thread, or else have no thread but do have its number.
+fn allows_thread(sizes: [GivenSize], thread: GivenSize) -> Bool {
+  count_agreeing(sizes, thread.measure) > 0
+    or (sizes.all(size => size.measure.kind is not :thread)
+      and sizes.any(size => size.measure.number == thread.measure.number))
+}
+
+// Finds two threads that differ although the records' sizes agree. A thread among those sizes
+// usually outweighs them, since they may only be bins or serial numbers. It doesn't once a column
+// with a thread is reassigned, since the bin may then be the one among the sizes.
+fn find_hidden_threads(left: Profile, right: Profile) -> (Span, Span)? {
+  claim if have_different_reassigned_threads(left, right) { result is not none }
+
+  of_left = unshared_threads(left.threads, right.threads)
+  of_right = unshared_threads(right.threads, left.threads)
+  is_reassigned = left.has_reassigned_thread or right.has_reassigned_thread
+  has_moved = of_left.any(thread => count_agreeing(of_right, thread.measure) > 0)
+  for i, a in of_left {
+    invariant if is_reassigned {
+      every done in of_left[..i] {
+        every b in of_right { done.measure.amount == b.measure.amount }
+      }
+    }
+
+    for j, b in of_right {
+      invariant if is_reassigned {
+        every done in of_right[..j] { a.measure.amount == done.measure.amount }
+      }
+
+      if a.measure.amount == b.measure.amount { continue }
+
+      // As when both are called "Bolt M8/M10", and another column says which.
+      is_choice = not has_moved and allows_thread(left.sizes, a) and allows_thread(right.sizes, b)
+      if is_reassigned or is_choice { return (a.span, b.span) }
+    }
+  }
+
+  none
+}
+
 fn find_rivals(
   left: [Word],
   right: [Word],
@@ -290,6 +342,13 @@ fn gather(left: Profile, right: Profile) -> Evidence {
     )
   }
 
+  var misgivings = find_misgivings(left, right)
+  do_sizes_agree = left_sizes.is_empty()
+    and right_sizes.is_empty()
+    and clashes.is_empty()
+    and misgivings.is_empty()
+  if do_sizes_agree and find_hidden_threads(left, right) is some(spans) { misgivings.push(spans) }
+
   Evidence {
     has_lone_size_name: has_lone_size_name(left.words, of_left)
       or has_lone_size_name(right.words, of_right),
@@ -298,7 +357,7 @@ fn gather(left: Profile, right: Profile) -> Evidence {
     left: Side { partners: of_left, lone_sizes: left_sizes },
     right: Side { partners: of_right, lone_sizes: right_sizes },
     clashes,
-    misgivings: find_misgivings(left, right),
+    misgivings,
     renamed: find_renamed(left, right),
     part_number: agreement(left.part_number, right.part_number),
     maker: maker_agreement(left.maker, right.maker),
@@ -395,6 +454,24 @@ spec fn have_different_stray_threads(left: Profile, right: Profile) -> Bool {
   not a.is_empty() and not b.is_empty() and (has_own_thread(a, b) or has_own_thread(b, a))
 }
 
+spec fn gives_in_same_column(threads: [GivenSize], thread: GivenSize) -> Bool {
+  any own in threads {
+    own.span.column == thread.span.column and own.measure.amount == thread.measure.amount
+  }
+}
+
+// Whether a reassigned column gives a thread, and one record has M8, say, in a column where the
+// other doesn't, while the other has M10 in a column where the first doesn't.
+spec fn have_different_reassigned_threads(left: Profile, right: Profile) -> Bool {
+  (left.has_reassigned_thread or right.has_reassigned_thread) and any a in left.threads {
+    any b in right.threads {
+      a.measure.amount != b.measure.amount
+        and not gives_in_same_column(right.threads, a)
+        and not gives_in_same_column(left.threads, b)
+    }
+  }
+}
+
 spec fn bears_out(sizes: [GivenSize], others: [GivenSize]) -> Bool {
   every size in others {
     any own in sizes { own.measure.agrees_with(size.measure) }
@@ -456,6 +533,9 @@ pub fn compare(left: Profile, right: Profile) -> Comparison {
 
   // Nor do they if other columns give the threads.
   claim if have_different_stray_threads(left, right) { band(result.score) is not :sure }
+
+  // Nor if the clerk's naming of columns has made their descriptions agree.
+  claim if have_different_reassigned_threads(left, right) { band(result.score) is not :sure }
 
   // In a sure match, two cells under a heading that isn't recognized have each other's sizes.
   claim if band(result.score) is :sure { have_same_asides(left.asides, right.asides) }

@@ -745,7 +745,9 @@ test "naming a column doesn't make a sure match of M8 and M10" {
   expect first_score(catalog.parse("sku|name|Thread|Bin\n{left}\n{right}\n", headings)) == 85
 }
 
-test "nor does a name that gives both threads" {
+test "nor does a name that gives both threads, or a column that repeats their numbers" {
+  expect score_of("Bolt 8.8 M 8|grade 8, 10 pack", "Bolt 8.8 M 10|grade 8, 10 pack", "name|size")
+    == 85
   expect score_of("Hex bolt M8/M10|Zinc M8", "Hex bolt M8/M10|Zinc M10", "name|description") == 85
 }
 
@@ -789,4 +791,16 @@ test "no way of naming columns makes a sure match of an M8 bolt and an M10 bolt"
       expect is_outweighed or band(first_score(named)) is not :sure
     }
   }
+}
+
+test "true duplicates stay sure when columns are named, or their threads change columns" {
+  rows = each(
+    "A|Hex bolt zinc M8||M5\nB|Hex bolt zinc|M8|M5",
+    "HB-M8|Hex bolt zinc M8||\nB|Hex bolt zinc M8|M8|",
+    "M1001|Hex bolt zinc M8||M5\nM1002|Hex bolt zinc M8||",
+    "A|Cable 2 m 3 core||M5\nB|Cable 2 m 3 core||",
+  )
+  headings = Headings { part_number: "Teil", descriptions: ["Text", "Gewinde"] }
+  expect first_score(catalog.parse("Teil|Text|Gewinde|Bin\n{rows}\n", headings)) == 100
+  expect score_of("Thread adapter M8 M10|", "Thread adapter|M8 M10", "name|size") == 100
 }

@@ -368,6 +368,15 @@ fn possible_thread(pieces: [Piece], found: Found) -> Found? {
   if is_glued and has_length { read_thread(pieces, at - 1, at) } else { none }
 }
 
+// The metric threads among some measures, and those that their numbers may be.
+pub fn possible_threads(pieces: [Piece], all: [Found]) -> List<Found> {
+  all.filter_map(found => if found.measure.kind is :thread {
+    some(copy found)
+  } else {
+    possible_thread(pieces, found)
+  })
+}
+
 // The size that a plain number would be if its cell gave the heading's unit.
 fn under_heading(pieces: [Piece], found: Found, heading_unit: Str) -> Measure? {
   (kind, scale) = try unit_named(heading_unit)

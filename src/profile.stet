@@ -38,6 +38,9 @@ pub data Profile {
   asides: List<Aside> = [],
   // If `sizes` has no thread, the threads that any other column gives.
   stray_threads: List<GivenSize> = [],
+  // All that may be a thread in any column, and whether one is in a column that's reassigned.
+  threads: List<GivenSize> = [],
+  has_reassigned_thread: Bool = false,
   part_number: Text = "",
   maker: Text = "",
   maker_number: Text = "",
@@ -109,6 +112,10 @@ fn Profile.add_text(edit self, column: Size, heading: Column, cell: Str) {
   all = pieces.split(cell)
   found = measures.find_all(all, heading.unit)
   Wording { words: written, sizes, .. } = take read_wording(column, all, found)
+  for thread in measures.possible_threads(all, found) {
+    @threads.push(GivenSize(column, all, thread))
+  }
+
   earlier_count = @sizes.size
   for position, given in sizes {
     if is_detail { @details.push(given) }
@@ -184,6 +191,9 @@ pub fn Profile.new(parts: Catalog, record: Size) -> Profile {
     profile.words.retain(word => not words.is_typo(word.text, "steel"))
   }
 
+  profile.threads.extend(profile.stray_threads)
+  profile.has_reassigned_thread =
+    profile.threads.any(thread => parts.columns[thread.span.column].is_reassigned)
   thread_count = profile.wording.sizes.count(size => size.is_thread())
   if thread_count > 0 { profile.stray_threads = [] }
   if max(thread_count, profile.wording.sizes.size - thread_count) < 2 {
