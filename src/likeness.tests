@@ -804,3 +804,21 @@ test "true duplicates stay sure when columns are named, or their threads change 
   expect first_score(catalog.parse("Teil|Text|Gewinde|Bin\n{rows}\n", headings)) == 100
   expect score_of("Thread adapter M8 M10|", "Thread adapter|M8 M10", "name|size") == 100
 }
+
+test "maker's numbers whose digits are split differently hold a pair at 85" {
+  (left, right, expected) = each(
+    ("R1.5K", "R15K", 85),
+    ("1-11", "11-1", 85),
+    ("6204-2RS", "62042RS", 85),
+    ("0.986.452", "0 986 452", 100),
+    ("AB-12", "ab12", 100),
+  )
+  expect score_of("Resistor metal film|{left}", "Resistor metal film|{right}", "name|mpn")
+    == expected
+}
+
+test "such part numbers don't lift a pair above 85, or hold one back" {
+  (right, expected) = each(("Resistor metal film", 100), ("Resistor metal film axial", 85))
+  expect first_score(catalog.parse("sku|name\n1-11|Resistor metal film\n11-1|{right}\n"))
+    == expected
+}

@@ -89,3 +89,14 @@ test "plain numbers that differ under a heading with a unit are named with their
   explanation = explained("sku|name|Length mm\nA|Hex bolt zinc M8|40\nB|Hex bolt zinc M8|60\n")
   expect explanation.reasons[0].text == "Different sizes under Length mm: 40 vs 60"
 }
+
+test "numbers whose digits are split differently are both shown, and aren't called the same" {
+  explanation = explained(
+    "sku|name|mpn|Mfr PN\n1-11|Resistor metal film|R1.5K|\n11-1|Resistor metal film|n/a|R15K\n"
+  )
+  expect explanation.reasons.map(reason => reason.text) == [
+    "Maker's numbers with their digits split differently: R1.5K vs R15K",
+    "Part numbers with their digits split differently: 1-11 vs 11-1",
+    "Same words: resistor, metal, film",
+  ]
+}
