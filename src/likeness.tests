@@ -822,3 +822,39 @@ test "such part numbers don't lift a pair above 85, or hold one back" {
   expect first_score(catalog.parse("sku|name\n1-11|Resistor metal film\n11-1|{right}\n"))
     == expected
 }
+
+const gaps = ["", "-", ".", " ", "/", " - ", "\u{a0}", "\u{2013}", "\u{2212}", "．"]
+
+// Writes AB1203C with a drawn gap before each character, and says which of its digits are parted.
+fn punctuated(drawn: [u8?; 7]) -> (Text, List<Bool>) {
+  chosen = drawn.map(gap => gaps[(gap else 0) % gaps.size])
+  text = List.filled_by(7, at => "{chosen[at]}{"AB1203C"[at..at + 1]}").join("")
+  (text, chosen[3..6].map(gap => gap != ""))
+}
+
+test "two numbers are shared just if their digits are split alike, however they're punctuated" (
+  first: [u8?; 7],
+  second: [u8?; 7],
+) {
+  ((a, a_splits), (b, b_splits)) = (punctuated(first), punctuated(second))
+  zero = each(0x30, 0x660)
+  (left, right) = (in_digits(a, zero), in_digits(b.lower_ascii(), zero))
+  for name in [
+    "Relay SPDT 24V coil",
+    "Relay SPDT 24V",
+    "Relay DPDT 24V coil",
+    "Realy SPDT 24V coil",
+    "Relay 12V",
+    "Valve",
+  ] {
+    with_numbers = "sku|name\n<|Relay SPDT 24V coil\n>|{name}\n"
+    [given, shared, apart] = [(left[..], right[..]), ("X", "X"), ("X", "Y")].map(
+      ((one, other)) => first_score(
+        catalog.parse(with_numbers.replace("<", one).replace(">", other))
+      )
+    ) else panic("there are three scores")
+    expect given == if a_splits == b_splits { shared } else { max(apart, min(shared, 85)) }
+    expect score_of("Relay SPDT 24V coil|{left}", "{name}|{right}", "name|mpn")
+      == if a_splits == b_splits { shared } else { min(shared, 85) }
+  }
+}
