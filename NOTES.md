@@ -3,7 +3,6 @@
 ## Open questions
 - Should a review carry over to a newer export of the same catalog? For now it doesn't. A decision was made about the records as they stood, so a changed file needs a new review.
 - Should plain numbers that trade places count under a heading that isn't recognized? For now they don't, although rule 7 would ask it of "ID 10 length 12" under Long Description. Plain numbers there are meant to change nothing, and "aisle 3 shelf 4" looks just the same. Naming the column with --description has them compared.
-- Should punctuation inside a part number or maker's number count? For now it doesn't, so that 0.986.452 is 0 986 452. But R1.5K then shares its number with R15K, and 1-11 with 11-1, which can make a sure match.
 - May a guess make a sure match when one word is known and the other is a real word too? For now it may, so "Steel pin 10 mm" scores 93 with "Steel pinion 10 mm". Likewise the maker GE counts as Genie, as SKF does as SKF GmbH. The alternative is to hold both at 85, with true abbreviations.
 - Should a stray carriage return in an unquoted cell be refused? For now it's read as a space, and is one in the clean copy.
 
@@ -33,6 +32,7 @@
 - A thread that both descriptions give outweighs those in part numbers, or in different unrecognized columns. It doesn't if my naming has changed the role of any column that gives a thread. Then a pair scores at most 85 if one record has M8, say, in a column where the other doesn't, and the other has M10 in a column where the first doesn't. So does a pair whose descriptions give both, as "Bolt M8/M10" does.
 - M 8, M-8 and 4xM8 give the thread M8. So do "8.8 M 8" and HBM8X40, but those are guesses, and can only cast doubt.
 - Digits count in any script or width, and so do signs such as ⅓ and ㎜. The ² of mm² doesn't.
+- In a part number or maker's number, any punctuation or space is as good as another, even an en dash or a no-break space. Maker's numbers that are split differently hold a pair at 85 even if it shares a part number.
 - ° and % are units, but a percentage changes nothing under a heading that isn't recognized. mΩ and MΩ differ, and MOHM could be either.
 - Words such as type, size and with count for nothing in a score, but keep their places around numbers as other words do.
 - A comma ends a thread, as in M8,40, except in small ones such as M2,5. The number after grade, class, sch, DIN, ISO or AISI stands alone, so "sch 40 1/2" is 40 and 1/2, while "304 1/2" is 304½.

@@ -2,7 +2,7 @@
 part proofs/likeness
 
 import ./measures { Measure }
-import ./profile { Aside, Dimension, GivenSize, Profile, Span, Word, Wording }
+import ./profile { Aside, Dimension, GivenSize, Identifier, Profile, Span, Word, Wording }
 import ./trades { Trades }
 import ./words
 
@@ -24,6 +24,7 @@ pub data Partner { at: Size, guess: words.Guess? = none }
 pub data Side { partners: List<Partner?>, lone_sizes: List<GivenSize> }
 
 // Two makers are `alike` if one's name is guessed to be a typo or an abbreviation of the other's.
+// Two numbers are if they differ only in where their digits are split.
 pub type Agreement = same | alike | different | unknown
 
 pub data Evidence {
@@ -315,6 +316,11 @@ fn agreement(a: Str, b: Str) -> Agreement {
   if a.is_empty() or b.is_empty() { :unknown } else if a == b { :same } else { :different }
 }
 
+fn number_agreement(a: Identifier, b: Identifier) -> Agreement {
+  plain = agreement(a.plain, b.plain)
+  if plain is :same and a.splits != b.splits { :alike } else { plain }
+}
+
 // One maker has many spellings, such as "SKF" and "SKF GmbH".
 fn maker_agreement(a: Str, b: Str) -> Agreement {
   exact = agreement(a, b)
@@ -359,15 +365,20 @@ fn gather(left: Profile, right: Profile) -> Evidence {
     clashes,
     misgivings,
     renamed: find_renamed(left, right),
-    part_number: agreement(left.part_number, right.part_number),
+    part_number: number_agreement(left.part_number, right.part_number),
     maker: maker_agreement(left.maker, right.maker),
-    maker_number: agreement(left.maker_number, right.maker_number),
+    maker_number: number_agreement(left.maker_number, right.maker_number),
   }
 }
 
 // Whether a number ties the records together. Two makers may use the same one by chance.
 pub fn Evidence.has_shared_number(self) -> Bool {
   @part_number is :same or (@maker_number is :same and @maker is not :different)
+}
+
+// Whether one would, if it didn't matter where its digits are split.
+fn Evidence.may_share_number(self) -> Bool {
+  @part_number is :same | :alike or (@maker_number is :same | :alike and @maker is not :different)
 }
 
 fn Evidence.is_contradictory(self) -> Bool { not @clashes.is_empty() or not @rivals.is_empty() }
@@ -399,19 +410,18 @@ pub fn is_vague(left: Profile, right: Profile) -> Bool {
 }
 
 // The share of both records' words and sizes that have a match, adjusted for makers and numbers.
-fn resemblance(evidence: Evidence, left: Profile, right: Profile) -> Score {
+fn resemblance(evidence: Evidence, left: Profile, right: Profile, is_tied: Bool) -> Score {
   terms = term_count(left) + term_count(right)
   matched = matched_points(evidence.left, left) + matched_points(evidence.right, right)
   var points = if terms == 0 { 0 } else { matched / terms }
-  if evidence.has_shared_number() { points += (100 - points) * 7 / 10 }
+  if is_tied { points += (100 - points) * 7 / 10 }
   if evidence.maker is :different { points = points * 85 / 100 }
   if evidence.maker_number is :different { points = points * 75 / 100 }
   points
 }
 
 // The most that a pair can score, however alike it is otherwise. The first case that fits applies.
-fn ceiling(evidence: Evidence, is_vague_pair: Bool) -> Score {
-  is_tied = evidence.has_shared_number()
+fn ceiling(evidence: Evidence, is_vague_pair: Bool, is_tied: Bool) -> Score {
   if evidence.is_contradictory() {
     // A shared number keeps such a pair in the queue, since one record may have a mistake in it.
     if is_tied { 55 } else { 45 }
@@ -429,15 +439,24 @@ fn ceiling(evidence: Evidence, is_vague_pair: Bool) -> Score {
     85
   } else if evidence.renamed is not none or evidence.has_lone_size_name {
     85
+  } else if evidence.maker_number is :alike {
+    85
   } else if is_tied {
     100
   } else if evidence.left.has_lone_word() or evidence.right.has_lone_word() {
     85
-  } else if not evidence.blind_guesses.is_empty() or evidence.maker is :alike {
+  } else if not evidence.blind_guesses.is_empty() or evidence.maker is :alike | :different {
     85
   } else {
     100
   }
+}
+
+fn weigh(evidence: Evidence, left: Profile, right: Profile, is_tied: Bool) -> Score {
+  min(
+    resemblance(evidence, left, right, is_tied),
+    ceiling(evidence, is_vague(left, right), is_tied),
+  )
 }
 
 // Whether `sizes` has a metric thread that `others` doesn't.
@@ -488,9 +507,12 @@ spec fn have_same_asides(left: [Aside], right: [Aside]) -> Bool {
   }
 }
 
+spec fn is_shared(a: Identifier, b: Identifier) -> Bool {
+  a.plain != "" and a.plain == b.plain and a.splits == b.splits
+}
+
 spec fn share_a_number(left: Profile, right: Profile) -> Bool {
-  (left.part_number != "" and left.part_number == right.part_number)
-    or (left.maker_number != "" and left.maker_number == right.maker_number)
+  is_shared(left.part_number, right.part_number) or is_shared(left.maker_number, right.maker_number)
 }
 
 // Whether the word at `at` is spelled out in `others`: as it is, as two words, or with its neighbor
@@ -565,10 +587,21 @@ pub fn compare(left: Profile, right: Profile) -> Comparison {
       and (left.maker.starts_with(right.maker) or right.maker.starts_with(left.maker))
   }
 
+  // The maker's numbers R1.5K and R15K hold a pair at 85, even with a shared part number.
+  claim if left.maker_number.plain != "" and left.maker_number.plain == right.maker_number.plain {
+    left.maker_number.splits == right.maker_number.splits or result.score <= 85
+  }
+
   var evidence = gather(left, right)
   respelled = respellings(left.words, right.words, evidence.left.partners)
   proof trades.rule_prevents_trades(left.wording, right.wording, respelled)
   evidence.trades = trades.find(left.wording, right.wording, respelled)
-  score = min(resemblance(evidence, left, right), ceiling(evidence, is_vague(left, right)))
+  var score = weigh(evidence, left, right, is_tied: evidence.has_shared_number())
+
+  // 6204-2RS may well be 62042RS, so that counts as a shared number, short of making a pair sure.
+  if evidence.may_share_number() {
+    score = max(score, min(weigh(evidence, left, right, is_tied: true), 85))
+  }
+
   Comparison { evidence, score }
 }

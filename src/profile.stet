@@ -1,4 +1,6 @@
 // What the ranking knows about one record.
+import text_search
+import unicode
 import ./catalog { Catalog, Column, plain_spelling }
 import ./measures { Found, Measure }
 import ./pieces { Piece }
@@ -26,6 +28,10 @@ pub data Wording {
 // runs from the first of them to the last.
 pub data Aside { span: Span, wording: Wording }
 
+// A part number or a maker's number. `splits` says where in `plain` two digits had punctuation or
+// space between them, which tells R1.5K from R15K.
+pub data Identifier { plain: Text = "", splits: List<Size> = [], column: Size = 0 }
+
 // The last three are spelled plainly, and are empty if the record doesn't give them.
 pub data Profile {
   words: List<Word> = [],
@@ -41,17 +47,40 @@ pub data Profile {
   // All that may be a thread in any column, and whether one is in a column that's reassigned.
   threads: List<GivenSize> = [],
   has_reassigned_thread: Bool = false,
-  part_number: Text = "",
+  part_number: Identifier = Identifier {},
   maker: Text = "",
-  maker_number: Text = "",
+  maker_number: Identifier = Identifier {},
 }
 
 // What people type in a cell that they can't fill in. Two of these don't make a match.
 const placeholders = ["na", "none", "null", "unknown", "tbd", "generic", "various", "0"]
 
-fn identifier(cell: Str) -> Text {
+fn maker_name(cell: Str) -> Text {
   plain = plain_spelling(cell)
   if placeholders.has(plain) { "" } else { plain }
+}
+
+const minus_sign = '\u{2212}'
+
+fn is_separator(char: Char) -> Bool {
+  if Int(char) < 128 { return char is not 'a'..='z' | '0'..='9' }
+  unicode.category(char).label.starts_with("P") or char == minus_sign or "{char}".is_blank()
+}
+
+fn Identifier.new(column: Size, cell: Str) -> Identifier {
+  var plain = "", splits = List<Size>(), ends_in_digit = false, is_parted = false
+  for char in text_search.fold(cell).chars {
+    if is_separator(char) {
+      is_parted = true
+      continue
+    }
+
+    if ends_in_digit and is_parted and unicode.is_digit(char) { splits.push(plain.size) }
+    plain.push_char(char)
+    (ends_in_digit, is_parted) = (unicode.is_digit(char), false)
+  }
+
+  if placeholders.has(plain) { Identifier {} } else { Identifier { plain, splits, column } }
 }
 
 fn GivenSize.new(column: Size, all: [Piece], found: Found) -> GivenSize {
@@ -173,10 +202,10 @@ pub fn Profile.new(parts: Catalog, record: Size) -> Profile {
     cell = parts.cell(record, at)
     match column.role {
       :description | :detail => profile.add_text(at, column, cell)
-      :part_number => profile.part_number = identifier(cell)
-      :maker => if profile.maker.is_empty() { profile.maker = identifier(cell) }
-      :maker_number => if profile.maker_number.is_empty() {
-        profile.maker_number = identifier(cell)
+      :part_number => profile.part_number = Identifier(at, cell)
+      :maker => if profile.maker.is_empty() { profile.maker = maker_name(cell) }
+      :maker_number => if profile.maker_number.plain.is_empty() {
+        profile.maker_number = Identifier(at, cell)
       }
       :other => profile.add_aside(at, column, cell)
     }
@@ -211,5 +240,6 @@ test "a record's words and sizes come from its description and its details" {
   expect profile.words.map(word => word.text) == ["bolt", "hex", "stainless"]
   expect profile.sizes.map(size => size.measure.number) == ["8", "40"]
   expect profile.sizes[1].span == Span { column: 1, start: 10, end: 12 }
-  expect (profile.part_number, profile.maker, profile.maker_number) == ("a1", "", "hb840")
+  expect (profile.part_number.plain, profile.maker, profile.maker_number.plain)
+    == ("a1", "", "hb840")
 }

@@ -22,8 +22,8 @@ const records_per_batch = 512
 
 fn number_keys_of(record: Profile) -> List<Text> {
   var keys = List<Text>()
-  if not record.part_number.is_empty() { keys.push("part {record.part_number}") }
-  if not record.maker_number.is_empty() { keys.push("maker {record.maker_number}") }
+  if record.part_number.plain != "" { keys.push("part {record.part_number.plain}") }
+  if record.maker_number.plain != "" { keys.push("maker {record.maker_number.plain}") }
   keys
 }
 

@@ -2,7 +2,7 @@
 import ./catalog { Catalog }
 import ./likeness { Agreement, Evidence, Side }
 import ./pair { Pair }
-import ./profile { Profile, Span }
+import ./profile { Identifier, Profile, Span }
 import ./trades { Trades }
 
 // `alike` is a match that was guessed, and `lone` is something that only one record says.
@@ -18,6 +18,8 @@ pub data Explanation { reasons: List<Reason>, left_marks: List<Mark>, right_mark
 data Half { cells: [Text], profile: read Profile, side: read Side }
 
 fn Half.quote(self, span: Span) -> Str { @cells[span.column][span.start..span.end] }
+
+fn Half.written(self, number: Identifier) -> Str { @cells[number.column].trim() }
 
 fn Half.words_at(self, span: Span) -> List<Text> {
   @profile.words.filter(word => word.span == span).map(word => word.text)
@@ -114,7 +116,20 @@ fn Explanation.add_doubts(edit self, evidence: Evidence, left: Half, right: Half
   }
 }
 
-fn Explanation.add_identifiers(edit self, evidence: Evidence) {
+fn Explanation.add_splits(edit self, what: Str, a: Str, b: Str) {
+  @add_list(:lone, "{what} with their digits split differently", ["{a} vs {b}"])
+}
+
+fn Explanation.add_identifiers(edit self, evidence: Evidence, left: Half, right: Half) {
+  (a, b) = (left.profile, right.profile)
+  if evidence.maker_number is :alike {
+    @add_splits("Maker's numbers", left.written(a.maker_number), right.written(b.maker_number))
+  }
+
+  if evidence.part_number is :alike {
+    @add_splits("Part numbers", left.written(a.part_number), right.written(b.part_number))
+  }
+
   findings: [(Agreement, Str); 2] = [
     (evidence.maker, "maker"),
     (evidence.maker_number, "maker's number"),
@@ -200,7 +215,7 @@ pub fn explain(parts: Catalog, profiles: [Profile], pair: Pair, evidence: Eviden
   }
 
   explanation.add_matches(left, right)
-  explanation.add_identifiers(evidence)
+  explanation.add_identifiers(evidence, left, right)
   explanation.reasons.sort_by_int(reason => match reason.tone {
     :clashes => 0
     :lone => 1
