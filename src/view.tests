@@ -249,3 +249,16 @@ test "postponing an accepted pair leaves it merged, and is no step to undo" {
   expect screen.contains("3 records → 2 parts") and screen.contains("A and B are still accepted.")
   expect screen_after(same_nuts, "{keys}u").contains("3 records → 3 parts")
 }
+
+const end_key = "\x1b[F"
+const page_down = "\x1b[6~"
+
+test "the ends of two long notes can be read, on the pair and in its cluster" {
+  note = "Supplied in boxes for general use in the workshop and on site. ".repeat(10)
+  text = "sku,name,Notes\nA,Hex nut M8 zinc,{note}Right hand.\nB,Hex nut M8 zinc,{note}Left hand.\n"
+  on_notes = "{each("", "yc\r")}{down}{down}"
+  screen = screen_after(text, "{on_notes}v{end_key}")
+  expect screen.contains("Right") and screen.contains("Left") and screen.count("hand.") == 2
+  expect screen_after(text, on_notes).contains("v\u{a0}view")
+  expect screen_after(text, "{on_notes}v{end_key}\x1b") == screen_after(text, on_notes)
+}
