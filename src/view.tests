@@ -262,3 +262,52 @@ test "the ends of two long notes can be read, on the pair and in its cluster" {
   expect screen_after(text, on_notes).contains("v\u{a0}view")
   expect screen_after(text, "{on_notes}v{end_key}\x1b") == screen_after(text, on_notes)
 }
+
+type WordCount = Int where 1 <= it <= 150
+type Room = Int where 0 <= it <= 30
+
+table Gap    | text: Str {
+  space      | " "
+  line_break | "\n"
+  nothing    | ""
+}
+
+// Characters that are all different, so each can be looked for wherever a line breaks.
+fn ideographs(record: Size, count: WordCount) -> List<Char> {
+  List.filled_by(
+    count,
+    at => Char.of(u32(0x4e00 + 200 * record + at)) else panic("it's an ideograph"),
+  )
+}
+
+test "all of any value comes into view by scrolling, and reading it changes nothing" (
+  values: [(WordCount, Gap); 3],
+  room: (Room, Room),
+  is_by_page: Bool,
+) {
+  var text = "sku,name,Notes\n", unseen = List<Char>()
+  for record, (count, gap) in values {
+    marks = ideographs(record, count)
+    text.add("N{record},Wing nut M8,\"{marks.map(mark => "note{mark}").join(gap.text)}\"\n")
+    unseen.append(marks)
+  }
+
+  // On the last pair, the note that survives is from the third record of the cluster.
+  opening = each("yyl{end_key}\r", "yyc\r")
+  var state = app_of(text), session = ui.Session.new((50 + room.0, 12 + room.1), look.theme)
+  session.send_keys("{opening}{down}{down}", uses_alt: false)
+  _ = render(edit session, edit state)
+  before = copy state.desk
+  session.send_keys("v", uses_alt: false)
+  var last = ""
+  loop {
+    screen = render(edit session, edit state).text()
+    if screen == last { break }
+    unseen.retain(mark => not screen.contains("{mark}"))
+    last = screen
+    session.send_keys(if is_by_page { page_down } else { down }, uses_alt: false)
+  }
+
+  expect unseen.is_empty()
+  expect state.desk.decisions == before.decisions and state.desk.focus == before.focus
+}
