@@ -4,7 +4,8 @@ import ./merge { Cluster }
 import ./ranking { Candidate }
 import ./review { Pick }
 
-pub type Screen = pair | queue | clusters | cluster
+// `pair_field` and `cluster_field` show just the selected field, however long its values are.
+pub type Screen = pair | pair_field | queue | clusters | cluster | cluster_field
 
 pub data App {
   desk: Desk,
@@ -14,7 +15,7 @@ pub data App {
   // The pairs on the queue screen, and the selected one.
   listed: List<Candidate> = [],
   row: Size = 0,
-  // The clusters on the two cluster screens, and the selected one.
+  // The clusters on the cluster screens, and the selected one.
   clusters: List<Cluster> = [],
   cluster: Size = 0,
   // The selected field of a pair or a cluster.
@@ -30,7 +31,7 @@ pub fn App.go_to_pair(edit self) { @screen = :pair }
 
 // From a cluster, this lists just the pairs inside it, which is how a record is split off.
 pub fn App.go_to_queue(edit self) {
-  @listed = if @screen is :cluster {
+  @listed = if @screen is :cluster | :cluster_field {
     members = Set.of(@clusters[@cluster].members)
     @desk.queue.filter(
       candidate => members.has(candidate.pair.first) and members.has(candidate.pair.second)
@@ -68,5 +69,5 @@ pub fn App.pick_in_cluster(edit self, pick: Pick) {
 pub fn App.undo(edit self) {
   is_pick = @desk.decisions.steps.last() is some(:pick(_))
   @desk.undo()
-  if is_pick and @screen is :cluster { @list_clusters() } else { @go_to_pair() }
+  if is_pick and @screen is :cluster | :cluster_field { @list_clusters() } else { @go_to_pair() }
 }

@@ -113,3 +113,14 @@ pub fn show_cluster(edit state: App) {
     }
   }
 }
+
+// Shows the selected field alone, so that its values can be scrolled through without picking one.
+pub fn show_field(state: App) {
+  (cluster, column) = (state.clusters[state.cluster], state.field)
+  values = choices(state.desk, cluster, column)
+  ui.panel(state.desk.parts.columns[column].name, height: :fill, () => {
+    ui.scroll_list("whole values", values.size, at => {
+      choice_row(state.desk, values[at], column, values[at].has(cluster.sources[column]))
+    })
+  })
+}

@@ -75,17 +75,20 @@ fn field_row(work: Desk, focus: Focus, column: Size, is_selected: Bool, name_wid
   }
 }
 
-// Returns the selected field.
-fn fields(work: Desk, focus: Focus, selected: Size) -> Size {
-  widest = work.parts.columns.map(column => unicode.display_width(column.name)).max() else 0
-  name_width = min(widest, max_name_width)
+fn headings(work: Desk, focus: Focus, name_width: Size) {
   ui.row(gap: 1, style: look.muted, () => {
     ui.label("", width: :fixed(name_width + 4))
     ui.label(heading(work, focus, focus.pair.first), width: :fill)
     ui.label("", width: :fixed(3))
     ui.label(heading(work, focus, focus.pair.second), width: :fill)
   })
+}
 
+// Returns the selected field.
+fn fields(work: Desk, focus: Focus, selected: Size) -> Size {
+  widest = work.parts.columns.map(column => unicode.display_width(column.name)).max() else 0
+  name_width = min(widest, max_name_width)
+  headings(work, focus, name_width)
   ui.list("fields", work.parts.columns.size, selected, column => {
     field_row(work, focus, column, column == selected, name_width)
   })
@@ -144,4 +147,16 @@ pub fn show(edit state: App, now: Moment) {
   if ui.is_pressed(:char('y')) { state.desk.answer(:same, now) }
   if ui.is_pressed(:char('n')) { state.desk.answer(:different, now) }
   if ui.is_pressed(:char('p')) { state.desk.answer(:later, now) }
+}
+
+// Shows the selected field alone, so that its values can be scrolled through.
+pub fn show_field(state: App) {
+  focus = state.desk.focus else return
+  ui.panel(state.desk.parts.columns[state.field].name, height: :fill, () => {
+    headings(state.desk, focus, name_width: 0)
+    ui.scroll(
+      "whole field",
+      () => field_row(state.desk, focus, state.field, is_selected: false, name_width: 0),
+    )
+  })
 }

@@ -54,6 +54,7 @@ fn status_line(state: App) {
 }
 
 fn show_pair(edit state: App, now: Moment) {
+  var last_row = List<(Str, Str)>()
   if state.desk.focus is none {
     finished(state)
     status_line(state)
@@ -67,15 +68,18 @@ fn show_pair(edit state: App, now: Moment) {
       ("↑↓", "field"),
       ("←→", "keep left or right value"),
     ])
+    last_row.push(("v", "view in full"))
+    if ui.is_pressed(:char('v')) { state.screen = :pair_field }
   }
 
-  look.keys([
+  last_row.extend([
     ("u", "undo"),
     ("l", "list pairs"),
     ("c", "clusters"),
     ("s", "save a clean copy"),
     ("q", "quit"),
   ])
+  look.keys(last_row)
 }
 
 fn show_queue(edit state: App) {
@@ -98,11 +102,28 @@ fn show_cluster(edit state: App) {
   look.keys([
     ("↑↓", "field"),
     ("←→", "keep another value"),
+    ("v", "view in full"),
     ("u", "undo"),
     ("l", "its pairs, to split it"),
     ("Esc", "back"),
   ])
+  if ui.is_pressed(:char('v')) { state.screen = :cluster_field }
   if ui.is_pressed(:escape) { state.screen = :clusters }
+}
+
+fn show_field(edit state: App) {
+  is_pair = state.screen is :pair_field
+  if is_pair { pair_screen.show_field(state) } else { cluster_screen.show_field(state) }
+  status_line(state)
+  look.keys([
+    ("↑↓", "scroll"),
+    ("PgUp PgDn", "page"),
+    ("Home End", "top or bottom"),
+    ("Esc", "back"),
+  ])
+  if ui.is_pressed(:escape) {
+    state.screen = if is_pair { :pair } else { :cluster }
+  }
 }
 
 // This runs again after every key, so the state changes only inside a handler.
@@ -119,6 +140,7 @@ pub fn show(edit state: App, now: Moment) {
     :queue => show_queue(edit state)
     :clusters => show_clusters(edit state)
     :cluster => show_cluster(edit state)
+    :pair_field | :cluster_field => show_field(edit state)
   }
 
   if ui.is_pressed(:char('u')) { state.undo() }

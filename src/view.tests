@@ -116,7 +116,7 @@ test "whatever is pressed, a cluster is shown as it would be saved" (
     _ = render(edit session, edit state)
 
     saved = merge.clusters(state.desk.parts, state.desk.decisions)
-    if state.screen is :cluster { expect saved.has(state.clusters[state.cluster]) }
+    if state.screen is :cluster | :cluster_field { expect saved.has(state.clusters[state.cluster]) }
     if state.desk.focus is some(focus) {
       var accepted = copy state.desk
       accepted.answer(:same, Moment.epoch())
