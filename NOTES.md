@@ -1,10 +1,7 @@
 # Notes
 
 ## Open questions
-- Should a review carry over to a newer export of the same catalog? For now it doesn't. A decision was made about the records as they stood, so a changed file needs a new review.
-- Should plain numbers that trade places count under a heading that isn't recognized? For now they don't, although rule 7 would ask it of "ID 10 length 12" under Long Description. Plain numbers there are meant to change nothing, and "aisle 3 shelf 4" looks just the same. Naming the column with --description has them compared.
-- May a guess make a sure match when one word is known and the other is a real word too? For now it may, so "Steel pin 10 mm" scores 93 with "Steel pinion 10 mm". Likewise the maker GE counts as Genie, as SKF does as SKF GmbH. The alternative is to hold both at 85, with true abbreviations.
-- Should a stray carriage return in an unquoted cell be refused? For now it's read as a space, and is one in the clean copy.
+- Should a thread in the description outweigh those in the part numbers? For now it does, so that two of "Hex bolt M8" numbered M3 and M4 are sure. But then so are two of "Bolt, M6 hole" numbered HB-M8 and HB-M10, which rule 3 wouldn't allow. If I had to name the description column, both pairs score 85, since no naming may make such a pair sure.
 
 ## Rules that must always hold
 1. Two records that I've called different never end up in one cluster. If an answer would do that, I'm shown the conflict, and nothing changes until I settle it.
@@ -13,7 +10,7 @@
 4. No part gets lost. Every old part number leads to a row of the clean catalog, and each value in that row comes from a record of its cluster: the one that I picked, if I picked one.
 5. When I come back, my review is as I left it, and undo takes back exactly my last step.
 6. My original file is never changed.
-7. Records whose numbers have traded meanings never look like a sure match.
+7. Records whose numbers have traded meanings, in the columns that are compared, never look like a sure match.
 8. The ranking sees past abbreviations, typos and word order.
 9. Postponing never changes an accepted or rejected answer, or any cluster.
 10. Resuming with no columns named gives the same scores, clean catalog and map as when I stopped.
@@ -43,6 +40,6 @@
 - If I later give --description the column that I'd given --number, the part numbers move to a recognized column that I haven't named, and I'm told which. With no such column, the command is refused. So is one that leaves no description.
 - A clean copy can be saved at any time. Pairs that aren't decided stay unmerged.
 - Records may share a part number or lack one. Where two with one number are named together, as in a conflict, their lines are given too. The map gives each one's original line and clean row, and saving says how many numbers are still on several rows.
-- The CSV files keep the original's separator, line endings and cells exactly, so a cell that starts with = isn't escaped. If the original mixes line endings, the heading row's is used. A stray carriage return outside quotes is read as a space, or dropped at the end of a line.
+- The CSV files keep the original's separator, line endings and cells exactly, so a cell that starts with = isn't escaped. If the original mixes line endings, the heading row's is used.
 - A file that isn't UTF-8, or has a row with the wrong number of cells, is refused. So is a folder that another copy of the program is using, or whose review is damaged.
 - If the review can't be saved, the screen says so and it's tried again. If it still can't at the end, the program says so and exits with 1.
