@@ -269,6 +269,7 @@ pub fn find(left: Wording, right: Wording, respellings: [(Str, Str)] = []) -> Tr
     if is_shared_word(left, right, respellings, at) { word_links.has(at) }
   }
 
+  // These tie the summaries that the code compares to the records that the rule is about.
   prove are_words_of(shared_words, word_links, left, right)
   prove every at, link in size_links { is_size_of(sizes[at], link, left, right, shared_words) }
 
