@@ -26,7 +26,7 @@
 - Under a heading that isn't recognized, an inch thread such as 1/4-20, #10-32 or 1/2 NPT counts as a thread, and two cells differ if either has a size that the other lacks, as M8x1 and M8 do.
 - A unit that ends such a heading may have a point or a power after it, as in (in.) or mm². It goes to fractions too, but not to a thread or a number after #.
 - If no description or size column gives a thread, those in all other columns count, part numbers included. If both records give some, the pair then scores at most 85 unless they're all the same, even beside a blank cell. In a part number, M with three digits or more is only a serial number.
-- A thread that both descriptions give outweighs those in part numbers, or in different unrecognized columns. It doesn't if my naming has changed the role of any column that gives a thread. Then a pair scores at most 85 if one record has M8, say, in a column where the other doesn't, and the other has M10 in a column where the first doesn't. So does a pair whose descriptions give both, as "Bolt M8/M10" does.
+- A thread that both descriptions give outweighs those in part numbers, or in different unrecognized columns. It doesn't if my naming has changed the role of any column that gives a thread. Then a pair scores at most 85 if one record has M8, say, in a column where the other doesn't, and the other has M10 in a column where the first doesn't. With no naming, the same goes for two of "Bolt M8/M10" whose other cells each choose a different one.
 - M 8, M-8 and 4xM8 give the thread M8. So do "8.8 M 8" and HBM8X40, but those are guesses, and can only cast doubt.
 - Digits count in any script or width, and so do signs such as ⅓ and ㎜. The ² of mm² doesn't.
 - In a part number or maker's number, any punctuation or space is as good as another, even an en dash or a no-break space. Maker's numbers that are split differently hold a pair at 85 even if it shares a part number.
