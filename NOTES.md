@@ -1,7 +1,7 @@
 # Notes
 
 ## Open questions
-- Should a thread in the description outweigh those in the part numbers? For now it does, so that two of "Hex bolt M8" numbered M3 and M4 are sure. But then so are two of "Bolt, M6 hole" numbered HB-M8 and HB-M10, which rule 3 wouldn't allow. If I had to name the description column, both pairs score 85, since no naming may make such a pair sure.
+- Should a pair that's to be asked again still be asked once other answers have joined its records? For now it isn't, like any joined pair. It keeps its note in the list of pairs, and each later carrying over counts it under "to ask again" until I open it and answer.
 
 ## Rules that must always hold
 1. Two records that I've called different never end up in one cluster. If an answer would do that, I'm shown the conflict, and nothing changes until I settle it.
@@ -14,6 +14,9 @@
 8. The ranking sees past abbreviations, typos and word order.
 9. Postponing never changes an accepted or rejected answer, or any cluster.
 10. Resuming with no columns named gives the same scores, clean catalog and map as when I stopped.
+11. Carrying over never merges two records unless the earlier review had them merged and neither has changed.
+12. No answer vanishes unseen: each is carried, asked again or listed as dropped.
+13. Carrying over never changes the earlier review or either catalog.
 
 ## Other rules
 - Unless I pick, the description with the most characters survives, and in any other column the earliest value that isn't blank. A blank part number can't be picked. A cell of no-break or zero-width spaces is blank too.
@@ -26,7 +29,8 @@
 - Under a heading that isn't recognized, an inch thread such as 1/4-20, #10-32 or 1/2 NPT counts as a thread, and two cells differ if either has a size that the other lacks, as M8x1 and M8 do.
 - A unit that ends such a heading may have a point or a power after it, as in (in.) or mm². It goes to fractions too, but not to a thread or a number after #.
 - If no description or size column gives a thread, those in all other columns count, part numbers included. If both records give some, the pair then scores at most 85 unless they're all the same, even beside a blank cell. In a part number, M with three digits or more is only a serial number.
-- A thread that both descriptions give outweighs those in part numbers, or in different unrecognized columns. It doesn't if my naming has changed the role of any column that gives a thread. Then a pair scores at most 85 if one record has M8, say, in a column where the other doesn't, and the other has M10 in a column where the first doesn't. With no naming, the same goes for two of "Bolt M8/M10" whose other cells each choose a different one.
+- If both part numbers give threads, and either has one that the other lacks, the pair scores at most 85 whatever the descriptions say. That leaves out a part number that's only M and digits, as M3 and m3 are, and M-3 and M2.5 aren't.
+- Otherwise a thread that both descriptions give outweighs those in part numbers, or in different unrecognized columns. It doesn't if my naming has changed the role of any column that gives a thread. Then a pair scores at most 85 if one record has M8, say, in a column where the other doesn't, and the other has M10 in a column where the first doesn't. With no naming, the same goes for two of "Bolt M8/M10" whose other cells each choose a different one.
 - M 8, M-8 and 4xM8 give the thread M8. So do "8.8 M 8" and HBM8X40, but those are guesses, and can only cast doubt.
 - Digits count in any script or width, and so do signs such as ⅓ and ㎜. The ² of mm² doesn't.
 - In a part number or maker's number, any punctuation or space is as good as another, even an en dash or a no-break space. Maker's numbers that are split differently hold a pair at 85 even if it shares a part number.
@@ -43,3 +47,10 @@
 - The CSV files keep the original's separator, line endings and cells exactly, so a cell that starts with = isn't escaped. If the original mixes line endings, the heading row's is used.
 - A file that isn't UTF-8, or has a row with the wrong number of cells, is refused. So is a folder that another copy of the program is using, or whose review is damaged.
 - If the review can't be saved, the screen says so and it's tried again. If it still can't at the end, the program says so and exits with 1.
+- In carrying over, equal headings are matched first, and then those that differ only in case, spaces or punctuation. Repeated headings are matched in order. "Length (mm)" and "Length (in)" are different columns. The part numbers may be under another heading than before.
+- A cell that isn't compared has changed if it gains or loses a thread or a size with a unit, or if its old and new values would cast doubt on a pair. So 40 mm may become 4 cm.
+- A pair that's still to be asked again counts as such in the next carrying over, even if its records have changed back, or as dropped if one isn't found. Its screen shows every change since I accepted it. If I've postponed it, that's an answer of its own, and is counted too.
+- A pick that counted is carried even if the answer that it came with isn't. A postponement's picks go with it.
+- A part number stays preferred through later carryings over, until it loses to another in a cluster. If its record isn't found, any new record with that number is preferred.
+- The earlier review may be open in another copy of the program. Its answers are carried as they were last saved.
+- Carrying over is refused if the new folder has some other carry-over.txt, since only review.json is ever replaced.
