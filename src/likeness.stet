@@ -188,6 +188,15 @@ fn find_unmatched(sizes: [GivenSize], others: [GivenSize]) -> Span? {
   sizes.first_where(size => count_agreeing(others, size.measure) == 0)?.span
 }
 
+// Finds a thread on each side, if both give some and either has one that the other lacks.
+fn find_different_threads(left: [GivenSize], right: [GivenSize]) -> (Span, Span)? {
+  claim if are_different_threads(left, right) { result is not none }
+
+  if left.is_empty() or right.is_empty() { return none }
+  (a, b) = (find_unmatched(left, right), find_unmatched(right, left))
+  if a is none and b is none { none } else { (a else left[0].span, b else right[0].span) }
+}
+
 fn has_dimension(record: Profile, other: Dimension) -> Bool {
   record.dimensions.any(
     own => own.name == other.name and own.size.measure.agrees_with(other.size.measure)
@@ -208,6 +217,9 @@ fn find_renamed(left: Profile, right: Profile) -> (Dimension, Dimension)? {
 fn find_misgivings(left: Profile, right: Profile) -> List<(Span, Span)> {
   claim if result.is_empty() { have_same_asides(left.asides, right.asides) }
   claim if have_different_stray_threads(left, right) { not result.is_empty() }
+  claim if are_different_threads(left.number_threads, right.number_threads) {
+    not result.is_empty()
+  }
 
   var misgivings = List<(Span, Span)>()
   for a in left.asides {
@@ -218,15 +230,14 @@ fn find_misgivings(left: Profile, right: Profile) -> List<(Span, Span)> {
     }
   }
 
-  // The two threads may also be in different columns, or in the part numbers.
+  if find_different_threads(left.number_threads, right.number_threads) is some(spans) {
+    misgivings.push(spans)
+  }
+
+  // The two threads may also be in different columns.
   if misgivings.is_empty()
-      and not left.stray_threads.is_empty()
-      and not right.stray_threads.is_empty() {
-    a = find_unmatched(left.stray_threads, right.stray_threads)
-    b = find_unmatched(right.stray_threads, left.stray_threads)
-    if a is not none or b is not none {
-      misgivings.push((a else left.stray_threads[0].span, b else right.stray_threads[0].span))
-    }
+      and find_different_threads(left.stray_threads, right.stray_threads) is some(spans) {
+    misgivings.push(spans)
   }
 
   misgivings
@@ -468,9 +479,12 @@ spec fn has_own_thread(sizes: [GivenSize], others: [GivenSize]) -> Bool {
   }
 }
 
-spec fn have_different_stray_threads(left: Profile, right: Profile) -> Bool {
-  (a, b) = (left.stray_threads, right.stray_threads)
+spec fn are_different_threads(a: [GivenSize], b: [GivenSize]) -> Bool {
   not a.is_empty() and not b.is_empty() and (has_own_thread(a, b) or has_own_thread(b, a))
+}
+
+spec fn have_different_stray_threads(left: Profile, right: Profile) -> Bool {
+  are_different_threads(left.stray_threads, right.stray_threads)
 }
 
 spec fn gives_in_same_column(threads: [GivenSize], thread: GivenSize) -> Bool {
@@ -556,7 +570,10 @@ pub fn compare(left: Profile, right: Profile) -> Comparison {
   // Nor do they if other columns give the threads.
   claim if have_different_stray_threads(left, right) { band(result.score) is not :sure }
 
-  // Nor if the clerk's naming of columns has made their descriptions agree.
+  // The part numbers HB-M8 and HB-M10 hold a pair at 85, whatever the descriptions say.
+  claim if are_different_threads(left.number_threads, right.number_threads) { result.score <= 85 }
+
+  // Nor are M8 and M10 sure if the clerk's naming of columns has made their descriptions agree.
   claim if have_different_reassigned_threads(left, right) { band(result.score) is not :sure }
 
   // In a sure match, two cells under a heading that isn't recognized have each other's sizes.

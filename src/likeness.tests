@@ -858,3 +858,36 @@ test "two numbers are shared just if their digits are split alike, however they'
       == if a_splits == b_splits { shared } else { min(shared, 85) }
   }
 }
+
+test "part numbers that give different threads hold a pair at 85, unless they're only M and digits" {
+  description = each("Bolt, M6 hole", "Hex bolt M8x40 zinc", "Hex bolt M8")
+  (left, right, expected) = each(
+    ("HB-M8", "HB-M10", 85),
+    ("M8x40", "M10x40", 85),
+    ("M-3", "M-4", 85),
+    ("M2.5", "M3.5", 85),
+    ("AD-M8-M10", "AD-M8", 85),
+    ("HB-M8", "BOLT-M8", 100),
+    ("HB-M8", "B7", 100),
+    ("HB-M1001", "HB-M1002", 100),
+    ("M3", "M4", 100),
+    (" m3", "Ｍ４ ", 100),
+    ("HB-M8", "M4", 100),
+  )
+  expect first_score(catalog.parse("sku|name\n{left}|{description}\n{right}|{description}\n"))
+    == expected
+}
+
+test "no description outweighs the threads in part numbers, however they're written" (
+  a: Diameter,
+  b: Diameter,
+) {
+  for distraction in distractions {
+    for spelling in thread_spellings {
+      rows =
+        [a, b].map(size => "HB-{spelling.replace("_", "{size}")}|Hex bolt zinc {distraction}\n")
+      expect first_score(catalog.parse("sku|name\n{rows.join("")}"))
+        == if a == b { 100 } else { 85 }
+    }
+  }
+}

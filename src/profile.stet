@@ -44,6 +44,8 @@ pub data Profile {
   asides: List<Aside> = [],
   // If `sizes` has no thread, the threads that any other column gives.
   stray_threads: List<GivenSize> = [],
+  // The threads in the part number, unless it's only M and digits.
+  number_threads: List<GivenSize> = [],
   // All that may be a thread in any column, and whether one is in a column that's reassigned.
   threads: List<GivenSize> = [],
   has_reassigned_thread: Bool = false,
@@ -189,10 +191,21 @@ fn Profile.add_aside(edit self, column: Size, heading: Column, cell: Str) {
   @asides.push(Aside { span, wording })
 }
 
-fn Profile.add_threads_in_code(edit self, column: Size, cell: Str) {
+// Such a part number may just be one of a series, as in M3, M4 and M5.
+fn is_only_m_and_digits(cell: Str, all: [Piece]) -> Bool {
+  all is [m, number]
+    and m.text == "m"
+    and cell[m.end..number.end].char_list().all(char => unicode.is_digit(char))
+}
+
+fn Profile.add_threads_in_code(edit self, column: Size, heading: Column, cell: Str) {
   all = pieces.split(cell)
   for found in measures.find_threads_in_code(all) {
-    @stray_threads.push(GivenSize(column, all, found))
+    thread = GivenSize(column, all, found)
+    @stray_threads.push(thread)
+    if heading.role is :part_number and not is_only_m_and_digits(cell, all) {
+      @number_threads.push(thread)
+    }
   }
 }
 
@@ -211,7 +224,7 @@ pub fn Profile.new(parts: Catalog, record: Size) -> Profile {
     }
 
     if column.role is :part_number | :maker | :maker_number {
-      profile.add_threads_in_code(at, cell)
+      profile.add_threads_in_code(at, column, cell)
     }
   }
 

@@ -100,3 +100,10 @@ test "numbers whose digits are split differently are both shown, and aren't call
     "Same words: resistor, metal, film",
   ]
 }
+
+test "the threads in two part numbers are shown, once" {
+  description = each("Bolt, M6 hole", "Hex bolt M8x40 zinc", "Hex bolt zinc")
+  explanation = explained("sku|name\nHB-M8|{description}\nHB-M10|{description}\n")
+  expect explanation.reasons.filter(reason => reason.tone is :clashes).map(reason => reason.text)
+    == ["Different sizes under sku: M8 vs M10"]
+}
