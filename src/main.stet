@@ -10,10 +10,11 @@ import terminal
 import extra/term_ui as ui
 import ./app { App }
 import ./catalog { Catalog, Naming }
-import ./clean_copy { CleanCopy }
+import ./clean_copy { CleanCopy, File }
 import ./desk { Desk }
 import ./likeness
 import ./look
+import ./review { Review }
 import ./view
 import ./workspace { Workspace }
 
@@ -64,12 +65,24 @@ const slow_record_count = 20_000
 type Failure { message: Text }
 
 // Keeps the review on the disk in step with the one on the screen. `saved_revision` is none while
-// there are newly named columns to save.
-type Saver { space: Workspace, naming: Naming, saved_revision: Int? }
+// there's something to save besides steps, such as newly named columns.
+type Saver {
+  space: Workspace,
+  naming: Naming,
+  saved_revision: Int?,
+  unsaved_files: List<File> = [],
+}
+
+// The review comes last, so that it's never there without the files that go with it.
+fn Saver.write_files(edit self, decisions: Review) {
+  for file in @unsaved_files { @space.save_once(file) }
+  @unsaved_files = []
+  @space.save_review(decisions, @naming)
+}
 
 fn Saver.save_review(edit self, edit state: App) {
   if state.desk.revision == @saved_revision { return }
-  @space.save_review(state.desk.decisions, @naming) catch e {
+  @write_files(state.desk.decisions) catch e {
     state.save_failure = "{e.unquoted()}"
     return
   }
@@ -140,6 +153,12 @@ fn review_catalog(options: Options, title: Str, contents: [u8], folder: Path) ->
   parts = Catalog(sheet, naming)
   if options.sample { space.save_sample() }
   var saver = Saver { space, naming, saved_revision: if naming == remembered { 0 } else { none } }
+  if saver.space.missing_snapshot(contents.utf8() else panic("it was read as text"))
+      is some(snapshot) {
+    saver.unsaved_files.push(snapshot)
+    if workspace.has_review(folder) { saver.saved_revision = none }
+  }
+
   if parts.records.size >= slow_record_count {
     io.print_error("Ranking {parts.records.size.with_commas()} records...")
   }

@@ -184,7 +184,13 @@ test "a catalog that lies where the review would go isn't overwritten" with scen
 test "a catalog inside the folder isn't touched, even under a name that the program uses"
     with scenarios {
   scenarios.run(main, autostart: false, () => {
-    path = each("work/parts.csv", "work/sample.csv", "work/clean-1", "work/clean-1/catalog.csv")
+    path = each(
+      "work/parts.csv",
+      "work/sample.csv",
+      "work/snapshot-1",
+      "work/clean-1",
+      "work/clean-1/catalog.csv",
+    )
     write_file(path, bolts)
     program = start("{path} --folder work", "2 to review")
     press(program, "ys", "Saved 3 parts")
@@ -368,5 +374,20 @@ test "threads still cast doubt under --other" with scenarios {
   scenarios.run(main, autostart: false, () => {
     write_file("parts.csv", "sku,name,Thread\nA,Hex bolt zinc,M8\nB,Hex bolt zinc,M10\n")
     expect quit(start("parts.csv --other Thread", "85 LIKELY")) == 0
+  })
+}
+
+test "the catalog is kept with the first answer, or as soon as an older review is resumed"
+    with scenarios {
+  scenarios.run(main, autostart: false, () => {
+    write_file("parts.csv", bolts)
+    expect quit(start("parts.csv", "2 to review")) == 0
+    expect read_file("reviews/parts/snapshot-1") is none
+    _ = save_sitting("", "y", 1)
+    expect read_file("reviews/parts/snapshot-1") == bolts
+
+    scenarios.remove_file("reviews/parts/snapshot-1")
+    halt(start("parts.csv", "Resumed after 1 step"), each(Stop.all))
+    expect read_file("reviews/parts/snapshot-1") == bolts
   })
 }

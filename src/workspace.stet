@@ -5,7 +5,7 @@ import io
 import json { Json }
 import sha256
 import system
-import ./catalog { Naming, Sheet }
+import ./catalog { Catalog, Naming, Sheet }
 import ./clean_copy { File }
 import ./review { Pick, Review, Step }
 import ./sample
@@ -25,13 +25,18 @@ pub fn Refusal.message(self) -> Text {
   }
 }
 
+// Why a review can't be read without its catalog.
+pub type Unusable = missing | needs_resuming | refused(Refusal)
+
+fn fingerprint(contents: [u8]) -> Text { codec.hex(sha256.sha256(contents)) }
+
 // The lock is held for as long as this exists, so that two reviews can't overwrite each other.
 pub type Workspace { pub readonly folder: Path, catalog_sha256: Text, _lock: io.Lock }
 
 pub fn open(take folder: Path, catalog_bytes: [u8]) -> Workspace {
   io.make_folders(folder)
   lock = io.lock("{folder}/", 0s) catch io.Error { reason: :busy, .. } { fail Refusal.in_use }
-  Workspace { folder, catalog_sha256: codec.hex(sha256.sha256(catalog_bytes)), _lock: lock }
+  Workspace { folder, catalog_sha256: fingerprint(catalog_bytes), _lock: lock }
 }
 
 pub fn has_review(folder: Path) -> Bool {
@@ -64,24 +69,94 @@ fn fits_catalog(step: Step, parts: Sheet) -> Bool {
   }
 }
 
-// Returns the review and its columns as they were left, or a new review if there's none.
-pub fn Workspace.load_review(self, parts: Sheet) -> (Review, Naming) {
-  contents = io.read("{@folder}/review.json") catch io.Error { reason: :missing, .. } {
-    return (Review.empty(parts.records.size), Naming {})
-  }
+fn read_saved(folder: Path) -> Saved? {
+  contents = io.read("{folder}/review.json") catch io.Error { reason: :missing, .. } { return none }
+  json.decode_saved<Saved>(contents) catch e { fail Refusal.damaged("{e}") }
+}
 
-  saved = json.decode_saved<Saved>(contents) catch e { fail Refusal.damaged("{e}") }
-  if saved.catalog_sha256 != @catalog_sha256 { fail Refusal.other_catalog }
-  if not saved.steps.all(step => fits_catalog(step, parts))
-      or saved.naming.columns().any(at => at >= parts.names.size) {
+fn Saved.restore(self, parts: Sheet) -> Review {
+  if not @steps.all(step => fits_catalog(step, parts))
+      or @naming.columns().any(at => at >= parts.names.size) {
     fail Refusal.damaged("it names a record or a column that isn't in the catalog")
   }
 
-  decisions = Review(parts.records.size, saved.steps) catch _ {
+  Review(parts.records.size, @steps) catch _ {
     fail Refusal.damaged("its answers contradict each other")
   }
+}
 
-  (decisions, saved.naming)
+// Returns the review and its columns as they were left, or a new review if there's none.
+pub fn Workspace.load_review(self, parts: Sheet) -> (Review, Naming) {
+  saved = read_saved(@folder) else return (Review.empty(parts.records.size), Naming {})
+  if saved.catalog_sha256 != @catalog_sha256 { fail Refusal.other_catalog }
+  (saved.restore(parts), saved.naming)
+}
+
+// A name that the folder doesn't have yet, such as clean-3 after clean-2.
+fn next_name(folder: Path, prefix: Str) -> Text {
+  numbers = io.list_names(folder).filter_map(name => name.strip_prefix(prefix)?.to_u64())
+  "{prefix}{i128(numbers.max() else 0) + 1}"
+}
+
+// A snapshot is an exact copy of the catalog. It's kept apart from review.json, which is written
+// again after every answer. One that's damaged is passed over, and never replaced.
+const snapshot_prefix = "snapshot-"
+
+fn find_snapshot(folder: Path, catalog_sha256: Str) -> List<u8>? {
+  for name in io.list_names(folder) {
+    if name.strip_prefix(snapshot_prefix)?.to_u64() is none { continue }
+    contents = io.read("{folder}/{name}") catch io.Error { reason: :is_folder, .. } { continue }
+    if fingerprint(contents) == catalog_sha256 { return contents }
+  }
+
+  none
+}
+
+// The snapshot to save, unless the folder has a sound one.
+pub fn Workspace.missing_snapshot(self, catalog_text: Str) -> File? {
+  if find_snapshot(@folder, @catalog_sha256) is not none { return none }
+  File { name: next_name(@folder, snapshot_prefix), contents: catalog_text }
+}
+
+// Reads a review with its snapshot, whatever has become of the catalog itself.
+pub fn load_earlier(folder: Path) -> (Catalog, Review, Naming) {
+  claim never uses files except [files.read]
+
+  {
+    saved = read_saved(folder) else fail Unusable.missing
+    snapshot = find_snapshot(folder, saved.catalog_sha256) else fail Unusable.needs_resuming
+    sheet = catalog.read_sheet(snapshot)
+    decisions = saved.restore(sheet)
+    (Catalog(sheet, saved.naming), decisions, saved.naming)
+  } catch e {
+    match e {
+      Refusal(refusal) => fail Unusable.refused(refusal)
+      // Resuming asks for the columns that an older review doesn't remember.
+      catalog.Problem(_) => fail Unusable.needs_resuming
+      Unusable(reason) => fail reason
+      io.Error(error) => if error.reason is :not_folder {
+        fail Unusable.missing
+      } else {
+        fail error
+      }
+    }
+  }
+}
+
+// Whether something else has this file's name in the folder.
+pub fn Workspace.is_taken(self, file: File) -> Bool {
+  contents = io.read("{@folder}/{file.name}") catch io.Error { reason: :missing, .. } {
+    return false
+  }
+
+  contents != file.contents.bytes
+}
+
+// Saves a file that goes with the review, unless an earlier try has. It never replaces one.
+pub fn Workspace.save_once(self, file: File) {
+  io.save_new("{@folder}/{file.name}", file.contents) catch e {
+    if e.reason is not :exists or @is_taken(file) { fail e }
+  }
 }
 
 pub fn Workspace.save_review(self, decisions: Review, naming: Naming) {
@@ -98,8 +173,7 @@ pub fn Workspace.save_review(self, decisions: Review, naming: Naming) {
 // Saves the files in a new folder and returns its path. The folder appears whole or not at all, so
 // a catalog never lies beside another save's map, and nothing is overwritten.
 pub fn Workspace.save_clean_copy(self, files: [File]) -> Text {
-  numbers = io.list_names(@folder).filter_map(name => name.strip_prefix("clean-")?.to_u64())
-  destination: Path = "{@folder}/clean-{i128(numbers.max() else 0) + 1}"
+  destination: Path = "{@folder}/{next_name(@folder, "clean-")}"
   options = system.TreeOptions { max_total_bytes: Size.largest(), mode: 0o666 }
   file_trees.save_tree_with(destination, options, (edit tree) => {
     for file in files { tree.add_file(file.name, fill: add => add(file.contents)) }

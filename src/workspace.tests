@@ -72,3 +72,31 @@ test "a power cut leaves all of a clean copy or none of it" {
     expect io.read_text("work/clean-1/a") == "one" and io.read_text("work/clean-1/b") == "two"
   }
 }
+
+fn save_with_snapshot(decisions: Review) {
+  space = open("work", nuts)
+  if space.missing_snapshot(nuts) is some(snapshot) { space.save_once(snapshot) }
+  space.save_review(decisions, Naming {})
+}
+
+test "a review can be read without its catalog, as long as it has a sound snapshot" {
+  expect load_earlier("work") fails Unusable.missing
+  decisions = Review(3, [decide(0, 1, :same)])
+  open("work", nuts).save_review(decisions, Naming {})
+  expect load_earlier("work") fails Unusable.needs_resuming
+  for _ in 0..2 { save_with_snapshot(decisions) }
+  expect load_earlier("work") == (catalog.parse(nuts), decisions, Naming {})
+
+  io.save("work/snapshot-1", nuts.replace("C", "D"))
+  expect load_earlier("work") fails Unusable.needs_resuming
+  save_with_snapshot(decisions)
+  expect load_earlier("work").0 == catalog.parse(nuts)
+  expect io.list_names("work") == ["review.json", "snapshot-1", "snapshot-2"]
+}
+
+test "a file that goes with the review can be saved again, but replaces no other" {
+  space = open("work", nuts)
+  for _ in 0..2 { space.save_once(File { name: "a", contents: "one" }) }
+  expect space.save_once(File { name: "a", contents: "two" }) fails io.Error { reason: :exists, .. }
+  expect io.read_text("work/a") == "one"
+}
