@@ -176,7 +176,7 @@ fn find_blind_guesses(left: [Word], right: [Word], of_left: [Partner?]) -> List<
   guesses
 }
 
-fn has_same_sizes(a: Wording, b: Wording) -> Bool {
+pub fn has_same_sizes(a: Wording, b: Wording) -> Bool {
   claim if result { bears_out(a.sizes, b.sizes) and bears_out(b.sizes, a.sizes) }
 
   lone_sizes(a.sizes, b.sizes).is_empty()

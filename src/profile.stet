@@ -181,12 +181,17 @@ fn Profile.add_text(edit self, column: Size, heading: Column, cell: Str) {
   if is_detail { @wording.detail_columns.push(column) }
 }
 
-fn Profile.add_aside(edit self, column: Size, heading: Column, cell: Str) {
+// Reads a cell that isn't compared, whose only sizes are threads and those with units.
+pub fn read_aside(column: Size, heading_unit: Str, cell: Str) -> Wording {
   all = pieces.split(cell)
-  found = measures.find_unmistakable(all, heading.trailing_unit)
-  if found.is_empty() { return }
-  wording = read_wording(column, all, found)
-  span = Span { ..wording.sizes[0].span, end: wording.sizes[found.size - 1].span.end }
+  found = measures.find_unmistakable(all, heading_unit)
+  if found.is_empty() { Wording {} } else { read_wording(column, all, found) }
+}
+
+fn Profile.add_aside(edit self, column: Size, heading: Column, cell: Str) {
+  wording = read_aside(column, heading.trailing_unit, cell)
+  last = wording.sizes.last() else return
+  span = Span { ..wording.sizes[0].span, end: last.span.end }
   @stray_threads.append(wording.sizes.filter(size => size.is_thread()))
   @asides.push(Aside { span, wording })
 }
