@@ -176,7 +176,12 @@ fn Desk.show(edit self, pair: Pair, take draft: Draft) {
     explanation: reasons.explain(@parts, @profiles, pair, comparison.evidence),
     called_different: @find_called_different(pair),
     mismatch: @find_mismatch(pair, members),
-    merged: Cluster(@parts, members, @decisions.picks() + draft.picks),
+    merged: Cluster(
+      @parts,
+      members,
+      @decisions.picks() + draft.picks,
+      @decisions.inherited.survivors,
+    ),
     draft,
   }
 }

@@ -8,9 +8,17 @@ fn filled_size(cell: Str) -> Int {
 }
 
 // Without a pick, the longest description survives, since it has the fewest abbreviations. In any
-// other column it's the earliest value that isn't blank.
-fn usual_source(parts: Catalog, members: [Size], column: Size) -> Size {
+// other column it's the earliest value that isn't blank, but the part numbers of an earlier
+// review's `survivors` come before the rest.
+fn usual_source(parts: Catalog, members: [Size], column: Size, survivors: Set<Size>) -> Size {
   require members.size > 0
+
+  if column == parts.number_column {
+    preferred = members.first_where(
+      record => survivors.has(record) and not parts.part_number(record).is_blank()
+    )
+    if preferred is some(record) { return record }
+  }
 
   var best = members[0]
   for record in members {
@@ -40,7 +48,13 @@ pub spec fn keeps_picks(cluster: Cluster, picks: [Pick]) -> Bool {
 }
 
 // Returns the member whose value survives in a column.
-pub fn source(parts: Catalog, members: [Size], picks: [Pick], column: Size) -> Size {
+pub fn source(
+  parts: Catalog,
+  members: [Size],
+  picks: [Pick],
+  column: Size,
+  survivors: Set<Size>,
+) -> Size {
   require members.size > 0
   claim members.has(result)
 
@@ -55,20 +69,26 @@ pub fn source(parts: Catalog, members: [Size], picks: [Pick], column: Size) -> S
 
   match picks.last_where(pick => pick.column == column and members.has(pick.record)) {
     some(pick) => pick.record
-    none => usual_source(parts, members, column)
+    none => usual_source(parts, members, column, survivors)
   }
 }
 
 // One row of the clean catalog. `sources` says which member each column's value comes from.
 pub data Cluster { members: List<Size>, sources: List<Size> }
 
-pub fn Cluster.new(parts: Catalog, take members: List<Size>, picks: [Pick]) -> Cluster {
+pub fn Cluster.new(
+  parts: Catalog,
+  take members: List<Size>,
+  picks: [Pick],
+  survivors: Set<Size>,
+) -> Cluster {
   require members.size > 0
   claim result.members == old members and result.sources.size == parts.columns.size
   claim every record in result.sources { result.members.has(record) }
   claim keeps_picks(result, picks)
 
-  sources = List.filled_by(parts.columns.size, column => source(parts, members, picks, column))
+  sources =
+    List.filled_by(parts.columns.size, column => source(parts, members, picks, column, survivors))
   Cluster { members, sources }
 }
 
@@ -174,7 +194,7 @@ pub fn clusters(parts: Catalog, decisions: Review) -> List<Cluster> {
     }
 
     if members.is_empty() { continue }
-    cluster = Cluster(parts, members, picks[label])
+    cluster = Cluster(parts, members, picks[label], decisions.inherited.survivors)
     proof other_picks_are_ignored(cluster, counted, decisions.labels, label)
     all.push(cluster)
   }

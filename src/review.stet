@@ -29,6 +29,14 @@ pub type Step = decide(Decision) | pick(Pick)
 
 pub Step is Json
 
+// What a review starts with if it's carried over from an earlier one.
+pub data Inheritance {
+  // The first steps are the carried answers and picks, which can't be undone.
+  step_count: Size = 0,
+  // The records whose part numbers survived in earlier clusters.
+  survivors: Set<Size> = Set(),
+}
+
 // A verdict that still stands, and the position of the step that gave it.
 pub data Ruling { verdict: Verdict, step: Size }
 
@@ -105,7 +113,9 @@ pub type Review {
   pub readonly steps: List<Step>,
   pub readonly rulings: Map<Pair, Ruling>,
   pub readonly labels: List<Size>,
+  pub readonly inherited: Inheritance,
 }
+  claim @inherited.step_count <= @steps.size
   claim follow_from(@rulings, @steps)
   // The clusters never go against the clerk's last word on a pair.
   claim honors(@labels, @steps)
@@ -198,9 +208,16 @@ fn chain_between(ends: Pair, rulings: Map<Pair, Ruling>) -> List<Size> {
 }
 
 // Fails with a Conflict if the steps contradict each other.
-pub fn Review.new(record_count: Size, take steps: List<Step> = []) -> Review {
+pub fn Review.new(
+  record_count: Size,
+  take steps: List<Step> = [],
+  take inherited: Inheritance = Inheritance {},
+) -> Review {
+  require inherited.step_count <= steps.size
   claim if succeeds {
-    result.steps == old steps and result.labels.size == record_count
+    result.steps == old steps
+      and result.labels.size == record_count
+      and identical(result.inherited, old inherited)
   }
 
   claim if fails { is_contradictory(record_count, old steps) }
@@ -213,7 +230,7 @@ pub fn Review.new(record_count: Size, take steps: List<Step> = []) -> Review {
     }
   }
 
-  Review { steps, rulings, labels }
+  Review { steps, rulings, labels, inherited }
 }
 
 pub fn Review.empty(record_count: Size) -> Review {
@@ -223,30 +240,36 @@ pub fn Review.empty(record_count: Size) -> Review {
 pub fn Review.add(edit self, take step: Step) {
   // A step that would cause a conflict changes nothing.
   claim if fails { identical(self, old self) } else { @steps == old @steps + [old step] }
-  claim @labels.size == old @labels.size
+  claim @labels.size == old @labels.size and identical(@inherited, old @inherited)
 
   // A step is refused only for a real conflict.
   claim if fails { is_contradictory(@labels.size, @steps + [old step]) }
 
-  self = Review(@labels.size, (copy @steps) + [step])
+  self = Review(@labels.size, (copy @steps) + [step], copy @inherited)
 }
 
-// Takes back the last step and returns it. It can fail only if a saved review was edited by hand.
+// Takes back the last step and returns it, unless it was carried over. It can fail only if a saved
+// review was edited by hand.
 pub fn Review.undo(edit self) -> Step? {
   claim if succeeds {
-    if result is some(step) { @steps + [step] == old @steps } else { (old @steps).is_empty() }
+    if result is some(step) {
+      @steps + [step] == old @steps
+    } else {
+      old @steps.size == old @inherited.step_count and identical(self, old self)
+    }
   }
 
-  claim @labels.size == old @labels.size
+  claim @labels.size == old @labels.size and identical(@inherited, old @inherited)
   claim if fails {
     identical(self, old self)
       and @steps.size > 0
       and is_contradictory(@labels.size, @steps[..@steps.size - 1])
   }
 
+  if @steps.size == @inherited.step_count { return none }
   var steps = copy @steps
   last = try steps.pop()
-  self = Review(@labels.size, steps)
+  self = Review(@labels.size, steps, copy @inherited)
   last
 }
 

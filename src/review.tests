@@ -100,3 +100,13 @@ test "answers, conflicts and undo match a plain model" (moves: List<Move>) {
     expect verdicts.all((pair, verdict) => review.verdict(pair) == verdict)
   }
 }
+
+test "a carried answer can be changed, but not undone" {
+  carried = Review(2, [decide(0, 1, :same)], Inheritance { step_count: 1 })
+  var review = copy carried
+  review.add(decide(0, 1, :different))
+  expect review.labels == [0, 1]
+  expect review.undo() == decide(0, 1, :different)
+  expect review.undo() is none
+  expect review == carried
+}
