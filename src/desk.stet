@@ -7,6 +7,7 @@ import ./pair { Pair }
 import ./profile { Profile }
 import ./ranking { Candidate }
 import ./reasons { Explanation }
+import ./recheck { Recheck }
 import ./review { Conflict, Decision, Pick, Review, Step, Verdict }
 
 // A pair is `joined` if other accepted pairs have put its records in one cluster.
@@ -28,6 +29,7 @@ pub data Focus {
   // Two records, one from each side's cluster, that were called different or that look it.
   called_different: Pair?,
   mismatch: Pair?,
+  recheck: Recheck?,
 }
 
 // An answer that's waiting for a conflict to be settled.
@@ -74,6 +76,11 @@ pub fn Desk.new(take parts: Catalog, take decisions: Review, min_score: Score) -
     }
   }
 
+  // So is one that's asked again.
+  claim every one in result.decisions.inherited.rechecks {
+    any candidate in result.queue { candidate.pair == one.pair }
+  }
+
   profiles = List.filled_by(parts.records.size, record => Profile(parts, record))
   var known = List<Pair>()
   for at, step in decisions.steps {
@@ -84,6 +91,7 @@ pub fn Desk.new(take parts: Catalog, take decisions: Review, min_score: Score) -
     if step is :decide(decision) { known.push(decision.pair) }
   }
 
+  known.append(decisions.inherited.rechecks.map(one => one.pair))
   var desk = Desk { queue: ranking.rank(profiles, min_score, known), parts, profiles, decisions }
   desk.count_progress()
   desk.advance()
@@ -176,6 +184,7 @@ fn Desk.show(edit self, pair: Pair, take draft: Draft) {
     explanation: reasons.explain(@parts, @profiles, pair, comparison.evidence),
     called_different: @find_called_different(pair),
     mismatch: @find_mismatch(pair, members),
+    recheck: @decisions.open_rechecks().first_where(one => one.pair == pair),
     merged: Cluster(
       @parts,
       members,

@@ -2,9 +2,7 @@
 import ./catalog { Catalog, Naming, Role, Sheet, plain_spelling }
 import ./likeness
 import ./profile
-
-// A cell whose new value makes its record count as changed.
-pub data Change { heading: Text, was: Text, now: Text }
+import ./recheck { Change }
 
 // Says where each earlier heading is among the newer ones. Equal headings are matched first, so
 // that a respelled one never takes another's place.
@@ -61,7 +59,7 @@ fn Link.cell(self, side: Side, cells: [Text]) -> Str {
   if (@earlier.at is none or @newer.at is none) and cells[at].is_blank() { "" } else { cells[at] }
 }
 
-fn Link.change(self, earlier_cells: [Text], newer_cells: [Text]) -> Change? {
+fn Link.change(self, record: Size, earlier_cells: [Text], newer_cells: [Text]) -> Change? {
   (was, now) = (@cell(@earlier, earlier_cells), @cell(@newer, newer_cells))
   if was == now and @earlier.unit == @newer.unit { return none }
   has_changed = (was != now and @is_compared())
@@ -69,7 +67,7 @@ fn Link.change(self, earlier_cells: [Text], newer_cells: [Text]) -> Change? {
       profile.read_aside(0, @earlier.unit, was),
       profile.read_aside(0, @newer.unit, now),
     )
-  if has_changed { Change { heading: @heading, was, now } } else { none }
+  if has_changed { Change { record, heading: @heading, was, now } } else { none }
 }
 
 // Leaves out the columns that have nothing but part numbers.
@@ -136,7 +134,7 @@ fn find_records(earlier: Catalog, newer: Catalog, compared: [Link]) -> List<(Siz
 }
 
 // `columns` and `records` say where each earlier one is now, and `origins` where each newer record
-// was. `changes` has a list for each earlier record.
+// was. `changes` has a list for each earlier record, whose entries give its newer place.
 pub type Matching {
   pub readonly columns: List<Size?>,
   pub readonly records: List<Size?>,
@@ -153,8 +151,9 @@ pub fn Matching.new(earlier: Catalog, newer: Catalog) -> Matching {
   for (from, to) in find_records(earlier, newer, links.filter(link => link.is_compared())) {
     records[from] = to
     origins[to] = from
-    changes[from] =
-      links.filter_map(link => link.change(earlier.records[from].cells, newer.records[to].cells))
+    changes[from] = links.filter_map(
+      link => link.change(to, earlier.records[from].cells, newer.records[to].cells)
+    )
   }
 
   Matching { columns, records, origins, changes }

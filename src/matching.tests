@@ -71,7 +71,7 @@ test "a column counts if either review compares it" {
   (before, after) = each((named, Headings {}), (Headings {}, named))
   found =
     Matching(parsed("sku,name,Text/A,nut,red", before), parsed("sku,name,Text/A,nut,blue", after))
-  expect found.changes[0] == [Change { heading: "Text", was: "red", now: "blue" }]
+  expect found.changes[0] == [Change { record: 0, heading: "Text", was: "red", now: "blue" }]
 }
 
 test "any other cell changes a record only by its threads and sizes with units" {

@@ -7,7 +7,9 @@ import ./desk { Desk, Focus, Status }
 import ./likeness
 import ./look
 import ./reasons { Mark, Tone }
+import ./recheck { Change }
 import ./review { Pick }
+import ./pair { Pair }
 
 const max_name_width = 16
 
@@ -109,7 +111,20 @@ fn reason_line(tone: Tone, text: Str) {
   })
 }
 
+fn quoted(value: Str) -> Text {
+  if value.is_empty() { "blank" } else { "\"{value}\"" }
+}
+
+fn earlier_value(work: Desk, pair: Pair, change: Change, shown: Str) -> Text {
+  names = work.distinct_names([pair.first, pair.second])
+  "{names[if change.record == pair.first { 0 } else { 1 }]} was {quoted(shown)} under {change.heading}"
+}
+
 fn reason_lines(work: Desk, focus: Focus) {
+  if focus.recheck is not none {
+    reason_line(:lone, "You accepted this pair before, but it has changed. v shows how in full")
+  }
+
   if focus.called_different is some(pair) {
     reason_line(:clashes, "Accepting would join {work.names(pair)}, which you called different")
   }
@@ -118,7 +133,15 @@ fn reason_lines(work: Desk, focus: Focus) {
     reason_line(:clashes, "Accepting would join {work.names(pair)}, whose sizes or kinds differ")
   }
 
-  for reason in focus.explanation.reasons { reason_line(reason.tone, reason.text) }
+  // However much has changed, it doesn't crowd out what speaks against the match.
+  all = focus.explanation.reasons
+  clash_count = all.partition_point(reason => reason.tone is :clashes)
+  for reason in all[..clash_count] { reason_line(reason.tone, reason.text) }
+  for change in focus.recheck?.changes else [] {
+    reason_line(:lone, earlier_value(work, focus.pair, change, change.excerpt()))
+  }
+
+  for reason in all[clash_count..] { reason_line(reason.tone, reason.text) }
 }
 
 pub fn show(edit state: App, now: Moment) {
@@ -149,14 +172,20 @@ pub fn show(edit state: App, now: Moment) {
   if ui.is_pressed(:char('p')) { state.desk.answer(:later, now) }
 }
 
-// Shows the selected field alone, so that its values can be scrolled through.
+// Shows the selected field alone, so that its values can be scrolled through. If the pair is asked
+// again, all of its changes follow, since some may be in columns that are gone.
 pub fn show_field(state: App) {
   focus = state.desk.focus else return
   ui.panel(state.desk.parts.columns[state.field].name, height: :fill, () => {
     headings(state.desk, focus, name_width: 0)
-    ui.scroll(
-      "whole field",
-      () => field_row(state.desk, focus, state.field, is_selected: false, name_width: 0),
-    )
+    ui.scroll("whole field", () => {
+      field_row(state.desk, focus, state.field, is_selected: false, name_width: 0)
+      for change in focus.recheck?.changes else [] {
+        ui.separator()
+        ui.text(
+          "{earlier_value(state.desk, focus.pair, change, change.was)}, and became {quoted(change.now)}"
+        )
+      }
+    })
   })
 }

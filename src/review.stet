@@ -5,6 +5,7 @@
 import graph
 import json { Json }
 import ./pair { Pair }
+import ./recheck { Recheck }
 
 pub type Verdict = same | different | later
 
@@ -35,6 +36,7 @@ pub data Inheritance {
   step_count: Size = 0,
   // The records whose part numbers survived in earlier clusters.
   survivors: Set<Size> = Set(),
+  rechecks: List<Recheck> = [],
 }
 
 // A verdict that still stands, and the position of the step that gave it.
@@ -326,6 +328,17 @@ pub fn Review.decision(self, pair: Pair) -> Decision? {
   ruling = try @rulings.get(pair)
   :decide(decision) = @steps[ruling.step] else panic("a ruling comes from a decision")
   decision
+}
+
+// The pairs that are still to be asked again, since no step has accepted or rejected them.
+pub fn Review.open_rechecks(self) -> List<Recheck> {
+  if @inherited.rechecks.is_empty() { return [] }
+  var settled = Set<Pair>()
+  for step in @steps {
+    if step is :decide(decision) and decision.verdict is not :later { settled.add(decision.pair) }
+  }
+
+  @inherited.rechecks.filter(one => not settled.has(one.pair))
 }
 
 pub fn Review.is_joined(self, pair: Pair) -> Bool { @labels[pair.first] == @labels[pair.second] }

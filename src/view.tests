@@ -5,7 +5,8 @@ import ./likeness
 import ./merge
 import ./pair { Pair }
 import ./profile { Profile }
-import ./review { Review }
+import ./recheck { Change, Recheck }
+import ./review { Inheritance, Review }
 
 const bolts = "sku,name,bin\nA1,BOLT HEX M8x40 ZN,7\nB2,\"Hex bolt, zinc, M8 x 40\",9\n"
 const nuts = "sku,name\nA,Wing nut brass M8\nB,Wing nut M8\nC,Wing nut nylon M8\n"
@@ -310,4 +311,30 @@ test "all of any value comes into view by scrolling, and reading it changes noth
 
   expect unseen.is_empty()
   expect state.desk.decisions == before.decisions and state.desk.focus == before.focus
+}
+
+// A and B were accepted before, when A had these values under Notes, a column that's gone.
+fn asked_again_after(keys: Str, earlier: [Text] = ["M8"]) -> Text {
+  parts = catalog.parse("sku,name\nA,Hex nut M10 zinc\nB,Hex nut M8 zinc\n")
+  changes = earlier.map(was => Change { record: 0, heading: "Notes", was, now: "" })
+  decisions = Review(2, [], Inheritance { rechecks: [Recheck { pair: Pair.of(0, 1), changes }] })
+  var state = App { desk: Desk(parts, decisions, 90), title: "parts.csv" }
+  var session = ui.Session.new((80, 24), look.theme)
+  session.send_keys(keys, uses_alt: false)
+  render(edit session, edit state).text()
+}
+
+test "a pair that's asked again is queued, and says why until it's accepted or rejected" {
+  (keys, is_asked) = each(("", true), ("p", true), ("yl\r", false), ("nl\r", false), ("yu", true))
+  screen = asked_again_after(keys)
+  expect screen.contains("45 DOUBTFUL")
+  expect screen.contains("You accepted this pair before") == is_asked
+  expect screen.contains(`A was "M8" under Notes`) == is_asked
+}
+
+test "long changes don't hide a clash, and can be read in full" {
+  notes = List.filled_by(9, at => "{"Supplied in boxes. ".repeat(30)}End{at}")
+  screen = asked_again_after("", notes)
+  expect screen.contains("Different thread: M10 vs M8") and screen.contains("Hex nut M10 zinc")
+  expect asked_again_after("v{end_key}", notes).contains("End8")
 }
