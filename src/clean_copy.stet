@@ -46,7 +46,7 @@ fn map_text(parts: Catalog, clusters: [Cluster]) -> Text {
   parts.dialect.write(rows)
 }
 
-fn cite(parts: Catalog, record: Size) -> Text {
+pub fn cite(parts: Catalog, record: Size) -> Text {
   "{json.quote(parts.part_number(record))} (line {parts.records[record].line})"
 }
 

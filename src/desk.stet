@@ -234,7 +234,7 @@ fn Desk.advance(edit self) {
   if next is some(pair) { @take_up(pair) } else { @focus = none }
 }
 
-table past_tense(verdict: Verdict) -> Str {
+pub table past_tense(verdict: Verdict) -> Str {
   :same      => "Accepted"
   :different => "Rejected"
   :later     => "Postponed"
