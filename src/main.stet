@@ -1,6 +1,7 @@
 // partsreview FILE
 //
-// Reads a parts file, resumes its review, and saves each step that the clerk takes on the screen.
+// Reads a parts file, resumes its review or carries an earlier one over to it, and saves each step
+// that the clerk takes on the screen.
 import cli
 import file_trees
 import io
@@ -9,17 +10,20 @@ import system
 import terminal
 import extra/term_ui as ui
 import ./app { App }
+import ./carry_over
+import ./carry_report
 import ./catalog { Catalog, Naming }
 import ./clean_copy { CleanCopy, File }
 import ./desk { Desk }
 import ./likeness
 import ./look
+import ./matching { Matching }
 import ./review { Review }
 import ./view
 import ./workspace { Workspace }
 
 // The review is the only file that's ever replaced, and it isn't saved unless it could be loaded
-// first. A catalog that lies in its place can't be.
+// first, or was found to be missing. A catalog that lies in its place is neither.
 claim never uses files except [
   io.read,
   io.list_names,
@@ -32,7 +36,10 @@ claim never uses files except [
 ]
 
 claim before file_trees.save_tree_with(_, options, _) { not options.replace_target }
-claim before Workspace.save_review(_, _, _) { Workspace.load_review returned _ }
+
+claim before Workspace.save_review(_, _, _) {
+  Workspace.load_review returned _ or workspace.open_new returned _
+}
 
 // Reviews likely duplicates in FILE, a parts catalog in CSV. FILE is never changed. A review
 // remembers the columns that you name.
@@ -40,6 +47,7 @@ data Options {
   file: cli.File?,
   sample: Bool,  // practice on a made-up catalog
   folder: cli.File?,  // keep the review and its clean copies here, and not in reviews/NAME
+  from: cli.File?,  // start a new review with the answers of the earlier one in this folder
   number: Text?,  // the column that has the part numbers
   descriptions: List<Text> = [],  // a column that describes the parts
   others: List<Text> = [],  // a column to treat as if its heading weren't recognized
@@ -49,6 +57,7 @@ data Options {
 Options is cli.Cli {
   file as "FILE",
   folder as "--folder DIR",
+  from as "--from DIR",
   number as "--number COLUMN",
   descriptions as "--description COLUMN",
   others as "--other COLUMN"
@@ -136,25 +145,94 @@ fn run_on_screen(edit state: App, edit saver: Saver) -> ui.Ending {
   ending
 }
 
-fn review_catalog(options: Options, title: Str, contents: [u8], folder: Path) -> ui.Ending {
-  headings = catalog.Headings {
-    part_number: options.number,
-    descriptions: options.descriptions,
-    others: options.others,
-  }
+fn Options.headings(self) -> catalog.Headings {
+  catalog.Headings { part_number: @number, descriptions: @descriptions, others: @others }
+}
 
+// What a sitting starts with. `notice` is for its first screen.
+type Opening { parts: Catalog, decisions: Review, saver: Saver, notice: Text }
+
+fn moved_numbers_notice(parts: Catalog) -> Text {
+  " The part numbers are now those under {parts.columns[parts.number_column].name}."
+}
+
+// Opens the folder's review, or a new one if it has none.
+fn open_review(options: Options, contents: [u8], folder: Path) -> Opening {
   sheet = catalog.read_sheet(contents)
 
   // A new review's columns are tried first, so that a command that's refused leaves no folder.
-  if not workspace.has_review(folder) { _ = sheet.name_columns(headings) }
+  if not workspace.has_review(folder) { _ = sheet.name_columns(options.headings()) }
   space = workspace.open(folder, contents)
   (decisions, remembered) = space.load_review(sheet)
-  naming = sheet.name_columns(headings, remembered)
+  naming = sheet.name_columns(options.headings(), remembered)
   parts = Catalog(sheet, naming)
-  if options.sample { space.save_sample() }
-  var saver = Saver { space, naming, saved_revision: if naming == remembered { 0 } else { none } }
-  if saver.space.missing_snapshot(contents.utf8() else panic("it was read as text"))
-      is some(snapshot) {
+  var notice = if decisions.steps.is_empty() {
+    "Each answer is saved as you give it, in {folder.display()}."
+  } else {
+    "Resumed after {decisions.steps.size.with_noun("step", "steps")}."
+  }
+
+  if options.number is none and naming.part_number != remembered.part_number {
+    notice.add(moved_numbers_notice(parts))
+  }
+
+  saver = Saver { space, naming, saved_revision: if naming == remembered { 0 } else { none } }
+  Opening { parts, decisions, saver, notice }
+}
+
+fn why_unusable(reason: workspace.Unusable) -> Text {
+  match reason {
+    :missing => "it has no review. Give --from the folder that has the earlier review.json"
+    :needs_resuming =>
+      "it has no sound snapshot of its catalog. Resume it once with its own file, and try again"
+    :refused(refusal) =>
+      "{refusal.message()}. Restore it from a backup, or start afresh without --from"
+  }
+}
+
+// Starts a new review from the one in `from`. No folder is made until the answers are carried.
+fn carry_review(options: Options, contents: [u8], folder: Path, from: Path) -> Opening {
+  sheet = catalog.read_sheet(contents)
+  if workspace.has_review(folder) { fail workspace.Refusal.not_new }
+  (earlier_parts, earlier, remembered) = workspace.load_earlier(
+    from
+  ) catch workspace.Unusable(reason) {
+    fail Failure { message: "can't carry over from {from.display()}: {why_unusable(reason)}" }
+  }
+
+  naming =
+    sheet.name_columns(options.headings(), matching.carry_naming(remembered, earlier_parts, sheet))
+  parts = Catalog(sheet, naming)
+  found = Matching(earlier_parts, parts)
+  outcome = carry_over.carry(earlier_parts, earlier, found, parts)
+  report = carry_report.file(earlier_parts, found, parts, outcome)
+  report_path: Path = "{folder}/{report.name}"
+  space = workspace.open_new(folder, contents)
+  if space.is_taken(report) {
+    fail Failure {
+      message: "{report_path.display()} is in the way. Move it, or name another --folder",
+    }
+  }
+
+  var notice = carry_report.summary(outcome)
+  if not outcome.uncarried.is_empty() { notice.add(" See {report_path.display()}.") }
+  if options.number is none and found.columns[earlier_parts.number_column] != parts.number_column {
+    notice.add(moved_numbers_notice(parts))
+  }
+
+  saver = Saver { space, naming, saved_revision: none, unsaved_files: [report] }
+  Opening { parts, decisions: outcome.decisions, saver, notice }
+}
+
+fn review_catalog(options: Options, title: Str, contents: [u8], folder: Path) -> ui.Ending {
+  var Opening { parts, decisions, saver, notice } = match options.from {
+    some(from) => carry_review(options, contents, folder, from.path())
+    none => open_review(options, contents, folder)
+  }
+
+  if options.sample { saver.space.save_sample() }
+  text = contents.utf8() else panic("the catalog was read as text")
+  if saver.space.missing_snapshot(text) is some(snapshot) {
     saver.unsaved_files.push(snapshot)
     if workspace.has_review(folder) { saver.saved_revision = none }
   }
@@ -164,17 +242,7 @@ fn review_catalog(options: Options, title: Str, contents: [u8], folder: Path) ->
   }
 
   var state = App { desk: Desk(parts, decisions, options.min_score), title }
-  state.desk.notice = if state.desk.decisions.steps.is_empty() {
-    "Each answer is saved as you give it, in {folder.display()}."
-  } else {
-    "Resumed after {state.desk.decisions.steps.size.with_noun("step", "steps")}."
-  }
-
-  if options.number is none and naming.part_number != remembered.part_number {
-    heading = state.desk.parts.columns[state.desk.parts.number_column].name
-    state.desk.notice.add(" The part numbers are now those under {heading}.")
-  }
-
+  state.desk.notice = notice
   ending = run_on_screen(edit state, edit saver)
   as_cleanup(() => saver.save_review(edit state))
   if state.save_failure is some(reason) {
@@ -189,6 +257,14 @@ fn file_name(path: Str) -> Str { path.cut_last('/').1 else path }
 fn without_extension(name: Str) -> Str {
   stem = name.cut_last('.').0
   if stem is "" | "." | ".." { name } else { stem }
+}
+
+fn remedy(refusal: workspace.Refusal, folder: Path) -> Text {
+  match refusal {
+    :other_catalog => "To carry its answers over, add --from {folder.display()} and name a new --folder. To start afresh, just name the --folder"
+    :not_new => "To resume that, leave out --from. To carry over, name a new --folder"
+    :in_use | :damaged(_) => "For a new review, name another --folder"
+  }
 }
 
 fn main() -> u8 {
@@ -214,7 +290,7 @@ fn main() -> u8 {
       catalog.Problem(problem) => "can't read {title}: {problem.message()}"
       io.Error(error) => "{error.unquoted()}"
       workspace.Refusal(refusal) =>
-        "can't use {folder.display()}: {refusal.message()}. For a new review, name another --folder"
+        "can't use {folder.display()}: {refusal.message()}. {remedy(refusal, folder)}"
     }
 
     return io.report(1, "partsreview: {system.unquoted_line(message)}")

@@ -391,3 +391,108 @@ test "the catalog is kept with the first answer, or as soon as an older review i
     expect read_file("reviews/parts/snapshot-1") == bolts
   })
 }
+
+const jan = """
+  sku,description,price
+  A,Hex nut M8 zinc,0.10
+  B,NUT HEX M8 ZN,0.12
+  C,"Hex nut, zinc, M8",0.11
+  D,Hex nut M8 zinc,0.30
+
+  """
+
+// The keys that open a pair by its row in the list.
+fn open_row(row: Size) -> Text { "l\x1b[H{Press.down.keys.repeat(row)}\r" }
+
+// Accepts A–B with B's price, accepts B–C, rejects A–D and postpones C–D. Then deletes the file.
+fn review_jan() {
+  write_file("jan.csv", jan)
+  program = start("jan.csv", "6 to review")
+  press(program, "{Press.down.keys.repeat(2)}{Press.right.keys}y", "Accepted A and B")
+  press(program, "{open_row(3)}y", "Accepted B and C")
+  press(program, "{open_row(2)}n", "Rejected A and D")
+  press(program, "{open_row(5)}p", "Postponed C and D")
+  expect quit(program) == 0
+  scenarios.remove_file("jan.csv")
+}
+
+fn carry_jan_to(feb: Str, expected: Str) -> HostProcess {
+  review_jan()
+  scenarios.move_clock(24h)
+  write_file("feb.csv", feb)
+  start("feb.csv --from reviews/jan", expected)
+}
+
+fn text_of(path: Str) -> Text { read_file(path) else panic("it was saved") }
+
+test "answers and picks outlast new prices, new rows and a new order" with scenarios {
+  scenarios.run(main, autostart: false, () => {
+    feb = """
+      price,sku,description
+      4.00,E,Ball bearing 6204
+      0.30,D,Hex nut M8 zinc
+      0.11,C,"Hex nut, zinc, M8"
+      0.15,B,NUT HEX M8 ZN
+      0.10,A,Hex nut M8 zinc
+
+      """
+    var program = carry_jan_to(feb, "Carried 4, to ask again 0, dropped 0.")
+    if each(false, true) {
+      halt(program, :power_cut)
+      program = start("feb.csv", "Resumed")
+    }
+
+    expect screen(program).contains("1 to review  1 postponed  5 records → 3 parts")
+    press(program, "u", "There's nothing to undo.")
+    press(program, "s", "Saved 3 parts")
+    expect text_of("reviews/feb/clean-1/catalog.csv").ends_with("\n0.15,A,\"Hex nut, zinc, M8\"\n")
+    expect text_of("reviews/feb/clean-1/part-map.csv")
+      .ends_with("\nC,A,merged,4,4\nB,A,merged,5,4\nA,A,survivor,6,4\n")
+    accepted = text_of("reviews/feb/clean-1/merges.txt")
+      .lines()
+      .filter(line => line.contains("accepted"))
+      .map(line => copy line)
+    expect accepted.map(line => line.cut_text(" at ").0)
+      == [`  accepted "B" (line 5) = "A" (line 6)`, `  accepted "C" (line 4) = "B" (line 5)`]
+    for line in accepted {
+      time = line.cut_text(" at ").1 else panic("it has a time")
+      expect text_of("reviews/jan/review.json").contains(time)
+    }
+
+    press(program, "{open_row(5)}n", "5 records → 4 parts")
+    press(program, "u", "5 records → 3 parts")
+    expect read_file("feb.csv") == feb
+  })
+}
+
+test "a file that's changed in place is carried over to another folder, with its namings"
+    with scenarios {
+  scenarios.run(main, autostart: false, () => {
+    original = "Teil,Text,Preis\nA,Hex nut M8 zinc,0.10\nB,NUT HEX M8 ZN,0.12\n"
+    write_file("teile.csv", original)
+    first = start("teile.csv --number Teil --description Text", "1 to review")
+    press(first, "y", "Accepted")
+    expect quit(first) == 0
+    before = read_file("reviews/teile/review.json")
+
+    write_file("teile.csv", original.replace("0.12", "0.15"))
+    for (options, reason) in [
+      ("", "add --from reviews/teile and name a new --folder"),
+      ("--from reviews/teile", "it already has a review"),
+      ("--from reviews/nope --folder reviews/next", "reviews/nope: it has no review"),
+    ] {
+      refused = run_command("teile.csv {options}")
+      expect refused.exit_code == 1 and refused.stderr.contains(reason)
+    }
+
+    expect run_command("reviews/next").stderr.contains("no such file or folder")
+    next = start(
+      "teile.csv --from reviews/teile --folder reviews/next",
+      "Carried 1, to ask again 0, dropped 0.",
+    )
+    press(next, "s", "Saved 1 part")
+    expect text_of("reviews/next/clean-1/part-map.csv").contains("\nB,A,merged")
+    expect read_file("reviews/teile/review.json") == before
+      and read_file("reviews/teile/snapshot-1") == original
+  })
+}

@@ -39,6 +39,8 @@ pub data Inheritance {
   rechecks: List<Recheck> = [],
 }
 
+pub Inheritance is Json
+
 // A verdict that still stands, and the position of the step that gave it.
 pub data Ruling { verdict: Verdict, step: Size }
 

@@ -7,19 +7,25 @@ import sha256
 import system
 import ./catalog { Catalog, Naming, Sheet }
 import ./clean_copy { File }
-import ./review { Pick, Review, Step }
+import ./review { Inheritance, Pick, Review, Step }
 import ./sample
 
 // Steps name records by position, so they only mean something for the very same catalog.
-data Saved { catalog_sha256: Text, steps: List<Step>, naming: Naming = Naming {} }
+data Saved {
+  catalog_sha256: Text,
+  steps: List<Step>,
+  naming: Naming = Naming {},
+  inherited: Inheritance = Inheritance {},
+}
 
 Saved is Json { is_saved = true }
 
-pub type Refusal = in_use | other_catalog | damaged(Text)
+pub type Refusal = in_use | not_new | other_catalog | damaged(Text)
 
 pub fn Refusal.message(self) -> Text {
   match self {
     :in_use => "another copy of this program is using it"
+    :not_new => "it already has a review"
     :other_catalog => "its review is of another catalog, or of this one before it was changed"
     :damaged(reason) => "its review.json is damaged: {reason}"
   }
@@ -37,6 +43,15 @@ pub fn open(take folder: Path, catalog_bytes: [u8]) -> Workspace {
   io.make_folders(folder)
   lock = io.lock("{folder}/", 0s) catch io.Error { reason: :busy, .. } { fail Refusal.in_use }
   Workspace { folder, catalog_sha256: fingerprint(catalog_bytes), _lock: lock }
+}
+
+// Opens a folder that has no review. That's tested under the lock, so none can appear afterward.
+pub fn open_new(take folder: Path, catalog_bytes: [u8]) -> Workspace {
+  claim if succeeds { read_saved returned none }
+
+  space = open(folder, catalog_bytes)
+  if read_saved(space.folder) is not none { fail Refusal.not_new }
+  space
 }
 
 pub fn has_review(folder: Path) -> Bool {
@@ -69,6 +84,15 @@ fn fits_catalog(step: Step, parts: Sheet) -> Bool {
   }
 }
 
+fn Saved.has_sound_inheritance(self, parts: Sheet) -> Bool {
+  @inherited.step_count <= @steps.size
+    and @inherited.survivors.all(record => record < parts.records.size)
+    and @inherited.rechecks.all(one => {
+      one.pair.second < parts.records.size
+        and one.changes.all(change => one.pair.has(change.record))
+    })
+}
+
 fn read_saved(folder: Path) -> Saved? {
   contents = io.read("{folder}/review.json") catch io.Error { reason: :missing, .. } { return none }
   json.decode_saved<Saved>(contents) catch e { fail Refusal.damaged("{e}") }
@@ -80,7 +104,11 @@ fn Saved.restore(self, parts: Sheet) -> Review {
     fail Refusal.damaged("it names a record or a column that isn't in the catalog")
   }
 
-  Review(parts.records.size, @steps) catch _ {
+  if not @has_sound_inheritance(parts) {
+    fail Refusal.damaged("what was carried over doesn't fit the rest")
+  }
+
+  Review(parts.records.size, @steps, @inherited) catch _ {
     fail Refusal.damaged("its answers contradict each other")
   }
 }
@@ -167,6 +195,7 @@ pub fn Workspace.save_review(self, decisions: Review, naming: Naming) {
     catalog_sha256: @catalog_sha256,
     steps: decisions.steps,
     naming,
+    inherited: decisions.inherited,
   }))
 }
 

@@ -2,6 +2,7 @@ import system { FakeDisk }
 import unix { FakeProcess }
 import ./pair { Pair }
 import ./review { Decision, Verdict }
+import ./recheck
 
 with Fs, Disk, FileInfo, FileControl = FakeDisk.new(), Process = FakeProcess.new()
 
@@ -99,4 +100,27 @@ test "a file that goes with the review can be saved again, but replaces no other
   for _ in 0..2 { space.save_once(File { name: "a", contents: "one" }) }
   expect space.save_once(File { name: "a", contents: "two" }) fails io.Error { reason: :exists, .. }
   expect io.read_text("work/a") == "one"
+}
+
+test "what was carried over is resumed too, and refused if it's damaged" {
+  changes: List<recheck.Change> = [
+    recheck.Change { record: 2, heading: "name", was: "pin", now: "nut" },
+  ]
+  decisions = Review(3, [decide(0, 1, :same)], Inheritance {
+    step_count: 1,
+    survivors: Set.of([Size(1)]),
+    rechecks: [recheck.Recheck { pair: Pair.of(1, 2), changes }],
+  })
+
+  open("work", nuts).save_review(decisions, Naming {})
+  expect resume() == decisions
+  expect open_new("work", nuts) fails Refusal.not_new
+  (good, bad) = each(
+    (`"step_count":1`, `"step_count":2`),
+    (`"survivors":[1]`, `"survivors":[3]`),
+    (`"first":1,"second":2`, `"first":2,"second":3`),
+    (`"record":2`, `"record":0`),
+  )
+  io.save("work/review.json", io.read_text("work/review.json").replace(good, bad))
+  expect resume() fails Refusal.damaged(_)
 }
