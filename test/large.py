@@ -1,5 +1,5 @@
 #!/usr/bin/env python3
-"""Ranks a catalog of 100,000 records, answers some pairs, and saves a clean copy.
+"""Ranks a catalog of 100,000 records, answers some pairs, saves a clean copy, and carries it over.
 
 One part in ten is entered twice in different words, far apart in the file. All of those should be
 likely matches at least, and nothing else should. They should be sure, unless they turn on a guess
@@ -52,3 +52,20 @@ with open("reviews/large/clean-1/part-map.csv", newline="") as file:
 assert len(part_map) == len(rows)
 assert sum(entry["outcome"] == "merged" for entry in part_map) == ANSWERS
 assert all(entry["old_part_number"][1:] == entry["surviving_part_number"][1:] for entry in part_map)
+
+# The next export overwrites this one, with prices, and with its columns and rows in another order.
+with open("large.csv", "w", newline="") as file:
+    priced = [[rng.randrange(1000) / 100, text, number] for number, text in reversed(rows)]
+    csv.writer(file).writerows([["Price", "Description", "Part number"], *priced])
+
+start = time.monotonic()
+program = Terminal("large.csv", "--from", "reviews/large", "--folder", "next")
+program.wait_for("Carried")
+print(f"carried over and ranked in {time.monotonic() - start:.1f} s")
+program.finish("sq")
+
+with open("next/carry-over.txt") as file:
+    assert file.read() == f"Carried {ANSWERS}, to ask again 0, dropped 0.\n"
+with open("next/clean-1/part-map.csv", newline="") as file:
+    survivors = [entry["surviving_part_number"] for entry in csv.DictReader(file)]
+assert survivors == [entry["surviving_part_number"] for entry in reversed(part_map)]
