@@ -1,4 +1,6 @@
 // Starts a review of a newer export from the answers and picks of an earlier review.
+part proofs/carry_over
+
 import ./catalog { Catalog }
 import ./matching { Matching }
 import ./merge
@@ -47,8 +49,30 @@ fn ask_again(found: Matching, pair: Pair, older: [Change]) -> Recheck? {
 
 // Sorts the answers that stand into those that are carried and the rest, keeping their order.
 fn sort_answers(earlier: Review, found: Matching, newer: Catalog) -> (List<Step>, List<Uncarried>) {
+  claim accept_nothing_new(result.0, earlier, found)
+  claim every pair, ruling in earlier.rulings {
+    if should_be_carried(found, pair, ruling.verdict) {
+      is_carried(result.0, found, pair, ruling.verdict)
+    } else {
+      is_listed(result.1, found, pair, ruling.verdict)
+    }
+  }
+
   var carried = List<Step>(), uncarried = List<Uncarried>()
   for at, step in earlier.steps {
+    invariant accept_nothing_new(carried, earlier, found)
+    invariant every done, ruling in earlier.rulings {
+      if ruling.step < at and should_be_carried(found, done, ruling.verdict) {
+        is_carried(carried, found, done, ruling.verdict)
+      }
+    }
+
+    invariant every done, ruling in earlier.rulings {
+      if ruling.step < at and not should_be_carried(found, done, ruling.verdict) {
+        is_listed(uncarried, found, done, ruling.verdict)
+      }
+    }
+
     :decide(decision) = step else continue
     (pair, verdict) = (decision.pair, decision.verdict)
     if earlier.rulings.get(pair)?.step != at { continue }
@@ -90,6 +114,29 @@ fn find_survivors(parts: Catalog, earlier: Review, found: Matching, newer: Catal
 
 // `earlier` is the review of `parts`, and `found` matches those with `newer`.
 pub fn carry(parts: Catalog, earlier: Review, found: Matching, newer: Catalog) -> Outcome {
+  // Two records are merged only if the earlier review had them merged, and neither has changed.
+  claim every a, label in result.decisions.labels {
+    every b, other in result.decisions.labels {
+      if a != b and label == other { were_merged(earlier, found, a, b) }
+    }
+  }
+
+  // No answer vanishes, and none is asked again or dropped without cause.
+  claim every pair, ruling in earlier.rulings {
+    if should_be_carried(found, pair, ruling.verdict) {
+      is_carried(result.decisions.steps, found, pair, ruling.verdict)
+    } else {
+      is_listed(result.uncarried, found, pair, ruling.verdict)
+    }
+  }
+
+  // What's listed as asked again is kept with the review, and nothing that's carried can be undone.
+  claim every answer in result.uncarried {
+    if answer.recheck is some(again) { result.decisions.inherited.rechecks.has(again) }
+  }
+
+  claim result.decisions.inherited.step_count == result.decisions.steps.size
+
   var (steps, uncarried) = sort_answers(earlier, found, newer)
   for one in earlier.open_rechecks() {
     uncarried.push(Uncarried {
@@ -110,5 +157,6 @@ pub fn carry(parts: Catalog, earlier: Review, found: Matching, newer: Catalog) -
     panic("leaving answers out can't cause a conflict")
   }
 
+  proof chains_merge_nothing_new(earlier, found, decisions)
   Outcome { decisions, uncarried }
 }

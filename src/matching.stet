@@ -141,6 +141,10 @@ pub type Matching {
   pub readonly origins: List<Size?>,
   pub readonly changes: List<List<Change>>,
 }
+  // No two earlier records are found as one.
+  claim every from, place in @records {
+    if place is some(to) { to < @origins.size and @origins[to] == from }
+  }
 
 pub fn Matching.new(earlier: Catalog, newer: Catalog) -> Matching {
   columns = match_columns(headings(earlier), headings(newer))
@@ -149,6 +153,11 @@ pub fn Matching.new(earlier: Catalog, newer: Catalog) -> Matching {
   var origins: List<Size?> = List.filled(newer.records.size, none)
   var changes = List.filled(earlier.records.size, List<Change>())
   for (from, to) in find_records(earlier, newer, links.filter(link => link.is_compared())) {
+    invariant every done, place in records {
+      if place is some(at) { at < origins.size and origins[at] == done }
+    }
+
+    if origins[to] is not none { panic("a record has one part number and one set of cells") }
     records[from] = to
     origins[to] = from
     changes[from] = links.filter_map(

@@ -77,7 +77,7 @@ spec fn follow_from(rulings: Map<Pair, Ruling>, steps: [Step]) -> Bool {
 }
 
 // Whether these labels give the two records of each accepted pair the same one.
-spec fn joins_accepted(labels: [Int], rulings: Map<Pair, Ruling>) -> Bool {
+pub spec fn joins_accepted(labels: [Int], rulings: Map<Pair, Ruling>) -> Bool {
   every pair, ruling in rulings {
     pair.second < labels.size
       and if ruling.verdict is :same { labels[pair.first] == labels[pair.second] }
