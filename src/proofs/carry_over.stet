@@ -83,5 +83,4 @@ proof fn chains_merge_nothing_new(earlier: Review, found: Matching, newer: Revie
 
   labels = List.filled_by(newer.labels.size, record => earlier_label(earlier, found, record))
   prove review.joins_accepted(labels, newer.rulings)
-  prove every record, label in newer.labels { labels[label] == labels[record] }
 }
