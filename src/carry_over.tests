@@ -1,4 +1,5 @@
 import ./carry_model { Export, Heading, Listed, Plain }
+import ./clean_copy { CleanCopy }
 import ./model { Answer, Model }
 
 const nuts = "sku,name,bin/A,nut,1/B,nut,2/C,nut,3/D,nut,4"
@@ -178,6 +179,11 @@ test "through any run of answers and exports, carrying over agrees with a plain 
   for (moves, edits) in months {
     for move in moves { make(move, edit work, edit plain) }
     expect_agreement(work, plain)
+
+    // Carrying over to the very same file changes nothing in a clean copy.
+    var same = copy work
+    same.carry_to(plain.file.text())
+    expect CleanCopy(same.parts, same.decisions) == CleanCopy(work.parts, work.decisions)
 
     plain = plain.carry_to(edited(plain.file, edits))
     newer = catalog.parse(plain.file.text())
