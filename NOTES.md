@@ -2,6 +2,7 @@
 
 ## Open questions
 - Should a pair that's to be asked again still be asked once other answers have joined its records? For now it isn't, like any joined pair. It keeps its note in the list of pairs, and each later carrying over counts it under "to ask again" until I open it and answer.
+- Should a new price under a heading such as "Price per kg" count as a change? For now it does, since that heading gives its numbers a unit, so my accepted pairs with that record are asked again.
 
 ## Rules that must always hold
 1. Two records that I've called different never end up in one cluster. If an answer would do that, I'm shown the conflict, and nothing changes until I settle it.
