@@ -1,6 +1,7 @@
 # Notes
 
 ## Open questions
+- Should two rows with the same part number and the same compared cells be found again, if both files have them? For now they aren't, so I have to accept such exact duplicates again after each export.
 - Should a pair that's to be asked again still be asked once other answers have joined its records? For now it isn't, like any joined pair. It keeps its note in the list of pairs, and each later carrying over counts it under "to ask again" until I open it and answer.
 - Should a new price under a heading such as "Price per kg" count as a change? For now it does, since that heading gives its numbers a unit, so my accepted pairs with that record are asked again.
 

@@ -45,6 +45,13 @@ fn Export.like(self, other: Export, record: Size, headings: [Heading]) -> List<S
   found
 }
 
+// Whether two records have the same part number and compared cells.
+pub fn Export.has_twins(self) -> Bool {
+  List
+    .filled_by(@rows.size, record => @like(self, record, [:sku, :title, :brand]))
+    .any(alike => alike.size > 1)
+}
+
 fn find(earlier: Export, newer: Export, record: Size) -> Size? {
   is_unclear = earlier.cell(record, :sku) == ""
     or earlier.like(earlier, record, [:sku]).size > 1

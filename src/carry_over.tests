@@ -84,6 +84,14 @@ test "a shared number that survived in one cluster doesn't reverse another" {
   expect work.merged() == ["Z,pin"]
 }
 
+test "twins aren't found even in the very same file, so their answer is listed as dropped" {
+  var work = Work("sku,name/A,nut/A,nut")
+  work.answer(0, 1, :same)
+  outcome = carry(work.parts, work.decisions, Matching(work.parts, work.parts), work.parts)
+  expect outcome.uncarried == [Uncarried { pair: Pair.of(0, 1), verdict: :same, recheck: none }]
+  expect outcome.decisions.labels == [0, 1]
+}
+
 type Place = Int where 0 <= it < 12
 
 // An answer takes back whatever it conflicts with.
@@ -180,10 +188,12 @@ test "through any run of answers and exports, carrying over agrees with a plain 
     for move in moves { make(move, edit work, edit plain) }
     expect_agreement(work, plain)
 
-    // Carrying over to the very same file changes nothing in a clean copy.
+    // Carrying over to the very same file changes nothing in a clean copy, if every record is
+    // found.
     var same = copy work
     same.carry_to(plain.file.text())
-    expect CleanCopy(same.parts, same.decisions) == CleanCopy(work.parts, work.decisions)
+    expect plain.file.has_twins()
+      or CleanCopy(same.parts, same.decisions) == CleanCopy(work.parts, work.decisions)
 
     plain = plain.carry_to(edited(plain.file, edits))
     newer = catalog.parse(plain.file.text())
