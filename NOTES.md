@@ -1,9 +1,7 @@
 # Notes
 
 ## Open questions
-- Should two rows with the same part number and the same compared cells be found again, if both files have them? For now they aren't, so I have to accept such exact duplicates again after each export.
-- Should a pair that's to be asked again still be asked once other answers have joined its records? For now it isn't, like any joined pair. It keeps its note in the list of pairs, and each later carrying over counts it under "to ask again" until I open it and answer.
-- Should a new price under a heading such as "Price per kg" count as a change? For now it does, since that heading gives its numbers a unit, so my accepted pairs with that record are asked again.
+- Should `a` accept a sure pair that would join two records that I've called different, or that contradict each other, such as M8 and M10 through a record with no thread? The ticket doesn't list those among the pairs that it passes over, but rules 1 and 3 come first. For now it accepts the rest, and leaves such a pair to review, with its warning, even if it's in hand. `y` still goes ahead, or shows the conflict.
 
 ## Rules that must always hold
 1. Two records that I've called different never end up in one cluster. If an answer would do that, I'm shown the conflict, and nothing changes until I settle it.
@@ -19,12 +17,17 @@
 11. Carrying over never merges two records unless the earlier review had them merged and neither has changed.
 12. No answer vanishes unseen: each is carried, asked again or listed as dropped.
 13. Carrying over never changes the earlier review or either catalog.
+14. `a` never accepts a pair that scores under 90.
+15. Undoing `a` leaves my review exactly as it was before.
 
 ## Other rules
 - Unless I pick, the description with the most characters survives, and in any other column the earliest value that isn't blank. A blank part number can't be picked. A cell of no-break or zero-width spaces is blank too.
 - A pick stays with the record that it came from. It outlasts later merges, and leaves with that record if the cluster is split.
 - Picks on a pair are saved with its answer, even a postponement. They're dropped if I quit, open another pair without answering, or leave an earlier answer standing. They count from when I accept the pair, so they overrule a pick that I made in its cluster meanwhile.
 - Each pick is a step of its own to undo. Undoing an answer brings its pair back with its picks, and those are then undone one by one.
+- Picks on the pair in hand count if `a` accepts that pair, and stay if it accepts none. Otherwise they're dropped, and undoing `a` doesn't bring them back.
+- All that one `a` accepts is one step, to undo and in "Resumed after 3 steps". Undoing it shows the first of those pairs. In carrying over, each is an answer of its own.
+- `a` takes only queued pairs, so with `--min-score 95` it leaves one that scores 94. Whether a pair has a warning is judged at its turn, after those that were accepted before it.
 - Postponed pairs come back after all the open ones, oldest first. If an older review has a postponement that replaced an answer, it stands.
 - A pair that other answers have joined isn't asked about. A pair whose clusters I've called different still is, with a warning, since that may be where I notice a mistake.
 - I'm also warned if accepting would join records that contradict each other, such as M8 and M10 through a record with no thread, even under a heading that isn't recognized. I may go ahead.
