@@ -358,7 +358,7 @@ pub fn Desk.undo(edit self) {
     return
   }
 
-  step = undone else {
+  step = undone.first() else {
     @notice = "There's nothing to undo."
     return
   }

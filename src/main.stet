@@ -169,7 +169,8 @@ fn open_review(options: Options, contents: [u8], folder: Path) -> Opening {
   var notice = if decisions.steps.is_empty() {
     "Each answer is saved as you give it, in {folder.display()}."
   } else {
-    "Resumed after {decisions.steps.size.with_noun("step", "steps")}."
+    step_count = decisions.steps.count(step => not step.is_follow_up())
+    "Resumed after {step_count.with_noun("step", "steps")}."
   }
 
   if options.number is none and naming.part_number != remembered.part_number {

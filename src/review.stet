@@ -23,12 +23,21 @@ pub data Decision {
   // For each pick in a cluster that came between opening the pair and answering it, how many of
   // `picks` had been made by then. Undo needs this to take them all back in order.
   interruptions: List<Size> = [],
+  // Whether the same key gave the step before it too.
+  is_follow_up: Bool = false,
 }
 
-// One thing that the clerk did, which one undo takes back.
+// One thing that the clerk did. One undo takes back a step along with its follow-ups.
 pub type Step = decide(Decision) | pick(Pick)
 
 pub Step is Json
+
+pub fn Step.is_follow_up(self) -> Bool { self is :decide(decision) and decision.is_follow_up }
+
+// Whether these are one step and its follow-ups.
+pub spec fn is_one_move(steps: [Step]) -> Bool {
+  steps.size > 0 and every at, step in steps { step.is_follow_up() == (at > 0) }
+}
 
 // What a review starts with if it's carried over from an earlier one.
 pub data Inheritance {
@@ -241,6 +250,17 @@ pub fn Review.empty(record_count: Size) -> Review {
   Review(record_count) catch _ { panic("there's no conflict without steps") }
 }
 
+pub fn Review.add_all(edit self, take steps: List<Step>) {
+  // Steps that would cause a conflict change nothing.
+  claim if fails { identical(self, old self) } else { @steps == old @steps + old steps }
+  claim @labels.size == old @labels.size and identical(@inherited, old @inherited)
+
+  // They're refused only for a real conflict.
+  claim if fails { is_contradictory(@labels.size, @steps + old steps) }
+
+  self = Review(@labels.size, (copy @steps) + steps, copy @inherited)
+}
+
 pub fn Review.add(edit self, take step: Step) {
   // A step that would cause a conflict changes nothing.
   claim if fails { identical(self, old self) } else { @steps == old @steps + [old step] }
@@ -249,32 +269,43 @@ pub fn Review.add(edit self, take step: Step) {
   // A step is refused only for a real conflict.
   claim if fails { is_contradictory(@labels.size, @steps + [old step]) }
 
-  self = Review(@labels.size, (copy @steps) + [step], copy @inherited)
+  @add_all([step])
 }
 
-// Takes back the last step and returns it, unless it was carried over. It can fail only if a saved
-// review was edited by hand.
-pub fn Review.undo(edit self) -> Step? {
+// How many steps are left after an undo.
+fn Review.last_move_start(self) -> Size {
+  claim @inherited.step_count <= result <= @steps.size
+  claim (result == @steps.size) == (@steps.size == @inherited.step_count)
+  claim result == @inherited.step_count or not @steps[result].is_follow_up()
+  claim every at in result + 1..@steps.size { @steps[at].is_follow_up() }
+
+  carried = @inherited.step_count
+  carried + (@steps[carried..].find_last_where(step => not step.is_follow_up()) else 0)
+}
+
+// Takes back the last step with its follow-ups and returns them, unless it was carried over. It can
+// fail only if a saved review was edited by hand.
+pub fn Review.undo(edit self) -> List<Step> {
   claim if succeeds {
-    if result is some(step) {
-      @steps + [step] == old @steps
-    } else {
-      old @steps.size == old @inherited.step_count and identical(self, old self)
-    }
+    @steps + result == old @steps and @steps.size == (old self).last_move_start()
+  }
+
+  claim if succeeds and result.is_empty() {
+    old @steps.size == old @inherited.step_count and identical(self, old self)
   }
 
   claim @labels.size == old @labels.size and identical(@inherited, old @inherited)
   claim if fails {
     identical(self, old self)
       and @steps.size > 0
-      and is_contradictory(@labels.size, @steps[..@steps.size - 1])
+      and is_contradictory(@labels.size, @steps[..@last_move_start()])
   }
 
-  if @steps.size == @inherited.step_count { return none }
+  if @steps.size == @inherited.step_count { return [] }
   var steps = copy @steps
-  last = try steps.pop()
+  undone = steps.split_off(@last_move_start())
   self = Review(@labels.size, steps, copy @inherited)
-  last
+  undone
 }
 
 // A review is settled by its history alone. So it's as the clerk left it once its steps are read
@@ -299,15 +330,16 @@ pub proof fn accepted_pairs_settle_clusters(a: Review, b: Review) {
   claim a.labels == b.labels
 }
 
-// A step that was just added can always be undone, and that restores every answer and cluster.
-pub fn undo_restores(before: Review, step: Step) -> ProofOnly<Bool> {
+// A move that was just added can always be undone, and that restores every answer and cluster.
+pub fn undo_restores(before: Review, move: List<Step>) -> ProofOnly<Bool> {
+  proved require is_one_move(move)
   claim succeeds and result
 
   var after = copy before
-  after.add(step) catch _ { return proof_only(identical(after, before)) }
+  after.add_all(move) catch _ { return proof_only(identical(after, before)) }
   undone = after.undo()
   proof_only(
-    undone == step
+    undone == move
       and after.steps == before.steps
       and after.labels == before.labels
       and every pair: Pair { after.rulings.get(pair) == before.rulings.get(pair) }

@@ -91,7 +91,7 @@ test "answers, conflicts and undo match a plain model" (moves: List<Move>) {
         answer(edit review, edit verdicts, Pair.of(a, b), verdict, choice)
       }
       :undo => {
-        expect (review.undo() is none) == past.is_empty()
+        expect review.undo().is_empty() == past.is_empty()
         verdicts = past.pop() else Map()
       }
     }
@@ -106,7 +106,27 @@ test "a carried answer can be changed, but not undone" {
   var review = copy carried
   review.add(decide(0, 1, :different))
   expect review.labels == [0, 1]
-  expect review.undo() == decide(0, 1, :different)
-  expect review.undo() is none
+  expect review.undo() == [decide(0, 1, :different)]
+  expect review.undo().is_empty()
   expect review == carried
+}
+
+fn follow_up(a: Size, b: Size) -> Step {
+  :decide(Decision { pair: Pair.of(a, b), verdict: :same, at: Moment.epoch(), is_follow_up: true })
+}
+
+test "a step is undone with its follow-ups, and with nothing else" {
+  first: List<Step> = [decide(0, 1, :same), follow_up(1, 2)]
+  second: List<Step> = [decide(3, 4, :same), follow_up(4, 5), follow_up(5, 6)]
+  var review = Review(7, first)
+  review.add_all(second)
+  expect review.labels == [0, 0, 0, 3, 3, 3, 3]
+  expect review.undo() == second
+  expect review == Review(7, first)
+  expect review.undo() == first
+}
+
+test "a follow-up in a review that was edited by hand takes no carried answer with it" {
+  var review = Review(3, [decide(0, 1, :same), follow_up(1, 2)], Inheritance { step_count: 1 })
+  expect review.undo() == [follow_up(1, 2)]
 }
