@@ -3,6 +3,7 @@
 import ./catalog { Catalog }
 import ./likeness { Score }
 import ./merge { Cluster }
+import ./outlines { Outlines }
 import ./pair { Pair }
 import ./profile { Profile }
 import ./ranking { Candidate }
@@ -163,14 +164,7 @@ fn Desk.find_mismatch(self, pair: Pair, members: [Size]) -> Pair? {
   if @decisions.is_joined(pair) { return none }
   left = members.filter(record => @decisions.labels[record] == @decisions.labels[pair.first])
   right = members.filter(record => @decisions.labels[record] == @decisions.labels[pair.second])
-  for a in left {
-    for b in right {
-      is_mismatch = likeness.is_mismatch(@profiles[a], @profiles[b])
-      if is_mismatch and Pair.of(a, b) != pair { return Pair.of(a, b) }
-    }
-  }
-
-  none
+  Outlines(@profiles, right).find_mismatch(@profiles, left, except: pair)
 }
 
 fn Desk.show(edit self, pair: Pair, take draft: Draft) {
