@@ -1,5 +1,6 @@
 // The clerk's work: the queue, the pair in hand, and what each answer does. It knows nothing about
 // the screen or the disk.
+import ./bulk
 import ./catalog { Catalog }
 import ./likeness { Score }
 import ./merge { Cluster }
@@ -286,6 +287,54 @@ pub fn Desk.answer(edit self, verdict: Verdict, now: Moment) {
   }
 }
 
+// The sure pairs that are still to review, and aren't asked again. The pair in hand comes first.
+fn Desk.sure_pairs(self) -> List<Pair> {
+  asked_again = Set.of(@decisions.open_rechecks().map(one => one.pair))
+  var pairs = List<Pair>()
+  for candidate in @queue {
+    pair = candidate.pair
+    if likeness.band(candidate.score) is :sure
+        and @status(pair) is :open
+        and not asked_again.has(pair) {
+      if pair == @focus?.pair { pairs.insert(0, pair) } else { pairs.push(pair) }
+    }
+  }
+
+  pairs
+}
+
+fn Desk.acceptance(self, pair: Pair, now: Moment, is_follow_up: Bool) -> Step {
+  draft = if @focus is some(focus) and focus.pair == pair { focus.draft } else { Draft {} }
+  :decide(Decision {
+    pair,
+    verdict: :same,
+    at: now,
+    picks: draft.picks,
+    interruptions: draft.interruptions,
+    is_follow_up,
+  })
+}
+
+fn counted_sure_pairs(count: Int) -> Text { count.with_noun("sure pair", "sure pairs") }
+
+// Accepts the sure pairs as one move, apart from any that would bring a warning.
+pub fn Desk.accept_sure_pairs(edit self, now: Moment) {
+  plan = bulk.plan(@decisions, @profiles, @sure_pairs())
+  if plan.accepted.is_empty() {
+    @notice = "No sure pairs to accept."
+  } else {
+    steps = List.filled_by(plan.accepted.size, at => @acceptance(plan.accepted[at], now, at > 0))
+    @decisions.add_all(steps) catch _ { panic("a pair that would cause a conflict is held back") }
+    @notice = "Accepted {counted_sure_pairs(plan.accepted.size)}."
+    @note_change()
+    @advance()
+  }
+
+  if plan.held_back_count > 0 {
+    @notice.add(" Left {plan.held_back_count.with_commas()} with a warning for you to review.")
+  }
+}
+
 // Takes back one of the dispute's verdicts. If that's an earlier one, the new answer is tried
 // again, and may meet another conflict. Nothing is recorded until all of them are settled.
 pub fn Desk.settle(edit self, withdrawn: Pair) {
@@ -360,7 +409,8 @@ pub fn Desk.undo(edit self) {
   @note_change()
   match step {
     :decide(decision) => {
-      @notice = "Undone: {past_tense(decision.verdict).lower_ascii()} {@names(decision.pair)}."
+      what = if undone.size > 1 { counted_sure_pairs(undone.size) } else { @names(decision.pair) }
+      @notice = "Undone: {past_tense(decision.verdict).lower_ascii()} {what}."
       @show(decision.pair, Draft { picks: decision.picks, interruptions: decision.interruptions })
     }
     :pick(pick) => {

@@ -144,9 +144,54 @@ test "the clerk is warned before M8 and M10 meet through a record with no thread
   expect desk.in_hand() == "B and C" and desk.focus?.mismatch == Pair.of(0, 2)
 }
 
+test "the sure pairs are accepted as one step, with the picks on the pair in hand" {
+  var desk = desk_of()
+  desk.pick(Pick { column: 2, record: 1 })
+  before = copy desk
+  desk.accept_sure_pairs(now)
+  expect desk.notice == "Accepted 2 sure pairs." and desk.in_hand() == "D and line 6"
+  expect desk.decisions.picks() == [Pick { column: 2, record: 1 }]
+  desk.undo()
+  expect desk.notice == "Undone: accepted 2 sure pairs."
+  expect desk.decisions == before.decisions and desk.focus == before.focus
+}
+
+test "picks on a pair that isn't sure are dropped if others are accepted, and otherwise stay" {
+  var desk = desk_of()
+  desk.open(Pair.of(3, 4))
+  for (notice, bin) in [("Accepted 2 sure pairs.", "4"), ("No sure pairs to accept.", "5")] {
+    desk.pick(Pick { column: 2, record: 4 })
+    desk.accept_sure_pairs(now)
+    expect desk.notice == notice and desk.in_hand() == "D and line 6" and desk.kept_bin() == bin
+  }
+}
+
+test "a sure pair is left to review if it would join records that were called different" {
+  var desk = desk_of()
+  desk.answer(:different, now)
+  for notice in ["Accepted 1 sure pair.", "No sure pairs to accept."] {
+    desk.accept_sure_pairs(now)
+    expect desk.notice == "{notice} Left 1 with a warning for you to review."
+    expect desk.in_hand() == "B and C" and desk.focus?.called_different == Pair.of(0, 1)
+    expect desk.dispute is none and desk.decisions.labels == [0, 1, 0, 3, 4]
+  }
+}
+
+test "so is one that would join M8 and M10 through a record with no thread" {
+  var desk =
+    desk_of("sku,name,Thread Size\nA,Eye bolt zinc,M8\nB,Eye bolt zinc,\nC,Eye bolt zinc,M10\n")
+  desk.accept_sure_pairs(now)
+  expect desk.notice == "Accepted 1 sure pair. Left 1 with a warning for you to review."
+  expect desk.in_hand() == "B and C" and desk.focus?.mismatch == Pair.of(0, 2)
+}
+
 // With a least score of 0, all ten pairs are queued, at several different scores.
 const mixed =
   "sku,name,bin\nA,Wing nut,\n,Wing nut M8,1\nC,Nut wing M8 brass,2\nD,Wing nut M8,3\nE,Nut M10,4\n"
+
+// Here half of the pairs are sure. M8 and M10 contradict each other, and brass isn't sure with any.
+const alike = "sku,name,bin\nA,Wing nut zinc,M8\n,Wing nut zinc,1\nC,Wing nut zinc,M10\n"
+  + "D,Nut wing znic,3\nE,Wing nut zinc brass,4\n"
 
 type Record = Int where 0 <= it < 5
 type Column = Int where 0 <= it < 3
@@ -154,6 +199,7 @@ type Column = Int where 0 <= it < 3
 // `settles` chooses what to take back in each conflict. Once it runs out, the clerk gives up.
 type Move =
   | answer(Verdict, settles: List<u8>)
+  | accept_sure_pairs
   | pick(Column, is_left: Bool)
   | pick_in_cluster(Column, Record)
   | open(Record, Record)
@@ -226,6 +272,46 @@ fn Clerk.answer(edit self, verdict: Verdict, settles: [u8]) {
   @move_on()
 }
 
+fn Clerk.is_sure(self, pair: Pair) -> Bool {
+  likeness.compare(Profile(@desk.parts, pair.first), Profile(@desk.parts, pair.second)).score >= 90
+}
+
+fn Clerk.would_mismatch(self, pair: Pair) -> Bool {
+  @model.cluster_of(pair.first).any(a => @model.cluster_of(pair.second).any(b => {
+    likeness.is_mismatch(Profile(@desk.parts, a), Profile(@desk.parts, b))
+  }))
+}
+
+fn Clerk.accept_sure_pairs(edit self) {
+  @desk.accept_sure_pairs(now)
+  before = copy @model
+  listed = @desk.queue.map(candidate => candidate.pair)
+  var accepted = List<Answer>(), warned = 0
+  for pair in listed.filter(one => one == @in_hand) + listed.filter(one => one != @in_hand) {
+    if @status(pair) is not :open or not @is_sure(pair) { continue }
+    answer = Answer { pair, verdict: :same, picks: if pair == @in_hand { @draft } else { [] } }
+    var after = copy @model
+    after.give(answer)
+    if after.has_conflict() or @would_mismatch(pair) {
+      warned += 1
+    } else {
+      @model = after
+      accepted.push(answer)
+    }
+  }
+
+  expect @desk.notice.contains("Left {warned} with a warning") == (warned > 0)
+  first = accepted.first() else {
+    expect @desk.notice.starts_with("No sure pairs to accept.")
+    return
+  }
+
+  expect @desk.notice.starts_with("Accepted {accepted.size} sure pair")
+  if first.pair != @in_hand { @take_up(first.pair) }
+  @past.push(:answered(before, first.pair, first.picks))
+  @move_on()
+}
+
 fn Clerk.count_pick(edit self, pick: Pick) {
   @model.picks.push(pick)
   @past.push(:picked)
@@ -264,6 +350,7 @@ fn Clerk.resume(edit self) {
 fn Clerk.make(edit self, move: Move) {
   match move {
     :answer(verdict, settles) => @answer(verdict, settles)
+    :accept_sure_pairs => @accept_sure_pairs()
     :pick(column, is_left) => @pick(column, is_left)
     :pick_in_cluster(column, record) => {
       pick = Pick { column, record }
@@ -313,8 +400,8 @@ fn Clerk.expect_agreement(self) {
 }
 
 // Makes the moves, and then undoes them all.
-fn expect_plain_outcome(moves: [Move]) {
-  parts = catalog.parse(mixed)
+fn expect_plain_outcome(text: Str, moves: [Move]) {
+  parts = catalog.parse(text)
   var clerk = Clerk { desk: Desk(parts, Review.empty(5), 0), model: Model { record_count: 5 } }
   expect clerk.desk.queue.size == 10
   clerk.move_on()
@@ -324,7 +411,12 @@ fn expect_plain_outcome(moves: [Move]) {
 }
 
 test "whatever the clerk does, the desk agrees with a plain model" (moves: List<Move>) {
-  expect_plain_outcome(moves)
+  expect_plain_outcome(mixed, moves)
+}
+
+test "it agrees where many pairs are sure, too" (moves: List<Move>) {
+  expect desk_of(alike).sure_pairs().size == 5
+  expect_plain_outcome(alike, moves)
 }
 
 test "a saved postponement that replaced an answer still stands, until it's undone" {
