@@ -55,6 +55,7 @@ table Press       | keys: Str {
   accept          | "y"
   reject          | "n"
   postpone        | "p"
+  accept_sure     | "a"
   undo            | "u"
   down            | "\x1b[B"
   left            | "\x1b[D"
@@ -661,5 +662,142 @@ test "a carrying over that's cut short leaves the whole review, or can be run ag
     }
 
     expect calls > carried_files.size
+  })
+}
+
+test "a accepts the sample's sure pairs, and one u takes them all back" with scenarios {
+  scenarios.run(main, autostart: false, () => {
+    program = start("--sample", "104 to review")
+    press(program, "a", "Accepted 50 sure pairs.")
+    expect_shown(program, ["11 to review", "→ 46 parts", "P-1030", "P-1048", "85 LIKELY"])
+    press(program, "u", "Undone: accepted 50 sure pairs.")
+    expect_shown(program, ["104 to review", "→ 96 parts"])
+  })
+}
+
+// The queue is A–B, A–C, B–C and D–E at 100, and F–G at 85.
+const hardware = """
+  sku,description,price
+  A,Hex nut M8 zinc,0.10
+  B,NUT HEX M8 ZN,0.12
+  C,"Hex nut, zinc, M8",0.11
+  D,Ball bearing 6204,4.00
+  E,BRG BALL 6204,4.20
+  F,NUT WING M5,0.40
+  G,"Wing nut, brass, M5",0.42
+
+  """
+
+fn start_hardware() -> HostProcess {
+  write_file("parts.csv", hardware)
+  start("parts.csv", "5 to review")
+}
+
+fn expect_shown(program: HostProcess, texts: [Str]) {
+  for text in texts { expect screen(program).contains(text) }
+}
+
+// The part numbers of the pair in hand, as in "AB".
+fn in_hand(program: HostProcess) -> Text {
+  shown = screen(program)
+  row = shown.lines().first_where(line => line.contains(" sku ")) else panic("a pair is in hand")
+  row.words().filter(word => word.size == 1 and word[0].is_letter()).join("")
+}
+
+// What the list says of each pair, by its first word.
+fn statuses(program: HostProcess) -> List<Text> {
+  press(program, "l", "5 pairs")
+  rows = screen(program).lines()[2..7].map(row => copy row)
+  press(program, Press.escape.keys, "Why")
+  rows.filter_map(
+    row => row.words().first_where(word => word[0].is_letter()).map(word => copy word)
+  )
+}
+
+test "what a accepts is saved with its picks and one time, and undone after resuming"
+    with scenarios {
+  scenarios.run(main, autostart: false, () => {
+    first = start_hardware()
+    press(first, "{Press.down.keys.repeat(2)}{Press.right.keys}", "Keeping price from B")
+    press(first, "a", "Accepted 3 sure pairs.")
+    expect_shown(first, ["1 to review", "→ 4 parts"])
+    expect in_hand(first) == "FG"
+    expect statuses(first) == ["accepted", "accepted", "joined", "accepted", "to"]
+
+    press(first, "s", "Saved 4 parts")
+    expect text_of("reviews/parts/clean-1/catalog.csv").lines()[1] == `A,"Hex nut, zinc, M8",0.12`
+    merges = text_of("reviews/parts/clean-1/merges.txt")
+    accepted = merges.lines().filter(line => line.contains("accepted"))
+    expect accepted.map(line => line.cut_text(" at ").0) == [
+      `  accepted "A" (line 2) = "B" (line 3)`,
+      `  accepted "A" (line 2) = "C" (line 4)`,
+      `  accepted "D" (line 5) = "E" (line 6)`,
+    ]
+    expect accepted.all(line => line.cut_text(" at ").1 == accepted[0].cut_text(" at ").1)
+
+    if each(false, true) { expect quit(first) == 0 } else { halt(first, :power_cut) }
+    second = start("parts.csv", "Resumed after 1 step.")
+    press(second, "u", "Undone: accepted 3 sure pairs.")
+    expect_shown(second, ["5 to review", "→ 7 parts", "● 0.12"])
+    expect in_hand(second) == "AB"
+  })
+}
+
+test "a starts with the pair in hand" with scenarios {
+  scenarios.run(main, autostart: false, () => {
+    program = start_hardware()
+    press(program, "{open_row(2)}a", "Accepted 3 sure pairs.")
+    expect statuses(program) == ["accepted", "joined", "accepted", "accepted", "to"]
+    press(program, "u", "Undone")
+    expect in_hand(program) == "BC"
+  })
+}
+
+test "a leaves a postponed pair alone" with scenarios {
+  scenarios.run(main, autostart: false, () => {
+    program = start_hardware()
+    press(program, "{open_row(3)}pa", "Accepted 2 sure pairs.")
+    expect_shown(program, ["1 to review  1 postponed", "→ 5 parts"])
+    press(program, "u", "Undone")
+    expect_shown(program, ["4 to review", "→ 7 parts"])
+    expect statuses(program) == ["to", "to", "to", "postponed", "to"]
+  })
+}
+
+test "an a with nothing to accept is no step to undo" with scenarios {
+  scenarios.run(main, autostart: false, () => {
+    program = start_hardware()
+    press(program, "yya", "Accepted 1 sure pair.")
+    press(program, "a", "No sure pairs to accept.")
+    press(program, "u", "→ 5 parts")
+    expect in_hand(program) == "DE"
+    press(program, "u", "→ 6 parts")
+    expect in_hand(program) == "AC"
+  })
+}
+
+test "one of the answers that a gave can be changed from the list" with scenarios {
+  scenarios.run(main, autostart: false, () => {
+    program = start_hardware()
+    press(program, "a{open_row(3)}n", "Rejected D and E.")
+    expect_shown(program, ["→ 5 parts"])
+    press(program, "u", "→ 4 parts")
+    expect statuses(program)[3] == "accepted"
+    press(program, "u", "→ 7 parts")
+  })
+}
+
+test "the answers that a gave carry over, and it doesn't accept a pair that's asked again"
+    with scenarios {
+  scenarios.run(main, autostart: false, () => {
+    first = start_hardware()
+    press(first, "a", "Accepted 3 sure pairs.")
+    expect quit(first) == 0
+    write_file("feb.csv", hardware.replace("BRG BALL 6204", `"Bearing, ball, 6204"`))
+    program = start("feb.csv --from reviews/parts", "Carried 2, to ask again 1, dropped 0.")
+    expect in_hand(program) == "DE" and screen(program).contains("100 SURE")
+    press(program, "a", "No sure pairs to accept.")
+    press(program, "u", "There's nothing to undo.")
+    expect_shown(program, ["2 to review", "→ 5 parts"])
   })
 }

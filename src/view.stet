@@ -65,8 +65,9 @@ fn show_pair(edit state: App, now: Moment) {
       ("y", "accept"),
       ("n", "reject"),
       ("p", "postpone"),
+      ("a", "accept all sure"),
       ("↑↓", "field"),
-      ("←→", "keep left or right value"),
+      ("←→", "keep left/right"),
     ])
     last_row.push(("v", "view in full"))
     if ui.is_pressed(:char('v')) { state.screen = :pair_field }
@@ -80,6 +81,7 @@ fn show_pair(edit state: App, now: Moment) {
     ("q", "quit"),
   ])
   look.keys(last_row)
+  if ui.is_pressed(:char('a')) { state.desk.accept_sure_pairs(now) }
 }
 
 fn show_queue(edit state: App) {

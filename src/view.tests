@@ -338,3 +338,26 @@ test "long changes don't hide a clash, and can be read in full" {
   expect screen.contains("Different thread: M10 vs M8") and screen.contains("Hex nut M10 zinc")
   expect asked_again_after("v{end_key}", notes).contains("End8")
 }
+
+test "a is among the pair's keys, which still take two rows" {
+  rows = screen_after(bolts, "").replace("\u{a0}", " ").lines().last_items(2).map(row => copy row)
+  expect rows[0].starts_with("y accept  n reject  p postpone  a accept all sure  ")
+  expect rows[1].starts_with("v view in full")
+}
+
+test "a accepts a pair that scores 94, and not one that scores 85" {
+  (name, score, notice) = each(
+    ("Hex blot M8x40 znic", "94 SURE", "Accepted 1 sure pair."),
+    ("Hex bolt M8x40", "85 LIKELY", "No sure pairs to accept."),
+  )
+  text = "sku,name\nA,{name}\nB,Hex bolt M8x40 zinc\n"
+  expect screen_after(text, "").contains(score)
+  expect screen_after(text, "a").contains(notice)
+  expect screen_after(text, "aa").contains("No sure pairs to accept.")
+}
+
+test "a does nothing in a list, a cluster, a field or a conflict" {
+  keys = each("l", "c", "yc\r", "v", "nyy")
+  text = "{same_nuts}D,Ball bearing 6204\nE,BRG BALL 6204\n"
+  expect screen_after(text, "{keys}a") == screen_after(text, keys)
+}
