@@ -287,8 +287,17 @@ pub fn Desk.answer(edit self, verdict: Verdict, now: Moment) {
   }
 }
 
+// Whether a pair has no answer, isn't asked again, and scores 90 or more on its own two records.
+spec fn may_go_unseen(pair: Pair, decisions: Review, profiles: [Profile]) -> Bool {
+  not decisions.rulings.has(pair)
+    and (every one in decisions.open_rechecks() { one.pair != pair })
+    and any score in 90..=100 { ranking.is_own_score(profiles, pair, score) }
+}
+
 // The sure pairs that are still to review, and aren't asked again. The pair in hand comes first.
 fn Desk.sure_pairs(self) -> List<Pair> {
+  claim every pair in result { may_go_unseen(pair, @decisions, @profiles) }
+
   asked_again = Set.of(@decisions.open_rechecks().map(one => one.pair))
   var pairs = List<Pair>()
   for candidate in @queue {
@@ -319,6 +328,27 @@ fn counted_sure_pairs(count: Int) -> Text { count.with_noun("sure pair", "sure p
 
 // Accepts the sure pairs as one move, apart from any that would bring a warning.
 pub fn Desk.accept_sure_pairs(edit self, now: Moment) {
+  spec count = old @decisions.steps.size
+
+  // It only adds acceptances, of pairs that are sure and that the clerk has left open.
+  claim @decisions.steps.size >= count and @decisions.steps[..count] == old @decisions.steps
+  claim every step in @decisions.steps[count..] {
+    step is :decide(decision)
+      and decision.verdict is :same
+      and decision.at == now
+      and may_go_unseen(decision.pair, old @decisions, @profiles)
+  }
+
+  // They're one move to undo. If there are none, even the picks in hand stay.
+  claim if @decisions.steps.size == count {
+    identical(@decisions, old @decisions) and identical(@focus, old @focus)
+  } else {
+    review.is_one_move(@decisions.steps[count..]) and not @has_pick_to_undo()
+  }
+
+  // No answer that the clerk gave is overruled or lost.
+  claim every pair, ruling in old @decisions.rulings { @decisions.rulings.get(pair) == ruling }
+
   plan = bulk.plan(@decisions, @profiles, @sure_pairs())
   if plan.accepted.is_empty() {
     @notice = "No sure pairs to accept."
@@ -389,7 +419,20 @@ fn Desk.older_picks(self, focus: Focus) -> Size {
   focus.draft.interruptions.last() else @postponed_picks(focus.pair).size
 }
 
+// Whether the clerk's last key picked a value that isn't yet saved with an answer.
+spec fn Desk.has_pick_to_undo(self) -> Bool {
+  @focus is some(focus) and focus.draft.picks.size > @older_picks(focus)
+}
+
 pub fn Desk.undo(edit self) {
+  // Without such a pick, the last move is taken back, unless a review was edited by hand.
+  spec kept = old @decisions.steps[..@decisions.last_move_start()]
+  claim if not (old self).has_pick_to_undo() {
+    @decisions.steps == kept or review.is_contradictory(@decisions.labels.size, kept)
+  }
+
+  claim @decisions.labels.size == old @decisions.labels.size
+
   if @focus is some(focus) and focus.draft.picks.size > @older_picks(focus) {
     last = focus.draft.picks.size - 1
     @notice = "Undone: keeping {@describe(focus.draft.picks[last])}."
@@ -421,4 +464,26 @@ pub fn Desk.undo(edit self) {
       @show(focus.pair, draft)
     }
   }
+}
+
+// If the sure pairs change a review at all, one undo restores every step, answer and cluster.
+pub fn undo_restores_sure_pairs(before: Desk, now: Moment) -> ProofOnly<Bool> {
+  claim result
+
+  var after = copy before
+  after.accept_sure_pairs(now)
+  if after.decisions.steps.size > before.decisions.steps.size {
+    prove after.decisions.last_move_start() == before.decisions.steps.size
+    prove not review.is_contradictory(before.decisions.labels.size, before.decisions.steps)
+    after.undo()
+  }
+
+  proof review.history_settles_review(after.decisions, before.decisions)
+  proof_only(
+    after.decisions.steps == before.decisions.steps
+      and after.decisions.labels == before.decisions.labels
+      and every pair: Pair {
+        after.decisions.rulings.get(pair) == before.decisions.rulings.get(pair)
+      }
+  )
 }

@@ -117,7 +117,7 @@ spec fn honors(labels: [Int], steps: [Step]) -> Bool {
 }
 
 // Whether no way of clustering the records goes along with a history.
-spec fn is_contradictory(record_count: Int, steps: [Step]) -> Bool {
+pub spec fn is_contradictory(record_count: Int, steps: [Step]) -> Bool {
   every labels: List<Int> { labels.size != record_count or not honors(labels, steps) }
 }
 
@@ -273,7 +273,7 @@ pub fn Review.add(edit self, take step: Step) {
 }
 
 // How many steps are left after an undo.
-fn Review.last_move_start(self) -> Size {
+pub fn Review.last_move_start(self) -> Size {
   claim @inherited.step_count <= result <= @steps.size
   claim (result == @steps.size) == (@steps.size == @inherited.step_count)
   claim result == @inherited.step_count or not @steps[result].is_follow_up()
@@ -337,6 +337,8 @@ pub fn undo_restores(before: Review, move: List<Step>) -> ProofOnly<Bool> {
 
   var after = copy before
   after.add_all(move) catch _ { return proof_only(identical(after, before)) }
+  prove after.last_move_start() == before.steps.size
+  prove after.steps[..before.steps.size] == before.steps
   undone = after.undo()
   proof_only(
     undone == move
