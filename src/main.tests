@@ -801,3 +801,36 @@ test "the answers that a gave carry over, and it doesn't accept a pair that's as
     expect_shown(program, ["2 to review", "→ 5 parts"])
   })
 }
+
+const contactor = "Contactor 3 pole 24V"
+const bearing = "Ball bearing 6204"
+
+// Three records, A to C. Each of `sources` has a maker and a maker's number.
+fn start_three(description: Str, sources: [Str; 3]) -> HostProcess {
+  rows = List.filled_by(3, at => "{"ABC"[at..at + 1]},{description},{sources[at]}\n")
+  write_file("parts.csv", "sku,description,Maker,MPN\n{rows.join("")}")
+  start("parts.csv", "3 to review")
+}
+
+test "a doesn't join different makers through a blank, and y is warned but may" with scenarios {
+  scenarios.run(main, autostart: false, () => {
+    (description, first, last, what) = each(
+      (contactor, "Siemens,3RT2015", "ABB,AF09-30", "makers and maker's numbers"),
+      (bearing, "SKF,", "FAG,", "makers"),
+      (bearing, ",6204-2RS", ",6204-ZZ", "maker's numbers"),
+    )
+    program = start_three(description, [first, ",", last])
+    press(program, "a", "Accepted 1 sure pair. Left 1 with a warning for you to review.")
+    expect_shown(program, ["→ 2 parts", "100 SURE", "would join A and C, whose {what} differ"])
+    expect in_hand(program) == "BC"
+    press(program, "y", "→ 1 part")
+  })
+}
+
+test "a placeholder, or a longer name for one maker, brings no warning" with scenarios {
+  scenarios.run(main, autostart: false, () => {
+    program = start_three(bearing, ["SKF,", "N/A,", "SKF GmbH,"])
+    press(program, "a", "Accepted 2 sure pairs.")
+    expect screen(program).contains("→ 1 part") and not screen(program).contains("warning")
+  })
+}
