@@ -1,7 +1,7 @@
 # Notes
 
 ## Open questions
-- Should `a` accept a sure pair that would join two records that I've called different, or that contradict each other, such as M8 and M10 through a record with no thread? The ticket doesn't list those among the pairs that it passes over, but rules 1 and 3 come first. For now it accepts the rest, and leaves such a pair to review, with its warning, even if it's in hand. `y` still goes ahead, or shows the conflict.
+None.
 
 ## Rules that must always hold
 1. Two records that I've called different never end up in one cluster. If an answer would do that, I'm shown the conflict, and nothing changes until I settle it.
@@ -19,6 +19,7 @@
 13. Carrying over never changes the earlier review or either catalog.
 14. `a` never accepts a pair that scores under 90.
 15. Undoing `a` leaves my review exactly as it was before.
+16. `a` never joins two records that I'd be warned about, their makers and maker's numbers included. It leaves any pair that would bring a warning, even the one in hand.
 
 ## Other rules
 - Unless I pick, the description with the most characters survives, and in any other column the earliest value that isn't blank. A blank part number can't be picked. A cell of no-break or zero-width spaces is blank too.
@@ -31,6 +32,7 @@
 - Postponed pairs come back after all the open ones, oldest first. If an older review has a postponement that replaced an answer, it stands.
 - A pair that other answers have joined isn't asked about. A pair whose clusters I've called different still is, with a warning, since that may be where I notice a mistake.
 - I'm also warned if accepting would join records that contradict each other, such as M8 and M10 through a record with no thread, even under a heading that isn't recognized. I may go ahead.
+- The warning about makers or maker's numbers names one such pair of records. That may be the pair in hand, if either of its records is in a cluster. Records that are already in one cluster bring no warning.
 - Under a heading that isn't recognized, an inch thread such as 1/4-20, #10-32 or 1/2 NPT counts as a thread, and two cells differ if either has a size that the other lacks, as M8x1 and M8 do.
 - A unit that ends such a heading may have a point or a power after it, as in (in.) or mm². It goes to fractions too, but not to a thread or a number after #.
 - If no description or size column gives a thread, those in all other columns count, part numbers included. If both records give some, the pair then scores at most 85 unless they're all the same, even beside a blank cell. In a part number, M with three digits or more is only a serial number.

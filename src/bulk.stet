@@ -1,7 +1,8 @@
 // Works out which of many pairs can be accepted in turn, with nobody looking at each.
 //
 // A pair is held back if its screen would warn that accepting it joins two records which were
-// called different, or which contradict each other.
+// called different, which contradict each other, or whose makers or maker's numbers differ.
+import ./makers { Makers }
 import ./outlines { Outlines }
 import ./pair { Pair }
 import ./profile { Profile }
@@ -14,9 +15,10 @@ pub data Plan { accepted: List<Pair> = [], held_back_count: Size = 0 }
 // is moved or looked at often.
 type Clusters {
   labels: List<Size>,
-  // These two go by label. A cluster gets its outlines when they're first needed.
+  // These three go by label. A cluster gets its outlines and makers when they're first needed.
   members: List<List<Size>>,
   outlines: Map<Size, Outlines> = Map(),
+  makers: Map<Size, Makers> = Map(),
   // The records that each one was called different from.
   apart: Map<Size, List<Size>>,
   // The labels of clusters that were found to bring a warning, as they will however they grow.
@@ -48,8 +50,13 @@ fn Clusters.join(edit self, profiles: [Profile], pair: Pair) -> Bool {
   (a, b) = (@labels[pair.first], @labels[pair.second])
   if @barred.has(Pair.of(a, b)) { return false }
   (smaller, larger) = if @members[a].size < @members[b].size { (a, b) } else { (b, a) }
-  if not @outlines.has(larger) { @outlines[larger] = Outlines(profiles, @members[larger]) }
+  if not @outlines.has(larger) {
+    @outlines[larger] = Outlines(profiles, @members[larger])
+    @makers[larger] = Makers(profiles, @members[larger])
+  }
+
   if @are_called_different(smaller, larger)
+      or @makers[larger].find_clash(profiles, @members[smaller]) is not none
       or @outlines[larger].find_mismatch(profiles, @members[smaller], except: pair) is not none {
     @barred.add(Pair.of(a, b))
     return false
@@ -59,6 +66,8 @@ fn Clusters.join(edit self, profiles: [Profile], pair: Pair) -> Bool {
   for record in moved { @labels[record] = larger }
   _ = @outlines.swap_remove(smaller)
   @outlines[larger].add(profiles, moved)
+  _ = @makers.swap_remove(smaller)
+  @makers[larger].add(profiles, moved)
   @members[larger].append(moved)
   true
 }

@@ -3,6 +3,7 @@
 import ./bulk
 import ./catalog { Catalog }
 import ./likeness { Score }
+import ./makers { MakerClash, Makers }
 import ./merge { Cluster }
 import ./outlines { Outlines }
 import ./pair { Pair }
@@ -31,6 +32,7 @@ pub data Focus {
   // Two records, one from each side's cluster, that were called different or that look it.
   called_different: Pair?,
   mismatch: Pair?,
+  maker_clash: MakerClash?,
   recheck: Recheck?,
 }
 
@@ -160,12 +162,23 @@ fn Desk.find_called_different(self, pair: Pair) -> Pair? {
   none
 }
 
+// Those of `members` that are in this record's cluster.
+fn Desk.side_of(self, record: Size, members: [Size]) -> List<Size> {
+  members.filter(member => @decisions.labels[member] == @decisions.labels[record])
+}
+
 // A record that gives no thread matches both M8 and M10, so the rest of each cluster counts too.
 fn Desk.find_mismatch(self, pair: Pair, members: [Size]) -> Pair? {
   if @decisions.is_joined(pair) { return none }
-  left = members.filter(record => @decisions.labels[record] == @decisions.labels[pair.first])
-  right = members.filter(record => @decisions.labels[record] == @decisions.labels[pair.second])
+  (left, right) = (@side_of(pair.first, members), @side_of(pair.second, members))
   Outlines(@profiles, right).find_mismatch(@profiles, left, except: pair)
+}
+
+// Two lone records need no warning, since their reasons say what differs.
+fn Desk.find_maker_clash(self, pair: Pair, members: [Size]) -> MakerClash? {
+  if @decisions.is_joined(pair) or members.size == 2 { return none }
+  (left, right) = (@side_of(pair.first, members), @side_of(pair.second, members))
+  Makers(@profiles, right).find_clash(@profiles, left)
 }
 
 fn Desk.show(edit self, pair: Pair, take draft: Draft) {
@@ -179,6 +192,7 @@ fn Desk.show(edit self, pair: Pair, take draft: Draft) {
     explanation: reasons.explain(@parts, @profiles, pair, comparison.evidence),
     called_different: @find_called_different(pair),
     mismatch: @find_mismatch(pair, members),
+    maker_clash: @find_maker_clash(pair, members),
     recheck: @decisions.open_rechecks().first_where(one => one.pair == pair),
     merged: Cluster(
       @parts,

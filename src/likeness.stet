@@ -400,6 +400,26 @@ pub fn is_mismatch(left: Profile, right: Profile) -> Bool {
   evidence.is_contradictory() or not evidence.misgivings.is_empty()
 }
 
+pub table MakerDifference | noun: Str {
+  makers                  | "makers"
+  numbers                 | "maker's numbers"
+  both                    | "makers and maker's numbers"
+}
+
+// Which of the makers and maker's numbers would keep two records from being sure, however alike
+// they were otherwise.
+pub fn find_maker_difference(left: Profile, right: Profile) -> MakerDifference? {
+  maker = maker_agreement(left.maker, right.maker)
+  number = number_agreement(left.maker_number, right.maker_number)
+  is_tied = number is :same or number_agreement(left.part_number, right.part_number) is :same
+  do_makers_differ = maker is :different or (maker is :alike and not is_tied)
+  if number is :alike | :different {
+    if do_makers_differ { :both } else { :numbers }
+  } else {
+    if do_makers_differ { :makers } else { none }
+  }
+}
+
 fn Side.has_lone_word(self) -> Bool { @partners.any(partner => partner is none) }
 
 table credit(guess: words.Guess?) -> Score {
@@ -422,9 +442,11 @@ pub fn is_vague(left: Profile, right: Profile) -> Bool {
 
 // The share of both records' words and sizes that have a match, adjusted for makers and numbers.
 fn resemblance(evidence: Evidence, left: Profile, right: Profile, is_tied: Bool) -> Score {
+  claim if evidence.maker is :different or evidence.maker_number is :different { result <= 85 }
+
   terms = term_count(left) + term_count(right)
   matched = matched_points(evidence.left, left) + matched_points(evidence.right, right)
-  var points = if terms == 0 { 0 } else { matched / terms }
+  var points: Score = if terms == 0 { 0 } else { matched / terms }
   if is_tied { points += (100 - points) * 7 / 10 }
   if evidence.maker is :different { points = points * 85 / 100 }
   if evidence.maker_number is :different { points = points * 75 / 100 }
@@ -608,6 +630,9 @@ pub fn compare(left: Profile, right: Profile) -> Comparison {
   claim if left.maker_number.plain != "" and left.maker_number.plain == right.maker_number.plain {
     left.maker_number.splits == right.maker_number.splits or result.score <= 85
   }
+
+  // Records whose makers would bring a warning are never a sure match themselves.
+  claim if find_maker_difference(left, right) is not none { band(result.score) is not :sure }
 
   var evidence = gather(left, right)
   respelled = respellings(left.words, right.words, evidence.left.partners)

@@ -133,6 +133,11 @@ fn reason_lines(work: Desk, focus: Focus) {
     reason_line(:clashes, "Accepting would join {work.names(pair)}, whose sizes or kinds differ")
   }
 
+  if focus.maker_clash is some(clash) {
+    names = work.names(clash.pair)
+    reason_line(:clashes, "Accepting would join {names}, whose {clash.difference.noun} differ")
+  }
+
   // However much has changed, it doesn't crowd out what speaks against the match.
   all = focus.explanation.reasons
   clash_count = all.partition_point(reason => reason.tone is :clashes)

@@ -58,7 +58,11 @@ pub data Profile {
 const placeholders = ["na", "none", "null", "unknown", "tbd", "generic", "various", "0"]
 
 fn maker_name(cell: Str) -> Text {
-  plain = plain_spelling(cell)
+  var plain = ""
+  for char in plain_spelling(cell).chars {
+    if Int(char) < 128 or not "{char}".is_blank() { plain.push_char(char) }
+  }
+
   if placeholders.has(plain) { "" } else { plain }
 }
 
