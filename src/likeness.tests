@@ -891,3 +891,17 @@ test "no description outweighs the threads in part numbers, however they're writ
     }
   }
 }
+
+test "X-Large is XL, and isn't Large" {
+  (row, headings) = each(("Nitrile gloves, _", "name"), ("Nitrile gloves|_", "name|Size"))
+  written = row.replace("_", each("X-Large", "X Large", "XLarge", "Extra Large"))
+  expect band(score_of(written, row.replace("_", "XL"), headings)) is :sure
+  expect score_of(written, row.replace("_", "Large"), headings) <= 45
+}
+
+test "so it goes for Small and XX-Large, and any other lone x keeps a pair from being sure" {
+  expect band(score_of("Nitrile gloves, X-Small", "Nitrile gloves, XS")) is :sure
+  expect score_of("Nitrile gloves, XX-Large", "Nitrile gloves, X-Large") <= 45
+  expect band(score_of("Nitrile gloves, X-LG", "Nitrile gloves, LG")) is not :sure
+  expect score_of("Hex bolt M8 x 40 zinc", "Hex bolt M8 40 zinc") == 100
+}
