@@ -905,3 +905,98 @@ test "so it goes for Small and XX-Large, and any other lone x keeps a pair from 
   expect band(score_of("Nitrile gloves, X-LG", "Nitrile gloves, LG")) is not :sure
   expect score_of("Hex bolt M8 x 40 zinc", "Hex bolt M8 40 zinc") == 100
 }
+
+// Ways to write Large or Small with this many Xs before it.
+fn clothing_sizes(base: Str, x_count: Size) -> List<Text> {
+  short = if base == "Large" { "LRG" } else { "SM" }
+  if x_count == 0 { return [base, short] }
+  xs = "X".repeat(x_count)
+  joints = ["-", " ", "", " - ", "\u{2011}", "\u{2013}", "\u{a0}"]
+  joints[..].map(joint => "{xs}{joint}{base}") + [
+    "{xs}{base[..1]}",
+    "{xs.lower_ascii()}-{short}",
+    "{xs}{short}",
+    "{"Extra ".repeat(x_count)}{base}",
+    "{"extra-".repeat(x_count)}{base}",
+    "{"Extra".repeat(x_count)}{base}",
+  ]
+}
+
+test "two clothing sizes are sure if they're the same, and else contradict, however they're written" {
+  set_time_limit(120s)
+  (row, headings) = each(("Nitrile gloves, _, blue", "name"), ("Nitrile gloves|_", "name|Size"))
+  var all = List<(Str, Size, Text)>()
+  for base in ["Large", "Small"] {
+    for x_count in 0..=4 {
+      for text in clothing_sizes(base, x_count) {
+        all.push((base, x_count, row.replace("_", text)))
+      }
+    }
+  }
+
+  for at, a in all {
+    for b in all[..at] {
+      score = score_of(a.2, b.2, headings)
+      expect if (a.0, a.1) == (b.0, b.1) { score == 100 } else { score <= 45 }
+    }
+  }
+}
+
+test "a slip in X-Large leaves it a sure match for XL, and not for Large" {
+  slip = "Nitrile gloves, {each("X-Lagre", "X Larg", "XLagre", "Extra Larrge")}"
+  expect band(score_of(slip, "Nitrile gloves, {each("X-Large", "XL")}")) is :sure
+  expect band(score_of(slip, "Nitrile gloves, Large")) is not :sure
+}
+
+// What a record may say, and whether it begins with a number or a thread.
+table Term | text: Str | is_size: Bool {
+  code     | "LG"      | false
+  male     | "male"    | false
+  filler   | "and"     | false
+  comma    | ", 100"   | false
+  plain    | "40"      | true
+  thread   | "M8"      | true
+  spaced   | "M 10"    | true
+  gauge    | "#6"      | true
+  fraction | "3/8 in"  | true
+  diameter | "Ø12"     | true
+}
+
+type Terms = List<Term> where it.size <= 4
+
+test "an x that only one record has keeps a pair from being sure, unless a size follows it" (
+  terms: Terms,
+) {
+  (row, headings) =
+    each(("Steel tee fitting; _|B7", "name|mpn"), ("Steel tee fitting|_", "name|Size"))
+  texts = terms.map(term => "{term.text};")
+  without = row.replace("_", texts.join(" "))
+  for at in 0..=terms.size {
+    for x in ["x ", "X-", "× "] {
+      with_x = row.replace("_", "{texts[..at].join(" ")} {x}{texts[at..].join(" ")}")
+      expect score_of(with_x, without, headings)
+        == if terms.get(at)?.is_size else false { 100 } else { 85 }
+      expect score_of(with_x, with_x, headings) == 100
+    }
+  }
+}
+
+test "an x counts although both records have another, but not if a column only repeats it" {
+  (left, right, expected) = each(
+    ("Gloves X-LG x 100|", "Gloves LG x 100|", 85),
+    ("Gloves X-LG 100|", "Gloves LG x 100|", 85),
+    ("Hex bolt M8x40 X|", "Hex bolt M8x40|", 85),
+    ("Tee male x female|X-LG", "Tee male x female|LG", 85),
+    ("Nitrile gloves LG|X-LG", "Nitrile gloves LG|LG", 85),
+    ("Nitrile gloves X-LG|X-LG", "Nitrile gloves X-LG|", 100),
+    ("Nitrile gloves X-LG|", "Nitrile gloves|X LG", 100),
+    ("X-LG nitrile gloves|", "Nitrile gloves, X-LG|", 100),
+    ("Tee male x female|", "Tee male × female|", 100),
+    ("Nitrile gloves * Large *|", "Nitrile gloves Large|", 100),
+  )
+  expect score_of(left, right, "name|Size") == expected
+}
+
+test "an x changes nothing under a heading that isn't recognized" {
+  expect score_of("Nitrile gloves blue|X", "Nitrile gloves blue|", "name|In stock") == 100
+}
