@@ -42,6 +42,8 @@ None.
 - Digits count in any script or width, and so do signs such as ⅓ and ㎜. The ² of mm² doesn't.
 - In a part number or maker's number, any punctuation or space is as good as another, even an en dash or a no-break space. Maker's numbers that are split differently hold a pair at 85 even if it shares a part number.
 - ° and % are units, but a percentage changes nothing under a heading that isn't recognized. mΩ and MΩ differ, and MOHM could be either.
+- X-Large may have any dash, any number of Xs or Extras, and an abbreviation or a slip after them, as in X-LRG and X-Lagre. So the x of "2 x Large" makes it XL too.
+- A × is a lone x, and a * isn't. A dash or Ø may lie between an x and the number that follows it. Two records need only have as many lone xs as each other, wherever they are, and a column that repeats one doesn't add to those.
 - Words such as type, size and with count for nothing in a score, but keep their places around numbers as other words do.
 - A comma ends a thread, as in M8,40, except in small ones such as M2,5. The number after grade, class, sch, DIN, ISO or AISI stands alone, so "sch 40 1/2" is 40 and 1/2, while "304 1/2" is 304½.
 - A dash is a minus after a space, an opening bracket or a separator such as a comma.

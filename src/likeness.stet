@@ -2,7 +2,7 @@
 part proofs/likeness
 
 import ./measures { Measure }
-import ./profile { Aside, Dimension, GivenSize, Identifier, Profile, Span, Word, Wording }
+import ./profile { Aside, Dimension, GivenSize, Identifier, LoneX, Profile, Span, Word, Wording }
 import ./trades { Trades }
 import ./words
 
@@ -20,8 +20,9 @@ pub table band(score: Score) -> Band {
 // The word in the other record that a word matches. With no guess, they mean exactly the same.
 pub data Partner { at: Size, guess: words.Guess? = none }
 
-// How one record's words and sizes fared. `partners` has an entry for each of its words.
-pub data Side { partners: List<Partner?>, lone_sizes: List<GivenSize> }
+// How one record's words and sizes fared. `partners` has an entry for each of its words, and
+// `own_x` is a lone x that the other record lacks.
+pub data Side { partners: List<Partner?>, lone_sizes: List<GivenSize>, own_x: Span? }
 
 // Two makers are `alike` if one's name is guessed to be a typo or an abbreviation of the other's.
 // Two numbers are if they differ only in where their digits are split.
@@ -323,6 +324,12 @@ fn has_lone_size_name(all: [Word], partners: [Partner?]) -> Bool {
   false
 }
 
+// Words may be reordered around an x, so it's only their number that has to be the same.
+fn find_own_x(xs: [LoneX], others: [LoneX]) -> Span? {
+  if xs.size <= others.size { return none }
+  xs.first_where(x => others.all(other => other.next != x.next))?.span else xs[xs.size - 1].span
+}
+
 fn agreement(a: Str, b: Str) -> Agreement {
   if a.is_empty() or b.is_empty() { :unknown } else if a == b { :same } else { :different }
 }
@@ -371,8 +378,16 @@ fn gather(left: Profile, right: Profile) -> Evidence {
       or has_lone_size_name(right.words, of_right),
     rivals: find_rivals(left.words, right.words, of_left, of_right),
     blind_guesses: find_blind_guesses(left.words, right.words, of_left),
-    left: Side { partners: of_left, lone_sizes: left_sizes },
-    right: Side { partners: of_right, lone_sizes: right_sizes },
+    left: Side {
+      partners: of_left,
+      lone_sizes: left_sizes,
+      own_x: find_own_x(left.lone_xs, right.lone_xs),
+    },
+    right: Side {
+      partners: of_right,
+      lone_sizes: right_sizes,
+      own_x: find_own_x(right.lone_xs, left.lone_xs),
+    },
     clashes,
     misgivings,
     renamed: find_renamed(left, right),
@@ -471,6 +486,8 @@ fn ceiling(evidence: Evidence, is_vague_pair: Bool, is_tied: Bool) -> Score {
   } else if not evidence.misgivings.is_empty() {
     85
   } else if evidence.renamed is not none or evidence.has_lone_size_name {
+    85
+  } else if evidence.left.own_x is not none or evidence.right.own_x is not none {
     85
   } else if evidence.maker_number is :alike {
     85
@@ -630,6 +647,9 @@ pub fn compare(left: Profile, right: Profile) -> Comparison {
   claim if left.maker_number.plain != "" and left.maker_number.plain == right.maker_number.plain {
     left.maker_number.splits == right.maker_number.splits or result.score <= 85
   }
+
+  // X-LG and LG aren't a sure match, even with a shared number.
+  claim if left.lone_xs.size != right.lone_xs.size { result.score <= 85 }
 
   // Records whose makers would bring a warning are never a sure match themselves.
   claim if find_maker_difference(left, right) is not none { band(result.score) is not :sure }

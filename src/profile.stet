@@ -28,6 +28,9 @@ pub data Wording {
 // runs from the first of them to the last.
 pub data Aside { span: Span, wording: Wording }
 
+// An x that may be part of a name, as in X-LG, since no size follows it. `next` is what does.
+pub data LoneX { span: Span, next: Text }
+
 // A part number or a maker's number. `splits` says where in `plain` two digits had punctuation or
 // space between them, which tells R1.5K from R15K.
 pub data Identifier { plain: Text = "", splits: List<Size> = [], column: Size = 0 }
@@ -39,6 +42,7 @@ pub data Profile {
   // The sizes in columns such as Length, which are also compared column by column.
   details: List<GivenSize> = [],
   dimensions: List<Dimension> = [],
+  lone_xs: List<LoneX> = [],
   // This is left empty if there are no two sizes that could trade meanings.
   wording: Wording = Wording {},
   asides: List<Aside> = [],
@@ -96,6 +100,29 @@ fn GivenSize.new(column: Size, all: [Piece], found: Found) -> GivenSize {
 
 fn GivenSize.is_thread(self) -> Bool { @measure.kind is :thread }
 
+fn is_dash(piece: Piece) -> Bool {
+  piece.text.chars.all(char => unicode.category(char).label == "Pd")
+}
+
+// The position after `at`, and after any dash that follows it.
+fn next_past_dash(all: [Piece], at: Size) -> Size {
+  if all.get(at + 1) is some(piece) and is_dash(piece) { at + 2 } else { at + 1 }
+}
+
+// Reads X-Large or Extra Extra Small as one word, and returns it with the position of its last
+// piece. The first x in "2 x X-Large" is no part of it.
+fn read_extra_size(all: [Piece], at: Size) -> (Text, Size)? {
+  if all[at].kind is not :letters { return none }
+  var (count, rest) = words.split_extras(all[at].text)
+  if not rest.is_empty() { return none }
+  var last = next_past_dash(all, at)
+  while all[at].text == "extra" and all.get(last)?.text == "extra" {
+    (count, last) = (count + 1, next_past_dash(all, last))
+  }
+
+  (try words.extra_size(count, (try all.get(last)).text), last)
+}
+
 fn read_wording(column: Size, all: [Piece], sizes: [Found]) -> Wording {
   var wording = Wording {}, is_in_size = List.filled(all.size, false)
   for found in sizes {
@@ -108,7 +135,12 @@ fn read_wording(column: Size, all: [Piece], sizes: [Found]) -> Wording {
     if words.is_diameter(piece.text) {
       wording.words.push(Word { text: "dia", span })
     } else if piece.kind is :letters and not is_in_size[at] {
-      for text in words.meanings(piece.text) { wording.words.push(Word { text, span }) }
+      if read_extra_size(all, at) is some((text, last)) {
+        for taken in at..=last { is_in_size[taken] = true }
+        wording.words.push(Word { text, span: Span { ..span, end: all[last].end } })
+      } else {
+        for text in words.meanings(piece.text) { wording.words.push(Word { text, span }) }
+      }
     }
   }
 
@@ -140,6 +172,22 @@ fn find_repeated(earlier: [GivenSize], measure: Measure, taken: Int) -> Size? {
   }
 
   none
+}
+
+// An asterisk is read as an x too, but away from numbers it's only punctuation.
+fn find_lone_xs(column: Size, cell: Str, all: [Piece], sizes: [Found]) -> List<LoneX> {
+  var lone = List<LoneX>()
+  for at, piece in all {
+    is_x = piece.text == "x" and (piece.kind is :letters or cell[piece.start..piece.end] == "×")
+    if not is_x or read_extra_size(all, at) is not none { continue }
+    var next = next_past_dash(all, at)
+    if words.is_diameter(all.get(next)?.text else "") { next += 1 }
+    if sizes.any(found => found.first <= next < found.end) { continue }
+    span = Span { column, start: piece.start, end: piece.end }
+    lone.push(LoneX { span, next: all.get(next)?.text else "" })
+  }
+
+  lone
 }
 
 fn Profile.add_text(edit self, column: Size, heading: Column, cell: Str) {
@@ -179,6 +227,11 @@ fn Profile.add_text(edit self, column: Size, heading: Column, cell: Str) {
   for word in written {
     if not words.is_label(word.text) and not @has_word(word.text) { @words.push(word) }
   }
+
+  // As with a size, one that only repeats an earlier column's doesn't count again.
+  @lone_xs.append(
+    find_lone_xs(column, cell, all, found).filter(x => @lone_xs.all(seen => seen.next != x.next))
+  )
 
   @wording.words.append(written)
   @wording.sizes.append(sizes)

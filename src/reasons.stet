@@ -46,6 +46,7 @@ fn Half.lone_spans(self) -> List<Span> {
     if @side.partners[at] is none { spans.push_unique(word.span) }
   }
 
+  if @side.own_x is some(span) { spans.push(span) }
   spans
 }
 

@@ -107,3 +107,13 @@ test "the threads in two part numbers are shown, once" {
   expect explanation.reasons.filter(reason => reason.tone is :clashes).map(reason => reason.text)
     == ["Different sizes under sku: M8 vs M10"]
 }
+
+test "X-Large is quoted whole, and a lone x is pointed out" {
+  (left, right, expected) = each(
+    ("X-Large", "Large", "Different size: X-Large vs Large"),
+    ("Extra Large", "XL", "Same words: nitrile, gloves, Extra Large = XL"),
+    ("LG", "X-LG", "Only on the right: X"),
+  )
+  explanation = explained("sku|name\nA|Nitrile gloves {left}\nB|Nitrile gloves {right}\n")
+  expect explanation.reasons[0].text == expected
+}

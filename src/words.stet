@@ -89,7 +89,7 @@ pub table Trait | members: Str {
   side          | "left right"
   position      | "front rear upper lower inner outer internal external"
   gender        | "male female"
-  size          | "xxs xs small medium large xl xxl xxxl"
+  size          | "small medium large"
 }
 
 fn index_abbreviations() -> Map<Text, Text> {
@@ -132,10 +132,32 @@ const full_forms = index_abbreviations()
 const traits = index_traits()
 const known_words = index_known_words()
 
-// Whether a word is a trait, or has abbreviations listed.
-pub fn is_known(word: Str) -> Bool { known_words.has(word) }
+// Whether a word is a size such as XS, XL or XXL.
+fn is_extra_size(word: Str) -> Bool {
+  word.starts_with("x") and word[word.skip(0, "x")..] is "s" | "l"
+}
 
-pub fn trait_of(word: Str) -> Trait? { traits.get(word) }
+// Whether a word is a trait, or has abbreviations listed.
+pub fn is_known(word: Str) -> Bool { known_words.has(word) or is_extra_size(word) }
+
+pub fn trait_of(word: Str) -> Trait? {
+  if is_extra_size(word) { :size } else { traits.get(word) }
+}
+
+// Counts the "x"s or "extra"s that some letters begin with, and returns the rest too.
+pub fn split_extras(letters: Str) -> (Size, Str) {
+  var count = letters.skip(0, "x"), rest = letters[count..]
+  while rest.strip_prefix("extra") is some(after) { (count, rest) = (count + 1, after) }
+  (count, rest)
+}
+
+// The size that Large or Small is after that many extras, even if it's abbreviated or has a slip.
+pub fn extra_size(count: Size, base: Str) -> Text? {
+  if count == 0 { return none }
+  full = full_forms.get(base) else base
+  size = try ["large", "small"].first_where(one => one[0] == full.get(0) and is_typo(full, one))
+  "{"x".repeat(count)}{size[..1]}"
+}
 
 // Without its s, a slip such as "brsas" would be too far from "brass".
 fn singular(word: Str) -> Str {
@@ -149,6 +171,9 @@ fn singular(word: Str) -> Str {
 // Returns the words that a run of lower-case letters stands for, which may be none or several.
 pub fn meanings(letters: Str) -> List<Text> {
   if filler.has(letters) { return [] }
+  if is_extra_size(letters) { return [letters] }
+  (count, base) = split_extras(letters)
+  if extra_size(count, base) is some(size) { return [size] }
   full = full_forms.get(letters) else full_forms.get(singular(letters)) else singular(letters)
   full.words().map(word => copy word)
 }
@@ -215,5 +240,5 @@ pub fn resemblance(a: Str, b: Str) -> Guess? {
   }
 
   // A belt isn't a misspelled bolt.
-  if traits.has(a) and traits.has(b) { none } else { guess }
+  if trait_of(a) is not none and trait_of(b) is not none { none } else { guess }
 }
