@@ -1000,3 +1000,24 @@ test "an x counts although both records have another, but not if a column only r
 test "an x changes nothing under a heading that isn't recognized" {
   expect score_of("Nitrile gloves blue|X", "Nitrile gloves blue|", "name|In stock") == 100
 }
+
+test "a letter after a number isn't overlooked, although it could be a unit" {
+  (headings, left, right) = each(
+    ("name", "Pipe stainless 316 DN25", "Pipe stainless 316L DN25"),
+    ("name|Material", "Pipe DN25|316", "Pipe DN25|316L"),
+    ("name", "Patch cable Cat6 2m", "Patch cable Cat 6 A 2m"),
+    ("name", "Roller bearing 22210", "Roller bearing 22210K"),
+    ("name", "Fuse glass 5 250V", "Fuse glass 5A 250V"),
+  )
+  expect score_of(left, right, headings) == 85
+}
+
+test "it changes nothing if both records have it, or if the unit is longer" {
+  (headings, left, right) = each(
+    ("name", "Patch cable Cat6A 2m", "CABLE PATCH CAT6A 2 M"),
+    ("name", "Hex bolt M8x40mm zinc", "Hex bolt M8x40 zinc"),
+    ("name|Voltage (V)", "Power relay DPDT|24", "Power relay DPDT|24V"),
+    ("name|Voltage", "Power relay 24V|24", "Power relay 24V|"),
+  )
+  expect score_of(left, right, headings) == 100
+}

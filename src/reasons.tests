@@ -117,3 +117,16 @@ test "X-Large is quoted whole, and a lone x is pointed out" {
   explanation = explained("sku|name\nA|Nitrile gloves {left}\nB|Nitrile gloves {right}\n")
   expect explanation.reasons[0].text == expected
 }
+
+test "a number that has a letter in just one record is shown both ways, and isn't called the same" {
+  (left, right, values, same) = each(
+    ("Pipe stainless 316 DN25|", "Pipe stainless 316L DN25|", "316 vs 316L", "25"),
+    ("Pipe DN25|316L", "Pipe DN25|316", "316L vs 316", "25"),
+    ("Patch cable Cat6 2m|", "Patch cable Cat 6 A 2m|", "6 vs 6 A", "2m"),
+    ("Fuse glass 5 250V|", "Fuse glass 5A 250V|5A", "5 vs 5A", "250V"),
+  )
+  explanation = explained("sku|name|Material\nA|{left}\nB|{right}\n")
+  expect explanation.reasons[..2].map(reason => reason.text)
+    == ["A letter on one side only: {values}", "Same sizes: {same}"]
+  expect [explanation.left_marks, explanation.right_marks].all(marks => marks.last()?.tone == :lone)
+}
