@@ -139,10 +139,12 @@ test "a number is the same size in two writings only if it could mean the same" 
       // The program takes any two numbers without a unit to agree.
       has_no_unit = [a, b].all(one => one is not :millimeters | :meters | :inches | :feet | :volts)
       could_agree = has_no_unit or a.meanings.words().any(unit => b.meanings.words().has(unit))
+      has_lone_letter = [a, b].any(one => one is :meters | :volts)
+        and [a, b].any(one => one is not :millimeters | :meters | :inches | :feet | :volts)
       (left, right) = (a.text.replace("_", "{whole}"), b.text.replace("_", "{whole}"))
       for (row, headings) in [("Shim steel _", "name"), ("Shim steel|_", "name|size")] {
         score = score_of(row.replace("_", left), row.replace("_", right), headings)
-        expect (band(score) is :sure) == could_agree
+        expect (band(score) is :sure) == (could_agree and not has_lone_letter)
       }
     }
   }
@@ -1020,4 +1022,65 @@ test "it changes nothing if both records have it, or if the unit is longer" {
     ("name|Voltage", "Power relay 24V|24", "Power relay 24V|"),
   )
   expect score_of(left, right, headings) == 100
+}
+
+const unit_letters = ["A", "g", "k", "K", "L", "l", "m", "M", "R", "V", "W", "Ω", "Ｖ"]
+const longer_units = ["mm", "in", "\"", "'", "ft", "mA", "kV", "amp", "ohm", "kΩ", "㎜", "°", "%"]
+
+// A _ stands for the number.
+const lettered_rows = ["Steel part _||", "Steel part|_|", "_ steel part||B7", "Steel part _|_|B7"]
+
+test "a number is never sure beside itself with one more letter, whichever letter and column" (
+  whole: Whole,
+) {
+  number = each("{whole}", "{whole}.5", "-{whole}", "1234567890123456789{whole}")
+  for row in lettered_rows {
+    bare = row.replace("_", number)
+    for code in u8('A')..=u8('Z') {
+      lettered = row.replace("_", "{number}{Char(code)}")
+      expect row.contains("B7") or band(score_of(bare, lettered, "name|Grade|mpn")) is not :sure
+    }
+
+    for letter in unit_letters {
+      [close, spaced] =
+        ["", " "].map(gap => row.replace("_", "{number}{gap}{letter}")) else panic("there are two")
+      expect score_of(bare, close, "name|Grade|mpn") == 85
+      expect score_of(bare, spaced, "name|Grade|mpn") == 85
+      expect score_of(close, spaced, "name|Grade|mpn") == 100
+    }
+
+    for unit in longer_units {
+      expect score_of(bare, row.replace("_", "{number} {unit}"), "name|Grade|mpn") == 100
+    }
+  }
+}
+
+test "a number isn't bare if its heading or another mention gives it that unit" {
+  (heading, left, right, expected) = each(
+    ("Rating (A)", "Glass fuse|5", "Glass fuse|5A", 100),
+    ("Rating (A)", "Glass fuse|5", "Glass fuse 5 A|", 100),
+    ("Rating (A) max", "Glass fuse|5", "Glass fuse|5A", 100),
+    ("Rating (W)", "Film resistor|1/2", "Film resistor|1/2W", 100),
+    ("Length (m)", "Patch cable|2", "Patch cable 2m|", 100),
+    ("Length (mm)", "Patch cable|2000", "Patch cable 2m|", 100),
+    ("Value (kΩ)", "Film resistor|10", "Film resistor|10k", 100),
+    ("Size (L)", "Oil can|5", "Oil can|5 l", 100),
+    ("Rating", "Glass fuse 5|5 amp", "Glass fuse 5A|", 100),
+    ("Rating", "Film resistor 1/2|1/2W", "Film resistor 1/2W|", 100),
+    ("Rating", "Glass fuse|5", "Glass fuse 5 amp|5A", 85),
+    ("Rating", "Film resistor|1/2", "Film resistor|1/2W", 85),
+    ("Rating (A)", "Glass fuse|5", "Glass fuse|5V", 85),
+    ("Length (L)", "Steel pipe|316", "Steel pipe|316L", 85),
+    ("Length", "Steel rope|2x6", "Steel rope|2mx6", 85),
+    ("Material", "Steel pipe 316|316L", "Steel pipe 316|316", 85),
+    ("Notes", "Steel pipe DN25|316", "Steel pipe DN25|316L", 100),
+    ("Notes", "Steel pipe 316|316L", "Steel pipe 316L|316L", 85),
+  )
+  expect score_of(left, right, "name|{heading}") == expected
+}
+
+test "a cable's length doesn't hide the A of Cat6A" {
+  row = each("Patch cable _ 6m|", "Patch cable _|6m", "Patch cable _|6", "6m patch cable _|6m")
+  headings = "name|{each("Length", "Length (m)")}|mpn"
+  expect score_of("{row.replace("_", "Cat6")}|B7", "{row.replace("_", "Cat6A")}|B7", headings) <= 85
 }
