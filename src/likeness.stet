@@ -40,6 +40,8 @@ pub data Evidence {
   // Sizes that differ in columns which may not describe the part at all, as a bin called M8
   // doesn't.
   misgivings: List<(Span, Span)>,
+  // Numbers that have a letter in one record and are bare in the other, as 316L and 316 are.
+  lone_letters: List<(GivenSize, GivenSize)>,
   // A size that's the width in one record, say, and the thickness in the other.
   renamed: (Dimension, Dimension)?,
   part_number: Agreement,
@@ -330,6 +332,20 @@ fn find_own_x(xs: [LoneX], others: [LoneX]) -> Span? {
   xs.first_where(x => others.all(other => other.next != x.next))?.span else xs[xs.size - 1].span
 }
 
+// Pairs each number that has a letter in `own` with the same number, if `other` has it only bare.
+fn find_bare(own: Profile, other: Profile) -> List<(GivenSize, GivenSize)> {
+  claim if has_own_letter(own, other) { not result.is_empty() }
+
+  var found = List<(GivenSize, GivenSize)>()
+  for size in own.lettered {
+    if other.with_units.any(measure => measure.agrees_with(size.measure)) { continue }
+    bare = other.sizes.first_where(one => one.measure.agrees_with(size.measure)) else continue
+    if found.all(earlier => earlier.1 != bare) { found.push((size, bare)) }
+  }
+
+  found
+}
+
 fn agreement(a: Str, b: Str) -> Agreement {
   if a.is_empty() or b.is_empty() { :unknown } else if a == b { :same } else { :different }
 }
@@ -390,6 +406,7 @@ fn gather(left: Profile, right: Profile) -> Evidence {
     },
     clashes,
     misgivings,
+    lone_letters: find_bare(left, right) + find_bare(right, left).map(((b, a)) => (a, b)),
     renamed: find_renamed(left, right),
     part_number: number_agreement(left.part_number, right.part_number),
     maker: maker_agreement(left.maker, right.maker),
@@ -489,6 +506,8 @@ fn ceiling(evidence: Evidence, is_vague_pair: Bool, is_tied: Bool) -> Score {
     85
   } else if evidence.left.own_x is not none or evidence.right.own_x is not none {
     85
+  } else if not evidence.lone_letters.is_empty() {
+    85
   } else if evidence.maker_number is :alike {
     85
   } else if is_tied {
@@ -557,6 +576,14 @@ spec fn have_same_asides(left: [Aside], right: [Aside]) -> Bool {
         bears_out(a.wording.sizes, b.wording.sizes) and bears_out(b.wording.sizes, a.wording.sizes)
       }
     }
+  }
+}
+
+// Whether `own` has a number with one letter after it, and `other` gives that size no unit.
+spec fn has_own_letter(own: Profile, other: Profile) -> Bool {
+  any size in own.lettered {
+    (any theirs in other.sizes { theirs.measure.agrees_with(size.measure) })
+      and every measure in other.with_units { not measure.agrees_with(size.measure) }
   }
 }
 
@@ -647,6 +674,9 @@ pub fn compare(left: Profile, right: Profile) -> Comparison {
   claim if left.maker_number.plain != "" and left.maker_number.plain == right.maker_number.plain {
     left.maker_number.splits == right.maker_number.splits or result.score <= 85
   }
+
+  // 316 and 316L hold a pair at 85, even with a shared number.
+  claim if has_own_letter(left, right) or has_own_letter(right, left) { result.score <= 85 }
 
   // X-LG and LG aren't a sure match, even with a shared number.
   claim if left.lone_xs.size != right.lone_xs.size { result.score <= 85 }

@@ -1,4 +1,5 @@
 // Finds the sizes and ratings in a description, such as M8, 1/2", 24 V or a plain 6204.
+import unicode
 import ./pieces { Piece }
 
 pub table Kind | noun: Str {
@@ -60,6 +61,16 @@ pub fn Measure.agrees_with(self, other: Measure) -> Bool {
 
 // A measure, and the pieces `first..end` that spell it.
 pub data Found { measure: Measure, first: Size, end: Size }
+
+// Whether its unit is written in `text` as one letter, which may as well end a grade, as in 316L.
+// The x of 2mx6 doesn't count.
+pub fn Found.is_lettered(self, text: Str, pieces: [Piece]) -> Bool {
+  last = pieces[@end - 1]
+  letters = text[last.start..last.end].char_list()
+  last.kind is :letters
+    and unicode.is_letter(letters[0])
+    and letters.size == if last.text.ends_with("x") { 2 } else { 1 }
+}
 
 const micrometers_per_inch = 25_400
 
@@ -378,7 +389,7 @@ pub fn possible_threads(pieces: [Piece], all: [Found]) -> List<Found> {
 }
 
 // The size that a plain number would be if its cell gave the heading's unit.
-fn under_heading(pieces: [Piece], found: Found, heading_unit: Str) -> Measure? {
+pub fn under_heading(pieces: [Piece], found: Found, heading_unit: Str) -> Measure? {
   (kind, scale) = try unit_named(heading_unit)
   is_plain = is_number_at(pieces, found.end - 1) and found.measure.notation is not :gauge
   if not is_plain or kind is :percentage { return none }

@@ -43,6 +43,10 @@ pub data Profile {
   details: List<GivenSize> = [],
   dimensions: List<Dimension> = [],
   lone_xs: List<LoneX> = [],
+  // The sizes whose unit is one letter, and all those that have a unit, written or from a heading.
+  // Unlike `sizes`, these include the mentions that repeat another.
+  lettered: List<GivenSize> = [],
+  with_units: List<Measure> = [],
   // This is left empty if there are no two sizes that could trade meanings.
   wording: Wording = Wording {},
   asides: List<Aside> = [],
@@ -190,6 +194,33 @@ fn find_lone_xs(column: Size, cell: Str, all: [Piece], sizes: [Found]) -> List<L
   lone
 }
 
+// The size that a plain number stands for under a heading such as "Voltage (V)". The L of
+// "Length (L)" isn't liters.
+fn with_heading_unit(heading: Column, all: [Piece], found: Found) -> Measure? {
+  measure = try (measures.under_heading(all, found, heading.unit)
+    else measures.under_heading(all, found, heading.trailing_unit))
+  if heading.dimension is none or measure.kind is :length { measure } else { none }
+}
+
+fn Profile.add_units(
+  edit self,
+  column: Size,
+  heading: Column,
+  cell: Str,
+  all: [Piece],
+  found: Found,
+) {
+  is_lettered = found.is_lettered(cell, all)
+  if is_lettered { @lettered.push(GivenSize(column, all, found)) }
+
+  // A number that's too long to be a size is kept as a plain one, even if it has a letter.
+  if is_lettered or found.measure.kind is not :number {
+    @with_units.push(found.measure)
+  } else if with_heading_unit(heading, all, found) is some(measure) {
+    @with_units.push(measure)
+  }
+}
+
 fn Profile.add_text(edit self, column: Size, heading: Column, cell: Str) {
   is_detail = heading.role is :detail
   all = pieces.split(cell)
@@ -198,6 +229,8 @@ fn Profile.add_text(edit self, column: Size, heading: Column, cell: Str) {
   for thread in measures.possible_threads(all, found) {
     @threads.push(GivenSize(column, all, thread))
   }
+
+  for one in found { @add_units(column, heading, cell, all, one) }
 
   earlier_count = @sizes.size
   for position, given in sizes {

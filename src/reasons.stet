@@ -104,6 +104,12 @@ fn Explanation.add_doubts(edit self, evidence: Evidence, left: Half, right: Half
   @add_trades(evidence.trades, left)
   @add_list(:lone, "Only on the left", lone_terms(left, @left_marks))
   @add_list(:lone, "Only on the right", lone_terms(right, @right_marks))
+  for (a, b) in evidence.lone_letters {
+    @add_list(:lone, "A letter on one side only", ["{left.quote(a.span)} vs {right.quote(b.span)}"])
+    @left_marks.push(Mark { span: a.span, tone: :lone })
+    @right_marks.push(Mark { span: b.span, tone: :lone })
+  }
+
   if not evidence.has_shared_number() {
     @add_list(
       :lone,
@@ -157,10 +163,11 @@ fn equation(left: Half, a: Span, right: Half, b: Span) -> Text {
   "{written} = {other}"
 }
 
-fn Explanation.add_matches(edit self, left: Half, right: Half) {
+fn Explanation.add_matches(edit self, evidence: Evidence, left: Half, right: Half) {
   var sizes = List<Text>()
   for size in left.profile.sizes {
     is_in_doubt = @left_marks.has(Mark { span: size.span, tone: :clashes })
+      or evidence.lone_letters.any(((a, _)) => a.measure == size.measure)
     if left.side.lone_sizes.has(size) or is_in_doubt { continue }
     other = right.profile.sizes.first_where(one => one.measure.agrees_with(size.measure))
       else panic("a size that isn't lone has a match")
@@ -215,7 +222,7 @@ pub fn explain(parts: Catalog, profiles: [Profile], pair: Pair, evidence: Eviden
     explanation.add_clash("sizes under {headings(parts, a, b)}", left, a, right, b)
   }
 
-  explanation.add_matches(left, right)
+  explanation.add_matches(evidence, left, right)
   explanation.add_identifiers(evidence, left, right)
   explanation.reasons.sort_by_int(reason => match reason.tone {
     :clashes => 0
