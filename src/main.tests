@@ -834,3 +834,32 @@ test "a placeholder, or a longer name for one maker, brings no warning" with sce
     expect screen(program).contains("→ 1 part") and not screen(program).contains("warning")
   })
 }
+
+fn o_rings(description: Str, prefix: Str, count: Size, price: Str) -> Text {
+  List.filled_by(count, at => "{prefix}{10 + at},{description},{10 + at},{price}\n").join("")
+}
+
+test "an exact duplicate comes first, although many variants share its description" with scenarios {
+  scenarios.run(main, autostart: false, () => {
+    rows = o_rings("O-ring NBR black", "P", 27, "0.10")
+    write_file("parts.csv", "sku,description,Size mm,price\n{rows}DUP,O-ring NBR black,11,0.10\n")
+    program = start("parts.csv", "to review")
+    expect_shown(program, ["100 SURE", "P11", "DUP"])
+    press(program, "a", "Accepted 1 sure pair.")
+    expect_shown(program, ["→ 27 parts"])
+  })
+}
+
+test "a finds every duplicate among many sizes, or many brands" with scenarios {
+  scenarios.run(main, autostart: false, () => {
+    sizes = "sku,description,Size mm,price\n"
+      + o_rings("O-ring NBR black", "P", 100, "0.10")
+      + o_rings(`"Black O-ring, NBR"`, "Q", 100, "0.12")
+    brands = List.filled_by(30, at => ",{bearing},{"{at + 10}".repeat(4)}\n").join("")
+    (text, count) = each((sizes, 100), ("sku,description,Brand\n{brands}{brands}", 30))
+    write_file("parts.csv", text)
+    program = start("parts.csv", "to review")
+    press(program, "a", "Accepted {count} sure pairs.")
+    expect_shown(program, ["→ {count} parts"])
+  })
+}
