@@ -181,3 +181,80 @@ test "every two records that share a number are scored, whatever else is in the 
     }
   }
 }
+
+// What may tell apart the records that share a description. `cells` are those under sku, name,
+// Width, Height, Brand, MPN and "Bore mm". A * stands for the wording, an N for the variant's
+// number, and a _ for where a unit may be written.
+table Variation | cells: Str {
+  bore          | "|*|||||N_"
+  two_bores     | "|*|||||N_ x 200_"
+  brand         | "|*|||BNNNN||"
+  maker_number  | "|*||||K-N|"
+  split_number  | "|*||||S|"
+  part_number   | "HB-MN|*|||||"
+  column_order  | "|*|O|||"
+}
+
+// Wordings that are sure with each other, and then one that has their words and sizes but isn't.
+const wordings = [
+  ["O-ring NBR black", "Black O-ring, NBR", "ORING BLK NITRILE", "O-ring NBR black X"],
+  ["Steel shim 20x3", "SHIM STL 20 x 3", "20 x 3 steel shim", "Steel shim 3x20"],
+  ["Glass fuse 5A 250V", "FUSE 250V 5A GLASS", "Fuse, glass, 5 amp, 250 V", "Glass fuse 5V 250A"],
+  ["Steel pin 20 mm", "Steel pin 2 cm", "PIN STL 20MM", "Steel pin 20 in"],
+  ["Steel pin 20 mm", "Steel pin 20", "PIN STL 20", "Steel pin 20 L"],
+  ["Bush ID 10 OD 12", "ID 10, OD 12 bush", "BUSH ID10 OD12", "Bush OD 10 ID 12"],
+]
+
+type Variant = Int where 0 <= it < 30
+type Repeats = List<(Variant, Spelling, Bool)> where it.size <= 6
+
+fn Variation.row(self, variant: Variant, wording: Str, has_unit: Bool) -> Text {
+  // Each variant has its own way to part six digits, or to share them between two columns.
+  split = List.filled_by(5, at => "{at + 1}{if (variant >> at) % 2 == 1 { "-" } else { "" }}")
+  columns = [0, 1].map(
+    side => [0, 1, 2, 3, 4]
+      .filter(at => ((variant + 1) >> at) % 2 == side)
+      .map(at => "{71 + at}")
+      .join(" ")
+  )
+
+  cells = @cells
+    .replace("S", "{split.join("")}6")
+    .replace("O", columns.join("|"))
+    .replace("N", "{variant + 10}")
+    .replace("_", if has_unit { " mm" } else { "" })
+  "{cells.replace("*", wording)}\n"
+}
+
+test "a variant's rows are linked by sure pairs, whatever tells it from the many others" (
+  variation: Variation,
+  family: u8,
+  repeats: Repeats,
+  has_lookalikes: Bool,
+) {
+  ways = wordings[family % wordings.size]
+  var rows = List<(Variant?, Text)>()
+  for variant in 0..30 {
+    if has_lookalikes { rows.push((none, variation.row(variant, ways[3], false))) }
+  }
+
+  for variant in 0..30 { rows.push((variant, variation.row(variant, ways[0], false))) }
+  for (variant, way, has_unit) in repeats {
+    rows.push((variant, variation.row(variant, ways[way], has_unit)))
+  }
+
+  profiles =
+    profiles_of("sku|name|Width|Height|Brand|MPN|Bore mm\n" + rows.map(row => row.1).join(""))
+  var clusters = graph.UnionFind.new()
+  for candidate in rank(profiles, 90) {
+    (a, b) = (candidate.pair.first, candidate.pair.second)
+    if rows[a].0 == rows[b].0 { _ = clusters.union(a, b) }
+  }
+
+  labels = clusters.labels(profiles.size)
+  for second, row in rows {
+    for first, other in rows[..second] {
+      if row.0 is not none and row.0 == other.0 { expect labels[first] == labels[second] }
+    }
+  }
+}
