@@ -20,6 +20,7 @@ None.
 14. `a` never accepts a pair that scores under 90.
 15. Undoing `a` leaves my review exactly as it was before.
 16. `a` never joins two records that I'd be warned about, their makers and maker's numbers included. It leaves any pair that would bring a warning, even the one in hand.
+17. Exact duplicates are never hidden by other records.
 
 ## Other rules
 - Unless I pick, the description with the most characters survives, and in any other column the earliest value that isn't blank. A blank part number can't be picked. A cell of no-break or zero-width spaces is blank too.
@@ -29,6 +30,7 @@ None.
 - Picks on the pair in hand count if `a` accepts that pair, and stay if it accepts none. Otherwise they're dropped, and undoing `a` doesn't bring them back.
 - All that one `a` accepts is one step, to undo and in "Resumed after 3 steps". Undoing it shows the first of those pairs. In carrying over, each is an answer of its own.
 - `a` takes only queued pairs, so with `--min-score 95` it leaves one that scores 94. Whether a pair has a warning is judged at its turn, after those that were accepted before it.
+- For rule 17, makers have to be spelled the same, apart from case, accents, spaces and punctuation, so SKF and SKF GmbH aren't exact duplicates. Even exact ones are queued only if they reach the least score, which rows with no description don't.
 - Postponed pairs come back after all the open ones, oldest first. If an older review has a postponement that replaced an answer, it stands.
 - A pair that other answers have joined isn't asked about. A pair whose clusters I've called different still is, with a warning, since that may be where I notice a mistake.
 - I'm also warned if accepting would join records that contradict each other, such as M8 and M10 through a record with no thread, even under a heading that isn't recognized. I may go ahead.

@@ -4,10 +4,12 @@
 // records that share the most with it, where a rare key counts for more than a common one.
 //
 // Records with the same words and sizes are copies, and the first of them is their original.
+// Copies may still differ in a maker or another column, so each is scored against its twins too.
 import parallel
 import ./likeness { Score }
 import ./pair { Pair }
 import ./profile { Profile }
+import ./twins
 
 pub data Candidate { pair: Pair, score: Score }
 
@@ -71,7 +73,12 @@ fn gist_of(record: Profile) -> Text {
 data Key { is_number: Bool, holders: List<Size> = [], originals: List<Size> = [], weight: Int = 0 }
 
 // `keys_by_record` has each record's keys, the rarest first.
-data Index { keys: List<Key>, keys_by_record: List<List<Size>>, original_of: List<Size> }
+data Index {
+  keys: List<Key>,
+  keys_by_record: List<List<Size>>,
+  original_of: List<Size>,
+  twins_of: List<List<Size>>,
+}
 
 fn Index.new(profiles: [Profile]) -> Index {
   var ids = Map<Text, Size>(), keys = List<Key>(), keys_by_record = List<List<Size>>()
@@ -97,7 +104,7 @@ fn Index.new(profiles: [Profile]) -> Index {
   }
 
   for edit own in keys_by_record { own.sort_by_int(id => keys[id].holders.size) }
-  Index { keys, keys_by_record, original_of }
+  Index { keys, keys_by_record, original_of, twins_of: twins.find(profiles) }
 }
 
 // The holders that are closest to a record in the file, for a key that has too many to read.
@@ -151,6 +158,8 @@ fn Index.neighbors(self, record: Size, edit shared: [Int]) -> List<Size> {
       found.append(@closest(record, skips_copies: true, edit shared))
     }
   }
+
+  for twin in @twins_of[record] { found.push_unique(twin) }
 
   // A shared number counts for more in a score than any words, unless it's too common to mean much.
   for id in @keys_by_record[record] {

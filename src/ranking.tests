@@ -202,7 +202,12 @@ const wordings = [
   ["Glass fuse 5A 250V", "FUSE 250V 5A GLASS", "Fuse, glass, 5 amp, 250 V", "Glass fuse 5V 250A"],
   ["Steel pin 20 mm", "Steel pin 2 cm", "PIN STL 20MM", "Steel pin 20 in"],
   ["Steel pin 20 mm", "Steel pin 20", "PIN STL 20", "Steel pin 20 L"],
-  ["Bush ID 10 OD 12", "ID 10, OD 12 bush", "BUSH ID10 OD12", "Bush OD 10 ID 12"],
+  [
+    "Nylon bush ID 10 OD 12",
+    "Bush, nylon, ID 10, OD 12",
+    "NYL BUSH ID10 OD12",
+    "Nylon bush OD 10 ID 12",
+  ],
 ]
 
 type Variant = Int where 0 <= it < 30
@@ -227,12 +232,11 @@ fn Variation.row(self, variant: Variant, wording: Str, has_unit: Bool) -> Text {
 }
 
 test "a variant's rows are linked by sure pairs, whatever tells it from the many others" (
-  variation: Variation,
-  family: u8,
   repeats: Repeats,
   has_lookalikes: Bool,
 ) {
-  ways = wordings[family % wordings.size]
+  set_time_limit(120s)
+  (variation, ways) = (each(Variation.all), each(wordings))
   var rows = List<(Variant?, Text)>()
   for variant in 0..30 {
     if has_lookalikes { rows.push((none, variation.row(variant, ways[3], false))) }

@@ -1,8 +1,9 @@
 #!/usr/bin/env python3
 """Accepts the sure pairs of 100,000 records with one key, resumes, and undoes that.
 
-One catalog is all small clusters. The other is two huge ones, which a pair that isn't sure lies
-between, so that the next screen has to look for a mismatch across them.
+One catalog is all small clusters. Another is two huge ones, which a pair that isn't sure lies
+between, so that the next screen has to look for a mismatch across them. In the last two, every
+record has the same description, and only a size or a maker's number tells the parts apart.
 """
 import contextlib
 import csv
@@ -28,9 +29,9 @@ def timed(what):
     assert seconds < MAX_SECONDS
 
 
-def check(name, descriptions, part_count):
-    with open(f"{name}.csv", "w", newline="") as file:
-        csv.writer(file).writerows([["sku", "name"], *([f"P{at}", text] for at, text in enumerate(descriptions))])
+def check(name, rows, part_count, headings="name"):
+    with open(f"{name}.csv", "w") as file:
+        file.writelines([f"sku,{headings}\n", *(f"P{at},{row}\n" for at, row in enumerate(rows))])
 
     program = Terminal(f"{name}.csv")
     program.wait_for("SURE")
@@ -51,3 +52,10 @@ def check(name, descriptions, part_count):
 sizes = [f"M{3 + at % 50}x{5 + at // 50}" for at in range(RECORDS // 2)]
 check("pairs", [f"Hex bolt zinc {size}" for size in sizes] + [f"BLT HX {size} ZN" for size in sizes], RECORDS // 2)
 check("copies", ["Hex bolt M8x40 zinc", "Hex bolt M8x40"] * (RECORDS // 2), 2)
+
+rings = [f"{name},{size}" for name in ("O-ring NBR black", "Black NBR O-ring") for size in range(RECORDS // 2)]
+check("variants", rings, RECORDS // 2, "name,Size mm")
+
+# The rows with no number are sure with all of the others, and have to end up with just one pair.
+bearings = [f"Ball bearing 6204,K{number}" for number in range(RECORDS // 4)] * 2
+check("numbers", ["Ball bearing 6204,"] * (RECORDS // 2) + bearings, RECORDS // 4, "name,MPN")
