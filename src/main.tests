@@ -863,3 +863,37 @@ test "a finds every duplicate among many sizes, or many brands" with scenarios {
     expect_shown(program, ["→ {count} parts"])
   })
 }
+
+const two_pairs =
+  "sku,description\nA,Hex nut M8 zinc\nB,NUT HEX M8 ZN\nD,Ball bearing 6204\nE,BRG BALL 6204\n"
+
+fn rename(from: Path, to: Path) {
+  scenarios.main_host().run_function(() => io.rename(from, to))
+}
+
+// Every name below a folder, with what it holds if it's a file.
+fn contents_of(folder: Path) -> List<(Text, Text?)> {
+  entries = scenarios.main_host().run_function(() => io.walk(folder, _ => true))
+  entries.map(entry => (entry.name, read_file("{folder.display()}/{entry.name}")))
+}
+
+test "a review that's left open doesn't overwrite a newer one under its folder's name"
+    with scenarios {
+  scenarios.run(main, autostart: false, () => {
+    write_file("parts.csv", two_pairs)
+    first = start("parts.csv", "2 to review")
+    press(first, "y", "Accepted A and B")
+    rename("reviews/parts", "reviews/jan")
+    write_file("parts.csv", "{two_pairs}F,Flat washer M8\n")
+    second = start("parts.csv --from reviews/jan", "Carried 1")
+    press(second, "n", "Rejected D and E")
+    expect quit(second) == 0
+
+    before = contents_of("reviews")
+    press(first, "y", "Your review isn't saved")
+    type_slowly(first, "s")
+    expect quit(first) == 1 and contents_of("reviews") == before
+    resumed = start("parts.csv", "5 records → 4 parts")
+    press(resumed, "l", "rejected  D")
+  })
+}
