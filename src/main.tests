@@ -897,3 +897,72 @@ test "a review that's left open doesn't overwrite a newer one under its folder's
     press(resumed, "l", "rejected  D")
   })
 }
+
+// How reviews/parts may stop being the place of a review that's open.
+type Upset = folder_renamed | parent_renamed | folder_removed | review_replaced
+type Successor = nothing | empty_folder | open_review | closed_review
+
+// Begins another review of the same file in reviews/parts, unless that's still locked.
+fn displace(upset: Upset, successor: Successor) {
+  host = scenarios.main_host()
+  match upset {
+    :folder_renamed => rename("reviews/parts", "reviews/jan")
+    :parent_renamed => rename("reviews", "archive")
+    :folder_removed => host.run_function(() => io.remove_tree("reviews/parts"))
+    :review_replaced => {
+      press(start("parts.csv --folder other", "2 to review"), "nn", "Rejected D and E")
+      return write_file("reviews/parts/review.json", text_of("other/review.json"))
+    }
+  }
+
+  if successor is :empty_folder { host.run_function(() => io.make_folders("reviews/parts")) }
+  if successor is :open_review | :closed_review {
+    other = start("parts.csv", "2 to review")
+    press(other, "n", "Rejected A and B")
+    if successor is :closed_review { expect quit(other) == 0 }
+  }
+}
+
+test "a review that has lost its place writes nothing anywhere, whatever is pressed" (
+  upset: Upset,
+  successor: Successor,
+  has_saved: Bool,
+  presses: Presses,
+) with scenarios {
+  set_time_limit(120s)
+  scenarios.run(main, autostart: false, () => {
+    write_file("parts.csv", two_pairs)
+    program = start("parts.csv", "2 to review")
+    if has_saved { press(program, "y", "Accepted A and B") }
+    displace(upset, successor)
+
+    before = contents_of(".")
+    press(program, "s", "Couldn't save a clean copy")
+    press(program, "y", "Your review isn't saved")
+    for one in presses { type_slowly(program, "{one.keys}s") }
+    scenarios.wait(retry_interval * 2)
+    type_slowly(program, Press.escape.keys)
+    expect quit(program) == 1 and contents_of(".") == before
+  })
+}
+
+test "it's saved after all once its folder is back, or the other review.json is gone"
+    with scenarios {
+  scenarios.run(main, autostart: false, () => {
+    write_file("parts.csv", two_pairs)
+    program = start("parts.csv", "2 to review")
+    press(program, "y", "Accepted A and B")
+    upset = each(Upset.folder_renamed, :review_replaced)
+    displace(upset, :closed_review)
+    press(program, "y", "Your review isn't saved")
+    if upset is :folder_renamed {
+      rename("reviews/parts", "reviews/feb")
+      rename("reviews/jan", "reviews/parts")
+    } else {
+      scenarios.remove_file("reviews/parts/review.json")
+    }
+
+    press(program, "", "Accepted D and E")
+    expect quit(program) == 0 and quit(start("parts.csv", "Resumed after 2 steps")) == 0
+  })
+}
