@@ -21,6 +21,7 @@ None.
 15. Undoing `a` leaves my review exactly as it was before.
 16. `a` never joins two records that I'd be warned about, their makers and maker's numbers included. It leaves any pair that would bring a warning, even the one in hand.
 17. Exact duplicates are never hidden by other records.
+18. One review never overwrites another.
 
 ## Other rules
 - Unless I pick, the description with the most characters survives, and in any other column the earliest value that isn't blank. A blank part number can't be picked. A cell of no-break or zero-width spaces is blank too.
@@ -59,6 +60,7 @@ None.
 - The CSV files keep the original's separator, line endings and cells exactly, so a cell that starts with = isn't escaped. If the original mixes line endings, the heading row's is used.
 - A file that isn't UTF-8, or has a row with the wrong number of cells, is refused. So is a folder that another copy of the program is using, or whose review is damaged.
 - If the review can't be saved, the screen says so and it's tried again. If it still can't at the end, the program says so and exits with 1.
+- Saving resumes once a review's folder has its name back, or another review.json in it is gone. A review.json that's only missing is written again. One that anything else has changed counts as another review.
 - In carrying over, equal headings are matched first, and then those that differ only in case, spaces or punctuation. Repeated headings are matched in order. "Length (mm)" and "Length (in)" are different columns. The part numbers may be under another heading than before.
 - A cell that isn't compared has changed if it gains or loses a thread or a size with a unit, or if its old and new values would cast doubt on a pair. So 40 mm may become 4 cm.
 - A pair that's still to be asked again counts as such in the next carrying over, even if its records have changed back, or as dropped if one isn't found. Its screen shows every change since I accepted it. If I've postponed it, that's an answer of its own, and is counted too.

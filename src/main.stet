@@ -25,17 +25,16 @@ import ./workspace { Workspace }
 // The review is the only file that's ever replaced, and it isn't saved unless it could be loaded
 // first, or was found to be missing. A catalog that lies in its place is neither.
 claim never uses files except [
-  io.read,
-  io.list_names,
-  io.make_folders,
-  io.lock,
-  io.save_new,
-  file_trees.save_tree_with,
+  files.read,
+  io.Folder.open_or_create,
+  io.Folder.lock,
+  io.Folder.save_new,
+  file_trees.save_tree_in_with,
   file_trees.TreeWriter.add_file,
   Workspace.save_review,
 ]
 
-claim before file_trees.save_tree_with(_, options, _) { not options.replace_target }
+claim before file_trees.save_tree_in_with(_, _, options, _) { not options.replace_target }
 
 claim before Workspace.save_review(_, _, _) {
   Workspace.load_review returned _ or workspace.open_new returned _
@@ -92,7 +91,11 @@ fn Saver.write_files(edit self, decisions: Review) {
 fn Saver.save_review(edit self, edit state: App) {
   if state.desk.revision == @saved_revision { return }
   @write_files(state.desk.decisions) catch e {
-    state.save_failure = "{e.unquoted()}"
+    state.save_failure = match e {
+      io.Error(error) => "{error.unquoted()}"
+      workspace.Displaced(displaced) => "{displaced}"
+    }
+
     return
   }
 

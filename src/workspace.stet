@@ -36,13 +36,53 @@ pub type Unusable = missing | needs_resuming | refused(Refusal)
 
 fn fingerprint(contents: [u8]) -> Text { codec.hex(sha256.sha256(contents)) }
 
-// The lock is held for as long as this exists, so that two reviews can't overwrite each other.
-pub type Workspace { pub readonly folder: Path, catalog_sha256: Text, _lock: io.Lock }
+// The lock is held for as long as this exists, so that two reviews can't overwrite each other. It
+// stays with a folder that's renamed, so writes go through `locked` and not by the name.
+pub type Workspace {
+  pub readonly folder: Path,
+  locked: io.Folder,
+  _lock: io.Lock,
+  catalog_sha256: Text,
+  // What review.json held when it was last looked at, and what has been written to it since. A save
+  // that fails may have left either.
+  last_seen: List<u8>?,
+  last_written: List<u8>? = none,
+}
+
+fn read_review(folder: Path) -> List<u8>? {
+  io.read("{folder}/review.json") catch io.Error { reason: :missing, .. } { return none }
+}
 
 pub fn open(take folder: Path, catalog_bytes: [u8]) -> Workspace {
-  io.make_folders(folder)
-  lock = io.lock("{folder}/", 0s) catch io.Error { reason: :busy, .. } { fail Refusal.in_use }
-  Workspace { folder, catalog_sha256: fingerprint(catalog_bytes), _lock: lock }
+  locked = io.Folder.open_or_create(folder)
+  lock = locked.lock(0s) catch io.Error { reason: :busy, .. } { fail Refusal.in_use }
+  last_seen = read_review(folder)
+  Workspace { folder, locked, _lock: lock, catalog_sha256: fingerprint(catalog_bytes), last_seen }
+}
+
+// Something else has taken the place of the review that was opened.
+pub type Displaced { path: Text }
+
+pub Displaced is Shown {
+  fn text(self) -> Text { "{@path} has been replaced since this review was opened" }
+}
+
+// Fails unless the folder still has its name, and holds no review but this one. Returns what its
+// review.json holds.
+pub fn Workspace.check_place(self) -> List<u8>? {
+  claim never uses files except [files.read]
+
+  named = io.stat(@folder) else fail io.error(@folder, :missing)
+  if not (@locked.stat() is some(own) and own.is_same_file(named)) {
+    fail Displaced { path: @folder.display() }
+  }
+
+  found = read_review(@folder)
+  if found is not none and found != @last_seen and found != @last_written {
+    fail Displaced { path: "{@folder.display()}/review.json" }
+  }
+
+  found
 }
 
 // Opens a folder that has no review. That's tested under the lock, so none can appear afterward.
@@ -68,7 +108,7 @@ pub fn sample_for(folder: Path) -> List<u8> {
 
 // Puts the sample where the clerk can look at it, unless it's there already.
 pub fn Workspace.save_sample(self) {
-  io.save_new("{@folder}/sample.csv", sample.text()) catch io.Error { reason: :exists, .. } {}
+  @locked.save_new("sample.csv", sample.text()) catch io.Error { reason: :exists, .. } {}
 }
 
 fn is_in_catalog(pick: Pick, parts: Sheet) -> Bool {
@@ -94,7 +134,7 @@ fn Saved.has_sound_inheritance(self, parts: Sheet) -> Bool {
 }
 
 fn read_saved(folder: Path) -> Saved? {
-  contents = io.read("{folder}/review.json") catch io.Error { reason: :missing, .. } { return none }
+  contents = try read_review(folder)
   json.decode_saved<Saved>(contents) catch e { fail Refusal.damaged("{e}") }
 }
 
@@ -182,31 +222,48 @@ pub fn Workspace.is_taken(self, file: File) -> Bool {
 
 // Saves a file that goes with the review, unless an earlier try has. It never replaces one.
 pub fn Workspace.save_once(self, file: File) {
-  io.save_new("{@folder}/{file.name}", file.contents) catch e {
+  claim before io.Folder.save_new(_, _, _, _, _) { Workspace.check_place returned _ }
+
+  _ = @check_place()
+  @locked.save_new(file.name, file.contents) catch e {
     if e.reason is not :exists or @is_taken(file) { fail e }
   }
 }
 
-pub fn Workspace.save_review(self, decisions: Review, naming: Naming) {
-  claim never uses files except [io.save]
-  claim io.save.calls.size == 1
+pub fn Workspace.save_review(edit self, decisions: Review, naming: Naming) {
+  claim never uses files except [files.read, io.Folder.save, io.save]
+  claim if succeeds { io.Folder.save returned _ or io.save returned _ }
+  claim io.Folder.save.calls.size <= 1 and io.save.calls.size <= 1
+  claim before io.Folder.save(_, _, _, _, _) { Workspace.check_place returned _ }
+  claim before io.save(_, _, _) { Workspace.check_place returned _ and io.Folder.save failed }
 
-  io.save("{@folder}/review.json", json.encode(Saved {
+  contents = json.encode(Saved {
     catalog_sha256: @catalog_sha256,
     steps: decisions.steps,
     naming,
     inherited: decisions.inherited,
-  }))
+  }).into_bytes()
+
+  @last_seen = @check_place()
+  @last_written = contents
+  @locked.save("review.json", contents) catch io.Error { reason: :link, .. } {
+    // The clerk's own link can only be followed by its name.
+    io.save("{@folder}/review.json", contents)
+  }
 }
 
 // Saves the files in a new folder and returns its path. The folder appears whole or not at all, so
 // a catalog never lies beside another save's map, and nothing is overwritten.
 pub fn Workspace.save_clean_copy(self, files: [File]) -> Text {
-  destination: Path = "{@folder}/{next_name(@folder, "clean-")}"
+  claim before file_trees.save_tree_in_with(_, _, _, _) { Workspace.check_place returned _ }
+
+  _ = @check_place()
+  name = next_name(@folder, "clean-")
   options = system.TreeOptions { max_total_bytes: Size.largest(), mode: 0o666 }
-  file_trees.save_tree_with(destination, options, (edit tree) => {
+  file_trees.save_tree_in_with(@locked, name, options, (edit tree) => {
     for file in files { tree.add_file(file.name, fill: add => add(file.contents)) }
   })
 
+  destination: Path = "{@folder}/{name}"
   destination.display()
 }

@@ -1,3 +1,4 @@
+import file_details
 import system { FakeDisk }
 import unix { FakeProcess }
 import ./pair { Pair }
@@ -75,7 +76,7 @@ test "a power cut leaves all of a clean copy or none of it" {
 }
 
 fn save_with_snapshot(decisions: Review) {
-  space = open("work", nuts)
+  var space = open("work", nuts)
   if space.missing_snapshot(nuts) is some(snapshot) { space.save_once(snapshot) }
   space.save_review(decisions, Naming {})
 }
@@ -123,4 +124,26 @@ test "what was carried over is resumed too, and refused if it's damaged" {
   )
   io.save("work/review.json", io.read_text("work/review.json").replace(good, bad))
   expect resume() fails Refusal.damaged(_)
+}
+
+test "a save that fails, however far it got, isn't taken for another review" {
+  var space = open("work", nuts)
+  for verdict in [Verdict.same, :different] {
+    Fs.failing_changes = [each(0..10)]
+    space.save_review(Review(3, [decide(0, 1, verdict)]), Naming {}) catch io.Error(_) {}
+  }
+
+  Fs.failing_changes = []
+  last = Review(3, [decide(0, 1, :later)])
+  space.save_review(last, Naming {})
+  expect space.load_review(catalog.read_sheet(nuts)).0 == last
+}
+
+test "a review.json that's a link is saved where it leads" {
+  var space = open("work", nuts)
+  file_details.make_symlink("kept.json", "work/review.json")
+  for verdict in [Verdict.same, :different] {
+    space.save_review(Review(3, [decide(0, 1, verdict)]), Naming {})
+    expect io.read_text("work/kept.json").contains(verdict.name)
+  }
 }
