@@ -966,3 +966,34 @@ test "it's saved after all once its folder is back, or the other review.json is 
     expect quit(program) == 0 and quit(start("parts.csv", "Resumed after 2 steps")) == 0
   })
 }
+
+const once_sure = """
+  sku,name,Maker
+  A,Contactor 3 pole 24V,Siemens
+  B,Contactor 3 pole 24V,
+  C,Contactor 3 pole 24V,ABB
+  D,Nitrile gloves X-Large,
+  E,Nitrile gloves Large,
+  F,Pipe 316 DN25,
+  G,Pipe 316L DN25,
+
+  """
+
+// This was saved when a accepted all four pairs.
+const once_sure_review = `{"catalog_sha256":"cc72ca73531f62e747c8f4e9741c72ae7ed85cf1cc1e4d797400773948b73831","steps":[{"decide":{"pair":{"first":0,"second":1},"verdict":"same","at":"2027-01-07T05:56:28.440285Z","picks":[],"withdrawn":[],"interruptions":[],"is_follow_up":false}},{"decide":{"pair":{"first":1,"second":2},"verdict":"same","at":"2027-01-07T05:56:28.440285Z","picks":[],"withdrawn":[],"interruptions":[],"is_follow_up":true}},{"decide":{"pair":{"first":3,"second":4},"verdict":"same","at":"2027-01-07T05:56:28.440285Z","picks":[],"withdrawn":[],"interruptions":[],"is_follow_up":true}},{"decide":{"pair":{"first":5,"second":6},"verdict":"same","at":"2027-01-07T05:56:28.440285Z","picks":[],"withdrawn":[],"interruptions":[],"is_follow_up":true}}],"naming":{"descriptions":[],"others":[]},"inherited":{"step_count":0,"survivors":[],"rechecks":[]}}`
+
+test "what a accepted before stands, although it would now be left or isn't sure" with scenarios {
+  scenarios.run(main, autostart: false, () => {
+    write_file("parts.csv", once_sure)
+    write_file("reviews/parts/review.json", once_sure_review)
+    for (options, notice) in [
+      ("", "Resumed after 1 step."),
+      ("--from reviews/parts --folder next", "Carried 4, to ask again 0, dropped 0."),
+    ] {
+      program = start("parts.csv {options}", notice)
+      press(program, "l", "85 accepted  F")
+      expect_shown(program, ["45 accepted  D", "0 to review  0 postponed  7 records → 3 parts"])
+      expect quit(program) == 0
+    }
+  })
+}
