@@ -337,7 +337,9 @@ fn find_bare(own: Profile, other: Profile) -> List<(GivenSize, GivenSize)> {
   claim if has_own_letter(own, other) { not result.is_empty() }
 
   var found = List<(GivenSize, GivenSize)>()
-  for size in own.lettered {
+  for lettered in own.lettered {
+    size = lettered.size
+    if lettered.word is some(word) and other.has_word(word) { continue }
     if other.with_units.any(measure => measure.agrees_with(size.measure)) { continue }
     bare = other.sizes.first_where(one => one.measure.agrees_with(size.measure)) else continue
     if found.all(earlier => earlier.1 != bare) { found.push((size, bare)) }
@@ -579,11 +581,13 @@ spec fn have_same_asides(left: [Aside], right: [Aside]) -> Bool {
   }
 }
 
-// Whether `own` has a number with one letter after it, and `other` gives that size no unit.
+// Whether `own` has a number with one letter after it, and `other` gives that size no unit, nor the
+// letter as a word if `own` does.
 spec fn has_own_letter(own: Profile, other: Profile) -> Bool {
-  any size in own.lettered {
-    (any theirs in other.sizes { theirs.measure.agrees_with(size.measure) })
-      and every measure in other.with_units { not measure.agrees_with(size.measure) }
+  any one in own.lettered {
+    not (one.word is some(word) and other.has_word(word))
+      and (any theirs in other.sizes { theirs.measure.agrees_with(one.size.measure) })
+      and every measure in other.with_units { not measure.agrees_with(one.size.measure) }
   }
 }
 

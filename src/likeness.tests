@@ -1084,3 +1084,16 @@ test "a cable's length doesn't hide the A of Cat6A" {
   headings = "name|{each("Length", "Length (m)")}|mpn"
   expect score_of("{row.replace("_", "Cat6")}|B7", "{row.replace("_", "Cat6A")}|B7", headings) <= 85
 }
+
+test "a letter between two numbers counts too, unless the other record has it as well" {
+  (left, right, expected) = each(
+    ("Glass fuse 5A250V|", "Glass fuse 5 250V|", 85),
+    ("Roller bearing 24130K30|", "Roller bearing 24130 30|", 85),
+    ("Steel pipe 316L L1000|", "Steel pipe 316 L1000|", 85),
+    ("Glass fuse 5A250V|", "Glass fuse 5A 250V|", 96),
+    ("Hex bolt DIN933A2|", "Hex bolt DIN 933, A2|", 100),
+    ("Hex bolt DIN933A2|", "Hex bolt DIN 933|A2", 100),
+    ("Hex bolt DIN933M8|", "Hex bolt DIN 933|M8", 100),
+  )
+  expect score_of("{left}|B7", "{right}|B7", "name|Material|mpn") == expected
+}

@@ -396,6 +396,20 @@ pub fn under_heading(pieces: [Piece], found: Found, heading_unit: Str) -> Measur
   Measure { ..in_unit(found.measure.number, kind, scale), is_dimension: found.measure.is_dimension }
 }
 
+// A plain number with the letter that's stuck between it and the next, if that could be its unit,
+// as in 5A250V.
+pub fn with_wedged_letter(pieces: [Piece], found: Found) -> Found? {
+  at = found.end
+  is_wedged =
+    touches_next(pieces, at - 1) and touches_next(pieces, at) and is_number_at(pieces, at + 1)
+  if not is_wedged or found.measure.kind is not :number or pieces[at].text == "m" { return none }
+  Found {
+    measure: try under_heading(pieces, found, pieces[at].text),
+    first: found.first,
+    end: at + 1,
+  }
+}
+
 // Finds only what can't be a price, a discount, a date or a count: threads, and sizes with units.
 // An inch thread comes out as one plain number that spells all of it, such as "0.25-20". Other
 // plain numbers count as if `heading_unit` were written after them, if that names a unit.

@@ -28,6 +28,9 @@ pub data Wording {
 // runs from the first of them to the last.
 pub data Aside { span: Span, wording: Wording }
 
+// A size whose unit is one letter. If the letter runs into a number, it's also read as this `word`.
+pub data Lettered { size: GivenSize, word: Text? = none }
+
 // An x that may be part of a name, as in X-LG, since no size follows it. `next` is what does.
 pub data LoneX { span: Span, next: Text }
 
@@ -45,7 +48,7 @@ pub data Profile {
   lone_xs: List<LoneX> = [],
   // The sizes whose unit is one letter, and all those that have a unit, written or from a heading.
   // Unlike `sizes`, these include the mentions that repeat another.
-  lettered: List<GivenSize> = [],
+  lettered: List<Lettered> = [],
   with_units: List<Measure> = [],
   // This is left empty if there are no two sizes that could trade meanings.
   wording: Wording = Wording {},
@@ -151,7 +154,7 @@ fn read_wording(column: Size, all: [Piece], sizes: [Found]) -> Wording {
   wording
 }
 
-fn Profile.has_word(self, text: Str) -> Bool { @words.any(word => word.text == text) }
+pub fn Profile.has_word(self, text: Str) -> Bool { @words.any(word => word.text == text) }
 
 // Whether a size comes after "dia", and no size comes before that, as one does in "10 dia 40 long".
 fn is_diameter(all: [Piece], sizes: [Found], at: Size) -> Bool {
@@ -211,7 +214,14 @@ fn Profile.add_units(
   found: Found,
 ) {
   is_lettered = found.is_lettered(cell, all)
-  if is_lettered { @lettered.push(GivenSize(column, all, found)) }
+  if is_lettered {
+    @lettered.push(Lettered { size: GivenSize(column, all, found) })
+  }
+
+  if measures.with_wedged_letter(all, found) is some(wedged) and wedged.is_lettered(cell, all) {
+    @lettered.push(Lettered { size: GivenSize(column, all, wedged), word: all[found.end].text })
+    @with_units.push(wedged.measure)
+  }
 
   // A number that's too long to be a size is kept as a plain one, even if it has a letter.
   if is_lettered or found.measure.kind is not :number {
