@@ -46,7 +46,7 @@ None.
 - In a part number or maker's number, any punctuation or space is as good as another, even an en dash or a no-break space. Maker's numbers that are split differently hold a pair at 85 even if it shares a part number.
 - ° and % are units, but a percentage changes nothing under a heading that isn't recognized. mΩ and MΩ differ, and MOHM could be either.
 - A number under "Rating (A)" isn't bare beside 5A, but is beside 5V. The letter in "Length (L)" or "Width (W)" is no unit. A letter that begins a code, as in "40 A2", isn't the number's. One that's stuck between two numbers, as in 5A250V, is, unless the other record has it too, as "DIN 933, A2" has for DIN933A2.
-- X-Large may have any dash, any number of Xs or Extras, and an abbreviation or a slip after them, as in X-LRG and X-Lagre. So the x of "2 x Large" makes it XL too.
+- X-Large may have any dash, any number of Xs or Extras, and an abbreviation or a slip after them, as in X-LRG and X-Lagre. So the x of "2 x Large" makes it XL too. An X or Extra that comes after it doesn't, so "Large, extra long" is Large.
 - A × is a lone x, and a * isn't. A dash or Ø may lie between an x and the number that follows it. Two records need only have as many lone xs as each other, wherever they are, and a column that repeats one doesn't add to those.
 - Words such as type, size and with count for nothing in a score, but keep their places around numbers as other words do.
 - A comma ends a thread, as in M8,40, except in small ones such as M2,5. The number after grade, class, sch, DIN, ISO or AISI stands alone, so "sch 40 1/2" is 40 and 1/2, while "304 1/2" is 304½.

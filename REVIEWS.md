@@ -1,5 +1,7 @@
 # Reviews
 
+README.md gives the findings that are still open as limits. The rest have been mended.
+
 ## 2027-01-07, at 92b4f85
 
 I ran the built program on a terminal. I tried the ticket's eight cases, about 70 odd pairs and trios, carrying over, two copies at once, files cut short, a linked review.json, a folder moved or removed while in use, and catalogs of 100,000 records. I also ran about 4,900 random catalogs with odd Unicode and random keys, through resuming, `a`, `u` and `--from`.
