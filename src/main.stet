@@ -36,6 +36,10 @@ claim never uses files except [
 
 claim before file_trees.save_tree_in_with(_, _, options, _) { not options.replace_target }
 
+// Apart from the sample, nothing is saved except by the calls that first check the folder.
+claim never uses io.Folder.save_new except [Workspace.save_once, Workspace.save_sample]
+claim never uses file_trees.save_tree_in_with except [Workspace.save_clean_copy]
+
 claim before Workspace.save_review(_, _, _) {
   Workspace.load_review returned _ or workspace.open_new returned _
 }
