@@ -1097,3 +1097,40 @@ test "a letter between two numbers counts too, unless the other record has it as
   )
   expect score_of("{left}|B7", "{right}|B7", "name|Material|mpn") == expected
 }
+
+// The scores with no maker's numbers, a shared one, one that's split differently, and two others.
+fn scores_by_number(left: Str, right: Str) -> List<Score> {
+  [("", ""), ("K-12", "K-12"), ("K1-2", "K12"), ("K12", "Z99")].map(
+    ((a, b)) => score_of("{left}|{a}", "{right}|{b}", "name|MPN")
+  )
+}
+
+test "a shared number lifts some ceilings and not others, and a split one lifts none past 85" {
+  bolt = "Hex bolt M8x40 zinc"
+  (left, right, expected): (Str, Str, [Score; 4]) = each(
+    (bolt, "Hex bolt M10x40 zinc", [45, 55, 55, 45]),
+    (bolt, "Carriage bolt M8x40 zinc", [65, 94, 85, 60]),
+    (bolt, "Hex bolt M8 zinc", [75, 85, 85, 66]),
+    (bolt, "Hex bolt M8x40", [85, 96, 85, 66]),
+    ("Hex bolt", "Hex bolt", [75, 100, 85, 75]),
+    ("O-ring NBR 20x3", "O-ring NBR 3x20", [60, 60, 60, 60]),
+    ("Seamless pipe stainless 316 DN25", "Welded pipe stainless 316L DN25", [65, 85, 85, 62]),
+  )
+  expect scores_by_number(left, right) == expected
+}
+
+test "a size column takes its unit from round brackets, and any other column from its heading's end" {
+  (heading, expected) = each(
+    ("Length (in)", 45),
+    ("Length [in]", 85),
+    ("Reach (in.)", 85),
+    ("Length in", 100),
+    ("Length (in.)", 100),  // README.md gives this as a limit.
+  )
+  expect score_of("Dowel pin steel|2", "Dowel pin steel|2 mm", "name|{heading}") == expected
+}
+
+test "a unit that ends a size column's heading keeps its numbers from being bare" {
+  (heading, expected) = each(("Voltage (V.)", 100), ("Voltage", 85))
+  expect score_of("Power relay DPDT|24", "Power relay DPDT|24V", "name|{heading}") == expected
+}

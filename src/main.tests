@@ -997,3 +997,29 @@ test "what a accepted before stands, although it would now be left or isn't sure
     }
   })
 }
+
+test "saving says where the copy is, what's undecided and how many part numbers are repeated"
+    with scenarios {
+  scenarios.run(main, autostart: false, () => {
+    rows = two_pairs.replace("description", "name")
+    write_file("exports/jan.v2.csv", "{rows}D,Gate valve brass\n")
+    program = start("exports/jan.v2.csv", "3 to review")
+    press(
+      program,
+      "ys",
+      "Saved 4 parts in reviews/jan.v2/clean-1. Not yet decided: 2 pairs. On more than",
+    )
+    expect_shown(program, ["\none row: 1 part number."])
+    press(program, "yn", "Every pair has been reviewed.")
+    expect_shown(program, ["Press s to save a clean catalog of 3 parts."])
+  })
+}
+
+test "a leaves a sure pair that --min-score keeps out of the queue" with scenarios {
+  scenarios.run(main, autostart: false, () => {
+    write_file("parts.csv", "sku,name\nA,Hex blot M8x40 znic\nB,Hex bolt M8x40 zinc\n")
+    expect quit(start("parts.csv", "94 SURE")) == 0
+    program = start("parts.csv --min-score 95", "No likely duplicates were found.")
+    press(program, "a", "No sure pairs to accept.")
+  })
+}

@@ -447,3 +447,35 @@ test "a maker or maker's number that's blank or a placeholder differs from nothi
   blank = Source { part_number: "", maker: nothing, maker_number: nothing }
   expect screen_after(bearings([skf, blank, blank]), "a").contains("3 records → 1 part")
 }
+
+const two_makers =
+  "sku,name,Maker,bin\nA,Hex bolt zinc,SKF,M8\nB,Hex bolt zinc,,\nC,Hex bolt zinc,FAG,M10\n"
+
+// What follows each "Accepting would join" on the screen.
+fn warnings_on(screen: Str) -> List<Text> {
+  screen.lines()
+    .filter_map(line => line.cut_text("Accepting would join ").1)
+    .map(rest => copy rest.trim_suffix("│").trim())
+}
+
+test "a pair that a leaves shows each of its warnings, with sizes above makers" {
+  screen = screen_after(two_makers, "a")
+  expect screen.contains("Accepted 1 sure pair. Left 1 with a warning for you to review.")
+  expect screen.contains("Line 3, in a cluster of 2") and screen.contains("Line 4")
+  expect warnings_on(screen)
+    == ["A and C, whose sizes or kinds differ", "A and C, whose makers differ"]
+}
+
+test "only the warning about makers can name the pair in hand" {
+  screen = screen_after(two_makers, "al{end_key}\r")
+  expect screen.contains("85 LIKELY") and warnings_on(screen) == ["A and C, whose makers differ"]
+}
+
+test "two records that were called different aren't also said to differ in size" {
+  rejected = "al{end_key}\rn"
+  expect warnings_on(screen_after(two_makers, rejected))
+    == ["A and C, which you called different", "A and C, whose makers differ"]
+  expect screen_after(two_makers, "{rejected}a")
+    .contains("No sure pairs to accept. Left 1 with a warning for you to review.")
+  expect screen_after(two_makers, "{rejected}ay").contains("A and C can't be both different")
+}
