@@ -49,6 +49,8 @@ pub data Evidence {
   maker_number: Agreement,
   // Whether just one record has a word such as "width", so that a number may mean something else.
   has_lone_size_name: Bool,
+  // Whether there's so little to go on, as with just "hex bolt", that agreeing means little.
+  is_vague: Bool,
 }
 
 pub data Comparison { evidence: Evidence, score: Score }
@@ -410,20 +412,22 @@ fn gather(left: Profile, right: Profile) -> Evidence {
     misgivings,
     lone_letters: find_bare(left, right) + find_bare(right, left).map(((b, a)) => (a, b)),
     renamed: find_renamed(left, right),
+    is_vague: max(term_count(left), term_count(right)) < 3,
     part_number: number_agreement(left.part_number, right.part_number),
     maker: maker_agreement(left.maker, right.maker),
     maker_number: number_agreement(left.maker_number, right.maker_number),
   }
 }
 
-// Whether a number ties the records together. Two makers may use the same one by chance.
-pub fn Evidence.has_shared_number(self) -> Bool {
-  @part_number is :same or (@maker_number is :same and @maker is not :different)
-}
+// Whether a part number or a maker's number ties two records together. It's `split` if it would but
+// for where its digits are parted, as with 6204-2RS and 62042RS.
+pub type Tie = untied | split | shared
 
-// Whether one would, if it didn't matter where its digits are split.
-fn Evidence.may_share_number(self) -> Bool {
-  @part_number is :same | :alike or (@maker_number is :same | :alike and @maker is not :different)
+pub fn Evidence.tie(self) -> Tie {
+  // Two makers may use the same number by chance.
+  maker_number: Agreement = if @maker is :different { :unknown } else { @maker_number }
+  if @part_number is :same or maker_number is :same { return :shared }
+  if @part_number is :alike or maker_number is :alike { :split } else { :untied }
 }
 
 fn Evidence.is_contradictory(self) -> Bool { not @clashes.is_empty() or not @rivals.is_empty() }
@@ -469,65 +473,84 @@ fn matched_points(side: Side, record: Profile) -> Int {
     + 100 * (record.sizes.size - side.lone_sizes.size)
 }
 
-// Whether there's so little to go on, as with just "hex bolt", that agreeing means little.
-pub fn is_vague(left: Profile, right: Profile) -> Bool {
-  max(term_count(left), term_count(right)) < 3
-}
-
 // The share of both records' words and sizes that have a match, adjusted for makers and numbers.
-fn resemblance(evidence: Evidence, left: Profile, right: Profile, is_tied: Bool) -> Score {
+fn resemblance(evidence: Evidence, left: Profile, right: Profile) -> Score {
   claim if evidence.maker is :different or evidence.maker_number is :different { result <= 85 }
 
   terms = term_count(left) + term_count(right)
   matched = matched_points(evidence.left, left) + matched_points(evidence.right, right)
-  var points: Score = if terms == 0 { 0 } else { matched / terms }
-  if is_tied { points += (100 - points) * 7 / 10 }
+  share: Score = if terms == 0 { 0 } else { matched / terms }
+  tie = evidence.tie()
+  var points = share
+  if tie is not :untied { points += (100 - points) * 7 / 10 }
   if evidence.maker is :different { points = points * 85 / 100 }
   if evidence.maker_number is :different { points = points * 75 / 100 }
-  points
+
+  // A split number never lifts a pair past 85, but doesn't hold back one that's there already.
+  if tie is :split { min(points, max(share, 85)) } else { points }
 }
 
-// The most that a pair can score, however alike it is otherwise. The first case that fits applies.
-fn ceiling(evidence: Evidence, is_vague_pair: Bool, is_tied: Bool) -> Score {
-  if evidence.is_contradictory() {
-    // A shared number keeps such a pair in the queue, since one record may have a mistake in it.
-    if is_tied { 55 } else { 45 }
-  } else if evidence.trades.is_reordered {
-    60
-  } else if evidence.left.has_lone_word() and evidence.right.has_lone_word() and not is_tied {
-    65
-  } else if not evidence.trades.matches.is_empty() {
-    75
-  } else if not evidence.left.lone_sizes.is_empty() or not evidence.right.lone_sizes.is_empty() {
-    if is_tied { 85 } else { 75 }
-  } else if is_vague_pair and not is_tied {
-    75
-  } else if not evidence.misgivings.is_empty() {
-    85
-  } else if evidence.renamed is not none or evidence.has_lone_size_name {
-    85
-  } else if evidence.left.own_x is not none or evidence.right.own_x is not none {
-    85
-  } else if not evidence.lone_letters.is_empty() {
-    85
-  } else if evidence.maker_number is :alike {
-    85
-  } else if is_tied {
-    100
-  } else if evidence.left.has_lone_word() or evidence.right.has_lone_word() {
-    85
-  } else if not evidence.blind_guesses.is_empty() or evidence.maker is :alike | :different {
-    85
-  } else {
-    100
+// All that holds a pair down, however alike it is otherwise. Each column has the most that the pair
+// can then score with that Tie, so a shared number excuses the doubts that have 100. It also keeps
+// a contradiction in the queue, since one of the records may have a mistake in it.
+table Doubt              | untied: Score | split: Score | shared: Score {
+  contradiction          | 45            | 55           | 55
+  reordered_sizes        | 60            | 60           | 60
+  lone_word_on_each_side | 65            | 85           | 100
+  traded_sizes           | 75            | 75           | 75
+  lone_size              | 75            | 85           | 85
+  vague_descriptions     | 75            | 85           | 100
+  misgiving              | 85            | 85           | 85
+  other_dimension        | 85            | 85           | 85
+  lone_x                 | 85            | 85           | 85
+  lone_letter            | 85            | 85           | 85
+  split_maker_number     | 85            | 85           | 85
+  lone_word              | 85            | 85           | 100
+  blind_guess            | 85            | 85           | 100
+  other_maker            | 85            | 85           | 100
+}
+
+fn Doubt.limit(self, tie: Tie) -> Score {
+  match tie {
+    :untied => @untied
+    :split => @split
+    :shared => @shared
   }
 }
 
-fn weigh(evidence: Evidence, left: Profile, right: Profile, is_tied: Bool) -> Score {
-  min(
-    resemblance(evidence, left, right, is_tied),
-    ceiling(evidence, is_vague(left, right), is_tied),
-  )
+fn Doubt.is_raised_by(self, evidence: Evidence) -> Bool {
+  (left, right) = (evidence.left, evidence.right)
+  match self {
+    :contradiction => evidence.is_contradictory()
+    :reordered_sizes => evidence.trades.is_reordered
+    :lone_word_on_each_side => left.has_lone_word() and right.has_lone_word()
+    :traded_sizes => not evidence.trades.matches.is_empty()
+    :lone_size => not left.lone_sizes.is_empty() or not right.lone_sizes.is_empty()
+    :vague_descriptions => evidence.is_vague
+    :misgiving => not evidence.misgivings.is_empty()
+    :other_dimension => evidence.renamed is not none or evidence.has_lone_size_name
+    :lone_x => left.own_x is not none or right.own_x is not none
+    :lone_letter => not evidence.lone_letters.is_empty()
+    :split_maker_number => evidence.maker_number is :alike
+    :lone_word => left.has_lone_word() or right.has_lone_word()
+    :blind_guess => not evidence.blind_guesses.is_empty()
+    :other_maker => evidence.maker is :alike | :different
+  }
+}
+
+// The lowest limit that a pair's doubts set.
+fn ceiling(evidence: Evidence) -> Score {
+  claim every doubt in Doubt.all {
+    if doubt.is_raised_by(evidence) { result <= doubt.limit(evidence.tie()) }
+  }
+
+  tie = evidence.tie()
+  var lowest: Score = 100
+  for doubt in Doubt.all {
+    if doubt.is_raised_by(evidence) { lowest = min(lowest, doubt.limit(tie)) }
+  }
+
+  lowest
 }
 
 // Whether `sizes` has a metric thread that `others` doesn't.
@@ -692,12 +715,6 @@ pub fn compare(left: Profile, right: Profile) -> Comparison {
   respelled = respellings(left.words, right.words, evidence.left.partners)
   proof trades.rule_prevents_trades(left.wording, right.wording, respelled)
   evidence.trades = trades.find(left.wording, right.wording, respelled)
-  var score = weigh(evidence, left, right, is_tied: evidence.has_shared_number())
-
-  // 6204-2RS may well be 62042RS, so that counts as a shared number, short of making a pair sure.
-  if evidence.may_share_number() {
-    score = max(score, min(weigh(evidence, left, right, is_tied: true), 85))
-  }
-
+  score = min(resemblance(evidence, left, right), ceiling(evidence))
   Comparison { evidence, score }
 }

@@ -110,7 +110,7 @@ fn Explanation.add_doubts(edit self, evidence: Evidence, left: Half, right: Half
     @right_marks.push(Mark { span: b.span, tone: :lone })
   }
 
-  if not evidence.has_shared_number() {
+  if evidence.tie() is not :shared {
     @add_list(
       :lone,
       "Unknown words, which may be different codes",
@@ -118,7 +118,7 @@ fn Explanation.add_doubts(edit self, evidence: Evidence, left: Half, right: Half
     )
   }
 
-  if likeness.is_vague(left.profile, right.profile) {
+  if evidence.is_vague {
     @reasons.push(Reason { tone: :lone, text: "The descriptions say very little" })
   }
 }
