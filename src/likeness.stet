@@ -1,8 +1,9 @@
 // Compares two records, and scores how likely they are to be the same part.
 part proofs/likeness
 
+import ./identity { Agreements, Identifier, Tie }
 import ./measures { Measure }
-import ./profile { Aside, Dimension, GivenSize, Identifier, LoneX, Profile, Span, Word, Wording }
+import ./profile { Aside, Dimension, GivenSize, LoneX, Profile, Span, Word, Wording }
 import ./trades { Trades }
 import ./words
 
@@ -24,10 +25,6 @@ pub data Partner { at: Size, guess: words.Guess? = none }
 // `own_x` is a lone x that the other record lacks.
 pub data Side { partners: List<Partner?>, lone_sizes: List<GivenSize>, own_x: Span? }
 
-// Two makers are `alike` if one's name is guessed to be a typo or an abbreviation of the other's.
-// Two numbers are if they differ only in where their digits are split.
-pub type Agreement = same | alike | different | unknown
-
 pub data Evidence {
   left: Side,
   right: Side,
@@ -44,9 +41,7 @@ pub data Evidence {
   lone_letters: List<(GivenSize, GivenSize)>,
   // A size that's the width in one record, say, and the thickness in the other.
   renamed: (Dimension, Dimension)?,
-  part_number: Agreement,
-  maker: Agreement,
-  maker_number: Agreement,
+  identities: Agreements,
   // Whether just one record has a word such as "width", so that a number may mean something else.
   has_lone_size_name: Bool,
   // Whether there's so little to go on, as with just "hex bolt", that agreeing means little.
@@ -350,23 +345,6 @@ fn find_bare(own: Profile, other: Profile) -> List<(GivenSize, GivenSize)> {
   found
 }
 
-fn agreement(a: Str, b: Str) -> Agreement {
-  if a.is_empty() or b.is_empty() { :unknown } else if a == b { :same } else { :different }
-}
-
-fn number_agreement(a: Identifier, b: Identifier) -> Agreement {
-  plain = agreement(a.plain, b.plain)
-  if plain is :same and a.splits != b.splits { :alike } else { plain }
-}
-
-// One maker has many spellings, such as "SKF" and "SKF GmbH".
-fn maker_agreement(a: Str, b: Str) -> Agreement {
-  exact = agreement(a, b)
-  if exact is not :different { return exact }
-  if a.starts_with(b) or b.starts_with(a) { return :same }
-  if words.resemblance(a, b) is none { :different } else { :alike }
-}
-
 // Leaves out the trades, which take the longest to find.
 fn gather(left: Profile, right: Profile) -> Evidence {
   claim if result.blind_guesses.is_empty()
@@ -413,21 +391,8 @@ fn gather(left: Profile, right: Profile) -> Evidence {
     lone_letters: find_bare(left, right) + find_bare(right, left).map(((b, a)) => (a, b)),
     renamed: find_renamed(left, right),
     is_vague: max(term_count(left), term_count(right)) < 3,
-    part_number: number_agreement(left.part_number, right.part_number),
-    maker: maker_agreement(left.maker, right.maker),
-    maker_number: number_agreement(left.maker_number, right.maker_number),
+    identities: identity.compare(left.identity, right.identity),
   }
-}
-
-// Whether a part number or a maker's number ties two records together. It's `split` if it would but
-// for where its digits are parted, as with 6204-2RS and 62042RS.
-pub type Tie = untied | split | shared
-
-pub fn Evidence.tie(self) -> Tie {
-  // Two makers may use the same number by chance.
-  maker_number: Agreement = if @maker is :different { :unknown } else { @maker_number }
-  if @part_number is :same or maker_number is :same { return :shared }
-  if @part_number is :alike or maker_number is :alike { :split } else { :untied }
 }
 
 fn Evidence.is_contradictory(self) -> Bool { not @clashes.is_empty() or not @rivals.is_empty() }
@@ -436,26 +401,6 @@ fn Evidence.is_contradictory(self) -> Bool { not @clashes.is_empty() or not @riv
 pub fn is_mismatch(left: Profile, right: Profile) -> Bool {
   evidence = gather(left, right)
   evidence.is_contradictory() or not evidence.misgivings.is_empty()
-}
-
-pub table MakerDifference | noun: Str {
-  makers                  | "makers"
-  numbers                 | "maker's numbers"
-  both                    | "makers and maker's numbers"
-}
-
-// Which of the makers and maker's numbers would keep two records from being sure, however alike
-// they were otherwise.
-pub fn find_maker_difference(left: Profile, right: Profile) -> MakerDifference? {
-  maker = maker_agreement(left.maker, right.maker)
-  number = number_agreement(left.maker_number, right.maker_number)
-  is_tied = number is :same or number_agreement(left.part_number, right.part_number) is :same
-  do_makers_differ = maker is :different or (maker is :alike and not is_tied)
-  if number is :alike | :different {
-    if do_makers_differ { :both } else { :numbers }
-  } else {
-    if do_makers_differ { :makers } else { none }
-  }
 }
 
 fn Side.has_lone_word(self) -> Bool { @partners.any(partner => partner is none) }
@@ -475,16 +420,19 @@ fn matched_points(side: Side, record: Profile) -> Int {
 
 // The share of both records' words and sizes that have a match, adjusted for makers and numbers.
 fn resemblance(evidence: Evidence, left: Profile, right: Profile) -> Score {
-  claim if evidence.maker is :different or evidence.maker_number is :different { result <= 85 }
+  claim if evidence.identities.maker is :different
+      or evidence.identities.maker_number is :different {
+    result <= 85
+  }
 
   terms = term_count(left) + term_count(right)
   matched = matched_points(evidence.left, left) + matched_points(evidence.right, right)
   share: Score = if terms == 0 { 0 } else { matched / terms }
-  tie = evidence.tie()
+  tie = evidence.identities.tie()
   var points = share
   if tie is not :untied { points += (100 - points) * 7 / 10 }
-  if evidence.maker is :different { points = points * 85 / 100 }
-  if evidence.maker_number is :different { points = points * 75 / 100 }
+  if evidence.identities.maker is :different { points = points * 85 / 100 }
+  if evidence.identities.maker_number is :different { points = points * 75 / 100 }
 
   // A split number never lifts a pair past 85, but doesn't hold back one that's there already.
   if tie is :split { min(points, max(share, 85)) } else { points }
@@ -531,20 +479,20 @@ fn Doubt.is_raised_by(self, evidence: Evidence) -> Bool {
     :other_dimension => evidence.renamed is not none or evidence.has_lone_size_name
     :lone_x => left.own_x is not none or right.own_x is not none
     :lone_letter => not evidence.lone_letters.is_empty()
-    :split_maker_number => evidence.maker_number is :alike
+    :split_maker_number => evidence.identities.maker_number is :alike
     :lone_word => left.has_lone_word() or right.has_lone_word()
     :blind_guess => not evidence.blind_guesses.is_empty()
-    :other_maker => evidence.maker is :alike | :different
+    :other_maker => evidence.identities.maker is :alike | :different
   }
 }
 
 // The lowest limit that a pair's doubts set.
 fn ceiling(evidence: Evidence) -> Score {
   claim every doubt in Doubt.all {
-    if doubt.is_raised_by(evidence) { result <= doubt.limit(evidence.tie()) }
+    if doubt.is_raised_by(evidence) { result <= doubt.limit(evidence.identities.tie()) }
   }
 
-  tie = evidence.tie()
+  tie = evidence.identities.tie()
   var lowest: Score = 100
   for doubt in Doubt.all {
     if doubt.is_raised_by(evidence) { lowest = min(lowest, doubt.limit(tie)) }
@@ -619,7 +567,8 @@ spec fn is_shared(a: Identifier, b: Identifier) -> Bool {
 }
 
 spec fn share_a_number(left: Profile, right: Profile) -> Bool {
-  is_shared(left.part_number, right.part_number) or is_shared(left.maker_number, right.maker_number)
+  is_shared(left.identity.part_number, right.identity.part_number)
+    or is_shared(left.identity.maker_number, right.identity.maker_number)
 }
 
 // Whether the word at `at` is spelled out in `others`: as it is, as two words, or with its neighbor
@@ -694,12 +643,14 @@ pub fn compare(left: Profile, right: Profile) -> Comparison {
   // DPDT. Nor does one between makers' names.
   claim if band(result.score) is :sure and not share_a_number(left, right) {
     have_same_words(left.words, right.words)
-      and (left.maker.starts_with(right.maker) or right.maker.starts_with(left.maker))
+      and (left.identity.maker.starts_with(right.identity.maker)
+        or right.identity.maker.starts_with(left.identity.maker))
   }
 
   // The maker's numbers R1.5K and R15K hold a pair at 85, even with a shared part number.
-  claim if left.maker_number.plain != "" and left.maker_number.plain == right.maker_number.plain {
-    left.maker_number.splits == right.maker_number.splits or result.score <= 85
+  claim if left.identity.maker_number.plain != ""
+      and left.identity.maker_number.plain == right.identity.maker_number.plain {
+    left.identity.maker_number.splits == right.identity.maker_number.splits or result.score <= 85
   }
 
   // 316 and 316L hold a pair at 85, even with a shared number.
@@ -709,7 +660,9 @@ pub fn compare(left: Profile, right: Profile) -> Comparison {
   claim if left.lone_xs.size != right.lone_xs.size { result.score <= 85 }
 
   // Records whose makers would bring a warning are never a sure match themselves.
-  claim if find_maker_difference(left, right) is not none { band(result.score) is not :sure }
+  claim if identity.find_maker_difference(left.identity, right.identity) is not none {
+    band(result.score) is not :sure
+  }
 
   var evidence = gather(left, right)
   respelled = respellings(left.words, right.words, evidence.left.partners)

@@ -2,9 +2,9 @@
 // own pair from being sure.
 //
 // A large cluster has few makers and numbers, so a few of its records stand for the rest.
-import ./likeness { MakerDifference }
+import ./identity { Identifier, MakerDifference }
 import ./pair { Pair }
-import ./profile { Identifier, Profile }
+import ./profile { Profile }
 
 pub data MakerClash { pair: Pair, difference: MakerDifference }
 
@@ -23,7 +23,7 @@ pub fn Makers.new(profiles: [Profile], records: [Size]) -> Makers {
 
 pub fn Makers.add(edit self, profiles: [Profile], records: [Size]) {
   for record in records {
-    one = profiles[record]
+    one = profiles[record].identity
     if one.maker.is_empty() and one.maker_number.plain.is_empty() { continue }
     edit sampled = @part_numbers.get_or_insert((one.maker, one.maker_number), [])
     if sampled.size < 2 and not sampled.has(one.part_number) {
@@ -37,7 +37,8 @@ pub fn Makers.add(edit self, profiles: [Profile], records: [Size]) {
 pub fn Makers.find_clash(self, profiles: [Profile], others: [Size]) -> MakerClash? {
   for a in Makers(profiles, others).samples {
     for b in @samples {
-      if likeness.find_maker_difference(profiles[a], profiles[b]) is some(difference) {
+      if identity.find_maker_difference(profiles[a].identity, profiles[b].identity)
+          is some(difference) {
         return MakerClash { pair: Pair.of(a, b), difference }
       }
     }

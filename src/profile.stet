@@ -1,7 +1,7 @@
 // What the ranking knows about one record.
-import text_search
 import unicode
-import ./catalog { Catalog, Column, plain_spelling }
+import ./catalog { Catalog, Column }
+import ./identity { Identity }
 import ./measures { Found, Measure }
 import ./pieces { Piece }
 import ./words
@@ -34,11 +34,6 @@ pub data Lettered { size: GivenSize, word: Text? = none }
 // An x that may be part of a name, as in X-LG, since no size follows it. `next` is what does.
 pub data LoneX { span: Span, next: Text }
 
-// A part number or a maker's number. `splits` says where in `plain` two digits had punctuation or
-// space between them, which tells R1.5K from R15K.
-pub data Identifier { plain: Text = "", splits: List<Size> = [], column: Size = 0 }
-
-// The last three are spelled plainly, and are empty if the record doesn't give them.
 pub data Profile {
   words: List<Word> = [],
   sizes: List<GivenSize> = [],
@@ -60,44 +55,7 @@ pub data Profile {
   // All that may be a thread in any column, and whether one is in a column that's reassigned.
   threads: List<GivenSize> = [],
   has_reassigned_thread: Bool = false,
-  part_number: Identifier = Identifier {},
-  maker: Text = "",
-  maker_number: Identifier = Identifier {},
-}
-
-// What people type in a cell that they can't fill in. Two of these don't make a match.
-const placeholders = ["na", "none", "null", "unknown", "tbd", "generic", "various", "0"]
-
-fn maker_name(cell: Str) -> Text {
-  var plain = ""
-  for char in plain_spelling(cell).chars {
-    if Int(char) < 128 or not "{char}".is_blank() { plain.push_char(char) }
-  }
-
-  if placeholders.has(plain) { "" } else { plain }
-}
-
-const minus_sign = '\u{2212}'
-
-fn is_separator(char: Char) -> Bool {
-  if Int(char) < 128 { return char is not 'a'..='z' | '0'..='9' }
-  unicode.category(char).label.starts_with("P") or char == minus_sign or "{char}".is_blank()
-}
-
-fn Identifier.new(column: Size, cell: Str) -> Identifier {
-  var plain = "", splits = List<Size>(), ends_in_digit = false, is_parted = false
-  for char in text_search.fold(cell).chars {
-    if is_separator(char) {
-      is_parted = true
-      continue
-    }
-
-    if ends_in_digit and is_parted and unicode.is_digit(char) { splits.push(plain.size) }
-    plain.push_char(char)
-    (ends_in_digit, is_parted) = (unicode.is_digit(char), false)
-  }
-
-  if placeholders.has(plain) { Identifier {} } else { Identifier { plain, splits, column } }
+  identity: Identity = Identity {},
 }
 
 fn GivenSize.new(column: Size, all: [Piece], found: Found) -> GivenSize {
@@ -320,16 +278,11 @@ pub fn Profile.new(parts: Catalog, record: Size) -> Profile {
     cell = parts.cell(record, at)
     match column.role {
       :description | :detail => profile.add_text(at, column, cell)
-      :part_number => profile.part_number = Identifier(at, cell)
-      :maker => if profile.maker.is_empty() { profile.maker = maker_name(cell) }
-      :maker_number => if profile.maker_number.plain.is_empty() {
-        profile.maker_number = Identifier(at, cell)
+      :part_number | :maker | :maker_number => {
+        profile.identity.add(at, column.role, cell)
+        profile.add_threads_in_code(at, column, cell)
       }
       :other => profile.add_aside(at, column, cell)
-    }
-
-    if column.role is :part_number | :maker | :maker_number {
-      profile.add_threads_in_code(at, column, cell)
     }
   }
 
@@ -358,6 +311,6 @@ test "a record's words and sizes come from its description and its details" {
   expect profile.words.map(word => word.text) == ["bolt", "hex", "stainless"]
   expect profile.sizes.map(size => size.measure.number) == ["8", "40"]
   expect profile.sizes[1].span == Span { column: 1, start: 10, end: 12 }
-  expect (profile.part_number.plain, profile.maker, profile.maker_number.plain)
-    == ("a1", "", "hb840")
+  given = profile.identity
+  expect (given.part_number.plain, given.maker, given.maker_number.plain) == ("a1", "", "hb840")
 }

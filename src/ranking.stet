@@ -24,8 +24,14 @@ const records_per_batch = 512
 
 fn number_keys_of(record: Profile) -> List<Text> {
   var keys = List<Text>()
-  if record.part_number.plain != "" { keys.push("part {record.part_number.plain}") }
-  if record.maker_number.plain != "" { keys.push("maker {record.maker_number.plain}") }
+  if record.identity.part_number.plain != "" {
+    keys.push("part {record.identity.part_number.plain}")
+  }
+
+  if record.identity.maker_number.plain != "" {
+    keys.push("maker {record.identity.maker_number.plain}")
+  }
+
   keys
 }
 

@@ -1,8 +1,9 @@
 // Spells out a comparison for the clerk, and says which parts of each record to color.
 import ./catalog { Catalog }
-import ./likeness { Agreement, Evidence, Side }
+import ./identity { Agreement, Agreements, Identifier }
+import ./likeness { Evidence, Side }
 import ./pair { Pair }
-import ./profile { Identifier, Profile, Span }
+import ./profile { Profile, Span }
 import ./trades { Trades }
 
 // `alike` is a match that was guessed, and `lone` is something that only one record says.
@@ -110,7 +111,7 @@ fn Explanation.add_doubts(edit self, evidence: Evidence, left: Half, right: Half
     @right_marks.push(Mark { span: b.span, tone: :lone })
   }
 
-  if evidence.tie() is not :shared {
+  if evidence.identities.tie() is not :shared {
     @add_list(
       :lone,
       "Unknown words, which may be different codes",
@@ -127,19 +128,19 @@ fn Explanation.add_splits(edit self, what: Str, a: Str, b: Str) {
   @add_list(:lone, "{what} with their digits split differently", ["{a} vs {b}"])
 }
 
-fn Explanation.add_identifiers(edit self, evidence: Evidence, left: Half, right: Half) {
-  (a, b) = (left.profile, right.profile)
-  if evidence.maker_number is :alike {
+fn Explanation.add_identifiers(edit self, agreed: Agreements, left: Half, right: Half) {
+  (a, b) = (left.profile.identity, right.profile.identity)
+  if agreed.maker_number is :alike {
     @add_splits("Maker's numbers", left.written(a.maker_number), right.written(b.maker_number))
   }
 
-  if evidence.part_number is :alike {
+  if agreed.part_number is :alike {
     @add_splits("Part numbers", left.written(a.part_number), right.written(b.part_number))
   }
 
   findings: [(Agreement, Str); 2] = [
-    (evidence.maker, "maker"),
-    (evidence.maker_number, "maker's number"),
+    (agreed.maker, "maker"),
+    (agreed.maker_number, "maker's number"),
   ]
   @add_list(
     :lone,
@@ -147,9 +148,9 @@ fn Explanation.add_identifiers(edit self, evidence: Evidence, left: Half, right:
     findings.filter(found => found.0 is :different).map(found => copy found.1),
   )
   var same = findings.filter(found => found.0 is :same).map(found => copy found.1)
-  if evidence.part_number is :same { same.push("part number") }
+  if agreed.part_number is :same { same.push("part number") }
   @add_list(:agrees, "Also the same", same)
-  if evidence.maker is :alike {
+  if agreed.maker is :alike {
     @add_list(:alike, "Spelled alike, but not the same", ["maker"])
   }
 }
@@ -223,7 +224,7 @@ pub fn explain(parts: Catalog, profiles: [Profile], pair: Pair, evidence: Eviden
   }
 
   explanation.add_matches(evidence, left, right)
-  explanation.add_identifiers(evidence, left, right)
+  explanation.add_identifiers(evidence.identities, left, right)
   explanation.reasons.sort_by_int(reason => match reason.tone {
     :clashes => 0
     :lone => 1

@@ -3,7 +3,8 @@
 // Twins have the same words, sizes, maker and maker's number, and the same sizes under headings
 // that aren't recognized. They needn't be one part, as 20x3 and 3x20 aren't, so a record is scored
 // against several of its twins.
-import ./profile { GivenSize, Identifier, Profile }
+import ./identity { Identifier }
+import ./profile { GivenSize, Profile }
 
 const twins_to_score = 12
 
@@ -24,8 +25,8 @@ fn Spelling.list(self, sizes: [GivenSize]) -> Text {
 fn content_of(record: Profile, spelling: Spelling) -> Text {
   words = record.words.map(word => word.text).sorted().join(" ")
   asides = record.asides.map(one => (one.span.column, Spelling.amount.list(one.wording.sizes)))
-  number = record.maker_number
-  "{words}|{spelling.list(record.sizes)}|{record.maker}|{number.plain}|{number.splits}|{asides}"
+  number = record.identity.maker_number
+  "{words}|{spelling.list(record.sizes)}|{record.identity.maker}|{number.plain}|{number.splits}|{asides}"
 }
 
 // And this for the twins that give their sizes in the same order and columns. Units tell 5A from
@@ -45,7 +46,7 @@ fn link_up(profiles: [Profile], twins: [Size], spelling: Spelling, edit found: [
   var firsts = Map<Profile, Size>(), earlier = List<Size>(), by_layout = Map<Text, List<Size>>()
   for record in twins {
     var unnumbered = copy profiles[record]
-    unnumbered.part_number = Identifier {}
+    unnumbered.identity.part_number = Identifier {}
     first = firsts.get_or_insert(unnumbered, record)
     if first != record {
       found[record].push_unique(first)
