@@ -1,10 +1,14 @@
 // Compares two records, and scores how likely they are to be the same part.
-part proofs/likeness
-
 import ./identity { Agreements, Identifier, Tie }
 import ./measures { Measure }
 import ./profile { Aside, Dimension, GivenSize, LoneX, Profile, Span, Word, Wording }
+import ./score_rules {
+  are_different_threads, bears_out, gives_in_same_column, has_own_letter, has_own_thread,
+  have_different_reassigned_threads, have_different_stray_threads, have_same_asides,
+  have_same_words, share_a_number,
+}
 import ./trades { Trades }
+import ./word_matching { Partner }
 import ./words
 
 pub type Score = Int where 0 <= it <= 100
@@ -17,9 +21,6 @@ pub table band(score: Score) -> Band {
   50..=69  => :possible
   else     => :doubtful
 }
-
-// The word in the other record that a word matches. With no guess, they mean exactly the same.
-pub data Partner { at: Size, guess: words.Guess? = none }
 
 // How one record's words and sizes fared. `partners` has an entry for each of its words, and
 // `own_x` is a lone x that the other record lacks.
@@ -49,55 +50,6 @@ pub data Evidence {
 }
 
 pub data Comparison { evidence: Evidence, score: Score }
-
-// Matches equal words first, so that a guess never takes another word's partner.
-fn match_words(left: [Word], right: [Word]) -> (List<Partner?>, List<Partner?>) {
-  claim are_exact_unless_guessed(result.0, left, right)
-    and are_exact_unless_guessed(result.1, right, left)
-  claim are_guesses_listed(left, right, result.0, result.1)
-
-  var of_left =
-    left.map(word => right.find_where(other => other.text == word.text).map(at => Partner { at }))
-  var of_right =
-    right.map(word => left.find_where(other => other.text == word.text).map(at => Partner { at }))
-  match_compounds(left, right, edit of_left, edit of_right)
-  match_compounds(right, left, edit of_right, edit of_left)
-  for i, word in left {
-    for j, other in right {
-      if of_left[i] is not none or of_right[j] is not none { continue }
-      guess = words.resemblance(word.text, other.text) else continue
-      of_left[i] = Partner { at: j, guess }
-      of_right[j] = Partner { at: i, guess }
-    }
-  }
-
-  (of_left, of_right)
-}
-
-// Matches "lockwasher" with "lock washer".
-fn match_compounds(
-  joined: [Word],
-  split: [Word],
-  edit of_joined: [Partner?],
-  edit of_split: [Partner?],
-) {
-  proved require are_exact(of_joined, joined, split), are_exact(of_split, split, joined)
-  claim are_exact(of_joined, joined, split) and are_exact(of_split, split, joined)
-
-  for i, word in joined {
-    for j in 1..split.size {
-      if of_joined[i] is not none or of_split[j - 1] is not none or of_split[j] is not none {
-        continue
-      }
-
-      if word.text.strip_prefix(split[j - 1].text) is some(rest) and rest == split[j].text {
-        of_joined[i] = Partner { at: j }
-        of_split[j - 1] = Partner { at: i }
-        of_split[j] = Partner { at: i }
-      }
-    }
-  }
-}
 
 fn count_agreeing(sizes: [GivenSize], measure: Measure) -> Int {
   sizes.count(size => size.measure.agrees_with(measure))
@@ -140,40 +92,6 @@ fn disputed_details(details: [GivenSize], others: [GivenSize]) -> List<GivenSize
     beside = others.filter(other => other.span.column == size.span.column)
     not beside.is_empty() and count_agreeing(beside, size.measure) == 0
   })
-}
-
-// The words that match although they're spelled differently.
-fn respellings(left: [Word], right: [Word], of_left: [Partner?]) -> List<(Str, Str)> {
-  var pairs = List<(Str, Str)>()
-  for at, word in left {
-    if of_left[at] is some(partner) and right[partner.at].text != word.text {
-      pairs.push((word.text, right[partner.at].text))
-    }
-  }
-
-  pairs
-}
-
-fn find_blind_guesses(left: [Word], right: [Word], of_left: [Partner?]) -> List<(Word, Word)> {
-  claim if result.is_empty() {
-    every at, word in left {
-      if of_left.get(at) is some(some(partner)) and partner.guess is not none {
-        words.is_known(word.text)
-          or (right.get(partner.at) is some(other) and words.is_known(other.text))
-      }
-    }
-  }
-
-  var guesses = List<(Word, Word)>()
-  for at, word in left {
-    partner = of_left[at] else continue
-    other = right[partner.at]
-    if partner.guess is not none and not (words.is_known(word.text) or words.is_known(other.text)) {
-      guesses.push((word, other))
-    }
-  }
-
-  guesses
 }
 
 pub fn has_same_sizes(a: Wording, b: Wording) -> Bool {
@@ -295,34 +213,6 @@ fn find_hidden_threads(left: Profile, right: Profile) -> (Span, Span)? {
   none
 }
 
-fn find_rivals(
-  left: [Word],
-  right: [Word],
-  of_left: [Partner?],
-  of_right: [Partner?],
-) -> List<(words.Trait, Word, Word)> {
-  var rivals = List<(words.Trait, Word, Word)>()
-  for i, word in left {
-    if of_left[i] is not none { continue }
-    group = words.trait_of(word.text) else continue
-    for j, other in right {
-      if of_right[j] is none and words.trait_of(other.text) == group {
-        rivals.push((group, word, other))
-      }
-    }
-  }
-
-  rivals
-}
-
-fn has_lone_size_name(all: [Word], partners: [Partner?]) -> Bool {
-  for at, word in all {
-    if partners[at] is none and words.names_size(word.text) { return true }
-  }
-
-  false
-}
-
 // Words may be reordered around an x, so it's only their number that has to be the same.
 fn find_own_x(xs: [LoneX], others: [LoneX]) -> Span? {
   if xs.size <= others.size { return none }
@@ -353,7 +243,7 @@ fn gather(left: Profile, right: Profile) -> Evidence {
     have_same_words(left.words, right.words)
   }
 
-  (of_left, of_right) = match_words(left.words, right.words)
+  (of_left, of_right) = word_matching.match_words(left.words, right.words)
   left_sizes = lone_sizes(left.sizes, right.sizes)
   right_sizes = lone_sizes(right.sizes, left.sizes)
   var clashes = find_clashes(left_sizes, right_sizes)
@@ -372,10 +262,10 @@ fn gather(left: Profile, right: Profile) -> Evidence {
   if do_sizes_agree and find_hidden_threads(left, right) is some(spans) { misgivings.push(spans) }
 
   Evidence {
-    has_lone_size_name: has_lone_size_name(left.words, of_left)
-      or has_lone_size_name(right.words, of_right),
-    rivals: find_rivals(left.words, right.words, of_left, of_right),
-    blind_guesses: find_blind_guesses(left.words, right.words, of_left),
+    has_lone_size_name: word_matching.has_lone_size_name(left.words, of_left)
+      or word_matching.has_lone_size_name(right.words, of_right),
+    rivals: word_matching.find_rivals(left.words, right.words, of_left, of_right),
+    blind_guesses: word_matching.find_blind_guesses(left.words, right.words, of_left),
     left: Side {
       partners: of_left,
       lone_sizes: left_sizes,
@@ -501,103 +391,6 @@ fn ceiling(evidence: Evidence) -> Score {
   lowest
 }
 
-// Whether `sizes` has a metric thread that `others` doesn't.
-spec fn has_own_thread(sizes: [GivenSize], others: [GivenSize]) -> Bool {
-  any size in sizes {
-    size.measure.kind is :thread and every theirs in others {
-      theirs.measure.kind is not :thread or theirs.measure.amount != size.measure.amount
-    }
-  }
-}
-
-spec fn are_different_threads(a: [GivenSize], b: [GivenSize]) -> Bool {
-  not a.is_empty() and not b.is_empty() and (has_own_thread(a, b) or has_own_thread(b, a))
-}
-
-spec fn have_different_stray_threads(left: Profile, right: Profile) -> Bool {
-  are_different_threads(left.stray_threads, right.stray_threads)
-}
-
-spec fn gives_in_same_column(threads: [GivenSize], thread: GivenSize) -> Bool {
-  any own in threads {
-    own.span.column == thread.span.column and own.measure.amount == thread.measure.amount
-  }
-}
-
-// Whether a reassigned column gives a thread, and one record has M8, say, in a column where the
-// other doesn't, while the other has M10 in a column where the first doesn't.
-spec fn have_different_reassigned_threads(left: Profile, right: Profile) -> Bool {
-  (left.has_reassigned_thread or right.has_reassigned_thread) and any a in left.threads {
-    any b in right.threads {
-      a.measure.amount != b.measure.amount
-        and not gives_in_same_column(right.threads, a)
-        and not gives_in_same_column(left.threads, b)
-    }
-  }
-}
-
-spec fn bears_out(sizes: [GivenSize], others: [GivenSize]) -> Bool {
-  every size in others {
-    any own in sizes { own.measure.agrees_with(size.measure) }
-  }
-}
-
-spec fn have_same_asides(left: [Aside], right: [Aside]) -> Bool {
-  every a in left {
-    every b in right {
-      if a.span.column == b.span.column {
-        bears_out(a.wording.sizes, b.wording.sizes) and bears_out(b.wording.sizes, a.wording.sizes)
-      }
-    }
-  }
-}
-
-// Whether `own` has a number with one letter after it, and `other` gives that size no unit, nor the
-// letter as a word if `own` does.
-spec fn has_own_letter(own: Profile, other: Profile) -> Bool {
-  any one in own.lettered {
-    not (one.word is some(word) and other.has_word(word))
-      and (any theirs in other.sizes { theirs.measure.agrees_with(one.size.measure) })
-      and every measure in other.with_units { not measure.agrees_with(one.size.measure) }
-  }
-}
-
-spec fn is_shared(a: Identifier, b: Identifier) -> Bool {
-  a.plain != "" and a.plain == b.plain and a.splits == b.splits
-}
-
-spec fn share_a_number(left: Profile, right: Profile) -> Bool {
-  is_shared(left.identity.part_number, right.identity.part_number)
-    or is_shared(left.identity.maker_number, right.identity.maker_number)
-}
-
-// Whether the word at `at` is spelled out in `others`: as it is, as two words, or with its neighbor
-// as one.
-spec fn is_spelled_in(others: [Word], own: [Word], at: Int) -> Bool {
-  0 <= at < own.size and any j, other in others {
-    other.text == own[at].text
-      or (j > 0 and own[at].text == others[j - 1].text + other.text)
-      or (at > 0 and other.text == own[at - 1].text + own[at].text)
-      or (at + 1 < own.size and other.text == own[at].text + own[at + 1].text)
-  }
-}
-
-spec fn is_informed_guess(a: Word, b: Word) -> Bool {
-  (words.is_known(a.text) or words.is_known(b.text))
-    and words.resemblance(a.text, b.text) is not none
-}
-
-// Whether each word of either record is in the other, or is a slip away from one there, where the
-// program knows one of the two.
-spec fn have_same_words(left: [Word], right: [Word]) -> Bool {
-  (every at, word in left {
-    is_spelled_in(right, left, at) or any other in right { is_informed_guess(word, other) }
-  })
-    and every at, word in right {
-      is_spelled_in(left, right, at) or any other in left { is_informed_guess(other, word) }
-    }
-}
-
 pub fn compare(left: Profile, right: Profile) -> Comparison {
   // In a sure match, each record has every size that the other has.
   claim if band(result.score) is :sure {
@@ -626,7 +419,7 @@ pub fn compare(left: Profile, right: Profile) -> Comparison {
     trades.keep_their_meanings(
       left.wording,
       right.wording,
-      respellings(left.words, right.words, result.evidence.left.partners),
+      word_matching.respellings(left.words, right.words, result.evidence.left.partners),
     )
   }
 
@@ -634,7 +427,7 @@ pub fn compare(left: Profile, right: Profile) -> Comparison {
   claim if trades.have_traded(
     left.wording,
     right.wording,
-    respellings(left.words, right.words, result.evidence.left.partners),
+    word_matching.respellings(left.words, right.words, result.evidence.left.partners),
   ) {
     band(result.score) is not :sure
   }
@@ -665,7 +458,7 @@ pub fn compare(left: Profile, right: Profile) -> Comparison {
   }
 
   var evidence = gather(left, right)
-  respelled = respellings(left.words, right.words, evidence.left.partners)
+  respelled = word_matching.respellings(left.words, right.words, evidence.left.partners)
   proof trades.rule_prevents_trades(left.wording, right.wording, respelled)
   evidence.trades = trades.find(left.wording, right.wording, respelled)
   score = min(resemblance(evidence, left, right), ceiling(evidence))

@@ -1,5 +1,5 @@
 // What's known of the words' partners while they're being matched.
-part of likeness
+part of word_matching
 
 // Whether each word that has a partner with no guess is spelled out in the other record.
 spec fn are_exact_unless_guessed(partners: [Partner?], own: [Word], others: [Word]) -> Bool {
