@@ -1,12 +1,13 @@
 // Compares two records, and scores how likely they are to be the same part.
 import ./identity { Agreements, Identifier, Tie }
-import ./measures { Measure }
 import ./profile { Aside, Dimension, GivenSize, LoneX, Profile, Span, Word, Wording }
 import ./score_rules {
   are_different_threads, bears_out, gives_in_same_column, has_own_letter, has_own_thread,
   have_different_reassigned_threads, have_different_stray_threads, have_same_asides,
   have_same_words, share_a_number,
 }
+import ./size_matching
+import ./threads
 import ./trades { Trades }
 import ./word_matching { Partner }
 import ./words
@@ -51,87 +52,6 @@ pub data Evidence {
 
 pub data Comparison { evidence: Evidence, score: Score }
 
-fn count_agreeing(sizes: [GivenSize], measure: Measure) -> Int {
-  sizes.count(size => size.measure.agrees_with(measure))
-}
-
-// The sizes that `others` lacks, or has fewer times, as 20x3x3 has fewer twenties than 20x20x3.
-fn lone_sizes(sizes: [GivenSize], others: [GivenSize]) -> List<GivenSize> {
-  lone =
-    sizes.filter(size => count_agreeing(others, size.measure) < count_agreeing(sizes, size.measure))
-  if not lone.is_empty() or sizes.size <= others.size { return lone }
-
-  // One plain 10 can't stand for both of #10 x 10mm, or of 10mm 10V.
-  sizes.filter(size => {
-    others.any(other => other.measure.kind is :number and other.measure.agrees_with(size.measure))
-  })
-}
-
-fn contradicts(a: Measure, b: Measure) -> Bool {
-  if a.kind == b.kind or a.looks_like(b) { return not a.agrees_with(b) }
-  (a.kind is :number or b.kind is :number) and a.number != b.number
-}
-
-fn find_clashes(left: [GivenSize], right: [GivenSize]) -> List<(GivenSize, GivenSize)> {
-  var clashes = List<(GivenSize, GivenSize)>(), rest = copy right
-  for size in left {
-    at = rest.find_where(
-      other => other.measure.kind == size.measure.kind and contradicts(size.measure, other.measure)
-    )
-      else rest.find_where(other => contradicts(size.measure, other.measure))
-      else continue
-    clashes.push((size, rest.remove(at)))
-  }
-
-  clashes
-}
-
-// The sizes in a column such as Width that the other record's same column doesn't bear out.
-fn disputed_details(details: [GivenSize], others: [GivenSize]) -> List<GivenSize> {
-  details.filter(size => {
-    beside = others.filter(other => other.span.column == size.span.column)
-    not beside.is_empty() and count_agreeing(beside, size.measure) == 0
-  })
-}
-
-pub fn has_same_sizes(a: Wording, b: Wording) -> Bool {
-  claim if result { bears_out(a.sizes, b.sizes) and bears_out(b.sizes, a.sizes) }
-
-  lone_sizes(a.sizes, b.sizes).is_empty()
-    and lone_sizes(b.sizes, a.sizes).is_empty()
-    and trades.find(a, b).matches.is_empty()
-}
-
-fn find_unmatched(sizes: [GivenSize], others: [GivenSize]) -> Span? {
-  sizes.first_where(size => count_agreeing(others, size.measure) == 0)?.span
-}
-
-// Finds a thread on each side, if both give some and either has one that the other lacks.
-fn find_different_threads(left: [GivenSize], right: [GivenSize]) -> (Span, Span)? {
-  claim if are_different_threads(left, right) { result is not none }
-
-  if left.is_empty() or right.is_empty() { return none }
-  (a, b) = (find_unmatched(left, right), find_unmatched(right, left))
-  if a is none and b is none { none } else { (a else left[0].span, b else right[0].span) }
-}
-
-fn has_dimension(record: Profile, other: Dimension) -> Bool {
-  record.dimensions.any(
-    own => own.name == other.name and own.size.measure.agrees_with(other.size.measure)
-  )
-}
-
-fn find_renamed(left: Profile, right: Profile) -> (Dimension, Dimension)? {
-  for a in left.dimensions {
-    if has_dimension(right, a) { continue }
-    for b in right.dimensions {
-      if a.size.measure.agrees_with(b.size.measure) and not has_dimension(left, b) { return (a, b) }
-    }
-  }
-
-  none
-}
-
 fn find_misgivings(left: Profile, right: Profile) -> List<(Span, Span)> {
   claim if result.is_empty() { have_same_asides(left.asides, right.asides) }
   claim if have_different_stray_threads(left, right) { not result.is_empty() }
@@ -139,100 +59,18 @@ fn find_misgivings(left: Profile, right: Profile) -> List<(Span, Span)> {
     not result.is_empty()
   }
 
-  var misgivings = List<(Span, Span)>()
-  for a in left.asides {
-    for b in right.asides {
-      if a.span.column == b.span.column and not has_same_sizes(a.wording, b.wording) {
-        misgivings.push((a.span, b.span))
-      }
-    }
-  }
-
-  if find_different_threads(left.number_threads, right.number_threads) is some(spans) {
+  var misgivings = size_matching.find_different_asides(left.asides, right.asides)
+  if threads.find_different_threads(left.number_threads, right.number_threads) is some(spans) {
     misgivings.push(spans)
   }
 
   // The two threads may also be in different columns.
   if misgivings.is_empty()
-      and find_different_threads(left.stray_threads, right.stray_threads) is some(spans) {
+      and threads.find_different_threads(left.stray_threads, right.stray_threads) is some(spans) {
     misgivings.push(spans)
   }
 
   misgivings
-}
-
-// The threads that `others` doesn't give in the same column.
-fn unshared_threads(threads: [GivenSize], others: [GivenSize]) -> List<GivenSize> {
-  claim every thread in threads { gives_in_same_column(others, thread) or result.has(thread) }
-
-  threads.filter(
-    thread => not others.any(
-      other => other.span.column == thread.span.column
-        and other.measure.amount == thread.measure.amount
-    )
-  )
-}
-
-// Whether the sizes include this thread, or else have no thread but do have its number.
-fn allows_thread(sizes: [GivenSize], thread: GivenSize) -> Bool {
-  count_agreeing(sizes, thread.measure) > 0
-    or (sizes.all(size => size.measure.kind is not :thread)
-      and sizes.any(size => size.measure.number == thread.measure.number))
-}
-
-// Finds two threads that differ although the records' sizes agree. A thread among those sizes
-// usually outweighs them, since they may only be bins or serial numbers. It doesn't once a column
-// with a thread is reassigned, since the bin may then be the one among the sizes.
-fn find_hidden_threads(left: Profile, right: Profile) -> (Span, Span)? {
-  claim if have_different_reassigned_threads(left, right) { result is not none }
-
-  of_left = unshared_threads(left.threads, right.threads)
-  of_right = unshared_threads(right.threads, left.threads)
-  is_reassigned = left.has_reassigned_thread or right.has_reassigned_thread
-  has_moved = of_left.any(thread => count_agreeing(of_right, thread.measure) > 0)
-  for i, a in of_left {
-    invariant if is_reassigned {
-      every done in of_left[..i] {
-        every b in of_right { done.measure.amount == b.measure.amount }
-      }
-    }
-
-    for j, b in of_right {
-      invariant if is_reassigned {
-        every done in of_right[..j] { a.measure.amount == done.measure.amount }
-      }
-
-      if a.measure.amount == b.measure.amount { continue }
-
-      // As when both are called "Bolt M8/M10", and another column says which.
-      is_choice = not has_moved and allows_thread(left.sizes, a) and allows_thread(right.sizes, b)
-      if is_reassigned or is_choice { return (a.span, b.span) }
-    }
-  }
-
-  none
-}
-
-// Words may be reordered around an x, so it's only their number that has to be the same.
-fn find_own_x(xs: [LoneX], others: [LoneX]) -> Span? {
-  if xs.size <= others.size { return none }
-  xs.first_where(x => others.all(other => other.next != x.next))?.span else xs[xs.size - 1].span
-}
-
-// Pairs each number that has a letter in `own` with the same number, if `other` has it only bare.
-fn find_bare(own: Profile, other: Profile) -> List<(GivenSize, GivenSize)> {
-  claim if has_own_letter(own, other) { not result.is_empty() }
-
-  var found = List<(GivenSize, GivenSize)>()
-  for lettered in own.lettered {
-    size = lettered.size
-    if lettered.word is some(word) and other.has_word(word) { continue }
-    if other.with_units.any(measure => measure.agrees_with(size.measure)) { continue }
-    bare = other.sizes.first_where(one => one.measure.agrees_with(size.measure)) else continue
-    if found.all(earlier => earlier.1 != bare) { found.push((size, bare)) }
-  }
-
-  found
 }
 
 // Leaves out the trades, which take the longest to find.
@@ -244,22 +82,19 @@ fn gather(left: Profile, right: Profile) -> Evidence {
   }
 
   (of_left, of_right) = word_matching.match_words(left.words, right.words)
-  left_sizes = lone_sizes(left.sizes, right.sizes)
-  right_sizes = lone_sizes(right.sizes, left.sizes)
-  var clashes = find_clashes(left_sizes, right_sizes)
-  if clashes.is_empty() {
-    clashes = find_clashes(
-      disputed_details(left.details, right.details),
-      disputed_details(right.details, left.details),
-    )
-  }
+  left_sizes = size_matching.lone_sizes(left.sizes, right.sizes)
+  right_sizes = size_matching.lone_sizes(right.sizes, left.sizes)
+  var clashes = size_matching.find_clashes(left_sizes, right_sizes)
+  if clashes.is_empty() { clashes = size_matching.find_detail_clashes(left, right) }
 
   var misgivings = find_misgivings(left, right)
   do_sizes_agree = left_sizes.is_empty()
     and right_sizes.is_empty()
     and clashes.is_empty()
     and misgivings.is_empty()
-  if do_sizes_agree and find_hidden_threads(left, right) is some(spans) { misgivings.push(spans) }
+  if do_sizes_agree and threads.find_hidden_threads(left, right) is some(spans) {
+    misgivings.push(spans)
+  }
 
   Evidence {
     has_lone_size_name: word_matching.has_lone_size_name(left.words, of_left)
@@ -269,17 +104,17 @@ fn gather(left: Profile, right: Profile) -> Evidence {
     left: Side {
       partners: of_left,
       lone_sizes: left_sizes,
-      own_x: find_own_x(left.lone_xs, right.lone_xs),
+      own_x: size_matching.find_own_x(left.lone_xs, right.lone_xs),
     },
     right: Side {
       partners: of_right,
       lone_sizes: right_sizes,
-      own_x: find_own_x(right.lone_xs, left.lone_xs),
+      own_x: size_matching.find_own_x(right.lone_xs, left.lone_xs),
     },
     clashes,
     misgivings,
-    lone_letters: find_bare(left, right) + find_bare(right, left).map(((b, a)) => (a, b)),
-    renamed: find_renamed(left, right),
+    lone_letters: size_matching.find_lone_letters(left, right),
+    renamed: size_matching.find_renamed(left, right),
     is_vague: max(term_count(left), term_count(right)) < 3,
     identities: identity.compare(left.identity, right.identity),
   }

@@ -1,8 +1,8 @@
 // Finds an earlier catalog's columns and records again in a newer export, and what changed in them.
 import ./catalog { Catalog, Naming, Role, Sheet, plain_spelling }
-import ./likeness
 import ./profile
 import ./recheck { Change }
+import ./size_matching
 
 // Says where each earlier heading is among the newer ones. Equal headings are matched first, so
 // that a respelled one never takes another's place.
@@ -63,7 +63,7 @@ fn Link.change(self, record: Size, earlier_cells: [Text], newer_cells: [Text]) -
   (was, now) = (@cell(@earlier, earlier_cells), @cell(@newer, newer_cells))
   if was == now and @earlier.unit == @newer.unit { return none }
   has_changed = (was != now and @is_compared())
-    or not likeness.has_same_sizes(
+    or not size_matching.has_same_sizes(
       profile.read_aside(0, @earlier.unit, was),
       profile.read_aside(0, @newer.unit, now),
     )
