@@ -1,5 +1,5 @@
 import ./catalog
-import ./likeness
+import ./evidence
 import ./model { Answer, Model }
 import ./review { Decision, Verdict }
 
@@ -14,7 +14,7 @@ fn mismatches(plain: Model, profiles: [Profile]) -> List<Pair> {
   for members in plain.clusters() {
     for at, b in members {
       for a in members[..at] {
-        if likeness.is_mismatch(profiles[a], profiles[b]) { found.push(Pair.of(a, b)) }
+        if evidence.is_mismatch(profiles[a], profiles[b]) { found.push(Pair.of(a, b)) }
       }
     }
   }
@@ -40,7 +40,7 @@ test "a pair is held back just if it would cause a conflict or a new mismatch" (
 
   // Like any sure pairs, these are no mismatches themselves, and haven't been answered.
   pairs = offered
-    .filter(((a, b)) => a != b and not likeness.is_mismatch(profiles[a], profiles[b]))
+    .filter(((a, b)) => a != b and not evidence.is_mismatch(profiles[a], profiles[b]))
     .map(((a, b)) => Pair.of(a, b))
     .filter(pair => plain.answer_on(pair) is none)
   var expected = Plan {}

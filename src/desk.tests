@@ -1,4 +1,5 @@
 import json
+import ./evidence
 import ./model { Answer, Model }
 
 // The queue is A and B, then A and C, then B and C, and last the valves.
@@ -278,7 +279,7 @@ fn Clerk.is_sure(self, pair: Pair) -> Bool {
 
 fn Clerk.would_mismatch(self, pair: Pair) -> Bool {
   @model.cluster_of(pair.first).any(a => @model.cluster_of(pair.second).any(b => {
-    likeness.is_mismatch(Profile(@desk.parts, a), Profile(@desk.parts, b))
+    evidence.is_mismatch(Profile(@desk.parts, a), Profile(@desk.parts, b))
   }))
 }
 

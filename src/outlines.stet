@@ -2,7 +2,7 @@
 //
 // A cluster's records mostly give the same sizes, materials and so on, however they're worded. So
 // they're grouped by those, and a group is searched only if it may hold a mismatch.
-import ./likeness
+import ./evidence
 import ./pair { Pair }
 import ./profile { Aside, GivenSize, Profile, Span, Wording }
 import ./words { Trait }
@@ -45,7 +45,7 @@ fn Outline.own_traits(self, other: Outline) -> List<Trait> {
 // Two such words may still be excused, as by a misspelling of one in the other record.
 fn Outline.may_mismatch(self, other: Outline) -> Bool {
   theirs = other.own_traits(self)
-  @own_traits(other).any(own => theirs.has(own)) or likeness.is_mismatch(@sizes, other.sizes)
+  @own_traits(other).any(own => theirs.has(own)) or evidence.is_mismatch(@sizes, other.sizes)
 }
 
 // Some records, each group of which is in the order that they were added.
@@ -70,7 +70,7 @@ pub fn Outlines.find_mismatch(self, profiles: [Profile], others: [Size], except:
     found = @groups.filter_map((own, records) => {
       if not outline.may_mismatch(own) { return none }
       records.first_where(
-        b => Pair.of(a, b) != except and likeness.is_mismatch(profiles[a], profiles[b])
+        b => Pair.of(a, b) != except and evidence.is_mismatch(profiles[a], profiles[b])
       )
     })
 

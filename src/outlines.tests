@@ -26,7 +26,7 @@ fn catalog_text(start: [u8; 6], records: Records) -> Text {
 fn compare_all(profiles: [Profile], left: [Size], right: [Size], except: Pair) -> Pair? {
   for a in left {
     for b in right {
-      if likeness.is_mismatch(profiles[a], profiles[b]) and Pair.of(a, b) != except {
+      if evidence.is_mismatch(profiles[a], profiles[b]) and Pair.of(a, b) != except {
         return Pair.of(a, b)
       }
     }

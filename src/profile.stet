@@ -112,6 +112,8 @@ fn read_wording(column: Size, all: [Piece], sizes: [Found]) -> Wording {
   wording
 }
 
+pub fn Profile.term_count(self) -> Int { @words.size + @sizes.size }
+
 pub fn Profile.has_word(self, text: Str) -> Bool { @words.any(word => word.text == text) }
 
 // Whether a size comes after "dia", and no size comes before that, as one does in "10 dia 40 long".

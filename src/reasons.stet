@@ -1,7 +1,7 @@
 // Spells out a comparison for the clerk, and says which parts of each record to color.
 import ./catalog { Catalog }
+import ./evidence { Evidence, Side }
 import ./identity { Agreement, Agreements, Identifier }
-import ./likeness { Evidence, Side }
 import ./pair { Pair }
 import ./profile { Profile, Span }
 import ./trades { Trades }

@@ -1,3 +1,5 @@
+import ./likeness
+
 fn explained(text: Str) -> Explanation {
   parts = catalog.parse(text)
   profiles = [Profile(parts, 0), Profile(parts, 1)]
