@@ -2,7 +2,7 @@
 import ./identity { Agreements }
 import ./profile { Dimension, GivenSize, Profile, Span, Word }
 import ./score_rules {
-  are_different_threads, have_different_stray_threads, have_same_asides, have_same_words,
+  have_different_number_threads, have_different_stray_threads, have_same_asides, have_same_words,
 }
 import ./size_matching
 import ./threads
@@ -44,18 +44,13 @@ pub fn Evidence.is_contradictory(self) -> Bool { not @clashes.is_empty() or not 
 fn find_misgivings(left: Profile, right: Profile) -> List<(Span, Span)> {
   claim if result.is_empty() { have_same_asides(left.asides, right.asides) }
   claim if have_different_stray_threads(left, right) { not result.is_empty() }
-  claim if are_different_threads(left.number_threads, right.number_threads) {
-    not result.is_empty()
-  }
+  claim if have_different_number_threads(left, right) { not result.is_empty() }
 
   var misgivings = size_matching.find_different_asides(left.asides, right.asides)
-  if threads.find_different_threads(left.number_threads, right.number_threads) is some(spans) {
-    misgivings.push(spans)
-  }
+  if threads.find_in_part_numbers(left, right) is some(spans) { misgivings.push(spans) }
 
   // The two threads may also be in different columns.
-  if misgivings.is_empty()
-      and threads.find_different_threads(left.stray_threads, right.stray_threads) is some(spans) {
+  if misgivings.is_empty() and threads.find_stray(left, right) is some(spans) {
     misgivings.push(spans)
   }
 
@@ -81,9 +76,7 @@ pub fn gather(left: Profile, right: Profile) -> Evidence {
     and right_sizes.is_empty()
     and clashes.is_empty()
     and misgivings.is_empty()
-  if do_sizes_agree and threads.find_hidden_threads(left, right) is some(spans) {
-    misgivings.push(spans)
-  }
+  if do_sizes_agree and threads.find_hidden(left, right) is some(spans) { misgivings.push(spans) }
 
   Evidence {
     has_lone_size_name: word_matching.has_lone_size_name(left.words, of_left)

@@ -4,7 +4,7 @@ import ./evidence { Evidence, Side, gather }
 import ./identity { Tie }
 import ./profile { Profile }
 import ./score_rules {
-  are_different_threads, bears_out, has_own_letter, has_own_thread,
+  bears_out, has_own_letter, has_own_thread, have_different_number_threads,
   have_different_reassigned_threads, have_different_stray_threads, have_same_asides,
   have_same_words, share_a_number,
 }
@@ -134,7 +134,7 @@ pub fn compare(left: Profile, right: Profile) -> Comparison {
   claim if have_different_stray_threads(left, right) { band(result.score) is not :sure }
 
   // The part numbers HB-M8 and HB-M10 hold a pair at 85, whatever the descriptions say.
-  claim if are_different_threads(left.number_threads, right.number_threads) { result.score <= 85 }
+  claim if have_different_number_threads(left, right) { result.score <= 85 }
 
   // Nor are M8 and M10 sure if the clerk's naming of columns has made their descriptions agree.
   claim if have_different_reassigned_threads(left, right) { band(result.score) is not :sure }

@@ -4,7 +4,7 @@
 // they're grouped by those, and a group is searched only if it may hold a mismatch.
 import ./evidence
 import ./pair { Pair }
-import ./profile { Aside, GivenSize, Profile, Span, Wording }
+import ./profile { Aside, GivenSize, Profile, Span, Thread, Wording }
 import ./words { Trait }
 
 // `sizes` has all that a record's sizes are compared by, and no words.
@@ -12,26 +12,24 @@ data Outline { sizes: Profile, traits: List<(Trait, Text)> }
 
 fn whole_cell(span: Span) -> Span { Span { column: span.column, start: 0, end: 0 } }
 
-fn unplaced(sizes: [GivenSize]) -> List<GivenSize> {
-  sizes.map(size => GivenSize { ..size, span: whole_cell(size.span) })
-}
+fn unplaced(size: GivenSize) -> GivenSize { GivenSize { ..size, span: whole_cell(size.span) } }
 
 // The words in such a cell matter only if it has two sizes, which could trade meanings.
 fn outline_aside(aside: Aside) -> Aside {
   if aside.wording.sizes.size > 1 { return aside }
-  Aside { span: whole_cell(aside.span), wording: Wording { sizes: unplaced(aside.wording.sizes) } }
+  Aside {
+    span: whole_cell(aside.span),
+    wording: Wording { sizes: aside.wording.sizes.map(unplaced) },
+  }
 }
 
 fn Outline.new(record: Profile) -> Outline {
   Outline {
     sizes: Profile {
-      sizes: unplaced(record.sizes),
-      details: unplaced(record.details),
+      sizes: record.sizes.map(unplaced),
+      details: record.details.map(unplaced),
       asides: record.asides.map(aside => outline_aside(aside)),
-      stray_threads: unplaced(record.stray_threads),
-      number_threads: unplaced(record.number_threads),
-      threads: unplaced(record.threads),
-      has_reassigned_thread: record.has_reassigned_thread,
+      threads: record.threads.map(thread => Thread { ..thread, size: unplaced(thread.size) }),
     },
     traits: record.words.filter_map(word => some((try words.trait_of(word.text), copy word.text))),
   }

@@ -34,6 +34,13 @@ pub data Lettered { size: GivenSize, word: Text? = none }
 // An x that may be part of a name, as in X-LG, since no size follows it. `next` is what does.
 pub data LoneX { span: Span, next: Text }
 
+// Where a thread was found. A part number that's only M and digits counts as `elsewhere`, since it
+// may just be one of a series.
+pub type Source = compared_column | part_number | elsewhere
+
+// `is_reassigned` is its column's.
+pub data Thread { size: GivenSize, source: Source, is_reassigned: Bool }
+
 pub data Profile {
   words: List<Word> = [],
   sizes: List<GivenSize> = [],
@@ -48,13 +55,8 @@ pub data Profile {
   // This is left empty if there are no two sizes that could trade meanings.
   wording: Wording = Wording {},
   asides: List<Aside> = [],
-  // If `sizes` has no thread, the threads that any other column gives.
-  stray_threads: List<GivenSize> = [],
-  // The threads in the part number, unless it's only M and digits.
-  number_threads: List<GivenSize> = [],
-  // All that may be a thread in any column, and whether one is in a column that's reassigned.
-  threads: List<GivenSize> = [],
-  has_reassigned_thread: Bool = false,
+  // All that may be a thread in any column, with those of the compared columns first.
+  threads: List<Thread> = [],
   identity: Identity = Identity {},
 }
 
@@ -63,7 +65,7 @@ fn GivenSize.new(column: Size, all: [Piece], found: Found) -> GivenSize {
   GivenSize { measure: found.measure, span }
 }
 
-fn GivenSize.is_thread(self) -> Bool { @measure.kind is :thread }
+pub fn GivenSize.is_thread(self) -> Bool { @measure.kind is :thread }
 
 fn is_dash(piece: Piece) -> Bool {
   piece.text.chars.all(char => unicode.category(char).label == "Pd")
@@ -191,13 +193,17 @@ fn Profile.add_units(
   }
 }
 
+fn Profile.add_thread(edit self, take size: GivenSize, source: Source, heading: Column) {
+  @threads.push(Thread { size, source, is_reassigned: heading.is_reassigned })
+}
+
 fn Profile.add_text(edit self, column: Size, heading: Column, cell: Str) {
   is_detail = heading.role is :detail
   all = pieces.split(cell)
   found = measures.find_all(all, heading.unit)
   Wording { words: written, sizes, .. } = take read_wording(column, all, found)
   for thread in measures.possible_threads(all, found) {
-    @threads.push(GivenSize(column, all, thread))
+    @add_thread(GivenSize(column, all, thread), :compared_column, heading)
   }
 
   for one in found { @add_units(column, heading, cell, all, one) }
@@ -252,11 +258,13 @@ fn Profile.add_aside(edit self, column: Size, heading: Column, cell: Str) {
   wording = read_aside(column, heading.trailing_unit, cell)
   last = wording.sizes.last() else return
   span = Span { ..wording.sizes[0].span, end: last.span.end }
-  @stray_threads.append(wording.sizes.filter(size => size.is_thread()))
+  for size in wording.sizes {
+    if size.is_thread() { @add_thread(size, :elsewhere, heading) }
+  }
+
   @asides.push(Aside { span, wording })
 }
 
-// Such a part number may just be one of a series, as in M3, M4 and M5.
 fn is_only_m_and_digits(cell: Str, all: [Piece]) -> Bool {
   all is [m, number]
     and m.text == "m"
@@ -266,11 +274,12 @@ fn is_only_m_and_digits(cell: Str, all: [Piece]) -> Bool {
 fn Profile.add_threads_in_code(edit self, column: Size, heading: Column, cell: Str) {
   all = pieces.split(cell)
   for found in measures.find_threads_in_code(all) {
-    thread = GivenSize(column, all, found)
-    @stray_threads.push(thread)
-    if heading.role is :part_number and not is_only_m_and_digits(cell, all) {
-      @number_threads.push(thread)
-    }
+    is_telling = heading.role is :part_number and not is_only_m_and_digits(cell, all)
+    @add_thread(
+      GivenSize(column, all, found),
+      if is_telling { :part_number } else { :elsewhere },
+      heading,
+    )
   }
 }
 
@@ -293,11 +302,8 @@ pub fn Profile.new(parts: Catalog, record: Size) -> Profile {
     profile.words.retain(word => not words.is_typo(word.text, "steel"))
   }
 
-  profile.threads.extend(profile.stray_threads)
-  profile.has_reassigned_thread =
-    profile.threads.any(thread => parts.columns[thread.span.column].is_reassigned)
+  profile.threads.sort_by_int(thread => if thread.source is :compared_column { 0 } else { 1 })
   thread_count = profile.wording.sizes.count(size => size.is_thread())
-  if thread_count > 0 { profile.stray_threads = [] }
   if max(thread_count, profile.wording.sizes.size - thread_count) < 2 {
     profile.wording = Wording {}
   }

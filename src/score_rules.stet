@@ -1,7 +1,7 @@
 // The terms in which claims state the rules about scores. They're written apart from the code that
 // compares two records, so that one slip can't change both.
 import ./identity { Identifier }
-import ./profile { Aside, GivenSize, Profile, Word }
+import ./profile { Aside, GivenSize, Profile, Source, Thread, Word }
 import ./words
 
 // Whether `sizes` has a metric thread that `others` doesn't.
@@ -13,26 +13,52 @@ pub spec fn has_own_thread(sizes: [GivenSize], others: [GivenSize]) -> Bool {
   }
 }
 
-pub spec fn are_different_threads(a: [GivenSize], b: [GivenSize]) -> Bool {
-  not a.is_empty() and not b.is_empty() and (has_own_thread(a, b) or has_own_thread(b, a))
-}
-
-pub spec fn have_different_stray_threads(left: Profile, right: Profile) -> Bool {
-  are_different_threads(left.stray_threads, right.stray_threads)
-}
-
-pub spec fn gives_in_same_column(threads: [GivenSize], thread: GivenSize) -> Bool {
+// The same, for the threads that were found in these sources.
+spec fn has_own_thread_from(sources: [Source], threads: [Thread], others: [Thread]) -> Bool {
   any own in threads {
-    own.span.column == thread.span.column and own.measure.amount == thread.measure.amount
+    sources.has(own.source) and own.size.measure.kind is :thread and every theirs in others {
+      not sources.has(theirs.source)
+        or theirs.size.measure.kind is not :thread
+        or theirs.size.measure.amount != own.size.measure.amount
+    }
   }
+}
+
+// Whether both records have threads from these sources, and either has one that the other lacks.
+pub spec fn are_different_threads(sources: [Source], a: [Thread], b: [Thread]) -> Bool {
+  (any thread in a { sources.has(thread.source) })
+    and (any thread in b { sources.has(thread.source) })
+    and (has_own_thread_from(sources, a, b) or has_own_thread_from(sources, b, a))
+}
+
+pub spec fn have_different_number_threads(left: Profile, right: Profile) -> Bool {
+  are_different_threads([:part_number], left.threads, right.threads)
+}
+
+// Whether the records give threads only outside the compared columns, and those differ.
+pub spec fn have_different_stray_threads(left: Profile, right: Profile) -> Bool {
+  (every size in left.sizes { size.measure.kind is not :thread })
+    and (every size in right.sizes { size.measure.kind is not :thread })
+    and are_different_threads([:part_number, :elsewhere], left.threads, right.threads)
+}
+
+pub spec fn gives_in_same_column(threads: [Thread], thread: Thread) -> Bool {
+  any own in threads {
+    own.size.span.column == thread.size.span.column
+      and own.size.measure.amount == thread.size.measure.amount
+  }
+}
+
+spec fn has_reassigned_thread(record: Profile) -> Bool {
+  any thread in record.threads { thread.is_reassigned }
 }
 
 // Whether a reassigned column gives a thread, and one record has M8, say, in a column where the
 // other doesn't, while the other has M10 in a column where the first doesn't.
 pub spec fn have_different_reassigned_threads(left: Profile, right: Profile) -> Bool {
-  (left.has_reassigned_thread or right.has_reassigned_thread) and any a in left.threads {
+  (has_reassigned_thread(left) or has_reassigned_thread(right)) and any a in left.threads {
     any b in right.threads {
-      a.measure.amount != b.measure.amount
+      a.size.measure.amount != b.size.measure.amount
         and not gives_in_same_column(right.threads, a)
         and not gives_in_same_column(left.threads, b)
     }

@@ -1,33 +1,65 @@
 // Finds two threads that differ although the sizes in the compared columns don't show it.
-import ./profile { GivenSize, Profile, Span }
+import ./profile { GivenSize, Profile, Source, Span, Thread }
 import ./score_rules {
-  are_different_threads, gives_in_same_column, have_different_reassigned_threads,
+  are_different_threads, gives_in_same_column, have_different_number_threads,
+  have_different_reassigned_threads, have_different_stray_threads,
 }
 import ./size_matching { count_agreeing }
 
-fn find_unmatched(sizes: [GivenSize], others: [GivenSize]) -> Span? {
-  sizes.first_where(size => count_agreeing(others, size.measure) == 0)?.span
+fn find_unmatched(sources: [Source], threads: [Thread], others: [Thread]) -> Span? {
+  threads.first_where(
+    own => sources.has(own.source) and not others.any(other => {
+      sources.has(other.source) and other.size.measure.agrees_with(own.size.measure)
+    })
+  )?.size.span
 }
 
-// Finds a thread on each side, if both give some and either has one that the other lacks.
-pub fn find_different_threads(left: [GivenSize], right: [GivenSize]) -> (Span, Span)? {
-  claim if are_different_threads(left, right) { result is not none }
+// Finds a thread on each side, if both have some from these sources and either has one that the
+// other lacks.
+fn find_different(sources: [Source], left: [Thread], right: [Thread]) -> (Span, Span)? {
+  claim if are_different_threads(sources, left, right) { result is not none }
 
-  if left.is_empty() or right.is_empty() { return none }
-  (a, b) = (find_unmatched(left, right), find_unmatched(right, left))
-  if a is none and b is none { none } else { (a else left[0].span, b else right[0].span) }
+  first_left = try left.first_where(thread => sources.has(thread.source))
+  first_right = try right.first_where(thread => sources.has(thread.source))
+  (a, b) = (find_unmatched(sources, left, right), find_unmatched(sources, right, left))
+  if a is none and b is none { return none }
+  (a else first_left.size.span, b else first_right.size.span)
+}
+
+// Threads in part numbers count whatever the descriptions say.
+pub fn find_in_part_numbers(left: Profile, right: Profile) -> (Span, Span)? {
+  claim if have_different_number_threads(left, right) { result is not none }
+
+  find_different([:part_number], left.threads, right.threads)
+}
+
+// Those in all the other columns count if neither record has one among its sizes.
+pub fn find_stray(left: Profile, right: Profile) -> (Span, Span)? {
+  claim if have_different_stray_threads(left, right) { result is not none }
+
+  spans = try find_different([:part_number, :elsewhere], left.threads, right.threads)
+  is_outweighed =
+    left.sizes.any(size => size.is_thread()) or right.sizes.any(size => size.is_thread())
+  if is_outweighed { none } else { spans }
 }
 
 // The threads that `others` doesn't give in the same column.
-fn unshared_threads(threads: [GivenSize], others: [GivenSize]) -> List<GivenSize> {
-  claim every thread in threads { gives_in_same_column(others, thread) or result.has(thread) }
+fn unshared_threads(threads: [Thread], others: [Thread]) -> List<GivenSize> {
+  claim every thread in threads {
+    gives_in_same_column(others, thread) or result.has(thread.size)
+  }
 
-  threads.filter(
-    thread => not others.any(
-      other => other.span.column == thread.span.column
-        and other.measure.amount == thread.measure.amount
-    )
-  )
+  var unshared = List<GivenSize>()
+  for thread in threads {
+    own = thread.size
+    is_shared = others.any(other => {
+      other.size.span.column == own.span.column and other.size.measure.amount == own.measure.amount
+    })
+
+    if not is_shared { unshared.push(own) }
+  }
+
+  unshared
 }
 
 // Whether the sizes include this thread, or else have no thread but do have its number.
@@ -40,12 +72,13 @@ fn allows_thread(sizes: [GivenSize], thread: GivenSize) -> Bool {
 // Finds two threads that differ although the records' sizes agree. A thread among those sizes
 // usually outweighs them, since they may only be bins or serial numbers. It doesn't once a column
 // with a thread is reassigned, since the bin may then be the one among the sizes.
-pub fn find_hidden_threads(left: Profile, right: Profile) -> (Span, Span)? {
+pub fn find_hidden(left: Profile, right: Profile) -> (Span, Span)? {
   claim if have_different_reassigned_threads(left, right) { result is not none }
 
   of_left = unshared_threads(left.threads, right.threads)
   of_right = unshared_threads(right.threads, left.threads)
-  is_reassigned = left.has_reassigned_thread or right.has_reassigned_thread
+  is_reassigned = left.threads.any(thread => thread.is_reassigned)
+    or right.threads.any(thread => thread.is_reassigned)
   has_moved = of_left.any(thread => count_agreeing(of_right, thread.measure) > 0)
   for i, a in of_left {
     invariant if is_reassigned {

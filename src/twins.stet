@@ -35,7 +35,7 @@ fn layout_of(record: Profile, spelling: Spelling) -> Text {
   var sizes = copy record.sizes
   if spelling is :amount { sizes.sort_by_int(size => Int(size.measure.kind)) }
   details = record.details.map(size => (size.span.column, spelling.spell(size)))
-  threads = spelling.list(record.threads)
+  threads = spelling.list(record.threads.map(thread => thread.size))
   "{sizes.map(size => spelling.spell(size))}|{details}|{threads}|{record.lone_xs.size}"
 }
 
