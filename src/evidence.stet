@@ -1,6 +1,7 @@
 // Gathers all that speaks for or against two records being the same part.
+import ./cell { GivenSize, Span, Word }
 import ./identity { Agreements }
-import ./profile { Dimension, GivenSize, Profile, Span, Word }
+import ./profile { Dimension, Profile }
 import ./score_rules {
   have_different_number_threads, have_different_stray_threads, have_same_asides, have_same_words,
 }

@@ -1,6 +1,6 @@
 // Finds an earlier catalog's columns and records again in a newer export, and what changed in them.
 import ./catalog { Catalog, Naming, Role, Sheet, plain_spelling }
-import ./profile
+import ./cell
 import ./recheck { Change }
 import ./size_matching
 
@@ -64,8 +64,8 @@ fn Link.change(self, record: Size, earlier_cells: [Text], newer_cells: [Text]) -
   if was == now and @earlier.unit == @newer.unit { return none }
   has_changed = (was != now and @is_compared())
     or not size_matching.has_same_sizes(
-      profile.read_aside(0, @earlier.unit, was),
-      profile.read_aside(0, @newer.unit, now),
+      cell.read_aside(0, @earlier.unit, was),
+      cell.read_aside(0, @newer.unit, now),
     )
   if has_changed { Change { record, heading: @heading, was, now } } else { none }
 }

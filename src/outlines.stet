@@ -2,9 +2,10 @@
 //
 // A cluster's records mostly give the same sizes, materials and so on, however they're worded. So
 // they're grouped by those, and a group is searched only if it may hold a mismatch.
+import ./cell { Aside, GivenSize, Span, Thread, Wording }
 import ./evidence
 import ./pair { Pair }
-import ./profile { Aside, GivenSize, Profile, Span, Thread, Wording }
+import ./profile { Profile }
 import ./words { Trait }
 
 // `sizes` has all that a record's sizes are compared by, and no words.

@@ -1,9 +1,10 @@
 // Spells out a comparison for the clerk, and says which parts of each record to color.
 import ./catalog { Catalog }
+import ./cell { Span }
 import ./evidence { Evidence, Side }
 import ./identity { Agreement, Agreements, Identifier }
 import ./pair { Pair }
-import ./profile { Profile, Span }
+import ./profile { Profile }
 import ./trades { Trades }
 
 // `alike` is a match that was guessed, and `lone` is something that only one record says.

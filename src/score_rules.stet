@@ -1,7 +1,8 @@
 // The terms in which claims state the rules about scores. They're written apart from the code that
 // compares two records, so that one slip can't change both.
+import ./cell { Aside, GivenSize, Source, Thread, Word }
 import ./identity { Identifier }
-import ./profile { Aside, GivenSize, Profile, Source, Thread, Word }
+import ./profile { Profile }
 import ./words
 
 // Whether `sizes` has a metric thread that `others` doesn't.
@@ -84,10 +85,10 @@ pub spec fn have_same_asides(left: [Aside], right: [Aside]) -> Bool {
 // Whether `own` has a number with one letter after it, and `other` gives that size no unit, nor the
 // letter as a word if `own` does.
 pub spec fn has_own_letter(own: Profile, other: Profile) -> Bool {
-  any one in own.lettered {
+  any one in own.units.lettered {
     not (one.word is some(word) and other.has_word(word))
       and (any theirs in other.sizes { theirs.measure.agrees_with(one.size.measure) })
-      and every measure in other.with_units { not measure.agrees_with(one.size.measure) }
+      and every measure in other.units.all { not measure.agrees_with(one.size.measure) }
   }
 }
 

@@ -1,6 +1,7 @@
 // Finds where two records' sizes fail to bear each other out.
+import ./cell { Aside, GivenSize, LoneX, Span, Wording }
 import ./measures { Measure }
-import ./profile { Aside, Dimension, GivenSize, LoneX, Profile, Span, Wording }
+import ./profile { Dimension, Profile }
 import ./score_rules { bears_out, has_own_letter, have_same_asides }
 import ./trades
 
@@ -107,10 +108,10 @@ fn find_bare(own: Profile, other: Profile) -> List<(GivenSize, GivenSize)> {
   claim if has_own_letter(own, other) { not result.is_empty() }
 
   var found = List<(GivenSize, GivenSize)>()
-  for lettered in own.lettered {
+  for lettered in own.units.lettered {
     size = lettered.size
     if lettered.word is some(word) and other.has_word(word) { continue }
-    if other.with_units.any(measure => measure.agrees_with(size.measure)) { continue }
+    if other.units.all.any(measure => measure.agrees_with(size.measure)) { continue }
     bare = other.sizes.first_where(one => one.measure.agrees_with(size.measure)) else continue
     if found.all(earlier => earlier.1 != bare) { found.push((size, bare)) }
   }

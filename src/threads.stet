@@ -1,5 +1,6 @@
 // Finds two threads that differ although the sizes in the compared columns don't show it.
-import ./profile { GivenSize, Profile, Source, Span, Thread }
+import ./cell { GivenSize, Source, Span, Thread }
+import ./profile { Profile }
 import ./score_rules {
   are_different_threads, gives_in_same_column, have_different_number_threads,
   have_different_reassigned_threads, have_different_stray_threads,

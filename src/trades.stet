@@ -5,8 +5,8 @@
 // they have to come in the same order in both records, with the words in the same places.
 part trade_rule, proofs/trades
 
+import ./cell { GivenSize, Span, Word, Wording }
 import ./measures { Measure }
-import ./profile { GivenSize, Span, Word, Wording }
 import ./words
 
 // One size, as each record gives it.

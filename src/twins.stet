@@ -3,8 +3,9 @@
 // Twins have the same words, sizes, maker and maker's number, and the same sizes under headings
 // that aren't recognized. They needn't be one part, as 20x3 and 3x20 aren't, so a record is scored
 // against several of its twins.
+import ./cell { GivenSize }
 import ./identity { Identifier }
-import ./profile { GivenSize, Profile }
+import ./profile { Profile }
 
 const twins_to_score = 12
 

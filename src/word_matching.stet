@@ -1,7 +1,7 @@
 // Gives each word of one record a partner in the other, and says what the rest tell about the pair.
 part proofs/word_matching
 
-import ./profile { Word }
+import ./cell { Word }
 import ./score_rules { is_spelled_in }
 import ./words
 
