@@ -21,16 +21,20 @@ pub table LineEnding | text: Str {
 // How the file was written, so that the clean copy can be loaded wherever the original could.
 pub data Dialect { separator: csv.Separator, line_ending: LineEnding, has_byte_order_mark: Bool }
 
-// `unit` is what the heading has in brackets, in lower case. `dimension` is there if the heading
-// says which way a part is measured, as Width does and Size doesn't. An `other` column goes by
-// `trailing_unit` in place of `unit`. A column `is_reassigned` if it would have another role had
-// the clerk named none.
+// A heading gives a unit in two ways, which often agree. Either may be empty, or name no unit.
 pub data Column {
   name: Text,
   role: Role,
-  unit: Text,
+  // Which way a part is measured, if the heading says, as Width does and Size doesn't.
   dimension: Text?,
+  // What's in the first round brackets, wherever they are, with only its case changed. The plain
+  // numbers of a compared column are converted from this unit.
+  unit_in_brackets: Text,
+  // What the heading ends in, as "Bore [in]", "Length_mm" and "Reach (in.)" do. The plain numbers
+  // of an `other` column are converted from this unit. In a compared column it converts nothing,
+  // but like the other it keeps a number from being bare, so that 24 is sure beside 24V.
   trailing_unit: Text,
+  // Whether it would have another role if the clerk had named no columns.
   is_reassigned: Bool = false,
 }
 
@@ -150,15 +154,20 @@ fn find_trailing_unit(heading: Str) -> Text? {
   if could_be_word and not is_bracketed { none } else { unit.text }
 }
 
+fn find_unit_in_brackets(heading: Str) -> Text? {
+  (try heading.cut('(').1).cut(')').0.trim().lower_ascii()
+}
+
 fn Column.new(name: Str) -> Column {
   key = heading_key(name)
-  unit = (name.cut('(').1 else "").cut(')').0.trim().lower_ascii()
-  trailing_unit = find_trailing_unit(name) else ""
-  if dimension_headings.has(key) {
-    return Column { name, role: :detail, unit, dimension: key, trailing_unit }
+  is_dimension = dimension_headings.has(key)
+  Column {
+    name,
+    role: if is_dimension { :detail } else { role_of_heading(key) },
+    dimension: if is_dimension { key } else { none },
+    unit_in_brackets: find_unit_in_brackets(name) else "",
+    trailing_unit: find_trailing_unit(name) else "",
   }
-
-  Column { name, role: role_of_heading(key), unit, dimension: none, trailing_unit }
 }
 
 fn find_named(names: [Text], wanted: Str) -> Size {

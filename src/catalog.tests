@@ -7,6 +7,20 @@ test "columns are recognized by their headings" {
     == [:other, :part_number, :description, :detail, :maker, :maker_number, :other]
 }
 
+test "a heading's two units differ unless it ends in a plain unit in round brackets" {
+  (heading, in_brackets, trailing) = each(
+    ("Length (MM)", "mm", "mm"),
+    ("Rating (A) max", "a", "max"),
+    ("Length (in.)", "in.", "in"),
+    ("Value (µF)", "µf", "uf"),
+    ("Length [in]", "", "in"),
+    ("Length_mm", "", "mm"),
+    ("Length in", "", ""),
+  )
+  column = Column.new(heading)
+  expect column.unit_in_brackets == in_brackets and column.trailing_unit == trailing
+}
+
 test "the clerk can name the columns" {
   headings = Headings { part_number: "teil", descriptions: ["Text", "Größe"] }
   expect roles("Teil;Text;Größe;Preis\n", headings)

@@ -113,7 +113,7 @@ pub type Compared {
 
 pub fn Compared.new(column: Size, heading: Column, text: Str) -> Compared {
   all = pieces.split(text)
-  Compared { column, heading, text, found: measures.find_all(all, heading.unit), all }
+  Compared { column, heading, text, found: measures.find_all(all, heading.unit_in_brackets), all }
 }
 
 fn Compared.given(self, found: Found) -> GivenSize { GivenSize(@column, @all, found) }
@@ -160,7 +160,7 @@ pub fn Compared.lone_xs(self) -> List<LoneX> {
 // The size that a plain number stands for under a heading such as "Voltage (V)". The L of
 // "Length (L)" isn't liters.
 fn Compared.with_heading_unit(self, found: Found) -> Measure? {
-  measure = try (measures.under_heading(@all, found, @heading.unit)
+  measure = try (measures.under_heading(@all, found, @heading.unit_in_brackets)
     else measures.under_heading(@all, found, @heading.trailing_unit))
   if @heading.dimension is none or measure.kind is :length { measure } else { none }
 }
