@@ -3,15 +3,14 @@
 import ./bulk
 import ./catalog { Catalog }
 import ./likeness { Score }
-import ./makers { MakerClash, Makers }
 import ./merge { Cluster }
-import ./outlines { Outlines }
 import ./pair { Pair }
 import ./profile { Profile }
 import ./ranking { Candidate }
 import ./reasons { Explanation }
 import ./recheck { Recheck }
 import ./review { Conflict, Decision, Pick, Review, Step, Verdict }
+import ./warnings { Index, Joining, Warning }
 
 // A pair is `joined` if other accepted pairs have put its records in one cluster.
 pub type Status = open | postponed | same | joined | different
@@ -29,10 +28,7 @@ pub data Focus {
   // The cluster that accepting the pair would make.
   merged: Cluster,
   draft: Draft,
-  // Two records, one from each side's cluster, that were called different or that look it.
-  called_different: Pair?,
-  mismatch: Pair?,
-  maker_clash: MakerClash?,
+  warnings: List<Warning>,
   recheck: Recheck?,
 }
 
@@ -151,34 +147,25 @@ fn Desk.note_change(edit self) {
   @count_progress()
 }
 
-fn Desk.find_called_different(self, pair: Pair) -> Pair? {
-  labels = @decisions.labels
-  sides = [labels[pair.first], labels[pair.second]]
-  for other, ruling in @decisions.rulings {
-    is_across = sides.has(labels[other.first]) and sides.has(labels[other.second])
-    if ruling.verdict is :different and is_across and other != pair { return other }
-  }
-
-  none
-}
-
 // Those of `members` that are in this record's cluster.
 fn Desk.side_of(self, record: Size, members: [Size]) -> List<Size> {
   members.filter(member => @decisions.labels[member] == @decisions.labels[record])
 }
 
-// A record that gives no thread matches both M8 and M10, so the rest of each cluster counts too.
-fn Desk.find_mismatch(self, pair: Pair, members: [Size]) -> Pair? {
-  if @decisions.is_joined(pair) { return none }
-  (left, right) = (@side_of(pair.first, members), @side_of(pair.second, members))
-  Outlines(@profiles, right).find_mismatch(@profiles, left, except: pair)
-}
-
-// Two lone records need no warning, since their reasons say what differs.
-fn Desk.find_maker_clash(self, pair: Pair, members: [Size]) -> MakerClash? {
-  if @decisions.is_joined(pair) or members.size == 2 { return none }
-  (left, right) = (@side_of(pair.first, members), @side_of(pair.second, members))
-  Makers(@profiles, right).find_clash(@profiles, left)
+// `members` are the records of both of the pair's clusters.
+fn Desk.find_warnings(self, pair: Pair, members: [Size]) -> List<Warning> {
+  if @decisions.is_joined(pair) { return [] }
+  records = @side_of(pair.first, members)
+  other = Index(@profiles, @side_of(pair.second, members))
+  rejected = @decisions.rejected_pairs()
+  Joining {
+    pair,
+    records,
+    other,
+    profiles: @profiles,
+    labels: @decisions.labels,
+    rejected,
+  }.warnings()
 }
 
 fn Desk.show(edit self, pair: Pair, take draft: Draft) {
@@ -190,9 +177,7 @@ fn Desk.show(edit self, pair: Pair, take draft: Draft) {
     pair,
     score: comparison.score,
     explanation: reasons.explain(@parts, @profiles, pair, comparison.evidence),
-    called_different: @find_called_different(pair),
-    mismatch: @find_mismatch(pair, members),
-    maker_clash: @find_maker_clash(pair, members),
+    warnings: @find_warnings(pair, members),
     recheck: @decisions.open_rechecks().first_where(one => one.pair == pair),
     merged: Cluster(
       @parts,

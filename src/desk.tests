@@ -19,6 +19,10 @@ fn Desk.kept_bin(self) -> Text {
   @focus.map(focus => copy focus.merged.value(@parts, 2)) else ""
 }
 
+fn Desk.warned_pair(self, cause: warnings.Cause) -> Pair? {
+  (try @focus).warnings.first_where(warning => warning.cause == cause)?.pair
+}
+
 test "a pair that others have joined isn't asked about" {
   var desk = desk_of()
   expect desk.in_hand() == "A and B"
@@ -99,7 +103,7 @@ test "a conflict is foreseen, changes nothing until it's settled, and is undone 
   desk.answer(:different, now)
   desk.answer(:same, now)
   before = copy desk.decisions
-  expect desk.focus?.called_different == Pair.of(0, 1)
+  expect desk.warned_pair(:called_different) == Pair.of(0, 1)
 
   desk.answer(:same, now)
   expect desk.dispute?.pairs() == [Pair.of(0, 2), Pair.of(1, 2), Pair.of(0, 1)]
@@ -140,9 +144,9 @@ test "the clerk is warned before M8 and M10 meet through a record with no thread
       "sku,name,Thread Size\nA,Eye bolt zinc,M8\nB,Eye bolt zinc,\nC,Eye bolt zinc,M10\n",
     )
   )
-  expect desk.focus?.mismatch is none
+  expect desk.warned_pair(:mismatch) is none
   desk.answer(:same, now)
-  expect desk.in_hand() == "B and C" and desk.focus?.mismatch == Pair.of(0, 2)
+  expect desk.in_hand() == "B and C" and desk.warned_pair(:mismatch) == Pair.of(0, 2)
 }
 
 test "the sure pairs are accepted as one step, with the picks on the pair in hand" {
@@ -173,7 +177,7 @@ test "a sure pair is left to review if it would join records that were called di
   for notice in ["Accepted 1 sure pair.", "No sure pairs to accept."] {
     desk.accept_sure_pairs(now)
     expect desk.notice == "{notice} Left 1 with a warning for you to review."
-    expect desk.in_hand() == "B and C" and desk.focus?.called_different == Pair.of(0, 1)
+    expect desk.in_hand() == "B and C" and desk.warned_pair(:called_different) == Pair.of(0, 1)
     expect desk.dispute is none and desk.decisions.labels == [0, 1, 0, 3, 4]
   }
 }
@@ -183,7 +187,7 @@ test "so is one that would join M8 and M10 through a record with no thread" {
     desk_of("sku,name,Thread Size\nA,Eye bolt zinc,M8\nB,Eye bolt zinc,\nC,Eye bolt zinc,M10\n")
   desk.accept_sure_pairs(now)
   expect desk.notice == "Accepted 1 sure pair. Left 1 with a warning for you to review."
-  expect desk.in_hand() == "B and C" and desk.focus?.mismatch == Pair.of(0, 2)
+  expect desk.in_hand() == "B and C" and desk.warned_pair(:mismatch) == Pair.of(0, 2)
 }
 
 // With a least score of 0, all ten pairs are queued, at several different scores.
@@ -397,7 +401,7 @@ fn Clerk.expect_agreement(self) {
   accepted.give(Answer { pair, verdict: :same, picks: @draft })
   expect focus.draft.picks == @draft
   expect focus.merged == @cluster(accepted.cluster_of(pair.first), accepted.picks)
-  expect (focus.called_different is not none) == accepted.has_conflict()
+  expect (@desk.warned_pair(:called_different) is not none) == accepted.has_conflict()
 }
 
 // Makes the moves, and then undoes them all.

@@ -6,10 +6,11 @@ import ./app { App }
 import ./desk { Desk, Focus, Status }
 import ./likeness
 import ./look
+import ./pair { Pair }
 import ./reasons { Mark, Tone }
 import ./recheck { Change }
 import ./review { Pick }
-import ./pair { Pair }
+import ./warnings { Cause }
 
 const max_name_width = 16
 
@@ -120,22 +121,24 @@ fn earlier_value(work: Desk, pair: Pair, change: Change, shown: Str) -> Text {
   "{names[if change.record == pair.first { 0 } else { 1 }]} was {quoted(shown)} under {change.heading}"
 }
 
+fn clause(cause: Cause) -> Text {
+  match cause {
+    :called_different => "which you called different"
+    :mismatch => "whose sizes or kinds differ"
+    :makers(difference) => "whose {difference.noun} differ"
+  }
+}
+
 fn reason_lines(work: Desk, focus: Focus) {
   if focus.recheck is not none {
     reason_line(:lone, "You accepted this pair before, but it has changed. v shows how in full")
   }
 
-  if focus.called_different is some(pair) {
-    reason_line(:clashes, "Accepting would join {work.names(pair)}, which you called different")
-  }
-
-  if focus.mismatch is some(pair) and focus.mismatch != focus.called_different {
-    reason_line(:clashes, "Accepting would join {work.names(pair)}, whose sizes or kinds differ")
-  }
-
-  if focus.maker_clash is some(clash) {
-    names = work.names(clash.pair)
-    reason_line(:clashes, "Accepting would join {names}, whose {clash.difference.noun} differ")
+  for warning in focus.warnings {
+    reason_line(
+      :clashes,
+      "Accepting would join {work.names(warning.pair)}, {clause(warning.cause)}",
+    )
   }
 
   // However much has changed, it doesn't crowd out what speaks against the match.

@@ -379,6 +379,14 @@ pub fn Review.open_rechecks(self) -> List<Recheck> {
 
 pub fn Review.is_joined(self, pair: Pair) -> Bool { @labels[pair.first] == @labels[pair.second] }
 
+pub fn Review.rejected_pairs(self) -> List<Pair> {
+  @rulings.filter_map((pair, ruling) => if ruling.verdict is :different {
+    some(pair)
+  } else {
+    none
+  })
+}
+
 // The records in the same cluster as either record of a pair, in the file's order.
 pub fn Review.members_around(self, pair: Pair) -> List<Size> {
   var members = List<Size>()
