@@ -3,8 +3,8 @@ import json
 import ./carry_over { Outcome, Uncarried }
 import ./catalog { Catalog }
 import ./clean_copy { File, cite }
-import ./desk { past_tense }
 import ./matching { Matching }
+import ./notices { past_tense }
 import ./recheck { Change }
 
 pub fn summary(outcome: Outcome) -> Text {
@@ -43,7 +43,7 @@ fn Writer.line(self, answer: Uncarried) -> Text {
   }
 
   names = records.map(record => cite(@parts, record)).join(" and ")
-  "{names}: {past_tense(answer.verdict).lower_ascii()}, and now {fate}, since {reasons.join("; ")}\n"
+  "{names}: {past_tense(answer.verdict)}, and now {fate}, since {reasons.join("; ")}\n"
 }
 
 // Lists each answer that wasn't carried.

@@ -2,6 +2,7 @@
 import csv
 import text_search
 import unicode
+import ./pair { Pair }
 import ./pieces
 
 // What a column says about a part. An `other` one may be a price or a bin, so it can only cast
@@ -330,6 +331,26 @@ pub fn parse(contents: [u8], headings: Headings = Headings {}) -> Catalog {
 pub fn Catalog.cell(self, record: Size, column: Size) -> Str { @records[record].cells[column] }
 
 pub fn Catalog.part_number(self, record: Size) -> Str { @cell(record, @number_column) }
+
+// A record's part number, or its line if it has none.
+pub fn Catalog.name(self, record: Size) -> Text {
+  number = @part_number(record)
+  if number.is_blank() { "line {@records[record].line}" } else { number }
+}
+
+// Names for some records that tell them apart, even if they share a part number.
+pub fn Catalog.distinct_names(self, records: [Size]) -> List<Text> {
+  var counts = Map<Text, Int>()
+  for record in records { counts.increment(@name(record)) }
+  records.map(record => {
+    name = @name(record)
+    if counts[name] > 1 { "{name} (line {@records[record].line})" } else { name }
+  })
+}
+
+pub fn Catalog.names(self, pair: Pair) -> Text {
+  @distinct_names([pair.first, pair.second]).join(" and ")
+}
 
 // All that a row says about its part, for a list.
 pub fn Catalog.summarize(self, cells: [Text]) -> Text {

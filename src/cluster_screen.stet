@@ -16,7 +16,7 @@ fn cluster_row(work: Desk, cluster: Cluster, is_selected: Bool) {
     look.pointer(is_selected)
     ui.label("{cluster.members.size} records", style: look.muted, align: :right, width: :fixed(12))
     ui.label(
-      "{work.name(cluster.sources[work.parts.number_column])}  {work.parts.summarize(cluster.cells(work.parts))}",
+      "{work.parts.name(cluster.sources[work.parts.number_column])}  {work.parts.summarize(cluster.cells(work.parts))}",
       width: :fill,
     )
   })
@@ -66,7 +66,7 @@ fn field_row(work: Desk, cluster: Cluster, column: Size, is_selected: Bool) {
 }
 
 fn choice_row(work: Desk, holders: [Size], column: Size, is_kept: Bool) {
-  names = holders.first_items(max_names).map(record => work.name(record)).join(", ")
+  names = holders.first_items(max_names).map(record => work.parts.name(record)).join(", ")
   ui.row(gap: 1, () => {
     look.bullet(is_kept)
     ui.text(look.or_blank(work.parts.cell(holders[0], column)), width: :weighted(2))

@@ -33,7 +33,7 @@ fn verdict_item(work: Desk, dispute: Dispute, names: [Text], pair: Pair, is_sele
 pub fn show(edit state: App) {
   dispute = state.desk.dispute else return
   pairs = dispute.pairs()
-  names = state.desk.distinct_names(dispute.conflict.chain)
+  names = state.desk.parts.distinct_names(dispute.conflict.chain)
 
   // It starts on the new answer, so that a stray Enter can't take back an earlier one.
   var choice: Size = state.choice else pairs.find(dispute.decision.pair) else 0

@@ -4,6 +4,7 @@ import ./bulk
 import ./catalog { Catalog }
 import ./likeness { Score }
 import ./merge { Cluster }
+import ./notices
 import ./pair { Pair }
 import ./profile { Profile }
 import ./ranking { Candidate }
@@ -107,26 +108,6 @@ pub fn Desk.status(self, pair: Pair) -> Status {
   }
 }
 
-// A record's part number, or its line if it has none.
-pub fn Desk.name(self, record: Size) -> Text {
-  number = @parts.part_number(record)
-  if number.is_blank() { "line {@parts.records[record].line}" } else { number }
-}
-
-// Names for some records that tell them apart, even if they share a part number.
-pub fn Desk.distinct_names(self, records: [Size]) -> List<Text> {
-  var counts = Map<Text, Int>()
-  for record in records { counts.increment(@name(record)) }
-  records.map(record => {
-    name = @name(record)
-    if counts[name] > 1 { "{name} (line {@parts.records[record].line})" } else { name }
-  })
-}
-
-pub fn Desk.names(self, pair: Pair) -> Text {
-  @distinct_names([pair.first, pair.second]).join(" and ")
-}
-
 fn Desk.count_progress(edit self) {
   var progress = Progress {}
   for candidate in @queue {
@@ -228,12 +209,6 @@ fn Desk.advance(edit self) {
   if next is some(pair) { @take_up(pair) } else { @focus = none }
 }
 
-pub table past_tense(verdict: Verdict) -> Str {
-  :same      => "Accepted"
-  :different => "Rejected"
-  :later     => "Postponed"
-}
-
 fn Desk.attempt(edit self, take decision: Decision) {
   // An answer is either recorded, or held in a dispute with nothing changed.
   claim match @dispute {
@@ -247,11 +222,8 @@ fn Desk.attempt(edit self, take decision: Decision) {
   }
 
   @dispute = none
-  @notice = "{past_tense(decision.verdict)} {@names(decision.pair)}."
-  if not decision.withdrawn.is_empty() {
-    @notice.add(" Took back {decision.withdrawn.size.with_noun("answer", "answers")}.")
-  }
-
+  @notice =
+    notices.text(@parts, :answered(decision.pair, decision.verdict, decision.withdrawn.size))
   @note_change()
   @advance()
 }
@@ -267,10 +239,10 @@ pub fn Desk.answer(edit self, verdict: Verdict, now: Moment) {
   focus = @focus else return
   standing = @decisions.verdict(focus.pair)
   if verdict is not :later and standing == verdict {
-    @notice = "Left {@names(focus.pair)} as they were."
+    @notice = notices.text(@parts, :repeated_answer(focus.pair))
     @advance()
   } else if verdict is :later and standing is some(given) and given is not :later {
-    @notice = "{@names(focus.pair)} are still {past_tense(given).lower_ascii()}."
+    @notice = notices.text(@parts, :moved_past_answer(focus.pair, given))
     @advance()
   } else {
     spec before = @decisions
@@ -323,8 +295,6 @@ fn Desk.acceptance(self, pair: Pair, now: Moment, is_follow_up: Bool) -> Step {
   })
 }
 
-fn counted_sure_pairs(count: Int) -> Text { count.with_noun("sure pair", "sure pairs") }
-
 // Accepts the sure pairs as one move, apart from any that would bring a warning.
 pub fn Desk.accept_sure_pairs(edit self, now: Moment) {
   spec count = old @decisions.steps.size
@@ -349,19 +319,12 @@ pub fn Desk.accept_sure_pairs(edit self, now: Moment) {
   claim every pair, ruling in old @decisions.rulings { @decisions.rulings.get(pair) == ruling }
 
   plan = bulk.plan(@decisions, @profiles, @sure_pairs())
-  if plan.accepted.is_empty() {
-    @notice = "No sure pairs to accept."
-  } else {
-    steps = List.filled_by(plan.accepted.size, at => @acceptance(plan.accepted[at], now, at > 0))
-    @decisions.add_all(steps) catch _ { panic("a pair that would cause a conflict is held back") }
-    @notice = "Accepted {counted_sure_pairs(plan.accepted.size)}."
-    @note_change()
-    @advance()
-  }
-
-  if plan.held_back_count > 0 {
-    @notice.add(" Left {plan.held_back_count.with_commas()} with a warning for you to review.")
-  }
+  @notice = notices.text(@parts, :accepted_sure_pairs(plan.accepted.size, plan.held_back_count))
+  if plan.accepted.is_empty() { return }
+  steps = List.filled_by(plan.accepted.size, at => @acceptance(plan.accepted[at], now, at > 0))
+  @decisions.add_all(steps) catch _ { panic("a pair that would cause a conflict is held back") }
+  @note_change()
+  @advance()
 }
 
 // Takes back one of the dispute's verdicts. If that's an earlier one, the new answer is tried
@@ -374,7 +337,7 @@ pub fn Desk.settle(edit self, withdrawn: Pair) {
 
 pub fn Desk.drop_dispute(edit self) {
   @dispute = none
-  @notice = "Nothing was changed."
+  @notice = notices.text(@parts, :dropped_dispute)
 }
 
 // A merged part has to keep a part number, or the map would lead nowhere.
@@ -382,16 +345,12 @@ pub fn Desk.can_survive(self, pick: Pick) -> Bool {
   pick.column != @parts.number_column or not @parts.part_number(pick.record).is_blank()
 }
 
-fn Desk.describe(self, pick: Pick) -> Text {
-  "{@parts.columns[pick.column].name} from {@name(pick.record)}"
-}
-
 // Records a pick in a cluster that already exists.
 pub fn Desk.pick_in_cluster(edit self, pick: Pick) {
   require @can_survive(pick)
 
   @decisions.add(:pick(pick)) catch _ { panic("a pick changes no verdict") }
-  @notice = "Keeping {@describe(pick)}."
+  @notice = notices.text(@parts, :picked_in_cluster(pick))
   @note_change()
   focus = @focus else return
   @show(focus.pair, Draft {
@@ -404,11 +363,11 @@ pub fn Desk.pick_in_cluster(edit self, pick: Pick) {
 pub fn Desk.pick(edit self, pick: Pick) {
   focus = @focus else return
   if not @can_survive(pick) {
-    @notice = "A blank part number can't survive."
+    @notice = notices.text(@parts, :picked_blank_number)
   } else if @decisions.is_joined(focus.pair) {
     @pick_in_cluster(pick)
   } else {
-    @notice = "Keeping {@describe(pick)} if you accept."
+    @notice = notices.text(@parts, :picked_on_pair(pick))
     @show(focus.pair, Draft { ..focus.draft, picks: focus.draft.picks + [pick] })
   }
 }
@@ -434,29 +393,28 @@ pub fn Desk.undo(edit self) {
 
   if @focus is some(focus) and focus.draft.picks.size > @older_picks(focus) {
     last = focus.draft.picks.size - 1
-    @notice = "Undone: keeping {@describe(focus.draft.picks[last])}."
+    @notice = notices.text(@parts, :undid_pick(focus.draft.picks[last]))
     return @show(focus.pair, Draft { ..focus.draft, picks: focus.draft.picks[..last] })
   }
 
   undone = @decisions.undo() catch _ {
-    @notice = "Can't undo: the earlier answers in review.json contradict each other."
+    @notice = notices.text(@parts, :undo_refused)
     return
   }
 
   step = undone.first() else {
-    @notice = "There's nothing to undo."
+    @notice = notices.text(@parts, :nothing_to_undo)
     return
   }
 
   @note_change()
   match step {
     :decide(decision) => {
-      what = if undone.size > 1 { counted_sure_pairs(undone.size) } else { @names(decision.pair) }
-      @notice = "Undone: {past_tense(decision.verdict).lower_ascii()} {what}."
+      @notice = notices.text(@parts, :undid_answers(decision.pair, decision.verdict, undone.size))
       @show(decision.pair, Draft { picks: decision.picks, interruptions: decision.interruptions })
     }
     :pick(pick) => {
-      @notice = "Undone: keeping {@describe(pick)}."
+      @notice = notices.text(@parts, :undid_pick(pick))
       focus = @focus else return
       var draft = copy focus.draft
       _ = draft.interruptions.pop()

@@ -13,7 +13,7 @@ fn desk_of(text: Str = nuts) -> Desk {
   Desk(parts, Review.empty(parts.records.size), 50)
 }
 
-fn Desk.in_hand(self) -> Text { @focus.map(focus => @names(focus.pair)) else "" }
+fn Desk.in_hand(self) -> Text { @focus.map(focus => @parts.names(focus.pair)) else "" }
 
 fn Desk.kept_bin(self) -> Text {
   @focus.map(focus => copy focus.merged.value(@parts, 2)) else ""

@@ -72,7 +72,11 @@ fn field_row(work: Desk, focus: Focus, column: Size, is_selected: Bool, name_wid
     ui.row(gap: 1, () => {
       ui.label("", width: :fixed(name_width + 2))
       look.bullet(true)
-      source = Run { text: "  from {work.name(focus.merged.sources[column])}", style: look.muted }
+      source = Run {
+        text: "  from {work.parts.name(focus.merged.sources[column])}",
+        style: look.muted,
+      }
+
       ui.styled_text([Run { text: look.or_blank(kept) }, source], width: :fill)
     })
   }
@@ -117,7 +121,7 @@ fn quoted(value: Str) -> Text {
 }
 
 fn earlier_value(work: Desk, pair: Pair, change: Change, shown: Str) -> Text {
-  names = work.distinct_names([pair.first, pair.second])
+  names = work.parts.distinct_names([pair.first, pair.second])
   "{names[if change.record == pair.first { 0 } else { 1 }]} was {quoted(shown)} under {change.heading}"
 }
 
@@ -137,7 +141,7 @@ fn reason_lines(work: Desk, focus: Focus) {
   for warning in focus.warnings {
     reason_line(
       :clashes,
-      "Accepting would join {work.names(warning.pair)}, {clause(warning.cause)}",
+      "Accepting would join {work.parts.names(warning.pair)}, {clause(warning.cause)}",
     )
   }
 

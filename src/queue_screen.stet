@@ -26,7 +26,7 @@ fn pair_row(work: Desk, candidate: Candidate, is_selected: Bool) {
     )
     ui.label(status, style: style, width: :fixed(9))
     for record in [candidate.pair.first, candidate.pair.second] {
-      ui.label("{work.name(record)} {work.parts.description(record)}", width: :fill)
+      ui.label("{work.parts.name(record)} {work.parts.description(record)}", width: :fill)
     }
   })
 }

@@ -166,7 +166,7 @@ test "whatever is pressed, each pair is shown with its own score, and a conflict
         expect lines[at + 2].words().filter_map(word => word.to_int()).first() == scores[at]
         expect [candidate.pair.first, candidate.pair.second].all(record => {
           lines[at + 2].contains(
-            "{state.desk.name(record)} {parts.description(record).cut('\n').0}"
+            "{state.desk.parts.name(record)} {parts.description(record).cut('\n').0}"
           )
         })
       }
@@ -396,7 +396,7 @@ fn true_warnings(work: Desk, sources: [Source], pair: Pair) -> List<Text> {
     for a in members[..at] {
       if members.size == 2 or work.decisions.is_joined(Pair.of(a, b)) { continue }
       what = what_differs(sources[a], sources[b]) else continue
-      warnings.push("Accepting would join {work.names(Pair.of(a, b))}, whose {what} differ")
+      warnings.push("Accepting would join {work.parts.names(Pair.of(a, b))}, whose {what} differ")
     }
   }
 
