@@ -46,7 +46,7 @@ fn Export.like(self, other: Export, record: Size, headings: [Heading]) -> List<S
 }
 
 // Whether two records have the same part number and compared cells.
-pub fn Export.has_twins(self) -> Bool {
+pub fn Export.has_indistinct_records(self) -> Bool {
   List
     .filled_by(@rows.size, record => @like(self, record, [:sku, :title, :brand]))
     .any(alike => alike.size > 1)

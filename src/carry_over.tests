@@ -84,7 +84,7 @@ test "a shared number that survived in one cluster doesn't reverse another" {
   expect work.merged() == ["Z,pin"]
 }
 
-test "twins aren't found even in the very same file, so their answer is listed as dropped" {
+test "rows with one number and the same cells aren't found again, so their answer is dropped" {
   var work = Work("sku,name/A,nut/A,nut")
   work.answer(0, 1, :same)
   outcome = carry(work.parts, work.decisions, Matching(work.parts, work.parts), work.parts)
@@ -192,7 +192,7 @@ test "through any run of answers and exports, carrying over agrees with a plain 
     // found.
     var same = copy work
     same.carry_to(plain.file.text())
-    expect plain.file.has_twins()
+    expect plain.file.has_indistinct_records()
       or CleanCopy(same.parts, same.decisions) == CleanCopy(work.parts, work.decisions)
 
     plain = plain.carry_to(edited(plain.file, edits))

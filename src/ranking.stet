@@ -3,13 +3,14 @@
 // Each record is filed under keys such as its words and its sizes. It's then scored against the
 // records that share the most with it, where a rare key counts for more than a common one.
 //
-// Records with the same words and sizes are copies, and the first of them is their original.
-// Copies may still differ in a maker or another column, so each is scored against its twins too.
+// Many records may have one description, and crowd out the others. So the first with a description
+// stands for the rest, and each record is also scored against its exact duplicates.
 import parallel
+import ./duplicates
 import ./likeness { Score }
 import ./pair { Pair }
 import ./profile { Profile }
-import ./twins
+import ./sameness { Measuring }
 
 pub data Candidate { pair: Pair, score: Score }
 
@@ -53,51 +54,42 @@ fn keys_of(record: Profile) -> Set<Text> {
   }
 
   // In a large catalog every word and size is common, but their combinations are still rare.
-  all_words = record.words.map(word => word.text).sorted().join(" ")
-  all_sizes = record.sizes.map(size => size.measure.number).sorted().join(" ")
   if not record.sizes.is_empty() {
+    all_sizes = Measuring.by_number.in_any_order(record.sizes)
     keys.add("sizes {all_sizes}")
     for word in record.words { keys.add("sized {word.text} {all_sizes}") }
   }
 
-  if not keys.is_empty() { keys.add("all {all_words} {all_sizes}") }
+  if not keys.is_empty() { keys.add("all {sameness.rough_key(record)}") }
   keys.extend(number_keys_of(record))
   keys
 }
 
-// This is the same for a record and its copies.
-fn gist_of(record: Profile) -> Text {
-  var terms = record.words.map(word => word.text).sorted()
-  for size in record.sizes {
-    terms.push("{size.measure.kind} {size.measure.number} {size.measure.amount}")
-  }
+// `holders` lists the records that have a key, in order, and `firsts` those of them that are the
+// first with their description.
+data Key { is_number: Bool, holders: List<Size> = [], firsts: List<Size> = [], weight: Int = 0 }
 
-  terms.join(" ")
-}
-
-// `holders` lists the records that have a key, in order, and `originals` those that aren't copies.
-data Key { is_number: Bool, holders: List<Size> = [], originals: List<Size> = [], weight: Int = 0 }
-
-// `keys_by_record` has each record's keys, the rarest first.
+// `keys_by_record` has each record's keys, the rarest first. `first_of` has the first record with
+// its description.
 data Index {
   keys: List<Key>,
   keys_by_record: List<List<Size>>,
-  original_of: List<Size>,
-  twins_of: List<List<Size>>,
+  first_of: List<Size>,
+  duplicates_of: List<List<Size>>,
 }
 
 fn Index.new(profiles: [Profile]) -> Index {
   var ids = Map<Text, Size>(), keys = List<Key>(), keys_by_record = List<List<Size>>()
-  var originals = Map<Text, Size>(), original_of = List<Size>()
+  var by_description = Map<Text, Size>(), first_of = List<Size>()
   for record, one in profiles {
-    original_of.push(originals.get_or_insert(gist_of(one), record))
+    first_of.push(by_description.get_or_insert(sameness.description_key(one), record))
     numbers = number_keys_of(one)
     var own = List<Size>()
     for name in keys_of(one) {
       id = ids.get_or_insert(name, keys.size)
       if id == keys.size { keys.push(Key { is_number: numbers.has(name) }) }
       keys[id].holders.push(record)
-      if original_of[record] == record { keys[id].originals.push(record) }
+      if first_of[record] == record { keys[id].firsts.push(record) }
       own.push(id)
     }
 
@@ -110,7 +102,7 @@ fn Index.new(profiles: [Profile]) -> Index {
   }
 
   for edit own in keys_by_record { own.sort_by_int(id => keys[id].holders.size) }
-  Index { keys, keys_by_record, original_of, twins_of: twins.find(profiles) }
+  Index { keys, keys_by_record, first_of, duplicates_of: duplicates.find(profiles) }
 }
 
 // The holders that are closest to a record in the file, for a key that has too many to read.
@@ -120,11 +112,11 @@ fn holders_near(holders: [Size], record: Size) -> [Size] {
 }
 
 // `shared` is scratch space with a zero for each record, and is left that way.
-fn Index.closest(self, record: Size, skips_copies: Bool, edit shared: [Int]) -> List<Size> {
+fn Index.closest(self, record: Size, only_firsts: Bool, edit shared: [Int]) -> List<Size> {
   var touched = List<Size>(), entries_read = 0
   for id in @keys_by_record[record] {
     key = @keys[id]
-    all = if skips_copies { key.originals[..] } else { key.holders[..] }
+    all = if only_firsts { key.firsts[..] } else { key.holders[..] }
     if all.size == 1 { continue }
     if entries_read > 0 and entries_read + all.size > entries_per_record { break }
     entries_read += all.size
@@ -153,19 +145,19 @@ fn Index.closest(self, record: Size, skips_copies: Bool, edit shared: [Int]) -> 
 
 // The records to score this one against.
 fn Index.neighbors(self, record: Size, edit shared: [Int]) -> List<Size> {
-  var found = @closest(record, skips_copies: false, edit shared)
+  var found = @closest(record, only_firsts: false, edit shared)
 
-  if @original_of[record] != record {
-    found.push_unique(@original_of[record])
+  if @first_of[record] != record {
+    found.push_unique(@first_of[record])
   } else if found.size == neighbor_count {
-    // Copies could crowd out every other spelling, so their original looks past them.
-    spellings = Set.of(found.map(other => @original_of[other]))
-    if spellings.size <= neighbor_count / 2 {
-      found.append(@closest(record, skips_copies: true, edit shared))
+    // A few descriptions could crowd out all the others, so this looks past their repeats.
+    descriptions = Set.of(found.map(other => @first_of[other]))
+    if descriptions.size <= neighbor_count / 2 {
+      found.append(@closest(record, only_firsts: true, edit shared))
     }
   }
 
-  for twin in @twins_of[record] { found.push_unique(twin) }
+  for other in @duplicates_of[record] { found.push_unique(other) }
 
   // A shared number counts for more in a score than any words, unless it's too common to mean much.
   for id in @keys_by_record[record] {

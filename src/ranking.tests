@@ -111,16 +111,16 @@ test "two spellings of a part are paired, although each was entered many times" 
   expect rank(profiles_of(text), 90).any(one => one.pair.first < 26 <= one.pair.second)
 }
 
-type Copies = Int where 1 <= it <= 40
-type Groups = List<(Entry, Copies)> where it.size <= 5
+type RowCount = Int where 1 <= it <= 40
+type Groups = List<(Entry, RowCount)> where it.size <= 5
 
 test "however often records are repeated, accepting the queue merges every likely pair" (
   groups: Groups,
   is_interleaved: Bool,
 ) {
   var rows = List<(Int, Text)>()
-  for (entry, copies) in groups {
-    for turn in 0..copies { rows.push((turn, ",Cap {entry.text()}\n")) }
+  for (entry, row_count) in groups {
+    for turn in 0..row_count { rows.push((turn, ",Cap {entry.text()}\n")) }
   }
 
   if is_interleaved { rows.sort_by_int(row => row.0) }
@@ -160,8 +160,8 @@ test "every two records that share a number are scored, whatever else is in the 
   numbers: List<(u8, Spelling, Bool)>,
 ) {
   var rows = List<[Text; 3]>()
-  for family, (entry, copies) in groups {
-    for size in 0..copies {
+  for family, (entry, row_count) in groups {
+    for size in 0..row_count {
       rows.push(["", "", "{entry.text()} {"jqvz"[family % 4..]} {size}"])
     }
   }

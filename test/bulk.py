@@ -51,7 +51,7 @@ def check(name, rows, part_count, headings="name"):
 
 sizes = [f"M{3 + at % 50}x{5 + at // 50}" for at in range(RECORDS // 2)]
 check("pairs", [f"Hex bolt zinc {size}" for size in sizes] + [f"BLT HX {size} ZN" for size in sizes], RECORDS // 2)
-check("copies", ["Hex bolt M8x40 zinc", "Hex bolt M8x40"] * (RECORDS // 2), 2)
+check("repeats", ["Hex bolt M8x40 zinc", "Hex bolt M8x40"] * (RECORDS // 2), 2)
 
 rings = [f"{name},{size}" for name in ("O-ring NBR black", "Black NBR O-ring") for size in range(RECORDS // 2)]
 check("variants", rings, RECORDS // 2, "name,Size mm")
