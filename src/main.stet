@@ -41,7 +41,7 @@ claim never uses io.Folder.save_new except [Workspace.save_once, Workspace.save_
 claim never uses file_trees.save_tree_in_with except [Workspace.save_clean_copy]
 
 claim before Workspace.save_review(_, _, _) {
-  Workspace.load_review returned _ or workspace.open_new returned _
+  Workspace.resume_or_begin returned _ or workspace.open_new returned _
 }
 
 // Reviews likely duplicates in FILE, a parts catalog in CSV. FILE is never changed. A review
@@ -170,7 +170,7 @@ fn open_review(options: Options, contents: [u8], folder: Path) -> Opening {
   // A new review's columns are tried first, so that a command that's refused leaves no folder.
   if not workspace.has_review(folder) { _ = sheet.name_columns(options.headings()) }
   space = workspace.open(folder, contents)
-  (decisions, remembered) = space.load_review(sheet)
+  (decisions, remembered) = space.resume_or_begin(sheet)
   naming = sheet.name_columns(options.headings(), remembered)
   parts = Catalog(sheet, naming)
   var notice = if decisions.steps.is_empty() {

@@ -10,6 +10,12 @@ import ./clean_copy { File }
 import ./review { Inheritance, Pick, Review, Step }
 import ./sample
 
+const review_name = "review.json"
+
+// This has to spell the name out. One that's filled in counts as data, so a review.json that's a
+// link could no longer be saved.
+fn review_path(folder: Path) -> Path { "{folder}/review.json" }
+
 // Steps name records by position, so they only mean something for the very same catalog.
 data Saved {
   catalog_sha256: Text,
@@ -27,7 +33,7 @@ pub fn Refusal.message(self) -> Text {
     :in_use => "another copy of this program is using it"
     :not_new => "it already has a review"
     :other_catalog => "its review is of another catalog, or of this one before it was changed"
-    :damaged(reason) => "its review.json is damaged: {reason}"
+    :damaged(reason) => "its {review_name} is damaged: {reason}"
   }
 }
 
@@ -49,14 +55,14 @@ pub type Workspace {
   last_written: List<u8>? = none,
 }
 
-fn read_review(folder: Path) -> List<u8>? {
-  io.read("{folder}/review.json") catch io.Error { reason: :missing, .. } { return none }
+fn read_review_bytes(folder: Path) -> List<u8>? {
+  io.read(review_path(folder)) catch io.Error { reason: :missing, .. } { return none }
 }
 
 pub fn open(take folder: Path, catalog_bytes: [u8]) -> Workspace {
   locked = io.Folder.open_or_create(folder)
   lock = locked.lock(0s) catch io.Error { reason: :busy, .. } { fail Refusal.in_use }
-  last_seen = read_review(folder)
+  last_seen = read_review_bytes(folder)
   Workspace { folder, locked, _lock: lock, catalog_sha256: fingerprint(catalog_bytes), last_seen }
 }
 
@@ -77,9 +83,9 @@ pub fn Workspace.check_place(self) -> List<u8>? {
     fail Displaced { path: @folder.display() }
   }
 
-  found = read_review(@folder)
+  found = read_review_bytes(@folder)
   if found is not none and found != @last_seen and found != @last_written {
-    fail Displaced { path: "{@folder.display()}/review.json" }
+    fail Displaced { path: "{@folder.display()}/{review_name}" }
   }
 
   found
@@ -87,16 +93,16 @@ pub fn Workspace.check_place(self) -> List<u8>? {
 
 // Opens a folder that has no review. That's tested under the lock, so none can appear afterward.
 pub fn open_new(take folder: Path, catalog_bytes: [u8]) -> Workspace {
-  claim if succeeds { read_saved returned none }
+  claim if succeeds { decode_review returned none }
 
   space = open(folder, catalog_bytes)
-  if read_saved(space.folder) is not none { fail Refusal.not_new }
+  if decode_review(space.folder) is not none { fail Refusal.not_new }
   space
 }
 
 pub fn has_review(folder: Path) -> Bool {
   names = io.list_names(folder) catch io.Error { reason: :missing, .. } { return false }
-  names.has("review.json")
+  names.has(review_name)
 }
 
 // The sample that's in the folder, or else the one that `save_sample` will put there.
@@ -133,8 +139,9 @@ fn Saved.has_sound_inheritance(self, parts: Sheet) -> Bool {
     })
 }
 
-fn read_saved(folder: Path) -> Saved? {
-  contents = try read_review(folder)
+// What the file says, whether or not that fits any catalog.
+fn decode_review(folder: Path) -> Saved? {
+  contents = try read_review_bytes(folder)
   json.decode_saved<Saved>(contents) catch e { fail Refusal.damaged("{e}") }
 }
 
@@ -154,8 +161,8 @@ fn Saved.restore(self, parts: Sheet) -> Review {
 }
 
 // Returns the review and its columns as they were left, or a new review if there's none.
-pub fn Workspace.load_review(self, parts: Sheet) -> (Review, Naming) {
-  saved = read_saved(@folder) else return (Review.empty(parts.records.size), Naming {})
+pub fn Workspace.resume_or_begin(self, parts: Sheet) -> (Review, Naming) {
+  saved = decode_review(@folder) else return (Review.empty(parts.records.size), Naming {})
   if saved.catalog_sha256 != @catalog_sha256 { fail Refusal.other_catalog }
   (saved.restore(parts), saved.naming)
 }
@@ -191,7 +198,7 @@ pub fn load_earlier(folder: Path) -> (Catalog, Review, Naming) {
   claim never uses files except [files.read]
 
   {
-    saved = read_saved(folder) else fail Unusable.missing
+    saved = decode_review(folder) else fail Unusable.missing
     snapshot = find_snapshot(folder, saved.catalog_sha256) else fail Unusable.needs_resuming
     sheet = catalog.read_sheet(snapshot)
     decisions = saved.restore(sheet)
@@ -246,9 +253,9 @@ pub fn Workspace.save_review(edit self, decisions: Review, naming: Naming) {
 
   @last_seen = @check_place()
   @last_written = contents
-  @locked.save("review.json", contents) catch io.Error { reason: :link, .. } {
+  @locked.save(review_name, contents) catch io.Error { reason: :link, .. } {
     // The clerk's own link can only be followed by its name.
-    io.save("{@folder}/review.json", contents)
+    io.save(review_path(@folder), contents)
   }
 }
 

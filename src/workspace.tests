@@ -14,7 +14,9 @@ fn decide(a: Size, b: Size, verdict: Verdict) -> Step {
   :decide(Decision { pair: Pair.of(a, b), verdict, at: Moment.epoch(), picks })
 }
 
-fn resume(text: Str = nuts) -> Review { open("work", text).load_review(catalog.read_sheet(text)).0 }
+fn resume(text: Str = nuts) -> Review {
+  open("work", text).resume_or_begin(catalog.read_sheet(text)).0
+}
 
 test "a review is resumed as it was left, but only on the same catalog" {
   expect resume().steps.is_empty()
@@ -136,14 +138,16 @@ test "a save that fails, however far it got, isn't taken for another review" {
   Fs.failing_changes = []
   last = Review(3, [decide(0, 1, :later)])
   space.save_review(last, Naming {})
-  expect space.load_review(catalog.read_sheet(nuts)).0 == last
+  expect space.resume_or_begin(catalog.read_sheet(nuts)).0 == last
 }
 
-test "a review.json that's a link is saved where it leads" {
+test "a review.json that's a link is saved where it leads, even outside its folder" {
   var space = open("work", nuts)
-  file_details.make_symlink("kept.json", "work/review.json")
+  (target, path): (Path, Path) =
+    each(("kept.json", "work/kept.json"), ("../kept.json", "kept.json"))
+  file_details.make_symlink(target, "work/review.json")
   for verdict in [Verdict.same, :different] {
     space.save_review(Review(3, [decide(0, 1, verdict)]), Naming {})
-    expect io.read_text("work/kept.json").contains(verdict.name)
+    expect io.read_text(path).contains(verdict.name)
   }
 }
