@@ -13,12 +13,12 @@ import ./app { App }
 import ./carry_over
 import ./carry_report
 import ./catalog { Catalog, Naming }
-import ./clean_copy { CleanCopy, File }
 import ./desk { Desk }
 import ./likeness
 import ./look
 import ./matching { Matching }
 import ./review { Review }
+import ./saver { Saver, Unsaved }
 import ./view
 import ./workspace { Workspace }
 
@@ -69,71 +69,10 @@ Options is cli.Cli {
 // How long the program has to finish after a signal such as SIGTERM.
 const time_to_stop = 5s
 
-const retry_interval = 2s
-
 // From about this size, the wait before the first screen is long enough to notice.
 const slow_record_count = 20_000
 
 type Failure { message: Text }
-
-// Keeps the review on the disk in step with the one on the screen. `saved_revision` is none while
-// there's something to save besides steps, such as newly named columns.
-type Saver {
-  space: Workspace,
-  naming: Naming,
-  saved_revision: Int?,
-  unsaved_files: List<File> = [],
-}
-
-// The review comes last, so that it's never there without the files that go with it.
-fn Saver.write_files(edit self, decisions: Review) {
-  for file in @unsaved_files { @space.save_once(file) }
-  @unsaved_files = []
-  @space.save_review(decisions, @naming)
-}
-
-fn Saver.save_review(edit self, edit state: App) {
-  if state.desk.revision == @saved_revision { return }
-  @write_files(state.desk.decisions) catch e {
-    state.save_failure = match e {
-      io.Error(error) => "{error.unquoted()}"
-      workspace.Displaced(displaced) => "{displaced}"
-    }
-
-    return
-  }
-
-  @saved_revision = state.desk.revision
-  state.save_failure = none
-}
-
-// Returns what to tell the clerk.
-fn Saver.save_clean_copy(self, work: Desk) -> Text {
-  clean = CleanCopy(work.parts, work.decisions)
-  place = @space.save_clean_copy(clean.files) catch e { return "Couldn't save a clean copy: {e}" }
-  var notice = "Saved {clean.row_count.with_noun("part", "parts")} in {place}."
-  undecided = work.progress.open + work.progress.postponed
-  if undecided > 0 {
-    notice.add(" Not yet decided: {undecided.with_noun("pair", "pairs")}.")
-  }
-
-  if clean.repeated_numbers > 0 {
-    notice.add(
-      " On more than one row: {clean.repeated_numbers.with_noun("part number", "part numbers")}."
-    )
-  }
-
-  notice
-}
-
-// Runs after each pass of the view, so a step is saved before the next key is read. If that fails,
-// the clerk is told and can carry on, and it's tried again.
-fn Saver.catch_up(edit self, edit state: App) {
-  if state.save_failure is none or ui.every("retry", retry_interval) { @save_review(edit state) }
-  if replace(edit state.wants_clean_copy, false) {
-    state.desk.notice = @save_clean_copy(state.desk)
-  }
-}
 
 fn run_on_screen(edit state: App, edit saver: Saver) -> ui.Ending {
   (ending, received) = terminal.full_screen(time_to_stop, screen => with ScreenIo = screen.io() {
@@ -157,7 +96,14 @@ fn Options.headings(self) -> catalog.Headings {
 }
 
 // What a sitting starts with. `notice` is for its first screen.
-type Opening { parts: Catalog, decisions: Review, saver: Saver, notice: Text }
+type Opening {
+  parts: Catalog,
+  decisions: Review,
+  naming: Naming,
+  space: Workspace,
+  unsaved: Unsaved,
+  notice: Text,
+}
 
 fn moved_numbers_notice(parts: Catalog) -> Text {
   " The part numbers are now those under {parts.columns[parts.number_column].name}."
@@ -184,8 +130,8 @@ fn open_review(options: Options, contents: [u8], folder: Path) -> Opening {
     notice.add(moved_numbers_notice(parts))
   }
 
-  saver = Saver { space, naming, saved_revision: if naming == remembered { 0 } else { none } }
-  Opening { parts, decisions, saver, notice }
+  unsaved: Unsaved = if naming == remembered { :nothing } else { :new_naming }
+  Opening { parts, decisions, naming, space, unsaved, notice }
 }
 
 fn why_unusable(reason: workspace.Unusable) -> Text {
@@ -228,23 +174,25 @@ fn carry_review(options: Options, contents: [u8], folder: Path, from: Path) -> O
     notice.add(moved_numbers_notice(parts))
   }
 
-  saver = Saver { space, naming, saved_revision: none, unsaved_files: [report] }
-  Opening { parts, decisions: outcome.decisions, saver, notice }
+  Opening {
+    parts,
+    decisions: outcome.decisions,
+    naming,
+    space,
+    unsaved: :carried_answers(report),
+    notice,
+  }
 }
 
 fn review_catalog(options: Options, title: Str, contents: [u8], folder: Path) -> ui.Ending {
-  var Opening { parts, decisions, saver, notice } = match options.from {
+  Opening { parts, decisions, naming, space, unsaved, notice } = match options.from {
     some(from) => carry_review(options, contents, folder, from.path())
     none => open_review(options, contents, folder)
   }
 
-  if options.sample { saver.space.save_sample() }
+  if options.sample { space.save_sample() }
   text = contents.utf8() else panic("the catalog was read as text")
-  if saver.space.missing_snapshot(text) is some(snapshot) {
-    saver.unsaved_files.push(snapshot)
-    if workspace.has_review(folder) { saver.saved_revision = none }
-  }
-
+  var saver = Saver(space, naming, unsaved, text)
   if parts.records.size >= slow_record_count {
     io.print_error("Ranking {parts.records.size.with_commas()} records...")
   }

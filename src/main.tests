@@ -940,7 +940,7 @@ test "a review that has lost its place writes nothing anywhere, whatever is pres
     press(program, "s", "Couldn't save a clean copy")
     press(program, "y", "Your review isn't saved")
     for one in presses { type_slowly(program, "{one.keys}s") }
-    scenarios.wait(retry_interval * 2)
+    scenarios.wait(saver.retry_interval * 2)
     type_slowly(program, Press.escape.keys)
     expect quit(program) == 1 and contents_of(".") == before
   })
