@@ -1,7 +1,6 @@
 // partsreview FILE
 //
-// Reads a parts file, resumes its review or carries an earlier one over to it, and saves each step
-// that the clerk takes on the screen.
+// Reads the command, opens its review, runs that on the screen, and reports what went wrong.
 import cli
 import file_trees
 import io
@@ -10,15 +9,12 @@ import system
 import terminal
 import extra/term_ui as ui
 import ./app { App }
-import ./carry_over
-import ./carry_report
-import ./catalog { Catalog, Naming }
+import ./catalog
 import ./desk { Desk }
 import ./likeness
 import ./look
-import ./matching { Matching }
-import ./review { Review }
-import ./saver { Saver, Unsaved }
+import ./opening { Opening }
+import ./saver { Saver }
 import ./view
 import ./workspace { Workspace }
 
@@ -95,99 +91,10 @@ fn Options.headings(self) -> catalog.Headings {
   catalog.Headings { part_number: @number, descriptions: @descriptions, others: @others }
 }
 
-// What a sitting starts with. `notice` is for its first screen.
-type Opening {
-  parts: Catalog,
-  decisions: Review,
-  naming: Naming,
-  space: Workspace,
-  unsaved: Unsaved,
-  notice: Text,
-}
-
-fn moved_numbers_notice(parts: Catalog) -> Text {
-  " The part numbers are now those under {parts.columns[parts.number_column].name}."
-}
-
-// Opens the folder's review, or a new one if it has none.
-fn open_review(options: Options, contents: [u8], folder: Path) -> Opening {
-  sheet = catalog.read_sheet(contents)
-
-  // A new review's columns are tried first, so that a command that's refused leaves no folder.
-  if not workspace.has_review(folder) { _ = sheet.name_columns(options.headings()) }
-  space = workspace.open(folder, contents)
-  (decisions, remembered) = space.resume_or_begin(sheet)
-  naming = sheet.name_columns(options.headings(), remembered)
-  parts = Catalog(sheet, naming)
-  var notice = if decisions.steps.is_empty() {
-    "Each answer is saved as you give it, in {folder.display()}."
-  } else {
-    step_count = decisions.steps.count(step => not step.is_follow_up())
-    "Resumed after {step_count.with_noun("step", "steps")}."
-  }
-
-  if options.number is none and naming.part_number != remembered.part_number {
-    notice.add(moved_numbers_notice(parts))
-  }
-
-  unsaved: Unsaved = if naming == remembered { :nothing } else { :new_naming }
-  Opening { parts, decisions, naming, space, unsaved, notice }
-}
-
-fn why_unusable(reason: workspace.Unusable) -> Text {
-  match reason {
-    :missing => "it has no review. Give --from the folder that has the earlier review.json"
-    :needs_resuming =>
-      "it has no sound snapshot of its catalog. Resume it once with its own file, and try again"
-    :refused(refusal) =>
-      "{refusal.message()}. Restore it from a backup, or start afresh without --from"
-  }
-}
-
-// Starts a new review from the one in `from`. No folder is made until the answers are carried.
-fn carry_review(options: Options, contents: [u8], folder: Path, from: Path) -> Opening {
-  sheet = catalog.read_sheet(contents)
-  if workspace.has_review(folder) { fail workspace.Refusal.not_new }
-  (earlier_parts, earlier, remembered) = workspace.load_earlier(
-    from
-  ) catch workspace.Unusable(reason) {
-    fail Failure { message: "can't carry over from {from.display()}: {why_unusable(reason)}" }
-  }
-
-  naming =
-    sheet.name_columns(options.headings(), matching.carry_naming(remembered, earlier_parts, sheet))
-  parts = Catalog(sheet, naming)
-  found = Matching(earlier_parts, parts)
-  outcome = carry_over.carry(earlier_parts, earlier, found, parts)
-  report = carry_report.file(earlier_parts, found, parts, outcome)
-  report_path: Path = "{folder}/{report.name}"
-  space = workspace.open_new(folder, contents)
-  if space.is_taken(report) {
-    fail Failure {
-      message: "{report_path.display()} is in the way. Move it, or name another --folder",
-    }
-  }
-
-  var notice = carry_report.summary(outcome)
-  if not outcome.uncarried.is_empty() { notice.add(" See {report_path.display()}.") }
-  if options.number is none and found.columns[earlier_parts.number_column] != parts.number_column {
-    notice.add(moved_numbers_notice(parts))
-  }
-
-  Opening {
-    parts,
-    decisions: outcome.decisions,
-    naming,
-    space,
-    unsaved: :carried_answers(report),
-    notice,
-  }
-}
-
 fn review_catalog(options: Options, title: Str, contents: [u8], folder: Path) -> ui.Ending {
   Opening { parts, decisions, naming, space, unsaved, notice } = match options.from {
-    some(from) => carry_review(options, contents, folder, from.path())
-    none => open_review(options, contents, folder)
+    some(from) => opening.carry_review(options.headings(), contents, folder, from.path())
+    none => opening.open_review(options.headings(), contents, folder)
   }
 
   if options.sample { space.save_sample() }
@@ -243,6 +150,7 @@ fn main() -> u8 {
   } catch e {
     message: Text = match e {
       Failure(failure) => failure.message
+      opening.CarryFailure(failure) => failure.message
       catalog.Problem(problem) => "can't read {title}: {problem.message()}"
       io.Error(error) => "{error.unquoted()}"
       workspace.Refusal(refusal) =>
