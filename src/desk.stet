@@ -260,6 +260,7 @@ pub fn Desk.answer(edit self, verdict: Verdict, now: Moment) {
 
 // Whether a pair has no answer, isn't asked again, and scores 90 or more on its own two records.
 spec fn may_go_unseen(pair: Pair, decisions: Review, profiles: [Profile]) -> Bool {
+  opaque
   not decisions.rulings.has(pair)
     and (every one in decisions.open_rechecks() { one.pair != pair })
     and any score in 90..=100 { ranking.is_own_score(profiles, pair, score) }
@@ -322,7 +323,17 @@ pub fn Desk.accept_sure_pairs(edit self, now: Moment) {
   @notice = notices.text(@parts, :accepted_sure_pairs(plan.accepted.size, plan.held_back_count))
   if plan.accepted.is_empty() { return }
   steps = List.filled_by(plan.accepted.size, at => @acceptance(plan.accepted[at], now, at > 0))
+  prove every step in steps {
+    step is :decide(decision)
+      and decision.verdict is :same
+      and decision.at == now
+      and may_go_unseen(decision.pair, @decisions, @profiles)
+  }
+
+  prove review.is_one_move(steps)
+  spec added = steps
   @decisions.add_all(steps) catch _ { panic("a pair that would cause a conflict is held back") }
+  prove @decisions.steps[count..] == added
   @note_change()
   @advance()
 }
