@@ -187,6 +187,8 @@ pub fn compare(left: Profile, right: Profile) -> Comparison {
 
   var evidence = gather(left, right)
   respelled = respellings(left.words, right.words, evidence.left.partners)
+
+  // The claim about "ID 10 length 12" follows from the one before it.
   proof trades.rule_prevents_trades(left.wording, right.wording, respelled)
   evidence.trades = trades.find(left.wording, right.wording, respelled)
   score = min(resemblance(evidence, left, right), ceiling(evidence))

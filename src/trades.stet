@@ -269,8 +269,10 @@ pub fn find(left: Wording, right: Wording, respellings: [(Str, Str)] = []) -> Tr
     if is_shared_word(left, right, respellings, at) { word_links.has(at) }
   }
 
-  // These tie the summaries that the code compares to the records that the rule is about.
+  // This ties the summaries of words that the code compares to the records that the rule is about.
   prove are_words_of(shared_words, word_links, left, right)
+
+  // The same goes for the sizes.
   prove every at, link in size_links { is_size_of(sizes[at], link, left, right, shared_words) }
 
   reordered = suspects(sizes, (a, b) => b.right.span.is_before(a.right.span))
