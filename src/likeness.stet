@@ -113,7 +113,7 @@ fn ceiling(evidence: Evidence) -> Score {
   tie = evidence.identities.tie()
   var lowest: Score = 100
   for doubt in Doubt.all {
-    if doubt.is_raised_by(evidence) { lowest = min(lowest, doubt.limit(tie)) }
+    if doubt.limit(tie) < lowest and doubt.is_raised_by(evidence) { lowest = doubt.limit(tie) }
   }
 
   lowest

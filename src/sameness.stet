@@ -23,7 +23,7 @@ pub fn Measuring.in_any_order(self, sizes: [GivenSize]) -> Text {
 }
 
 fn words_in_any_order(record: Profile) -> Text {
-  record.words.map(word => word.text).sorted().join(" ")
+  record.words.map(word => word.text[..]).sorted().join(" ")
 }
 
 // Records with the same rough key count as that much closer in the index.

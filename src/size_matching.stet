@@ -43,8 +43,11 @@ pub fn find_clashes(left: [GivenSize], right: [GivenSize]) -> List<(GivenSize, G
 // The sizes in a column such as Width that the other record's same column doesn't bear out.
 fn disputed_details(details: [GivenSize], others: [GivenSize]) -> List<GivenSize> {
   details.filter(size => {
-    beside = others.filter(other => other.span.column == size.span.column)
-    not beside.is_empty() and count_agreeing(beside, size.measure) == 0
+    column = size.span.column
+    others.any(other => other.span.column == column)
+      and not others.any(
+        other => other.span.column == column and other.measure.agrees_with(size.measure)
+      )
   })
 }
 

@@ -1,5 +1,6 @@
 // Finds two threads that differ although the sizes in the compared columns don't show it.
 import ./cell { GivenSize, Source, Span, Thread }
+import ./measures { Measure }
 import ./profile { Profile }
 import ./score_rules {
   are_different_threads, gives_in_same_column, have_different_number_threads,
@@ -7,10 +8,16 @@ import ./score_rules {
 }
 import ./size_matching { count_agreeing }
 
+fn is_same_thread(a: Measure, b: Measure) -> Bool { a.amount == b.amount and a.kind == b.kind }
+
+fn find_first(sources: [Source], threads: [Thread]) -> Span? {
+  threads.first_where(thread => sources.has(thread.source))?.size.span
+}
+
 fn find_unmatched(sources: [Source], threads: [Thread], others: [Thread]) -> Span? {
   threads.first_where(
     own => sources.has(own.source) and not others.any(other => {
-      sources.has(other.source) and other.size.measure.agrees_with(own.size.measure)
+      sources.has(other.source) and is_same_thread(other.size.measure, own.size.measure)
     })
   )?.size.span
 }
@@ -20,11 +27,9 @@ fn find_unmatched(sources: [Source], threads: [Thread], others: [Thread]) -> Spa
 fn find_different(sources: [Source], left: [Thread], right: [Thread]) -> (Span, Span)? {
   claim if are_different_threads(sources, left, right) { result is not none }
 
-  first_left = try left.first_where(thread => sources.has(thread.source))
-  first_right = try right.first_where(thread => sources.has(thread.source))
   (a, b) = (find_unmatched(sources, left, right), find_unmatched(sources, right, left))
   if a is none and b is none { return none }
-  (a else first_left.size.span, b else first_right.size.span)
+  (try (a else find_first(sources, left)), try (b else find_first(sources, right)))
 }
 
 // Threads in part numbers count whatever the descriptions say.
@@ -34,14 +39,14 @@ pub fn find_in_part_numbers(left: Profile, right: Profile) -> (Span, Span)? {
   find_different([:part_number], left.threads, right.threads)
 }
 
+fn gives_thread(sizes: [GivenSize]) -> Bool { sizes.any(size => size.is_thread()) }
+
 // Those in all the other columns count if neither record has one among its sizes.
 pub fn find_stray(left: Profile, right: Profile) -> (Span, Span)? {
   claim if have_different_stray_threads(left, right) { result is not none }
 
-  spans = try find_different([:part_number, :elsewhere], left.threads, right.threads)
-  is_outweighed =
-    left.sizes.any(size => size.is_thread()) or right.sizes.any(size => size.is_thread())
-  if is_outweighed { none } else { spans }
+  if gives_thread(left.sizes) or gives_thread(right.sizes) { return none }
+  find_different([:part_number, :elsewhere], left.threads, right.threads)
 }
 
 // The threads that `others` doesn't give in the same column.
@@ -66,8 +71,7 @@ fn unshared_threads(threads: [Thread], others: [Thread]) -> List<GivenSize> {
 // Whether the sizes include this thread, or else have no thread but do have its number.
 fn allows_thread(sizes: [GivenSize], thread: GivenSize) -> Bool {
   count_agreeing(sizes, thread.measure) > 0
-    or (sizes.all(size => size.measure.kind is not :thread)
-      and sizes.any(size => size.measure.number == thread.measure.number))
+    or (not gives_thread(sizes) and sizes.any(size => size.measure.number == thread.measure.number))
 }
 
 // Finds two threads that differ although the records' sizes agree. A thread among those sizes
@@ -77,6 +81,7 @@ pub fn find_hidden(left: Profile, right: Profile) -> (Span, Span)? {
   claim if have_different_reassigned_threads(left, right) { result is not none }
 
   of_left = unshared_threads(left.threads, right.threads)
+  if of_left.is_empty() { return none }
   of_right = unshared_threads(right.threads, left.threads)
   is_reassigned = left.threads.any(thread => thread.is_reassigned)
     or right.threads.any(thread => thread.is_reassigned)
