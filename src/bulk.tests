@@ -1,7 +1,7 @@
-import ./catalog
 import ./evidence
+import ./fixtures { decide, profiles_of }
 import ./model { Answer, Model }
-import ./review { Decision, Verdict }
+import ./review { Verdict }
 
 const threads = ["", "", "", "M8", "M10"]
 
@@ -27,14 +27,13 @@ test "a pair is held back just if it would cause a conflict or a new mismatch" (
   answers: List<(Record, Record, Verdict)>,
   offered: List<(Record, Record)>,
 ) {
-  parts =
-    catalog.parse("sku,name,bin\n" + drawn.map(at => ",Eye bolt zinc,{threads[at]}\n").join(""))
-  profiles = List.filled_by(12, record => Profile(parts, record))
+  profiles =
+    profiles_of("sku,name,bin\n" + drawn.map(at => ",Eye bolt zinc,{threads[at]}\n").join(""))
   var decisions = Review(12), plain = Model { record_count: 12 }
   for (a, b, verdict) in answers.first_items(8) {
     if a == b { continue }
     pair = Pair.of(a, b)
-    decisions.add(:decide(Decision { pair, verdict, at: Moment.epoch() })) catch _ { continue }
+    decisions.add(decide(a, b, verdict)) catch _ { continue }
     plain.give(Answer { pair, verdict })
   }
 

@@ -1,5 +1,6 @@
 import ./carry_model { Export, Heading, Listed, Plain }
 import ./clean_copy { CleanCopy }
+import ./fixtures { decide }
 import ./model { Answer, Model }
 
 const nuts = "sku,name,bin/A,nut,1/B,nut,2/C,nut,3/D,nut,4"
@@ -14,7 +15,7 @@ fn Work.new(rows: Str) -> Work {
 }
 
 fn Work.answer(edit self, a: Size, b: Size, verdict: Verdict, take picks: List<Pick> = []) {
-  @decisions.add(:decide(Decision { pair: Pair.of(a, b), verdict, at: Moment.epoch(), picks }))
+  @decisions.add(decide(a, b, verdict, picks))
 }
 
 fn Work.carry_to(edit self, rows: Str) {

@@ -1,9 +1,5 @@
-import ./pair { Pair }
-import ./review { Decision, Review, Step, Verdict }
-
-fn decide(a: Size, b: Size, verdict: Verdict) -> Step {
-  :decide(Decision { pair: Pair.of(a, b), verdict, at: Moment.epoch() })
-}
+import ./fixtures { decide }
+import ./review { Review }
 
 test "each answer that isn't carried has a line, with its earlier records and the reason" {
   parts = catalog.parse("sku,name\nA,nut\nB,nut\nC,nut\n,nut\nE,nut\n")

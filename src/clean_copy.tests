@@ -1,18 +1,15 @@
 import csv
+import ./fixtures { decide }
 import ./model { Answer, Model }
 import ./pair { Pair }
 import ./review { Pick, Step, Verdict }
-
-fn decide(a: Size, b: Size, verdict: Verdict, take withdrawn: List<Pair> = []) -> Step {
-  :decide(Decision { pair: Pair.of(a, b), verdict, at: Moment.epoch(), withdrawn })
-}
 
 test "a merge can be traced in all three files" {
   parts = catalog.parse("sku,name,unit\nA,BLT M8,ea\nB,Nut,ea\nC,\"Bolt, M8\",ea\nB,Valve,ea\n")
   steps: List<Step> = [
     decide(0, 1, :same),
     decide(1, 2, :different),
-    decide(0, 2, :same, [Pair.of(0, 1)]),
+    decide(0, 2, :same, withdrawn: [Pair.of(0, 1)]),
     :pick(Pick { column: 0, record: 2 }),
   ]
   clean = CleanCopy(parts, Review(4, steps))

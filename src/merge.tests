@@ -1,11 +1,7 @@
-import ./pair { Pair }
-import ./review { Decision, Inheritance, Step, Verdict }
+import ./fixtures { decide }
+import ./review { Inheritance, Step }
 
 const bolts = "sku,name,bin\n,BLT M8, \nB,\"Hex bolt, M8\",7\nC,Nut,1\nD,Bolt M8,12\n"
-
-fn decide(a: Size, b: Size, verdict: Verdict, take picks: List<Pick> = []) -> Step {
-  :decide(Decision { pair: Pair.of(a, b), verdict, at: Moment.epoch(), picks })
-}
 
 fn rows_after(take steps: List<Step>) -> List<Text> {
   parts = catalog.parse(bolts)

@@ -1,4 +1,4 @@
-import ./catalog
+import ./fixtures { profiles_of }
 
 const numbers = ["A", "HB-M8", "HB-M10", "M3", ""]
 const items = ["Bolt", "BLT", "Screw", "Hex bolt", "Bolt lockwasher", "Bolt lock washer", ""]
@@ -39,8 +39,7 @@ test "outlines find the mismatch that comparing every pair would" (
   start: [u8; 6],
   records: Records,
 ) {
-  parts = catalog.parse(catalog_text(start, records))
-  profiles = List.filled_by(parts.records.size, record => Profile(parts, record))
+  profiles = profiles_of(catalog_text(start, records))
   all: List<Size> = List.filled_by(profiles.size, record => record)
   for split in 1..all.size {
     (left, right, except) = (all[..split], all[split..], Pair.of(0, split))
@@ -50,8 +49,7 @@ test "outlines find the mismatch that comparing every pair would" (
 }
 
 test "records that differ only in their wording are one group" {
-  parts = catalog.parse(
-    "sku,name,Notes\nA,Hex bolt M8 zinc,5 kg box\nB,BOLT HX M8 ZN spare,sack of 5 kg\n"
-  )
-  expect Outlines([Profile(parts, 0), Profile(parts, 1)], [0, 1]).groups.size == 1
+  profiles =
+    profiles_of("sku,name,Notes\nA,Hex bolt M8 zinc,5 kg box\nB,BOLT HX M8 ZN spare,sack of 5 kg\n")
+  expect Outlines(profiles, [0, 1]).groups.size == 1
 }

@@ -1,11 +1,6 @@
 import graph
-import ./catalog
+import ./fixtures { profiles_of }
 import ./sample
-
-fn profiles_of(text: Str) -> List<Profile> {
-  parts = catalog.parse(text)
-  List.filled_by(parts.records.size, record => Profile(parts, record))
-}
 
 test "on the sample, the index finds what comparing every pair would, in the same order" {
   profiles = profiles_of(sample.text())

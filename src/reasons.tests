@@ -1,8 +1,9 @@
+import ./fixtures { profiles_of }
 import ./likeness
 
 fn explained(text: Str) -> Explanation {
   parts = catalog.parse(text)
-  profiles = [Profile(parts, 0), Profile(parts, 1)]
+  profiles = profiles_of(text)
   explain(parts, profiles, Pair.of(0, 1), likeness.compare(profiles[0], profiles[1]).evidence)
 }
 

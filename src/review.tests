@@ -1,6 +1,4 @@
-fn decide(a: Size, b: Size, verdict: Verdict, take withdrawn: List<Pair> = []) -> Step {
-  :decide(Decision { pair: Pair.of(a, b), verdict, at: Moment.epoch(), withdrawn })
-}
+import ./fixtures { decide }
 
 test "accepted pairs grow into a cluster" {
   review = Review(5, [decide(3, 4, :same), decide(1, 4, :same), decide(0, 2, :later)])
@@ -13,7 +11,7 @@ test "different records can't be joined through a third until the clerk settles 
   expect review.add(decide(1, 2, :same)) fails Conflict { apart: Pair.of(0, 2), chain: [0, 1, 2] }
 
   (withdrawn, labels) = each((Pair.of(0, 2), [0, 0, 0]), (Pair.of(0, 1), [0, 1, 1]))
-  review.add(decide(1, 2, :same, [withdrawn]))
+  review.add(decide(1, 2, :same, withdrawn: [withdrawn]))
   expect review.labels.map(label => Int(label)) == labels and review.verdict(withdrawn) is none
 
   _ = review.undo()
@@ -64,7 +62,7 @@ fn answer(
   verdicts[pair] = verdict
   var withdrawn = List<Pair>()
   loop {
-    review.add(decide(pair.first, pair.second, verdict, withdrawn)) catch conflict {
+    review.add(decide(pair.first, pair.second, verdict, withdrawn: withdrawn)) catch conflict {
       chain = conflict.chain
       expect not is_consistent(verdicts) and verdicts.get(conflict.apart) == :different
       expect chain.first() == conflict.apart.first and chain.last() == conflict.apart.second

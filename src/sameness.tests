@@ -1,9 +1,9 @@
-import ./catalog
+import ./fixtures { profiles_of }
 
 // The keys that two records share. Each has a description and a maker.
 fn shared_keys(left: Str, right: Str) -> Text {
-  parts = catalog.parse("sku|name|Maker\nA|{left}\nB|{right}\n")
-  (a, b) = (Profile(parts, 0), Profile(parts, 1))
+  profiles = profiles_of("sku|name|Maker\nA|{left}\nB|{right}\n")
+  (a, b) = (profiles[0], profiles[1])
   var shared = List<Text>()
   if rough_key(a) == rough_key(b) { shared.push("rough") }
   if description_key(a) == description_key(b) { shared.push("description") }

@@ -1,34 +1,48 @@
 import file_details
 import system { FakeDisk }
 import unix { FakeProcess }
+import ./fixtures { decide }
 import ./pair { Pair }
-import ./review { Decision, Verdict }
 import ./recheck
+import ./review { Verdict }
 
 with Fs, Disk, FileInfo, FileControl = FakeDisk.new(), Process = FakeProcess.new()
 
 const nuts = "sku,name\nA,nut\nB,nut\nC,nut\n"
 
-fn decide(a: Size, b: Size, verdict: Verdict) -> Step {
-  picks: List<Pick> = [Pick { column: 1, record: b }]
-  :decide(Decision { pair: Pair.of(a, b), verdict, at: Moment.epoch(), picks })
+// The pick is there so that it has to be saved and read back too.
+fn decide_with_pick(a: Size, b: Size, verdict: Verdict) -> Step {
+  decide(a, b, verdict, [Pick { column: 1, record: b }])
 }
 
 fn resume(text: Str = nuts) -> Review {
   open("work", text).resume_or_begin(catalog.read_sheet(text)).0
 }
 
+fn save_with_snapshot(decisions: Review) {
+  var space = open("work", nuts)
+  if space.missing_snapshot(nuts) is some(snapshot) { space.save_once(snapshot) }
+  space.save_review(decisions, Naming {})
+}
+
 test "a review is resumed as it was left, but only on the same catalog" {
   expect resume().steps.is_empty()
-  decisions =
-    Review(3, [decide(0, 1, :same), decide(1, 2, :later), :pick(Pick { column: 0, record: 1 })])
+  decisions = Review(3, [
+    decide_with_pick(0, 1, :same),
+    decide_with_pick(1, 2, :later),
+    :pick(Pick { column: 0, record: 1 }),
+  ])
   open("work", nuts).save_review(decisions, Naming {})
   expect resume() == decisions
   expect resume(nuts.replace("C", "D")) fails Refusal.other_catalog
 }
 
 test "a damaged review is refused" {
-  steps: List<Step> = [decide(0, 1, :same), decide(1, 2, :same), decide(0, 2, :later)]
+  steps: List<Step> = [
+    decide_with_pick(0, 1, :same),
+    decide_with_pick(1, 2, :same),
+    decide_with_pick(0, 2, :later),
+  ]
   open("work", nuts).save_review(Review(3, steps), Naming { part_number: 0, descriptions: [1] })
   (good, bad) = each(
     ("later", "different"),
@@ -45,7 +59,8 @@ test "a damaged review is refused" {
 }
 
 test "a power cut during a save leaves the old review or the new one" {
-  (before, after) = (Review(3, [decide(0, 1, :same)]), Review(3, [decide(0, 1, :different)]))
+  (before, after) =
+    (Review(3, [decide_with_pick(0, 1, :same)]), Review(3, [decide_with_pick(0, 1, :different)]))
   open("work", nuts).save_review(before, Naming {})
   Disk.power_loss_after = each(0..10)
   var is_saved = true
@@ -77,15 +92,9 @@ test "a power cut leaves all of a clean copy or none of it" {
   }
 }
 
-fn save_with_snapshot(decisions: Review) {
-  var space = open("work", nuts)
-  if space.missing_snapshot(nuts) is some(snapshot) { space.save_once(snapshot) }
-  space.save_review(decisions, Naming {})
-}
-
 test "a review can be read without its catalog, as long as it has a sound snapshot" {
   expect load_earlier("work") fails Unusable.missing
-  decisions = Review(3, [decide(0, 1, :same)])
+  decisions = Review(3, [decide_with_pick(0, 1, :same)])
   open("work", nuts).save_review(decisions, Naming {})
   expect load_earlier("work") fails Unusable.needs_resuming
   for _ in 0..2 { save_with_snapshot(decisions) }
@@ -109,7 +118,7 @@ test "what was carried over is resumed too, and refused if it's damaged" {
   changes: List<recheck.Change> = [
     recheck.Change { record: 2, heading: "name", was: "pin", now: "nut" },
   ]
-  decisions = Review(3, [decide(0, 1, :same)], Inheritance {
+  decisions = Review(3, [decide_with_pick(0, 1, :same)], Inheritance {
     step_count: 1,
     survivors: Set.of([Size(1)]),
     rechecks: [recheck.Recheck { pair: Pair.of(1, 2), changes }],
@@ -132,11 +141,11 @@ test "a save that fails, however far it got, isn't taken for another review" {
   var space = open("work", nuts)
   for verdict in [Verdict.same, :different] {
     Fs.failing_changes = [each(0..10)]
-    space.save_review(Review(3, [decide(0, 1, verdict)]), Naming {}) catch io.Error(_) {}
+    space.save_review(Review(3, [decide_with_pick(0, 1, verdict)]), Naming {}) catch io.Error(_) {}
   }
 
   Fs.failing_changes = []
-  last = Review(3, [decide(0, 1, :later)])
+  last = Review(3, [decide_with_pick(0, 1, :later)])
   space.save_review(last, Naming {})
   expect space.resume_or_begin(catalog.read_sheet(nuts)).0 == last
 }
@@ -147,7 +156,7 @@ test "a review.json that's a link is saved where it leads, even outside its fold
     each(("kept.json", "work/kept.json"), ("../kept.json", "kept.json"))
   file_details.make_symlink(target, "work/review.json")
   for verdict in [Verdict.same, :different] {
-    space.save_review(Review(3, [decide(0, 1, verdict)]), Naming {})
+    space.save_review(Review(3, [decide_with_pick(0, 1, verdict)]), Naming {})
     expect io.read_text(path).contains(verdict.name)
   }
 }
