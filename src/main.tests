@@ -3,6 +3,7 @@ import extra/tui
 import server/scenarios {
   CommandResult, HostProcess, becomes_true, read_file, run_command, start_command, write_file,
 }
+import ./keyboard { control_c, down, end, enter, escape, home, left, open_row, right }
 
 const bolts = "sku,name\nA,BLT HX M8x40\nB,Hex bolt M8 x 40\nC,Nut hex M8\nD,Hex nut M8\n"
 
@@ -57,15 +58,15 @@ table Press       | keys: Str {
   postpone        | "p"
   accept_sure     | "a"
   undo            | "u"
-  down            | "\x1b[B"
-  left            | "\x1b[D"
-  right           | "\x1b[C"
-  enter           | "\r"
-  escape          | "\x1b"
-  reopen          | "l\x1b[H\r"
-  open_next       | "l\x1b[B\r"
-  open_cluster    | "c\r"
-  take_back_first | "\x1b[H\r"
+  down            | down
+  left            | left
+  right           | right
+  enter           | enter
+  escape          | escape
+  reopen          | "l{home}{enter}"
+  open_next       | "l{down}{enter}"
+  open_cluster    | "c{enter}"
+  take_back_first | "{home}{enter}"
   contradict      | "nyyy"
 }
 
@@ -74,7 +75,7 @@ type Stop = control_c | kill | term | power_cut
 
 fn halt(program: HostProcess, stop: Stop) {
   match stop {
-    :control_c => program.type_text("\x03")
+    :control_c => program.type_text(control_c)
     :kill => program.signal(:kill)
     :term => program.signal(:term)
     :power_cut => scenarios.power_loss()
@@ -90,9 +91,9 @@ fn type_slowly(program: HostProcess, keys: Str) {
 
 // The pairs with their answers and scores, and the clean catalog and map that would be saved.
 fn state_of(program: HostProcess, folder: Str, copy_number: Int = 1) -> List<Text> {
-  type_slowly(program, "\x1b")  // This leaves a conflict.
-  type_slowly(program, "\x1b")  // And this a cluster, whose list has only its own pairs.
-  press(program, "l\x1b[Hs", "Saved")
+  type_slowly(program, escape)  // This leaves a conflict.
+  type_slowly(program, escape)  // And this a cluster, whose list has only its own pairs.
+  press(program, "l{home}s", "Saved")
   screen(program).lines().first_items(8).map(line => copy line)
     + ["catalog.csv", "part-map.csv"].map(
       name => read_file("{folder}/clean-{copy_number}/{name}") else panic("it was saved")
@@ -153,7 +154,7 @@ test "a full disk is reported, and the review is saved once there's room" with s
 test "the sample opens, and can be resumed" with scenarios {
   scenarios.run(main, autostart: false, () => {
     program = start("--sample", "SURE")
-    press(program, "y\x03", "")
+    press(program, "y{control_c}", "")
     expect program.wait_for_exit(5s) == 130
     expect quit(start("--sample", "Resumed after 1 step")) == 0
   })
@@ -402,14 +403,11 @@ const jan = """
 
   """
 
-// The keys that open a pair by its row in the list.
-fn open_row(row: Size) -> Text { "l\x1b[H{Press.down.keys.repeat(row)}\r" }
-
 // Accepts A–B with B's price, accepts B–C, rejects A–D and postpones C–D. Then deletes the file.
 fn review_jan() {
   write_file("jan.csv", jan)
   program = start("jan.csv", "6 to review")
-  press(program, "{Press.down.keys.repeat(2)}{Press.right.keys}y", "Accepted A and B")
+  press(program, "{down.repeat(2)}{right}y", "Accepted A and B")
   press(program, "{open_row(3)}y", "Accepted B and C")
   press(program, "{open_row(2)}n", "Rejected A and D")
   press(program, "{open_row(5)}p", "Postponed C and D")
@@ -568,7 +566,11 @@ test "an answer that was taken back doesn't return when its conflict is gone" wi
     two = "sku,name\nA,Hex nut M8 zinc\nB,Hex nut M8 zinc\n"
     write_file("jan.csv", "{two}C,Hex nut M8 zinc\n")
     write_file("feb.csv", two)
-    press(start("jan.csv", "3 to review"), "nyy\x1b[F\r", "Accepted B and C. Took back 1 answer.")
+    press(
+      start("jan.csv", "3 to review"),
+      "nyy{end}{enter}",
+      "Accepted B and C. Took back 1 answer.",
+    )
     program = start("feb.csv --from reviews/jan", "Carried 0, to ask again 0, dropped 2.")
     expect screen(program).contains("1 to review")
   })
@@ -708,7 +710,7 @@ fn in_hand(program: HostProcess) -> Text {
 fn statuses(program: HostProcess) -> List<Text> {
   press(program, "l", "5 pairs")
   rows = screen(program).lines()[2..7].map(row => copy row)
-  press(program, Press.escape.keys, "Why")
+  press(program, escape, "Why")
   rows.filter_map(
     row => row.words().first_where(word => word[0].is_letter()).map(word => copy word)
   )
@@ -718,7 +720,7 @@ test "what a accepts is saved with its picks and one time, and undone after resu
     with scenarios {
   scenarios.run(main, autostart: false, () => {
     first = start_hardware()
-    press(first, "{Press.down.keys.repeat(2)}{Press.right.keys}", "Keeping price from B")
+    press(first, "{down.repeat(2)}{right}", "Keeping price from B")
     press(first, "a", "Accepted 3 sure pairs.")
     expect_shown(first, ["1 to review", "→ 4 parts"])
     expect in_hand(first) == "FG"
@@ -941,7 +943,7 @@ test "a review that has lost its place writes nothing anywhere, whatever is pres
     press(program, "y", "Your review isn't saved")
     for one in presses { type_slowly(program, "{one.keys}s") }
     scenarios.wait(saver.retry_interval * 2)
-    type_slowly(program, Press.escape.keys)
+    type_slowly(program, escape)
     expect quit(program) == 1 and contents_of(".") == before
   })
 }

@@ -1,6 +1,7 @@
 import extra/tui { Frame }
 import ./catalog
 import ./desk { Desk }
+import ./keyboard { down, end, enter, escape, home, left, open_row, page_down, right }
 import ./likeness
 import ./merge
 import ./pair { Pair }
@@ -10,9 +11,6 @@ import ./review { Inheritance, Review }
 
 const bolts = "sku,name,bin\nA1,BOLT HEX M8x40 ZN,7\nB2,\"Hex bolt, zinc, M8 x 40\",9\n"
 const nuts = "sku,name\nA,Wing nut brass M8\nB,Wing nut M8\nC,Wing nut nylon M8\n"
-const down = "\x1b[B"
-const left = "\x1b[D"
-const right = "\x1b[C"
 
 fn app_of(text: Str, min_score: Int = 40) -> App {
   parts = catalog.parse(text)
@@ -68,19 +66,20 @@ test "a conflict is shown, and other keys don't get past it" {
   expect screen_after(nuts, "ypn").contains("which you called different")
   screen = screen_after(nuts, "ypnyynu")
   expect screen.contains("A and C can't be both different") and screen.contains("A = B = C")
-  expect screen_after(nuts, "ypny{each("\r", "\x1b")}").contains("Nothing was changed.")
-  expect screen_after(nuts, "ypny{down}\r").contains("clean catalog of 1 part")
+  expect screen_after(nuts, "ypny{each(enter, escape)}").contains("Nothing was changed.")
+  expect screen_after(nuts, "ypny{down}{enter}").contains("clean catalog of 1 part")
 }
 
 test "an answer can be changed from the list of pairs" {
   screen = screen_after(nuts, "yyl")
   expect screen.count("accepted") == 2 and screen.count("joined") == 1
-  expect screen_after(nuts, "yyl\r").contains("You accepted this pair.")
-  expect screen_after(nuts, "yyl\rn").contains("3 records → 2 parts")
+  expect screen_after(nuts, "yyl{enter}").contains("You accepted this pair.")
+  expect screen_after(nuts, "yyl{enter}n").contains("3 records → 2 parts")
 }
 
 test "calling joined records different is a conflict too" {
-  expect screen_after(nuts, "yyl{down}{down}\rn").contains("Just now you called these different")
+  expect screen_after(nuts, "yyl{down}{down}{enter}n")
+    .contains("Just now you called these different")
 }
 
 test "a large cluster shows each value once, and the arrows change which survives" {
@@ -88,7 +87,7 @@ test "a large cluster shows each value once, and the arrows change which survive
   merged = "y".repeat(39)
   expect screen_after(text, "{merged}c").contains("40 records X  Wing nut M8")
 
-  opened = "{merged}c\r{down}{down}"
+  opened = "{merged}c{enter}{down}{down}"
   expect screen_after(text, opened).contains("39× X, X")
   expect screen_after(text, "{opened}{each(left, right)}").contains("● box")
   expect screen_after(text, "{opened}{right}u").contains("● each")
@@ -96,8 +95,8 @@ test "a large cluster shows each value once, and the arrows change which survive
 
 test "a record is split off from a cluster's own pairs" {
   text = "{nuts}D,Valve 1 in\nE,Valve 1 in\n"
-  expect screen_after(text, "yyyc\rl").contains("3 pairs")
-  expect screen_after(text, "yyyc\rl\rn").contains("5 records → 3 parts")
+  expect screen_after(text, "yyyc{enter}l").contains("3 pairs")
+  expect screen_after(text, "yyyc{enter}l{enter}n").contains("5 records → 3 parts")
 }
 
 type Dimension = Int where 1 <= it <= 120
@@ -219,7 +218,7 @@ test "in any conflict, the chosen answer's two records are on the screen, named 
   var state = app_in_conflict(numbers), session = ui.Session.new((80, 24), look.theme)
   pairs = state.desk.dispute?.pairs() else panic("there's a conflict")
   var named = Map<Text, Size>()
-  session.send_keys("\x1b[H", uses_alt: false)
+  session.send_keys(home, uses_alt: false)
   for pair in pairs.first_items(13) {
     lines = render(edit session, edit state).text().lines().map(line => copy line)
     at = lines.find_where(line => line.contains("> ")) else panic("an answer is chosen")
@@ -234,10 +233,9 @@ test "in any conflict, the chosen answer's two records are on the screen, named 
 }
 
 const same_nuts = "sku,name\nA,Hex nut M8 zinc\nB,Hex nut M8 zinc\nC,Hex nut M8 zinc\n"
-const reopen_first = "l\x1b[H\r"
 
 test "postponing a rejected pair leaves it rejected, so joining it is still a conflict" {
-  keys = "n{reopen_first}p"
+  keys = "n{open_row(0)}p"
   listed = screen_after(same_nuts, "{keys}l")
   expect listed.lines()[2].contains("rejected") and listed.contains("2 to review  0 postponed")
   expect screen_after(same_nuts, keys).contains("A and B are still rejected.")
@@ -245,23 +243,20 @@ test "postponing a rejected pair leaves it rejected, so joining it is still a co
 }
 
 test "postponing an accepted pair leaves it merged, and is no step to undo" {
-  keys = "y{reopen_first}p"
+  keys = "y{open_row(0)}p"
   screen = screen_after(same_nuts, keys)
   expect screen.contains("3 records → 2 parts") and screen.contains("A and B are still accepted.")
   expect screen_after(same_nuts, "{keys}u").contains("3 records → 3 parts")
 }
 
-const end_key = "\x1b[F"
-const page_down = "\x1b[6~"
-
 test "the ends of two long notes can be read, on the pair and in its cluster" {
   note = "Supplied in boxes for general use in the workshop and on site. ".repeat(10)
   text = "sku,name,Notes\nA,Hex nut M8 zinc,{note}Right hand.\nB,Hex nut M8 zinc,{note}Left hand.\n"
-  on_notes = "{each("", "yc\r")}{down}{down}"
-  screen = screen_after(text, "{on_notes}v{end_key}")
+  on_notes = "{each("", "yc{enter}")}{down}{down}"
+  screen = screen_after(text, "{on_notes}v{end}")
   expect screen.contains("Right") and screen.contains("Left") and screen.count("hand.") == 2
   expect screen_after(text, on_notes).contains("v\u{a0}view")
-  expect screen_after(text, "{on_notes}v{end_key}\x1b") == screen_after(text, on_notes)
+  expect screen_after(text, "{on_notes}v{end}{escape}") == screen_after(text, on_notes)
 }
 
 type WordCount = Int where 1 <= it <= 150
@@ -294,7 +289,7 @@ test "all of any value comes into view by scrolling, and reading it changes noth
   }
 
   // On the last pair, the note that survives is from the third record of the cluster.
-  opening = each("yyl{end_key}\r", "yyc\r")
+  opening = each("yyl{end}{enter}", "yyc{enter}")
   var state = app_of(text), session = ui.Session.new((50 + room.0, 12 + room.1), look.theme)
   session.send_keys("{opening}{down}{down}", uses_alt: false)
   _ = render(edit session, edit state)
@@ -325,7 +320,8 @@ fn asked_again_after(keys: Str, earlier: [Text] = ["M8"]) -> Text {
 }
 
 test "a pair that's asked again is queued, and says why until it's accepted or rejected" {
-  (keys, is_asked) = each(("", true), ("p", true), ("yl\r", false), ("nl\r", false), ("yu", true))
+  (keys, is_asked) =
+    each(("", true), ("p", true), ("yl{enter}", false), ("nl{enter}", false), ("yu", true))
   screen = asked_again_after(keys)
   expect screen.contains("45 DOUBTFUL")
   expect screen.contains("You accepted this pair before") == is_asked
@@ -336,7 +332,7 @@ test "long changes don't hide a clash, and can be read in full" {
   notes = List.filled_by(9, at => "{"Supplied in boxes. ".repeat(30)}End{at}")
   screen = asked_again_after("", notes)
   expect screen.contains("Different thread: M10 vs M8") and screen.contains("Hex nut M10 zinc")
-  expect asked_again_after("v{end_key}", notes).contains("End8")
+  expect asked_again_after("v{end}", notes).contains("End8")
 }
 
 test "a is among the pair's keys, which still take two rows" {
@@ -357,7 +353,7 @@ test "a accepts a pair that scores 94, and not one that scores 85" {
 }
 
 test "a does nothing in a list, a cluster, a field or a conflict" {
-  keys = each("l", "c", "yc\r", "v", "nyy")
+  keys = each("l", "c", "yc{enter}", "v", "nyy")
   text = "{same_nuts}D,Ball bearing 6204\nE,BRG BALL 6204\n"
   expect screen_after(text, "{keys}a") == screen_after(text, keys)
 }
@@ -467,12 +463,12 @@ test "a pair that a leaves shows each of its warnings, with sizes above makers" 
 }
 
 test "only the warning about makers can name the pair in hand" {
-  screen = screen_after(two_makers, "al{end_key}\r")
+  screen = screen_after(two_makers, "al{end}{enter}")
   expect screen.contains("85 LIKELY") and warnings_on(screen) == ["A and C, whose makers differ"]
 }
 
 test "two records that were called different aren't also said to differ in size" {
-  rejected = "al{end_key}\rn"
+  rejected = "al{end}{enter}n"
   expect warnings_on(screen_after(two_makers, rejected))
     == ["A and C, which you called different", "A and C, whose makers differ"]
   expect screen_after(two_makers, "{rejected}a")

@@ -12,7 +12,7 @@ import sys
 import time
 
 sys.dont_write_bytecode = True
-from terminal import Terminal
+from terminal import END, ENTER, Terminal
 
 RECORDS = int(sys.argv[1]) if len(sys.argv) > 1 else 100_000
 ANSWERS = 200
@@ -44,7 +44,7 @@ start = time.monotonic()
 program = Terminal("large.csv")
 program.wait_for("SURE")
 ranked = time.monotonic()
-program.finish("y" * ANSWERS + "l\x1b[Fc\rsq")
+program.finish("y" * ANSWERS + f"l{END}c{ENTER}sq")
 print(f"ranked in {ranked - start:.1f} s, and the rest took {time.monotonic() - ranked:.1f} s")
 
 with open("reviews/large/clean-1/part-map.csv", newline="") as file:

@@ -7,6 +7,9 @@ import struct
 import subprocess
 import termios
 
+END = "\x1b[F"
+ENTER = "\r"
+
 
 class Terminal:
     def __init__(self, *arguments):
