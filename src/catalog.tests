@@ -7,7 +7,7 @@ test "columns are recognized by their headings" {
     == [:other, :part_number, :description, :detail, :maker, :maker_number, :other]
 }
 
-test "a heading's two units differ unless it ends in a plain unit in round brackets" {
+test "a heading's unit in brackets and its trailing unit are read in different ways" {
   (heading, in_brackets, trailing) = each(
     ("Length (MM)", "mm", "mm"),
     ("Rating (A) max", "a", "max"),

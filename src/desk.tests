@@ -92,7 +92,7 @@ test "a blank part number can't be picked" {
   expect desk.focus?.merged.sources[0] == 3
 }
 
-test "nor can one that's only a no-break space" {
+test "a part number that's only a no-break space can't be picked" {
   var desk = desk_of("sku,name\nA,Wing nut M8\n\u{a0},Wing nut M8\n")
   desk.pick(Pick { column: 0, record: 1 })
   expect desk.focus?.merged.sources[0] == 0 and desk.in_hand() == "A and line 3"
@@ -182,7 +182,7 @@ test "a sure pair is left to review if it would join records that were called di
   }
 }
 
-test "so is one that would join M8 and M10 through a record with no thread" {
+test "a sure pair is left to review if it would join M8 and M10 through a record with no thread" {
   var desk =
     desk_of("sku,name,Thread Size\nA,Eye bolt zinc,M8\nB,Eye bolt zinc,\nC,Eye bolt zinc,M10\n")
   desk.accept_sure_pairs(now)
@@ -419,7 +419,7 @@ test "whatever the clerk does, the desk agrees with a plain model" (moves: List<
   expect_plain_outcome(mixed, moves)
 }
 
-test "it agrees where many pairs are sure, too" (moves: List<Move>) {
+test "the desk agrees with a plain model where many pairs are sure" (moves: List<Move>) {
   expect desk_of(alike).sure_pairs().size == 5
   expect_plain_outcome(alike, moves)
 }

@@ -108,7 +108,7 @@ test "an inch fraction or a gauge doesn't pass for millimeters" {
   expect band(score_of(left, right)) is not :sure
 }
 
-test "a unit may still be left out" {
+test "a size with its unit left out is a sure match for one that has it" {
   (left, right) = each(
     ("BALL VALVE 1/2 BRASS", "Ball valve brass 1/2 in"),
     ("Hex bolt 8 x 40", "Hex bolt 8mm x 40mm"),
@@ -168,7 +168,7 @@ test "numbers that have changed places are never sure" {
   expect band(score_of(left, right)) is not :sure
 }
 
-test "a true rewording is still queued" {
+test "a rewording that moves numbers along with their words is queued" {
   (left, right) = each(
     ("MOTOR 3PH 1HP 230V", "Motor 230V 1HP 3PH"),
     ("Bushing bronze ID 10 length 12", "Bronze bushing, length 12, ID 10"),
@@ -225,12 +225,12 @@ test "no wording, unit or shared number makes a sure match of numbers that trade
   expect_no_trade_is_sure(layouts, names, numbers, "Spacer _||B7")
 }
 
-test "nor does repeating the words or the numbers elsewhere in the record" {
+test "numbers that traded meanings aren't sure, even if the record repeats them or their words" {
   row = each("Spacer hub spline _||", "Spacer 10 x 12|_|", "Spacer 10|_|", "Spacer _|10 x 12|")
   expect_no_trade_is_sure(layouts, ("hub", "spline"), ["10", "12", "12", "10"], row)
 }
 
-test "nor does setting the words apart from the numbers" {
+test "numbers that traded meanings aren't sure, even if their words stand apart from them" {
   names = each(("id", "od"), ("male", "female"), ("dia", "long"))
   expect_no_trade_is_sure(layouts[..] + legends[..], names, ["10", "12", "12", "10"], "Spacer _||")
 }
@@ -282,7 +282,7 @@ test "different threads or sizes under a heading that isn't recognized are likel
   expect band(score_of(left, right, "description|{heading}")) is :likely
 }
 
-test "a blank cell, equal sizes and plain numbers change nothing there" {
+test "blanks, equal sizes and plain numbers change nothing under an unrecognized heading" {
   (headings, left, right) = each(
     ("Thread Size", "Hex bolt zinc|M8", "Hex bolt zinc|M8"),
     ("Thread Size", "Hex bolt zinc|M8", "Hex bolt zinc|"),
@@ -347,7 +347,7 @@ table Cell    | text: Str             | sizes: Str {
   bspt        | "1/2 BSPT"            | "BSPT"
 }
 
-test "under such a heading, different sizes stop a pair being sure, and nothing else counts" {
+test "under an unrecognized heading, different sizes stop a pair being sure, and nothing else does" {
   (left, right) = each(
     ("Hex bolt zinc M8", "BOLT HEX M8 ZN"),
     ("Hex bolt zinc", "Hex bolt"),
@@ -499,7 +499,7 @@ test "numbers trade meanings even if only a small word or a sign gives them" {
   expect band(score_of(left, right)) is :likely
 }
 
-test "nor does naming the numbers by words that don't count in a score, or by signs" {
+test "numbers that traded meanings aren't sure, even if signs or uncounted words name them" {
   small_words = ["type", "size", "finish", "for", "with", "of", "dia"]
   for one in small_words {
     for other in small_words {
@@ -523,7 +523,7 @@ test "a pin of 2 under Length (in) isn't 2 mm long" {
   expect band(score_of("Steel pin|2", "Steel pin 50.8 mm|", "name|Length (in)")) is :sure
 }
 
-test "a unit in a heading means what it would in the cell" (a: Whole, b: Whole) {
+test "a unit in a size column's heading means what it would in the cell" (a: Whole, b: Whole) {
   units = ["mm", "cm", "m", "in", "ft", "kg"]
   for one in units {
     for other in units {
@@ -697,7 +697,7 @@ fn expect_unit_is_implied(heading: Str, unit: Str, left: Str, right: Str) {
   expect score_of(a.replace("_", ""), b.replace("_", " {unit}"), "name|{heading}") == expected
 }
 
-test "a unit that ends any heading means what it would in the cell" (
+test "a unit that ends an unrecognized heading means what it would in the cell" (
   a: (u8, Whole),
   b: (u8, Whole),
 ) {
@@ -747,7 +747,7 @@ test "naming a column doesn't make a sure match of M8 and M10" {
   expect first_score(catalog.parse("sku|name|Thread|Bin\n{left}\n{right}\n", headings)) == 85
 }
 
-test "nor does a name that gives both threads, or a column that repeats their numbers" {
+test "M8 and M10 aren't sure, even if the name gives both or a column repeats their numbers" {
   expect score_of("Bolt 8.8 M 8|grade 8, 10 pack", "Bolt 8.8 M 10|grade 8, 10 pack", "name|size")
     == 85
   expect score_of("Hex bolt M8/M10|Zinc M8", "Hex bolt M8/M10|Zinc M10", "name|description") == 85
@@ -819,7 +819,7 @@ test "maker's numbers whose digits are split differently hold a pair at 85" {
     == expected
 }
 
-test "such part numbers don't lift a pair above 85, or hold one back" {
+test "part numbers that are split differently don't lift a pair above 85, or hold one back" {
   (right, expected) = each(("Resistor metal film", 100), ("Resistor metal film axial", 85))
   expect first_score(catalog.parse("sku|name\n1-11|Resistor metal film\n11-1|{right}\n"))
     == expected
@@ -901,7 +901,7 @@ test "X-Large is XL, and isn't Large" {
   expect score_of(written, row.replace("_", "Large"), headings) <= 45
 }
 
-test "so it goes for Small and XX-Large, and any other lone x keeps a pair from being sure" {
+test "X-Small is XS, XX-Large isn't X-Large, and any other lone x keeps a pair from being sure" {
   expect band(score_of("Nitrile gloves, X-Small", "Nitrile gloves, XS")) is :sure
   expect score_of("Nitrile gloves, XX-Large", "Nitrile gloves, X-Large") <= 45
   expect band(score_of("Nitrile gloves, X-LG", "Nitrile gloves, LG")) is not :sure
@@ -1014,7 +1014,7 @@ test "a letter after a number isn't overlooked, although it could be a unit" {
   expect score_of(left, right, headings) == 85
 }
 
-test "it changes nothing if both records have it, or if the unit is longer" {
+test "a unit after a number changes nothing if both records have it, or if it's several letters" {
   (headings, left, right) = each(
     ("name", "Patch cable Cat6A 2m", "CABLE PATCH CAT6A 2 M"),
     ("name", "Hex bolt M8x40mm zinc", "Hex bolt M8x40 zinc"),
@@ -1085,7 +1085,7 @@ test "a cable's length doesn't hide the A of Cat6A" {
   expect score_of("{row.replace("_", "Cat6")}|B7", "{row.replace("_", "Cat6A")}|B7", headings) <= 85
 }
 
-test "a letter between two numbers counts too, unless the other record has it as well" {
+test "a letter between two numbers isn't overlooked, unless the other record has it as well" {
   (left, right, expected) = each(
     ("Glass fuse 5A250V|", "Glass fuse 5 250V|", 85),
     ("Roller bearing 24130K30|", "Roller bearing 24130 30|", 85),

@@ -667,7 +667,7 @@ test "a carrying over that's cut short leaves the whole review, or can be run ag
   })
 }
 
-test "a accepts the sample's sure pairs, and one u takes them all back" with scenarios {
+test "`a` accepts the sample's sure pairs, and one `u` takes them all back" with scenarios {
   scenarios.run(main, autostart: false, () => {
     program = start("--sample", "104 to review")
     press(program, "a", "Accepted 50 sure pairs.")
@@ -716,7 +716,7 @@ fn statuses(program: HostProcess) -> List<Text> {
   )
 }
 
-test "what a accepts is saved with its picks and one time, and undone after resuming"
+test "what `a` accepts is saved with its picks and one time, and undone after resuming"
     with scenarios {
   scenarios.run(main, autostart: false, () => {
     first = start_hardware()
@@ -745,7 +745,7 @@ test "what a accepts is saved with its picks and one time, and undone after resu
   })
 }
 
-test "a starts with the pair in hand" with scenarios {
+test "`a` starts with the pair in hand" with scenarios {
   scenarios.run(main, autostart: false, () => {
     program = start_hardware()
     press(program, "{open_row(2)}a", "Accepted 3 sure pairs.")
@@ -755,7 +755,7 @@ test "a starts with the pair in hand" with scenarios {
   })
 }
 
-test "a leaves a postponed pair alone" with scenarios {
+test "`a` leaves a postponed pair alone" with scenarios {
   scenarios.run(main, autostart: false, () => {
     program = start_hardware()
     press(program, "{open_row(3)}pa", "Accepted 2 sure pairs.")
@@ -766,7 +766,7 @@ test "a leaves a postponed pair alone" with scenarios {
   })
 }
 
-test "an a with nothing to accept is no step to undo" with scenarios {
+test "an `a` with nothing to accept is no step to undo" with scenarios {
   scenarios.run(main, autostart: false, () => {
     program = start_hardware()
     press(program, "yya", "Accepted 1 sure pair.")
@@ -778,7 +778,7 @@ test "an a with nothing to accept is no step to undo" with scenarios {
   })
 }
 
-test "one of the answers that a gave can be changed from the list" with scenarios {
+test "one of the answers that `a` gave can be changed from the list" with scenarios {
   scenarios.run(main, autostart: false, () => {
     program = start_hardware()
     press(program, "a{open_row(3)}n", "Rejected D and E.")
@@ -789,7 +789,7 @@ test "one of the answers that a gave can be changed from the list" with scenario
   })
 }
 
-test "the answers that a gave carry over, and it doesn't accept a pair that's asked again"
+test "the answers that `a` gave carry over, and it doesn't accept a pair that's asked again"
     with scenarios {
   scenarios.run(main, autostart: false, () => {
     first = start_hardware()
@@ -814,7 +814,7 @@ fn start_three(description: Str, sources: [Str; 3]) -> HostProcess {
   start("parts.csv", "3 to review")
 }
 
-test "a doesn't join different makers through a blank, and y is warned but may" with scenarios {
+test "`a` doesn't join different makers through a blank, and `y` is warned but may" with scenarios {
   scenarios.run(main, autostart: false, () => {
     (description, first, last, what) = each(
       (contactor, "Siemens,3RT2015", "ABB,AF09-30", "makers and maker's numbers"),
@@ -852,7 +852,7 @@ test "an exact duplicate comes first, although many variants share its descripti
   })
 }
 
-test "a finds every duplicate among many sizes, or many brands" with scenarios {
+test "`a` finds every duplicate among many sizes, or many brands" with scenarios {
   scenarios.run(main, autostart: false, () => {
     sizes = "sku,description,Size mm,price\n"
       + o_rings("O-ring NBR black", "P", 100, "0.10")
@@ -948,7 +948,7 @@ test "a review that has lost its place writes nothing anywhere, whatever is pres
   })
 }
 
-test "it's saved after all once its folder is back, or the other review.json is gone"
+test "a review that lost its place is saved once its folder is back, or the other review is gone"
     with scenarios {
   scenarios.run(main, autostart: false, () => {
     write_file("parts.csv", two_pairs)
@@ -984,7 +984,7 @@ const once_sure = """
 // This was saved when a accepted all four pairs.
 const once_sure_review = `{"catalog_sha256":"cc72ca73531f62e747c8f4e9741c72ae7ed85cf1cc1e4d797400773948b73831","steps":[{"decide":{"pair":{"first":0,"second":1},"verdict":"same","at":"2027-01-07T05:56:28.440285Z","picks":[],"withdrawn":[],"interruptions":[],"is_follow_up":false}},{"decide":{"pair":{"first":1,"second":2},"verdict":"same","at":"2027-01-07T05:56:28.440285Z","picks":[],"withdrawn":[],"interruptions":[],"is_follow_up":true}},{"decide":{"pair":{"first":3,"second":4},"verdict":"same","at":"2027-01-07T05:56:28.440285Z","picks":[],"withdrawn":[],"interruptions":[],"is_follow_up":true}},{"decide":{"pair":{"first":5,"second":6},"verdict":"same","at":"2027-01-07T05:56:28.440285Z","picks":[],"withdrawn":[],"interruptions":[],"is_follow_up":true}}],"naming":{"descriptions":[],"others":[]},"inherited":{"step_count":0,"survivors":[],"rechecks":[]}}`
 
-test "what a accepted before stands, although it would now be left or isn't sure" with scenarios {
+test "what `a` accepted before stands, although it would now be left or isn't sure" with scenarios {
   scenarios.run(main, autostart: false, () => {
     write_file("parts.csv", once_sure)
     write_file("reviews/parts/review.json", once_sure_review)
@@ -1017,7 +1017,7 @@ test "saving says where the copy is, what's undecided and how many part numbers 
   })
 }
 
-test "a leaves a sure pair that --min-score keeps out of the queue" with scenarios {
+test "`a` leaves a sure pair that --min-score keeps out of the queue" with scenarios {
   scenarios.run(main, autostart: false, () => {
     write_file("parts.csv", "sku,name\nA,Hex blot M8x40 znic\nB,Hex bolt M8x40 zinc\n")
     expect quit(start("parts.csv", "94 SURE")) == 0

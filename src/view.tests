@@ -335,13 +335,13 @@ test "long changes don't hide a clash, and can be read in full" {
   expect asked_again_after("v{end}", notes).contains("End8")
 }
 
-test "a is among the pair's keys, which still take two rows" {
+test "`a` is among the pair's keys, which still take two rows" {
   rows = screen_after(bolts, "").replace("\u{a0}", " ").lines().last_items(2).map(row => copy row)
   expect rows[0].starts_with("y accept  n reject  p postpone  a accept all sure  ")
   expect rows[1].starts_with("v view in full")
 }
 
-test "a accepts a pair that scores 94, and not one that scores 85" {
+test "`a` accepts a pair that scores 94, and not one that scores 85" {
   (name, score, notice) = each(
     ("Hex blot M8x40 znic", "94 SURE", "Accepted 1 sure pair."),
     ("Hex bolt M8x40", "85 LIKELY", "No sure pairs to accept."),
@@ -352,7 +352,7 @@ test "a accepts a pair that scores 94, and not one that scores 85" {
   expect screen_after(text, "aa").contains("No sure pairs to accept.")
 }
 
-test "a does nothing in a list, a cluster, a field or a conflict" {
+test "`a` does nothing in a list, a cluster, a field or a conflict" {
   keys = each("l", "c", "yc{enter}", "v", "nyy")
   text = "{same_nuts}D,Ball bearing 6204\nE,BRG BALL 6204\n"
   expect screen_after(text, "{keys}a") == screen_after(text, keys)
@@ -402,7 +402,7 @@ fn true_warnings(work: Desk, sources: [Source], pair: Pair) -> List<Text> {
 type Bearing = Int where 0 <= it < 6
 type Acceptances = List<(Bearing, Bearing)> where it.size <= 4
 
-test "records that their makers keep from being sure are joined only by y, after a warning" (
+test "records that their makers keep from being sure are joined only by `y`, after a warning" (
   drawn: [[u8; 3]; 6],
   acceptances: Acceptances,
 ) {
@@ -454,7 +454,7 @@ fn warnings_on(screen: Str) -> List<Text> {
     .map(rest => copy rest.trim_suffix("│").trim())
 }
 
-test "a pair that a leaves shows each of its warnings, with sizes above makers" {
+test "a pair that `a` leaves shows each of its warnings, with sizes above makers" {
   screen = screen_after(two_makers, "a")
   expect screen.contains("Accepted 1 sure pair. Left 1 with a warning for you to review.")
   expect screen.contains("Line 3, in a cluster of 2") and screen.contains("Line 4")
