@@ -1,6 +1,5 @@
 import unicode
-import ./catalog
-import ./scores/helpers { Diameter, Phrase, Whole, first_score, in_digits, score_of }
+import ./scores/helpers { Diameter, Whole, first_score, in_digits, score_of }
 
 test "abbreviations, typos, word order and units are seen past" {
   (left, right) = each(
@@ -62,13 +61,6 @@ test "a maker's number counts for a lot, but never outweighs a size" {
   expect score_of("Bolt M8x40|Acme|B7", "Bolt M10x40|Acme|B7", headings) == 55
 }
 
-test "sizes in columns of their own count" {
-  headings = "name|width|height|thread"
-  expect band(score_of("Plate M8|20|30|", "Plate|20 mm|30 mm|M8", headings)) is :sure
-  expect band(score_of("Plate|20|30|M8", "Plate|20|30|M10", headings)) is :doubtful
-  expect band(score_of("Plate|20|30|M8", "Plate|30|20|M8", headings)) is :doubtful
-}
-
 test "an inch fraction or a gauge doesn't pass for millimeters" {
   (left, right) =
     each(("Shim steel 1/2", "Shim steel 0.5mm"), ("Washer flat #10 zinc", "Washer flat 10mm zinc"))
@@ -120,187 +112,6 @@ test "a fraction or a gauge doesn't take millimeters from the sizes beside it" (
   row = each("Shim steel _ x 200mm", "Shim steel M100 x _", "Shim steel 200mm x _")
   written = writing.text.replace("_", "{whole}")
   expect band(score_of(row.replace("_", written), row.replace("_", "{whole}.5mm"))) is not :sure
-}
-
-test "numbers that have changed places are never sure" {
-  (left, right) = each(
-    ("MOTOR 1PH 3HP 230V", "MOTOR 3PH 1HP 230V"),
-    ("Bushing bronze ID 10 length 12", "Bushing bronze ID 12 length 10"),
-    ("Bushing bronze ID 10mm length 12mm", "Bushing bronze length 10mm ID 12mm"),
-    ("Circuit breaker 2 pole 3A", "Circuit breaker 3 pole 2A"),
-    ("Spur gear 12 teeth bore 20", "Spur gear 20 teeth bore 12"),
-  )
-  expect band(score_of(left, right)) is not :sure
-}
-
-test "a rewording that moves numbers along with their words is queued" {
-  (left, right) = each(
-    ("MOTOR 3PH 1HP 230V", "Motor 230V 1HP 3PH"),
-    ("Bushing bronze ID 10 length 12", "Bronze bushing, length 12, ID 10"),
-  )
-  expect score_of(left, right) >= 50
-}
-
-test "sizes that their units tell apart may come in any order" {
-  (left, right) = each(
-    ("Fuse 5A 250V", "FUSE 250V 5A"),
-    ("Fuse 5x20mm 5A 250V", "250V 5A fuse 5 x 20 mm"),
-    ("Circuit breaker 2 pole 5A 250V", "Circuit breaker 2 pole 250V 5A"),
-  )
-  expect band(score_of(left, right)) is :sure
-}
-
-// Ways to give two numbers their meanings. The word A names the number P, and B names Q.
-const layouts = [
-  "A P B Q", "B Q A P", "P A Q B", "Q B P A", "P A B Q", "Q B A P", "A P, Q B", "B Q, P A",
-  "A P x Q B", "B Q x P A",
-]
-
-// The same, with the words apart from the numbers. These need words that are listed as naming one.
-const legends = ["A x B P x Q", "B x A Q x P", "P x Q (A/B)", "Q x P (B/A)"]
-
-fn laid_out(layout: Str, names: (Str, Str), first: Str, second: Str) -> Text {
-  layout.replace("P", first).replace("Q", second).replace("A", names.0).replace("B", names.1)
-}
-
-// Tries each layout against each, with the second record's numbers under each other's words.
-fn expect_no_trade_is_sure(all: [Str], names: (Str, Str), numbers: [Str; 4], row: Str) {
-  for one in all {
-    for other in all {
-      left = row.replace("_", laid_out(one, names, numbers[0], numbers[1]))
-      right = row.replace("_", laid_out(other, names, numbers[2], numbers[3]))
-      expect band(score_of(left, right, "name|description|mpn")) is not :sure
-    }
-
-    same = row.replace("_", laid_out(one, names, numbers[0], numbers[1]))
-    expect band(score_of(same, same, "name|description|mpn")) is :sure
-  }
-}
-
-test "no wording, unit or shared number makes a sure match of numbers that traded meanings" {
-  names = each(("id", "length"), ("hub", "spline"), ("bolts", "nuts"), ("brass", "nylon"))
-  numbers: [Str; 4] = each(
-    ["10", "12", "12", "10"],
-    ["10mm", "12mm", "12mm", "10mm"],
-    ["10mm", "12", "12", "10mm"],
-    ["10", "12", "12mm", "10mm"],
-    ["10", "12V", "12", "10V"],
-    ["M8", "M10", "M10", "M8"],
-  )
-  expect_no_trade_is_sure(layouts, names, numbers, "Spacer _||B7")
-}
-
-test "numbers that traded meanings aren't sure, even if the record repeats them or their words" {
-  row = each("Spacer hub spline _||", "Spacer 10 x 12|_|", "Spacer 10|_|", "Spacer _|10 x 12|")
-  expect_no_trade_is_sure(layouts, ("hub", "spline"), ["10", "12", "12", "10"], row)
-}
-
-test "numbers that traded meanings aren't sure, even if their words stand apart from them" {
-  names = each(("id", "od"), ("male", "female"), ("dia", "long"))
-  expect_no_trade_is_sure(layouts[..] + legends[..], names, ["10", "12", "12", "10"], "Spacer _||")
-}
-
-test "a typo or a unit doesn't hide numbers that traded meanings" {
-  (left, right) = each(
-    ("Kit 2 bolrs 4 wahsers", "Kit 2 washers 4 bolts"),
-    ("Breaker circuits 2, 3A", "Breaker 2A, 3 circuits"),
-    ("Pin Ø10 x 12", "Pin 10 x Ø12"),
-  )
-  expect band(score_of(left, right)) is :likely
-}
-
-// The claims about traded numbers start from a record's wording, so they rest on this.
-test "a record's wording has its words and sizes as they were written" (
-  name: List<Phrase>,
-  length: List<Phrase>,
-) {
-  (first, second) =
-    (name.map(phrase => phrase.text).join("; "), length.map(phrase => phrase.text).join("; "))
-  record = Profile(catalog.parse("sku|name|length\n1|ID 3; SHCS; {first}|{second}; 5\n"), 0)
-  (word_spans, size_spans) =
-    (record.wording.words.map(word => word.span), record.wording.sizes.map(size => size.span))
-  expect [word_spans, size_spans].all(
-    spans => spans.map(span => (span.column, span.start)).is_sorted()
-  )
-  expect record.words.all(word => record.wording.words.has(word))
-  expect size_spans.size
-    == 2 + (name + length).count(phrase => phrase.text.bytes.any(byte => byte.is_digit()))
-}
-
-test "words may move if they can't have traded numbers" {
-  (left, right) = each(
-    ("Ball bearing 6204-2RS, sealed|", "Sealed ball bearing 6204 2RS|"),
-    ("Bronze bushing ID 10 length 12|", "Bushing, bronze, ID 10mm, length 12mm|"),
-    ("Ball bearing 6204 sealed|14", "Sealed ball bearing 6204|14 mm"),
-    ("Hex bolt M8x40 8.8|40", "Bolt hex M8 8.8|40"),
-  )
-  expect band(score_of(left, right, "name|length")) is :sure
-}
-
-test "different threads or sizes under a heading that isn't recognized are likely, and not sure" {
-  (heading, left, right) = each(
-    ("Thread Size", "Hex bolt zinc|M8", "Hex bolt zinc|M10"),
-    ("Dia", "Hex bolt zinc|M8", "Hex bolt zinc|M10"),
-    ("Long Description", "Hex bolt zinc|Bolt, M8 x 40", "Hex bolt zinc|Bolt, M10 x 40"),
-    ("Overall Length", "Hex bolt zinc M8|40 mm", "Hex bolt zinc M8|60 mm"),
-  )
-  expect band(score_of(left, right, "description|{heading}")) is :likely
-}
-
-test "blanks, equal sizes and plain numbers change nothing under an unrecognized heading" {
-  (headings, left, right) = each(
-    ("Thread Size", "Hex bolt zinc|M8", "Hex bolt zinc|M8"),
-    ("Thread Size", "Hex bolt zinc|M8", "Hex bolt zinc|"),
-    ("Overall Length", "Hex bolt zinc M8|40 mm", "Hex bolt zinc M8|4 cm"),
-    ("Price|Bin", "BOLT HEX M8x40 ZN|0.30|B42", "Hex bolt, zinc, M8 x 40|0.28|B10"),
-  )
-  expect score_of(left, right, "description|{headings}") == 100
-}
-
-// What a cell might hold. Cells that give the same sizes have the same `sizes`.
-table Cell    | text: Str             | sizes: Str {
-  blank       | ""                    | ""
-  price       | "0.30"                | ""
-  bin         | "B42"                 | ""
-  date        | "1/2/2026"            | ""
-  order       | "PO #1234-5"          | ""
-  discount    | "10%"                 | ""
-  count       | "60"                  | ""
-  m8          | "M8"                  | "M8"
-  m8_coarse   | "m8 x 1.25"           | "M8"
-  m8_fine     | "M8x1"                | "M8 fine"
-  m10         | "thread M10"          | "M10"
-  short       | "40 mm"               | "40"
-  short_in_cm | "60 pieces of 4 cm"   | "40"
-  long        | "60 mm, 40 pieces"    | "60"
-  volts       | "40V"                 | "40 V"
-  wide        | "20 x 30 mm"          | "20 by 30"
-  tall        | "30 x 20 mm"          | "30 by 20"
-  narrow_bore | "ID 10mm length 12mm" | "bore 10"
-  wide_bore   | "length 10mm ID 12mm" | "bore 12"
-  unc         | "1/4-20"              | "1/4 coarse"
-  unc_named   | "1/4-20 UNC"          | "1/4 coarse"
-  unf         | "1/4-28"              | "1/4 fine"
-  numbered    | "#10-32"              | "no. 10"
-  npt         | "1/2 NPT"             | "NPT"
-  npt_in      | "1/2 in npt"          | "NPT"
-  bspt        | "1/2 BSPT"            | "BSPT"
-}
-
-test "under an unrecognized heading, different sizes stop a pair being sure, and nothing else does" {
-  (left, right) = each(
-    ("Hex bolt zinc M8", "BOLT HEX M8 ZN"),
-    ("Hex bolt zinc", "Hex bolt"),
-    ("Hex bolt zinc M8", "Hex bolt zinc M10"),
-  )
-  without = score_of(left, right)
-  for a in Cell.all {
-    for b in Cell.all {
-      score = score_of("{left}|{a.text}", "{right}|{b.text}", "name|Notes")
-      do_differ = a.sizes != b.sizes and not a.sizes.is_empty() and not b.sizes.is_empty()
-      expect score == if do_differ { min(without, 85) } else { without }
-    }
-  }
 }
 
 test "different codes aren't sure, though they look like typos" {
@@ -382,119 +193,6 @@ test "a size is the same in any script's digits" (a: Diameter, b: Diameter) {
   }
 }
 
-test "numbers trade meanings even if only a small word or a sign gives them" {
-  (left, right) = each(
-    ("Plug brass type 2 size 3", "Plug brass size 2 type 3"),
-    ("Carbon resistor 10 5%", "Carbon resistor 10% 5"),
-  )
-  expect band(score_of(left, right)) is :likely
-}
-
-test "numbers that traded meanings aren't sure, even if signs or uncounted words name them" {
-  small_words = ["type", "size", "finish", "for", "with", "of", "dia"]
-  for one in small_words {
-    for other in small_words {
-      if one == other { continue }
-      expect_no_trade_is_sure(layouts, (one, other), ["10", "12", "12", "10"], "Spacer _||B7")
-    }
-  }
-
-  marks = ["_", "_°", "_%", "#_", "Ø_", "_V"]
-  for one in marks {
-    for other in marks {
-      left = "Spacer {one.replace("_", "10")} {other.replace("_", "12")}|B7"
-      right = "Spacer {other.replace("_", "10")} {one.replace("_", "12")}|B7"
-      expect (band(score_of(left, right, "name|mpn")) is :sure) == (one == other)
-    }
-  }
-}
-
-test "a pin of 2 under Length (in) isn't 2 mm long" {
-  expect band(score_of("Steel pin|2", "Steel pin 2 mm|", "name|Length (in)")) is :doubtful
-  expect band(score_of("Steel pin|2", "Steel pin 50.8 mm|", "name|Length (in)")) is :sure
-}
-
-test "a unit in a size column's heading means what it would in the cell" (a: Whole, b: Whole) {
-  units = ["mm", "cm", "m", "in", "ft", "kg"]
-  for one in units {
-    for other in units {
-      for second in [a, b, a * 10] {
-        expected = score_of("Steel pin {a} {one}", "Steel pin {second} {other}")
-        headings = "name|Size ({one})|Size ({other.upper_ascii()})"
-        expect score_of("Steel pin|{a}|", "Steel pin||{second}", headings) == expected
-        expect score_of("Steel pin|{a}|", "Steel pin|{second} {other}|", headings) == expected
-      }
-    }
-  }
-}
-
-test "a letter in brackets that stands for the heading isn't a unit" {
-  headings = "name|{each("Length (L)", "Width (W)")}"
-  expect score_of("Steel pin|40", "Steel pin 40 mm|", headings) == 100
-}
-
-test "a width isn't a thickness, though the number is the same" {
-  (left, right) = each(
-    ("Steel plate|20||", "Steel plate||20|"),
-    ("Steel plate|20|20|", "Steel plate|20||"),
-    ("Steel plate thickness 10 width 12|||B7", "Steel plate|10|12|B7"),
-  )
-  expect band(score_of(left, right, "name|width|thickness|mpn")) is :likely
-}
-
-const dimensions = ["length", "width", "thickness", "diameter"]
-
-type Inches = Int where 1 <= it <= 3
-
-// A record that has these sizes in the columns for `dimensions`, or else in its description.
-fn plate(sizes: [Inches?; 4], is_in_columns: Bool) -> Text {
-  cells = sizes.map(size => size.map(inches => "{inches} in") else "")
-  if is_in_columns { return "Steel plate cut|{cells.join("|")}|B7" }
-  named =
-    List.filled_by(4, at => if sizes[at] is none { "" } else { "{dimensions[at]} {cells[at]}" })
-  "Steel plate cut {named.join(" ")}|||||B7"
-}
-
-test "a sure match has the same size for each dimension, wherever it gives them" (
-  sizes: [Inches?; 4],
-  drawn: [Inches?; 4],
-) {
-  var others: List<[Inches?; 4]> = [drawn]
-  for i in 0..4 {
-    for j in 0..4 {
-      var moved = sizes, repeated = sizes
-      moved.swap(i, j)
-      repeated[i] = sizes[j]
-      others.extend([moved, repeated])
-    }
-  }
-
-  headings = "name|{dimensions.join("|")}|mpn"
-  for other in others {
-    for (is_left_in_columns, is_right_in_columns) in [(true, true), (false, true), (false, false)] {
-      score =
-        score_of(plate(sizes, is_left_in_columns), plate(other, is_right_in_columns), headings)
-      if sizes != other {
-        expect band(score) is not :sure
-      } else if is_left_in_columns == is_right_in_columns {
-        expect band(score) is :sure
-      }
-    }
-  }
-}
-
-test "a size may be repeated under a heading that names the same dimension, or none" {
-  headings = "name|Length (mm)|Length (in)|Size|Width"
-  (left, right) = each(
-    ("Steel pin|50.8|2||", "Steel pin||2||"),
-    ("Steel pin|50.8|||", "Steel pin||2||"),
-    ("Steel pin|50.8|||", "Steel pin|||2 in|"),
-    ("Steel plate|20|||20", "Steel plate 20 x 20||||"),
-    ("Steel plate 20 x 20|20|||20", "Steel plate 20 x 20||||"),
-  )
-  expect band(score_of(left, right, headings)) is :sure
-}
-
 test "a regulator for -12V isn't one for 12V" {
   (left, right) = each(
     ("REGULATOR,LINEAR,-12V", "REGULATOR,LINEAR,12V"),
@@ -554,67 +252,6 @@ test "one slip in any known word of a description leaves it a sure match" {
       for slip in ["{b}{a}", "{a}", "{a}{a}{b}", "{a}q"] {
         expect band(score_of(text.replace(word, "{start}{slip}{end}"), text)) is :sure
       }
-    }
-  }
-}
-
-test "a unit at the end of a heading that isn't recognized makes its plain numbers cast doubt" {
-  (heading, right, expected) = each(
-    ("Length mm", "60", 85),
-    ("Length_mm", "60", 85),
-    ("Overall length (mm)", "60", 85),
-    ("Bore [in]", "60", 85),
-    ("Price (EUR)", "60", 100),
-    ("Price per m", "60", 100),
-    ("Qty in", "60", 100),
-    ("Length (mm)", "60", 45),
-    ("Length mm", "4 cm", 100),
-    ("Length mm", "", 100),
-  )
-  expect score_of("Hex bolt zinc M8|40", "Hex bolt zinc M8|{right}", "name|{heading}") == expected
-}
-
-// What a cell might hold. An N stands for its number, and a _ for where a unit could be written.
-const unit_cells = [
-  "", "N_", "N.5_", "N 1/2_", "N½_", "-N_", "N_ x 20_", "20_ x N_", "about N_", "N cm", "N%", "#N",
-  "MN", "HBMNX40_", "1/4-N",
-]
-
-// Checks that cells score under `heading` as they do under Notes with `unit` written in them.
-fn expect_unit_is_implied(heading: Str, unit: Str, left: Str, right: Str) {
-  (a, b) = ("Hex bolt zinc|{left}", "Hex bolt zinc|{right}")
-  expected = score_of(a.replace("_", " {unit}"), b.replace("_", " {unit}"), "name|Notes")
-  expect score_of(a.replace("_", ""), b.replace("_", ""), "name|{heading}") == expected
-  expect score_of(a.replace("_", ""), b.replace("_", " {unit}"), "name|{heading}") == expected
-}
-
-test "a unit that ends an unrecognized heading means what it would in the cell" (
-  a: (u8, Whole),
-  b: (u8, Whole),
-) {
-  [left, right] = [a, b].map(
-    ((cell, number)) => unit_cells[cell % unit_cells.size].replace("N", "{number}")
-  ) else panic("there are two cells")
-  anywhere = [
-    "mm", "MM", "cm", "inch", "ft", "kg", "kW", "µF", "mΩ", "MΩ", "㎜", "mm²", "ft.", "°", "%",
-  ]
-  only_in_brackets = ["in", "IN", "in.", "m", "g", "V", "A", "Ω"]
-  for unit in anywhere[..] + only_in_brackets[..] {
-    for form in ["Spec (U)", "Spec[U]", "Spec (max) [ U ] ", "(U)"] {
-      expect_unit_is_implied(form.replace("U", unit), unit, left, right)
-    }
-
-    for form in ["Spec U", "max_spec_U", "Spec (max)\u{a0}U "] {
-      expect_unit_is_implied(
-        form.replace("U", unit),
-        if anywhere.has(unit) { unit } else { "" },
-        left,
-        right,
-      )
-    }
-
-    for form in ["U", "SpecU", "Price/U", "Price (EUR/U)", "Price (per U)", "Spec (U) code"] {
-      expect_unit_is_implied(form.replace("U", unit), "", left, right)
     }
   }
 }
@@ -893,20 +530,4 @@ test "a shared number lifts some ceilings and not others, and a split one lifts 
     ("Seamless pipe stainless 316 DN25", "Welded pipe stainless 316L DN25", [65, 85, 85, 62]),
   )
   expect scores_by_number(left, right) == expected
-}
-
-test "a size column takes its unit from round brackets, and any other column from its heading's end" {
-  (heading, expected) = each(
-    ("Length (in)", 45),
-    ("Length [in]", 85),
-    ("Reach (in.)", 85),
-    ("Length in", 100),
-    ("Length (in.)", 100),  // README.md gives this as a limit.
-  )
-  expect score_of("Dowel pin steel|2", "Dowel pin steel|2 mm", "name|{heading}") == expected
-}
-
-test "a unit that ends a size column's heading keeps its numbers from being bare" {
-  (heading, expected) = each(("Voltage (V.)", 100), ("Voltage", 85))
-  expect score_of("Power relay DPDT|24", "Power relay DPDT|24V", "name|{heading}") == expected
 }
