@@ -1,37 +1,17 @@
-// These tests run the real main on a simulated machine.
-import extra/tui
+// The command itself. The tests of what a review does are in scenes/.
+import io
 import server/scenarios {
-  CommandResult, HostProcess, becomes_true, read_file, run_command, start_command, write_file,
+  CommandResult, HostProcess, read_file, run_command, start_command, write_file,
 }
-import ./keyboard { control_c, down, end, enter, escape, home, left, open_row, right }
-
-const bolts = "sku,name\nA,BLT HX M8x40\nB,Hex bolt M8 x 40\nC,Nut hex M8\nD,Hex nut M8\n"
-
-fn screen(program: HostProcess) -> Text {
-  var pane = tui.Pane.new(80, 24, 0)
-  _ = pane.push(program.terminal_output().bytes)
-  pane.frame(0).text()
-}
-
-// Types the keys, and waits for the screen to show the text.
-fn press(program: HostProcess, keys: Str, expected: Str) {
-  program.type_text(keys)
-  expect becomes_true(5s, () => screen(program).contains(expected))
-}
-
-fn start(arguments: Str, expected: Str) -> HostProcess {
-  program = start_command(arguments, has_terminal: true)
-  press(program, "", expected)
-  program
-}
-
-fn quit(program: HostProcess) -> Int? {
-  program.type_text("q")
-  program.wait_for_exit(5s)
+import ./keyboard { control_c, down, end, enter, escape, open_row, right }
+import ./saver
+import ./scenes/helpers {
+  Presses, Stop, bolts, earlier_catalog, earlier_review, expect_shown, halt, play, press, quit,
+  save_sitting, screen, start, state_of, text_of, two_pairs, type_slowly,
 }
 
 test "a review outlasts being stopped, and the original is untouched" with scenarios {
-  scenarios.run(main, autostart: false, () => {
+  play(() => {
     write_file("parts.csv", bolts)
     first = start("parts.csv", "2 to review")
     press(first, "y", "Accepted A and B")
@@ -51,61 +31,12 @@ test "a review outlasts being stopped, and the original is untouched" with scena
 
 const nuts = "sku,name,bin\nA,Wing nut,\n,Wing nut M8,1\nC,Nut wing M8 brass,2\nD,Wing nut M8,3\n"
 
-// Some of these are several keys, so that a short run can reach a cluster or a conflict.
-table Press       | keys: Str {
-  accept          | "y"
-  reject          | "n"
-  postpone        | "p"
-  accept_sure     | "a"
-  undo            | "u"
-  down            | down
-  left            | left
-  right           | right
-  enter           | enter
-  escape          | escape
-  reopen          | "l{home}{enter}"
-  open_next       | "l{down}{enter}"
-  open_cluster    | "c{enter}"
-  take_back_first | "{home}{enter}"
-  contradict      | "nyyy"
-}
-
-type Presses = List<Press> where it.size <= 20
-type Stop = control_c | kill | term | power_cut
-
-fn halt(program: HostProcess, stop: Stop) {
-  match stop {
-    :control_c => program.type_text(control_c)
-    :kill => program.signal(:kill)
-    :term => program.signal(:term)
-    :power_cut => scenarios.power_loss()
-  }
-
-  _ = program.wait_for_exit(10s)
-}
-
-fn type_slowly(program: HostProcess, keys: Str) {
-  program.type_text(keys)
-  scenarios.wait(200ms)
-}
-
-// The pairs with their answers and scores, and the clean catalog and map that would be saved.
-fn state_of(program: HostProcess, folder: Str, copy_number: Int = 1) -> List<Text> {
-  type_slowly(program, escape)  // This leaves a conflict.
-  type_slowly(program, escape)  // And this a cluster, whose list has only its own pairs.
-  press(program, "l{home}s", "Saved")
-  screen(program).lines().first_items(8).map(line => copy line)
-    + ["catalog.csv", "part-map.csv"].map(
-      name => read_file("{folder}/clean-{copy_number}/{name}") else panic("it was saved")
-    )
-}
-
 test "after any run of keys, a review that's stopped resumes as one that never was" (
   presses: Presses,
   stop: Stop,
 ) with scenarios {
   set_time_limit(120s)
-  scenarios.run(main, autostart: false, () => {
+  play(() => {
     write_file("parts.csv", nuts)
     steady = start("parts.csv --min-score 0 --folder steady", "6 to review")
     stopped = start("parts.csv --min-score 0 --folder stopped", "6 to review")
@@ -123,7 +54,7 @@ test "after any run of keys, a review that's stopped resumes as one that never w
 }
 
 test "two clerks can't overwrite each other's review" with scenarios {
-  scenarios.run(main, autostart: false, () => {
+  play(() => {
     write_file("parts.csv", bolts)
     first = start("parts.csv", "2 to review")
     second = start_command("parts.csv", has_terminal: true)
@@ -136,7 +67,7 @@ test "two clerks can't overwrite each other's review" with scenarios {
 }
 
 test "a full disk is reported, and the review is saved once there's room" with scenarios {
-  scenarios.run(main, autostart: false, () => {
+  play(() => {
     write_file("parts.csv", bolts)
     program = start("parts.csv", "2 to review")
     scenarios.set_disk_fault(:full)
@@ -152,7 +83,7 @@ test "a full disk is reported, and the review is saved once there's room" with s
 }
 
 test "the sample opens, and can be resumed" with scenarios {
-  scenarios.run(main, autostart: false, () => {
+  play(() => {
     program = start("--sample", "SURE")
     press(program, "y{control_c}", "")
     expect program.wait_for_exit(5s) == 130
@@ -161,7 +92,7 @@ test "the sample opens, and can be resumed" with scenarios {
 }
 
 test "what can't be opened is refused with a reason" with scenarios {
-  scenarios.run(main, autostart: false, () => {
+  play(() => {
     write_file("ragged.csv", "sku,name\nA,bolt, hex\n")
     write_file("parts.csv", bolts)
     expect run_command("").exit_code == 2
@@ -176,7 +107,7 @@ test "what can't be opened is refused with a reason" with scenarios {
 }
 
 test "a catalog that lies where the review would go isn't overwritten" with scenarios {
-  scenarios.run(main, autostart: false, () => {
+  play(() => {
     write_file("review.json", bolts)
     expect run_command("review.json --folder .", has_terminal: true).exit_code == 1
     expect read_file("review.json") == bolts
@@ -185,7 +116,7 @@ test "a catalog that lies where the review would go isn't overwritten" with scen
 
 test "a catalog inside the folder isn't touched, even under a name that the program uses"
     with scenarios {
-  scenarios.run(main, autostart: false, () => {
+  play(() => {
     path = each(
       "work/parts.csv",
       "work/sample.csv",
@@ -202,15 +133,8 @@ test "a catalog inside the folder isn't touched, even under a name that the prog
   })
 }
 
-const earlier_catalog =
-  "sku,name,Thread Size\nA,Hex bolt zinc,M8\nB,Hex bolt zinc,M10\nC,Shim steel 1/2,\n"
-    + "D,Shim steel 0.5mm,\nE,Washer flat #10,\nF,Washer flat 10mm,\n"
-
-// This was saved when all three of the pairs were sure matches.
-const earlier_review = `{"catalog_sha256":"83dadec6aeaf03441c3114405be17639a04099a661ae46ee1c362e41ce5674ef","steps":[{"decide":{"pair":{"first":0,"second":1},"verdict":"different","at":"2027-01-06T06:27:25.637629Z","picks":[],"withdrawn":[]}},{"decide":{"pair":{"first":2,"second":3},"verdict":"same","at":"2027-01-06T06:27:25.638437Z","picks":[],"withdrawn":[]}},{"decide":{"pair":{"first":4,"second":5},"verdict":"later","at":"2027-01-06T06:27:25.639179Z","picks":[],"withdrawn":[]}}]}`
-
 test "a review keeps its answers, even on pairs that now score too little to queue" with scenarios {
-  scenarios.run(main, autostart: false, () => {
+  play(() => {
     write_file("parts.csv", earlier_catalog)
     write_file("reviews/parts/review.json", earlier_review)
     program = start("parts.csv", "Resumed after 3 steps")
@@ -224,19 +148,8 @@ test "a review keeps its answers, even on pairs that now score too little to que
 const teile =
   "ID,Teil,Name,Text\n1,A,Bolt,BOLT HEX M8x40 ZN\n2,B,Bolt,\"Hex bolt, zinc, M8 x 40\"\n"
 
-// Opens parts.csv, types the keys, and saves the clean copy that has this number. Returns its
-// catalog and its map.
-fn save_sitting(options: Str, keys: Str, number: Int) -> List<Text> {
-  program = start("parts.csv {options}", "to review")
-  press(program, "{keys}s", "Saved")
-  expect quit(program) == 0
-  ["catalog.csv", "part-map.csv"].map(
-    name => read_file("reviews/parts/clean-{number}/{name}") else panic("it was saved")
-  )
-}
-
 test "a review remembers the columns that were named, and a newer naming wins" with scenarios {
-  scenarios.run(main, autostart: false, () => {
+  play(() => {
     write_file("parts.csv", teile)
     first = save_sitting("--number Teil --description Text", "y", 1)
     expect first[1].contains("\nB,A,merged")
@@ -269,7 +182,7 @@ test "however columns were named, resuming with none gives the same scores, cata
   stop: Stop,
 ) with scenarios {
   set_time_limit(120s)
-  scenarios.run(main, autostart: false, () => {
+  play(() => {
     write_file("parts.csv", stock)
     plain = "parts.csv --min-score 0 --folder work"
     var copies = 0
@@ -295,7 +208,7 @@ test "however columns were named, resuming with none gives the same scores, cata
 }
 
 test "columns are remembered before any answer, even if no heading is recognized" with scenarios {
-  scenarios.run(main, autostart: false, () => {
+  play(() => {
     write_file("parts.csv", bolts.replace("sku,name", "Teil,Text"))
     halt(start("parts.csv --number Teil --description Text", "2 to review"), each(Stop.all))
     expect quit(start("parts.csv", "2 to review")) == 0
@@ -303,7 +216,7 @@ test "columns are remembered before any answer, even if no heading is recognized
 }
 
 test "the clerk is told if naming a description moves the part numbers" with scenarios {
-  scenarios.run(main, autostart: false, () => {
+  play(() => {
     write_file("parts.csv", teile)
     _ = save_sitting("--number Teil", "y", 1)
     expect quit(start("parts.csv --description Teil", "part numbers are now those under ID")) == 0
@@ -314,7 +227,7 @@ const valued =
   "sku,description,Value\nA,BOLT HEX M8x40 ZN,120.50\nB,\"Hex bolt, zinc, M8 x 40\",36.00\n"
 
 test "--other keeps a column of money from hiding a duplicate, and is remembered" with scenarios {
-  scenarios.run(main, autostart: false, () => {
+  play(() => {
     write_file("parts.csv", valued)
     for (options, expected) in [
       ("--min-score 0", "45 DOUBTFUL"),
@@ -336,7 +249,7 @@ const compared_cells = ["", "40", "4 cm", "120.50", "M8", "M10", "brass", "nylon
 test "with --other, any column that's compared scores as one that isn't recognized" (drawn: [u8; 3])
     with scenarios {
   set_time_limit(120s)
-  scenarios.run(main, autostart: false, () => {
+  play(() => {
     heading = compared[drawn[0] % compared.size]
     rows =
       drawn[1..].map(at => ",Hex bolt zinc,{compared_cells[at % compared_cells.size]}\n").join("")
@@ -349,7 +262,7 @@ test "with --other, any column that's compared scores as one that isn't recogniz
 }
 
 test "an --other that's refused changes nothing, and makes no folder" with scenarios {
-  scenarios.run(main, autostart: false, () => {
+  play(() => {
     (options, reason) = each(
       ("--other Nope", "no column called Nope"),
       ("--other sku", "sku, which has the part numbers"),
@@ -373,7 +286,7 @@ test "an --other that's refused changes nothing, and makes no folder" with scena
 }
 
 test "threads still cast doubt under --other" with scenarios {
-  scenarios.run(main, autostart: false, () => {
+  play(() => {
     write_file("parts.csv", "sku,name,Thread\nA,Hex bolt zinc,M8\nB,Hex bolt zinc,M10\n")
     expect quit(start("parts.csv --other Thread", "85 LIKELY")) == 0
   })
@@ -381,7 +294,7 @@ test "threads still cast doubt under --other" with scenarios {
 
 test "the catalog is kept with the first answer, or as soon as an older review is resumed"
     with scenarios {
-  scenarios.run(main, autostart: false, () => {
+  play(() => {
     write_file("parts.csv", bolts)
     expect quit(start("parts.csv", "2 to review")) == 0
     expect read_file("reviews/parts/snapshot-1") is none
@@ -422,10 +335,8 @@ fn carry_jan_to(feb: Str, expected: Str) -> HostProcess {
   start("feb.csv --from reviews/jan", expected)
 }
 
-fn text_of(path: Str) -> Text { read_file(path) else panic("it was saved") }
-
 test "answers and picks outlast new prices, new rows and a new order" with scenarios {
-  scenarios.run(main, autostart: false, () => {
+  play(() => {
     feb = """
       price,sku,description
       4.00,E,Ball bearing 6204
@@ -466,7 +377,7 @@ test "answers and picks outlast new prices, new rows and a new order" with scena
 
 test "a file that's changed in place is carried over to another folder, with its namings"
     with scenarios {
-  scenarios.run(main, autostart: false, () => {
+  play(() => {
     original = "Teil,Text,Preis\nA,Hex nut M8 zinc,0.10\nB,NUT HEX M8 ZN,0.12\n"
     write_file("teile.csv", original)
     first = start("teile.csv --number Teil --description Text", "1 to review")
@@ -498,7 +409,7 @@ test "a file that's changed in place is carried over to another folder, with its
 
 test "answers on a record that's gone are listed as dropped, and the rest still conflict"
     with scenarios {
-  scenarios.run(main, autostart: false, () => {
+  play(() => {
     program = carry_jan_to(
       jan.replace("B,NUT HEX M8 ZN,0.12\n", ""),
       "Carried 2, to ask again 0, dropped 2.",
@@ -515,7 +426,7 @@ test "answers on a record that's gone are listed as dropped, and the rest still 
 }
 
 test "a changed pair is asked again, even after resuming or another carrying over" with scenarios {
-  scenarios.run(main, autostart: false, () => {
+  play(() => {
     feb = jan.replace("A,Hex nut M8", "A,Hex nut M10")
     counts = "Carried 3, to ask again 1, dropped 0."
     var program = carry_jan_to(feb, counts), screens = Set<Text>()
@@ -544,7 +455,7 @@ test "a changed pair is asked again, even after resuming or another carrying ove
 }
 
 test "a new column or a repeated number matters only if it casts doubt on a record" with scenarios {
-  scenarios.run(main, autostart: false, () => {
+  play(() => {
     (added, counts, parts) = each(
       (",Stock|,5|,6|,7|,8", "Carried 4, to ask again 0, dropped 0.", 2),
       (",Thread Size|,|,|,M10|,", "Carried 3, to ask again 1, dropped 0.", 3),
@@ -562,7 +473,7 @@ test "a new column or a repeated number matters only if it casts doubt on a reco
 }
 
 test "an answer that was taken back doesn't return when its conflict is gone" with scenarios {
-  scenarios.run(main, autostart: false, () => {
+  play(() => {
     two = "sku,name\nA,Hex nut M8 zinc\nB,Hex nut M8 zinc\n"
     write_file("jan.csv", "{two}C,Hex nut M8 zinc\n")
     write_file("feb.csv", two)
@@ -578,7 +489,7 @@ test "an answer that was taken back doesn't return when its conflict is gone" wi
 
 test "new namings add to the carried ones, and the clerk is told if the part numbers move"
     with scenarios {
-  scenarios.run(main, autostart: false, () => {
+  play(() => {
     write_file("parts.csv", "Teil,Text,Art\nA,Hex nut M8,\nB,Hex nut M8,\n")
     _ = save_sitting("--number Teil --description Text", "y", 1)
     write_file("feb.csv", "Art,Text,sku\n,Hex nut M8,A\nzinc,Hex nut M8,B\n")
@@ -592,7 +503,7 @@ test "new namings add to the carried ones, and the clerk is told if the part num
 }
 
 test "a review from before snapshots is carried over once it's been resumed" with scenarios {
-  scenarios.run(main, autostart: false, () => {
+  play(() => {
     write_file("parts.csv", earlier_catalog)
     write_file("reviews/parts/review.json", earlier_review)
     command = "parts.csv --from reviews/parts --folder next"
@@ -609,7 +520,7 @@ const carried_files = ["review.json", "snapshot-1", "carry-over.txt"]
 fn files_in(folder: Str) -> List<Text?> { carried_files.map(name => read_file("{folder}/{name}")) }
 
 test "a carrying over that's refused says what to do, and changes nothing" with scenarios {
-  scenarios.run(main, autostart: false, () => {
+  play(() => {
     review_jan()
     for path in ["feb.csv", "work/carry-over.txt"] { write_file(path, jan) }
     write_file("torn/review.json", text_of("reviews/jan/review.json").first_bytes(99))
@@ -632,7 +543,7 @@ test "a carrying over that's refused says what to do, and changes nothing" with 
 }
 
 test "of two clerks who carry over to one folder at once, just one gets it" with scenarios {
-  scenarios.run(main, autostart: false, () => {
+  play(() => {
     review_jan()
     write_file("feb.csv", jan)
     programs = [0, 1].map(_ => start_command("feb.csv --from reviews/jan", has_terminal: true))
@@ -644,7 +555,7 @@ test "of two clerks who carry over to one folder at once, just one gets it" with
 test "a carrying over that's cut short leaves the whole review, or can be run again"
     with scenarios {
   set_time_limit(120s)
-  scenarios.run(main, autostart: false, () => {
+  play(() => {
     review_jan()
     write_file("feb.csv", jan.replace("A,Hex nut M8", "A,Hex nut M10"))
     before = files_in("reviews/jan")
@@ -668,7 +579,7 @@ test "a carrying over that's cut short leaves the whole review, or can be run ag
 }
 
 test "`a` accepts the sample's sure pairs, and one `u` takes them all back" with scenarios {
-  scenarios.run(main, autostart: false, () => {
+  play(() => {
     program = start("--sample", "104 to review")
     press(program, "a", "Accepted 50 sure pairs.")
     expect_shown(program, ["11 to review", "→ 46 parts", "P-1030", "P-1048", "85 LIKELY"])
@@ -695,10 +606,6 @@ fn start_hardware() -> HostProcess {
   start("parts.csv", "5 to review")
 }
 
-fn expect_shown(program: HostProcess, texts: [Str]) {
-  for text in texts { expect screen(program).contains(text) }
-}
-
 // The part numbers of the pair in hand, as in "AB".
 fn in_hand(program: HostProcess) -> Text {
   shown = screen(program)
@@ -718,7 +625,7 @@ fn statuses(program: HostProcess) -> List<Text> {
 
 test "what `a` accepts is saved with its picks and one time, and undone after resuming"
     with scenarios {
-  scenarios.run(main, autostart: false, () => {
+  play(() => {
     first = start_hardware()
     press(first, "{down.repeat(2)}{right}", "Keeping price from B")
     press(first, "a", "Accepted 3 sure pairs.")
@@ -746,7 +653,7 @@ test "what `a` accepts is saved with its picks and one time, and undone after re
 }
 
 test "`a` starts with the pair in hand" with scenarios {
-  scenarios.run(main, autostart: false, () => {
+  play(() => {
     program = start_hardware()
     press(program, "{open_row(2)}a", "Accepted 3 sure pairs.")
     expect statuses(program) == ["accepted", "joined", "accepted", "accepted", "to"]
@@ -756,7 +663,7 @@ test "`a` starts with the pair in hand" with scenarios {
 }
 
 test "`a` leaves a postponed pair alone" with scenarios {
-  scenarios.run(main, autostart: false, () => {
+  play(() => {
     program = start_hardware()
     press(program, "{open_row(3)}pa", "Accepted 2 sure pairs.")
     expect_shown(program, ["1 to review  1 postponed", "→ 5 parts"])
@@ -767,7 +674,7 @@ test "`a` leaves a postponed pair alone" with scenarios {
 }
 
 test "an `a` with nothing to accept is no step to undo" with scenarios {
-  scenarios.run(main, autostart: false, () => {
+  play(() => {
     program = start_hardware()
     press(program, "yya", "Accepted 1 sure pair.")
     press(program, "a", "No sure pairs to accept.")
@@ -779,7 +686,7 @@ test "an `a` with nothing to accept is no step to undo" with scenarios {
 }
 
 test "one of the answers that `a` gave can be changed from the list" with scenarios {
-  scenarios.run(main, autostart: false, () => {
+  play(() => {
     program = start_hardware()
     press(program, "a{open_row(3)}n", "Rejected D and E.")
     expect_shown(program, ["→ 5 parts"])
@@ -791,7 +698,7 @@ test "one of the answers that `a` gave can be changed from the list" with scenar
 
 test "the answers that `a` gave carry over, and it doesn't accept a pair that's asked again"
     with scenarios {
-  scenarios.run(main, autostart: false, () => {
+  play(() => {
     first = start_hardware()
     press(first, "a", "Accepted 3 sure pairs.")
     expect quit(first) == 0
@@ -815,7 +722,7 @@ fn start_three(description: Str, sources: [Str; 3]) -> HostProcess {
 }
 
 test "`a` doesn't join different makers through a blank, and `y` is warned but may" with scenarios {
-  scenarios.run(main, autostart: false, () => {
+  play(() => {
     (description, first, last, what) = each(
       (contactor, "Siemens,3RT2015", "ABB,AF09-30", "makers and maker's numbers"),
       (bearing, "SKF,", "FAG,", "makers"),
@@ -830,7 +737,7 @@ test "`a` doesn't join different makers through a blank, and `y` is warned but m
 }
 
 test "a placeholder, or a longer name for one maker, brings no warning" with scenarios {
-  scenarios.run(main, autostart: false, () => {
+  play(() => {
     program = start_three(bearing, ["SKF,", "N/A,", "SKF GmbH,"])
     press(program, "a", "Accepted 2 sure pairs.")
     expect screen(program).contains("→ 1 part") and not screen(program).contains("warning")
@@ -842,7 +749,7 @@ fn o_rings(description: Str, prefix: Str, count: Size, price: Str) -> Text {
 }
 
 test "an exact duplicate comes first, although many variants share its description" with scenarios {
-  scenarios.run(main, autostart: false, () => {
+  play(() => {
     rows = o_rings("O-ring NBR black", "P", 27, "0.10")
     write_file("parts.csv", "sku,description,Size mm,price\n{rows}DUP,O-ring NBR black,11,0.10\n")
     program = start("parts.csv", "to review")
@@ -853,7 +760,7 @@ test "an exact duplicate comes first, although many variants share its descripti
 }
 
 test "`a` finds every duplicate among many sizes, or many brands" with scenarios {
-  scenarios.run(main, autostart: false, () => {
+  play(() => {
     sizes = "sku,description,Size mm,price\n"
       + o_rings("O-ring NBR black", "P", 100, "0.10")
       + o_rings(`"Black O-ring, NBR"`, "Q", 100, "0.12")
@@ -865,9 +772,6 @@ test "`a` finds every duplicate among many sizes, or many brands" with scenarios
     expect_shown(program, ["→ {count} parts"])
   })
 }
-
-const two_pairs =
-  "sku,description\nA,Hex nut M8 zinc\nB,NUT HEX M8 ZN\nD,Ball bearing 6204\nE,BRG BALL 6204\n"
 
 fn rename(from: Path, to: Path) {
   scenarios.main_host().run_function(() => io.rename(from, to))
@@ -881,7 +785,7 @@ fn contents_of(folder: Path) -> List<(Text, Text?)> {
 
 test "a review that's left open doesn't overwrite a newer one under its folder's name"
     with scenarios {
-  scenarios.run(main, autostart: false, () => {
+  play(() => {
     write_file("parts.csv", two_pairs)
     first = start("parts.csv", "2 to review")
     press(first, "y", "Accepted A and B")
@@ -932,7 +836,7 @@ test "a review that has lost its place writes nothing anywhere, whatever is pres
   presses: Presses,
 ) with scenarios {
   set_time_limit(120s)
-  scenarios.run(main, autostart: false, () => {
+  play(() => {
     write_file("parts.csv", two_pairs)
     program = start("parts.csv", "2 to review")
     if has_saved { press(program, "y", "Accepted A and B") }
@@ -950,7 +854,7 @@ test "a review that has lost its place writes nothing anywhere, whatever is pres
 
 test "a review that lost its place is saved once its folder is back, or the other review is gone"
     with scenarios {
-  scenarios.run(main, autostart: false, () => {
+  play(() => {
     write_file("parts.csv", two_pairs)
     program = start("parts.csv", "2 to review")
     press(program, "y", "Accepted A and B")
@@ -985,7 +889,7 @@ const once_sure = """
 const once_sure_review = `{"catalog_sha256":"cc72ca73531f62e747c8f4e9741c72ae7ed85cf1cc1e4d797400773948b73831","steps":[{"decide":{"pair":{"first":0,"second":1},"verdict":"same","at":"2027-01-07T05:56:28.440285Z","picks":[],"withdrawn":[],"interruptions":[],"is_follow_up":false}},{"decide":{"pair":{"first":1,"second":2},"verdict":"same","at":"2027-01-07T05:56:28.440285Z","picks":[],"withdrawn":[],"interruptions":[],"is_follow_up":true}},{"decide":{"pair":{"first":3,"second":4},"verdict":"same","at":"2027-01-07T05:56:28.440285Z","picks":[],"withdrawn":[],"interruptions":[],"is_follow_up":true}},{"decide":{"pair":{"first":5,"second":6},"verdict":"same","at":"2027-01-07T05:56:28.440285Z","picks":[],"withdrawn":[],"interruptions":[],"is_follow_up":true}}],"naming":{"descriptions":[],"others":[]},"inherited":{"step_count":0,"survivors":[],"rechecks":[]}}`
 
 test "what `a` accepted before stands, although it would now be left or isn't sure" with scenarios {
-  scenarios.run(main, autostart: false, () => {
+  play(() => {
     write_file("parts.csv", once_sure)
     write_file("reviews/parts/review.json", once_sure_review)
     for (options, notice) in [
@@ -1002,7 +906,7 @@ test "what `a` accepted before stands, although it would now be left or isn't su
 
 test "saving says where the copy is, what's undecided and how many part numbers are repeated"
     with scenarios {
-  scenarios.run(main, autostart: false, () => {
+  play(() => {
     rows = two_pairs.replace("description", "name")
     write_file("exports/jan.v2.csv", "{rows}D,Gate valve brass\n")
     program = start("exports/jan.v2.csv", "3 to review")
@@ -1018,7 +922,7 @@ test "saving says where the copy is, what's undecided and how many part numbers 
 }
 
 test "`a` leaves a sure pair that --min-score keeps out of the queue" with scenarios {
-  scenarios.run(main, autostart: false, () => {
+  play(() => {
     write_file("parts.csv", "sku,name\nA,Hex blot M8x40 znic\nB,Hex bolt M8x40 zinc\n")
     expect quit(start("parts.csv", "94 SURE")) == 0
     program = start("parts.csv --min-score 95", "No likely duplicates were found.")
