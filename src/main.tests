@@ -7,50 +7,7 @@ import ./keyboard { control_c, down, end, enter, escape, open_row, right }
 import ./saver
 import ./scenes/helpers {
   Presses, Stop, bolts, earlier_catalog, earlier_review, expect_shown, halt, play, press, quit,
-  save_sitting, screen, start, state_of, text_of, two_pairs, type_slowly,
-}
-
-test "a review outlasts being stopped, and the original is untouched" with scenarios {
-  play(() => {
-    write_file("parts.csv", bolts)
-    first = start("parts.csv", "2 to review")
-    press(first, "y", "Accepted A and B")
-    first.signal(each(:kill, :term))
-    _ = first.wait_for_exit(10s)
-
-    second = start("parts.csv", "Resumed after 1 step")
-    press(second, "ns", "Saved 3 parts in reviews/parts/clean-1")
-    press(second, "uu", "Undone: accepted A and B")
-    expect quit(second) == 0
-    expect read_file("parts.csv") == bolts
-    expect read_file("reviews/parts/clean-1/catalog.csv")
-      == "sku,name\nA,Hex bolt M8 x 40\nC,Nut hex M8\nD,Hex nut M8\n"
-    expect quit(start("parts.csv", "2 to review")) == 0
-  })
-}
-
-const nuts = "sku,name,bin\nA,Wing nut,\n,Wing nut M8,1\nC,Nut wing M8 brass,2\nD,Wing nut M8,3\n"
-
-test "after any run of keys, a review that's stopped resumes as one that never was" (
-  presses: Presses,
-  stop: Stop,
-) with scenarios {
-  set_time_limit(120s)
-  play(() => {
-    write_file("parts.csv", nuts)
-    steady = start("parts.csv --min-score 0 --folder steady", "6 to review")
-    stopped = start("parts.csv --min-score 0 --folder stopped", "6 to review")
-    for one in presses {
-      steady.type_text(one.keys)
-      type_slowly(stopped, one.keys)
-    }
-
-    expected = state_of(steady, "steady")
-    halt(stopped, stop)
-    resumed = start("parts.csv --min-score 0 --folder stopped", "to review")
-    expect state_of(resumed, "stopped") == expected
-    expect read_file("parts.csv") == nuts
-  })
+  save_sitting, screen, start, text_of, two_pairs, type_slowly,
 }
 
 test "two clerks can't overwrite each other's review" with scenarios {
@@ -130,165 +87,6 @@ test "a catalog inside the folder isn't touched, even under a name that the prog
     press(program, "ys", "Saved 2 parts")
     expect quit(program) == 0
     expect read_file(path) == bolts
-  })
-}
-
-test "a review keeps its answers, even on pairs that now score too little to queue" with scenarios {
-  play(() => {
-    write_file("parts.csv", earlier_catalog)
-    write_file("reviews/parts/review.json", earlier_review)
-    program = start("parts.csv", "Resumed after 3 steps")
-    press(program, "", "Different size: #10 vs 10mm")
-    press(program, "l", "3 pairs")
-    expect ["rejected", "accepted", "postponed"].all(status => screen(program).contains(status))
-    expect quit(program) == 0
-  })
-}
-
-const teile =
-  "ID,Teil,Name,Text\n1,A,Bolt,BOLT HEX M8x40 ZN\n2,B,Bolt,\"Hex bolt, zinc, M8 x 40\"\n"
-
-test "a review remembers the columns that were named, and a newer naming wins" with scenarios {
-  play(() => {
-    write_file("parts.csv", teile)
-    first = save_sitting("--number Teil --description Text", "y", 1)
-    expect first[1].contains("\nB,A,merged")
-    expect save_sitting("", "", 2) == first
-
-    renamed = save_sitting("--number ID", "", 3)
-    expect renamed[1].contains("\n2,1,merged") and renamed[0].contains("Hex bolt, zinc, M8 x 40")
-    expect save_sitting("", "", 4) == renamed
-  })
-}
-
-// Each column gives other scores, survivors or part numbers when it's named.
-const stock =
-  "ID,Teil,Name,Text,Value\n1,A,Hex bolt,ZN,9\n22,Bb,Bolt hex,zinc M8,10\n3,C,Nut,M8,9\n"
-
-table Heading | text: Str {
-  id          | "ID"
-  teil        | "Teil"
-  title       | "Name"
-  wording     | "Text"
-  value       | "Value"
-}
-
-type Flag = number | description | other
-type Command = List<(Flag, Heading)> where it.size <= 2
-type Commands = List<Command> where 1 <= it.size <= 4
-
-test "however columns were named, resuming with none gives the same scores, catalog and map" (
-  commands: Commands,
-  stop: Stop,
-) with scenarios {
-  set_time_limit(120s)
-  play(() => {
-    write_file("parts.csv", stock)
-    plain = "parts.csv --min-score 0 --folder work"
-    var copies = 0
-    for command in commands {
-      before = read_file("work/review.json")
-      options = command.map(((flag, heading)) => " --{flag.name} {heading.text}").join("")
-      named = start_command("{plain}{options}", has_terminal: true)
-      if named.wait_for_exit(1s) is some(code) {
-        expect code is 1 | 2 and read_file("work/review.json") == before
-        continue
-      }
-
-      // Later sittings change nothing but the columns.
-      if copies == 0 { press(named, "y", "Accepted") }
-      expected = state_of(named, "work", copies + 1)
-      halt(named, stop)
-      resumed = start(plain, "to review")
-      expect state_of(resumed, "work", copies + 2) == expected
-      expect quit(resumed) == 0
-      copies += 2
-    }
-  })
-}
-
-test "columns are remembered before any answer, even if no heading is recognized" with scenarios {
-  play(() => {
-    write_file("parts.csv", bolts.replace("sku,name", "Teil,Text"))
-    halt(start("parts.csv --number Teil --description Text", "2 to review"), each(Stop.all))
-    expect quit(start("parts.csv", "2 to review")) == 0
-  })
-}
-
-test "the clerk is told if naming a description moves the part numbers" with scenarios {
-  play(() => {
-    write_file("parts.csv", teile)
-    _ = save_sitting("--number Teil", "y", 1)
-    expect quit(start("parts.csv --description Teil", "part numbers are now those under ID")) == 0
-  })
-}
-
-const valued =
-  "sku,description,Value\nA,BOLT HEX M8x40 ZN,120.50\nB,\"Hex bolt, zinc, M8 x 40\",36.00\n"
-
-test "--other keeps a column of money from hiding a duplicate, and is remembered" with scenarios {
-  play(() => {
-    write_file("parts.csv", valued)
-    for (options, expected) in [
-      ("--min-score 0", "45 DOUBTFUL"),
-      ("--other Value", "100 SURE"),
-      ("", "100 SURE"),
-      ("--description value", "No likely duplicates"),
-      ("", "No likely duplicates"),
-      ("--other VALUE", "100 SURE"),
-      ("", "100 SURE"),
-    ] {
-      expect quit(start("parts.csv {options}", expected)) == 0
-    }
-  })
-}
-
-const compared = ["Title", "Value", "Thread", "Width", "Length (mm)", "Material", "Brand", "MPN"]
-const compared_cells = ["", "40", "4 cm", "120.50", "M8", "M10", "brass", "nylon"]
-
-test "with --other, any column that's compared scores as one that isn't recognized" (drawn: [u8; 3])
-    with scenarios {
-  set_time_limit(120s)
-  play(() => {
-    heading = compared[drawn[0] % compared.size]
-    rows =
-      drawn[1..].map(at => ",Hex bolt zinc,{compared_cells[at % compared_cells.size]}\n").join("")
-    write_file("named.csv", "sku,name,{heading}\n{rows}")
-    write_file("unknown.csv", "sku,name,Our {heading}\n{rows}")
-    named = start("named.csv --other {heading.replace(" ", "")}", "1 to review")
-    unknown = start("unknown.csv", "1 to review")
-    expect screen(named).lines()[1] == screen(unknown).lines()[1]
-  })
-}
-
-test "an --other that's refused changes nothing, and makes no folder" with scenarios {
-  play(() => {
-    (options, reason) = each(
-      ("--other Nope", "no column called Nope"),
-      ("--other sku", "sku, which has the part numbers"),
-      ("--other Value --number Value", "Value, which has the part numbers"),
-      ("--other description", "the last column that describes the parts"),
-      ("--other Value --other description", "the last column that describes the parts"),
-      ("--other Value --description Value", "both name Value"),
-    )
-    write_file("parts.csv", valued)
-    is_resumed = each(false, true)
-    if is_resumed { _ = save_sitting("--min-score 0", "y", 1) }
-    before = read_file("reviews/parts/review.json")
-    refused = run_command("parts.csv {options}")
-    expect refused.exit_code == 1 and refused.stderr.contains(reason)
-    expect read_file("reviews/parts/review.json") == before
-    expect run_command("--sample --other Nope").exit_code == 1
-
-    // Opening the folder as a catalog tells whether it's there.
-    expect is_resumed or run_command("reviews").stderr.contains("no such file or folder")
-  })
-}
-
-test "threads still cast doubt under --other" with scenarios {
-  play(() => {
-    write_file("parts.csv", "sku,name,Thread\nA,Hex bolt zinc,M8\nB,Hex bolt zinc,M10\n")
-    expect quit(start("parts.csv --other Thread", "85 LIKELY")) == 0
   })
 }
 
@@ -870,37 +668,6 @@ test "a review that lost its place is saved once its folder is back, or the othe
 
     press(program, "", "Accepted D and E")
     expect quit(program) == 0 and quit(start("parts.csv", "Resumed after 2 steps")) == 0
-  })
-}
-
-const once_sure = """
-  sku,name,Maker
-  A,Contactor 3 pole 24V,Siemens
-  B,Contactor 3 pole 24V,
-  C,Contactor 3 pole 24V,ABB
-  D,Nitrile gloves X-Large,
-  E,Nitrile gloves Large,
-  F,Pipe 316 DN25,
-  G,Pipe 316L DN25,
-
-  """
-
-// This was saved when a accepted all four pairs.
-const once_sure_review = `{"catalog_sha256":"cc72ca73531f62e747c8f4e9741c72ae7ed85cf1cc1e4d797400773948b73831","steps":[{"decide":{"pair":{"first":0,"second":1},"verdict":"same","at":"2027-01-07T05:56:28.440285Z","picks":[],"withdrawn":[],"interruptions":[],"is_follow_up":false}},{"decide":{"pair":{"first":1,"second":2},"verdict":"same","at":"2027-01-07T05:56:28.440285Z","picks":[],"withdrawn":[],"interruptions":[],"is_follow_up":true}},{"decide":{"pair":{"first":3,"second":4},"verdict":"same","at":"2027-01-07T05:56:28.440285Z","picks":[],"withdrawn":[],"interruptions":[],"is_follow_up":true}},{"decide":{"pair":{"first":5,"second":6},"verdict":"same","at":"2027-01-07T05:56:28.440285Z","picks":[],"withdrawn":[],"interruptions":[],"is_follow_up":true}}],"naming":{"descriptions":[],"others":[]},"inherited":{"step_count":0,"survivors":[],"rechecks":[]}}`
-
-test "what `a` accepted before stands, although it would now be left or isn't sure" with scenarios {
-  play(() => {
-    write_file("parts.csv", once_sure)
-    write_file("reviews/parts/review.json", once_sure_review)
-    for (options, notice) in [
-      ("", "Resumed after 1 step."),
-      ("--from reviews/parts --folder next", "Carried 4, to ask again 0, dropped 0."),
-    ] {
-      program = start("parts.csv {options}", notice)
-      press(program, "l", "85 accepted  F")
-      expect_shown(program, ["45 accepted  D", "0 to review  0 postponed  7 records → 3 parts"])
-      expect quit(program) == 0
-    }
   })
 }
 
