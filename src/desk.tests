@@ -1,5 +1,6 @@
 import json
 import ./evidence
+import ./fixtures { decide }
 import ./model { Answer, Model }
 
 // The queue is A and B, then A and C, then B and C, and last the valves.
@@ -188,6 +189,15 @@ test "a sure pair is left to review if it would join M8 and M10 through a record
   desk.accept_sure_pairs(now)
   expect desk.notice == "Accepted 1 sure pair. Left 1 with a warning for you to review."
   expect desk.in_hand() == "B and C" and desk.warned_pair(:mismatch) == Pair.of(0, 2)
+}
+
+test "a saved postponement that replaced an answer still stands, until it's undone" {
+  verdict = each(Verdict.same, :different)
+  steps = [verdict, :later].map(given => decide(0, 1, given))
+  var desk = Desk(catalog.parse(nuts), Review(5, steps), 50)
+  expect desk.status(Pair.of(0, 1)) is :postponed and desk.progress.merged_away == 0
+  desk.undo()
+  expect desk.decisions.verdict(Pair.of(0, 1)) == verdict
 }
 
 // With a least score of 0, all ten pairs are queued, at several different scores.
@@ -422,18 +432,4 @@ test "whatever the clerk does, the desk agrees with a plain model" (moves: List<
 test "the desk agrees with a plain model where many pairs are sure" (moves: List<Move>) {
   expect desk_of(alike).sure_pairs().size == 5
   expect_plain_outcome(alike, moves)
-}
-
-test "a saved postponement that replaced an answer still stands, until it's undone" {
-  verdict = each(Verdict.same, :different)
-  steps = [verdict, :later].map(given => Step.decide(Decision {
-    pair: Pair.of(0, 1),
-    verdict: given,
-    at: now,
-  }))
-
-  var desk = Desk(catalog.parse(nuts), Review(5, steps), 50)
-  expect desk.status(Pair.of(0, 1)) is :postponed and desk.progress.merged_away == 0
-  desk.undo()
-  expect desk.decisions.verdict(Pair.of(0, 1)) == verdict
 }
