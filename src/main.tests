@@ -1,7 +1,46 @@
 // The command itself. The tests of what a review does are in scenes/.
 import server/scenarios { CommandResult, run_command, write_file }
-import ./keyboard { control_c }
-import ./scenes/helpers { bolts, play, press, quit, start }
+import ./keyboard { control_c, down, right }
+import ./scenes/helpers { bolts, play, press, quit, start, text_of }
+
+test "the first review in README.md runs as it's shown" with scenarios {
+  play(() => {
+    write_file(
+      "parts.csv",
+      """
+        sku,description,price
+        P-100,BOLT HEX M8x40 ZN,0.30
+        P-200,"Hex bolt, zinc, M8 x 40",0.28
+        P-300,"Hex bolt, zinc, M10 x 40",0.45
+        P-400,Wing nut M8,0.12
+        P-500,"Wing nut, brass, M8",0.40
+
+        """,
+    )
+    program = start("parts.csv", "100 SURE")
+    press(program, "{down}{down}{right}y", "85 LIKELY")
+    press(program, "n", "Every pair has been reviewed.")
+    press(program, "s", "Saved 4 parts")
+    expect quit(program) == 0
+    expect text_of("reviews/parts/clean-1/catalog.csv") == """
+      sku,description,price
+      P-100,"Hex bolt, zinc, M8 x 40",0.28
+      P-300,"Hex bolt, zinc, M10 x 40",0.45
+      P-400,Wing nut M8,0.12
+      P-500,"Wing nut, brass, M8",0.40
+
+      """
+    expect text_of("reviews/parts/clean-1/part-map.csv") == """
+      old_part_number,surviving_part_number,outcome,original_line,clean_row
+      P-100,P-100,survivor,2,2
+      P-200,P-100,merged,3,2
+      P-300,P-300,unchanged,4,3
+      P-400,P-400,unchanged,5,4
+      P-500,P-500,unchanged,6,5
+
+      """
+  })
+}
 
 test "the sample opens, and can be resumed" with scenarios {
   play(() => {
