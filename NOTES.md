@@ -39,7 +39,7 @@ None.
 
 ### Reading a record
 - M 8, M-8 and 4xM8 give the thread M8. So do "8.8 M 8" and HBM8X40, but those are guesses, and can only cast doubt. In a part number, M with three digits or more is only a serial number, and M-3 and M2.5 count as more than just M and digits.
-- Threads in different columns, part numbers included, hold a pair at 85 even beside a blank cell. If neither record gives a thread in a description or size column, it's enough that both give some elsewhere and those aren't all the same. Otherwise the descriptions' thread outweighs them, unless my naming has changed the role of a column that gives a thread, or the descriptions offer a choice, as "Bolt M8/M10" does. Then a pair is held if one record has M8, say, in a column where the other doesn't, and the other has M10 in a column where the first doesn't.
+- Different threads can hold a pair at 85 even if they're in different columns, or beside a blank cell. If neither record gives a thread in a description or size column, it's enough that both give some elsewhere, part numbers included, and those aren't all the same. Otherwise a thread that both descriptions give outweighs those in different columns, unless my naming has changed the role of a column that gives a thread, or the descriptions offer a choice, as "Bolt M8/M10" does. Then a pair is held if one record has M8, say, in a column where the other doesn't, and the other has M10 in a column where the first doesn't.
 - Under a heading that isn't recognized, an inch thread such as 1/4-20, #10-32 or 1/2 NPT counts as a thread, and a percentage counts for nothing. Two cells differ if either has a size that the other lacks, as M8x1 and M8 do.
 - A unit that ends such a heading may have a point or a power after it, as in (in.) or mm². It goes to fractions too, but not to a thread or a number after #.
 - Digits count in any script or width, and so do signs such as ⅓ and ㎜. The ² of mm² doesn't.
