@@ -3,7 +3,8 @@ import ./cell { GivenSize, Span, Word }
 import ./identity { Agreements }
 import ./profile { Dimension, Profile }
 import ./score_rules {
-  have_different_number_threads, have_different_stray_threads, have_same_asides, have_same_words,
+  bears_out, have_different_number_threads, have_different_stray_threads, have_same_asides,
+  have_same_words,
 }
 import ./size_matching
 import ./threads
@@ -64,6 +65,10 @@ pub fn gather(left: Profile, right: Profile) -> Evidence {
       and not result.left.has_lone_word()
       and not result.right.has_lone_word() {
     have_same_words(left.words, right.words)
+  }
+
+  claim if result.left.lone_sizes.is_empty() and result.right.lone_sizes.is_empty() {
+    bears_out(left.sizes, right.sizes) and bears_out(right.sizes, left.sizes)
   }
 
   (of_left, of_right) = word_matching.match_words(left.words, right.words)
